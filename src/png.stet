@@ -1,0 +1,85 @@
+// Writes an 8-bit RGB picture as a PNG file.
+//
+// The picture is painted, filtered and compressed in bands on all cores, so it's never in memory
+// whole, however wide it is.
+import crc
+import parallel
+import ./zlib { Checksum }
+
+pub type Side = Int where 1 <= it < 1 << 31  // This limit comes from the format.
+
+const signature: [u8; 8] = [0x89, 'P', 'N', 'G', '\r', '\n', 0x1a, '\n']
+const paeth_filter = 4
+const band_bytes = 1 << 19  // A band of about this size stays in a core's cache.
+const max_chunk_bytes = 1 << 30
+
+data Band { chunks: List<u8>, checksum: Checksum }
+
+// Passes the file's bytes to `add`. `paint(y, row)` has to set every byte of the row.
+pub fn write<E>(width: Side, height: Side, paint: pure fn(Int, edit [u8]), add: fn([u8]) fails E)
+    fails E {
+  band_rows = band_bytes.ceil_div(3 * width)
+  bands = parallel.filled_by(height.ceil_div(band_rows), index => {
+    top = index * band_rows
+    filtered = filtered_rows(width, top, min(top + band_rows, height), paint)
+    Band { chunks: data_chunks(zlib.compress(filtered)), checksum: Checksum.of(filtered) }
+  })
+
+  add(concat([signature, header_chunk(width, height), data_chunks(zlib.header)]))
+  var checksum = Checksum.empty()
+  for band in bands {
+    add(band.chunks)
+    checksum = checksum.followed_by(band.checksum)
+  }
+
+  add(data_chunks(zlib.trailer(checksum)) + chunk("IEND", []))
+}
+
+fn filtered_rows(width: Side, top: Int, bottom: Int, paint: pure fn(Int, edit [u8])) -> List<u8> {
+  // Each row has a black pixel before it, which is what the filter takes to be left of the picture.
+  var above = List.filled(3 + 3 * width, u8(0)), row = List.filled(3 + 3 * width, u8(0))
+  if top > 0 { paint(top - 1, edit above[3..]) }
+
+  stride = 1 + 3 * width
+  var filtered = List.filled((bottom - top) * stride, u8(paeth_filter))
+  for y in top..bottom {
+    paint(y, edit row[3..])
+    at = (y - top) * stride
+    filter_row(above, row, edit filtered[at + 1..at + stride])
+    swap(edit above, edit row)
+  }
+
+  filtered
+}
+
+simd fn filter_row(above: [u8], row: [u8], edit filtered: [u8]) {
+  require above.size == filtered.size + 3, row.size == filtered.size + 3
+
+  for at in 0..filtered.size {
+    filtered[at] = row[at + 3] -% paeth(row[at], above[at + 3], above[at])
+  }
+}
+
+// Returns whichever neighbor is nearest to `left + up - corner`.
+inline fn paeth(left: u8, up: u8, corner: u8) -> u8 {
+  vertical = i16(up) - i16(corner)
+  horizontal = i16(left) - i16(corner)
+  (to_left, to_up, to_corner) = (vertical.abs(), horizontal.abs(), (vertical + horizontal).abs())
+  if to_left <= min(to_up, to_corner) { left } else if to_up <= to_corner { up } else { corner }
+}
+
+fn header_chunk(width: Side, height: Side) -> List<u8> {
+  eight_bit_rgb: [u8; 5] = [8, 2, 0, 0, 0]
+  chunk("IHDR", concat([u32(width).be_bytes(), u32(height).be_bytes(), eight_bit_rgb]))
+}
+
+fn data_chunks(bytes: [u8]) -> List<u8> {
+  var chunks = List<u8>()
+  for piece in bytes.chunks(max_chunk_bytes) { chunks.append(chunk("IDAT", piece)) }
+  chunks
+}
+
+fn chunk(kind: Str, contents: [u8]) -> List<u8> {
+  checksum = crc.crc32(crc.crc32(0, kind), contents)
+  concat([u32(contents.size).be_bytes(), kind, contents, checksum.be_bytes()])
+}

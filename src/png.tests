@@ -1,0 +1,32 @@
+import random
+import ./png_reader { Picture, read_png }
+
+fn round_trip(picture: Picture) -> Picture {
+  stride = 3 * picture.width
+  var file = List<u8>()
+  write(
+    picture.width,
+    picture.height,
+    (y, edit row) => row.copy_from(picture.bytes[y * stride..(y + 1) * stride]),
+    bytes => file.extend(bytes),
+  )
+
+  read_png(file)
+}
+
+type SmallSide = Int where 1 <= it <= 40
+
+// With few levels, the filter meets many ties.
+test "a picture reads back" (width: SmallSide, height: SmallSide, brightest: u8, seed: u64) {
+  var rng = random.new(seed)
+  bytes = List.filled_by(3 * width * height, _ => u8(rng.below(Int(brightest) + 1)))
+  picture = Picture { width, height, bytes }
+  expect round_trip(picture) == picture
+}
+
+test "a picture of several bands reads back" {
+  (width, height) = (band_bytes / 6, 4)
+  bytes = List.filled_by(3 * width * height, at => u8(at / 5000 % 256))
+  picture = Picture { width, height, bytes }
+  expect round_trip(picture) == picture
+}
