@@ -1,0 +1,61 @@
+// Reads a file of raw frames. Each frame is rows of pixels from the top, and each pixel is three
+// bytes: red, green and blue.
+import io
+
+// This is far beyond any camera, and keeps sums over a frame's pixels from overflowing.
+pub type Side = Int where 1 <= it <= 1_000_000
+
+pub data FrameSize { width: Side, height: Side }
+
+FrameSize is Shown {
+  fn text(self) -> Text { "{@width}x{@height}" }
+}
+
+pub FrameSize is FromText {
+  misfit = "must be WIDTHxHEIGHT, such as 1920x1080, with each from 1 to 1000000"
+
+  fn read(text: Str) -> FrameSize? {
+    (width, some(height)) = text.cut('x') else return none
+    FrameSize { width: try Side.of(try width.to_int()), height: try Side.of(try height.to_int()) }
+  }
+}
+
+pub fn FrameSize.row_bytes(self) -> Size { 3 * @width }
+pub fn FrameSize.bytes(self) -> Size { @row_bytes() * @height }
+
+pub type FrameCount = Size where it >= 1
+
+pub type Clip { file: io.File, pub readonly size: FrameSize, pub readonly frame_count: FrameCount }
+
+pub type NotFrames = not_a_file | empty | partial_frame(file_bytes: Size, size: FrameSize)
+
+NotFrames is Shown {
+  fn text(self) -> Text {
+    match self {
+      :not_a_file => "the frames have to be in a regular file, since they're read out of order"
+      :empty => "the file of frames is empty"
+      :partial_frame(file_bytes, size) =>
+        "{file_bytes} bytes aren't a whole number of {size} RGB frames, so check --size"
+    }
+  }
+}
+
+pub fn Clip.open(path: Path, size: FrameSize) -> Clip {
+  if io.stat(path) is some(stat) and stat.kind != :file { fail NotFrames.not_a_file }
+  file = io.open(path)
+  file_bytes = file.size()
+  if file_bytes % size.bytes() != 0 { fail NotFrames.partial_frame(file_bytes, size) }
+  frame_count = FrameCount.of(file_bytes / size.bytes()) else fail NotFrames.empty
+  Clip { file, size, frame_count }
+}
+
+// Fills `bytes` from a frame, beginning `offset` bytes into it.
+pub fn Clip.read_part(self, frame: Int, offset: Size, edit bytes: [u8]) {
+  require 0 <= frame < @frame_count, offset + bytes.size <= @size.bytes()
+
+  size_read = @file.read_at(frame * @size.bytes() + offset, edit bytes)
+  if size_read < bytes.size { fail @file.error(:changed) }
+}
+
+expect FrameSize.read("1920x1080") == FrameSize { width: 1920, height: 1080 }
+expect FrameSize.read(each("1920", "0x5", "5x", "5x5x5")) is none
