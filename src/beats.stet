@@ -1,0 +1,96 @@
+// Turns the beats' times into the frames that may stand for each. Frame 0 is at time 0.
+import ./clip { FrameCount }
+
+const micros_per_second = 1_000_000
+
+type RatePart = Int where 1 <= it <= 1_000_000_000_000
+
+// So many frames in so many seconds. Video rates such as 30000/1001 have no exact decimal.
+pub data FrameRate { frames: RatePart, seconds: RatePart }
+
+FrameRate is Shown {
+  fn text(self) -> Text { "{@frames}/{@seconds}" }
+}
+
+type Millionths = Decimal(6)
+
+pub FrameRate is FromText {
+  misfit = "must be a positive number or a fraction, such as 25, 29.97 or 30000/1001"
+
+  fn read(text: Str) -> FrameRate? {
+    (frames, seconds) = match text.cut('/') {
+      (top, some(bottom)) => (try top.to_int(), try bottom.to_int())
+      (number, none) => ((try Millionths.read(number)).units, 1_000_000)
+    }
+
+    FrameRate { frames: try RatePart.of(frames), seconds: try RatePart.of(seconds) }
+  }
+}
+
+// A time or a length of time, in microseconds.
+pub type Micros = Int where 0 <= it
+
+pub data Beats { times: List<Micros> }
+  where times.size > 0, every at in 1..times.size { times[at - 1] < times[at] }
+
+Beats is Shown {
+  fn text(self) -> Text {
+    @times.map(time => Millionths.units(time).text().without_trailing_zeros()).join(",")
+  }
+}
+
+pub Beats is FromText {
+  misfit = "must be times in seconds, each later than the one before, such as 0.5,1,1.5"
+
+  fn read(text: Str) -> Beats? {
+    var times = List<Micros>()
+    for word in text.replace(",", " ").words() {
+      seconds = try Duration.from_float_seconds(try word.to_float())
+      time = try Micros.of(seconds.micros())
+      if times.last() is some(previous) and time <= previous { return none }
+      times.push(time)
+    }
+
+    if times.is_empty() { none } else { Beats { times } }
+  }
+}
+
+// Returns none if the clip has ended by then. Of two frames that are as near, it takes the later.
+pub fn nearest_frame(time: Micros, rate: FrameRate, frame_count: FrameCount) -> Size? {
+  // These are in units that make both a time and a frame's length whole numbers.
+  moment = i128(time) * rate.frames
+  frame_length = i128(rate.seconds) * micros_per_second
+  if moment > frame_length * frame_count { return none }
+  Int(min((2 * moment + frame_length) / (2 * frame_length), frame_count - 1))
+}
+
+// Returns how many whole frames fit in `length`, up to the clip's own number.
+pub fn frames_within(length: Micros, rate: FrameRate, frame_count: FrameCount) -> Size {
+  Int(min(i128(length) * rate.frames / (i128(rate.seconds) * micros_per_second), frame_count))
+}
+
+// The frames from `first` to `last`, inclusive, that may stand for a beat.
+pub data Window { first: Size, nearest: Size, last: Size } where first <= nearest <= last
+
+// Gives each beat the frames within `reach` of its nearest one, as far as halfway to its
+// neighbors'. So any choice of a frame from each window is in order.
+pub fn windows(nearest: [Size], reach: Size, frame_count: FrameCount) -> List<Window> {
+  require every frame in nearest { frame < frame_count }
+  require every at in 1..nearest.size { nearest[at - 1] <= nearest[at] }
+
+  List.filled_by(nearest.size, at => {
+    frame = nearest[at]
+    room_before = if at > 0 { (frame - nearest[at - 1] - 1) / 2 } else { frame }
+    room_after = if at + 1 < nearest.size {
+      (nearest[at + 1] - frame) / 2
+    } else {
+      frame_count - 1 - frame
+    }
+
+    Window {
+      first: frame - min(reach, room_before),
+      nearest: frame,
+      last: frame + min(reach, room_after),
+    }
+  })
+}

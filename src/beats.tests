@@ -1,0 +1,33 @@
+expect FrameRate.read("30000/1001") == FrameRate { frames: 30000, seconds: 1001 }
+expect FrameRate.read("29.97") == FrameRate { frames: 29_970_000, seconds: 1_000_000 }
+expect FrameRate.read(each("0", "-25", "25/0", "25/", "fast")) is none
+
+expect Beats.read("0,0.5, 1.2500001\n2\n") == Beats { times: [0, 500_000, 1_250_000, 2_000_000] }
+expect Beats.read(each("", "1,1", "2,1", "-1", "1,x", "nan", "inf", "1e300")) is none
+
+const ten_a_second = FrameRate { frames: 10, seconds: 1 }
+
+test nearest_frame {
+  0, ten_a_second, 5               => 0
+  149_999, ten_a_second, 5         => 1
+  150_000, ten_a_second, 5         => 2
+  500_000, ten_a_second, 5         => 4
+  500_001, ten_a_second, 5         => none
+  Int.max_value(), ten_a_second, 5 => none
+}
+
+test "an hour at 30000/1001 frames a second doesn't drift" {
+  rate = FrameRate { frames: 30000, seconds: 1001 }
+  expect nearest_frame(3600 * micros_per_second, rate, 200_000) == 107_892
+}
+
+test frames_within {
+  99_999, ten_a_second, 5          => 0
+  200_000, ten_a_second, 5         => 2
+  Int.max_value(), ten_a_second, 5 => 5
+}
+
+test "windows stop at the clip's ends, and halfway to the next beat" {
+  expect windows([1, 10, 13, 15, 15, 16], 2, 18).map(window => (window.first, window.last))
+    == [(0, 3), (8, 11), (12, 14), (15, 15), (15, 15), (16, 17)]
+}
