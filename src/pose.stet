@@ -58,7 +58,7 @@ simd fn flag_changes(row: [u8], background: [u8], threshold: u8, edit flags: [u8
   }
 }
 
-inline fn distance(a: u8, b: u8) -> u8 { max(a, b) - min(a, b) }
+pub inline fn distance(a: u8, b: u8) -> u8 { max(a, b) - min(a, b) }
 
 fn flagged_runs(flags: [u8]) -> Row {
   var runs = List<Run>(), end = 0
