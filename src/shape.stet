@@ -13,6 +13,43 @@ pub data Shape { rows: List<Row> }
 pub fn Shape.area(self) -> Int { @rows.sum(row => row.sum(run => run.size())) }
 pub fn Shape.is_empty(self) -> Bool { @rows.all(row => row.is_empty()) }
 
+// Returns the column of the center of mass.
+pub fn Shape.center(self) -> Size {
+  require not @is_empty()
+
+  @rows.sum(row => row.sum(run => run.size() * (run.start + run.end))) / (2 * @area())
+}
+
+// Returns how many pixels `cover` would hide at each shift from `-width` to `width`, in that order.
+// Both shapes have to lie in a frame of that width.
+//
+// As one run slides over another, their overlap rises, levels off and falls, so its slope changes
+// at just four shifts. Adding those changes up twice gives every shift's overlap in one pass.
+pub fn Shape.overlaps(self, cover: Shape, width: Size) -> List<Int> {
+  require cover.rows.size == @rows.size
+
+  var slope_changes = List.filled(2 * width + 1, 0)
+  for y, row in @rows {
+    for under in row {
+      for over in cover.rows[y] {
+        slope_changes[width + under.start - over.end] += 1
+        slope_changes[width + under.start - over.start] -= 1
+        slope_changes[width + under.end - over.end] -= 1
+        slope_changes[width + under.end - over.start] += 1
+      }
+    }
+  }
+
+  var overlaps = List<Int>(), overlap = 0, slope = 0
+  for change in slope_changes {
+    overlaps.push(overlap)
+    slope += change
+    overlap += slope
+  }
+
+  overlaps
+}
+
 // Returns what still shows after `cover` is moved `shift` pixels to the right and laid on top.
 pub fn Shape.minus(self, cover: Shape, shift: Int) -> Shape {
   require cover.rows.size == @rows.size

@@ -1,4 +1,4 @@
-import ./drawings { Grid, drawn, from_grid, pixels_of }
+import ./drawings { Grid, drawn, from_grid, grid_width, pixels_of }
 
 type SmallShift = Int where -18 <= it <= 18
 
@@ -8,6 +8,16 @@ test "area and minus agree with sets of pixels" (under: Grid, over: Grid, shift:
   expect pixels_of(shape.minus(cover, shift))
     == pixels_of(shape).difference(pixels_of(cover, shift))
 }
+
+test "overlaps agree with trying each shift" (under: Grid, over: Grid) {
+  (shape, cover) = (from_grid(under), from_grid(over))
+  expect shape.overlaps(cover, grid_width) == List.filled_by(2 * grid_width + 1, at => {
+    pixels_of(shape).intersection(pixels_of(cover, at - grid_width)).size
+  })
+}
+
+expect drawn(["..###.."]).center() == 3
+expect drawn(["#.....#", "......#", "......#"]).center() == 5
 
 fn flood_fill_area(pixels: Set<(Int, Int)>, seed: (Int, Int)) -> Int {
   var seen = Set.of([seed]), waiting: List<(Int, Int)> = [seed]
