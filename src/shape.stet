@@ -13,6 +13,13 @@ pub data Shape { rows: List<Row> }
 pub fn Shape.area(self) -> Int { @rows.sum(row => row.sum(run => run.size())) }
 pub fn Shape.is_empty(self) -> Bool { @rows.all(row => row.is_empty()) }
 
+// Returns the narrowest range of columns that holds the whole shape.
+pub fn Shape.span(self) -> Run {
+  start = @rows.filter_map(row => row.first()?.start).min() else panic("the shape is empty")
+  end = @rows.filter_map(row => row.last()?.end).max() else panic("the shape is empty")
+  Run { start, end }
+}
+
 // Returns the column of the center of mass.
 pub fn Shape.center(self) -> Size {
   require not @is_empty()

@@ -1,0 +1,132 @@
+// Paints the finished picture, one row at a time.
+import ./clip { FrameSize }
+import ./layout { Place }
+import ./png
+import ./pose { Pose, Strip }
+import ./shape { Run }
+
+// An opacity is out of 256. The earlier poses go from the faintest to the strongest.
+const faintest = 112
+const strongest = 208
+
+type Opacity = u16 where it <= 256
+
+// `offset` is the sheet's column for the pose's column 0.
+data Figure { pose: Pose, offset: Int }
+
+pub type Sheet {
+  pub readonly width: png.Side,
+  pub readonly height: png.Side,
+  frame_size: FrameSize,
+  frame_offset: Size,  // the sheet's column for the frame's column 0
+  background: List<u8>,
+  mirrored_background: List<u8>,
+  figures: List<Figure>,
+}
+
+pub type TooWide { width: Int }
+
+TooWide is Shown {
+  fn text(self) -> Text {
+    "the sheet would be {@width} pixels wide, which is too wide for a PNG"
+  }
+}
+
+pub fn Sheet.new(
+  take background: List<u8>,
+  frame_size: FrameSize,
+  take poses: List<Pose>,
+  places: [Place],
+) -> Sheet {
+  require background.size == frame_size.bytes(), poses.size == places.size
+
+  var left = 0, right: Int = frame_size.width
+  for index, place in places {
+    span = poses[index].shape.span()
+    left = min(left, span.start + place.shift)
+    right = max(right, span.end + place.shift)
+  }
+
+  margin = frame_size.height / 20
+  if left < 0 { left -= margin }
+  if right > frame_size.width { right += margin }
+  width = png.Side.of(right - left) else fail TooWide { width: right - left }
+
+  var figures = List<Figure>()
+  for index, pose in take poses {
+    figures.push(Figure { pose, offset: places[index].shift - left })
+  }
+
+  Sheet {
+    width,
+    height: frame_size.height,
+    frame_size,
+    frame_offset: -left,
+    mirrored_background: mirrored(background, frame_size),
+    background,
+    figures,
+  }
+}
+
+fn mirrored(picture: [u8], size: FrameSize) -> List<u8> {
+  stride = size.row_bytes()
+  var flipped = copy picture
+  for at in 0..picture.size by stride {
+    edit row = flipped[at..at + stride]
+    row.reverse()
+    for x in 0..size.width { row.swap(3 * x, 3 * x + 2) }  // That had put blue before red.
+  }
+
+  flipped
+}
+
+// Row y of the sheet only reads row y of each pose, which is what keeps a leap at its height.
+pub fn Sheet.paint_row(self, y: Size, edit row: [u8]) {
+  require y < @height, row.size == 3 * @width
+
+  @paint_background(y, edit row)
+  for index, figure in @figures {
+    (runs, strip) = (figure.pose.shape.rows[y], figure.pose.strips[y])
+    paste(runs, strip, figure.offset, opacity(index, @figures.size), edit row)
+  }
+}
+
+// Past the frame's edges, the stage is mirrored back and forth, so that its floor has no seam.
+fn Sheet.paint_background(self, y: Size, edit row: [u8]) {
+  stride = @frame_size.row_bytes()
+  var at = 0
+  while at < row.size {
+    from_frame = at - 3 * @frame_offset
+    is_mirrored = from_frame.floor_div(stride) % 2 != 0
+    source = if is_mirrored { @mirrored_background[..] } else { @background[..] }
+    start = from_frame.floor_mod(stride)
+    size = min(stride - start, row.size - at)
+    row[at..at + size].copy_from(source[y * stride + start..y * stride + start + size])
+    at += size
+  }
+}
+
+fn opacity(index: Size, pose_count: Size) -> Opacity {
+  require index < pose_count
+
+  if index == pose_count - 1 { return 256 }
+  u16(faintest + (strongest - faintest) * index / max(pose_count - 2, 1))
+}
+
+fn paste(runs: [Run], strip: Strip, offset: Int, opacity: Opacity, edit row: [u8]) {
+  for run in runs {
+    blend(
+      strip.bytes[3 * (run.start - strip.left)..3 * (run.end - strip.left)],
+      opacity,
+      edit row[3 * (run.start + offset)..3 * (run.end + offset)],
+    )
+  }
+}
+
+simd fn blend(over: [u8], opacity: Opacity, edit under: [u8]) {
+  require over.size == under.size
+
+  for at in 0..under.size {
+    under[at] = u8((u16(over[at]) * opacity + u16(under[at]) * (256 - opacity) + 128) >> 8)
+  }
+}

@@ -1,0 +1,36 @@
+import ./pose { Cutting }
+
+const size = FrameSize { width: 4, height: 1 }
+
+fn gray(levels: [u8]) -> List<u8> { levels.flat_map(level => [level, level, level]) }
+
+// Each pose is a frame of grays, and the shift to give it.
+fn painted(background: [u8], poses: [([u8; 4], Int)]) -> List<u8> {
+  cut = poses.map(((levels, _)) => {
+    pose.cut_out(gray(levels), background, size, Cutting { threshold: 20, min_area: 0 })
+      else panic("there's a dancer")
+  })
+
+  sheet = Sheet.new(background, size, cut, poses.map(((_, shift)) => Place { shift, center: 0 }))
+  var row = List.filled(3 * sheet.width, u8(99))
+  sheet.paint_row(0, edit row)
+  row
+}
+
+test "earlier poses are fainter, and later ones lie on top" {
+  black = gray([0, 0, 0, 0])
+  expect painted(black, [([160, 0, 0, 0], 0), ([160, 160, 0, 0], 1), ([0, 0, 77, 0], 0)])
+    == gray([70, 130, 77, 0])
+}
+
+test "the stage is mirrored out to a shifted pose, on either side" {
+  stage = gray([1, 2, 3, 4])
+  expect painted(stage, [([1, 2, 3, 200], 6)]) == gray([1, 2, 3, 4, 4, 3, 2, 1, 1, 200])
+  expect painted(stage, [([200, 2, 3, 4], -6)]) == gray([200, 4, 4, 3, 2, 1, 1, 2, 3, 4])
+}
+
+expect mirrored([1, 2, 3, 4, 5, 6], FrameSize { width: 2, height: 1 }) == [4, 5, 6, 1, 2, 3]
+
+test "a sheet that a PNG can't hold is refused" {
+  expect painted(gray([0, 0, 0, 0]), [([200, 0, 0, 0], 1 << 31)]) fails TooWide { .. }
+}
