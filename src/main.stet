@@ -2,19 +2,50 @@
 import cli
 import io
 import system
-import ./background
+import ./beats { Beats, FrameRate }
 import ./clip { Clip, FrameSize }
+import ./dance { Request }
+import ./layout { Order, Percent }
 import ./png
+import ./pose { Cutting }
 
 // Layers a dance's poses into one picture.
 data Options {
-  frames: cli.File,     // raw frames from a fixed camera, as ffmpeg's rgb24
-  size: FrameSize,      // the size of a frame, such as 1920x1080
-  out: cli.FileOrDash,  // the PNG file to write, or - for standard output
+  frames: cli.File,       // raw frames from a fixed camera, as ffmpeg's rgb24
+  size: FrameSize,        // the size of a frame, such as 1920x1080
+  fps: FrameRate,         // frames a second, such as 25 or 30000/1001
+  beats: Beats,           // seconds from the first frame, such as 0.5,1,1.5
+  out: cli.FileOrDash,    // the PNG file to write, or - for standard output
+  overlap: Percent = 10,  // how much of a pose the later ones may hide
+  order: Order?,          // the way that the poses read, if not the way that the dancers travel
+  reach: Reach = 70ms,    // how far from a beat's nearest frame to look for a stiller one
+  threshold: u8 = 30,     // a dancer differs from the stage by more than this, out of 255
+  speck: Size?,           // smaller pieces and gaps are noise (default: 1/10000 of a frame)
 }
 
+type Reach = Duration where it >= 0s, "can't be negative"
+
 Options is cli.Cli {
-  frames as "FRAMES", size as "-s --size WxH", out as "-o --out FILE"
+  frames as "FRAMES",
+  size as "-s --size WxH",
+  fps as "-r --fps RATE",
+  beats as "-b --beats TIMES",
+  out as "-o --out FILE",
+  overlap as "--overlap PERCENT",
+  order as "--order",
+  speck as "--speck PIXELS"
+}
+
+fn Options.request(self) -> Request {
+  min_area = @speck else (@size.width * @size.height / 10_000)
+  Request {
+    rate: @fps,
+    beats: @beats,
+    reach: @reach.micros(),
+    cutting: Cutting { threshold: @threshold, min_area },
+    max_hidden: @overlap,
+    order: @order,
+  }
 }
 
 type OutputIsInput {}
@@ -29,15 +60,9 @@ fn run(options: Options) {
   }
 
   clip = Clip.open(options.frames.path(), options.size)
-  stage = background.build(clip)
-  stride = options.size.row_bytes()
+  sheet = dance.make_sheet(clip, options.request())
   io.save_or_print(options.out.path(), add => {
-    png.write(
-      options.size.width,
-      options.size.height,
-      (y, edit row) => row.copy_from(stage[y * stride..(y + 1) * stride]),
-      add,
-    )
+    png.write(sheet.width, sheet.height, (y, edit row) => sheet.paint_row(y, edit row), add)
   })
 }
 

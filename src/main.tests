@@ -53,28 +53,107 @@ fn refused(message: Str) -> CommandResult {
   CommandResult { exit_code: 1, stderr: "dance: {message}\n" }
 }
 
+// Runs the command on "in", at one frame a second, and returns the sheet.
+fn sheet_for(options: Str) -> Picture {
+  expect run_command("in -s 60x30 -r 1 -o out {options}") == CommandResult {}
+  saved_sheet()
+}
+
 test "a dancer who keeps moving leaves no trace in the background" with scenarios {
   with_frames(film(crossing), () => {
-    expect run_command("in -s 60x30 -o out") == CommandResult {}
-    expect saved_sheet() == Picture { width, height, bytes: film([none]) }
+    expect sheet_for("-b 2").bytes == film(crossing)[2 * width * height * 3..][..width * height * 3]
+  })
+}
+
+// Expects the whole of a frame's dancer, moved sideways by `shift`, and at an opacity out of 256.
+fn expect_dancer(sheet: Picture, frame: Int, dancer: Dancer?, shift: Int, opacity: Int) {
+  Dancer { left, top, wide, tall } = dancer else panic("the frame has a dancer")
+  for y in top..top + tall {
+    for x in left..left + wide {
+      (over, under) = (dancer_color(frame, x, y), stage_color(x + shift, y))
+      for channel in 0..3 {
+        mixed = Int(over[channel]) * opacity + Int(under[channel]) * (256 - opacity)
+        expect sheet.pixel(x + shift, y)[channel] == (mixed + 128) / 256
+      }
+    }
+  }
+}
+
+test "poses that are apart stay in place, and all but the last are faded" with scenarios {
+  with_frames(film(crossing), () => {
+    sheet = sheet_for("-b 0.1,1.9,3.4")
+    expect sheet.width == width
+    expect_dancer(sheet, 0, crossing[0], 0, 112)
+    expect_dancer(sheet, 2, crossing[2], 0, 208)
+    expect_dancer(sheet, 3, crossing[3], 0, 256)
+    expect sheet.pixel(16, 20) == stage_color(16, 20)
+  })
+}
+
+// A stamp and a leap on one spot, and then an empty stage.
+const on_the_spot: List<Dancer?> = [
+  Dancer { left: 20, top: 16 },
+  Dancer { left: 20, top: 9 },
+  none,
+  none,
+  none,
+]
+
+test "a leap on the spot is shifted sideways, and keeps its height" with scenarios {
+  with_frames(film(on_the_spot), () => {
+    sheet = sheet_for("-b 0,1 --overlap 0")
+    expect_dancer(sheet, 0, on_the_spot[0], 0, 112)
+    expect_dancer(sheet, 1, on_the_spot[1], 8, 256)
+    expect_dancer(sheet_for("-b 0,1 --overlap 0 --order right-to-left"), 1, on_the_spot[1], -8, 256)
+  })
+}
+
+test "two beats that fall on one frame both appear" with scenarios {
+  with_frames(film(on_the_spot), () => {
+    sheet = sheet_for("-b 0,0.1 --overlap 0")
+    expect_dancer(sheet, 0, on_the_spot[0], 0, 112)
+    expect_dancer(sheet, 0, on_the_spot[0], 8, 256)
+  })
+}
+
+test "an empty frame isn't picked for being still" with scenarios {
+  with_frames(film(on_the_spot), () => {
+    expect_dancer(sheet_for("-b 2 --reach 1s"), 1, on_the_spot[1], 0, 256)
+  })
+}
+
+test "a beat that can't be shown is an error, and nothing is saved" with scenarios {
+  with_frames(film(on_the_spot), () => {
+    expect run_command("in -s 60x30 -r 1 -o out -b 0,5.1")
+      == refused("beat 2 comes after the clip's 5 frames")
+    expect run_command("in -s 60x30 -r 1 -o out -b 0,1,3,4") == refused(
+      "nobody stands out from the background at beat 3. Try a lower --threshold, or a longer clip "
+        + "in which the dancers leave that spot"
+    )
+
+    for options in ["-b 1,0", "-b 1 --overlap 100", "-b 1 --reach=-1s", ""] {
+      expect run_command("in -s 60x30 -r 1 -o out {options}").exit_code == 2
+    }
+
+    expect read_file_bytes("out") is none
   })
 }
 
 test "a file that isn't whole frames is refused" with scenarios {
   with_frames(film(crossing), () => {
     write_file("empty", "")
-    expect run_command("in -s 61x30 -o out")
+    expect run_command("in -s 61x30 -r 1 -b 0 -o out")
       == refused("27000 bytes aren't a whole number of 61x30 RGB frames, so check --size")
-    expect run_command("empty -s 60x30 -o out") == refused("the file of frames is empty")
-    expect run_command("x -s 60x30 -o out") == refused("\"x\": no such file or folder")
-    expect run_command("in -s 60 -o out").exit_code == 2
+    expect run_command("empty -s 60x30 -r 1 -b 0 -o out") == refused("the file of frames is empty")
+    expect run_command("x -s 60x30 -r 1 -b 0 -o out") == refused("\"x\": no such file or folder")
+    expect run_command("in -s 60 -r 1 -b 0 -o out").exit_code == 2
     expect read_file_bytes("out") is none
   })
 }
 
 test "the frames are never overwritten" with scenarios {
   with_frames(film(crossing), () => {
-    expect run_command("in -s 60x30 -o ./in") == refused("--out is the file of frames")
+    expect run_command("in -s 60x30 -r 1 -b 0 -o ./in") == refused("--out is the file of frames")
     expect read_file_bytes("in") == film(crossing)
   })
 }
@@ -82,6 +161,6 @@ test "the frames are never overwritten" with scenarios {
 test "whatever fails, the sheet is the old one or the new one" with scenarios {
   with_frames(film(crossing[..3]), () => {
     write_file("out", "the old sheet")
-    check_all_or_nothing("in -s 60x30 -o out")
+    check_all_or_nothing("in -s 60x30 -r 1 -b 0 -o out")
   })
 }

@@ -18,17 +18,18 @@ expect_text() {
   grep -qF -- "$2" "$1" || { echo "expected '$2' in $1, but got: $(cat "$1")"; exit 1; }
 }
 
-printf 'abcdef' > frames
-expect_exit 0 "$PROGRAM" frames -s 2x1 -o sheet.png
-expect_exit 0 "$PROGRAM" frames -s 2x1 -o -
+# Three frames of two pixels, with a dancer in the first.
+printf 'zzzAAAAAAAAAAAAAAA' > frames
+expect_exit 0 "$PROGRAM" frames -s 2x1 -r 1 -b 0 -o sheet.png
+expect_exit 0 "$PROGRAM" frames -s 2x1 -r 1 -b 0 -o -
 cmp out sheet.png
 
 ln -s frames link
-expect_exit 1 "$PROGRAM" frames -s 2x1 -o link
+expect_exit 1 "$PROGRAM" frames -s 2x1 -r 1 -b 0 -o link
 expect_text err 'is the file of frames'
 
 mkfifo pipe
-expect_exit 1 "$PROGRAM" pipe -s 2x1 -o sheet.png
+expect_exit 1 "$PROGRAM" pipe -s 2x1 -r 1 -b 0 -o sheet.png
 expect_text err 'regular file'
 
 expect_exit 0 "$PROGRAM" --help

@@ -1,0 +1,71 @@
+// The whole job, from a clip and its beats to a sheet that's ready to be saved.
+import cores
+import ./background
+import ./beats { Beats, FrameRate, Micros, Window }
+import ./clip { Clip, FrameCount }
+import ./layout { Order, Percent, Spreading }
+import ./pose { Cutting, Pose }
+import ./sheet { Sheet }
+import ./stillness
+
+pub data Request {
+  rate: FrameRate,
+  beats: Beats,
+  reach: Micros,
+  cutting: Cutting,
+  max_hidden: Percent,
+  order: Order?,  // With none, it follows the dancers.
+}
+
+// Beats are numbered from 1.
+pub type MissingBeat = after_the_end(beat: Int, frame_count: Int) | nobody_there(beat: Int)
+
+MissingBeat is Shown {
+  fn text(self) -> Text {
+    match self {
+      :after_the_end(beat, frame_count) =>
+        "beat {beat} comes after the clip's {frame_count.with_noun("frame", "frames")}"
+      :nobody_there(beat) =>
+        "nobody stands out from the background at beat {beat}. Try a lower --threshold, or a "
+          + "longer clip in which the dancers leave that spot"
+    }
+  }
+}
+
+pub fn make_sheet(clip: Clip, request: Request) -> Sheet {
+  windows = beat_windows(request, clip.frame_count)
+  stage = background.build(clip)
+  var poses = List<Pose>()
+  for found in take cores.map(windows, window => find_pose(clip, window, stage, request.cutting)) {
+    poses.push(found else fail MissingBeat.nobody_there(poses.size + 1))
+  }
+
+  shapes = poses.map(pose => pose.shape)
+  order =
+    request.order else layout.order_of_travel(shapes[0], shapes[shapes.size - 1], clip.size.width)
+  spreading = Spreading { order, max_hidden: request.max_hidden, count_spacing: 1 }
+  places = layout.spread(shapes, clip.size.width, spreading)
+  Sheet.new(stage, clip.size, poses, places)
+}
+
+fn beat_windows(request: Request, frame_count: FrameCount) -> List<Window> {
+  var nearest = List<Size>()
+  for index, time in request.beats.times {
+    frame = beats.nearest_frame(time, request.rate, frame_count)
+      else fail MissingBeat.after_the_end(index + 1, frame_count)
+    nearest.push(frame)
+  }
+
+  beats.windows(nearest, beats.frames_within(request.reach, request.rate, frame_count), frame_count)
+}
+
+// Returns the pose in the window's stillest frame that has anybody in it.
+fn find_pose(clip: Clip, window: Window, stage: [u8], cutting: Cutting) -> Pose? {
+  var bytes = List.filled(clip.size.bytes(), u8(0))
+  for frame in stillness.ranked_frames(clip, window, cutting.threshold) {
+    clip.read_part(frame, 0, edit bytes)
+    if take pose.cut_out(bytes, stage, clip.size, cutting) is some(found) { return found }
+  }
+
+  none
+}
