@@ -4,6 +4,7 @@ import ./background
 import ./beats { Beats, FrameRate, Micros, Window }
 import ./clip { Clip, FrameCount }
 import ./layout { Order, Percent, Spreading }
+import ./lettering { Counts }
 import ./pose { Cutting, Pose }
 import ./sheet { Sheet }
 import ./stillness
@@ -11,11 +12,12 @@ import ./stillness
 pub data Request {
   rate: FrameRate,
   beats: Beats,
+  counts: Counts,
   reach: Micros,
   cutting: Cutting,
   max_hidden: Percent,
   order: Order?,  // With none, it follows the dancers.
-}
+} where counts.each_beat.size == beats.times.size
 
 // Beats are numbered from 1.
 pub type MissingBeat = after_the_end(beat: Int, frame_count: Int) | nobody_there(beat: Int)
@@ -40,12 +42,17 @@ pub fn make_sheet(clip: Clip, request: Request) -> Sheet {
     poses.push(found else fail MissingBeat.nobody_there(poses.size + 1))
   }
 
+  label_height = sheet.label_height(clip.size)
+  labels = request.counts.each_beat.map(count => lettering.draw(count, label_height))
+  widest = labels.map(label => label.width).max() else panic("there's always a beat")
+  count_spacing = widest + label_height / 2  // Without the gap, 1 and 2 would read as 12.
+
   shapes = poses.map(pose => pose.shape)
   order =
     request.order else layout.order_of_travel(shapes[0], shapes[shapes.size - 1], clip.size.width)
-  spreading = Spreading { order, max_hidden: request.max_hidden, count_spacing: 1 }
+  spreading = Spreading { order, max_hidden: request.max_hidden, count_spacing }
   places = layout.spread(shapes, clip.size.width, spreading)
-  Sheet.new(stage, clip.size, poses, places)
+  Sheet.new(stage, clip.size, poses, labels, places)
 }
 
 fn beat_windows(request: Request, frame_count: FrameCount) -> List<Window> {

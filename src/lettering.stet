@@ -2,8 +2,28 @@
 
 pub type Count = Text where is_count(it)
 
-pub fn is_count(text: Str) -> Bool {
+fn is_count(text: Str) -> Bool {
   not text.is_empty() and text.bytes.all(byte => byte is '0'..='9' | '&')
+}
+
+pub data Counts { each_beat: List<Count> }
+
+Counts is Shown {
+  fn text(self) -> Text { @each_beat.join(",") }
+}
+
+pub Counts is FromText {
+  misfit = "must be made of digits and &, with commas between, such as '1,&,2'"
+
+  fn read(text: Str) -> Counts? {
+    var each_beat = List<Count>()
+    for word in text.split(',') { each_beat.push(try Count.of(word.trim())) }
+    Counts { each_beat }
+  }
+}
+
+pub fn Counts.from_one_to(last: Size) -> Counts {
+  Counts { each_beat: List.filled_by(last, index => "{index + 1}") }
 }
 
 // `ink` has a byte for each pixel, row by row, from 0 for bare paper to 255.

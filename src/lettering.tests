@@ -1,7 +1,8 @@
 const glyphs: List<Text> = ["0", "1", "2", "3", "4", "5", "6", "7", "8", "9", "&"]
 
-expect is_count(each("1", "12", "&", "2&"))
-expect not is_count(each("", "a", "1 ", "-1"))
+expect Counts.read("1,&, 12,2&") == Counts { each_beat: ["1", "&", "12", "2&"] }
+expect Counts.read(each("", "a", "1,", "1 2", "-1")) is none
+expect Counts.from_one_to(3) == Counts.read("1,2,3")
 
 test "a 7 looks like one" {
   label = draw("7", 16)

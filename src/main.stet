@@ -6,6 +6,7 @@ import ./beats { Beats, FrameRate }
 import ./clip { Clip, FrameSize }
 import ./dance { Request }
 import ./layout { Order, Percent }
+import ./lettering { Counts }
 import ./png
 import ./pose { Cutting }
 
@@ -16,12 +17,15 @@ data Options {
   fps: FrameRate,         // frames a second, such as 25 or 30000/1001
   beats: Beats,           // seconds from the first frame, such as 0.5,1,1.5
   out: cli.FileOrDash,    // the PNG file to write, or - for standard output
+  counts: Counts?,        // what to print beneath each pose (default: 1,2,3 and so on)
   overlap: Percent = 10,  // how much of a pose the later ones may hide
   order: Order?,          // the way that the poses read, if not the way that the dancers travel
   reach: Reach = 70ms,    // how far from a beat's nearest frame to look for a stiller one
   threshold: u8 = 30,     // a dancer differs from the stage by more than this, out of 255
   speck: Size?,           // smaller pieces and gaps are noise (default: 1/10000 of a frame)
 }
+  where counts is none or counts?.each_beat.size == beats.times.size,
+    "--counts needs one count for each beat"
 
 type Reach = Duration where it >= 0s, "can't be negative"
 
@@ -31,6 +35,7 @@ Options is cli.Cli {
   fps as "-r --fps RATE",
   beats as "-b --beats TIMES",
   out as "-o --out FILE",
+  counts as "-c --counts LIST",
   overlap as "--overlap PERCENT",
   order as "--order",
   speck as "--speck PIXELS"
@@ -41,6 +46,7 @@ fn Options.request(self) -> Request {
   Request {
     rate: @fps,
     beats: @beats,
+    counts: @counts else Counts.from_one_to(@beats.times.size),
     reach: @reach.micros(),
     cutting: Cutting { threshold: @threshold, min_area },
     max_hidden: @overlap,

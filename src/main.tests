@@ -2,6 +2,7 @@
 import server/scenarios {
   CommandResult, check_all_or_nothing, read_file_bytes, run_command, write_file,
 }
+import ./lettering
 import ./png_reader { Picture, read_png }
 
 const width = 60
@@ -61,7 +62,9 @@ fn sheet_for(options: Str) -> Picture {
 
 test "a dancer who keeps moving leaves no trace in the background" with scenarios {
   with_frames(film(crossing), () => {
-    expect sheet_for("-b 2").bytes == film(crossing)[2 * width * height * 3..][..width * height * 3]
+    frame_bytes = 3 * width * height
+    expect sheet_for("-b 2").bytes[..frame_bytes]
+      == film(crossing)[2 * frame_bytes..3 * frame_bytes]
   })
 }
 
@@ -81,19 +84,19 @@ fn expect_dancer(sheet: Picture, frame: Int, dancer: Dancer?, shift: Int, opacit
 
 test "poses that are apart stay in place, and all but the last are faded" with scenarios {
   with_frames(film(crossing), () => {
-    sheet = sheet_for("-b 0.1,1.9,3.4")
+    sheet = sheet_for("-b 0.1,1.9,3.6")
     expect sheet.width == width
     expect_dancer(sheet, 0, crossing[0], 0, 112)
     expect_dancer(sheet, 2, crossing[2], 0, 208)
-    expect_dancer(sheet, 3, crossing[3], 0, 256)
+    expect_dancer(sheet, 4, crossing[4], 0, 256)
     expect sheet.pixel(16, 20) == stage_color(16, 20)
   })
 }
 
 // A stamp and a leap on one spot, and then an empty stage.
 const on_the_spot: List<Dancer?> = [
-  Dancer { left: 20, top: 16 },
-  Dancer { left: 20, top: 9 },
+  Dancer { left: 20, top: 16, wide: 20 },
+  Dancer { left: 20, top: 9, wide: 20 },
   none,
   none,
   none,
@@ -103,8 +106,10 @@ test "a leap on the spot is shifted sideways, and keeps its height" with scenari
   with_frames(film(on_the_spot), () => {
     sheet = sheet_for("-b 0,1 --overlap 0")
     expect_dancer(sheet, 0, on_the_spot[0], 0, 112)
-    expect_dancer(sheet, 1, on_the_spot[1], 8, 256)
-    expect_dancer(sheet_for("-b 0,1 --overlap 0 --order right-to-left"), 1, on_the_spot[1], -8, 256)
+    expect_dancer(sheet, 1, on_the_spot[1], 20, 256)
+
+    leftward = sheet_for("-b 0,1 --overlap 0 --order right-to-left")
+    expect_dancer(leftward, 1, on_the_spot[1], -20, 256)
   })
 }
 
@@ -112,7 +117,37 @@ test "two beats that fall on one frame both appear" with scenarios {
   with_frames(film(on_the_spot), () => {
     sheet = sheet_for("-b 0,0.1 --overlap 0")
     expect_dancer(sheet, 0, on_the_spot[0], 0, 112)
-    expect_dancer(sheet, 0, on_the_spot[0], 8, 256)
+    expect_dancer(sheet, 0, on_the_spot[0], 20, 256)
+  })
+}
+
+// Expects bare paper below the stage, apart from these counts, centered on these columns.
+fn expect_counts(sheet: Picture, counts: [(Str, Int)]) {
+  expect sheet.height == height + 26
+  var paper = List.filled(3 * sheet.width * 26, u8(255))
+  for (count, center) in counts {
+    label = lettering.draw(count, 16)
+    for at, ink in label.ink {
+      (x, y) = (center - label.width / 2 + at % label.width, 5 + at / label.width)
+      for channel in 0..3 { paper[3 * (y * sheet.width + x) + channel] = 255 - ink }
+    }
+  }
+
+  expect sheet.bytes[3 * sheet.width * height..] == paper
+}
+
+test "each count is beneath its pose, whichever way the dancers travel" with scenarios {
+  with_frames(film(crossing), () => {
+    expect_counts(sheet_for("-b 0,2,4"), [("1", 6), ("2", 30), ("3", 54)])
+    write_file("in", film(crossing.reversed()))
+    expect_counts(sheet_for("-b 0,2,4 -c 5,&,6"), [("5", 54), ("&", 30), ("6", 6)])
+  })
+}
+
+test "counts that are wider than their poses don't collide, and aren't cut off" with scenarios {
+  with_frames(film(crossing), () => {
+    // Each label is 22 wide. The first starts 5 left of the frame, and the margin is 5 more.
+    expect_counts(sheet_for("-b 0,1,2 -c 10,11,12"), [("10", 16), ("11", 46), ("12", 76)])
   })
 }
 
@@ -131,7 +166,7 @@ test "a beat that can't be shown is an error, and nothing is saved" with scenari
         + "in which the dancers leave that spot"
     )
 
-    for options in ["-b 1,0", "-b 1 --overlap 100", "-b 1 --reach=-1s", ""] {
+    for options in ["-b 1,0", "-b 0,1 -c 1", "-b 1 --overlap 100", "-b 1 --reach=-1s", ""] {
       expect run_command("in -s 60x30 -r 1 -o out {options}").exit_code == 2
     }
 

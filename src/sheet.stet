@@ -1,6 +1,8 @@
-// Paints the finished picture, one row at a time.
+// Paints the finished picture, one row at a time: the stage, and then a strip of paper with
+// the counts.
 import ./clip { FrameSize }
 import ./layout { Place }
+import ./lettering { Label }
 import ./png
 import ./pose { Pose, Strip }
 import ./shape { Run }
@@ -11,8 +13,8 @@ const strongest = 208
 
 type Opacity = u16 where it <= 256
 
-// `offset` is the sheet's column for the pose's column 0.
-data Figure { pose: Pose, offset: Int }
+// `offset` and `label_offset` are the sheet's columns for column 0 of the pose and of its label.
+data Figure { pose: Pose, offset: Int, label: Label, label_offset: Size }
 
 pub type Sheet {
   pub readonly width: png.Side,
@@ -32,34 +34,46 @@ TooWide is Shown {
   }
 }
 
+// Below 16 pixels, a count can't be read.
+pub fn label_height(frame_size: FrameSize) -> Size { max(frame_size.height / 12, 16) }
+
+fn margin(frame_size: FrameSize) -> Size { label_height(frame_size) / 3 }
+
+fn label_left(label: Label, place: Place) -> Int { place.center - label.width / 2 }
+
 pub fn Sheet.new(
   take background: List<u8>,
   frame_size: FrameSize,
   take poses: List<Pose>,
+  labels: [Label],
   places: [Place],
 ) -> Sheet {
-  require background.size == frame_size.bytes(), poses.size == places.size
+  require background.size == frame_size.bytes(),
+    poses.size == places.size,
+    labels.size == places.size
 
   var left = 0, right: Int = frame_size.width
   for index, place in places {
     span = poses[index].shape.span()
-    left = min(left, span.start + place.shift)
-    right = max(right, span.end + place.shift)
+    label_start = label_left(labels[index], place)
+    left = min(left, min(span.start + place.shift, label_start))
+    right = max(right, max(span.end + place.shift, label_start + labels[index].width))
   }
 
-  margin = frame_size.height / 20
-  if left < 0 { left -= margin }
-  if right > frame_size.width { right += margin }
+  if left < 0 { left -= margin(frame_size) }
+  if right > frame_size.width { right += margin(frame_size) }
   width = png.Side.of(right - left) else fail TooWide { width: right - left }
 
   var figures = List<Figure>()
   for index, pose in take poses {
-    figures.push(Figure { pose, offset: places[index].shift - left })
+    (label, place) = (labels[index], places[index])
+    label_offset = label_left(label, place) - left
+    figures.push(Figure { pose, offset: place.shift - left, label, label_offset })
   }
 
   Sheet {
     width,
-    height: frame_size.height,
+    height: frame_size.height + label_height(frame_size) + 2 * margin(frame_size),
     frame_size,
     frame_offset: -left,
     mirrored_background: mirrored(background, frame_size),
@@ -80,10 +94,18 @@ fn mirrored(picture: [u8], size: FrameSize) -> List<u8> {
   flipped
 }
 
-// Row y of the sheet only reads row y of each pose, which is what keeps a leap at its height.
 pub fn Sheet.paint_row(self, y: Size, edit row: [u8]) {
   require y < @height, row.size == 3 * @width
 
+  if y < @frame_size.height {
+    @paint_stage(y, edit row)
+  } else {
+    @paint_counts(y - @frame_size.height - margin(@frame_size), edit row)
+  }
+}
+
+// Row y of the sheet only reads row y of each pose, which is what keeps a leap at its height.
+fn Sheet.paint_stage(self, y: Size, edit row: [u8]) {
   @paint_background(y, edit row)
   for index, figure in @figures {
     (runs, strip) = (figure.pose.shape.rows[y], figure.pose.strips[y])
@@ -103,6 +125,19 @@ fn Sheet.paint_background(self, y: Size, edit row: [u8]) {
     size = min(stride - start, row.size - at)
     row[at..at + size].copy_from(source[y * stride + start..y * stride + start + size])
     at += size
+  }
+}
+
+// `y` is a row of the labels, and is outside them in the margins above and below.
+fn Sheet.paint_counts(self, y: Int, edit row: [u8]) {
+  row.fill(255)
+  for figure in @figures {
+    label = figure.label
+    if not (0 <= y < label.height) { continue }
+    for x, ink in label.ink[y * label.width..(y + 1) * label.width] {
+      at = 3 * (figure.label_offset + x)
+      row[at..at + 3].fill(255 - ink)
+    }
   }
 }
 

@@ -11,7 +11,9 @@ fn painted(background: [u8], poses: [([u8; 4], Int)]) -> List<u8> {
       else panic("there's a dancer")
   })
 
-  sheet = Sheet.new(background, size, cut, poses.map(((_, shift)) => Place { shift, center: 0 }))
+  labels = List.filled(poses.size, Label { width: 0, height: 0, ink: [] })
+  places = poses.map(((_, shift)) => Place { shift, center: 0 })
+  sheet = Sheet.new(background, size, cut, labels, places)
   var row = List.filled(3 * sheet.width, u8(99))
   sheet.paint_row(0, edit row)
   row
@@ -23,10 +25,12 @@ test "earlier poses are fainter, and later ones lie on top" {
     == gray([70, 130, 77, 0])
 }
 
-test "the stage is mirrored out to a shifted pose, on either side" {
+test "the stage is mirrored out to a margin past a shifted pose, on either side" {
   stage = gray([1, 2, 3, 4])
-  expect painted(stage, [([1, 2, 3, 200], 6)]) == gray([1, 2, 3, 4, 4, 3, 2, 1, 1, 200])
-  expect painted(stage, [([200, 2, 3, 4], -6)]) == gray([200, 4, 4, 3, 2, 1, 1, 2, 3, 4])
+  expect painted(stage, [([1, 2, 3, 200], 6)])
+    == gray([1, 2, 3, 4, 4, 3, 2, 1, 1, 200, 3, 4, 4, 3, 2])
+  expect painted(stage, [([200, 2, 3, 4], -6)])
+    == gray([3, 2, 1, 1, 2, 200, 4, 4, 3, 2, 1, 1, 2, 3, 4])
 }
 
 expect mirrored([1, 2, 3, 4, 5, 6], FrameSize { width: 2, height: 1 }) == [4, 5, 6, 1, 2, 3]
