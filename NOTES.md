@@ -3,7 +3,7 @@
 ## Open questions about the spec
 - **May the final pose move?** It "keeps its original pixels exactly", but a later pose is also the one that's shifted. We keep its colors and its height exactly, and shift it sideways like any other.
 - **Does "in order" mean across the page?** We take it to, since the sheet is for reading. So a pose is also shifted if the dancers doubled back, even where it would hide nothing.
-- **How much is "too much"?** We say more than 10% of a pose's pixels, counting all the later poses together. `--overlap` changes that.
+- **How much is "too much"?** We say more than 2% of a pose's pixels, counting all the later poses together. `--overlap` changes that.
 - **What are "raw frames"?** We take one file of 8-bit RGB frames with no header, which is ffmpeg's `rgb24`.
 
 ## What must always hold

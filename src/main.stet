@@ -12,17 +12,17 @@ import ./pose { Cutting }
 
 // Layers a dance's poses into one picture.
 data Options {
-  frames: cli.File,       // raw frames from a fixed camera, as ffmpeg's rgb24
-  size: FrameSize,        // the size of a frame, such as 1920x1080
-  fps: FrameRate,         // frames a second, such as 25 or 30000/1001
-  beats: Beats,           // seconds from the first frame, such as 0.5,1,1.5
-  out: cli.FileOrDash,    // the PNG file to write, or - for standard output
-  counts: Counts?,        // what to print beneath each pose (default: 1,2,3 and so on)
-  overlap: Percent = 10,  // how much of a pose the later ones may hide
-  order: Order?,          // the way that the poses read, if not the way that the dancers travel
-  reach: Reach = 70ms,    // how far from a beat's nearest frame to look for a stiller one
-  threshold: u8 = 30,     // a dancer differs from the stage by more than this, out of 255
-  speck: Size?,           // smaller pieces and gaps are noise (default: 1/10000 of a frame)
+  frames: cli.File,      // raw frames from a fixed camera, as ffmpeg's rgb24
+  size: FrameSize,       // the size of a frame, such as 1920x1080
+  fps: FrameRate,        // frames a second, such as 25 or 30000/1001
+  beats: Beats,          // seconds from the first frame, such as 0.5,1,1.5
+  out: cli.FileOrDash,   // the PNG file to write, or - for standard output
+  counts: Counts?,       // what to print beneath each pose (default: 1,2,3 and so on)
+  overlap: Percent = 2,  // how much of a pose the later ones may hide
+  order: Order?,         // the way that the poses read, if not the way that the dancers travel
+  reach: Reach = 70ms,   // how far from a beat's nearest frame to look for a stiller one
+  threshold: u8 = 30,    // a dancer differs from the stage by more than this, out of 255
+  speck: Size?,          // smaller pieces and gaps are noise (default: 1/10000 of a frame)
 }
   where counts is none or counts?.each_beat.size == beats.times.size,
     "--counts needs one count for each beat"
