@@ -9,8 +9,11 @@ const max_samples = 101
 const lanes = 128
 const part_bytes = 127 * lanes  // With a power of two, the samples would compete for cache sets.
 
-pub fn build(clip: Clip) -> List<u8> {
-  frames = sample_frames(clip.frame_count)
+// Looks only at the frames from `first` to `last`, inclusive.
+pub fn build(clip: Clip, first: Size, last: Size) -> List<u8> {
+  require first <= last < clip.frame_count
+
+  frames = sample_frames(last - first + 1).map(frame => first + frame)
 
   // Each job does several parts, so that it can reuse its buffer.
   job_bytes = 16 * part_bytes

@@ -30,19 +30,19 @@ pub FrameRate is FromText {
 // A time or a length of time, in microseconds.
 pub type Micros = Int where 0 <= it
 
-pub data Beats { times: List<Micros> }
+pub data Times { times: List<Micros> }
   where times.size > 0, every at in 1..times.size { times[at - 1] < times[at] }
 
-Beats is Shown {
+Times is Shown {
   fn text(self) -> Text {
     @times.map(time => Millionths.units(time).text().without_trailing_zeros()).join(",")
   }
 }
 
-pub Beats is FromText {
+pub Times is FromText {
   misfit = "must be times in seconds, each later than the one before, such as 0.5,1,1.5"
 
-  fn read(text: Str) -> Beats? {
+  fn read(text: Str) -> Times? {
     var times = List<Micros>()
     for word in text.replace(",", " ").words() {
       seconds = try Duration.from_float_seconds(try word.to_float())
@@ -51,7 +51,7 @@ pub Beats is FromText {
       times.push(time)
     }
 
-    if times.is_empty() { none } else { Beats { times } }
+    if times.is_empty() { none } else { Times { times } }
   }
 }
 

@@ -2,8 +2,8 @@ expect FrameRate.read("30000/1001") == FrameRate { frames: 30000, seconds: 1001 
 expect FrameRate.read("29.97") == FrameRate { frames: 29_970_000, seconds: 1_000_000 }
 expect FrameRate.read(each("0", "-25", "25/0", "25/", "fast")) is none
 
-expect Beats.read("0,0.5, 1.2500001\n2\n") == Beats { times: [0, 500_000, 1_250_000, 2_000_000] }
-expect Beats.read(each("", "1,1", "2,1", "-1", "1,x", "nan", "inf", "1e300")) is none
+expect Times.read("0,0.5, 1.2500001\n2\n") == Times { times: [0, 500_000, 1_250_000, 2_000_000] }
+expect Times.read(each("", "1,1", "2,1", "-1", "1,x", "nan", "inf", "1e300")) is none
 
 const ten_a_second = FrameRate { frames: 10, seconds: 1 }
 

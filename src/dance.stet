@@ -1,7 +1,7 @@
 // The whole job, from a clip and its beats to a sheet that's ready to be saved.
 import cores
 import ./background
-import ./beats { Beats, FrameRate, Micros, Window }
+import ./beats { FrameRate, Micros, Times, Window }
 import ./clip { Clip, FrameCount }
 import ./layout { Order, Percent, Spreading }
 import ./lettering { Counts }
@@ -9,10 +9,13 @@ import ./pose { Cutting, Pose }
 import ./sheet { Sheet }
 import ./stillness
 
+pub type Period = Times where it.times.size == 2, "must be two times, such as 0,1.5"
+
 pub data Request {
   rate: FrameRate,
-  beats: Beats,
+  beats: Times,
   counts: Counts,
+  background: Period?,  // With none, it's the whole clip.
   reach: Micros,
   cutting: Cutting,
   max_hidden: Percent,
@@ -28,15 +31,21 @@ MissingBeat is Shown {
       :after_the_end(beat, frame_count) =>
         "beat {beat} comes after the clip's {frame_count.with_noun("frame", "frames")}"
       :nobody_there(beat) =>
-        "nobody stands out from the background at beat {beat}. Try a lower --threshold, or a "
-          + "longer clip in which the dancers leave that spot"
+        "nobody stands out from the background at beat {beat}. Try a lower --threshold, or "
+          + "--background with a period when that spot is empty"
     }
   }
 }
 
+pub type BackgroundAfterTheEnd {}
+
+BackgroundAfterTheEnd is Shown {
+  fn text(self) -> Text { "--background goes past the end of the clip" }
+}
+
 pub fn make_sheet(clip: Clip, request: Request) -> Sheet {
   windows = beat_windows(request, clip.frame_count)
-  stage = background.build(clip)
+  stage = build_stage(clip, request)
   var poses = List<Pose>()
   for found in take cores.map(windows, window => find_pose(clip, window, stage, request.cutting)) {
     poses.push(found else fail MissingBeat.nobody_there(poses.size + 1))
@@ -64,6 +73,15 @@ fn beat_windows(request: Request, frame_count: FrameCount) -> List<Window> {
   }
 
   beats.windows(nearest, beats.frames_within(request.reach, request.rate, frame_count), frame_count)
+}
+
+fn build_stage(clip: Clip, request: Request) -> List<u8> {
+  period = request.background else return background.build(clip, 0, clip.frame_count - 1)
+  ends = period.times.map(time => {
+    beats.nearest_frame(time, request.rate, clip.frame_count) else fail BackgroundAfterTheEnd {}
+  })
+
+  background.build(clip, ends[0], ends[1])
 }
 
 // Returns the pose in the window's stillest frame that has anybody in it.

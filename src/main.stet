@@ -2,9 +2,9 @@
 import cli
 import io
 import system
-import ./beats { Beats, FrameRate }
+import ./beats { FrameRate, Times }
 import ./clip { Clip, FrameSize }
-import ./dance { Request }
+import ./dance { Period, Request }
 import ./layout { Order, Percent }
 import ./lettering { Counts }
 import ./png
@@ -15,11 +15,12 @@ data Options {
   frames: cli.File,      // raw frames from a fixed camera, as ffmpeg's rgb24
   size: FrameSize,       // the size of a frame, such as 1920x1080
   fps: FrameRate,        // frames a second, such as 25 or 30000/1001
-  beats: Beats,          // seconds from the first frame, such as 0.5,1,1.5
-  out: cli.FileOrDash,   // the PNG file to write, or - for standard output
+  beats: Times,          // seconds from the first frame, such as 0.5,1,1.5
+  out: cli.FileOrDash,   // the PNG file to write
   counts: Counts?,       // what to print beneath each pose (default: 1,2,3 and so on)
   overlap: Percent = 2,  // how much of a pose the later ones may hide
   order: Order?,         // the way that the poses read, if not the way that the dancers travel
+  background: Period?,   // the seconds to take the empty stage from (default: the whole clip)
   reach: Reach = 70ms,   // how far from a beat's nearest frame to look for a stiller one
   threshold: u8 = 30,    // a dancer differs from the stage by more than this, out of 255
   speck: Size?,          // smaller pieces and gaps are noise (default: 1/10000 of a frame)
@@ -38,6 +39,7 @@ Options is cli.Cli {
   counts as "-c --counts LIST",
   overlap as "--overlap PERCENT",
   order as "--order",
+  background as "--background FROM,TO",
   speck as "--speck PIXELS"
 }
 
@@ -47,6 +49,7 @@ fn Options.request(self) -> Request {
     rate: @fps,
     beats: @beats,
     counts: @counts else Counts.from_one_to(@beats.times.size),
+    background: @background,
     reach: @reach.micros(),
     cutting: Cutting { threshold: @threshold, min_area },
     max_hidden: @overlap,

@@ -157,13 +157,24 @@ test "an empty frame isn't picked for being still" with scenarios {
   })
 }
 
+test "a dancer who stays put needs a period when the stage is empty" with scenarios {
+  dancer = on_the_spot[0]
+  with_frames(film([dancer, dancer, dancer, none, none]), () => {
+    expect run_command("in -s 60x30 -r 1 -o out -b 1").exit_code == 1
+    expect_dancer(sheet_for("-b 1 --background 2,5"), 1, dancer, 0, 256)
+    expect run_command("in -s 60x30 -r 1 -o out -b 1 --background 3,6")
+      == refused("--background goes past the end of the clip")
+    expect run_command("in -s 60x30 -r 1 -o out -b 1 --background 3").exit_code == 2
+  })
+}
+
 test "a beat that can't be shown is an error, and nothing is saved" with scenarios {
   with_frames(film(on_the_spot), () => {
     expect run_command("in -s 60x30 -r 1 -o out -b 0,5.1")
       == refused("beat 2 comes after the clip's 5 frames")
     expect run_command("in -s 60x30 -r 1 -o out -b 0,1,3,4") == refused(
-      "nobody stands out from the background at beat 3. Try a lower --threshold, or a longer clip "
-        + "in which the dancers leave that spot"
+      "nobody stands out from the background at beat 3. Try a lower --threshold, or --background "
+        + "with a period when that spot is empty"
     )
 
     for options in ["-b 1,0", "-b 0,1 -c 1", "-b 1 --overlap 100", "-b 1 --reach=-1s", ""] {
