@@ -121,19 +121,19 @@ test "two beats that fall on one frame both appear" with scenarios {
   })
 }
 
-// Expects bare paper below the stage, apart from these counts, centered on these columns.
+// Expects bare paper below the brackets, apart from these counts, centered on these columns.
 fn expect_counts(sheet: Picture, counts: [(Str, Int)]) {
   expect sheet.height == height + 26
-  var paper = List.filled(3 * sheet.width * 26, u8(255))
+  var paper = List.filled(3 * sheet.width * 21, u8(255))
   for (count, center) in counts {
     label = lettering.draw(count, 16)
     for at, ink in label.ink {
-      (x, y) = (center - label.width / 2 + at % label.width, 5 + at / label.width)
+      (x, y) = (center - label.width / 2 + at % label.width, at / label.width)
       for channel in 0..3 { paper[3 * (y * sheet.width + x) + channel] = 255 - ink }
     }
   }
 
-  expect sheet.bytes[3 * sheet.width * height..] == paper
+  expect sheet.bytes[3 * sheet.width * (height + 5)..] == paper
 }
 
 test "each count is beneath its pose, whichever way the dancers travel" with scenarios {
@@ -141,6 +141,25 @@ test "each count is beneath its pose, whichever way the dancers travel" with sce
     expect_counts(sheet_for("-b 0,2,4"), [("1", 6), ("2", 30), ("3", 54)])
     write_file("in", film(crossing.reversed()))
     expect_counts(sheet_for("-b 0,2,4 -c 5,&,6"), [("5", 54), ("&", 30), ("6", 6)])
+  })
+}
+
+test "a bracket shows which dancers a count belongs to" with scenarios {
+  with_frames(film(on_the_spot), () => {
+    sheet = sheet_for("-b 0,1 --overlap 0")
+    rows = List.filled_by(5, y => {
+      List
+        .filled_by(width, x => if sheet.pixel(x, height + y)[0] < 255 { "#" } else { "." })
+        .join("")
+    })
+
+    expect rows.join("\n") == """
+      ............................................................
+      ....................#.............#..........#.............#
+      ....................###############..........###############
+      ............................................................
+      ............................................................
+      """
   })
 }
 

@@ -1,5 +1,6 @@
 // Paints the finished picture, one row at a time: the stage, and then a strip of paper with
 // the counts.
+import ./brackets { Bracket }
 import ./clip { FrameSize }
 import ./layout { Place }
 import ./lettering { Label }
@@ -24,6 +25,7 @@ pub type Sheet {
   background: List<u8>,
   mirrored_background: List<u8>,
   figures: List<Figure>,
+  brackets: List<Bracket>,
 }
 
 pub type TooWide { width: Int }
@@ -52,9 +54,10 @@ pub fn Sheet.new(
     poses.size == places.size,
     labels.size == places.size
 
+  spans = poses.map(pose => pose.shape.span())
   var left = 0, right: Int = frame_size.width
   for index, place in places {
-    span = poses[index].shape.span()
+    span = spans[index]
     label_start = label_left(labels[index], place)
     left = min(left, min(span.start + place.shift, label_start))
     right = max(right, max(span.end + place.shift, label_start + labels[index].width))
@@ -71,6 +74,12 @@ pub fn Sheet.new(
     figures.push(Figure { pose, offset: place.shift - left, label, label_offset })
   }
 
+  on_sheet = List.filled_by(figures.size, index => {
+    offset = figures[index].offset
+    Bracket { start: spans[index].start + offset, end: spans[index].end + offset }
+  })
+
+  centers = places.map(place => place.center - left)
   Sheet {
     width,
     height: frame_size.height + label_height(frame_size) + 2 * margin(frame_size),
@@ -79,6 +88,7 @@ pub fn Sheet.new(
     mirrored_background: mirrored(background, frame_size),
     background,
     figures,
+    brackets: brackets.kept_apart(on_sheet, centers, margin(frame_size)),
   }
 }
 
@@ -100,7 +110,7 @@ pub fn Sheet.paint_row(self, y: Size, edit row: [u8]) {
   if y < @frame_size.height {
     @paint_stage(y, edit row)
   } else {
-    @paint_counts(y - @frame_size.height - margin(@frame_size), edit row)
+    @paint_paper(y - @frame_size.height, edit row)
   }
 }
 
@@ -128,9 +138,14 @@ fn Sheet.paint_background(self, y: Size, edit row: [u8]) {
   }
 }
 
-// `y` is a row of the labels, and is outside them in the margins above and below.
-fn Sheet.paint_counts(self, y: Int, edit row: [u8]) {
+// The paper has the brackets in its top margin, then the counts, and then a bare margin.
+fn Sheet.paint_paper(self, y: Size, edit row: [u8]) {
   row.fill(255)
+  for bracket in @brackets { bracket.paint_row(y, margin(@frame_size) * 3 / 4, edit row) }
+  @paint_counts(y - margin(@frame_size), edit row)
+}
+
+fn Sheet.paint_counts(self, y: Int, edit row: [u8]) {
   for figure in @figures {
     label = figure.label
     if not (0 <= y < label.height) { continue }

@@ -1,0 +1,41 @@
+// Draws a bracket above each count. Without it, one line of dancers seems to run on into the next.
+
+// The columns from `start` up to, but not including, `end`.
+pub data Bracket { start: Int, end: Int }
+
+const gray = 110
+
+// Narrows each pose's span so that it stops `gap` short of halfway to its neighbors' centers. The
+// centers may be in either order.
+pub fn kept_apart(spans: [Bracket], centers: [Int], gap: Size) -> List<Bracket> {
+  require spans.size == centers.size
+
+  var brackets = copy spans
+  for at in 1..centers.size {
+    (left, right) = if centers[at - 1] < centers[at] { (at - 1, at) } else { (at, at - 1) }
+    halfway = (centers[left] + centers[right]).floor_div(2)
+    brackets[left].end = min(brackets[left].end, halfway - gap)
+    brackets[right].start = max(brackets[right].start, halfway + gap)
+  }
+
+  brackets
+}
+
+// Paints row y of a band that's `height` rows tall: a rule, with a tick that rises from each end.
+pub fn Bracket.paint_row(self, y: Int, height: Size, edit row: [u8]) {
+  thickness = max(height / 6, 1)
+  if height - thickness <= y < height {
+    row[3 * @start..3 * @end].fill(gray)
+  } else if height / 3 <= y < height {
+    tick = min(thickness, @end - @start)
+    row[3 * @start..3 * (@start + tick)].fill(gray)
+    row[3 * (@end - tick)..3 * @end].fill(gray)
+  }
+}
+
+test "brackets stop short of each other, in either order" {
+  spans = [Bracket { start: 0, end: 14 }, Bracket { start: 8, end: 20 }]
+  expected = [Bracket { start: 0, end: 9 }, Bracket { start: 11, end: 20 }]
+  expect kept_apart(spans, [6, 14], 1) == expected
+  expect kept_apart(spans.reversed(), [14, 6], 1) == expected.reversed()
+}
