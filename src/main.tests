@@ -229,3 +229,33 @@ test "whatever fails, the sheet is the old one or the new one" with scenarios {
     check_all_or_nothing("in -s 60x30 -r 1 -b 0 -o out")
   })
 }
+
+data AnyDancer { left: u8, top: u8, wide: u8, tall: u8 }
+
+fn AnyDancer.on_stage(self) -> Dancer {
+  (left, top) = (Int(@left) % width, Int(@top) % height)
+  Dancer { left, top, wide: 1 + @wide % (width - left), tall: 1 + @tall % (height - top) }
+}
+
+test "wherever the dancers stand, the last pose is whole, exact and at its own height" (
+  dancers: [AnyDancer; 3],
+  overlap: Percent,
+) with scenarios {
+  var frames: List<Dancer?> = [none]
+  for dancer in dancers { frames.push(dancer.on_stage()) }
+  with_frames(film(frames), () => {
+    sheet = sheet_for("-b 1,2,3 --background 0,0.1 --overlap {overlap}")
+
+    // A faded pose is never this red, so these are the last pose's pixels.
+    var found = List<(Int, Int)>()
+    for y in 0..height {
+      for x in 0..sheet.width {
+        if sheet.pixel(x, y)[0] == dancer_color(3, 0, 0)[0] { found.push((x, y)) }
+      }
+    }
+
+    last = dancers[2].on_stage()
+    expect found.size == last.wide * last.tall
+    expect_dancer(sheet, 3, last, found[0].0 - last.left, 256)
+  })
+}

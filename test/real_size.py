@@ -1,0 +1,95 @@
+#!/usr/bin/env python3
+"""Runs the built program on clips of a real size, and reads its sheets with Python's own zlib."""
+import os
+import random
+import struct
+import subprocess
+import zlib
+
+rng = random.Random(1)
+
+
+def make_sheet(width, height, beats):
+    """Returns the sheet's width, and its rows as they are before the PNG filter is undone."""
+    times = ",".join(str(frame / 30) for frame in beats)
+    options = f"-s {width}x{height} -r 30 -b {times} --overlap 0 --reach 0s -o -"
+    png = subprocess.check_output([os.environ["PROGRAM"], "clip", *options.split()])
+    os.remove("clip")
+
+    assert png[:16] == b"\x89PNG\r\n\x1a\n\0\0\0\x0dIHDR" and png[24:29] == b"\x08\x02\0\0\0"
+    stream, at = bytearray(), 8
+    while at < len(png):
+        size, kind = struct.unpack_from(">I4s", png, at)
+        end = at + 8 + size
+        assert zlib.crc32(png[at + 4:end]).to_bytes(4, "big") == png[end:end + 4]
+        stream += png[at + 8:end] if kind == b"IDAT" else b""
+        at = end + 4
+    assert kind == b"IEND"
+
+    sheet_width, sheet_height = struct.unpack_from(">II", png, 16)
+    filtered, stride = zlib.decompress(stream), 1 + 3 * sheet_width
+    assert len(filtered) == stride * sheet_height
+    return sheet_width, [filtered[at:at + stride] for at in range(0, len(filtered), stride)]
+
+
+def unfilter(lines):
+    above = bytes(len(lines[0]) + 2)
+    for line in lines:
+        assert line[0] == 4
+        row = bytearray(3)
+        for at, byte in enumerate(line[1:]):
+            a, b, c = row[at], above[at + 3], above[at]
+            to_a, to_b, to_c = abs(b - c), abs(a - c), abs(a + b - 2 * c)
+            row.append((byte + (a if to_a <= min(to_b, to_c) else b if to_b <= to_c else c)) % 256)
+        yield row[3:]
+        above = row
+
+
+def noise(size, darkest):
+    return rng.randbytes(size).translate(bytes(darkest + byte % 64 for byte in range(256)))
+
+
+def test_every_pixel_of_the_stage():
+    """A dancer crosses a textured stage. The clip is longer than the background's sample."""
+    width, height, wide, tall = 641, 360, 100, 200
+    stage = [noise(3 * width, 0) for _ in range(height)]
+    dancer = [noise(3 * wide, 192) for _ in range(tall)]
+    with open("clip", "wb") as clip:
+        for frame in range(130):
+            rows = [bytearray(row) for row in stage]
+            for y, pixels in enumerate(dancer):
+                rows[frame + y][12 * frame:12 * frame + 3 * wide] = pixels
+            clip.write(b"".join(rows))
+
+    # The second pose was danced at column 240, and has to clear the first, which ends at 300.
+    expected = [bytearray(row) for row in stage]
+    for top, left, opacity in ((50, 200, 112), (60, 300, 256)):
+        for y, pixels in enumerate(dancer):
+            row = expected[top + y]
+            for at, byte in enumerate(pixels, 3 * left):
+                row[at] = (byte * opacity + row[at] * (256 - opacity) + 128) // 256
+
+    _, lines = make_sheet(width, height, [50, 60])
+    assert list(unfilter(lines[:height])) == expected
+
+
+def test_a_minute_of_full_hd():
+    """The file is 11 GB, nearly all of it a hole. A dancer is on one spot at each of 120 beats."""
+    width, height, left, wide, tall = 1920, 1080, 800, 300, 12
+    beats = range(14, 1800, 15)
+    with open("clip", "wb") as clip:
+        clip.truncate(1800 * 3 * width * height)
+        for frame in beats:
+            dancer = [noise(3 * wide, 192) for _ in range(tall)]
+            for y, pixels in enumerate(dancer):
+                clip.seek(3 * ((frame * height + y) * width + left))
+                clip.write(pixels)
+
+    sheet_width, lines = make_sheet(width, height, beats)
+    end = left + wide * len(beats)
+    assert sheet_width == end + 30
+    assert [row[3 * (end - wide):3 * end] for row in unfilter(lines[:tall])] == dancer
+
+
+test_every_pixel_of_the_stage()
+test_a_minute_of_full_hd()
