@@ -57,6 +57,16 @@ pub Times is FromText {
 
 // Returns none if the clip has ended by then. Of two frames that are as near, it takes the later.
 pub fn nearest_frame(time: Micros, rate: FrameRate, frame_count: FrameCount) -> Size? {
+  // A time is refused only if it's past the end of the last frame.
+  claim (result is none) == (time * rate.frames > frame_count * rate.seconds * 1_000_000)
+
+  // The frame is in the clip, and no other frame is nearer.
+  claim if result is some(frame) {
+    frame < frame_count and every other in 0..frame_count {
+      time_apart(frame, time, rate) <= time_apart(other, time, rate)
+    }
+  }
+
   // These are in units that make both a time and a frame's length whole numbers.
   moment = i128(time) * rate.frames
   frame_length = i128(rate.seconds) * micros_per_second
@@ -64,8 +74,15 @@ pub fn nearest_frame(time: Micros, rate: FrameRate, frame_count: FrameCount) -> 
   Int(min((2 * moment + frame_length) / (2 * frame_length), frame_count - 1))
 }
 
+// The time between a frame and a moment, in microseconds, multiplied by `rate.frames`.
+spec fn time_apart(frame: Int, time: Int, rate: FrameRate) -> Int {
+  (frame * rate.seconds * 1_000_000 - time * rate.frames).abs()
+}
+
 // Returns how many whole frames fit in `length`, up to the clip's own number.
 pub fn frames_within(length: Micros, rate: FrameRate, frame_count: FrameCount) -> Size {
+  claim result * rate.seconds * 1_000_000 <= length * rate.frames
+
   Int(min(i128(length) * rate.frames / (i128(rate.seconds) * micros_per_second), frame_count))
 }
 
@@ -77,6 +94,23 @@ pub data Window { first: Size, nearest: Size, last: Size } where first <= neares
 pub fn windows(nearest: [Size], reach: Size, frame_count: FrameCount) -> List<Window> {
   require every frame in nearest { frame < frame_count }
   require every at in 1..nearest.size { nearest[at - 1] <= nearest[at] }
+
+  // Each beat has one window, which is inside the clip and within reach of its nearest frame.
+  claim result.size == nearest.size
+  claim every at, window in result {
+    window.nearest == nearest[at]
+      and nearest[at] - reach <= window.first
+      and window.last <= min(nearest[at] + reach, frame_count - 1)
+  }
+
+  // A later beat never gets an earlier frame, nor the same one unless it's the nearest to both.
+  claim every at in 1..result.size {
+    if nearest[at - 1] == nearest[at] {
+      result[at - 1].last <= result[at].first
+    } else {
+      result[at - 1].last < result[at].first
+    }
+  }
 
   List.filled_by(nearest.size, at => {
     frame = nearest[at]

@@ -30,6 +30,15 @@ type Layer { shift: Int, showing: Shape, min_showing: Int }
 // Shifts each pose as little as it can, so that it comes after the one before, and hides too much
 // of no earlier one.
 pub fn spread(shapes: [Shape], frame_width: Size, spreading: Spreading) -> List<Place> {
+  // Every pose gets one place, and the first stays where it was danced.
+  claim result.size == shapes.size
+  claim if result.size > 0 { result[0].shift == 0 }
+
+  // Their centers are in order across the page, with room for the counts.
+  claim every at in 1..result.size {
+    spreading.order.sign * (result[at].center - result[at - 1].center) >= spreading.count_spacing
+  }
+
   sign = spreading.order.sign
   var places = List<Place>(), layers = List<Layer>()
   for shape in shapes {

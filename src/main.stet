@@ -64,6 +64,9 @@ OutputIsInput is Shown {
 }
 
 fn run(options: Options) {
+  // The only file that's changed is the sheet, which is saved whole or not at all.
+  claim never uses files except [files.read, io.save_or_print]
+
   if options.out.path() is some(out) and io.is_same_file(out, options.frames.path()) {
     fail OutputIsInput {}
   }

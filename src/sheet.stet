@@ -107,10 +107,22 @@ fn mirrored(picture: [u8], size: FrameSize) -> List<u8> {
 pub fn Sheet.paint_row(self, y: Size, edit row: [u8]) {
   require y < @height, row.size == 3 * @width
 
+  // The last pose is on the sheet exactly as it was cut out, and in the same rows.
+  claim if y < @frame_size.height and @figures.last() is some(last) {
+    every run in last.pose.shape.rows[y] { is_copied(run, last.pose.strips[y], last.offset, row) }
+  }
+
   if y < @frame_size.height {
     @paint_stage(y, edit row)
   } else {
     @paint_paper(y - @frame_size.height, edit row)
+  }
+}
+
+// Whether the row has each of a run's bytes unchanged, `offset` pixels to the right.
+spec fn is_copied(run: Run, strip: Strip, offset: Int, row: [u8]) -> Bool {
+  every at in 3 * run.start..3 * run.end {
+    row.get(at + 3 * offset) is some(byte) and strip.bytes.get(at - 3 * strip.left) == byte
   }
 }
 
@@ -164,7 +176,15 @@ fn opacity(index: Size, pose_count: Size) -> Opacity {
 }
 
 fn paste(runs: [Run], strip: Strip, offset: Int, opacity: Opacity, edit row: [u8]) {
-  for run in runs {
+  claim if opacity == 256 {
+    every run in runs { is_copied(run, strip, offset, row) }
+  }
+
+  for done, run in runs {
+    invariant if opacity == 256 {
+      every at in 0..done { is_copied(runs[at], strip, offset, row) }
+    }
+
     blend(
       strip.bytes[3 * (run.start - strip.left)..3 * (run.end - strip.left)],
       opacity,
@@ -175,6 +195,7 @@ fn paste(runs: [Run], strip: Strip, offset: Int, opacity: Opacity, edit row: [u8
 
 simd fn blend(over: [u8], opacity: Opacity, edit under: [u8]) {
   require over.size == under.size
+  claim if opacity == 256 { under == over }
 
   for at in 0..under.size {
     under[at] = u8((u16(over[at]) * opacity + u16(under[at]) * (256 - opacity) + 128) >> 8)
