@@ -35,6 +35,7 @@ pub fn spread(shapes: [Shape], frame_width: Size, spreading: Spreading) -> List<
   claim if result.size > 0 { result[0].shift == 0 }
 
   // Their centers are in order across the page, with room for the counts.
+  claim every at, place in result { place.center == shapes[at].center() + place.shift }
   claim every at in 1..result.size {
     spreading.order.sign * (result[at].center - result[at - 1].center) >= spreading.count_spacing
   }

@@ -180,11 +180,7 @@ fn paste(runs: [Run], strip: Strip, offset: Int, opacity: Opacity, edit row: [u8
     every run in runs { is_copied(run, strip, offset, row) }
   }
 
-  for done, run in runs {
-    invariant if opacity == 256 {
-      every at in 0..done { is_copied(runs[at], strip, offset, row) }
-    }
-
+  for run in runs {
     blend(
       strip.bytes[3 * (run.start - strip.left)..3 * (run.end - strip.left)],
       opacity,
