@@ -187,6 +187,78 @@ test "a dancer who stays put needs a period when the stage is empty" with scenar
   })
 }
 
+// A clip of one pixel at 30 frames a second. "AAA" is a dancer, and "zzz" is the bare stage.
+const one_pixel = "in -s 1x1 -r 30 --reach 0s -o out"
+
+fn expect_pixel(options: Str, color: Str) {
+  expect run_command("{one_pixel} {options}") == CommandResult {}
+  sheet = saved_sheet()
+  expect sheet.pixel(sheet.width / 2, 0)[..] == color.bytes
+}
+
+fn expect_nobody(options: Str) {
+  expect run_command("{one_pixel} {options}") == refused(
+    "nobody stands out from the background at beat 1. Try a lower --threshold, or --background "
+      + "with a period when that spot is empty"
+  )
+}
+
+// The spot is clear in 8 frames of every 15.
+fn minute_of_linked_arms() -> Text { ("AAA".repeat(7) + "zzz".repeat(8)).repeat(120) }
+
+test "a spot that's clear in just over half of a minute is bare stage" with scenarios {
+  with_frames(minute_of_linked_arms(), () => {
+    expect_pixel("-b 0", "AAA")
+    expect_nobody("-b 0.3")
+  })
+}
+
+test "a long --background period counts all of its frames, and no others" with scenarios {
+  with_frames("AAA".repeat(300) + minute_of_linked_arms(), () => {
+    expect_pixel("-b 0 --background 10,70", "AAA")
+  })
+}
+
+test "one frame more than half decides the background" with scenarios {
+  with_frames("zzzAAA".repeat(300) + "zzz", () => {
+    expect_pixel("-b 0.1", "AAA")
+    write_file("in", "AAAzzz".repeat(300) + "AAA")
+    expect_pixel("-b 0.1", "zzz")
+  })
+}
+
+test "of two middle values, the background is the darker" with scenarios {
+  with_frames("zzzAAA".repeat(300), () => {
+    expect_nobody("-b 0.1")
+    write_file("in", "AAAzzz".repeat(300))
+    expect_nobody("-b 0")
+  })
+}
+
+test "red, green and blue each have their own exact median" with scenarios {
+  // Only the first of these 501 frames has a median in any channel, and it has all three.
+  frames = """
+    5Kq9Ev3By0Uf8Fu7Tm7Zi4Hr3Jv4Ix9Ms6Uz2Co7Gy9Wz9Qg9Gj4Da1Hs3Ar6Ii3Et4Ih3Et2Iz4Ft8Tu2Cy8Wo4Gv
+    7Gn7Nl8Hz1Hm8Fg1Ta2Av7Ph9Di1Hn6Ya6Tk2Zr1Gr6Cs9Pu6Sc6Ab8Id7Ok7Mj2Fx9Eo0Wv9Lz2Jx7Ao2Xw4Hi2Tl
+    6Qf2Tf3Sm7Hf1Qj6Ln2Cv1Vr9Cl3Fk2Vz0Al8Ms2Gr2Gg6Rm9Wg8Bw3Dy0Td6Db7Gu7Hr4Lt0Ba6Se8Pk6Rk8Ms9Bz
+    7Go9Bl3Nm6Ay7Bd4Ew1Qh6Ix4Cx8Xh2Yz3Yf6Uv4Uy0Hl2Qv2Bx8Xv6Cw9Ds0Ga4Zh0Qs7Fz6Md9Zv7Ap4Ef3Cr1Rx
+    9Iu7Wr8Hd7Hw8Cw2Bk6Tt0Mj3Fl9Td3Uk8Wp6Cu1Lu0Gx2Ya2Xp6Qp3Jk8Az2Px9Yb9Zi9As2Mh2Ci3Eo1Zn4Wo0Ou
+    2Mw1Ty4Ys4Rx9Cl0Cr4Eh0Et7Wc4Iv6My3Dt2Cw1Is6Ac3Tr2Sx8Qv9Bn7Ia8Sy4Om4Ed0Hv9Pw4Ru2Vm3Nh8Yd2Dl
+    8Hy8Nb1Ln0Ym2Co0Sf3Sk6Xx6Qt6Qk0Wt6Ma0Df3Lw7Ag8Rx1By8Hc0Au3Vy1Ux6Av8Aa3Up9Gv7Pp0Qe2Hy2Qg8Eb
+    9Iu7Hr1Yx9Zz2Zg1Bu4Nw2Lw8Ri1Zw9Ck4Aw8Im7Ck6Gz4Cy6Rs0On8Pu4Jt9Nl1Hu8Am2Ec0Uw7Eg1Oz6Dw7Am2Ya
+    2Tc6Ox9Eh4Da9Js2Ik2Tn2Hp3Bn8Lg4Cz2Fu9Oc6Ns8Ud9Ot6Lc6Ox7Gj3Cz8Wy4Rp0Ww3Rl7Eg3Ad6An9Hb6Pj0Ay
+    8If8Pg4Rg7Nu4Cw1Hj1Dx3Wy9Aw9Pz6Ax8Qy8Iu0Oj6Gf7Mx9Ms2Gn6Cf2Hr0Nd7Uo0Zu7Rw2Ef7Aw6Nh9Wv3Ux1Ay
+    3Uz3Ca8Ew2Jz4Pt9Qg4Cy3Hs3Vm7Hc4Xy1Br7Ej3Fj2Bw6Lv7Uk3Ga9Pm7Vc1Ur7Lz6Iu6Qj2Sd1Pu3Yv0Nv0Is4Qm
+    3Mf3Pv4Ip6Zr1Uy4Gl0Rv2Ca4Mi2Hc4Fx6Gl6Zw4Jz7At8Ty7Ip1Jw4Qu3Xi6If1Ev0Ek6Yj3Zm7Jo4Ya9Sk9Vi9Yt
+    6Bz6Lz4Sx1Dc8Nu9Is2Ud4Ch7Fx8Cm0Oz6Fz3Wp6Lr8Mw4Cv8Rc9Sx2Du9Op9Tw4Hy9Vj9Qp6Qz6Qs9Sv7Eh9Yb0Il
+    9Ae9Hu2Vg6Ht4Dg3Ft1Cg3He8Ao4Ss0Et6Rg6Hk3Ej6Ng8Jk1Rs0Iw2Fu8Cd7Hu1Iw7Ht6Fv6Tz6Ud4Gu8Fk4Or7Dn
+    4He8Qs6Io7Mp6Ej9Cx9Xy6Ee8Ps7Eg3Tu4Fe9Eu2St6Bt7Yw9Eu7Ct3Zg1Ee2Fg4Ft9Pt7Rg7Qh0Rz8Sl6Oi1Vr1Cx
+    4Ep8Sr0Wi0Dy2Ny2Tn3Aw2Nr3Bk8Dd6Ms8Yr6Ii8Yo0Rp6Fk4Gu4Fw6Cm4Lu7Zi0Sf0Fv4Qd2Gj9In4Dk8Qh4Xr6Jv
+    9Qx6Wd8Vx1Nv8Gm4Yx8Mm7Ad2Fa2Eo0Os7Gb9Bx9Zs0Cp4Ug0Ul9Au6Ub7Bs8Pn
+    """
+  with_frames(frames.replace("\n", ""), () => expect_nobody("-b 0 --threshold 0"))
+}
+
 test "a beat that can't be shown is an error, and nothing is saved" with scenarios {
   with_frames(film(on_the_spot), () => {
     expect run_command("in -s 60x30 -r 1 -o out -b 0,5.1")
