@@ -1,3 +1,62 @@
+import random
+import system { FakeDisk }
+import ./clip { FrameSize }
+
+with Fs, Disk, FileInfo, FileControl = FakeDisk.new()
+
+type Width = Int where 1 <= it <= 50
+type Length = Int where 1 <= it <= 1200
+
+fn clip_of(frames: [List<u8>], size: FrameSize) -> Clip {
+  Fs.files["clip"] = frames.join([])
+  Clip.open("clip", size)
+}
+
+// Sorts each channel of each pixel, and takes the middle value or the darker of two.
+fn sorted_medians(frames: [List<u8>]) -> List<u8> {
+  List.filled_by(
+    frames[0].size,
+    at => frames.map(frame => frame[at]).sorted()[(frames.size - 1) / 2],
+  )
+}
+
+test "the background is the median of every frame in its period" (
+  width: Width,
+  length: Length,
+  before: u8,
+  after: u8,
+  darkest: u8,
+  spread: u8,
+  seed: u64,
+) {
+  var rng = random.new(seed)
+  frames = List.filled_by(length + before + after, _ => {
+    List.filled_by(3 * width, _ => darkest +% u8(rng.below(Int(spread) + 1)))
+  })
+
+  clip = clip_of(frames, FrameSize { width, height: 1 })
+  expect build(clip, before, before + length - 1) == sorted_medians(frames[before..before + length])
+}
+
+test "no dancer marks a spot that's clear in most frames, even by one" (
+  stage: [[u8; 3]; 4],
+  dancer: [u8; 3],
+  length: Length,
+  seed: u64,
+) {
+  var rng = random.new(seed), frames = List.filled(length, List<u8>())
+  for color in stage {
+    var is_clear = List.filled_by(length, frame => frame <= length / 2)
+    rng.shuffle(edit is_clear)
+    for at, edit frame in frames {
+      frame.extend(if is_clear[at] { color } else { dancer })
+    }
+  }
+
+  clip = clip_of(frames, FrameSize { width: 2, height: 2 })
+  expect build(clip, 0, length - 1) == stage.flat_map(color => copy color[..])
+}
+
 test "each median is the middle of its sorted column" (
   count: SampleCount,
   darkest: u8,
