@@ -12,18 +12,19 @@
 3. Every beat that I asked for is on the sheet once, in order, with its count beneath it. Otherwise I get an error, and no sheet.
 4. No pose is hidden by more than I allowed, or cut off by the sheet's edge.
 5. Each pose comes from a frame near its beat.
-6. A dancer leaves no trace in the background at any spot that's clear most of the time.
+6. A dancer leaves no trace in the background at any spot that's clear in more than half of the frames, even by one frame, in a clip of any length.
 7. My frames are never overwritten, and a run that fails leaves my old sheet whole.
 
 ## Other rules
 - Frame 0 is at time 0. A beat halfway between two frames takes the later, and one during the last frame takes that.
 - Beat times are rounded to a microsecond, and each has to be later than the one before. Two that fall on one frame show that pose twice.
 - A beat with nobody in any frame within reach is an error.
-- The medians come from at most 101 frames, spread unevenly through the clip, and the same ones on every run. Of two middle values, the darker is taken.
+- A background pixel's red, green and blue are each the true median of every frame in the clip, or in the `--background` period. That period includes the frames nearest to both of its ends. Of two middle values, the darker is taken.
 - Everything that differs from the background in a frame is one pose, including shadows and passers-by. A change of exposure isn't corrected.
 - The first pose never moves, and the others only move the way that the counts read. That's right to left if the last pose is more than a twentieth of the frame left of the first.
 - A pose is also shifted to make room for its count, and so that one line of dancers doesn't stand in the gaps of another.
 - Earlier poses go evenly from 44% to 81% opaque.
 - Past the frame's edges the background is mirrored, and so is any writing on it.
 - A count is beneath its pose's center of mass, under a bracket that stops short of its neighbors'.
+- A clip may be far larger than memory.
 - The frames have to be in a regular file, and not a pipe. A frame's sides are at most 1,000,000 pixels.

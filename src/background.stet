@@ -1,86 +1,109 @@
 // Builds a picture of the empty stage, as the median of each channel of each pixel over time.
+//
+// Every frame counts, but none is kept, so memory doesn't grow with the clip's length. A median is
+// the largest value that has no more than half of the other frames below it. One pass over the
+// frames finds its high hex digit, by counting those below each guess, and another its low digit.
 import cores
-import random
-import ./clip { Clip, FrameCount }
-
-// More frames than this barely change a median. It has to fit the kernel's 8-bit counters.
-const max_samples = 101
+import ./clip { Clip, Part }
 
 const lanes = 128
-const part_bytes = 127 * lanes  // With a power of two, the samples would compete for cache sets.
+const part_bytes = 255 * lanes  // With a power of two, a batch's rows would compete for cache sets.
+const batch_frames = 128        // This has to fit count_below's 8-bit counters.
 
-// Looks only at the frames from `first` to `last`, inclusive.
+// Looks at all the frames from `first` to `last`, inclusive. Of two middle values, it takes the
+// darker.
 pub fn build(clip: Clip, first: Size, last: Size) -> List<u8> {
   require first <= last < clip.frame_count
 
-  frames = sample_frames(last - first + 1).map(frame => first + frame)
+  parts = List.filled_by(clip.size.bytes().ceil_div(part_bytes), index => {
+    offset = index * part_bytes
+    Part { offset, size: min(part_bytes, clip.size.bytes() - offset) }
+  })
 
-  // Each job does several parts, so that it can reuse its buffer.
-  job_bytes = 16 * part_bytes
-  starts = List.filled_by(clip.size.bytes().ceil_div(job_bytes), job => job * job_bytes)
-  cores
-    .map(starts, start => {
-      medians_between(clip, frames, start, min(start + job_bytes, clip.size.bytes()))
-    })
-    .join([])
+  cores.map(parts, part => part_medians(clip, first, last + 1, part)).join([])
 }
 
-// Returns every frame of a short clip, or else one from each of `max_samples` equal stretches.
-// Even spacing could fall in step with the dance, and see the same pose every time.
-fn sample_frames(frame_count: FrameCount) -> List<Int> {
-  sample_count = min(frame_count, max_samples)
-  var rng = random.new(0), frames = List<Int>()
-  for stretch in 0..sample_count {
-    start = stretch * frame_count / sample_count
-    end = (stretch + 1) * frame_count / sample_count
-    frames.push(start + rng.below(end - start))
-  }
-
-  frames
+fn part_medians(clip: Clip, first: Size, end: Size, part: Part) -> List<u8> {
+  var medians = List.filled(part.size.ceil_div(lanes), [u8(0); lanes])
+  find_digits(clip, first, end, part, 16, edit medians)
+  find_digits(clip, first, end, part, 1, edit medians)
+  List.filled_by(part.size, at => medians[at / lanes][at % lanes])
 }
 
-fn medians_between(clip: Clip, frames: [Int], start: Size, end: Size) -> List<u8> {
-  stride = min(part_bytes, (end - start).round_up(lanes))
-  var samples = List.filled(frames.size * stride, u8(0)), medians = List<u8>()
-  for offset in start..end by stride {
-    size = min(stride, end - offset)
-    for index, frame in frames {
-      clip.read_part(frame, offset, edit samples[index * stride..index * stride + size])
-    }
-
-    for column in 0..size by lanes {
-      medians.extend(column_medians(samples[column..], stride, frames.size))
+// Adds to each median its digit that's worth `place`. It already has any higher one.
+fn find_digits(clip: Clip, first: Size, end: Size, part: Part, place: u8, edit medians: [Lanes]) {
+  // The last lanes may run past the end of a row, and what they find is dropped.
+  var batch = List.filled(min(batch_frames, end - first) * part.size + lanes, u8(0))
+  var tallies = List<Tally>.filled(medians.size, [[0; lanes]; 15])
+  for frame in first..end by batch_frames {
+    count = min(batch_frames, end - frame)
+    clip.read_parts(frame, count, part, edit batch)
+    for block in 0..medians.size {
+      add_to_tally(
+        batch[block * lanes..],
+        part.size,
+        count,
+        medians[block],
+        place,
+        edit tallies[block],
+      )
     }
   }
 
-  medians.truncate(end - start)  // The last lanes may have run past the end.
-  medians
+  for block in 0..medians.size {
+    medians[block] = best_guesses(medians[block], place, tallies[block], (end - first - 1) / 2)
+  }
 }
 
-type SampleCount = Int where 1 <= it <= max_samples
+type Lanes = [u8; lanes]
 
-// Returns the medians of the first columns of a table whose rows are `stride` bytes apart. Of two
-// middle values, it returns the lower.
-//
-// Nothing is sorted. The median is the largest value that has no more than half of the other
-// samples below it, so each of its bits, from the highest, takes one count of the column.
-simd fn column_medians(samples: [u8], stride: Size, count: SampleCount) -> [u8; lanes] {
-  half = u8((count - 1) / 2)
-  var medians = [u8(0); lanes]
-  for place in reverse 0..8 {
-    var guesses = [u8(0); lanes], below = [u8(0); lanes]
-    for k in 0..lanes { guesses[k] = medians[k] | (u8(1) << place) }
-    for index in 0..count {
-      row = samples[index * stride..index * stride + lanes]
-      for k in 0..lanes {
-        below[k] +%= if row[k] < guesses[k] { 1 } else { 0 }
-      }
-    }
+// For each digit from 1 to 15, how many frames were below each lane's guess with that digit.
+type Tally = [[Int; lanes]; 15]
 
+inline fn with_digit(known: Lanes, digit: Int, place: u8) -> Lanes {
+  var guesses = [u8(0); lanes]
+  for k in 0..lanes { guesses[k] = known[k] + u8(digit) * place }
+  guesses
+}
+
+simd fn add_to_tally(
+  rows: [u8],
+  stride: Size,
+  count: Size,
+  known: Lanes,
+  place: u8,
+  edit tally: Tally,
+) {
+  for digit in 1..16 {
+    below = count_below(rows, stride, count, with_digit(known, digit, place))
+    for k in 0..lanes { tally[digit - 1][k] += Int(below[k]) }
+  }
+}
+
+// Counts in the first columns of a table whose rows are `stride` bytes apart.
+inline fn count_below(rows: [u8], stride: Size, count: Size, guesses: Lanes) -> Lanes {
+  require count <= batch_frames
+
+  var below = [u8(0); lanes]
+  for index in 0..count {
+    row = rows[index * stride..index * stride + lanes]
     for k in 0..lanes {
-      medians[k] = if below[k] <= half { guesses[k] } else { medians[k] }
+      below[k] +%= if row[k] < guesses[k] { 1 } else { 0 }
     }
   }
 
-  medians
+  below
+}
+
+// Returns each lane's highest guess that has at most `half` frames below it.
+simd fn best_guesses(known: Lanes, place: u8, tally: Tally, half: Int) -> Lanes {
+  var best = known
+  for digit in 1..16 {
+    guesses = with_digit(known, digit, place)
+    for k in 0..lanes {
+      best[k] = if tally[digit - 1][k] <= half { guesses[k] } else { best[k] }
+    }
+  }
+
+  best
 }

@@ -53,7 +53,29 @@ pub fn Clip.open(path: Path, size: FrameSize) -> Clip {
 pub fn Clip.read_part(self, frame: Int, offset: Size, edit bytes: [u8]) {
   require 0 <= frame < @frame_count, offset + bytes.size <= @size.bytes()
 
-  size_read = @file.read_at(frame * @size.bytes() + offset, edit bytes)
+  @fill(frame * @size.bytes() + offset, edit bytes)
+}
+
+// Some of a frame's bytes, beginning `offset` bytes into it.
+pub data Part { offset: Size, size: Size }
+
+// Puts the same part of `count` frames at the start of `rows`, one after another.
+pub fn Clip.read_parts(self, first: Size, count: Size, part: Part, edit rows: [u8]) {
+  require first + count <= @frame_count, part.offset + part.size <= @size.bytes()
+  require count * part.size <= rows.size
+
+  // Whole frames lie together in the file, and a tiny one isn't worth a read of its own.
+  if part.size == @size.bytes() {
+    return @fill(first * part.size, edit rows[..count * part.size])
+  }
+
+  for index in 0..count {
+    @read_part(first + index, part.offset, edit rows[index * part.size..(index + 1) * part.size])
+  }
+}
+
+fn Clip.fill(self, at: Int, edit bytes: [u8]) {
+  size_read = @file.read_at(at, edit bytes)
   if size_read < bytes.size { fail @file.error(:changed) }
 }
 

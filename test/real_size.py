@@ -1,5 +1,9 @@
 #!/usr/bin/env python3
-"""Runs the built program on clips of a real size, and reads its sheets with Python's own zlib."""
+"""Runs the built program on clips of a real size, and reads its sheets with Python's own zlib.
+
+This takes seconds under `stet test --thorough --scripts`, which builds with vector code, and about a
+minute without --thorough.
+"""
 import os
 import random
 import struct
@@ -50,7 +54,7 @@ def noise(size, darkest):
 
 
 def test_every_pixel_of_the_stage():
-    """A dancer crosses a textured stage. The clip is longer than the background's sample."""
+    """A dancer crosses a textured stage. The clip is longer than a batch of the background's."""
     width, height, wide, tall = 641, 360, 100, 200
     stage = [noise(3 * width, 0) for _ in range(height)]
     dancer = [noise(3 * wide, 192) for _ in range(tall)]
@@ -73,6 +77,23 @@ def test_every_pixel_of_the_stage():
     assert list(unfilter(lines[:height])) == expected
 
 
+def test_a_stage_that_is_clear_by_one_frame():
+    """Each row has dancers, both darker and lighter than the stage, in its own 300 frames of 601."""
+    width, height, frame_count = 320, 181, 601
+    stage = [noise(3 * width, 96) for _ in range(height)]
+
+    # They're within --threshold of the stage, or a stain would be cut out and painted over.
+    dancers = [bytes(byte + rng.choice((-20, 20)) for byte in row) for row in stage]
+    covered = [set(rng.sample(range(frame_count), 300)) for _ in range(height)]
+    dancers[0], covered[0] = noise(3 * width, 192), set(range(300))  # This is the beat's pose.
+    with open("clip", "wb") as clip:
+        for frame in range(frame_count):
+            clip.writelines(dancers[y] if frame in covered[y] else stage[y] for y in range(height))
+
+    _, lines = make_sheet(width, height, [0])
+    assert list(unfilter(lines[:height])) == dancers[:1] + stage[1:]
+
+
 def test_a_minute_of_full_hd():
     """The file is 11 GB, nearly all of it a hole. A dancer is on one spot at each of 120 beats."""
     width, height, left, wide, tall = 1920, 1080, 800, 300, 12
@@ -92,4 +113,5 @@ def test_a_minute_of_full_hd():
 
 
 test_every_pixel_of_the_stage()
+test_a_stage_that_is_clear_by_one_frame()
 test_a_minute_of_full_hd()
