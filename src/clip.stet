@@ -49,9 +49,22 @@ pub fn Clip.open(path: Path, size: FrameSize) -> Clip {
   Clip { file, size, frame_count }
 }
 
+// Whether every read of the clip's file has agreed with `contents`.
+pub spec fn Clip.holds(self, contents: [u8]) -> Bool { io.holds(@file.name, contents) }
+
+// Byte `at` of a frame, in a file with these contents.
+pub spec fn FrameSize.byte_in(self, contents: [u8], frame: Int, at: Int) -> u8 {
+  contents.get(frame * (3 * @width * @height) + at) else 0
+}
+
 // Fills `bytes` from a frame, beginning `offset` bytes into it.
 pub fn Clip.read_part(self, frame: Int, offset: Size, edit bytes: [u8]) {
   require 0 <= frame < @frame_count, offset + bytes.size <= @size.bytes()
+  claim every contents: List<u8> {
+    if succeeds and @holds(contents) {
+      every at in 0..bytes.size { bytes[at] == @size.byte_in(contents, frame, offset + at) }
+    }
+  }
 
   @fill(frame * @size.bytes() + offset, edit bytes)
 }
@@ -59,10 +72,33 @@ pub fn Clip.read_part(self, frame: Int, offset: Size, edit bytes: [u8]) {
 // Some of a frame's bytes, beginning `offset` bytes into it.
 pub data Part { offset: Size, size: Size }
 
+// Whether the first `count` rows are this part of the frames from `first` on.
+pub spec fn has_parts(
+  rows: [u8],
+  count: Int,
+  part: Part,
+  size: FrameSize,
+  contents: [u8],
+  first: Int,
+) -> Bool {
+  every index in 0..count {
+    every at in 0..part.size {
+      cell(rows, part.size, index, at) == size.byte_in(contents, first + index, part.offset + at)
+    }
+  }
+}
+
+pub spec fn cell(rows: [u8], stride: Int, index: Int, at: Int) -> u8 {
+  rows.get(index * stride + at) else 0
+}
+
 // Puts the same part of `count` frames at the start of `rows`, one after another.
 pub fn Clip.read_parts(self, first: Size, count: Size, part: Part, edit rows: [u8]) {
   require first + count <= @frame_count, part.offset + part.size <= @size.bytes()
   require count * part.size <= rows.size
+  claim every contents: List<u8> {
+    if succeeds and @holds(contents) { has_parts(rows, count, part, @size, contents, first) }
+  }
 
   // Whole frames lie together in the file, and a tiny one isn't worth a read of its own.
   if part.size == @size.bytes() {
@@ -70,6 +106,10 @@ pub fn Clip.read_parts(self, first: Size, count: Size, part: Part, edit rows: [u
   }
 
   for index in 0..count {
+    invariant every contents: List<u8> {
+      if @holds(contents) { has_parts(rows, index, part, @size, contents, first) }
+    }
+
     @read_part(first + index, part.offset, edit rows[index * part.size..(index + 1) * part.size])
   }
 }
