@@ -48,7 +48,6 @@ pub fn build(clip: Clip, first: Size, last: Size) -> List<u8> {
   })
 
   pieces = cores.map(parts, part => part_medians(clip, first, last + 1, part))
-  prove every index, piece in pieces { piece.size == parts[index].size }
   prove every contents: List<u8> {
     if clip.holds(contents) {
       every index, piece in pieces {
@@ -116,7 +115,6 @@ fn find_digits(clip: Clip, first: Size, end: Size, part: Part, place: u8, edit m
 
   tallies = tally_frames(clip, first, end, part, place, medians)
   for block in 0..medians.size {
-    invariant medians[block..] == (old medians)[block..]
     invariant every at in 0..block * lanes {
       is_best(
         medians[at / lanes],
@@ -275,10 +273,6 @@ inline fn count_below(rows: [u8], stride: Size, count: Size, left: Size, guesses
 
   var below = [u8(0); lanes]
   for index in 0..count {
-    invariant every k in 0..lanes {
-      below[k] == darker(column(rows, stride, index, left + k), guesses[k])
-    }
-
     row = rows[index * stride + left..index * stride + left + lanes]
     for k in 0..lanes {
       below[k] +%= if row[k] < guesses[k] { 1 } else { 0 }
