@@ -1,10 +1,7 @@
 # Notes
 
 ## Open questions about the spec
-- **May the final pose move?** It "keeps its original pixels exactly", but a later pose is also the one that's shifted. We keep its colors and its height exactly, and shift it sideways like any other.
-- **Does "in order" mean across the page?** We take it to, since the sheet is for reading. So a pose is also shifted if the dancers doubled back, even where it would hide nothing.
-- **How much is "too much"?** We say more than 2% of a pose's pixels, counting all the later poses together. `--overlap` changes that.
-- **What are "raw frames"?** We take one file of 8-bit RGB frames with no header, which is ffmpeg's `rgb24`.
+None.
 
 ## What must always hold
 1. The last pose looks exactly as it did in the video.
@@ -21,10 +18,11 @@
 - A beat with nobody in any frame within reach is an error.
 - A background pixel's red, green and blue are each the true median of every frame in the clip, or in the `--background` period. That period includes the frames nearest to both of its ends. Of two middle values, the darker is taken.
 - Everything that differs from the background in a frame is one pose, including shadows and passers-by. A change of exposure isn't corrected.
+- The final pose keeps its colors and its height exactly, but is shifted sideways like any other.
+- "In order" means across the page too. So a pose is also shifted if the dancers doubled back, even where it would hide nothing.
 - The first pose never moves, and the others only move the way that the counts read. That's right to left if the last pose is more than a twentieth of the frame left of the first.
 - A pose is also shifted to make room for its count, and so that one line of dancers doesn't stand in the gaps of another.
 - Earlier poses go evenly from 44% to 81% opaque.
 - Past the frame's edges the background is mirrored, and so is any writing on it.
 - A count is beneath its pose's center of mass, under a bracket that stops short of its neighbors'.
-- A clip may be far larger than memory.
 - The frames have to be in a regular file, and not a pipe. A frame's sides are at most 1,000,000 pixels.
