@@ -2,7 +2,9 @@
 import server/scenarios {
   CommandResult, check_all_or_nothing, read_file_bytes, run_command, write_file,
 }
+import ./drawn_jobs { any_job, options_for }
 import ./lettering
+import ./plain_sheet { Job }
 import ./png_reader { Picture, read_png }
 
 const width = 60
@@ -196,12 +198,14 @@ fn expect_pixel(options: Str, color: Str) {
   expect sheet.pixel(sheet.width / 2, 0)[..] == color.bytes
 }
 
-fn expect_nobody(options: Str) {
-  expect run_command("{one_pixel} {options}") == refused(
-    "nobody stands out from the background at beat 1. Try a lower --threshold, or --background "
-      + "with a period when that spot is empty"
+fn nobody_at(beat: Int) -> CommandResult {
+  refused(
+    "nobody stands out from the background at beat {beat}. Try a lower --threshold, or "
+      + "--background with a period when that spot is empty"
   )
 }
+
+fn expect_nobody(options: Str) { expect run_command("{one_pixel} {options}") == nobody_at(1) }
 
 // The spot is clear in 8 frames of every 15.
 fn minute_of_linked_arms() -> Text { ("AAA".repeat(7) + "zzz".repeat(8)).repeat(120) }
@@ -330,4 +334,45 @@ test "wherever the dancers stand, the last pose is whole, exact and at its own h
     expect found.size == last.wide * last.tall
     expect_dancer(sheet, 3, last, found[0].0 - last.left, 256)
   })
+}
+
+// Expects the plain version's sheet, to the last pixel, or else its refusal and no sheet.
+fn expect_plain_result(job: Job) {
+  with_frames(job.frames.flat_map(frame => frame.bytes), () => {
+    outcome = run_command("in -o out {options_for(job)}")
+    expected = job.plain_sheet() catch refusal {
+      expect outcome == match refusal {
+        :late_beat(beat) => refused(
+          "beat {beat} comes after the clip's {job.frames.size.with_noun("frame", "frames")}"
+        )
+        :late_background => refused("--background goes past the end of the clip")
+        :nobody(beat) => nobody_at(beat)
+      }
+
+      expect read_file_bytes("out") is none
+      return
+    }
+
+    expect outcome == CommandResult {}
+    expect saved_sheet() == expected
+  })
+}
+
+type SmallWidth = Int where 1 <= it <= 80
+type SmallHeight = Int where 1 <= it <= 8
+
+test "on any clip and options, the whole sheet is the plain version's" (
+  frame_width: SmallWidth,
+  frame_height: SmallHeight,
+  seed: u64,
+) with scenarios {
+  expect_plain_result(any_job(frame_width, frame_height, seed))
+}
+
+test "poses that are far wider than their counts make the plain version's sheet" with scenarios {
+  expect_plain_result(any_job(120, 4, u64(each(0..24))))
+}
+
+test "a tall frame has the plain version's larger counts and thicker brackets" with scenarios {
+  expect_plain_result(any_job(16, 600, u64(each(0..3))))
 }
