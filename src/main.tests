@@ -376,3 +376,42 @@ test "poses that are far wider than their counts make the plain version's sheet"
 test "a tall frame has the plain version's larger counts and thicker brackets" with scenarios {
   expect_plain_result(any_job(16, 600, u64(each(0..3))))
 }
+
+test "by default, a dancer differs from the stage by more than 30" with scenarios {
+  with_frames([130, 70, 130, 100, 100, 100, 100, 100, 100], () => {
+    expect_nobody("-b 0")
+    write_file("in", [100, 100, 131, 100, 100, 100, 100, 100, 100])
+    expect run_command("in -o out -s 1x1 -r 1 -b 0") == CommandResult {}
+  })
+}
+
+test "by default, a frame may be 70 ms from its beat" with scenarios {
+  with_frames("AAA" + "zzz".repeat(200), () => {
+    expect run_command("in -o out -s 1x1 -r 1000 -b 0.070") == CommandResult {}
+    expect run_command("in -o out -s 1x1 -r 1000 -b 0.071") == nobody_at(1)
+  })
+}
+
+test "by default, 2% of a pose may be hidden" with scenarios {
+  with_frames("AAA".repeat(200) + "zzz".repeat(300), () => {
+    expect run_command("in -o out -s 100x1 -r 1 -b 0,1") == CommandResult {}
+    expect saved_sheet().width == 98 + 100 + 5  // That's the shift, the pose and the margin.
+  })
+}
+
+test "by default, a speck is less than 1/10,000 of a frame" with scenarios {
+  with_frames("AAA".repeat(2) + "zzz".repeat(3 * 30_000 - 2), () => {
+    expect run_command("in -o out -s 300x100 -r 1 -b 0") == nobody_at(1)
+    write_file("in", "AAA".repeat(3) + "zzz".repeat(3 * 30_000 - 3))
+    expect run_command("in -o out -s 300x100 -r 1 -b 0") == CommandResult {}
+  })
+}
+
+test "a reach or a beat of thousands of years does no harm, at any rate" with scenarios {
+  with_frames("AAAzzzzzz", () => {
+    options = "in -o out -s 1x1 --reach 100000000h -r {each("1000000000000/1", "1/1000000000")}"
+    expect run_command("{options} -b 0") == CommandResult {}
+    expect run_command("{options} -b 0,100000000000")
+      == refused("beat 2 comes after the clip's 3 frames")
+  })
+}
