@@ -1,4 +1,6 @@
 // Decides how far sideways each pose moves. Nothing here can move one up or down.
+part proofs/layout
+
 import ./shape { Shape }
 
 // The way that the counts read, which is also the only way that a pose is shifted.
@@ -27,9 +29,26 @@ pub fn order_of_travel(first: Shape, last: Shape, frame_width: Size) -> Order {
 // A pose that's been placed. `showing` is the part that isn't hidden yet, before the shift.
 type Layer { shift: Int, showing: Shape, min_showing: Int }
 
+// Whether any later pose lies over pixel (x, y) of pose `index`.
+pub spec fn is_hidden(shapes: [Shape], places: [Place], index: Int, x: Int, y: Int) -> Bool {
+  0 <= index < places.size <= shapes.size and any later in index + 1..places.size {
+    shapes[later].has(x + places[index].shift - places[later].shift, y)
+  }
+}
+
+// Counts the pixels of pose `index` that no later one lies over.
+pub spec fn visible_count(shapes: [Shape], places: [Place], index: Int, width: Int) -> Int {
+  shape = shapes.get(index) else return 0
+  range_list(0, shape.rows.size).sum(y => {
+    range_list(0, width).count(x => shape.has(x, y) and not is_hidden(shapes, places, index, x, y))
+  })
+}
+
 // Shifts each pose as little as it can, so that it comes after the one before, and hides too much
 // of no earlier one.
 pub fn spread(shapes: [Shape], frame_width: Size, spreading: Spreading) -> List<Place> {
+  proved require every shape in shapes { shape.fits(frame_width, shapes[0].rows.size) }
+
   // Every pose gets one place, and the first stays where it was danced.
   claim result.size == shapes.size
   claim if result.size > 0 { result[0].shift == 0 }
@@ -40,39 +59,95 @@ pub fn spread(shapes: [Shape], frame_width: Size, spreading: Spreading) -> List<
     spreading.order.sign * (result[at].center - result[at - 1].center) >= spreading.count_spacing
   }
 
+  // No pose is hidden by more than its share.
+  claim every index, shape in shapes {
+    100 * visible_count(shapes, result, index, frame_width)
+      >= (100 - spreading.max_hidden) * shape.pixel_count(frame_width)
+  }
+
   sign = spreading.order.sign
   var places = List<Place>(), layers = List<Layer>()
-  for shape in shapes {
+  for at, shape in shapes {
+    invariant places.size == at and layers.size == at
+    invariant every layer in layers { layer.showing.fits(frame_width, shapes[0].rows.size) }
+    invariant every layer in layers { layer.shows_enough(frame_width) }
+    invariant every index, layer in layers { layer.tracks(shapes, places, index, frame_width) }
+    invariant every index, layer in layers {
+      100 * layer.min_showing
+        >= (100 - spreading.max_hidden) * shapes[index].pixel_count(frame_width)
+    }
+
     center = shape.center()
     var distance = 0
     if places.last() is some(previous) {
       distance = max(sign * (previous.center - center) + spreading.count_spacing, 0)
     }
 
-    // The latest layer usually pushes the farthest, which puts most of the others out of reach.
-    for layer in reverse layers {
-      if distance - sign * layer.shift >= frame_width { continue }
-      if layer.last_crowded_shift(shape, frame_width, spreading.order) is some(shift) {
-        distance = max(distance, sign * shift + 1)
-      }
-    }
-
-    shift = sign * distance
-    for edit layer in layers {
-      if (shift - layer.shift).abs() < frame_width { layer.cover_with(shape, shift) }
+    shift = clear_shift(layers, shape, frame_width, spreading.order, distance)
+    spec before = layers
+    cover_all(edit layers, shape, shift, frame_width)
+    place = Place { shift, center: center + shift }
+    prove every index, layer in layers {
+      layer.tracks(shapes, places + [place], index, frame_width)
+    } by {
+      covering_tracks(before[index], layer, shapes, places, place, index, frame_width)
     }
 
     min_showing = (shape.area() * (100 - spreading.max_hidden)).ceil_div(100)
     layers.push(Layer { shift, showing: shape, min_showing })
-    places.push(Place { shift, center: center + shift })
+    places.push(place)
+  }
+
+  prove every index, layer in layers {
+    layer.showing.pixel_count(frame_width) == visible_count(shapes, places, index, frame_width)
+  } by {
+    tracking_counts(layer, shapes, places, index, frame_width)
   }
 
   places
 }
 
+// Returns the least shift, of at least `min_distance`, from which on `cover` crowds no layer.
+fn clear_shift(
+  layers: [Layer],
+  cover: Shape,
+  frame_width: Size,
+  order: Order,
+  min_distance: Int,
+) -> Int {
+  proved require are_ready(layers, cover, frame_width)
+  claim order.sign * result >= min_distance
+  claim if layers.is_empty() { result == order.sign * min_distance }
+  claim every layer in layers { layer.has_room(cover, result, frame_width) }
+
+  // The latest layer usually pushes the farthest, which puts most of the others out of reach.
+  var distance = min_distance
+  for at, layer in reverse layers {
+    invariant distance >= min_distance
+    invariant every done in at..layers.size {
+      layers[done].has_room_from(cover, distance, order, frame_width)
+    }
+
+    if distance - order.sign * layer.shift >= frame_width { continue }
+    if layer.last_crowded_shift(cover, frame_width, order) is some(shift) {
+      distance = max(distance, order.sign * shift + 1)
+    }
+  }
+
+  order.sign * distance
+}
+
 // Returns the farthest shift at which `cover` would hide too much of this layer. A smaller shift
 // that happens to fit is no good, as it would put one line of dancers in the gaps of another.
 fn Layer.last_crowded_shift(self, cover: Shape, frame_width: Size, order: Order) -> Int? {
+  proved require @showing.fits(frame_width, cover.rows.size),
+    cover.fits(frame_width, cover.rows.size),
+    @shows_enough(frame_width)
+  claim every shift: Int {
+    @has_room(cover, shift, frame_width)
+      or (result is some(last) and order.sign * shift <= order.sign * last)
+  }
+
   spare = @showing.area() - @min_showing
   overlaps = @showing.overlaps(cover, frame_width)
   at = try match order {
@@ -83,7 +158,24 @@ fn Layer.last_crowded_shift(self, cover: Shape, frame_width: Size, order: Order)
   @shift + at - frame_width
 }
 
-fn Layer.cover_with(edit self, cover: Shape, shift: Int) {
-  @showing = @showing.minus(cover, shift - @shift)
-  if @showing.area() < @min_showing { panic("a pose was shifted too little") }
+fn cover_all(edit layers: [Layer], cover: Shape, shift: Int, frame_width: Size) {
+  proved require are_ready(layers, cover, frame_width)
+  proved require every layer in layers { layer.has_room(cover, shift, frame_width) }
+  claim are_ready(layers, cover, frame_width)
+  claim every at, layer in layers {
+    layer.remains_of((old layers)[at], cover, shift, frame_width)
+  }
+
+  for edit layer in layers { layer.cover_with(cover, shift, frame_width) }
+}
+
+fn Layer.cover_with(edit self, cover: Shape, shift: Int, frame_width: Size) {
+  proved require @showing.fits(frame_width, cover.rows.size),
+    cover.fits(frame_width, cover.rows.size)
+  proved require @has_room(cover, shift, frame_width)
+  claim @showing.fits(frame_width, cover.rows.size) and @shows_enough(frame_width)
+  claim @remains_of(old self, cover, shift, frame_width)
+
+  if (shift - @shift).abs() < frame_width { @showing = @showing.minus(cover, shift - @shift) }
+  proof covering_subtracts(old @showing, @showing, cover, shift - @shift, frame_width)
 }

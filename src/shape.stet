@@ -1,4 +1,5 @@
 // A set of pixels, kept as the horizontal runs in each row of the frame.
+part proofs/shape
 
 // The pixels from `start` up to, but not including, `end`.
 pub data Run { start: Size, end: Size } where start < end
@@ -10,7 +11,43 @@ pub type Row = List<Run> where every at in 1..it.size { it[at - 1].end < it[at].
 
 pub data Shape { rows: List<Row> }
 
-pub fn Shape.area(self) -> Int { @rows.sum(row => row.sum(run => run.size())) }
+pub spec fn has_column(runs: [Run], x: Int) -> Bool {
+  any run in runs { run.start <= x < run.end }
+}
+
+pub spec fn Shape.has(self, x: Int, y: Int) -> Bool {
+  0 <= y < @rows.size and has_column(@rows[y], x)
+}
+
+// Whether the shape lies in a frame of this size, and has a row for each of the frame's.
+pub spec fn Shape.fits(self, width: Int, height: Int) -> Bool {
+  @rows.size == height and every row in @rows {
+    every run in row { run.end <= width }
+  }
+}
+
+// Counts the shape's pixels one by one, in a frame of this width.
+pub spec fn Shape.pixel_count(self, width: Int) -> Int {
+  range_list(0, @rows.size).sum(y => range_list(0, width).count(x => @has(x, y)))
+}
+
+// Counts those that `cover` would hide, after it's moved `shift` pixels to the right.
+pub spec fn Shape.count_under(self, cover: Shape, shift: Int, width: Int) -> Int {
+  range_list(0, @rows.size).sum(y => {
+    range_list(0, width).count(x => @has(x, y) and cover.has(x - shift, y))
+  })
+}
+
+pub fn Shape.area(self) -> Int {
+  claim every width: Size {
+    if @fits(width, @rows.size) { result == @pixel_count(width) }
+  } by {
+    runs_add_up(self, width)
+  }
+
+  @rows.sum(row => row.sum(run => run.size()))
+}
+
 pub fn Shape.is_empty(self) -> Bool { @rows.all(row => row.is_empty()) }
 
 // Returns the narrowest range of columns that holds the whole shape.
@@ -34,21 +71,31 @@ pub fn Shape.center(self) -> Size {
 // at just four shifts. Adding those changes up twice gives every shift's overlap in one pass.
 pub fn Shape.overlaps(self, cover: Shape, width: Size) -> List<Int> {
   require cover.rows.size == @rows.size
+  proved require @fits(width, @rows.size), cover.fits(width, @rows.size)
+  claim result.size == 2 * width + 1
+  claim every at, overlap in result { overlap == @count_under(cover, at - width, width) }
 
   var slope_changes = List.filled(2 * width + 1, 0)
   for y, row in @rows {
-    for under in row {
-      for over in cover.rows[y] {
-        slope_changes[width + under.start - over.end] += 1
-        slope_changes[width + under.start - over.start] -= 1
-        slope_changes[width + under.end - over.end] -= 1
-        slope_changes[width + under.end - over.start] += 1
-      }
+    invariant every at in 0..2 * width + 1 {
+      summed_twice(slope_changes, at) == rows_overlap(self, cover, y, at - width)
     }
+
+    add_slope_changes(row, cover.rows[y], width, edit slope_changes)
+  }
+
+  prove every at in 0..2 * width + 1 {
+    summed_twice(slope_changes, at) == @count_under(cover, at - width, width)
+  } by {
+    overlaps_add_up(self, cover, @rows.size, at - width, width)
   }
 
   var overlaps = List<Int>(), overlap = 0, slope = 0
-  for change in slope_changes {
+  for at, change in slope_changes {
+    invariant slope == slope_changes[..at].sum() and overlap == summed_twice(slope_changes, at)
+    invariant overlaps.size == at
+      and every done in 0..at { overlaps[done] == summed_twice(slope_changes, done) }
+
     overlaps.push(overlap)
     slope += change
     overlap += slope
@@ -57,18 +104,99 @@ pub fn Shape.overlaps(self, cover: Shape, width: Size) -> List<Int> {
   overlaps
 }
 
+fn add_slope_changes(row: [Run], covers: [Run], width: Size, edit changes: [Int]) {
+  claim every at in 0..changes.size {
+    summed_twice(changes, at)
+      == summed_twice(old changes, at) + row_overlap(row, covers, at - width)
+  }
+
+  for index, under in row {
+    invariant every at in 0..changes.size {
+      summed_twice(changes, at)
+        == summed_twice(old changes, at) + row_overlap(row[..index], covers, at - width)
+    }
+
+    spec before = changes
+    for done, over in covers {
+      invariant every at in 0..changes.size {
+        summed_twice(changes, at)
+          == summed_twice(before, at) + run_overlap(under, covers[..done], at - width)
+      }
+
+      bend(edit changes, width + under.start - over.end, 1)
+      bend(edit changes, width + under.start - over.start, -1)
+      bend(edit changes, width + under.end - over.end, -1)
+      bend(edit changes, width + under.end - over.start, 1)
+    }
+  }
+}
+
+inline fn bend(edit changes: [Int], corner: Int, change: Int) {
+  claim every at in 0..changes.size {
+    summed_twice(changes, at) == summed_twice(old changes, at) + change * max(at - corner, 0)
+  } by {
+    change_makes_ramp(old changes, corner, change, at)
+  }
+
+  changes[corner] += change
+}
+
 // Returns what still shows after `cover` is moved `shift` pixels to the right and laid on top.
 pub fn Shape.minus(self, cover: Shape, shift: Int) -> Shape {
   require cover.rows.size == @rows.size
+  claim result.rows.size == @rows.size
+  claim every y in 0..@rows.size {
+    every x: Size {
+      result.has(x, y) == (@has(x, y) and not cover.has(x - shift, y))
+    }
+  }
+
+  claim every width: Size {
+    if @fits(width, @rows.size) { result.fits(width, @rows.size) }
+  }
 
   Shape { rows: List.filled_by(@rows.size, y => row_minus(@rows[y], cover.rows[y], shift)) }
 }
 
 fn row_minus(row: [Run], covers: [Run], shift: Int) -> Row {
+  proved require is_in_order(row), is_in_order(covers)
+  claim every x: Size {
+    has_column(result, x) == (has_column(row, x) and not has_column(covers, x - shift))
+  }
+
+  claim every piece in result {
+    any run in row { piece.end <= run.end }
+  }
+
   var showing = List<Run>(), next = 0
-  for run in row {
+  for at, run in row {
+    invariant 0 <= next <= covers.size
+    invariant if at < row.size {
+      every passed in 0..next { covers[passed].end + shift <= row[at].start }
+    }
+
+    invariant every piece in showing {
+      any each in row { piece.end <= each.end }
+    }
+
+    invariant every x: Size {
+      has_column(showing, x) == (has_column(row[..at], x) and not has_column(covers, x - shift))
+    }
+
     var start: Int = run.start
     while covers.get(next) is some(cover) and cover.start + shift < run.end {
+      invariant 0 <= next <= covers.size and run.start <= start <= run.end
+      invariant every passed in 0..next { covers[passed].end + shift <= start }
+      invariant every piece in showing {
+        any each in row { piece.end <= each.end }
+      }
+
+      invariant every x: Size {
+        has_column(showing, x)
+          == ((has_column(row[..at], x) or run.start <= x < start)
+            and not has_column(covers, x - shift))
+      }
+
       if start < cover.start + shift { showing.push(Run { start, end: cover.start + shift }) }
       start = max(start, cover.end + shift)
       if start > run.end { break }  // This cover may reach the next run too.

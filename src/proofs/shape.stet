@@ -1,0 +1,158 @@
+// The terms and lemmas that shape.stet is proved with.
+part of shape
+
+pub spec fn is_in_order(runs: [Run]) -> Bool {
+  every later in 0..runs.size {
+    every at in 0..later { runs[at].end < runs[later].start }
+  }
+}
+
+// A Row only compares each run with the next, but that puts them all in order.
+pub proof fn neighbors_give_order(runs: [Run]) {
+  require every at in 1..runs.size { runs[at - 1].end < runs[at].start }
+
+  about is_in_order(runs)
+  claim is_in_order(runs)
+
+  if runs.size > 0 { neighbors_give_order(runs[..runs.size - 1]) }
+}
+
+spec fn run_overlap(under: Run, covers: [Run], shift: Int) -> Int {
+  covers.sum(
+    over => max(min(under.end, over.end + shift) - max(under.start, over.start + shift), 0)
+  )
+}
+
+spec fn row_overlap(row: [Run], covers: [Run], shift: Int) -> Int {
+  row.sum(under => run_overlap(under, covers, shift))
+}
+
+// The overlap of the first `count` rows.
+spec fn rows_overlap(shape: Shape, cover: Shape, count: Int, shift: Int) -> Int {
+  if not (0 < count <= min(shape.rows.size, cover.rows.size)) { return 0 }
+  rows_overlap(shape, cover, count - 1, shift)
+    + row_overlap(shape.rows[count - 1], cover.rows[count - 1], shift)
+}
+
+// The height at `at` of a line that starts flat at 0, and whose slope has these changes.
+spec fn summed_twice(changes: [Int], at: Int) -> Int {
+  if 0 < at <= changes.size { summed_twice(changes, at - 1) + changes[..at].sum() } else { 0 }
+}
+
+proof fn change_makes_ramp(changes: [Int], corner: Int, change: Int, at: Int) {
+  require 0 <= corner < changes.size, 0 <= at <= changes.size
+  claim summed_twice(changes.with_item_at(corner, changes[corner] + change), at)
+    == summed_twice(changes, at) + change * max(at - corner, 0)
+
+  if at > 0 { change_makes_ramp(changes, corner, change, at - 1) }
+}
+
+proof fn count_between(start: Int, end: Int, width: Int) {
+  claim range_list(0, width).count(x => start <= x < end) == max(min(end, width) - max(start, 0), 0)
+
+  if width > 0 { count_between(start, end, width - 1) }
+}
+
+proof fn row_adds_up(row: [Run], width: Int) {
+  require is_in_order(row), every run in row { run.end <= width }
+  claim row.sum(run => run.end - run.start) == range_list(0, width).count(x => has_column(row, x))
+
+  if row.last() is some(last) {
+    rest = row[..row.size - 1]
+    row_adds_up(rest, width)
+    count_between(last.start, last.end, width)
+    counts_add(
+      width,
+      x => has_column(row, x),
+      x => has_column(rest, x),
+      x => last.start <= x < last.end,
+    )
+  }
+}
+
+pub proof fn counts_add(
+  width: Int,
+  whole: fn(Int) -> Bool,
+  first: fn(Int) -> Bool,
+  second: fn(Int) -> Bool,
+) {
+  require every x in 0..width {
+    whole(x) == (first(x) or second(x)) and not (first(x) and second(x))
+  }
+
+  claim range_list(0, width).count(whole)
+    == range_list(0, width).count(first) + range_list(0, width).count(second)
+
+  if width > 0 { counts_add(width - 1, whole, first, second) }
+}
+
+proof fn runs_add_up(shape: Shape, width: Int) {
+  require shape.fits(width, shape.rows.size)
+  claim shape.rows.sum(row => row.sum(run => run.end - run.start)) == shape.pixel_count(width)
+
+  prove every y, row in shape.rows {
+    row.sum(run => run.end - run.start) == range_list(0, width).count(x => shape.has(x, y))
+  } by {
+    row_adds_up(row, width)
+  }
+}
+
+proof fn run_overlap_counts(under: Run, covers: [Run], shift: Int, width: Int) {
+  require is_in_order(covers), under.end <= width
+  claim run_overlap(under, covers, shift) == range_list(0, width)
+    .count(x => under.start <= x < under.end and has_column(covers, x - shift))
+
+  if covers.last() is some(last) {
+    rest = covers[..covers.size - 1]
+    (start, end) = (max(under.start, last.start + shift), min(under.end, last.end + shift))
+    run_overlap_counts(under, rest, shift, width)
+    count_between(start, end, width)
+    counts_add(
+      width,
+      x => under.start <= x < under.end and has_column(covers, x - shift),
+      x => under.start <= x < under.end and has_column(rest, x - shift),
+      x => start <= x < end,
+    )
+  }
+}
+
+proof fn row_overlap_counts(row: [Run], covers: [Run], shift: Int, width: Int) {
+  require is_in_order(row), is_in_order(covers), every run in row { run.end <= width }
+  claim row_overlap(row, covers, shift)
+    == range_list(0, width).count(x => has_column(row, x) and has_column(covers, x - shift))
+
+  if row.last() is some(last) {
+    rest = row[..row.size - 1]
+    row_overlap_counts(rest, covers, shift, width)
+    run_overlap_counts(last, covers, shift, width)
+    counts_add(
+      width,
+      x => has_column(row, x) and has_column(covers, x - shift),
+      x => has_column(rest, x) and has_column(covers, x - shift),
+      x => last.start <= x < last.end and has_column(covers, x - shift),
+    )
+  }
+}
+
+proof fn overlaps_add_up(shape: Shape, cover: Shape, count: Int, shift: Int, width: Int) {
+  require shape.fits(width, cover.rows.size), 0 <= count <= cover.rows.size
+  claim rows_overlap(shape, cover, count, shift) == range_list(0, count).sum(y => {
+    range_list(0, width).count(x => shape.has(x, y) and cover.has(x - shift, y))
+  })
+
+  if count > 0 {
+    overlaps_add_up(shape, cover, count - 1, shift, width)
+    row_overlap_counts(shape.rows[count - 1], cover.rows[count - 1], shift, width)
+  }
+}
+
+pub proof fn far_cover_hides_nothing(under: Shape, cover: Shape, shift: Int, width: Int) {
+  require cover.fits(width, cover.rows.size), shift.abs() >= width
+
+  about under.count_under(cover, shift, width)
+  claim under.count_under(cover, shift, width) == 0
+
+  prove every y in 0..under.rows.size {
+    range_list(0, width).count(x => under.has(x, y) and cover.has(x - shift, y)) == 0
+  }
+}
