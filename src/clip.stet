@@ -23,6 +23,11 @@ pub FrameSize is FromText {
 pub fn FrameSize.row_bytes(self) -> Size { 3 * @width }
 pub fn FrameSize.bytes(self) -> Size { @row_bytes() * @height }
 
+// The red, green or blue of pixel (x, y) in a picture of this size, for a channel of 0, 1 or 2.
+pub spec fn FrameSize.level(self, picture: [u8], x: Int, y: Int, channel: Int) -> u8 {
+  picture.get(y * (3 * @width) + 3 * x + channel) else 0
+}
+
 pub type FrameCount = Size where it >= 1
 
 pub type Clip { file: io.File, pub readonly size: FrameSize, pub readonly frame_count: FrameCount }

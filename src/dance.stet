@@ -46,10 +46,7 @@ BackgroundAfterTheEnd is Shown {
 pub fn make_sheet(clip: Clip, request: Request) -> Sheet {
   windows = beat_windows(request, clip.frame_count)
   stage = build_stage(clip, request)
-  var poses = List<Pose>()
-  for found in take cores.map(windows, window => find_pose(clip, window, stage, request.cutting)) {
-    poses.push(found else fail MissingBeat.nobody_there(poses.size + 1))
-  }
+  poses = find_poses(clip, windows, stage, request.cutting)
 
   label_height = sheet.label_height(clip.size)
   labels = request.counts.each_beat.map(count => lettering.draw(count, label_height))
@@ -84,8 +81,24 @@ fn build_stage(clip: Clip, request: Request) -> List<u8> {
   background.build(clip, ends[0], ends[1])
 }
 
+fn find_poses(clip: Clip, windows: [Window], stage: [u8], cutting: Cutting) -> List<Pose> {
+  claim if succeeds {
+    result.size == windows.size and every pose in result { pose.fits(clip.size) }
+  }
+
+  found = cores.map(windows, window => find_pose(clip, window, stage, cutting))
+  var poses = List<Pose>()
+  for index, pose in take found {
+    poses.push(pose else fail MissingBeat.nobody_there(index + 1))
+  }
+
+  poses
+}
+
 // Returns the pose in the window's stillest frame that has anybody in it.
 fn find_pose(clip: Clip, window: Window, stage: [u8], cutting: Cutting) -> Pose? {
+  claim if succeeds and result is some(pose) { pose.fits(clip.size) }
+
   var bytes = List.filled(clip.size.bytes(), u8(0))
   for frame in stillness.ranked_frames(clip, window, cutting.threshold) {
     clip.read_part(frame, 0, edit bytes)

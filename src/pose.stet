@@ -1,6 +1,6 @@
 // Cuts the dancers out of one frame.
 import ./clip { FrameSize }
-import ./shape { Row, Run, Shape }
+import ./shape { Row, Run, Shape, has_column, is_in_order }
 
 // A pixel is a dancer's if any of its channels is more than `threshold` from the background's.
 // A piece or a gap of fewer than `min_area` pixels is noise.
@@ -12,9 +12,55 @@ pub data Strip { left: Size, bytes: List<u8> }
 // Row y of the shape, and strip y, are row y of the frame.
 pub data Pose { shape: Shape, strips: List<Strip> }
 
+pub spec fn Strip.level(self, x: Int, channel: Int) -> u8 {
+  @bytes.get(3 * (x - @left) + channel) else 0
+}
+
+pub spec fn Strip.is_under(self, runs: [Run]) -> Bool {
+  every run in runs { @left <= run.start and 3 * (run.end - @left) <= @bytes.size }
+}
+
+pub spec fn Pose.level(self, x: Int, y: Int, channel: Int) -> u8 {
+  if 0 <= y < @strips.size { @strips[y].level(x, channel) } else { 0 }
+}
+
+// Whether the pose lies in a frame of this size, and has a color for each of its pixels.
+pub spec fn Pose.fits(self, size: FrameSize) -> Bool {
+  @shape.fits(size.width, size.height)
+    and @strips.size == size.height
+    and every y, strip in @strips { strip.is_under(@shape.rows[y]) }
+}
+
+// Whether each of the pose's pixels has the color that the frame has, at the same column and row.
+pub spec fn Pose.has_colors_of(self, frame: [u8], size: FrameSize) -> Bool {
+  every y in 0..size.height {
+    every x in 0..size.width {
+      every channel in 0..3 {
+        if @shape.has(x, y) { @level(x, y, channel) == size.level(frame, x, y, channel) }
+      }
+    }
+  }
+}
+
+pub spec fn stands_out(
+  frame: [u8],
+  background: [u8],
+  size: FrameSize,
+  threshold: Int,
+  x: Int,
+  y: Int,
+) -> Bool {
+  0 <= x < size.width and 0 <= y < size.height and any channel in 0..3 {
+    (Int(size.level(frame, x, y, channel)) - size.level(background, x, y, channel)).abs()
+      > threshold
+  }
+}
+
 // Returns none if nobody is in the frame.
 pub fn cut_out(frame: [u8], background: [u8], size: FrameSize, cutting: Cutting) -> Pose? {
   require frame.size == size.bytes(), background.size == size.bytes()
+  claim if result is some(pose) { pose.fits(size) and not pose.shape.is_empty() }
+  claim if result is some(pose) { pose.has_colors_of(frame, size) }
 
   shape = changed_pixels(frame, background, size, cutting.threshold)
     .without_specks(cutting.min_area)
@@ -30,15 +76,38 @@ pub fn cut_out(frame: [u8], background: [u8], size: FrameSize, cutting: Cutting)
 }
 
 fn strip_under(runs: [Run], frame_row: [u8]) -> Strip {
+  proved require is_in_order(runs)
+  claim result.is_under(runs)
+  claim every x: Size {
+    every channel in 0..3 {
+      if has_column(runs, x) { result.level(x, channel) == frame_row.get(3 * x + channel) }
+    }
+  }
+
   if runs.is_empty() { return Strip { left: 0, bytes: [] } }
   left = runs[0].start
   Strip { left, bytes: frame_row[3 * left..3 * runs[runs.size - 1].end] }
 }
 
 fn changed_pixels(frame: [u8], background: [u8], size: FrameSize, threshold: u8) -> Shape {
+  require frame.size == size.bytes(), background.size == size.bytes()
+  claim result.fits(size.width, size.height)
+  claim every y in 0..size.height {
+    every x in 0..size.width {
+      result.has(x, y) == stands_out(frame, background, size, threshold, x, y)
+    }
+  }
+
   stride = size.row_bytes()
   var flags = List.filled(size.width, u8(0)), rows = List<Row>()
-  for at in 0..frame.size by stride {
+  for y in 0..size.height {
+    invariant rows.size == y and every done in 0..y {
+      every x in 0..size.width {
+        has_column(rows[done], x) == stands_out(frame, background, size, threshold, x, done)
+      }
+    }
+
+    at = y * stride
     flag_changes(frame[at..at + stride], background[at..at + stride], threshold, edit flags)
     rows.push(flagged_runs(flags))
   }
@@ -49,6 +118,11 @@ fn changed_pixels(frame: [u8], background: [u8], size: FrameSize, threshold: u8)
 // Sets each pixel's flag to 1 if it has changed, and to 0 if not.
 simd fn flag_changes(row: [u8], background: [u8], threshold: u8, edit flags: [u8]) {
   require row.size == 3 * flags.size, background.size == row.size
+  claim every x, flag in flags {
+    flag == Int(any channel in 0..3 {
+      (Int(row[3 * x + channel]) - background[3 * x + channel]).abs() > threshold
+    })
+  }
 
   for x in 0..flags.size {
     red = distance(row[3 * x], background[3 * x])
@@ -61,8 +135,16 @@ simd fn flag_changes(row: [u8], background: [u8], threshold: u8, edit flags: [u8
 pub inline fn distance(a: u8, b: u8) -> u8 { max(a, b) - min(a, b) }
 
 fn flagged_runs(flags: [u8]) -> Row {
+  proved require every flag in flags { flag <= 1 }
+  claim every run in result { run.end <= flags.size }
+  claim every x, flag in flags { has_column(result, x) == (flag == 1) }
+
   var runs = List<Run>(), end = 0
   while flags[end..].find(1) is some(gap) {
+    invariant every run in runs { run.end <= end }
+    invariant 0 <= end <= flags.size
+      and every x in 0..end { has_column(runs, x) == (flags[x] == 1) }
+
     start = end + gap
     end = start + flags[start..].find_or_end(0)
     runs.push(Run { start, end })

@@ -212,6 +212,10 @@ fn row_minus(row: [Run], covers: [Run], shift: Int) -> Row {
 // Drops each separate piece that has fewer than `min_area` pixels. Pixels that share an edge are in
 // the same piece.
 pub fn Shape.without_specks(self, min_area: Int) -> Shape {
+  claim every width: Size {
+    if @fits(width, @rows.size) { result.fits(width, @rows.size) }
+  }
+
   var pieces = Pieces.of(self), rows = List<Row>(), id = 0
   for row in @rows {
     var kept = List<Run>()
@@ -229,6 +233,7 @@ pub fn Shape.without_specks(self, min_area: Int) -> Shape {
 // Fills each gap that has fewer than `min_area` pixels, in a frame that's `width` pixels wide.
 pub fn Shape.without_pinholes(self, min_area: Int, width: Size) -> Shape {
   require width > 0
+  claim if @fits(width, @rows.size) { result.fits(width, @rows.size) }
 
   if @is_empty() { return self }  // The whole frame isn't a gap, however small it is.
   frame = Shape { rows: List.filled(@rows.size, [Run { start: 0, end: width }]) }
