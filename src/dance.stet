@@ -87,8 +87,12 @@ fn find_poses(clip: Clip, windows: [Window], stage: [u8], cutting: Cutting) -> L
   }
 
   found = cores.map(windows, window => find_pose(clip, window, stage, cutting))
+  spec all = found
   var poses = List<Pose>()
   for index, pose in take found {
+    invariant poses.size == index
+      and every done in 0..index { all[done] is some(each) and each == poses[done] }
+
     poses.push(pose else fail MissingBeat.nobody_there(index + 1))
   }
 

@@ -52,6 +52,15 @@ pub fn Shape.is_empty(self) -> Bool { @rows.all(row => row.is_empty()) }
 
 // Returns the narrowest range of columns that holds the whole shape.
 pub fn Shape.span(self) -> Run {
+  claim every row in @rows {
+    every run in row { result.start <= run.start and run.end <= result.end }
+  }
+
+  claim every width: Size {
+    if @fits(width, @rows.size) { result.end <= width }
+  }
+
+  prove every row in @rows { is_in_order(row) }
   start = @rows.filter_map(row => row.first()?.start).min() else panic("the shape is empty")
   end = @rows.filter_map(row => row.last()?.end).max() else panic("the shape is empty")
   Run { start, end }

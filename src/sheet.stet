@@ -1,12 +1,14 @@
 // Paints the finished picture, one row at a time: the stage, and then a strip of paper with
 // the counts.
+part proofs/sheet
+
 import ./brackets { Bracket }
 import ./clip { FrameSize }
 import ./layout { Place }
 import ./lettering { Label }
 import ./png
 import ./pose { Pose, Strip }
-import ./shape { Run }
+import ./shape { Run, has_column, is_in_order }
 
 // An opacity is out of 256. The earlier poses go from the faintest to the strongest.
 const faintest = 112
@@ -15,18 +17,23 @@ const strongest = 208
 type Opacity = u16 where it <= 256
 
 // `offset` and `label_offset` are the sheet's columns for column 0 of the pose and of its label.
-data Figure { pose: Pose, offset: Int, label: Label, label_offset: Size }
+pub data Figure { pose: Pose, offset: Int, label: Label, label_offset: Size }
+
+// Whether the pose has a pixel at this column and row of the sheet.
+pub spec fn Figure.covers(self, x: Int, y: Int) -> Bool { @pose.shape.has(x - @offset, y) }
 
 pub type Sheet {
   pub readonly width: png.Side,
   pub readonly height: png.Side,
-  frame_size: FrameSize,
-  frame_offset: Size,  // the sheet's column for the frame's column 0
-  background: List<u8>,
+  pub readonly frame_size: FrameSize,
+  pub readonly frame_offset: Size,  // the sheet's column for the frame's column 0
+  pub readonly background: List<u8>,
   mirrored_background: List<u8>,
-  figures: List<Figure>,
+  pub readonly figures: List<Figure>,
   brackets: List<Bracket>,
 }
+  claim is_mirror(@mirrored_background, @background, @frame_size)
+  claim every figure in @figures { figure.pose.fits(@frame_size) }
 
 pub type TooWide { width: Int }
 
@@ -53,6 +60,7 @@ pub fn Sheet.new(
   require background.size == frame_size.bytes(),
     poses.size == places.size,
     labels.size == places.size
+  proved require every pose in poses { pose.fits(frame_size) }
 
   spans = poses.map(pose => pose.shape.span())
   var left = 0, right: Int = frame_size.width
@@ -93,19 +101,72 @@ pub fn Sheet.new(
 }
 
 fn mirrored(picture: [u8], size: FrameSize) -> List<u8> {
+  require picture.size == size.bytes()
+  claim is_mirror(result, picture, size)
+
   stride = size.row_bytes()
   var flipped = copy picture
-  for at in 0..picture.size by stride {
-    edit row = flipped[at..at + stride]
-    row.reverse()
-    for x in 0..size.width { row.swap(3 * x, 3 * x + 2) }  // That had put blue before red.
+  for y in 0..size.height {
+    invariant flipped.size == picture.size
+      and every at in y * stride..picture.size { flipped[at] == picture[at] }
+    invariant every done in 0..y { is_row_mirror(flipped, picture, size, done) }
+
+    mirror_row(edit flipped[y * stride..(y + 1) * stride], size.width)
   }
 
   flipped
 }
 
+fn mirror_row(edit row: [u8], width: Size) {
+  require row.size == 3 * width
+  claim every x in 0..width {
+    every channel in 0..3 {
+      row[3 * x + channel] == (old row)[3 * (width - 1 - x) + channel]
+    }
+  }
+
+  row.reverse()
+  spec reversed = row
+  for x in 0..width {
+    invariant every at in 0..3 * width {
+      row[at] == reversed[if at < 3 * x { at + 2 - 2 * (at % 3) } else { at }]
+    }
+
+    row.swap(3 * x, 3 * x + 2)  // The reversal had put blue before red.
+  }
+}
+
 pub fn Sheet.paint_row(self, y: Size, edit row: [u8]) {
   require y < @height, row.size == 3 * @width
+
+  // Above the paper, the sheet is the stage with each pose laid over it in turn.
+  claim if y < @frame_size.height { @is_layered(row, y, @figures.size) }
+
+  // Where no pose has a pixel in this row of the video, there's only the stage.
+  claim every x in 0..@width {
+    every channel in 0..3 {
+      if y < @frame_size.height and @is_clear_from(0, x, y) {
+        row[3 * x + channel] == @stage_level(x, y, channel)
+      }
+    }
+  }
+
+  // Each pixel of each pose shows in its own row, unless a later pose lies over it. It's at least
+  // 112/256 opaque, and the last pose's is unchanged.
+  claim every index, figure in @figures {
+    every x in 0..@width {
+      every channel in 0..3 {
+        if figure.covers(x, y) and @is_clear_from(index + 1, x, y) {
+          shows(
+            row[3 * x + channel],
+            figure.pose.level(x - figure.offset, y, channel),
+            @layered(index, x, y, channel),
+            if index == @figures.size - 1 { 256 } else { 112 },
+          )
+        }
+      }
+    }
+  }
 
   // The last pose is on the sheet exactly as it was cut out, and in the same rows.
   claim if y < @frame_size.height and @figures.last() is some(last) {
@@ -114,9 +175,63 @@ pub fn Sheet.paint_row(self, y: Size, edit row: [u8]) {
 
   if y < @frame_size.height {
     @paint_stage(y, edit row)
+    prove every x in 0..@width {
+      every channel in 0..3 {
+        every count in 0..@figures.size + 1 {
+          if @is_clear_from(count, x, y) { row[3 * x + channel] == @layered(count, x, y, channel) }
+        }
+      }
+    } by {
+      clear_poses_change_nothing(self, count, @figures.size, x, y, channel)
+    }
   } else {
     @paint_paper(y - @frame_size.height, edit row)
   }
+}
+
+// Past the frame's edges, the columns run back and forth across it.
+spec fn Sheet.stage_level(self, x: Int, y: Int, channel: Int) -> u8 {
+  width = @frame_size.width
+  (turns, column) = ((x - @frame_offset).floor_div(width), (x - @frame_offset).floor_mod(width))
+  @frame_size.level(
+    @background,
+    if turns % 2 == 0 { column } else { width - 1 - column },
+    y,
+    channel,
+  )
+}
+
+// A pixel's red, green or blue once the first `count` poses have been laid over the stage.
+spec fn Sheet.layered(self, count: Int, x: Int, y: Int, channel: Int) -> Int {
+  if not (0 < count <= @figures.size) { return @stage_level(x, y, channel) }
+  (figure, under) = (@figures[count - 1], @layered(count - 1, x, y, channel))
+  if not figure.covers(x, y) { return under }
+  mixed(figure.pose.level(x - figure.offset, y, channel), under, strength(count - 1, @figures.size))
+}
+
+spec fn Sheet.is_layered(self, row: [u8], y: Int, count: Int) -> Bool {
+  every x in 0..@width {
+    every channel in 0..3 {
+      row.get(3 * x + channel) is some(level) and level == @layered(count, x, y, channel)
+    }
+  }
+}
+
+// Whether no pose from number `first` on covers this pixel.
+spec fn Sheet.is_clear_from(self, first: Int, x: Int, y: Int) -> Bool {
+  every index, figure in @figures { index < first or not figure.covers(x, y) }
+}
+
+spec fn strength(index: Int, pose_count: Int) -> Int {
+  if index == pose_count - 1 { 256 } else { 112 + 96 * index / max(pose_count - 2, 1) }
+}
+
+spec fn mixed(over: Int, under: Int, opacity: Int) -> Int {
+  (over * opacity + under * (256 - opacity) + 128) / 256
+}
+
+spec fn shows(level: Int, over: Int, under: Int, min_opacity: Int) -> Bool {
+  any opacity in min_opacity..257 { level == mixed(over, under, opacity) }
 }
 
 // Whether the row has each of a run's bytes unchanged, `offset` pixels to the right.
@@ -128,8 +243,16 @@ spec fn is_copied(run: Run, strip: Strip, offset: Int, row: [u8]) -> Bool {
 
 // Row y of the sheet only reads row y of each pose, which is what keeps a leap at its height.
 fn Sheet.paint_stage(self, y: Size, edit row: [u8]) {
+  proved require y < @frame_size.height, row.size == 3 * @width
+  claim @is_layered(row, y, @figures.size)
+  claim if @figures.last() is some(last) {
+    every run in last.pose.shape.rows[y] { is_copied(run, last.pose.strips[y], last.offset, row) }
+  }
+
   @paint_background(y, edit row)
   for index, figure in @figures {
+    invariant @is_layered(row, y, index)
+
     (runs, strip) = (figure.pose.shape.rows[y], figure.pose.strips[y])
     paste(runs, strip, figure.offset, opacity(index, @figures.size), edit row)
   }
@@ -137,16 +260,28 @@ fn Sheet.paint_stage(self, y: Size, edit row: [u8]) {
 
 // Past the frame's edges, the stage is mirrored back and forth, so that its floor has no seam.
 fn Sheet.paint_background(self, y: Size, edit row: [u8]) {
-  stride = @frame_size.row_bytes()
-  var at = 0
-  while at < row.size {
-    from_frame = at - 3 * @frame_offset
-    is_mirrored = from_frame.floor_div(stride) % 2 != 0
+  proved require y < @frame_size.height, row.size == 3 * @width
+  claim @is_stage_up_to(row, y, @width)
+
+  var x = 0
+  while x < @width {
+    invariant 0 <= x <= @width and @is_stage_up_to(row, y, x)
+
+    is_mirrored = (x - @frame_offset).floor_div(@frame_size.width) % 2 != 0
     source = if is_mirrored { @mirrored_background[..] } else { @background[..] }
-    start = from_frame.floor_mod(stride)
-    size = min(stride - start, row.size - at)
-    row[at..at + size].copy_from(source[y * stride + start..y * stride + start + size])
-    at += size
+    column = (x - @frame_offset).floor_mod(@frame_size.width)
+    count = min(@frame_size.width - column, @width - x)
+    start = y * @frame_size.row_bytes() + 3 * column
+    prove every next in x..x + count {
+      every channel in 0..3 {
+        @stage_level(next, y, channel) == @frame_size.level(source, column + next - x, y, channel)
+      }
+    } by {
+      same_turn(x - @frame_offset, next - @frame_offset, @frame_size.width)
+    }
+
+    row[3 * x..3 * (x + count)].copy_from(source[start..start + 3 * count])
+    x += count
   }
 }
 
@@ -170,17 +305,22 @@ fn Sheet.paint_counts(self, y: Int, edit row: [u8]) {
 
 fn opacity(index: Size, pose_count: Size) -> Opacity {
   require index < pose_count
+  claim result == strength(index, pose_count)
 
   if index == pose_count - 1 { return 256 }
   u16(faintest + (strongest - faintest) * index / max(pose_count - 2, 1))
 }
 
 fn paste(runs: [Run], strip: Strip, offset: Int, opacity: Opacity, edit row: [u8]) {
+  proved require is_in_order(runs)
+  claim is_pasted(row, old row, runs, strip, offset, opacity)
   claim if opacity == 256 {
     every run in runs { is_copied(run, strip, offset, row) }
   }
 
-  for run in runs {
+  for index, run in runs {
+    invariant is_pasted(row, old row, runs[..index], strip, offset, opacity)
+
     blend(
       strip.bytes[3 * (run.start - strip.left)..3 * (run.end - strip.left)],
       opacity,
@@ -191,6 +331,7 @@ fn paste(runs: [Run], strip: Strip, offset: Int, opacity: Opacity, edit row: [u8
 
 simd fn blend(over: [u8], opacity: Opacity, edit under: [u8]) {
   require over.size == under.size
+  claim every at, level in under { level == mixed(over[at], (old under)[at], opacity) }
   claim if opacity == 256 { under == over }
 
   for at in 0..under.size {

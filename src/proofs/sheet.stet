@@ -1,0 +1,62 @@
+// The terms and lemmas that sheet.stet's helpers are proved with.
+part of sheet
+
+spec fn is_mirror(flipped: [u8], picture: [u8], size: FrameSize) -> Bool {
+  flipped.size == picture.size
+    and every y in 0..size.height { is_row_mirror(flipped, picture, size, y) }
+}
+
+spec fn is_row_mirror(flipped: [u8], picture: [u8], size: FrameSize, y: Int) -> Bool {
+  every x in 0..size.width {
+    every channel in 0..3 {
+      size.level(flipped, x, y, channel) == size.level(picture, size.width - 1 - x, y, channel)
+    }
+  }
+}
+
+spec fn Sheet.is_stage_up_to(self, row: [u8], y: Int, end: Int) -> Bool {
+  every x in 0..end {
+    every channel in 0..3 { row.get(3 * x + channel) == @stage_level(x, y, channel) }
+  }
+}
+
+// Whether `row` is `before` with the runs mixed in, `offset` pixels to the right.
+spec fn is_pasted(
+  row: [u8],
+  before: [u8],
+  runs: [Run],
+  strip: Strip,
+  offset: Int,
+  opacity: Int,
+) -> Bool {
+  row.size == before.size and every at, level in row {
+    level
+      == if has_column(runs, at / 3 - offset) {
+        mixed(strip.level(at / 3 - offset, at % 3), before[at], opacity)
+      } else {
+        Int(before[at])
+      }
+  }
+}
+
+proof fn same_turn(x: Int, next: Int, width: Int) {
+  require width > 0, 0 <= next - x < width - x.floor_mod(width)
+  claim next.floor_div(width) == x.floor_div(width)
+  claim next.floor_mod(width) == x.floor_mod(width) + next - x
+}
+
+proof fn clear_poses_change_nothing(
+  sheet: Sheet,
+  first: Int,
+  count: Int,
+  x: Int,
+  y: Int,
+  channel: Int,
+) {
+  require 0 <= first <= count <= sheet.figures.size, sheet.is_clear_from(first, x, y)
+  claim sheet.layered(count, x, y, channel) == sheet.layered(first, x, y, channel)
+
+  if count > first {
+    clear_poses_change_nothing(sheet, first, count - 1, x, y, channel)
+  }
+}
