@@ -67,11 +67,19 @@ pub fn nearest_frame(time: Micros, rate: FrameRate, frame_count: FrameCount) -> 
     }
   }
 
+  claim if result is some(frame) { frame == frame_at(time, rate, frame_count) }
+
   // These are in units that make both a time and a frame's length whole numbers.
   moment = i128(time) * rate.frames
   frame_length = i128(rate.seconds) * micros_per_second
   if moment > frame_length * frame_count { return none }
   Int(min((2 * moment + frame_length) / (2 * frame_length), frame_count - 1))
+}
+
+// The clip's nearest frame to a time, or the later of two that are as near.
+pub spec fn frame_at(time: Micros, rate: FrameRate, frame_count: FrameCount) -> Int {
+  length = rate.seconds * 1_000_000
+  min((2 * time * rate.frames + length) / (2 * length), frame_count - 1)
 }
 
 // The time between a frame and a moment, in microseconds, multiplied by `rate.frames`.
@@ -89,6 +97,14 @@ pub fn frames_within(length: Micros, rate: FrameRate, frame_count: FrameCount) -
 // The frames from `first` to `last`, inclusive, that may stand for a beat.
 pub data Window { first: Size, nearest: Size, last: Size } where first <= nearest <= last
 
+// Whether a frame is no nearer to a neighbor's nearest frame than to that of beat `at`. One that's
+// halfway belongs to the earlier beat.
+pub spec fn is_own_side(nearest: [Int], at: Int, frame: Int) -> Bool {
+  own = nearest.get(at) else return false
+  (at == 0 or frame >= own or own - frame < frame - nearest[at - 1])
+    and (at == nearest.size - 1 or frame <= own or frame - own <= nearest[at + 1] - frame)
+}
+
 // Gives each beat the frames within `reach` of its nearest one, as far as halfway to its
 // neighbors'. So any choice of a frame from each window is in order.
 pub fn windows(nearest: [Size], reach: Size, frame_count: FrameCount) -> List<Window> {
@@ -101,6 +117,11 @@ pub fn windows(nearest: [Size], reach: Size, frame_count: FrameCount) -> List<Wi
     window.nearest == nearest[at]
       and nearest[at] - reach <= window.first
       and window.last <= min(nearest[at] + reach, frame_count - 1)
+  }
+
+  // No window goes more than halfway to a neighbor's nearest frame.
+  claim every at, window in result {
+    is_own_side(nearest, at, window.first) and is_own_side(nearest, at, window.last)
   }
 
   // A later beat never gets an earlier frame, nor the same one unless it's the nearest to both.

@@ -46,6 +46,13 @@ NotFrames is Shown {
 }
 
 pub fn Clip.open(path: Path, size: FrameSize) -> Clip {
+  // The clip is all of the file.
+  claim every contents: List<u8> {
+    if succeeds and result.holds(contents) {
+      result.size == size and result.frame_count * (3 * size.width * size.height) == contents.size
+    }
+  }
+
   if io.stat(path) is some(stat) and stat.kind != :file { fail NotFrames.not_a_file }
   file = io.open(path)
   file_bytes = file.size()
@@ -60,6 +67,10 @@ pub spec fn Clip.holds(self, contents: [u8]) -> Bool { io.holds(@file.name, cont
 // Byte `at` of a frame, in a file with these contents.
 pub spec fn FrameSize.byte_in(self, contents: [u8], frame: Int, at: Int) -> u8 {
   contents.get(frame * (3 * @width * @height) + at) else 0
+}
+
+pub spec fn FrameSize.frame_in(self, contents: [u8], frame: Int) -> [u8] {
+  range_list(0, 3 * @width * @height).map(at => @byte_in(contents, frame, at))
 }
 
 // Fills `bytes` from a frame, beginning `offset` bytes into it.

@@ -2,7 +2,7 @@
 import cores
 import ./background
 import ./beats { FrameRate, Micros, Times, Window }
-import ./clip { Clip, FrameCount }
+import ./clip { Clip, FrameCount, FrameSize }
 import ./layout { Order, Percent, Spreading }
 import ./lettering { Counts }
 import ./pose { Cutting, Pose }
@@ -43,7 +43,86 @@ BackgroundAfterTheEnd is Shown {
   fn text(self) -> Text { "--background goes past the end of the clip" }
 }
 
+spec fn Request.nearest_frames(self, frame_count: FrameCount) -> [Int] {
+  @beats.times.map(time => beats.frame_at(time, @rate, frame_count))
+}
+
+// A frame may stand for a beat if it's within reach of the beat's nearest frame, and no nearer to
+// a neighbor's. These beats are numbered from 0.
+pub spec fn Request.may_stand_for(self, frame: Int, beat: Int, frame_count: FrameCount) -> Bool {
+  nearest = @nearest_frames(frame_count)
+  0 <= beat < nearest.size
+    and 0 <= frame < frame_count
+    and @beats.times[beat] * @rate.frames <= frame_count * @rate.seconds * 1_000_000
+    and (frame - nearest[beat]).abs() * @rate.seconds * 1_000_000 <= @reach * @rate.frames
+    and beats.is_own_side(nearest, beat, frame)
+}
+
+// No pose is farther from its beat than the reach and one frame's length.
+pub proof fn poses_are_near_their_beats(
+  request: Request,
+  frame: Int,
+  beat: Int,
+  frame_count: FrameCount,
+) {
+  require request.may_stand_for(frame, beat, frame_count)
+
+  spec frame_length = request.rate.seconds * 1_000_000
+  claim (frame * frame_length - request.beats.times[beat] * request.rate.frames).abs()
+    <= request.reach * request.rate.frames + frame_length
+}
+
+// The dance never runs backward, and shows a frame twice only if it's the nearest to both beats.
+pub proof fn poses_are_in_order(
+  request: Request,
+  frame: Int,
+  next: Int,
+  beat: Int,
+  frame_count: FrameCount,
+) {
+  require request.may_stand_for(frame, beat, frame_count)
+  require request.may_stand_for(next, beat + 1, frame_count)
+
+  spec nearest = request.nearest_frames(frame_count)
+  claim frame < next or (frame == next and frame == nearest[beat] and frame == nearest[beat + 1])
+}
+
+// The first and the last frame that the background is taken from.
+spec fn Request.background_frames(self, frame_count: FrameCount) -> (Int, Int) {
+  period = @background else return (0, frame_count - 1)
+  (
+    beats.frame_at(period.times[0], @rate, frame_count),
+    beats.frame_at(period.times[1], @rate, frame_count),
+  )
+}
+
 pub fn make_sheet(clip: Clip, request: Request) -> Sheet {
+  claim never uses files except [files.read]
+
+  // Each beat has one pose, which is cut from a frame that may stand for it.
+  claim if succeeds {
+    result.figures.size == request.beats.times.size and result.frame_size == clip.size
+  }
+
+  claim every contents: List<u8> {
+    if succeeds and clip.holds(contents) {
+      every beat, figure in result.figures {
+        any frame in 0..clip.frame_count {
+          request.may_stand_for(frame, beat, clip.frame_count)
+            and figure.pose.has_colors_of(clip.size.frame_in(contents, frame), clip.size)
+        }
+      }
+    }
+  }
+
+  // The stage is the median of the frames that were asked for.
+  spec asked = request.background_frames(clip.frame_count)
+  claim every contents: List<u8> {
+    if succeeds and clip.holds(contents) {
+      background.is_stage(result.background, contents, clip.size, asked.0, asked.1)
+    }
+  }
+
   windows = beat_windows(request, clip.frame_count)
   stage = build_stage(clip, request)
   poses = find_poses(clip, windows, stage, request.cutting)
@@ -62,8 +141,20 @@ pub fn make_sheet(clip: Clip, request: Request) -> Sheet {
 }
 
 fn beat_windows(request: Request, frame_count: FrameCount) -> List<Window> {
+  claim if succeeds { result.size == request.beats.times.size }
+  claim if succeeds {
+    every beat, window in result {
+      every frame in window.first..window.last + 1 {
+        request.may_stand_for(frame, beat, frame_count)
+      }
+    }
+  }
+
   var nearest = List<Size>()
   for index, time in request.beats.times {
+    invariant nearest.size == index
+      and every done in 0..index { nearest[done] == request.nearest_frames(frame_count)[done] }
+
     frame = beats.nearest_frame(time, request.rate, frame_count)
       else fail MissingBeat.after_the_end(index + 1, frame_count)
     nearest.push(frame)
@@ -73,6 +164,13 @@ fn beat_windows(request: Request, frame_count: FrameCount) -> List<Window> {
 }
 
 fn build_stage(clip: Clip, request: Request) -> List<u8> {
+  spec asked = request.background_frames(clip.frame_count)
+  claim every contents: List<u8> {
+    if succeeds and clip.holds(contents) {
+      background.is_stage(result, contents, clip.size, asked.0, asked.1)
+    }
+  }
+
   period = request.background else return background.build(clip, 0, clip.frame_count - 1)
   ends = period.times.map(time => {
     beats.nearest_frame(time, request.rate, clip.frame_count) else fail BackgroundAfterTheEnd {}
@@ -81,12 +179,34 @@ fn build_stage(clip: Clip, request: Request) -> List<u8> {
   background.build(clip, ends[0], ends[1])
 }
 
+spec fn is_from_window(pose: Pose, contents: [u8], size: FrameSize, window: Window) -> Bool {
+  opaque
+
+  any frame in window.first..window.last + 1 {
+    pose.has_colors_of(size.frame_in(contents, frame), size)
+  }
+}
+
 fn find_poses(clip: Clip, windows: [Window], stage: [u8], cutting: Cutting) -> List<Pose> {
   claim if succeeds {
     result.size == windows.size and every pose in result { pose.fits(clip.size) }
   }
 
+  claim every contents: List<u8> {
+    if succeeds and clip.holds(contents) {
+      every at, pose in result { is_from_window(pose, contents, clip.size, windows[at]) }
+    }
+  }
+
   found = cores.map(windows, window => find_pose(clip, window, stage, cutting))
+  prove every contents: List<u8> {
+    if clip.holds(contents) {
+      every at, each in found {
+        if each is some(pose) { is_from_window(pose, contents, clip.size, windows[at]) }
+      }
+    }
+  }
+
   spec all = found
   var poses = List<Pose>()
   for index, pose in take found {
@@ -102,10 +222,19 @@ fn find_poses(clip: Clip, windows: [Window], stage: [u8], cutting: Cutting) -> L
 // Returns the pose in the window's stillest frame that has anybody in it.
 fn find_pose(clip: Clip, window: Window, stage: [u8], cutting: Cutting) -> Pose? {
   claim if succeeds and result is some(pose) { pose.fits(clip.size) }
+  claim every contents: List<u8> {
+    if succeeds and clip.holds(contents) and result is some(pose) {
+      is_from_window(pose, contents, clip.size, window)
+    }
+  }
 
   var bytes = List.filled(clip.size.bytes(), u8(0))
   for frame in stillness.ranked_frames(clip, window, cutting.threshold) {
     clip.read_part(frame, 0, edit bytes)
+    prove every contents: List<u8> {
+      if clip.holds(contents) { bytes == clip.size.frame_in(contents, frame) }
+    }
+
     if take pose.cut_out(bytes, stage, clip.size, cutting) is some(found) { return found }
   }
 

@@ -61,6 +61,14 @@ pub fn Sheet.new(
     poses.size == places.size,
     labels.size == places.size
   proved require every pose in poses { pose.fits(frame_size) }
+  claim if succeeds {
+    result.background == background and result.frame_size == frame_size
+  }
+
+  claim if succeeds {
+    result.figures.size == poses.size
+      and every at, figure in result.figures { figure.pose == poses[at] }
+  }
 
   spans = poses.map(pose => pose.shape.span())
   var left = 0, right: Int = frame_size.width
@@ -77,6 +85,9 @@ pub fn Sheet.new(
 
   var figures = List<Figure>()
   for index, pose in take poses {
+    invariant figures.size == index
+      and every at, figure in figures { figure.pose == (old poses)[at] }
+
     (label, place) = (labels[index], places[index])
     label_offset = label_left(label, place) - left
     figures.push(Figure { pose, offset: place.shift - left, label, label_offset })

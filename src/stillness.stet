@@ -8,15 +8,24 @@ const part_bytes = 1 << 17  // Two parts stay in a core's cache.
 
 // Returns the window's frames, stillest first. Of two that are as still, the nearer comes first.
 pub fn ranked_frames(clip: Clip, window: Window, threshold: u8) -> List<Int> {
+  claim if succeeds { is_ranking(result, window) }
+
   if window.first == window.last { return [window.nearest] }
   first = max(window.first - 1, 0)
   last = min(window.last + 1, clip.frame_count - 1)
   rank(window, first, changes_between(clip, first, last, threshold))
 }
 
+spec fn is_ranking(frames: [Int], window: Window) -> Bool {
+  is_permutation(frames, range_list(window.first, window.last + 1))
+}
+
 // `changes[i]` is how much changed between frame `first + i` and the next.
 fn rank(window: Window, first: Int, changes: [Int]) -> List<Int> {
+  claim is_ranking(result, window)
+
   var frames = List.filled_by(window.last - window.first + 1, at => window.first + at)
+  prove frames == range_list(window.first, window.last + 1)
   frames.sort_by(frame => {
     // A frame at either end of the clip has one neighbor, which counts twice.
     before = changes[max(frame - first - 1, 0)]
