@@ -96,6 +96,28 @@ spec fn Request.background_frames(self, frame_count: FrameCount) -> (Int, Int) {
   )
 }
 
+// Whether the counts all go one way across the page, which is the way asked for, if any was.
+spec fn Request.reads_in_order(self, sheet: Sheet) -> Bool {
+  if @order is some(order) {
+    reads(sheet, order)
+  } else {
+    reads(sheet, :left_to_right) or reads(sheet, :right_to_left)
+  }
+}
+
+spec fn reads(sheet: Sheet, order: Order) -> Bool {
+  every at in 1..sheet.figures.size {
+    order.sign * (sheet.figures[at].label_center() - sheet.figures[at - 1].label_center()) > 0
+  }
+}
+
+spec fn Request.hides_little_enough(self, sheet: Sheet) -> Bool {
+  every index, figure in sheet.figures {
+    100 * sheet.visible_count(index)
+      >= (100 - @max_hidden) * figure.pose.shape.pixel_count(sheet.frame_size.width)
+  }
+}
+
 pub fn make_sheet(clip: Clip, request: Request) -> Sheet {
   claim never uses files except [files.read]
 
@@ -115,6 +137,17 @@ pub fn make_sheet(clip: Clip, request: Request) -> Sheet {
     }
   }
 
+  // Each pose has its own beat's count beneath its center.
+  claim if succeeds {
+    every beat, figure in result.figures {
+      figure.label == lettering.draw(request.counts.each_beat[beat], sheet.label_height(clip.size))
+        and figure.label_center() == figure.pose.shape.center() + figure.offset
+    }
+  }
+
+  claim if succeeds { request.reads_in_order(result) }
+  claim if succeeds { request.hides_little_enough(result) }
+
   // The stage is the median of the frames that were asked for.
   spec asked = request.background_frames(clip.frame_count)
   claim every contents: List<u8> {
@@ -126,18 +159,51 @@ pub fn make_sheet(clip: Clip, request: Request) -> Sheet {
   windows = beat_windows(request, clip.frame_count)
   stage = build_stage(clip, request)
   poses = find_poses(clip, windows, stage, request.cutting)
+  arrange(poses, stage, clip.size, request)
+}
 
-  label_height = sheet.label_height(clip.size)
+fn arrange(
+  take poses: List<Pose>,
+  take stage: List<u8>,
+  size: FrameSize,
+  request: Request,
+) -> Sheet {
+  proved require poses.size == request.beats.times.size, every pose in poses { pose.fits(size) }
+  claim if succeeds { result.background == stage and result.frame_size == size }
+  claim if succeeds {
+    result.figures.size == poses.size
+      and every at, figure in result.figures { figure.pose == poses[at] }
+  }
+
+  claim if succeeds {
+    every beat, figure in result.figures {
+      figure.label == lettering.draw(request.counts.each_beat[beat], sheet.label_height(size))
+        and figure.label_center() == figure.pose.shape.center() + figure.offset
+    }
+  }
+
+  claim if succeeds { request.reads_in_order(result) }
+  claim if succeeds { request.hides_little_enough(result) }
+
+  label_height = sheet.label_height(size)
   labels = request.counts.each_beat.map(count => lettering.draw(count, label_height))
   widest = labels.map(label => label.width).max() else panic("there's always a beat")
   count_spacing = widest + label_height / 2  // Without the gap, 1 and 2 would read as 12.
+  prove every label in labels { label.width <= widest }
 
   shapes = poses.map(pose => pose.shape)
-  order =
-    request.order else layout.order_of_travel(shapes[0], shapes[shapes.size - 1], clip.size.width)
+  order = request.order else layout.order_of_travel(shapes[0], shapes[shapes.size - 1], size.width)
   spreading = Spreading { order, max_hidden: request.max_hidden, count_spacing }
-  places = layout.spread(shapes, clip.size.width, spreading)
-  Sheet.new(stage, clip.size, poses, labels, places)
+  places = layout.spread(shapes, size.width, spreading)
+  arranged = Sheet.new(stage, size, poses, labels, places)
+  prove reads(arranged, order)
+  prove every index in 0..shapes.size {
+    arranged.visible_count(index) == layout.visible_count(shapes, places, index, size.width)
+  } by {
+    sheet.same_is_visible(arranged, shapes, places, index)
+  }
+
+  arranged
 }
 
 fn beat_windows(request: Request, frame_count: FrameCount) -> List<Window> {

@@ -59,6 +59,12 @@ pub fn spread(shapes: [Shape], frame_width: Size, spreading: Spreading) -> List<
     spreading.order.sign * (result[at].center - result[at - 1].center) >= spreading.count_spacing
   }
 
+  claim every later, place in result {
+    every at in 0..later {
+      spreading.order.sign * (place.center - result[at].center) >= spreading.count_spacing
+    }
+  }
+
   // No pose is hidden by more than its share.
   claim every index, shape in shapes {
     100 * visible_count(shapes, result, index, frame_width)
@@ -69,6 +75,12 @@ pub fn spread(shapes: [Shape], frame_width: Size, spreading: Spreading) -> List<
   var places = List<Place>(), layers = List<Layer>()
   for at, shape in shapes {
     invariant places.size == at and layers.size == at
+    invariant every later, place in places {
+      every index in 0..later {
+        sign * (place.center - places[index].center) >= spreading.count_spacing
+      }
+    }
+
     invariant every layer in layers { layer.showing.fits(frame_width, shapes[0].rows.size) }
     invariant every layer in layers { layer.shows_enough(frame_width) }
     invariant every index, layer in layers { layer.tracks(shapes, places, index, frame_width) }

@@ -23,6 +23,9 @@ pub Counts is FromText {
 }
 
 pub fn Counts.from_one_to(last: Size) -> Counts {
+  claim result.each_beat.size == last
+    and every index, count in result.each_beat { count == "{index + 1}" }
+
   Counts { each_beat: List.filled_by(last, index => "{index + 1}") }
 }
 
@@ -75,6 +78,7 @@ fn Point.toward(self, other: Point, fraction: F64) -> Point {
 
 pub fn draw(count: Count, height: Size) -> Label {
   require height > 0
+  claim result.height == height and result.ink.size == result.width * height
 
   width = (count.size * cell_width * height).ceil_div(cell_height)
   scale = F64(height) / F64(cell_height)

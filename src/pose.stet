@@ -24,9 +24,10 @@ pub spec fn Pose.level(self, x: Int, y: Int, channel: Int) -> u8 {
   if 0 <= y < @strips.size { @strips[y].level(x, channel) } else { 0 }
 }
 
-// Whether the pose lies in a frame of this size, and has a color for each of its pixels.
+// Whether the pose has some pixels, all in a frame of this size, and a color for each.
 pub spec fn Pose.fits(self, size: FrameSize) -> Bool {
-  @shape.fits(size.width, size.height)
+  not @shape.is_empty()
+    and @shape.fits(size.width, size.height)
     and @strips.size == size.height
     and every y, strip in @strips { strip.is_under(@shape.rows[y]) }
 }
@@ -59,7 +60,7 @@ pub spec fn stands_out(
 // Returns none if nobody is in the frame.
 pub fn cut_out(frame: [u8], background: [u8], size: FrameSize, cutting: Cutting) -> Pose? {
   require frame.size == size.bytes(), background.size == size.bytes()
-  claim if result is some(pose) { pose.fits(size) and not pose.shape.is_empty() }
+  claim if result is some(pose) { pose.fits(size) }
   claim if result is some(pose) { pose.has_colors_of(frame, size) }
 
   shape = changed_pixels(frame, background, size, cutting.threshold)

@@ -8,7 +8,7 @@ import ./layout { Place }
 import ./lettering { Label }
 import ./png
 import ./pose { Pose, Strip }
-import ./shape { Run, has_column, is_in_order }
+import ./shape { Run, Shape, has_column, is_in_order }
 
 // An opacity is out of 256. The earlier poses go from the faintest to the strongest.
 const faintest = 112
@@ -22,6 +22,20 @@ pub data Figure { pose: Pose, offset: Int, label: Label, label_offset: Size }
 // Whether the pose has a pixel at this column and row of the sheet.
 pub spec fn Figure.covers(self, x: Int, y: Int) -> Bool { @pose.shape.has(x - @offset, y) }
 
+// Whether all of the pose and its count are in a sheet of this width.
+pub spec fn Figure.is_inside(self, width: Int) -> Bool {
+  @label_offset + @label.width <= width and every row in @pose.shape.rows {
+    every run in row { 0 <= run.start + @offset and run.end + @offset <= width }
+  }
+}
+
+pub spec fn Figure.label_center(self) -> Int { @label_offset + @label.width / 2 }
+
+spec fn Figure.label_is_apart_from(self, other: Figure) -> Bool {
+  @label_offset + @label.width <= other.label_offset
+    or other.label_offset + other.label.width <= @label_offset
+}
+
 pub type Sheet {
   pub readonly width: png.Side,
   pub readonly height: png.Side,
@@ -34,6 +48,18 @@ pub type Sheet {
 }
   claim is_mirror(@mirrored_background, @background, @frame_size)
   claim every figure in @figures { figure.pose.fits(@frame_size) }
+  claim every figure in @figures {
+    figure.label.ink.size == figure.label.width * figure.label.height
+  }
+  // The edges cut off none of the stage, the poses or the counts.
+  claim @frame_offset + @frame_size.width <= @width and @frame_size.height < @height
+  claim every figure in @figures {
+    figure.is_inside(@width) and counts_top(@frame_size) + figure.label.height <= @height
+  }
+  // No count is printed over another.
+  claim every later, figure in @figures {
+    every at in 0..later { figure.label_is_apart_from(@figures[at]) }
+  }
 
 pub type TooWide { width: Int }
 
@@ -48,6 +74,8 @@ pub fn label_height(frame_size: FrameSize) -> Size { max(frame_size.height / 12,
 
 fn margin(frame_size: FrameSize) -> Size { label_height(frame_size) / 3 }
 
+spec fn counts_top(frame_size: FrameSize) -> Int { frame_size.height + margin(frame_size) }
+
 fn label_left(label: Label, place: Place) -> Int { place.center - label.width / 2 }
 
 pub fn Sheet.new(
@@ -61,18 +89,36 @@ pub fn Sheet.new(
     poses.size == places.size,
     labels.size == places.size
   proved require every pose in poses { pose.fits(frame_size) }
+  proved require every label in labels {
+    label.height <= label_height(frame_size) and label.ink.size == label.width * label.height
+  }
+
+  proved require every later, place in places {
+    every at in 0..later {
+      (place.center - places[at].center).abs() >= max(labels[later].width, labels[at].width)
+    }
+  }
+
   claim if succeeds {
     result.background == background and result.frame_size == frame_size
   }
 
   claim if succeeds {
-    result.figures.size == poses.size
-      and every at, figure in result.figures { figure.pose == poses[at] }
+    result.figures.size == poses.size and every at, figure in result.figures {
+      figure.is_placed(poses[at], labels[at], places[at], result.frame_offset)
+    }
   }
 
   spans = poses.map(pose => pose.shape.span())
   var left = 0, right: Int = frame_size.width
   for index, place in places {
+    invariant left <= 0 and right >= frame_size.width
+    invariant every at in 0..index {
+      left <= spans[at].start + places[at].shift
+        and spans[at].end + places[at].shift <= right
+        and left <= places[at].center - labels[at].width / 2 <= right - labels[at].width
+    }
+
     span = spans[index]
     label_start = label_left(labels[index], place)
     left = min(left, min(span.start + place.shift, label_start))
@@ -85,8 +131,9 @@ pub fn Sheet.new(
 
   var figures = List<Figure>()
   for index, pose in take poses {
-    invariant figures.size == index
-      and every at, figure in figures { figure.pose == (old poses)[at] }
+    invariant figures.size == index and every at, figure in figures {
+      figure.is_placed((old poses)[at], labels[at], places[at], -left)
+    }
 
     (label, place) = (labels[index], places[index])
     label_offset = label_left(label, place) - left
@@ -179,6 +226,9 @@ pub fn Sheet.paint_row(self, y: Size, edit row: [u8]) {
     }
   }
 
+  // Every count is printed whole, in black on the white paper.
+  claim every figure in @figures { figure.is_printed(row, y - counts_top(@frame_size)) }
+
   // The last pose is on the sheet exactly as it was cut out, and in the same rows.
   claim if y < @frame_size.height and @figures.last() is some(last) {
     every run in last.pose.shape.rows[y] { is_copied(run, last.pose.strips[y], last.offset, row) }
@@ -233,6 +283,15 @@ spec fn Sheet.is_clear_from(self, first: Int, x: Int, y: Int) -> Bool {
   every index, figure in @figures { index < first or not figure.covers(x, y) }
 }
 
+// Counts the pixels of pose `index` that no later one covers.
+pub spec fn Sheet.visible_count(self, index: Int) -> Int {
+  figure = @figures.get(index) else return 0
+  range_list(0, @frame_size.height).sum(y => {
+    range_list(0, @frame_size.width)
+      .count(x => figure.pose.shape.has(x, y) and @is_clear_from(index + 1, x + figure.offset, y))
+  })
+}
+
 spec fn strength(index: Int, pose_count: Int) -> Int {
   if index == pose_count - 1 { 256 } else { 112 + 96 * index / max(pose_count - 2, 1) }
 }
@@ -243,6 +302,16 @@ spec fn mixed(over: Int, under: Int, opacity: Int) -> Int {
 
 spec fn shows(level: Int, over: Int, under: Int, min_opacity: Int) -> Bool {
   any opacity in min_opacity..257 { level == mixed(over, under, opacity) }
+}
+
+// Whether `row` has row y of the count, if there is one.
+spec fn Figure.is_printed(self, row: [u8], y: Int) -> Bool {
+  not (0 <= y < @label.height)
+    or every at in 3 * @label_offset..3 * (@label_offset + @label.width) {
+      @label.ink.get(y * @label.width + at / 3 - @label_offset) is some(ink)
+        and row.get(at) is some(level)
+        and level == 255 - ink
+    }
 }
 
 // Whether the row has each of a run's bytes unchanged, `offset` pixels to the right.
@@ -304,13 +373,25 @@ fn Sheet.paint_paper(self, y: Size, edit row: [u8]) {
 }
 
 fn Sheet.paint_counts(self, y: Int, edit row: [u8]) {
-  for figure in @figures {
-    label = figure.label
-    if not (0 <= y < label.height) { continue }
-    for x, ink in label.ink[y * label.width..(y + 1) * label.width] {
-      at = 3 * (figure.label_offset + x)
-      row[at..at + 3].fill(255 - ink)
-    }
+  claim every figure in @figures { figure.is_printed(row, y) }
+
+  for index, figure in @figures {
+    invariant every done in 0..index { @figures[done].is_printed(row, y) }
+
+    figure.paint_count(y, edit row)
+  }
+}
+
+fn Figure.paint_count(self, y: Int, edit row: [u8]) {
+  claim @is_printed(row, y)
+  claim every at, level in row {
+    3 * @label_offset <= at < 3 * (@label_offset + @label.width) or level == (old row)[at]
+  }
+
+  if not (0 <= y < @label.height) { return }
+  for x, ink in @label.ink[y * @label.width..(y + 1) * @label.width] {
+    at = 3 * (@label_offset + x)
+    row[at..at + 3].fill(255 - ink)
   }
 }
 

@@ -60,3 +60,37 @@ proof fn clear_poses_change_nothing(
     clear_poses_change_nothing(sheet, first, count - 1, x, y, channel)
   }
 }
+
+spec fn Figure.is_placed(self, pose: Pose, label: Label, place: Place, frame_offset: Int) -> Bool {
+  @pose == pose
+    and @offset == frame_offset + place.shift
+    and @label == label
+    and @label_center() == frame_offset + place.center
+}
+
+// What the layout counts as visible is what's visible on the sheet.
+pub proof fn same_is_visible(sheet: Sheet, shapes: [Shape], places: [Place], index: Int) {
+  require shapes.size == sheet.figures.size, places.size == shapes.size, 0 <= index < shapes.size
+  require every at, figure in sheet.figures {
+    figure.pose.shape == shapes[at] and figure.offset == sheet.frame_offset + places[at].shift
+  }
+
+  claim sheet.visible_count(index)
+    == layout.visible_count(shapes, places, index, sheet.frame_size.width)
+
+  (figure, width) = (sheet.figures[index], sheet.frame_size.width)
+  prove every y in 0..sheet.frame_size.height {
+    every x in 0..width {
+      sheet.is_clear_from(index + 1, x + figure.offset, y)
+        == not layout.is_hidden(shapes, places, index, x, y)
+    }
+  }
+
+  prove every y in 0..sheet.frame_size.height {
+    range_list(0, width).count(
+      x => figure.pose.shape.has(x, y) and sheet.is_clear_from(index + 1, x + figure.offset, y)
+    )
+      == range_list(0, width)
+        .count(x => shapes[index].has(x, y) and not layout.is_hidden(shapes, places, index, x, y))
+  }
+}
