@@ -3,7 +3,9 @@
 import io
 
 // This is far beyond any camera, and keeps sums over a frame's pixels from overflowing.
-pub type Side = Int where 1 <= it <= 1_000_000
+pub const max_side = 1_000_000
+
+pub type Side = Int where 1 <= it <= max_side
 
 pub data FrameSize { width: Side, height: Side }
 

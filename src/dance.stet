@@ -9,6 +9,8 @@ import ./pose { Cutting, Pose }
 import ./sheet { Sheet }
 import ./stillness
 
+const max_count_size = 1_000_000
+
 pub type Period = Times where it.times.size == 2, "must be two times, such as 0,1.5"
 
 pub data Request {
@@ -168,6 +170,9 @@ fn arrange(
   size: FrameSize,
   request: Request,
 ) -> Sheet {
+  // No command line is long enough to break these.
+  require poses.size <= layout.max_poses
+  require every count in request.counts.each_beat { count.size <= max_count_size }
   proved require poses.size == request.beats.times.size, every pose in poses { pose.fits(size) }
   claim if succeeds { result.background == stage and result.frame_size == size }
   claim if succeeds {
@@ -187,6 +192,7 @@ fn arrange(
 
   label_height = sheet.label_height(size)
   labels = request.counts.each_beat.map(count => lettering.draw(count, label_height))
+  prove every label in labels { label.width <= max_count_size * 100_000 }
   widest = labels.map(label => label.width).max() else panic("there's always a beat")
   count_spacing = widest + label_height / 2  // Without the gap, 1 and 2 would read as 12.
   prove every label in labels { label.width <= widest }

@@ -1,7 +1,14 @@
 // Decides how far sideways each pose moves. Nothing here can move one up or down.
 part proofs/layout
 
+import ./clip { max_side }
 import ./shape { Shape }
+
+// These are far beyond what a command line can hold, and keep the shifts from overflowing.
+pub const max_poses = 1_000_000
+const max_spacing = 1_000_000_000_000
+const max_step = max_spacing + max_side
+pub const max_shift = max_poses * max_step
 
 // The way that the counts read, which is also the only way that a pose is shifted.
 pub table Order | sign: Int {
@@ -23,6 +30,8 @@ pub data Place { shift: Int, center: Int }
 
 // Follows the dancers if they traveled left. Swaying on the spot doesn't count as traveling.
 pub fn order_of_travel(first: Shape, last: Shape, frame_width: Size) -> Order {
+  proved require first.is_small(), last.is_small()
+
   if first.center() - last.center() > frame_width / 20 { :right_to_left } else { :left_to_right }
 }
 
@@ -48,6 +57,12 @@ pub spec fn visible_count(shapes: [Shape], places: [Place], index: Int, width: I
 // of no earlier one.
 pub fn spread(shapes: [Shape], frame_width: Size, spreading: Spreading) -> List<Place> {
   proved require every shape in shapes { shape.fits(frame_width, shapes[0].rows.size) }
+  proved require every shape in shapes { shape.is_small() and not shape.is_empty() }
+  proved require frame_width <= max_side,
+    shapes.size <= max_poses,
+    spreading.count_spacing <= max_spacing
+  claim never panics
+  claim every place in result { place.shift.abs() <= max_shift }
 
   // Every pose gets one place, and the first stays where it was danced.
   claim result.size == shapes.size
@@ -75,6 +90,14 @@ pub fn spread(shapes: [Shape], frame_width: Size, spreading: Spreading) -> List<
   var places = List<Place>(), layers = List<Layer>()
   for at, shape in shapes {
     invariant places.size == at and layers.size == at
+    invariant every place in places {
+      place.shift.abs() <= at * max_step and 0 <= place.center - place.shift < max_side
+    }
+
+    invariant every layer in layers {
+      layer.shift.abs() <= at * max_step and layer.min_showing >= 0
+    }
+
     invariant every later, place in places {
       every index in 0..later {
         sign * (place.center - places[index].center) >= spreading.count_spacing
@@ -128,7 +151,11 @@ fn clear_shift(
   min_distance: Int,
 ) -> Int {
   proved require are_ready(layers, cover, frame_width)
+  proved require 0 <= min_distance <= max_shift
+  claim never panics
   claim order.sign * result >= min_distance
+  claim order.sign * result == min_distance
+    or any layer in layers { (result - layer.shift).abs() <= frame_width + 1 }
   claim if layers.is_empty() { result == order.sign * min_distance }
   claim every layer in layers { layer.has_room(cover, result, frame_width) }
 
@@ -136,6 +163,10 @@ fn clear_shift(
   var distance = min_distance
   for at, layer in reverse layers {
     invariant distance >= min_distance
+    invariant distance == min_distance or any each in layers {
+      (order.sign * distance - each.shift).abs() <= frame_width + 1
+    }
+
     invariant every done in at..layers.size {
       layers[done].has_room_from(cover, distance, order, frame_width)
     }
@@ -152,9 +183,9 @@ fn clear_shift(
 // Returns the farthest shift at which `cover` would hide too much of this layer. A smaller shift
 // that happens to fit is no good, as it would put one line of dancers in the gaps of another.
 fn Layer.last_crowded_shift(self, cover: Shape, frame_width: Size, order: Order) -> Int? {
-  proved require @showing.fits(frame_width, cover.rows.size),
-    cover.fits(frame_width, cover.rows.size),
-    @shows_enough(frame_width)
+  proved require @is_ready(cover, frame_width)
+  claim never panics
+  claim if result is some(shift) { (shift - @shift).abs() <= frame_width }
   claim every shift: Int {
     @has_room(cover, shift, frame_width)
       or (result is some(last) and order.sign * shift <= order.sign * last)
@@ -173,6 +204,8 @@ fn Layer.last_crowded_shift(self, cover: Shape, frame_width: Size, order: Order)
 fn cover_all(edit layers: [Layer], cover: Shape, shift: Int, frame_width: Size) {
   proved require are_ready(layers, cover, frame_width)
   proved require every layer in layers { layer.has_room(cover, shift, frame_width) }
+  proved require shift.abs() <= max_shift
+  claim never panics
   claim are_ready(layers, cover, frame_width)
   claim every at, layer in layers {
     layer.remains_of((old layers)[at], cover, shift, frame_width)
@@ -182,10 +215,11 @@ fn cover_all(edit layers: [Layer], cover: Shape, shift: Int, frame_width: Size) 
 }
 
 fn Layer.cover_with(edit self, cover: Shape, shift: Int, frame_width: Size) {
-  proved require @showing.fits(frame_width, cover.rows.size),
-    cover.fits(frame_width, cover.rows.size)
+  proved require @is_ready(cover, frame_width)
   proved require @has_room(cover, shift, frame_width)
-  claim @showing.fits(frame_width, cover.rows.size) and @shows_enough(frame_width)
+  proved require shift.abs() <= max_shift
+  claim never panics
+  claim @is_ready(cover, frame_width)
   claim @remains_of(old self, cover, shift, frame_width)
 
   if (shift - @shift).abs() < frame_width { @showing = @showing.minus(cover, shift - @shift) }

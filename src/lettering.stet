@@ -78,6 +78,7 @@ fn Point.toward(self, other: Point, fraction: F64) -> Point {
 
 pub fn draw(count: Count, height: Size) -> Label {
   require height > 0
+  claim result.width == (count.size * cell_width * height).ceil_div(cell_height)
   claim result.height == height and result.ink.size == result.width * height
 
   width = (count.size * cell_width * height).ceil_div(cell_height)

@@ -1,6 +1,8 @@
 // A set of pixels, kept as the horizontal runs in each row of the frame.
 part proofs/shape
 
+import ./clip { max_side }
+
 // The pixels from `start` up to, but not including, `end`.
 pub data Run { start: Size, end: Size } where start < end
 
@@ -26,6 +28,15 @@ pub spec fn Shape.fits(self, width: Int, height: Int) -> Bool {
   }
 }
 
+// Whether it fits some frame, which keeps sums over its pixels from overflowing.
+pub spec fn Shape.is_small(self) -> Bool { @rows.size <= max_side and @fits(max_side, @rows.size) }
+
+pub spec fn Shape.is_between(self, start: Int, end: Int) -> Bool {
+  every row in @rows {
+    every run in row { start <= run.start and run.end <= end }
+  }
+}
+
 // Counts the shape's pixels one by one, in a frame of this width.
 pub spec fn Shape.pixel_count(self, width: Int) -> Int {
   range_list(0, @rows.size).sum(y => range_list(0, width).count(x => @has(x, y)))
@@ -39,19 +50,43 @@ pub spec fn Shape.count_under(self, cover: Shape, shift: Int, width: Int) -> Int
 }
 
 pub fn Shape.area(self) -> Int {
+  proved require @is_small()
+  claim never panics
+  claim result == @rows.sum(row => row.sum(run => run.end - run.start))
+  claim 0 <= result <= max_side * max_side and (result > 0 or @is_empty())
   claim every width: Size {
     if @fits(width, @rows.size) { result == @pixel_count(width) }
   } by {
     runs_add_up(self, width)
   }
 
-  @rows.sum(row => row.sum(run => run.size()))
+  prove every row in @rows { row.size <= row.sum(run => run.end - run.start) <= max_side } by {
+    row_adds_up(row, max_side)
+  }
+
+  var area = 0
+  for y, row in @rows {
+    invariant 0 <= area <= y * max_side
+      and area == @rows[..y].sum(each => each.sum(run => run.end - run.start))
+
+    spec before = area
+    for at, run in row {
+      invariant before <= area <= before + at * max_side
+        and area == before + row[..at].sum(each => each.end - each.start)
+
+      area += run.size()
+    }
+  }
+
+  area
 }
 
 pub fn Shape.is_empty(self) -> Bool { @rows.all(row => row.is_empty()) }
 
 // Returns the narrowest range of columns that holds the whole shape.
 pub fn Shape.span(self) -> Run {
+  proved require not @is_empty()
+  claim never panics
   claim every row in @rows {
     every run in row { result.start <= run.start and run.end <= result.end }
   }
@@ -69,8 +104,49 @@ pub fn Shape.span(self) -> Run {
 // Returns the column of the center of mass.
 pub fn Shape.center(self) -> Size {
   require not @is_empty()
+  proved require @is_small()
+  claim never panics
+  claim every start: Size, end: Size {
+    if @is_between(start, end) { start <= result < end }
+  }
 
-  @rows.sum(row => row.sum(run => run.size() * (run.start + run.end))) / (2 * @area())
+  claim result < max_side
+
+  (moment, area) = (@moment(), @area())
+  prove every start: Size, end: Size {
+    if @is_between(start, end) { start <= moment / (2 * area) < end }
+  } by {
+    moment_is_between(@rows, start, end)
+    quotient_is_between(moment, area, start, end)
+  }
+
+  prove @is_between(0, max_side)
+  moment / (2 * area)
+}
+
+fn Shape.moment(self) -> Int {
+  proved require @is_small()
+  claim never panics
+  claim result == @rows.sum(row => row_moment(row))
+
+  var moment = 0
+  for y, row in @rows {
+    invariant 0 <= moment <= y * 2 * max_side * max_side
+      and moment == @rows[..y].sum(each => row_moment(each))
+
+    proof row_is_short(row, max_side)
+    proof row_adds_up(row, max_side)
+    proof row_moment_is_between(row, 0, max_side)
+    spec before = moment
+    for at, run in row {
+      invariant before <= moment <= before + at * 2 * max_side * max_side
+        and moment == before + row_moment(row[..at])
+
+      moment += run.size() * (run.start + run.end)
+    }
+  }
+
+  moment
 }
 
 // Returns how many pixels `cover` would hide at each shift from `-width` to `width`, in that order.
@@ -81,22 +157,33 @@ pub fn Shape.center(self) -> Size {
 pub fn Shape.overlaps(self, cover: Shape, width: Size) -> List<Int> {
   require cover.rows.size == @rows.size
   proved require @fits(width, @rows.size), cover.fits(width, @rows.size)
+  proved require width <= max_side, @rows.size <= max_side
+  claim never panics
   claim result.size == 2 * width + 1
   claim every at, overlap in result { overlap == @count_under(cover, at - width, width) }
 
   var slope_changes = List.filled(2 * width + 1, 0)
   for y, row in @rows {
-    invariant every at in 0..2 * width + 1 {
+    invariant is_within(slope_changes, 4 * max_side * max_side * y)
+    invariant every at in 0..2 * width + 2 {
       summed_twice(slope_changes, at) == rows_overlap(self, cover, y, at - width)
     }
 
+    proof row_is_short(row, width)
+    proof row_is_short(cover.rows[y], width)
     add_slope_changes(row, cover.rows[y], width, edit slope_changes)
   }
 
-  prove every at in 0..2 * width + 1 {
+  prove every at in 0..2 * width + 2 {
     summed_twice(slope_changes, at) == @count_under(cover, at - width, width)
   } by {
     overlaps_add_up(self, cover, @rows.size, at - width, width)
+  }
+
+  prove every at in 0..2 * width + 2 {
+    0 <= summed_twice(slope_changes, at) <= max_side * max_side
+  } by {
+    overlap_is_small(self, cover, at - width, width)
   }
 
   var overlaps = List<Int>(), overlap = 0, slope = 0
@@ -105,6 +192,7 @@ pub fn Shape.overlaps(self, cover: Shape, width: Size) -> List<Int> {
     invariant overlaps.size == at
       and every done in 0..at { overlaps[done] == summed_twice(slope_changes, done) }
 
+    prove summed_twice(slope_changes, at + 1) == overlap + slope + change
     overlaps.push(overlap)
     slope += change
     overlap += slope
@@ -114,20 +202,33 @@ pub fn Shape.overlaps(self, cover: Shape, width: Size) -> List<Int> {
 }
 
 fn add_slope_changes(row: [Run], covers: [Run], width: Size, edit changes: [Int]) {
-  claim every at in 0..changes.size {
+  proved require changes.size == 2 * width + 1, row.size <= max_side, covers.size <= max_side
+  proved require every run in row { run.end <= width }, every run in covers { run.end <= width }
+  proved require is_within(changes, 4 * max_side * max_side * max_side)
+  claim never panics
+  claim every at, change in changes {
+    (change - (old changes)[at]).abs() <= 4 * max_side * max_side
+  }
+
+  claim every at in 0..changes.size + 1 {
     summed_twice(changes, at)
       == summed_twice(old changes, at) + row_overlap(row, covers, at - width)
   }
 
   for index, under in row {
-    invariant every at in 0..changes.size {
+    invariant every at, change in changes {
+      (change - (old changes)[at]).abs() <= 4 * max_side * index
+    }
+
+    invariant every at in 0..changes.size + 1 {
       summed_twice(changes, at)
         == summed_twice(old changes, at) + row_overlap(row[..index], covers, at - width)
     }
 
     spec before = changes
     for done, over in covers {
-      invariant every at in 0..changes.size {
+      invariant every at, change in changes { (change - before[at]).abs() <= 4 * done }
+      invariant every at in 0..changes.size + 1 {
         summed_twice(changes, at)
           == summed_twice(before, at) + run_overlap(under, covers[..done], at - width)
       }
@@ -141,7 +242,7 @@ fn add_slope_changes(row: [Run], covers: [Run], width: Size, edit changes: [Int]
 }
 
 inline fn bend(edit changes: [Int], corner: Int, change: Int) {
-  claim every at in 0..changes.size {
+  claim every at in 0..changes.size + 1 {
     summed_twice(changes, at) == summed_twice(old changes, at) + change * max(at - corner, 0)
   } by {
     change_makes_ramp(old changes, corner, change, at)
@@ -153,6 +254,8 @@ inline fn bend(edit changes: [Int], corner: Int, change: Int) {
 // Returns what still shows after `cover` is moved `shift` pixels to the right and laid on top.
 pub fn Shape.minus(self, cover: Shape, shift: Int) -> Shape {
   require cover.rows.size == @rows.size
+  proved require shift.abs() <= max_side
+  claim never panics
   claim result.rows.size == @rows.size
   claim every y in 0..@rows.size {
     every x: Size {
@@ -168,7 +271,8 @@ pub fn Shape.minus(self, cover: Shape, shift: Int) -> Shape {
 }
 
 fn row_minus(row: [Run], covers: [Run], shift: Int) -> Row {
-  proved require is_in_order(row), is_in_order(covers)
+  proved require is_in_order(row), is_in_order(covers), shift.abs() <= max_side
+  claim never panics
   claim every x: Size {
     has_column(result, x) == (has_column(row, x) and not has_column(covers, x - shift))
   }
@@ -180,6 +284,8 @@ fn row_minus(row: [Run], covers: [Run], shift: Int) -> Row {
   var showing = List<Run>(), next = 0
   for at, run in row {
     invariant 0 <= next <= covers.size
+    invariant is_in_order(showing)
+      and (at == row.size or every piece in showing { piece.end < row[at].start })
     invariant if at < row.size {
       every passed in 0..next { covers[passed].end + shift <= row[at].start }
     }
@@ -195,6 +301,7 @@ fn row_minus(row: [Run], covers: [Run], shift: Int) -> Row {
     var start: Int = run.start
     while covers.get(next) is some(cover) and cover.start + shift < run.end {
       invariant 0 <= next <= covers.size and run.start <= start <= run.end
+      invariant is_in_order(showing) and every piece in showing { piece.end < start }
       invariant every passed in 0..next { covers[passed].end + shift <= start }
       invariant every piece in showing {
         any each in row { piece.end <= each.end }
@@ -241,7 +348,7 @@ pub fn Shape.without_specks(self, min_area: Int) -> Shape {
 
 // Fills each gap that has fewer than `min_area` pixels, in a frame that's `width` pixels wide.
 pub fn Shape.without_pinholes(self, min_area: Int, width: Size) -> Shape {
-  require width > 0
+  require 0 < width <= max_side
   claim if @fits(width, @rows.size) { result.fits(width, @rows.size) }
 
   if @is_empty() { return self }  // The whole frame isn't a gap, however small it is.

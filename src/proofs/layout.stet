@@ -14,11 +14,18 @@ spec fn Layer.has_room_from(self, cover: Shape, distance: Int, order: Order, wid
   }
 }
 
-// Whether the layers and the next pose are all in one size of frame, and each layer shows enough.
+// Whether the layer and the next pose are in one size of frame, and the layer shows enough.
+spec fn Layer.is_ready(self, cover: Shape, width: Int) -> Bool {
+  cover.fits(width, cover.rows.size)
+    and @showing.fits(width, cover.rows.size)
+    and @shows_enough(width)
+    and max(width, cover.rows.size) <= max_side
+    and @shift.abs() <= max_shift
+    and @min_showing >= 0
+}
+
 spec fn are_ready(layers: [Layer], cover: Shape, width: Int) -> Bool {
-  cover.fits(width, cover.rows.size) and every layer in layers {
-    layer.showing.fits(width, cover.rows.size) and layer.shows_enough(width)
-  }
+  every layer in layers { layer.is_ready(cover, width) }
 }
 
 // Whether this is `before` with `cover` laid on top.

@@ -156,3 +156,52 @@ pub proof fn far_cover_hides_nothing(under: Shape, cover: Shape, shift: Int, wid
     range_list(0, width).count(x => under.has(x, y) and cover.has(x - shift, y)) == 0
   }
 }
+
+spec fn is_within(changes: [Int], limit: Int) -> Bool {
+  every change in changes { change.abs() <= limit }
+}
+
+proof fn row_is_short(row: [Run], width: Int) {
+  require width >= 0, is_in_order(row), every run in row { run.end <= width }
+  claim row.size <= width
+
+  row_adds_up(row, width)
+}
+
+proof fn overlap_is_small(under: Shape, cover: Shape, shift: Int, width: Int) {
+  require width <= max_side, under.rows.size <= max_side
+  claim 0 <= under.count_under(cover, shift, width) <= max_side * max_side
+}
+
+// A run's moment is its size times twice its middle.
+spec fn row_moment(row: [Run]) -> Int {
+  row.sum(run => (run.end - run.start) * (run.start + run.end))
+}
+
+proof fn row_moment_is_between(row: [Run], start: Int, end: Int) {
+  require every run in row { start <= run.start and run.end <= end }
+
+  spec area = row.sum(run => run.end - run.start)
+  claim 2 * start * area <= row_moment(row) <= (2 * end - 1) * area
+
+  if row.size > 0 { row_moment_is_between(row[..row.size - 1], start, end) }
+}
+
+proof fn moment_is_between(rows: [Row], start: Int, end: Int) {
+  require every row in rows {
+    every run in row { start <= run.start and run.end <= end }
+  }
+
+  spec area = rows.sum(row => row.sum(run => run.end - run.start))
+  claim 2 * start * area <= rows.sum(row => row_moment(row)) <= (2 * end - 1) * area
+
+  if rows.last() is some(last) {
+    moment_is_between(rows[..rows.size - 1], start, end)
+    row_moment_is_between(last, start, end)
+  }
+}
+
+proof fn quotient_is_between(moment: Int, area: Int, start: Int, end: Int) {
+  require area > 0, start >= 0, 2 * start * area <= moment <= (2 * end - 1) * area
+  claim start <= moment / (2 * area) < end
+}
