@@ -3,15 +3,29 @@
 // The columns from `start` up to, but not including, `end`.
 pub data Bracket { start: Int, end: Int }
 
+pub spec fn Bracket.is_inside(self, width: Int) -> Bool { 0 <= @start <= @end <= width }
+
 const gray = 110
 
 // Narrows each pose's span so that it stops `gap` short of halfway to its neighbors' centers. The
 // centers may be in either order.
 pub fn kept_apart(spans: [Bracket], centers: [Int], gap: Size) -> List<Bracket> {
   require spans.size == centers.size
+  proved require every at, span in spans { 0 <= span.start <= centers[at] <= span.end < 1 << 31 }
+  proved require every at in 1..centers.size { (centers[at] - centers[at - 1]).abs() >= 2 * gap }
+  claim never panics
+
+  // Each bracket is part of its own span, and still reaches its center.
+  claim result.size == spans.size and every at, bracket in result {
+    spans[at].start <= bracket.start <= centers[at] <= bracket.end <= spans[at].end
+  }
 
   var brackets = copy spans
   for at in 1..centers.size {
+    invariant every index, bracket in brackets {
+      spans[index].start <= bracket.start <= centers[index] <= bracket.end <= spans[index].end
+    }
+
     (left, right) = if centers[at - 1] < centers[at] { (at - 1, at) } else { (at, at - 1) }
     halfway = (centers[left] + centers[right]).floor_div(2)
     brackets[left].end = min(brackets[left].end, halfway - gap)
@@ -23,6 +37,9 @@ pub fn kept_apart(spans: [Bracket], centers: [Int], gap: Size) -> List<Bracket> 
 
 // Paints row y of a band that's `height` rows tall: a rule, with a tick that rises from each end.
 pub fn Bracket.paint_row(self, y: Int, height: Size, edit row: [u8]) {
+  proved require @is_inside(row.size / 3)
+  claim never panics
+
   thickness = max(height / 6, 1)
   if height - thickness <= y < height {
     row[3 * @start..3 * @end].fill(gray)

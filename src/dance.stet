@@ -174,6 +174,7 @@ fn arrange(
   require poses.size <= layout.max_poses
   require every count in request.counts.each_beat { count.size <= max_count_size }
   proved require poses.size == request.beats.times.size, every pose in poses { pose.fits(size) }
+  proved require stage.size == size.bytes()
   claim if succeeds { result.background == stage and result.frame_size == size }
   claim if succeeds {
     result.figures.size == poses.size
@@ -197,6 +198,7 @@ fn arrange(
   count_spacing = widest + label_height / 2  // Without the gap, 1 and 2 would read as 12.
   prove every label in labels { label.width <= widest }
 
+  prove count_spacing >= label_height by { prove 2 * labels[0].width > label_height }
   shapes = poses.map(pose => pose.shape)
   order = request.order else layout.order_of_travel(shapes[0], shapes[shapes.size - 1], size.width)
   spreading = Spreading { order, max_hidden: request.max_hidden, count_spacing }
@@ -236,6 +238,7 @@ fn beat_windows(request: Request, frame_count: FrameCount) -> List<Window> {
 }
 
 fn build_stage(clip: Clip, request: Request) -> List<u8> {
+  claim if succeeds { result.size == clip.size.bytes() }
   spec asked = request.background_frames(clip.frame_count)
   claim every contents: List<u8> {
     if succeeds and clip.holds(contents) {

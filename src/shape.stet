@@ -87,10 +87,7 @@ pub fn Shape.is_empty(self) -> Bool { @rows.all(row => row.is_empty()) }
 pub fn Shape.span(self) -> Run {
   proved require not @is_empty()
   claim never panics
-  claim every row in @rows {
-    every run in row { result.start <= run.start and run.end <= result.end }
-  }
-
+  claim @is_between(result.start, result.end)
   claim every width: Size {
     if @fits(width, @rows.size) { result.end <= width }
   }

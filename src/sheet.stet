@@ -46,6 +46,8 @@ pub type Sheet {
   pub readonly figures: List<Figure>,
   brackets: List<Bracket>,
 }
+  claim @background.size == 3 * @frame_size.width * @frame_size.height
+  claim every bracket in @brackets { bracket.is_inside(@width) }
   claim is_mirror(@mirrored_background, @background, @frame_size)
   claim every figure in @figures { figure.pose.fits(@frame_size) }
   claim every figure in @figures {
@@ -88,7 +90,18 @@ pub fn Sheet.new(
   require background.size == frame_size.bytes(),
     poses.size == places.size,
     labels.size == places.size
+  proved require background.size == frame_size.bytes(),
+    poses.size == places.size,
+    labels.size == places.size
   proved require every pose in poses { pose.fits(frame_size) }
+  proved require every at, place in places {
+    place.shift.abs() <= layout.max_shift and place.center == poses[at].shape.center() + place.shift
+  }
+
+  proved require every at in 1..places.size {
+    (places[at].center - places[at - 1].center).abs() >= label_height(frame_size)
+  }
+
   proved require every label in labels {
     label.height <= label_height(frame_size) and label.ink.size == label.width * label.height
   }
@@ -99,6 +112,7 @@ pub fn Sheet.new(
     }
   }
 
+  claim never panics
   claim if succeeds {
     result.background == background and result.frame_size == frame_size
   }
@@ -110,6 +124,10 @@ pub fn Sheet.new(
   }
 
   spans = poses.map(pose => pose.shape.span())
+  prove every at, span in spans {
+    span.start <= places[at].center - places[at].shift < span.end <= frame_size.width
+  }
+
   var left = 0, right: Int = frame_size.width
   for index, place in places {
     invariant left <= 0 and right >= frame_size.width
@@ -160,6 +178,7 @@ pub fn Sheet.new(
 
 fn mirrored(picture: [u8], size: FrameSize) -> List<u8> {
   require picture.size == size.bytes()
+  claim never panics
   claim is_mirror(result, picture, size)
 
   stride = size.row_bytes()
@@ -196,6 +215,7 @@ fn mirror_row(edit row: [u8], width: Size) {
 
 pub fn Sheet.paint_row(self, y: Size, edit row: [u8]) {
   require y < @height, row.size == 3 * @width
+  claim never panics
 
   // Above the paper, the sheet is the stage with each pose laid over it in turn.
   claim if y < @frame_size.height { @is_layered(row, y, @figures.size) }
@@ -324,6 +344,7 @@ spec fn is_copied(run: Run, strip: Strip, offset: Int, row: [u8]) -> Bool {
 // Row y of the sheet only reads row y of each pose, which is what keeps a leap at its height.
 fn Sheet.paint_stage(self, y: Size, edit row: [u8]) {
   proved require y < @frame_size.height, row.size == 3 * @width
+  claim never panics
   claim @is_layered(row, y, @figures.size)
   claim if @figures.last() is some(last) {
     every run in last.pose.shape.rows[y] { is_copied(run, last.pose.strips[y], last.offset, row) }
@@ -341,6 +362,7 @@ fn Sheet.paint_stage(self, y: Size, edit row: [u8]) {
 // Past the frame's edges, the stage is mirrored back and forth, so that its floor has no seam.
 fn Sheet.paint_background(self, y: Size, edit row: [u8]) {
   proved require y < @frame_size.height, row.size == 3 * @width
+  claim never panics
   claim @is_stage_up_to(row, y, @width)
 
   var x = 0
@@ -367,12 +389,15 @@ fn Sheet.paint_background(self, y: Size, edit row: [u8]) {
 
 // The paper has the brackets in its top margin, then the counts, and then a bare margin.
 fn Sheet.paint_paper(self, y: Size, edit row: [u8]) {
+  proved require row.size == 3 * @width
+
   row.fill(255)
   for bracket in @brackets { bracket.paint_row(y, margin(@frame_size) * 3 / 4, edit row) }
   @paint_counts(y - margin(@frame_size), edit row)
 }
 
 fn Sheet.paint_counts(self, y: Int, edit row: [u8]) {
+  proved require row.size == 3 * @width
   claim every figure in @figures { figure.is_printed(row, y) }
 
   for index, figure in @figures {
@@ -383,6 +408,9 @@ fn Sheet.paint_counts(self, y: Int, edit row: [u8]) {
 }
 
 fn Figure.paint_count(self, y: Int, edit row: [u8]) {
+  proved require 3 * (@label_offset + @label.width) <= row.size,
+    @label.ink.size == @label.width * @label.height
+  claim never panics
   claim @is_printed(row, y)
   claim every at, level in row {
     3 * @label_offset <= at < 3 * (@label_offset + @label.width) or level == (old row)[at]
@@ -404,7 +432,12 @@ fn opacity(index: Size, pose_count: Size) -> Opacity {
 }
 
 fn paste(runs: [Run], strip: Strip, offset: Int, opacity: Opacity, edit row: [u8]) {
-  proved require is_in_order(runs)
+  proved require is_in_order(runs), strip.is_under(runs)
+  proved require every run in runs {
+    0 <= run.start + offset and 3 * (run.end + offset) <= row.size
+  }
+
+  claim never panics
   claim is_pasted(row, old row, runs, strip, offset, opacity)
   claim if opacity == 256 {
     every run in runs { is_copied(run, strip, offset, row) }
