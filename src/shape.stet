@@ -1,5 +1,5 @@
 // A set of pixels, kept as the horizontal runs in each row of the frame.
-part proofs/shape
+part proofs/shape, proofs/pieces
 
 import ./clip { max_side }
 
@@ -322,17 +322,84 @@ fn row_minus(row: [Run], covers: [Run], shift: Int) -> Row {
   showing
 }
 
+pub spec data RowRun { y: Int, run: Run }
+pub spec data Patch { runs: List<RowRun> }
+
+spec fn Patch.has(self, x: Int, y: Int) -> Bool {
+  any each in @runs { each.y == y and each.run.start <= x < each.run.end }
+}
+
+spec fn Patch.area(self) -> Int { @runs.sum(each => each.run.end - each.run.start) }
+
+// Whether the patch shares no edge with the rest of the shape.
+spec fn Patch.is_separate_in(self, shape: Shape) -> Bool {
+  every x: Size, y: Size, next_x: Size, next_y: Size {
+    if @has(x, y) and shape.has(next_x, next_y) and (next_x - x).abs() + (next_y - y).abs() == 1 {
+      @has(next_x, next_y)
+    }
+  }
+}
+
+// Whether the pixel is in a separate piece that has fewer than `min_area` pixels.
+pub spec fn Shape.is_speck(self, x: Int, y: Int, min_area: Int) -> Bool {
+  opaque
+
+  any patch: Patch {
+    patch.has(x, y) and patch.area() < min_area and patch.is_separate_in(self)
+  }
+}
+
+pub spec fn Shape.lacks_only_specks_of(self, whole: Shape, min_area: Int) -> Bool {
+  every y in 0..whole.rows.size {
+    every x: Size {
+      if @has(x, y) {
+        whole.has(x, y)
+      } else {
+        not whole.has(x, y) or whole.is_speck(x, y, min_area)
+      }
+    }
+  }
+}
+
+// A pinhole is a speck of the gaps.
+pub spec fn Shape.adds_only_pinholes_to(self, holed: Shape, min_area: Int, width: Int) -> Bool {
+  self == holed or any gaps: Shape {
+    every y in 0..holed.rows.size {
+      every x in 0..width {
+        gaps.has(x, y) != holed.has(x, y)
+          and if holed.has(x, y) {
+            @has(x, y)
+          } else {
+            not @has(x, y) or gaps.is_speck(x, y, min_area)
+          }
+      }
+    }
+  }
+}
+
 // Drops each separate piece that has fewer than `min_area` pixels. Pixels that share an edge are in
 // the same piece.
 pub fn Shape.without_specks(self, min_area: Int) -> Shape {
+  claim result.lacks_only_specks_of(self, min_area)
   claim every width: Size {
     if @fits(width, @rows.size) { result.fits(width, @rows.size) }
   }
 
   var pieces = Pieces.of(self), rows = List<Row>(), id = 0
-  for row in @rows {
+  spec forest = pieces.forest
+  for y, row in @rows {
+    invariant rows.size == y and id == numbered(@rows, y).size and identical(pieces.forest, forest)
+    invariant every done in 0..y {
+      keeps_large_runs(rows[done], @rows[done], self, done, min_area)
+    }
+
     var kept = List<Run>()
-    for run in row {
+    for at, run in row {
+      invariant id == numbered(@rows, y).size + at and identical(pieces.forest, forest)
+      invariant keeps_large_runs(kept, row[..at], self, y, min_area)
+
+      proof run_has_its_number(@rows, @rows.size, y, at)
+      proof small_piece_is_speck(self, forest, id, min_area)
       if pieces.areas[pieces.root(id)] >= min_area { kept.push(run) }
       id += 1
     }
@@ -345,36 +412,73 @@ pub fn Shape.without_specks(self, min_area: Int) -> Shape {
 
 // Fills each gap that has fewer than `min_area` pixels, in a frame that's `width` pixels wide.
 pub fn Shape.without_pinholes(self, min_area: Int, width: Size) -> Shape {
-  require 0 < width <= max_side
+  require width > 0
   claim if @fits(width, @rows.size) { result.fits(width, @rows.size) }
+  claim result.adds_only_pinholes_to(self, min_area, width)
 
   if @is_empty() { return self }  // The whole frame isn't a gap, however small it is.
   frame = Shape { rows: List.filled(@rows.size, [Run { start: 0, end: width }]) }
+  prove every y in 0..@rows.size {
+    every x in 0..width { frame.has(x, y) }
+  }
+
   frame.minus(frame.minus(self, 0).without_specks(min_area), 0)
 }
 
 // A union-find forest over a shape's runs, numbered in reading order. A root has its piece's area.
-type Pieces { parents: List<Int> = [], areas: List<Int> = [] }
+type Pieces {
+  parents: List<Int> = [],
+  areas: List<Int> = [],
+  forest: ProofOnly<Forest> = proof_only(Forest { runs: [], roots: [], depths: [] }),
+}
+  claim @forest.has_parents(@parents)
+  claim @forest.has_areas(@areas)
 
 fn Pieces.of(shape: Shape) -> Pieces {
+  claim result.forest.runs == numbered(shape.rows, shape.rows.size) and result.forest.is_joined()
+
   var pieces = Pieces {}
   for y, row in shape.rows {
-    first_id = pieces.parents.size
-    for run in row {
-      pieces.parents.push(pieces.parents.size)
-      pieces.areas.push(run.size())
-    }
+    invariant pieces.forest.runs == numbered(shape.rows, y) and pieces.forest.is_joined()
 
+    spec before = pieces.forest
+    first_id = pieces.parents.size
+    pieces.add_row(row, y)
     if y > 0 { pieces.join_rows(shape.rows[y - 1], row, first_id) }
+    proof row_is_joined(shape.rows, y, before, pieces.forest)
   }
 
   pieces
 }
 
+// Makes each run a piece of its own.
+fn Pieces.add_row(edit self, row: [Run], _y: Int) {
+  claim @forest.runs == (old @forest).runs + in_row(row, _y)
+  claim (old @forest).roots.is_prefix_of(@forest.roots)
+
+  for at, run in row {
+    invariant @forest.has_parents(@parents) and @forest.has_areas(@areas)
+    invariant @forest.runs == (old @forest).runs + in_row(row[..at], _y)
+    invariant (old @forest).roots.is_prefix_of(@forest.roots)
+
+    proof adding_keeps_areas(@forest, @parents, @areas, RowRun { y: _y, run })
+    @parents.push(@parents.size)
+    @areas.push(run.size())
+    @forest = proof_only(@forest.with_run(RowRun { y: _y, run }))
+  }
+}
+
 // `first_id` is the number of the lower row's first run.
 fn Pieces.join_rows(edit self, upper: [Run], lower: [Run], first_id: Int) {
+  proved require is_in_order(upper), is_in_order(lower)
+  claim @forest.runs == (old @forest).runs and @forest.keeps_joins_of(old @forest)
+  claim @forest.joins_rows(upper, lower, first_id, upper.size, lower.size)
+
   var up = 0, low = 0
   while up < upper.size and low < lower.size {
+    invariant @forest.runs == (old @forest).runs and @forest.keeps_joins_of(old @forest)
+    invariant @forest.joins_rows(upper, lower, first_id, up, low)
+
     if upper[up].start < lower[low].end and lower[low].start < upper[up].end {
       @join(first_id - upper.size + up, first_id + low)
     }
@@ -384,15 +488,25 @@ fn Pieces.join_rows(edit self, upper: [Run], lower: [Run], first_id: Int) {
 }
 
 fn Pieces.join(edit self, first: Int, second: Int) {
+  claim @forest.runs == (old @forest).runs and @forest.keeps_joins_of(old @forest)
+  claim @forest.joins(first, second)
+
   (kept, merged) = (@root(first), @root(second))
   if kept == merged { return }
+  proof merging_keeps_areas(@forest, @parents, @areas, kept, merged)
   @parents[merged] = kept
   @areas[kept] += @areas[merged]
+  @forest = proof_only(@forest.merging(kept, merged))
 }
 
 fn Pieces.root(edit self, id: Int) -> Int {
+  claim identical(@forest, old @forest) and @areas == old @areas
+  claim @forest.roots.get(id) == result and @forest.roots.get(result) == result
+
   var at = id
   while @parents[at] != at {
+    invariant @forest.has_parents(@parents) and @forest.roots.get(at) == @forest.roots.get(id)
+
     @parents[at] = @parents[@parents[at]]
     at = @parents[at]
   }
