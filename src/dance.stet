@@ -133,7 +133,12 @@ pub fn make_sheet(clip: Clip, request: Request) -> Sheet {
       every beat, figure in result.figures {
         any frame in 0..clip.frame_count {
           request.may_stand_for(frame, beat, clip.frame_count)
-            and figure.pose.has_colors_of(clip.size.frame_in(contents, frame), clip.size)
+            and figure.pose.is_cut_from(
+              clip.size.frame_in(contents, frame),
+              result.background,
+              clip.size,
+              request.cutting,
+            )
         }
       }
     }
@@ -254,11 +259,18 @@ fn build_stage(clip: Clip, request: Request) -> List<u8> {
   background.build(clip, ends[0], ends[1])
 }
 
-spec fn is_from_window(pose: Pose, contents: [u8], size: FrameSize, window: Window) -> Bool {
+spec fn is_from_window(
+  pose: Pose,
+  contents: [u8],
+  size: FrameSize,
+  window: Window,
+  stage: [u8],
+  cutting: Cutting,
+) -> Bool {
   opaque
 
   any frame in window.first..window.last + 1 {
-    pose.has_colors_of(size.frame_in(contents, frame), size)
+    pose.is_cut_from(size.frame_in(contents, frame), stage, size, cutting)
   }
 }
 
@@ -269,7 +281,9 @@ fn find_poses(clip: Clip, windows: [Window], stage: [u8], cutting: Cutting) -> L
 
   claim every contents: List<u8> {
     if succeeds and clip.holds(contents) {
-      every at, pose in result { is_from_window(pose, contents, clip.size, windows[at]) }
+      every at, pose in result {
+        is_from_window(pose, contents, clip.size, windows[at], stage, cutting)
+      }
     }
   }
 
@@ -277,7 +291,9 @@ fn find_poses(clip: Clip, windows: [Window], stage: [u8], cutting: Cutting) -> L
   prove every contents: List<u8> {
     if clip.holds(contents) {
       every at, each in found {
-        if each is some(pose) { is_from_window(pose, contents, clip.size, windows[at]) }
+        if each is some(pose) {
+          is_from_window(pose, contents, clip.size, windows[at], stage, cutting)
+        }
       }
     }
   }
@@ -299,7 +315,7 @@ fn find_pose(clip: Clip, window: Window, stage: [u8], cutting: Cutting) -> Pose?
   claim if succeeds and result is some(pose) { pose.fits(clip.size) }
   claim every contents: List<u8> {
     if succeeds and clip.holds(contents) and result is some(pose) {
-      is_from_window(pose, contents, clip.size, window)
+      is_from_window(pose, contents, clip.size, window, stage, cutting)
     }
   }
 

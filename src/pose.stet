@@ -57,15 +57,61 @@ pub spec fn stands_out(
   }
 }
 
+// Whether `shape` is the pixels that stand out from the background, but for specks and pinholes.
+pub spec fn is_outline(
+  shape: Shape,
+  frame: [u8],
+  background: [u8],
+  size: FrameSize,
+  cutting: Cutting,
+) -> Bool {
+  any changed: Shape, solid: Shape {
+    has_changes(changed, frame, background, size, cutting.threshold)
+      and solid.rows.size == size.height
+      and solid.lacks_only_specks_of(changed, cutting.min_area)
+      and shape.adds_only_pinholes_to(solid, cutting.min_area, size.width)
+  }
+}
+
+spec fn has_changes(
+  shape: Shape,
+  frame: [u8],
+  background: [u8],
+  size: FrameSize,
+  threshold: Int,
+) -> Bool {
+  shape.fits(size.width, size.height) and every y in 0..size.height {
+    every x in 0..size.width {
+      shape.has(x, y) == stands_out(frame, background, size, threshold, x, y)
+    }
+  }
+}
+
+pub spec fn Pose.is_cut_from(
+  self,
+  frame: [u8],
+  background: [u8],
+  size: FrameSize,
+  cutting: Cutting,
+) -> Bool {
+  @has_colors_of(frame, size) and is_outline(@shape, frame, background, size, cutting)
+}
+
 // Returns none if nobody is in the frame.
 pub fn cut_out(frame: [u8], background: [u8], size: FrameSize, cutting: Cutting) -> Pose? {
   require frame.size == size.bytes(), background.size == size.bytes()
   claim if result is some(pose) { pose.fits(size) }
-  claim if result is some(pose) { pose.has_colors_of(frame, size) }
+  claim if result is some(pose) { pose.is_cut_from(frame, background, size, cutting) }
+  claim if result is none {
+    any nobody: Shape {
+      nobody.is_empty() and is_outline(nobody, frame, background, size, cutting)
+    }
+  }
 
   shape = changed_pixels(frame, background, size, cutting.threshold)
     .without_specks(cutting.min_area)
     .without_pinholes(cutting.min_area, size.width)
+  prove is_outline(shape, frame, background, size, cutting)
   if shape.is_empty() { return none }
 
   stride = size.row_bytes()
@@ -92,12 +138,7 @@ fn strip_under(runs: [Run], frame_row: [u8]) -> Strip {
 
 fn changed_pixels(frame: [u8], background: [u8], size: FrameSize, threshold: u8) -> Shape {
   require frame.size == size.bytes(), background.size == size.bytes()
-  claim result.fits(size.width, size.height)
-  claim every y in 0..size.height {
-    every x in 0..size.width {
-      result.has(x, y) == stands_out(frame, background, size, threshold, x, y)
-    }
-  }
+  claim has_changes(result, frame, background, size, threshold)
 
   stride = size.row_bytes()
   var flags = List.filled(size.width, u8(0)), rows = List<Row>()
