@@ -67,6 +67,16 @@ fn run(options: Options) {
   // The only file that's changed is the sheet, which is saved whole or not at all.
   claim never uses files except [files.read, io.save_or_print]
 
+  // It's saved only once it's complete, and never over the frames.
+  claim before io.save_or_print(_, _) { dance.make_sheet returned _ }
+  claim before io.save_or_print(out, _) {
+    if out is some(path) {
+      any io.is_same_file(first, second) returned is_same {
+        not is_same and identical(first, path) and identical(second, options.frames.path())
+      }
+    }
+  }
+
   if options.out.path() is some(out) and io.is_same_file(out, options.frames.path()) {
     fail OutputIsInput {}
   }
