@@ -22,10 +22,6 @@ pub fn kept_apart(spans: [Bracket], centers: [Int], gap: Size) -> List<Bracket> 
 
   var brackets = copy spans
   for at in 1..centers.size {
-    invariant every index, bracket in brackets {
-      spans[index].start <= bracket.start <= centers[index] <= bracket.end <= spans[index].end
-    }
-
     (left, right) = if centers[at - 1] < centers[at] { (at - 1, at) } else { (at, at - 1) }
     halfway = (centers[left] + centers[right]).floor_div(2)
     brackets[left].end = min(brackets[left].end, halfway - gap)

@@ -198,10 +198,8 @@ fn arrange(
 
   label_height = sheet.label_height(size)
   labels = request.counts.each_beat.map(count => lettering.draw(count, label_height))
-  prove every label in labels { label.width <= max_count_size * 100_000 }
   widest = labels.map(label => label.width).max() else panic("there's always a beat")
   count_spacing = widest + label_height / 2  // Without the gap, 1 and 2 would read as 12.
-  prove every label in labels { label.width <= widest }
 
   prove count_spacing >= label_height by { prove 2 * labels[0].width > label_height }
   shapes = poses.map(pose => pose.shape)

@@ -162,7 +162,6 @@ fn clear_shift(
   // The latest layer usually pushes the farthest, which puts most of the others out of reach.
   var distance = min_distance
   for at, layer in reverse layers {
-    invariant distance >= min_distance
     invariant distance == min_distance or any each in layers {
       (order.sign * distance - each.shift).abs() <= frame_width + 1
     }

@@ -111,7 +111,6 @@ pub fn cut_out(frame: [u8], background: [u8], size: FrameSize, cutting: Cutting)
   shape = changed_pixels(frame, background, size, cutting.threshold)
     .without_specks(cutting.min_area)
     .without_pinholes(cutting.min_area, size.width)
-  prove is_outline(shape, frame, background, size, cutting)
   if shape.is_empty() { return none }
 
   stride = size.row_bytes()

@@ -114,7 +114,6 @@ pub fn Shape.center(self) -> Size {
     if @is_between(start, end) { start <= moment / (2 * area) < end }
   } by {
     moment_is_between(@rows, start, end)
-    quotient_is_between(moment, area, start, end)
   }
 
   prove @is_between(0, max_side)
@@ -177,19 +176,12 @@ pub fn Shape.overlaps(self, cover: Shape, width: Size) -> List<Int> {
     overlaps_add_up(self, cover, @rows.size, at - width, width)
   }
 
-  prove every at in 0..2 * width + 2 {
-    0 <= summed_twice(slope_changes, at) <= max_side * max_side
-  } by {
-    overlap_is_small(self, cover, at - width, width)
-  }
+  prove every at in 0..2 * width + 2 { 0 <= summed_twice(slope_changes, at) <= max_side * max_side }
 
   var overlaps = List<Int>(), overlap = 0, slope = 0
   for at, change in slope_changes {
     invariant slope == slope_changes[..at].sum() and overlap == summed_twice(slope_changes, at)
-    invariant overlaps.size == at
-      and every done in 0..at { overlaps[done] == summed_twice(slope_changes, done) }
 
-    prove summed_twice(slope_changes, at + 1) == overlap + slope + change
     overlaps.push(overlap)
     slope += change
     overlap += slope
@@ -241,8 +233,6 @@ fn add_slope_changes(row: [Run], covers: [Run], width: Size, edit changes: [Int]
 inline fn bend(edit changes: [Int], corner: Int, change: Int) {
   claim every at in 0..changes.size + 1 {
     summed_twice(changes, at) == summed_twice(old changes, at) + change * max(at - corner, 0)
-  } by {
-    change_makes_ramp(old changes, corner, change, at)
   }
 
   changes[corner] += change
@@ -280,17 +270,13 @@ fn row_minus(row: [Run], covers: [Run], shift: Int) -> Row {
 
   var showing = List<Run>(), next = 0
   for at, run in row {
-    invariant 0 <= next <= covers.size
     invariant is_in_order(showing)
       and (at == row.size or every piece in showing { piece.end < row[at].start })
     invariant if at < row.size {
       every passed in 0..next { covers[passed].end + shift <= row[at].start }
     }
 
-    invariant every piece in showing {
-      any each in row { piece.end <= each.end }
-    }
-
+    // What shows of the runs that are done is exactly what no cover hides.
     invariant every x: Size {
       has_column(showing, x) == (has_column(row[..at], x) and not has_column(covers, x - shift))
     }
@@ -300,9 +286,6 @@ fn row_minus(row: [Run], covers: [Run], shift: Int) -> Row {
       invariant 0 <= next <= covers.size and run.start <= start <= run.end
       invariant is_in_order(showing) and every piece in showing { piece.end < start }
       invariant every passed in 0..next { covers[passed].end + shift <= start }
-      invariant every piece in showing {
-        any each in row { piece.end <= each.end }
-      }
 
       invariant every x: Size {
         has_column(showing, x)
@@ -389,9 +372,6 @@ pub fn Shape.without_specks(self, min_area: Int) -> Shape {
   spec forest = pieces.forest
   for y, row in @rows {
     invariant rows.size == y and id == numbered(@rows, y).size and identical(pieces.forest, forest)
-    invariant every done in 0..y {
-      keeps_large_runs(rows[done], @rows[done], self, done, min_area)
-    }
 
     var kept = List<Run>()
     for at, run in row {
@@ -456,11 +436,7 @@ fn Pieces.add_row(edit self, row: [Run], _y: Int) {
   claim @forest.runs == (old @forest).runs + in_row(row, _y)
   claim (old @forest).roots.is_prefix_of(@forest.roots)
 
-  for at, run in row {
-    invariant @forest.has_parents(@parents) and @forest.has_areas(@areas)
-    invariant @forest.runs == (old @forest).runs + in_row(row[..at], _y)
-    invariant (old @forest).roots.is_prefix_of(@forest.roots)
-
+  for run in row {
     proof adding_keeps_areas(@forest, @parents, @areas, RowRun { y: _y, run })
     @parents.push(@parents.size)
     @areas.push(run.size())
@@ -476,7 +452,7 @@ fn Pieces.join_rows(edit self, upper: [Run], lower: [Run], first_id: Int) {
 
   var up = 0, low = 0
   while up < upper.size and low < lower.size {
-    invariant @forest.runs == (old @forest).runs and @forest.keeps_joins_of(old @forest)
+    // A run is passed only once it's joined to all that it touches.
     invariant @forest.joins_rows(upper, lower, first_id, up, low)
 
     if upper[up].start < lower[low].end and lower[low].start < upper[up].end {

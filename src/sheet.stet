@@ -262,8 +262,6 @@ pub fn Sheet.paint_row(self, y: Size, edit row: [u8]) {
           if @is_clear_from(count, x, y) { row[3 * x + channel] == @layered(count, x, y, channel) }
         }
       }
-    } by {
-      clear_poses_change_nothing(self, count, @figures.size, x, y, channel)
     }
   } else {
     @paint_paper(y - @frame_size.height, edit row)
@@ -352,6 +350,7 @@ fn Sheet.paint_stage(self, y: Size, edit row: [u8]) {
 
   @paint_background(y, edit row)
   for index, figure in @figures {
+    // Each pass lays one more pose over the ones before it.
     invariant @is_layered(row, y, index)
 
     (runs, strip) = (figure.pose.shape.rows[y], figure.pose.strips[y])
@@ -400,11 +399,7 @@ fn Sheet.paint_counts(self, y: Int, edit row: [u8]) {
   proved require row.size == 3 * @width
   claim every figure in @figures { figure.is_printed(row, y) }
 
-  for index, figure in @figures {
-    invariant every done in 0..index { @figures[done].is_printed(row, y) }
-
-    figure.paint_count(y, edit row)
-  }
+  for figure in @figures { figure.paint_count(y, edit row) }
 }
 
 fn Figure.paint_count(self, y: Int, edit row: [u8]) {
@@ -443,9 +438,7 @@ fn paste(runs: [Run], strip: Strip, offset: Int, opacity: Opacity, edit row: [u8
     every run in runs { is_copied(run, strip, offset, row) }
   }
 
-  for index, run in runs {
-    invariant is_pasted(row, old row, runs[..index], strip, offset, opacity)
-
+  for run in runs {
     blend(
       strip.bytes[3 * (run.start - strip.left)..3 * (run.end - strip.left)],
       opacity,

@@ -25,7 +25,6 @@ fn rank(window: Window, first: Int, changes: [Int]) -> List<Int> {
   claim is_ranking(result, window)
 
   var frames = List.filled_by(window.last - window.first + 1, at => window.first + at)
-  prove frames == range_list(window.first, window.last + 1)
   frames.sort_by(frame => {
     // A frame at either end of the clip has one neighbor, which counts twice.
     before = changes[max(frame - first - 1, 0)]

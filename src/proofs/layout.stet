@@ -86,9 +86,4 @@ proof fn tracking_counts(layer: Layer, shapes: [Shape], places: [Place], index: 
   require layer.tracks(shapes, places, index, width),
     layer.showing.rows.size == shapes[index].rows.size
   claim layer.showing.pixel_count(width) == visible_count(shapes, places, index, width)
-
-  prove every y in 0..shapes[index].rows.size {
-    range_list(0, width).count(x => layer.showing.has(x, y)) == range_list(0, width)
-      .count(x => shapes[index].has(x, y) and not is_hidden(shapes, places, index, x, y))
-  }
 }

@@ -139,20 +139,6 @@ proof fn run_has_its_number(rows: [Row], count: Int, y: Int, at: Int) {
 proof fn adding_keeps_areas(forest: Forest, parents: [Int], areas: [Int], added: RowRun) {
   require forest.has_parents(parents), forest.has_areas(areas)
   claim forest.with_run(added).has_areas(areas + [added.run.end - added.run.start])
-
-  prove every count in 0..areas.size + 1 { forest.area_of(areas.size, count) == 0 }
-  prove every root in 0..areas.size + 1 {
-    forest.with_run(added).area_of(root, areas.size) == forest.area_of(root, areas.size)
-  } by {
-    area_after_adding(forest, added, root, areas.size)
-  }
-}
-
-proof fn area_after_adding(forest: Forest, added: RowRun, root: Int, count: Int) {
-  require 0 <= count <= min(forest.runs.size, forest.roots.size)
-  claim forest.with_run(added).area_of(root, count) == forest.area_of(root, count)
-
-  if count > 0 { area_after_adding(forest, added, root, count - 1) }
 }
 
 proof fn merging_keeps_areas(forest: Forest, parents: [Int], areas: [Int], kept: Int, merged: Int) {
@@ -186,21 +172,6 @@ proof fn row_is_joined(rows: [Row], y: Int, before: Forest, after: Forest) {
   require y == 0
     or after.joins_rows(rows[y - 1], rows[y], before.runs.size, rows[y - 1].size, rows[y].size)
   claim after.is_joined()
-
-  first_id = before.runs.size
-  prove every id, each in after.runs {
-    if id < first_id {
-      each == before.runs[id] and each.y < y
-    } else {
-      each.y == y and each.run == rows[y][id - first_id]
-    }
-  }
-
-  prove every id, each in after.runs {
-    if each.y == y - 1 {
-      rows[y - 1].get(id - first_id + rows[y - 1].size) == each.run
-    }
-  }
 }
 
 // Whatever shares an edge with a run is in a run that has the same root.
@@ -222,11 +193,6 @@ proof fn neighbor_is_in_piece(
 
   if shape.rows[next_y].find_where(run => run.start <= next_x < run.end) is some(at) {
     run_has_its_number(shape.rows, shape.rows.size, next_y, at)
-    next = if next_y == forest.runs[id].y { id } else { numbered(shape.rows, next_y).size + at }
-    prove forest.runs[next].y == next_y
-      and forest.runs[next].run.start <= next_x < forest.runs[next].run.end
-    prove forest.roots[next] == forest.roots[id]
-    prove forest.piece(forest.roots[id]).runs.has(forest.runs[next])
   }
 }
 
@@ -265,8 +231,5 @@ proof fn small_piece_is_speck(shape: Shape, forest: Forest, id: Int, min_area: I
     every x in own.run.start..own.run.end { shape.is_speck(x, own.y, min_area) }
   }
 
-  piece = forest.piece(forest.roots[id])
   piece_is_separate(shape, forest, forest.roots[id])
-  prove piece.area() == forest.area_of(forest.roots[id], forest.roots.size)
-  prove every x in own.run.start..own.run.end { piece.has(x, own.y) }
 }

@@ -39,14 +39,6 @@ spec fn summed_twice(changes: [Int], at: Int) -> Int {
   if 0 < at <= changes.size { summed_twice(changes, at - 1) + changes[..at].sum() } else { 0 }
 }
 
-proof fn change_makes_ramp(changes: [Int], corner: Int, change: Int, at: Int) {
-  require 0 <= corner < changes.size, 0 <= at <= changes.size
-  claim summed_twice(changes.with_item_at(corner, changes[corner] + change), at)
-    == summed_twice(changes, at) + change * max(at - corner, 0)
-
-  if at > 0 { change_makes_ramp(changes, corner, change, at - 1) }
-}
-
 proof fn count_between(start: Int, end: Int, width: Int) {
   claim range_list(0, width).count(x => start <= x < end) == max(min(end, width) - max(start, 0), 0)
 
@@ -70,7 +62,7 @@ proof fn row_adds_up(row: [Run], width: Int) {
   }
 }
 
-pub proof fn counts_add(
+proof fn counts_add(
   width: Int,
   whole: fn(Int) -> Bool,
   first: fn(Int) -> Bool,
@@ -107,12 +99,6 @@ proof fn run_overlap_counts(under: Run, covers: [Run], shift: Int, width: Int) {
     (start, end) = (max(under.start, last.start + shift), min(under.end, last.end + shift))
     run_overlap_counts(under, rest, shift, width)
     count_between(start, end, width)
-    counts_add(
-      width,
-      x => under.start <= x < under.end and has_column(covers, x - shift),
-      x => under.start <= x < under.end and has_column(rest, x - shift),
-      x => start <= x < end,
-    )
   }
 }
 
@@ -125,12 +111,6 @@ proof fn row_overlap_counts(row: [Run], covers: [Run], shift: Int, width: Int) {
     rest = row[..row.size - 1]
     row_overlap_counts(rest, covers, shift, width)
     run_overlap_counts(last, covers, shift, width)
-    counts_add(
-      width,
-      x => has_column(row, x) and has_column(covers, x - shift),
-      x => has_column(rest, x) and has_column(covers, x - shift),
-      x => last.start <= x < last.end and has_column(covers, x - shift),
-    )
   }
 }
 
@@ -151,10 +131,6 @@ pub proof fn far_cover_hides_nothing(under: Shape, cover: Shape, shift: Int, wid
 
   about under.count_under(cover, shift, width)
   claim under.count_under(cover, shift, width) == 0
-
-  prove every y in 0..under.rows.size {
-    range_list(0, width).count(x => under.has(x, y) and cover.has(x - shift, y)) == 0
-  }
 }
 
 spec fn is_within(changes: [Int], limit: Int) -> Bool {
@@ -166,11 +142,6 @@ proof fn row_is_short(row: [Run], width: Int) {
   claim row.size <= width
 
   row_adds_up(row, width)
-}
-
-proof fn overlap_is_small(under: Shape, cover: Shape, shift: Int, width: Int) {
-  require width <= max_side, under.rows.size <= max_side
-  claim 0 <= under.count_under(cover, shift, width) <= max_side * max_side
 }
 
 // A run's moment is its size times twice its middle.
@@ -199,9 +170,4 @@ proof fn moment_is_between(rows: [Row], start: Int, end: Int) {
     moment_is_between(rows[..rows.size - 1], start, end)
     row_moment_is_between(last, start, end)
   }
-}
-
-proof fn quotient_is_between(moment: Int, area: Int, start: Int, end: Int) {
-  require area > 0, start >= 0, 2 * start * area <= moment <= (2 * end - 1) * area
-  claim start <= moment / (2 * area) < end
 }

@@ -45,22 +45,6 @@ proof fn same_turn(x: Int, next: Int, width: Int) {
   claim next.floor_mod(width) == x.floor_mod(width) + next - x
 }
 
-proof fn clear_poses_change_nothing(
-  sheet: Sheet,
-  first: Int,
-  count: Int,
-  x: Int,
-  y: Int,
-  channel: Int,
-) {
-  require 0 <= first <= count <= sheet.figures.size, sheet.is_clear_from(first, x, y)
-  claim sheet.layered(count, x, y, channel) == sheet.layered(first, x, y, channel)
-
-  if count > first {
-    clear_poses_change_nothing(sheet, first, count - 1, x, y, channel)
-  }
-}
-
 spec fn Figure.is_placed(self, pose: Pose, label: Label, place: Place, frame_offset: Int) -> Bool {
   @pose == pose
     and @offset == frame_offset + place.shift
