@@ -64,6 +64,7 @@ pub fn Shape.area(self) -> Int {
     row_adds_up(row, max_side)
   }
 
+  // With `sum` in place of these loops, the proof couldn't rule out an overflow.
   var area = 0
   for y, row in @rows {
     invariant 0 <= area <= y * max_side
@@ -120,6 +121,7 @@ pub fn Shape.center(self) -> Size {
   moment / (2 * area)
 }
 
+// Adds up twice the column of each pixel's middle.
 fn Shape.moment(self) -> Int {
   proved require @is_small()
   claim never panics

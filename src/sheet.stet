@@ -220,7 +220,7 @@ pub fn Sheet.paint_row(self, y: Size, edit row: [u8]) {
   // Above the paper, the sheet is the stage with each pose laid over it in turn.
   claim if y < @frame_size.height { @is_layered(row, y, @figures.size) }
 
-  // Where no pose has a pixel in this row of the video, there's only the stage.
+  // Wherever no pose has a pixel, there's only the stage.
   claim every x in 0..@width {
     every channel in 0..3 {
       if y < @frame_size.height and @is_clear_from(0, x, y) {
