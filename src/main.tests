@@ -280,6 +280,16 @@ test "a beat that can't be shown is an error, and nothing is saved" with scenari
   })
 }
 
+test "an option that's given twice is refused, so that no beat is lost" with scenarios {
+  with_frames(film(crossing), () => {
+    expect run_command("in -s 60x30 -r 1 -o out -b 0,1 -b 3,4")
+      == CommandResult { exit_code: 2, stderr: "dance: --beats was given twice (see --help)\n" }
+    expect run_command("in -s 60x30 -r 1 -o out -b 0 --background 0,1 --background 3,4").exit_code
+      == 2
+    expect read_file_bytes("out") is none
+  })
+}
+
 test "a file that isn't whole frames is refused" with scenarios {
   with_frames(film(crossing), () => {
     write_file("empty", "")
