@@ -13,6 +13,7 @@ None.
 7. My frames are never overwritten, and a run that fails leaves my old sheet whole.
 
 ## Other rules
+- An option that's given twice is an error, so all the beats go in one `--beats`.
 - Frame 0 is at time 0. A beat halfway between two frames takes the later, and one during the last frame takes that.
 - Beat times are rounded to a microsecond, and each has to be later than the one before. Two that fall on one frame show that pose twice.
 - A beat with nobody in any frame within reach is an error.

@@ -89,7 +89,7 @@ fn run(options: Options) {
 }
 
 fn main() -> u8 {
-  options = cli.read<Options>("dance") catch e { return cli.report(e) }
+  options = cli.read<Options>("dance", reject_repeats: true) catch e { return cli.report(e) }
   run(options) catch e { return io.report(1, "dance: {system.unquoted_line("{e}")}") }
   0
 }
