@@ -28,6 +28,14 @@ ln -s frames link
 expect_exit 1 "$PROGRAM" frames -s 2x1 -r 1 -b 0 -o link
 expect_text err 'is the file of frames'
 
+# The shell can make standard output the file of frames, too.
+cp frames original
+expect_exit 1 sh -c '"$PROGRAM" frames -s 2x1 -r 1 -b 0 -o - 1<> frames'
+expect_text err 'is the file of frames'
+expect_exit 1 sh -c '"$PROGRAM" frames -s 2x1 -r 1 -b 0 -o - >> frames'
+expect_text err 'is the file of frames'
+cmp frames original
+
 mkfifo pipe
 expect_exit 1 "$PROGRAM" pipe -s 2x1 -r 1 -b 0 -o sheet.png
 expect_text err 'regular file'
