@@ -63,6 +63,8 @@ OutputIsInput is Shown {
   fn text(self) -> Text { "--out is the file of frames" }
 }
 
+fn standard_output() -> Path { "/dev/stdout" }
+
 fn run(options: Options) {
   // The only file that's changed is the sheet, which is saved whole or not at all.
   claim never uses files except [files.read, io.save_or_print]
@@ -70,10 +72,10 @@ fn run(options: Options) {
   // It's saved only once it's complete, and never over the frames.
   claim before io.save_or_print(_, _) { dance.make_sheet returned _ }
   claim before io.save_or_print(out, _) {
-    if out is some(path) {
-      any io.is_same_file(first, second) returned is_same {
-        not is_same and identical(first, path) and identical(second, options.frames.path())
-      }
+    any io.is_same_file(first, second) returned is_same {
+      not is_same
+        and identical(first, out else standard_output())
+        and identical(second, options.frames.path())
     }
   }
 
