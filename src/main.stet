@@ -79,7 +79,7 @@ fn run(options: Options) {
     }
   }
 
-  if options.out.path() is some(out) and io.is_same_file(out, options.frames.path()) {
+  if io.is_same_file(options.out.path() else standard_output(), options.frames.path()) {
     fail OutputIsInput {}
   }
 
