@@ -91,6 +91,8 @@ fn run(options: Options) {
 }
 
 fn main() -> u8 {
+  claim never uses files except [run]
+
   options = cli.read<Options>("dance", reject_repeats: true) catch e { return cli.report(e) }
   run(options) catch e { return io.report(1, "dance: {system.unquoted_line("{e}")}") }
   0
