@@ -290,6 +290,14 @@ test "an option that's given twice is refused, so that no beat is lost" with sce
   })
 }
 
+test "a frame rate may have as many digits as a calculator prints" with scenarios {
+  with_frames("AAA".repeat(60) + "zzz".repeat(1000), () => {
+    options = "in -o out -s 1x1 --reach 0s -r {each("29.97002997", "29.97002997002997")}"
+    expect run_command("{options} -b 1.985") == CommandResult {}
+    expect run_command("{options} -b 1.986") == nobody_at(1)
+  })
+}
+
 test "a file that isn't whole frames is refused" with scenarios {
   with_frames(film(crossing), () => {
     write_file("empty", "")
