@@ -2,6 +2,19 @@ expect FrameRate.read("30000/1001") == FrameRate { frames: 30000, seconds: 1001 
 expect FrameRate.read("29.97") == FrameRate { frames: 29_970_000, seconds: 1_000_000 }
 expect FrameRate.read(each("0", "-25", "25/0", "25/", "fast")) is none
 
+type CameraRatePart = Int where 1 <= it <= 240_000
+
+test "a rate is read as a fraction exactly, and as a decimal to the nearest millionth" (
+  frames: CameraRatePart,
+  seconds: CameraRatePart,
+) {
+  expect FrameRate.read("{frames}/{seconds}") == FrameRate { frames, seconds }
+
+  rate = FrameRate.read("{F64(frames) / F64(seconds)}") else panic("a positive rate was refused")
+  error = (rate.frames * seconds - frames * rate.seconds).abs()
+  expect 2_000_000 * error <= seconds * rate.seconds
+}
+
 expect Times.read("0,0.5, 1.2500001\n2\n") == Times { times: [0, 500_000, 1_250_000, 2_000_000] }
 expect Times.read(each("", "1,1", "2,1", "-1", "1,x", "nan", "inf", "1e300")) is none
 
