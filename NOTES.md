@@ -15,6 +15,7 @@ None.
 ## Other rules
 - An option that's given twice is an error, so all the beats go in one `--beats`.
 - Frame 0 is at time 0. A beat halfway between two frames takes the later, and one during the last frame takes that.
+- A frame rate is rounded to six decimal places, unless it's a fraction.
 - Beat times are rounded to a microsecond, and each has to be later than the one before. Two that fall on one frame show that pose twice.
 - A beat with nobody in any frame within reach is an error.
 - A background pixel's red, green and blue are each the true median of every frame in the clip, or in the `--background` period. That period includes the frames nearest to both of its ends. Of two middle values, the darker is taken.

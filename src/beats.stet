@@ -20,7 +20,8 @@ pub FrameRate is FromText {
   fn read(text: Str) -> FrameRate? {
     (frames, seconds) = match text.cut('/') {
       (top, some(bottom)) => (try top.to_int(), try bottom.to_int())
-      (number, none) => ((try Millionths.read(number)).units, 1_000_000)
+      (number, none) =>
+        ((try Millionths.from_float(try number.to_float(), :half_up)).units, 1_000_000)
     }
 
     FrameRate { frames: try RatePart.of(frames), seconds: try RatePart.of(seconds) }
