@@ -1,7 +1,12 @@
 # Notes
 
 ## Open questions about the spec
-None.
+In each of these cases the command saves a sheet, and gives no warning.
+- **Should a dance on the spot be warned about?** With no empty stage in the clip, the dancers become the background. The poses then have no torsos, and even the last has holes. `--background` cures it only if the empty stage was filmed. We could warn when much of the background was clear in only about half of the frames.
+- **Does "keeps its original pixels exactly" cover a costume that's the color of the wall?** Cream shirts before a cream wall are cut out of every pose, and the wall shows through. A lower `--threshold` brings back only part of them. We could paste all that lies between the last pose's edges, along with some wall.
+- **Is "too much" a share of the whole line, or of one dancer?** It's of the line, so with 20 dancers the default 2% may hide 40% of the end one. `--overlap 0` avoids that. We could take the share from a dancer's width of the line.
+- **Should a passer-by or a change of exposure be left out?** A passer-by is shifted with the pose, and can pull its count out from under the dancers. A frame that's 15% darker is pasted as a gray block. We could keep only the largest pieces, and match each frame's brightness to the background's.
+- **Should frames that change during a run be refused?** A file that's cut short is an error, but one that's rewritten in place gives a mix of old and new. We could refuse any change, which would also refuse a clip that's still being recorded.
 
 ## What must always hold
 1. The last pose looks exactly as it did in the video.
@@ -16,10 +21,11 @@ None.
 - An option that's given twice is an error, so all the beats go in one `--beats`.
 - Frame 0 is at time 0. A beat halfway between two frames takes the later, and one during the last frame takes that.
 - A frame rate is rounded to six decimal places, unless it's a fraction.
-- Beat times are rounded to a microsecond, and each has to be later than the one before. Two that fall on one frame show that pose twice.
+- Beat times are rounded to a microsecond, and each has to be later than the one before. Two that fall on one frame each get a pose: the first from that frame or a stiller one before it, and the second from that frame or a stiller one after it.
 - A beat with nobody in any frame within reach is an error.
 - A background pixel's red, green and blue are each the true median of every frame in the clip, or in the `--background` period. That period includes the frames nearest to both of its ends. Of two middle values, the darker is taken.
 - Everything that differs from the background in a frame is one pose, including shadows and passers-by. A change of exposure isn't corrected.
+- Pieces that touch only at a corner are separate, so a slanting line one pixel wide is dropped as specks.
 - The final pose keeps its colors and its height exactly, but is shifted sideways like any other.
 - "In order" means across the page too. So a pose is also shifted if the dancers doubled back, even where it would hide nothing.
 - The first pose never moves, and the others only move the way that the counts read. That's right to left if the last pose is more than a twentieth of the frame left of the first.
