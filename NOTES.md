@@ -1,21 +1,14 @@
 # Notes
 
-## Open questions about the spec
-In each of these cases the command saves a sheet, and gives no warning.
-- **Should a dance on the spot be warned about?** With no empty stage in the clip, the dancers become the background. The poses then have no torsos, and even the last has holes. `--background` cures it only if the empty stage was filmed. We could warn when much of the background was clear in only about half of the frames.
-- **Does "keeps its original pixels exactly" cover a costume that's the color of the wall?** Cream shirts before a cream wall are cut out of every pose, and the wall shows through. A lower `--threshold` brings back only part of them. We could paste all that lies between the last pose's edges, along with some wall.
-- **Is "too much" a share of the whole line, or of one dancer?** It's of the line, so with 20 dancers the default 2% may hide 40% of the end one. `--overlap 0` avoids that. We could take the share from a dancer's width of the line.
-- **Should a passer-by or a change of exposure be left out?** A passer-by is shifted with the pose, and can pull its count out from under the dancers. A frame that's 15% darker is pasted as a gray block. We could keep only the largest pieces, and match each frame's brightness to the background's.
-- **Should frames that change during a run be refused?** A file that's cut short is an error, but one that's rewritten in place gives a mix of old and new. We could refuse any change, which would also refuse a clip that's still being recorded.
-
 ## What must always hold
-1. The last pose looks exactly as it did in the video.
+1. The last pose looks exactly as it did in the video. That's about the pixels that stand out from the background, and not a costume that matches the wall.
 2. A leap is as high on the sheet as it was in the video, since no pose moves up or down.
 3. Every beat that I asked for is on the sheet once, in order, with its count beneath it. Otherwise I get an error, and no sheet.
 4. No pose is hidden by more than I allowed, or cut off by the sheet's edge.
 5. Each pose comes from a frame near its beat.
 6. A dancer leaves no trace in the background at any spot that's clear in more than half of the frames, even by one frame, in a clip of any length.
 7. My frames are never overwritten, and a run that fails leaves my old sheet whole.
+8. I get each warning exactly when its rule says so, and its numbers are true. A warning never changes the sheet.
 
 ## Other rules
 - An option that's given twice is an error, so all the beats go in one `--beats`.
@@ -34,3 +27,6 @@ In each of these cases the command saves a sheet, and gives no warning.
 - Past the frame's edges the background is mirrored, and so is any writing on it.
 - A count is beneath its pose's center of mass, under a bracket that stops short of its neighbors'.
 - The frames have to be in a regular file, and not a pipe. A frame's sides are at most 1,000,000 pixels.
+- A pixel is unsure if, in half or more of the frames that the background is taken from, its red, green or blue is more than `--threshold` from the background's. It needn't be the same one of the three in each frame, and `--speck` plays no part. There's a warning if more than one in a thousand of a frame's pixels are unsure.
+- There's a warning for the first beat whose pose has more than a third of a frame's pixels. They're counted as the pose is pasted: without its specks, with its pinholes, and with any part that a later pose hides.
+- Warnings go to standard error, the background's first, once the sheet has been written. The exit code stays 0, and a run that fails prints only its error.
