@@ -290,6 +290,19 @@ test "an option that's given twice is refused, so that no beat is lost" with sce
   })
 }
 
+test "lists that begin with a byte-order mark make the same sheet" with scenarios {
+  with_frames("zzzAAAAAAAAA" + "AAAzzzAAAAAA" + "AAA".repeat(8), () => {
+    options = "in -o out -s 4x1 -r 1 --reach 0s"
+    expect run_command("{options} -b 0,1 --counts '1,&' --background 2,3") == CommandResult {}
+    unmarked = read_file_bytes("out")
+
+    write_file("out", "the old sheet")
+    lists = "-b '\u{feff}0\r\n1\r\n' --counts '\u{feff}1,&' --background '\u{feff}2,3'"
+    expect run_command("{options} {lists}") == CommandResult {}
+    expect read_file_bytes("out") == unmarked
+  })
+}
+
 test "a frame rate may have as many digits as a calculator prints" with scenarios {
   with_frames("AAA".repeat(60) + "zzz".repeat(1000), () => {
     options = "in -o out -s 1x1 --reach 0s -r {each("29.97002997", "29.97002997002997")}"
