@@ -303,6 +303,37 @@ test "lists that begin with a byte-order mark make the same sheet" with scenario
   })
 }
 
+table Ending | characters: Str {
+  nothing    | ""
+  line_feed  | "\n"
+  both       | "\r\n"
+  cut_by_cat | "\r"  // The shell's $(…) drops only the line feed.
+}
+
+test "a list is read as an editor saved it, and a mark anywhere but its start is refused" (
+  ending: Ending,
+  position: u8,
+) with scenarios {
+  (option, list) = each(("-b", "0,1.5"), ("-b 0,1 -c", "1,&"), ("-b 0 --background", "2,3"))
+  with_frames("zzzAAAAAAAAA" + "AAAzzzAAAAAA".repeat(2) + "AAA".repeat(12), () => {
+    options = "in -o out -s 4x1 -r 1 {option}"
+    typed = run_command("{options} '{list}'")
+    expect typed.exit_code == 0
+    sheet = read_file_bytes("out")
+
+    write_file("out", "the old sheet")
+    saved = each("", "\u{feff}") + list + ending.characters
+    expect run_command("{options} '{saved}'") == typed
+    expect read_file_bytes("out") == sheet
+
+    // The mark goes after at least one character, which may be the first mark.
+    var characters = saved.char_list()
+    characters.insert(1 + position % characters.size, '\u{feff}')
+    spoiled = characters.map(character => "{character}").join("")
+    expect run_command("{options} '{spoiled}'").exit_code == 2
+  })
+}
+
 test "a frame rate may have as many digits as a calculator prints" with scenarios {
   with_frames("AAA".repeat(60) + "zzz".repeat(1000), () => {
     options = "in -o out -s 1x1 --reach 0s -r {each("29.97002997", "29.97002997002997")}"
