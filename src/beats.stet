@@ -1,5 +1,6 @@
 // Turns the beats' times into the frames that may stand for each. Frame 0 is at time 0.
 import ./clip { FrameCount }
+import ./saved_text
 
 const micros_per_second = 1_000_000
 
@@ -45,7 +46,7 @@ pub Times is FromText {
 
   fn read(text: Str) -> Times? {
     var times = List<Micros>()
-    for word in text.replace(",", " ").words() {
+    for word in saved_text.without_mark(text).replace(",", " ").words() {
       seconds = try Duration.from_float_seconds(try word.to_float())
       time = try Micros.of(seconds.micros())
       if times.last() is some(previous) and time <= previous { return none }

@@ -1,4 +1,5 @@
 // Draws a count with a round pen, so that it prints smoothly at any size.
+import ./saved_text
 
 pub type Count = Text where is_count(it)
 
@@ -17,7 +18,10 @@ pub Counts is FromText {
 
   fn read(text: Str) -> Counts? {
     var each_beat = List<Count>()
-    for word in text.split(',') { each_beat.push(try Count.of(word.trim())) }
+    for word in saved_text.without_mark(text).split(',') {
+      each_beat.push(try Count.of(word.trim()))
+    }
+
     Counts { each_beat }
   }
 }
