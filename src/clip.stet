@@ -22,6 +22,7 @@ pub FrameSize is FromText {
   }
 }
 
+pub fn FrameSize.area(self) -> Size { @width * @height }
 pub fn FrameSize.row_bytes(self) -> Size { 3 * @width }
 pub fn FrameSize.bytes(self) -> Size { @row_bytes() * @height }
 

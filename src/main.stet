@@ -9,6 +9,7 @@ import ./layout { Order, Percent }
 import ./lettering { Counts }
 import ./png
 import ./pose { Cutting }
+import ./warnings { Warnings }
 
 // Layers a dance's poses into one picture.
 data Options {
@@ -44,7 +45,7 @@ Options is cli.Cli {
 }
 
 fn Options.request(self) -> Request {
-  min_area = @speck else (@size.width * @size.height / 10_000)
+  min_area = @speck else (@size.area() / 10_000)
   Request {
     rate: @fps,
     beats: @beats,
@@ -85,9 +86,12 @@ fn run(options: Options) {
 
   clip = Clip.open(options.frames.path(), options.size)
   sheet = dance.make_sheet(clip, options.request())
+  found = Warnings { pose: warnings.first_large_pose(sheet) }
   io.save_or_print(options.out.path(), add => {
     png.write(sheet.width, sheet.height, (y, edit row) => sheet.paint_row(y, edit row), add)
   })
+
+  for message in found.messages() { io.print_error("dance: warning: {message}") }
 }
 
 fn main() -> u8 {

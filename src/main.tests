@@ -56,9 +56,14 @@ fn refused(message: Str) -> CommandResult {
   CommandResult { exit_code: 1, stderr: "dance: {message}\n" }
 }
 
+fn large_pose(beat: Int, area: Int, frame_area: Int) -> Text {
+  "dance: warning: the pose at beat {beat} covers {area} of {frame_area} pixels. Check that the "
+    + "light and the camera stayed the same\n"
+}
+
 // Runs the command on "in", at one frame a second, and returns the sheet.
-fn sheet_for(options: Str) -> Picture {
-  expect run_command("in -s 60x30 -r 1 -o out {options}") == CommandResult {}
+fn sheet_for(options: Str, warnings: Str = "") -> Picture {
+  expect run_command("in -s 60x30 -r 1 -o out {options}") == CommandResult { stderr: warnings }
   saved_sheet()
 }
 
@@ -192,8 +197,11 @@ test "a dancer who stays put needs a period when the stage is empty" with scenar
 // A clip of one pixel at 30 frames a second. "AAA" is a dancer, and "zzz" is the bare stage.
 const one_pixel = "in -s 1x1 -r 30 --reach 0s -o out"
 
+// In such a clip, any pose is the whole frame.
+fn one_pixel_saved() -> CommandResult { CommandResult { stderr: large_pose(1, 1, 1) } }
+
 fn expect_pixel(options: Str, color: Str) {
-  expect run_command("{one_pixel} {options}") == CommandResult {}
+  expect run_command("{one_pixel} {options}") == one_pixel_saved()
   sheet = saved_sheet()
   expect sheet.pixel(sheet.width / 2, 0)[..] == color.bytes
 }
@@ -337,7 +345,7 @@ test "a list is read as an editor saved it, and a mark anywhere but its start is
 test "a frame rate may have as many digits as a calculator prints" with scenarios {
   with_frames("AAA".repeat(60) + "zzz".repeat(1000), () => {
     options = "in -o out -s 1x1 --reach 0s -r {each("29.97002997", "29.97002997002997")}"
-    expect run_command("{options} -b 1.985") == CommandResult {}
+    expect run_command("{options} -b 1.985") == one_pixel_saved()
     expect run_command("{options} -b 1.986") == nobody_at(1)
   })
 }
@@ -351,6 +359,39 @@ test "a file that isn't whole frames is refused" with scenarios {
     expect run_command("x -s 60x30 -r 1 -b 0 -o out") == refused("\"x\": no such file or folder")
     expect run_command("in -s 60 -r 1 -b 0 -o out").exit_code == 2
     expect read_file_bytes("out") is none
+  })
+}
+
+// Draws frames with a character for each pixel, and spaces between frames. Each # is a dancer's.
+fn frames_like(drawing: Str) -> Text {
+  drawing.replace(" ", "").replace("#", "zzz").replace(".", "AAA")
+}
+
+// Expects a sheet with exactly these warnings, at one frame a second.
+fn expect_warnings(options: Str, warnings: Str) {
+  expect run_command("in -r 1 --reach 0s -o out {options}") == CommandResult { stderr: warnings }
+}
+
+test "only the first pose with more than a third of a frame is warned about" with scenarios {
+  with_frames(frames_like("##.... ..###. ######" + " ......".repeat(4)), () => {
+    expect_warnings("-s 6x1 -b 0,1,2", large_pose(2, 3, 6))
+    expect_warnings("-s 6x1 -b 0", "")
+  })
+}
+
+test "a pose is measured as it's pasted, without its specks and with its pinholes" with scenarios {
+  with_frames(frames_like("##.##....... ####...#...." + " ............".repeat(3)), () => {
+    expect_warnings("-s 12x1 -b 0,1 --speck 0", large_pose(2, 5, 12))
+    expect_warnings("-s 12x1 -b 0 --speck 2", large_pose(1, 5, 12))
+    expect_warnings("-s 12x1 -b 1 --speck 2", "")
+  })
+}
+
+test "a run that fails prints only its error" with scenarios {
+  with_frames(frames_like("##.. #... .... ...."), () => {
+    expect run_command("in -s 4x1 -r 1 -b 0,3 -o out") == nobody_at(2)
+    expect run_command("in -s 4x1 -r 1 -b 0 -o no/out")
+      == refused("\"no/out\": no such file or folder")
   })
 }
 
@@ -382,7 +423,9 @@ test "wherever the dancers stand, the last pose is whole, exact and at its own h
   var frames: List<Dancer?> = [none]
   for dancer in dancers { frames.push(dancer.on_stage()) }
   with_frames(film(frames), () => {
-    sheet = sheet_for("-b 1,2,3 --background 0,0.1 --overlap {overlap}")
+    areas = dancers.map(dancer => dancer.on_stage().wide * dancer.on_stage().tall)
+    warning = areas.find_where(area => area > 600).map(at => large_pose(at + 1, areas[at], 1800))
+    sheet = sheet_for("-b 1,2,3 --background 0,0.1 --overlap {overlap}", warning else "")
 
     // A faded pose is never this red, so these are the last pose's pixels.
     var found = List<(Int, Int)>()
@@ -398,11 +441,12 @@ test "wherever the dancers stand, the last pose is whole, exact and at its own h
   })
 }
 
-// Expects the plain version's sheet, to the last pixel, or else its refusal and no sheet.
+// Expects the plain version's warnings and its sheet, to the last pixel, or else its refusal and no
+// sheet.
 fn expect_plain_result(job: Job) {
   with_frames(job.frames.flat_map(frame => frame.bytes), () => {
     outcome = run_command("in -o out {options_for(job)}")
-    expected = job.plain_sheet() catch refusal {
+    expected = job.plain_output() catch refusal {
       expect outcome == match refusal {
         :late_beat(beat) => refused(
           "beat {beat} comes after the clip's {job.frames.size.with_noun("frame", "frames")}"
@@ -415,8 +459,8 @@ fn expect_plain_result(job: Job) {
       return
     }
 
-    expect outcome == CommandResult {}
-    expect saved_sheet() == expected
+    expect outcome == CommandResult { stderr: expected.warnings }
+    expect saved_sheet() == expected.sheet
   })
 }
 
@@ -443,20 +487,21 @@ test "by default, a dancer differs from the stage by more than 30" with scenario
   with_frames([130, 70, 130, 100, 100, 100, 100, 100, 100], () => {
     expect_nobody("-b 0")
     write_file("in", [100, 100, 131, 100, 100, 100, 100, 100, 100])
-    expect run_command("in -o out -s 1x1 -r 1 -b 0") == CommandResult {}
+    expect run_command("in -o out -s 1x1 -r 1 -b 0") == one_pixel_saved()
   })
 }
 
 test "by default, a frame may be 70 ms from its beat" with scenarios {
   with_frames("AAA" + "zzz".repeat(200), () => {
-    expect run_command("in -o out -s 1x1 -r 1000 -b 0.070") == CommandResult {}
+    expect run_command("in -o out -s 1x1 -r 1000 -b 0.070") == one_pixel_saved()
     expect run_command("in -o out -s 1x1 -r 1000 -b 0.071") == nobody_at(1)
   })
 }
 
 test "by default, 2% of a pose may be hidden" with scenarios {
   with_frames("AAA".repeat(200) + "zzz".repeat(300), () => {
-    expect run_command("in -o out -s 100x1 -r 1 -b 0,1") == CommandResult {}
+    expect run_command("in -o out -s 100x1 -r 1 -b 0,1")
+      == CommandResult { stderr: large_pose(1, 100, 100) }
     expect saved_sheet().width == 98 + 100 + 5  // That's the shift, the pose and the margin.
   })
 }
@@ -472,7 +517,7 @@ test "by default, a speck is less than 1/10,000 of a frame" with scenarios {
 test "a reach or a beat of thousands of years does no harm, at any rate" with scenarios {
   with_frames("AAAzzzzzz", () => {
     options = "in -o out -s 1x1 --reach 100000000h -r {each("1000000000000/1", "1/1000000000")}"
-    expect run_command("{options} -b 0") == CommandResult {}
+    expect run_command("{options} -b 0") == one_pixel_saved()
     expect run_command("{options} -b 0,100000000000")
       == refused("beat 2 comes after the clip's 3 frames")
   })

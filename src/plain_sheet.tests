@@ -20,6 +20,9 @@ pub data Job {
 // Beats are numbered from 1.
 pub type Refusal = late_beat(Int) | late_background | nobody(Int)
 
+// Each warning is a line of standard error.
+pub data Output { sheet: Picture, warnings: Text }
+
 type Pixels = Set<(Int, Int)>
 
 data Cutout { frame: Picture, pixels: Pixels, shift: Int = 0 }
@@ -33,7 +36,7 @@ fn numbers(first: Int, last: Int) -> List<Int> {
   List.filled_by(last - first + 1, at => first + at)
 }
 
-pub fn Job.plain_sheet(self) -> Picture {
+pub fn Job.plain_output(self) -> Output {
   nearest = List.filled_by(@beats.size, beat => {
     @nearest_frame(@beats[beat]) else fail Refusal.late_beat(beat + 1)
   })
@@ -49,7 +52,14 @@ pub fn Job.plain_sheet(self) -> Picture {
   labels = @counts.map(count => lettering.draw(count, @label_height()))
   widest = labels.map(label => label.width).max() else panic("there's a beat")
   @spread(edit cutouts, widest + @label_height() / 2)
-  @paint(stage, cutouts, labels)
+  Output { sheet: @paint(stage, cutouts, labels), warnings: @pose_warning(cutouts) }
+}
+
+fn Job.pose_warning(self, cutouts: [Cutout]) -> Text {
+  total = @width() * @height()
+  at = cutouts.find_where(cutout => cutout.pixels.size > total / 3) else return ""
+  "dance: warning: the pose at beat {at + 1} covers {cutouts[at].pixels.size} of {total} pixels. "
+    + "Check that the light and the camera stayed the same\n"
 }
 
 fn Job.nearest_frame(self, time: Int) -> Int? {

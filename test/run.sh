@@ -23,6 +23,20 @@ printf 'zzzAAAAAAAAAAAAAAA' > frames
 expect_exit 0 "$PROGRAM" frames -s 2x1 -r 1 -b 0 -o sheet.png
 expect_exit 0 "$PROGRAM" frames -s 2x1 -r 1 -b 0 -o -
 cmp out sheet.png
+expect_text err 'warning: the pose at beat 1 covers 1 of 2 pixels'
+
+# A warning comes after the whole sheet, and only if the sheet was written.
+"$PROGRAM" frames -s 2x1 -r 1 -b 0 -o - > both 2>&1
+cat sheet.png err | cmp - both
+expect_exit 1 sh -c '"$PROGRAM" frames -s 2x1 -r 1 -b 0 -o - > /dev/full'
+test "$(wc -l < err)" = 1
+expect_text err 'the disk is full'
+
+# A warning that can't be printed doesn't fail the run.
+expect_exit 0 sh -c '"$PROGRAM" frames -s 2x1 -r 1 -b 0 -o - 2> /dev/full'
+cmp out sheet.png
+expect_exit 0 sh -c '"$PROGRAM" frames -s 2x1 -r 1 -b 0 -o - 2>&-'
+cmp out sheet.png
 
 ln -s frames link
 expect_exit 1 "$PROGRAM" frames -s 2x1 -r 1 -b 0 -o link
