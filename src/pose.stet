@@ -157,7 +157,7 @@ fn changed_pixels(frame: [u8], background: [u8], size: FrameSize, threshold: u8)
 }
 
 // Sets each pixel's flag to 1 if it has changed, and to 0 if not.
-simd fn flag_changes(row: [u8], background: [u8], threshold: u8, edit flags: [u8]) {
+pub simd fn flag_changes(row: [u8], background: [u8], threshold: u8, edit flags: [u8]) {
   require row.size == 3 * flags.size, background.size == row.size
   claim every x, flag in flags {
     flag == Int(any channel in 0..3 {
