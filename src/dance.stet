@@ -8,6 +8,7 @@ import ./lettering { Counts }
 import ./pose { Cutting, Pose }
 import ./sheet { Sheet }
 import ./stillness
+import ./warnings { Warnings }
 
 const max_count_size = 1_000_000
 
@@ -169,6 +170,16 @@ pub fn make_sheet(clip: Clip, request: Request) -> Sheet {
   arrange(poses, stage, clip.size, request)
 }
 
+// `made` is the sheet that `make_sheet` returned for this clip and request.
+pub fn find_warnings(clip: Clip, request: Request, made: Sheet) -> Warnings {
+  (first, last) = stage_frames(request, clip.frame_count)
+  threshold = request.cutting.threshold
+  Warnings {
+    background: warnings.unsure_background(clip, first, last, made.background, threshold),
+    pose: warnings.first_large_pose(made),
+  }
+}
+
 fn arrange(
   take poses: List<Pose>,
   take stage: List<u8>,
@@ -249,12 +260,18 @@ fn build_stage(clip: Clip, request: Request) -> List<u8> {
     }
   }
 
-  period = request.background else return background.build(clip, 0, clip.frame_count - 1)
+  (first, last) = stage_frames(request, clip.frame_count)
+  background.build(clip, first, last)
+}
+
+// Returns the first and the last frame that the background is taken from.
+fn stage_frames(request: Request, frame_count: FrameCount) -> (Size, Size) {
+  period = request.background else return (0, frame_count - 1)
   ends = period.times.map(time => {
-    beats.nearest_frame(time, request.rate, clip.frame_count) else fail BackgroundAfterTheEnd {}
+    beats.nearest_frame(time, request.rate, frame_count) else fail BackgroundAfterTheEnd {}
   })
 
-  background.build(clip, ends[0], ends[1])
+  (ends[0], ends[1])
 }
 
 spec fn is_from_window(

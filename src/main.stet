@@ -9,7 +9,6 @@ import ./layout { Order, Percent }
 import ./lettering { Counts }
 import ./png
 import ./pose { Cutting }
-import ./warnings { Warnings }
 
 // Layers a dance's poses into one picture.
 data Options {
@@ -85,13 +84,14 @@ fn run(options: Options) {
   }
 
   clip = Clip.open(options.frames.path(), options.size)
-  sheet = dance.make_sheet(clip, options.request())
-  found = Warnings { pose: warnings.first_large_pose(sheet) }
+  request = options.request()
+  sheet = dance.make_sheet(clip, request)
+  warnings = dance.find_warnings(clip, request, sheet)
   io.save_or_print(options.out.path(), add => {
     png.write(sheet.width, sheet.height, (y, edit row) => sheet.paint_row(y, edit row), add)
   })
 
-  for message in found.messages() { io.print_error("dance: warning: {message}") }
+  for message in warnings.messages() { io.print_error("dance: warning: {message}") }
 }
 
 fn main() -> u8 {

@@ -56,6 +56,11 @@ fn refused(message: Str) -> CommandResult {
   CommandResult { exit_code: 1, stderr: "dance: {message}\n" }
 }
 
+fn unsure_at(area: Int, frame_area: Int) -> Text {
+  "dance: warning: the background is unsure at {area} of {frame_area} pixels. Use --background "
+    + "with some seconds when the stage is empty\n"
+}
+
 fn large_pose(beat: Int, area: Int, frame_area: Int) -> Text {
   "dance: warning: the pose at beat {beat} covers {area} of {frame_area} pixels. Check that the "
     + "light and the camera stayed the same\n"
@@ -372,6 +377,40 @@ fn expect_warnings(options: Str, warnings: Str) {
   expect run_command("in -r 1 --reach 0s -o out {options}") == CommandResult { stderr: warnings }
 }
 
+test "a pixel is unsure if it differs in half of the frames, and not in fewer" with scenarios {
+  with_frames(frames_like("#... #... .... ...."), () => {
+    expect_warnings("-s 4x1 -b 0", unsure_at(1, 4))
+    write_file("in", frames_like("#... #... .... .... ...."))
+    expect_warnings("-s 4x1 -b 0", "")
+  })
+}
+
+test "any channel makes a pixel unsure, but only in the background's frames" with scenarios {
+  // A is 30 from _, and 31 from `.
+  period = frames_like("zAAzAA___A`A.... AzAAzA...... AAz.___A`A.... ........")
+  with_frames(frames_like("....#...") + period + frames_like("........").repeat(4), () => {
+    expect_warnings("-s 8x1 -b 0 --background 1,4", unsure_at(3, 8))
+    expect_warnings("-s 8x1 -b 0 --background 1,4 --threshold 29", unsure_at(4, 8))
+    expect_warnings("-s 8x1 -b 0", "")
+  })
+}
+
+test "one unsure pixel in a thousand isn't warned about, and more are" with scenarios {
+  with_frames(frames_like("##" + ".".repeat(1998)), () => {
+    expect_warnings("-s 40x25 -b 0", unsure_at(2, 1000))
+    write_file("in", frames_like("#" + ".".repeat(1999)))
+    expect_warnings("-s 40x25 -b 0", "")
+    write_file("in", frames_like("#" + ".".repeat(1997)))
+    expect_warnings("-s 37x27 -b 0", unsure_at(1, 999))
+  })
+}
+
+test "a speck is unsure too, and the background's warning comes first" with scenarios {
+  with_frames(frames_like("###..#.. ........"), () => {
+    expect_warnings("-s 8x1 -b 0 --speck 2", unsure_at(4, 8) + large_pose(1, 3, 8))
+  })
+}
+
 test "only the first pose with more than a third of a frame is warned about" with scenarios {
   with_frames(frames_like("##.... ..###. ######" + " ......".repeat(4)), () => {
     expect_warnings("-s 6x1 -b 0,1,2", large_pose(2, 3, 6))
@@ -389,9 +428,13 @@ test "a pose is measured as it's pasted, without its specks and with its pinhole
 
 test "a run that fails prints only its error" with scenarios {
   with_frames(frames_like("##.. #... .... ...."), () => {
+    expect_warnings("-s 4x1 -b 0", unsure_at(1, 4) + large_pose(1, 2, 4))
     expect run_command("in -s 4x1 -r 1 -b 0,3 -o out") == nobody_at(2)
     expect run_command("in -s 4x1 -r 1 -b 0 -o no/out")
       == refused("\"no/out\": no such file or folder")
+
+    write_file("in", frames_like("#... #... .... ...."))
+    expect run_command("in -s 4x1 -r 1 -b 0,3 --reach 0s -o out") == nobody_at(2)
   })
 }
 

@@ -52,7 +52,20 @@ pub fn Job.plain_output(self) -> Output {
   labels = @counts.map(count => lettering.draw(count, @label_height()))
   widest = labels.map(label => label.width).max() else panic("there's a beat")
   @spread(edit cutouts, widest + @label_height() / 2)
-  Output { sheet: @paint(stage, cutouts, labels), warnings: @pose_warning(cutouts) }
+  warnings = @background_warning(stage) + @pose_warning(cutouts)
+  Output { sheet: @paint(stage, cutouts, labels), warnings }
+}
+
+fn Job.background_warning(self, stage: Picture) -> Text {
+  (frames, total) = (@stage_frames(), @width() * @height())
+  unsure = numbers(0, total - 1).count(at => {
+    differing = frames.count(frame => @stands_out(frame, stage, at % @width(), at / @width()))
+    differing >= frames.size.ceil_div(2)
+  })
+
+  if unsure <= total / 1000 { return "" }
+  "dance: warning: the background is unsure at {unsure} of {total} pixels. Use --background with "
+    + "some seconds when the stage is empty\n"
 }
 
 fn Job.pose_warning(self, cutouts: [Cutout]) -> Text {
@@ -67,14 +80,15 @@ fn Job.nearest_frame(self, time: Int) -> Int? {
   numbers(0, @frames.size - 1).min_by(frame => ((1000 * frame - time * @fps).abs(), -frame))
 }
 
-fn Job.stage(self) -> Picture {
-  var frames = @frames[..]
-  if @background is some((from, to)) {
-    first = @nearest_frame(from) else fail Refusal.late_background
-    last = @nearest_frame(to) else fail Refusal.late_background
-    frames = @frames[first..last + 1]
-  }
+fn Job.stage_frames(self) -> [Picture] {
+  (from, to) = @background else return @frames
+  first = @nearest_frame(from) else fail Refusal.late_background
+  last = @nearest_frame(to) else fail Refusal.late_background
+  @frames[first..last + 1]
+}
 
+fn Job.stage(self) -> Picture {
+  frames = @stage_frames()
   bytes = List.filled_by(frames[0].bytes.size, at => {
     frames.map(frame => frame.bytes[at]).sorted()[(frames.size - 1) / 2]
   })
@@ -104,12 +118,13 @@ fn Job.motion(self, frame: Int) -> Int {
 
 fn Job.differ(self, a: Int, b: Int) -> Bool { (a - b).abs() > @threshold }
 
+fn Job.stands_out(self, frame: Picture, stage: Picture, x: Int, y: Int) -> Bool {
+  [0, 1, 2].any(channel => @differ(frame.pixel(x, y)[channel], stage.pixel(x, y)[channel]))
+}
+
 fn Job.dancers(self, frame: Int, stage: Picture) -> Pixels {
   whole = Set.of(List.filled_by(@width() * @height(), at => (at % @width(), at / @width())))
-  changed = whole.filter(((x, y)) => [0, 1, 2].any(channel => {
-    @differ(@frames[frame].pixel(x, y)[channel], stage.pixel(x, y)[channel])
-  }))
-
+  changed = whole.filter(((x, y)) => @stands_out(@frames[frame], stage, x, y))
   solid = changed.difference(small_pieces(changed, @speck))
   if solid.is_empty() { solid } else { solid.union(small_pieces(whole.difference(solid), @speck)) }
 }

@@ -1,7 +1,18 @@
-// Hints that the footage has spoiled a sheet.
+// Hints that the footage has spoiled a sheet. Areas are in pixels.
+import ./clip { Clip }
 import ./sheet { Sheet }
+import ./unsure
 
-// Beats are numbered from 1, and areas are in pixels.
+pub data UnsureBackground { area: Int, frame_area: Int }
+
+UnsureBackground is Shown {
+  fn text(self) -> Text {
+    "the background is unsure at {@area} of {@frame_area} pixels. Use --background with some "
+      + "seconds when the stage is empty"
+  }
+}
+
+// Beats are numbered from 1.
 pub data LargePose { beat: Int, area: Int, frame_area: Int }
 
 LargePose is Shown {
@@ -11,12 +22,26 @@ LargePose is Shown {
   }
 }
 
-pub data Warnings { pose: LargePose? }
+pub data Warnings { background: UnsureBackground?, pose: LargePose? }
 
 pub fn Warnings.messages(self) -> List<Text> {
   var messages = List<Text>()
+  if @background is some(warning) { messages.push("{warning}") }
   if @pose is some(warning) { messages.push("{warning}") }
   messages
+}
+
+// The stage was taken from the frames from `first` to `last`, inclusive. If it's unsure at more
+// than one pixel in a thousand, it probably has dancers in it.
+pub fn unsure_background(
+  clip: Clip,
+  first: Size,
+  last: Size,
+  stage: [u8],
+  threshold: u8,
+) -> UnsureBackground? {
+  (area, frame_area) = (unsure.count(clip, first, last, stage, threshold), clip.size.area())
+  if 1000 * area > frame_area { UnsureBackground { area, frame_area } } else { none }
 }
 
 // A pose with more than a third of a frame's pixels is probably the wall.

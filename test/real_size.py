@@ -8,18 +8,22 @@ import os
 import random
 import struct
 import subprocess
+import sys
 import zlib
 
 rng = random.Random(1)
 
 
-def make_sheet(width, height, beats):
+def make_sheet(width, height, beats, warnings=()):
     """Returns the sheet's width, and its rows as they are before the PNG filter is undone."""
     times = ",".join(str(frame / 30) for frame in beats)
     options = f"-s {width}x{height} -r 30 -b {times} --overlap 0 --reach 0s -o -"
-    png = subprocess.check_output([os.environ["PROGRAM"], "clip", *options.split()])
+    run = subprocess.run([os.environ["PROGRAM"], "clip", *options.split()], capture_output=True)
     os.remove("clip")
+    expected = "".join(f"dance: warning: {warning}\n" for warning in warnings)
+    assert (run.returncode, run.stderr.decode()) == (0, expected), run.stderr
 
+    png = run.stdout
     assert png[:16] == b"\x89PNG\r\n\x1a\n\0\0\0\x0dIHDR" and png[24:29] == b"\x08\x02\0\0\0"
     stream, at = bytearray(), 8
     while at < len(png):
@@ -94,6 +98,34 @@ def test_a_stage_that_is_clear_by_one_frame():
     assert list(unfilter(lines[:height])) == dancers[:1] + stage[1:]
 
 
+def unsure_at(area, frame_area):
+    return (f"the background is unsure at {area} of {frame_area} pixels. "
+            "Use --background with some seconds when the stage is empty")
+
+
+def test_the_demo_is_unsure_with_five_dancers_and_not_with_three():
+    film = os.path.join(os.path.dirname(__file__), "..", "demo", "film.py")
+    for dancers, warnings in (("3", []), ("5", [unsure_at(2429, 230400)])):
+        with open("clip", "wb") as clip:
+            subprocess.check_call([sys.executable, film, "640", "360", dancers, "6"], stdout=clip)
+        make_sheet(640, 360, range(15, 91, 15), warnings)
+
+
+def test_both_warnings_in_full_hd():
+    """The bottom 361 rows are lit in half of the frames, and the row above in one frame fewer."""
+    width, height, lit = 1920, 1080, 361
+    with open("clip", "wb") as clip:
+        clip.write(noise(3 * width, 192) + bytes(3 * width * (height - 1)))  # a small first pose
+        for rows in [lit] + [lit + 1] * 9 + [0] * 9:
+            clip.write(bytes(3 * width * (height - rows)) + noise(3 * width * rows, 192))
+
+    make_sheet(width, height, [0, 1, 2], [
+        unsure_at(lit * width, width * height),
+        f"the pose at beat 2 covers {lit * width} of {width * height} pixels. "
+        "Check that the light and the camera stayed the same",
+    ])
+
+
 def test_a_minute_of_full_hd():
     """The file is 11 GB, nearly all of it a hole. A dancer is on one spot at each of 120 beats."""
     width, height, left, wide, tall = 1920, 1080, 800, 300, 12
@@ -114,4 +146,6 @@ def test_a_minute_of_full_hd():
 
 test_every_pixel_of_the_stage()
 test_a_stage_that_is_clear_by_one_frame()
+test_the_demo_is_unsure_with_five_dancers_and_not_with_three()
+test_both_warnings_in_full_hd()
 test_a_minute_of_full_hd()
