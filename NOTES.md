@@ -30,3 +30,4 @@
 - A pixel is unsure if, in half or more of the frames that the background is taken from, its red, green or blue is more than `--threshold` from the background's. It needn't be the same one of the three in each frame, and `--speck` plays no part. There's a warning if more than one in a thousand of a frame's pixels are unsure.
 - There's a warning for the first beat whose pose has more than a third of a frame's pixels. They're counted as the pose is pasted: without its specks, with its pinholes, and with any part that a later pose hides.
 - Warnings go to standard error, the background's first, once the sheet has been written. The exit code stays 0, and a run that fails prints only its error.
+- If standard error is the file of frames, as after `2>> FRAMES`, the warnings are left out, since rule 7 outranks rule 8. An error is still printed there.

@@ -64,6 +64,7 @@ OutputIsInput is Shown {
 }
 
 fn standard_output() -> Path { "/dev/stdout" }
+fn standard_error() -> Path { "/dev/stderr" }
 
 fn run(options: Options) {
   // The only file that's changed is the sheet, which is saved whole or not at all.
@@ -87,10 +88,12 @@ fn run(options: Options) {
   request = options.request()
   sheet = dance.make_sheet(clip, request)
   warnings = dance.find_warnings(clip, request, sheet)
+  warning_would_spoil_frames = io.is_same_file(standard_error(), options.frames.path())
   io.save_or_print(options.out.path(), add => {
     png.write(sheet.width, sheet.height, (y, edit row) => sheet.paint_row(y, edit row), add)
   })
 
+  if warning_would_spoil_frames { return }
   for message in warnings.messages() { io.print_error("dance: warning: {message}") }
 }
 

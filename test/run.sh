@@ -50,6 +50,13 @@ expect_exit 1 sh -c '"$PROGRAM" frames -s 2x1 -r 1 -b 0 -o - >> frames'
 expect_text err 'is the file of frames'
 cmp frames original
 
+# If standard error is the file of frames, the sheet is saved, and the warning is left out.
+"$PROGRAM" frames -s 2x1 -r 1 -b 0 -o quiet.png 2<> frames
+"$PROGRAM" frames -s 2x1 -r 1 -b 0 -o - > out 2>> frames
+cmp frames original
+cmp quiet.png sheet.png
+cmp out sheet.png
+
 mkfifo pipe
 expect_exit 1 "$PROGRAM" pipe -s 2x1 -r 1 -b 0 -o sheet.png
 expect_text err 'regular file'
