@@ -172,6 +172,9 @@ pub fn make_sheet(clip: Clip, request: Request) -> Sheet {
 
 // `made` is the sheet that `make_sheet` returned for this clip and request.
 pub fn find_warnings(clip: Clip, request: Request, made: Sheet) -> Warnings {
+  claim never uses files except [files.read]
+  claim if succeeds { warnings.is_true_of_poses(result.pose, made) }
+
   (first, last) = stage_frames(request, clip.frame_count)
   threshold = request.cutting.threshold
   Warnings {
@@ -266,6 +269,8 @@ fn build_stage(clip: Clip, request: Request) -> List<u8> {
 
 // Returns the first and the last frame that the background is taken from.
 fn stage_frames(request: Request, frame_count: FrameCount) -> (Size, Size) {
+  claim if succeeds { result == request.background_frames(frame_count) }
+
   period = request.background else return (0, frame_count - 1)
   ends = period.times.map(time => {
     beats.nearest_frame(time, request.rate, frame_count) else fail BackgroundAfterTheEnd {}

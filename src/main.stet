@@ -80,6 +80,17 @@ fn run(options: Options) {
     }
   }
 
+  // Warnings come only once the sheet has been written, and never go into the frames.
+  claim if fails { io.print_error never called }
+  claim before io.print_error(_) { io.save_or_print returned _ }
+  claim before io.print_error(_) {
+    any io.is_same_file(first, second) returned is_same {
+      not is_same
+        and identical(first, standard_error())
+        and identical(second, options.frames.path())
+    }
+  }
+
   if io.is_same_file(options.out.path() else standard_output(), options.frames.path()) {
     fail OutputIsInput {}
   }

@@ -44,8 +44,29 @@ pub fn unsure_background(
   if 1000 * area > frame_area { UnsureBackground { area, frame_area } } else { none }
 }
 
+// Counts one by one the pixels that the sheet pastes for pose `index`.
+spec fn pasted_area(sheet: Sheet, index: Int) -> Int {
+  figure = sheet.figures.get(index) else return 0
+  figure.pose.shape.pixel_count(sheet.frame_size.width)
+}
+
+// Whether this is the warning that the sheet's poses call for, with its true numbers.
+pub spec fn is_true_of_poses(warning: LargePose?, sheet: Sheet) -> Bool {
+  total = sheet.frame_size.width * sheet.frame_size.height
+  large = warning
+    else return every index in 0..sheet.figures.size { 3 * pasted_area(sheet, index) <= total }
+
+  1 <= large.beat <= sheet.figures.size
+    and large.area == pasted_area(sheet, large.beat - 1)
+    and large.frame_area == total
+    and 3 * large.area > total
+    and every earlier in 0..large.beat - 1 { 3 * pasted_area(sheet, earlier) <= total }
+}
+
 // A pose with more than a third of a frame's pixels is probably the wall.
 pub fn first_large_pose(sheet: Sheet) -> LargePose? {
+  claim is_true_of_poses(result, sheet)
+
   frame_area = sheet.frame_size.area()
   for index, figure in sheet.figures {
     area = figure.pose.shape.area()
