@@ -8,6 +8,7 @@ import ./lettering { Counts }
 import ./pose { Cutting, Pose }
 import ./sheet { Sheet }
 import ./stillness
+import ./unsure { Footage }
 import ./warnings { Warnings }
 
 const max_count_size = 1_000_000
@@ -174,6 +175,25 @@ pub fn make_sheet(clip: Clip, request: Request) -> Sheet {
 pub fn find_warnings(clip: Clip, request: Request, made: Sheet) -> Warnings {
   claim never uses files except [files.read]
   claim if succeeds { warnings.is_true_of_poses(result.pose, made) }
+
+  // The sheet's own background is compared with the frames that it was taken from.
+  spec asked = request.background_frames(clip.frame_count)
+  claim every contents: List<u8> {
+    if succeeds and clip.holds(contents) {
+      spec footage = Footage {
+        contents,
+        size: clip.size,
+        stage: made.background,
+        threshold: request.cutting.threshold,
+      }
+
+      warnings.is_true_of_background(
+        result.background,
+        footage.unsure_area(asked.0, asked.1),
+        clip.size,
+      )
+    }
+  }
 
   (first, last) = stage_frames(request, clip.frame_count)
   threshold = request.cutting.threshold

@@ -1,7 +1,7 @@
 // Hints that the footage has spoiled a sheet. Areas are in pixels.
-import ./clip { Clip }
+import ./clip { Clip, FrameSize }
 import ./sheet { Sheet }
-import ./unsure
+import ./unsure { Footage }
 
 pub data UnsureBackground { area: Int, frame_area: Int }
 
@@ -31,6 +31,17 @@ pub fn Warnings.messages(self) -> List<Text> {
   messages
 }
 
+// Whether this is the warning that so many unsure pixels call for, with its true numbers.
+pub spec fn is_true_of_background(
+  warning: UnsureBackground?,
+  unsure_area: Int,
+  size: FrameSize,
+) -> Bool {
+  total = size.width * size.height
+  given = warning else return 1000 * unsure_area <= total
+  1000 * unsure_area > total and given.area == unsure_area and given.frame_area == total
+}
+
 // The stage was taken from the frames from `first` to `last`, inclusive. If it's unsure at more
 // than one pixel in a thousand, it probably has dancers in it.
 pub fn unsure_background(
@@ -40,6 +51,13 @@ pub fn unsure_background(
   stage: [u8],
   threshold: u8,
 ) -> UnsureBackground? {
+  claim every contents: List<u8> {
+    if succeeds and clip.holds(contents) {
+      spec footage = Footage { contents, size: clip.size, stage, threshold }
+      is_true_of_background(result, footage.unsure_area(first, last), clip.size)
+    }
+  }
+
   (area, frame_area) = (unsure.count(clip, first, last, stage, threshold), clip.size.area())
   if 1000 * area > frame_area { UnsureBackground { area, frame_area } } else { none }
 }
