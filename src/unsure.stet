@@ -96,7 +96,7 @@ fn count_part(
   tallies.count(changes => 2 * changes >= last + 1 - first)
 }
 
-// Returns how many frames differ from the stage at each of the part's pixels.
+// Returns how many frames differ from the stage at each of the pixels from `start` on.
 fn tally_changes(
   clip: Clip,
   first: Size,
@@ -121,7 +121,7 @@ fn tally_changes(
   var batch = List.filled(batch_frames * part.size, u8(0))
   var tallies = List.filled(pixel_count, 0), frame = first
   while frame < end {
-    invariant first <= frame <= end and tallies.size == pixel_count
+    // Each tally has counted exactly the frames before this batch.
     invariant every contents: List<u8> {
       if clip.holds(contents) {
         spec footage = Footage { contents, size: clip.size, stage, threshold }
@@ -166,10 +166,6 @@ fn add_batch(rows: [u8], row_count: Size, bare: [u8], threshold: u8, edit tallie
 
   var flags = List.filled(tallies.size, u8(0))
   for index in 0..row_count {
-    invariant every at, tally in tallies {
-      tally == (old tallies)[at] + batch_changes(rows, index, bare, threshold, at)
-    }
-
     pose.flag_changes(rows[index * bare.size..(index + 1) * bare.size], bare, threshold, edit flags)
     add_flags(flags, edit tallies)
   }

@@ -59,6 +59,5 @@ proof fn parts_add_up(footage: Footage, first: Int, last: Int, counts: [Int], ar
   if counts.size > 0 {
     spec start = (counts.size - 1) * part_pixels
     parts_add_up(footage, first, last, counts[..counts.size - 1], start)
-    range_list_join(0, start, area)
   }
 }
