@@ -17,7 +17,7 @@
 - Beat times are rounded to a microsecond, and each has to be later than the one before. Two that fall on one frame each get a pose: the first from that frame or a stiller one before it, and the second from that frame or a stiller one after it.
 - A beat with nobody in any frame within reach is an error.
 - A background pixel's red, green and blue are each the true median of every frame in the clip, or in the `--background` period. That period includes the frames nearest to both of its ends. Of two middle values, the darker is taken.
-- Everything that differs from the background in a frame is one pose, including shadows and passers-by. A change of exposure isn't corrected.
+- Everything that differs from the background in a frame is one pose, including shadows.
 - Pieces that touch only at a corner are separate, so a slanting line one pixel wide is dropped as specks.
 - The final pose keeps its colors and its height exactly, but is shifted sideways like any other.
 - "In order" means across the page too. So a pose is also shifted if the dancers doubled back, even where it would hide nothing.
@@ -29,5 +29,5 @@
 - The frames have to be in a regular file, and not a pipe. A frame's sides are at most 1,000,000 pixels.
 - A pixel is unsure if, in half or more of the frames that the background is taken from, its red, green or blue is more than `--threshold` from the background's. It needn't be the same one of the three in each frame, and `--speck` plays no part. There's a warning if more than one in a thousand of a frame's pixels are unsure.
 - There's a warning for the first beat whose pose has more than a third of a frame's pixels. They're counted as the pose is pasted: without its specks, with its pinholes, and with any part that a later pose hides.
-- Warnings go to standard error, the background's first, once the sheet has been written. The exit code stays 0, and a run that fails prints only its error.
+- If there are two warnings, the background's comes first. A run that fails prints only its error.
 - If standard error is the file of frames, as after `2>> FRAMES`, the warnings are left out, since rule 7 outranks rule 8. An error is still printed there.
