@@ -81,6 +81,8 @@ fn run(options: Options) {
   }
 
   // Warnings come only once the sheet has been written, and never go into the frames.
+  claim never uses Log except [io.print_error]
+  claim never uses Stderr except [io.print_error]
   claim if fails { io.print_error never called }
   claim before io.print_error(_) { io.save_or_print returned _ }
   claim before io.print_error(_) {
