@@ -26,11 +26,13 @@ pub Counts is FromText {
   }
 }
 
-pub fn Counts.from_one_to(last: Size) -> Counts {
-  claim result.each_beat.size == last
-    and every index, count in result.each_beat { count == "{index + 1}" }
+// Counts from 1 in each bar.
+pub fn Counts.in_bars(beat_count: Size, bar_size: Int) -> Counts {
+  require bar_size >= 1
+  claim result.each_beat.size == beat_count
+    and every index, count in result.each_beat { count == "{index % bar_size + 1}" }
 
-  Counts { each_beat: List.filled_by(last, index => "{index + 1}") }
+  Counts { each_beat: List.filled_by(beat_count, index => "{index % bar_size + 1}") }
 }
 
 // `ink` has a byte for each pixel, row by row, from 0 for bare paper to 255.

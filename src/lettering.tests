@@ -2,7 +2,8 @@ const glyphs: List<Text> = ["0", "1", "2", "3", "4", "5", "6", "7", "8", "9", "&
 
 expect Counts.read("1,&, 12,2&") == Counts { each_beat: ["1", "&", "12", "2&"] }
 expect Counts.read(each("", "a", "1,", "1 2", "-1")) is none
-expect Counts.from_one_to(3) == Counts.read("1,2,3")
+expect Counts.in_bars(3, each(3, 4, Int.max_value())) == Counts.read("1,2,3")
+expect Counts.in_bars(5, 2) == Counts.read("1,2,1,2,1")
 
 test "a 7 looks like one" {
   label = draw("7", 16)

@@ -18,6 +18,7 @@ data Options {
   beats: Times,          // seconds from the first frame, such as 0.5,1,1.5
   out: cli.FileOrDash,   // the PNG file to write
   counts: Counts?,       // what to print beneath each pose (default: 1,2,3 and so on)
+  bar: BarSize?,         // beats in a bar, where the counts start again at 1
   overlap: Percent = 2,  // how much of a pose the later ones may hide
   order: Order?,         // the way that the poses read, if not the way that the dancers travel
   background: Period?,   // the seconds to take the empty stage from (default: the whole clip)
@@ -28,6 +29,7 @@ data Options {
   where counts is none or counts?.each_beat.size == beats.times.size,
     "--counts needs one count for each beat"
 
+type BarSize = Int where it >= 1
 type Reach = Duration where it >= 0s, "can't be negative"
 
 Options is cli.Cli {
@@ -37,6 +39,7 @@ Options is cli.Cli {
   beats as "-b --beats TIMES",
   out as "-o --out FILE",
   counts as "-c --counts LIST",
+  bar as "--bar N",
   overlap as "--overlap PERCENT",
   order as "--order",
   background as "--background FROM,TO",
@@ -45,10 +48,11 @@ Options is cli.Cli {
 
 fn Options.request(self) -> Request {
   min_area = @speck else (@size.area() / 10_000)
+  beat_count = @beats.times.size
   Request {
     rate: @fps,
     beats: @beats,
-    counts: @counts else Counts.from_one_to(@beats.times.size),
+    counts: @counts else Counts.in_bars(beat_count, @bar else beat_count),
     background: @background,
     reach: @reach.micros(),
     cutting: Cutting { threshold: @threshold, min_area },

@@ -156,6 +156,28 @@ test "each count is beneath its pose, whichever way the dancers travel" with sce
   })
 }
 
+test "the counts start again in each bar, unless they're given" with scenarios {
+  with_frames(film(crossing), () => {
+    expect_counts(sheet_for("-b 0,2,4 --bar 2"), [("1", 6), ("2", 30), ("1", 54)])
+    expect_counts(sheet_for("-b 0,2,4 --bar 1"), [("1", 6), ("1", 30), ("1", 54)])
+    expect_counts(sheet_for("-b 0,2,4 --bar 2 -c 5,&,6"), [("5", 6), ("&", 30), ("6", 54)])
+    expect sheet_for("-b 0,2,4 --bar {Int.max_value()}") == sheet_for("-b 0,2,4")
+  })
+}
+
+// Expects a wrong command line, with a message that names the option.
+fn expect_wrong_value(option: Str, value: Str) {
+  with_frames(film(crossing), () => {
+    outcome = run_command("in -s 60x30 -r 1 -o out -b 0 {option} '{value}'")
+    expect outcome.exit_code == 2 and outcome.stderr.contains(option)
+    expect read_file_bytes("out") is none
+  })
+}
+
+test "a bar is a whole number of beats, from 1" with scenarios {
+  expect_wrong_value("--bar", each("0", "-1", "1.5", "four", ""))
+}
+
 test "a bracket shows which dancers a count belongs to" with scenarios {
   with_frames(film(on_the_spot), () => {
     sheet = sheet_for("-b 0,1 --overlap 0")
