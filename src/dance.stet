@@ -3,7 +3,7 @@ import cores
 import ./background
 import ./beats { FrameRate, Micros, Times, Window }
 import ./clip { Clip, FrameCount, FrameSize }
-import ./layout { Order, Percent, Spreading }
+import ./layout { Gap, Order, Percent, Spreading }
 import ./lettering { Counts }
 import ./pose { Cutting, Pose }
 import ./sheet { Sheet }
@@ -23,6 +23,7 @@ pub data Request {
   reach: Micros,
   cutting: Cutting,
   max_hidden: Percent,
+  gap: Gap?,
   order: Order?,  // With none, it follows the dancers.
 } where counts.each_beat.size == beats.times.size
 
@@ -238,7 +239,7 @@ fn arrange(
   prove count_spacing >= label_height by { prove 2 * labels[0].width > label_height }
   shapes = poses.map(pose => pose.shape)
   order = request.order else layout.order_of_travel(shapes[0], shapes[shapes.size - 1], size.width)
-  spreading = Spreading { order, max_hidden: request.max_hidden, count_spacing }
+  spreading = Spreading { order, max_hidden: request.max_hidden, count_spacing, gap: request.gap }
   places = layout.spread(shapes, size.width, spreading)
   arranged = Sheet.new(stage, size, poses, labels, places)
   prove reads(arranged, order)

@@ -83,10 +83,22 @@ pub fn any_job(width: Int, height: Int, seed: u64) -> Job {
   }
 }
 
+// The same kind of job, with any of the options for teaching from a printed sheet.
+pub fn any_teaching_job(width: Int, height: Int, seed: u64) -> Job {
+  var job = any_job(width, height, seed), rng = random.new(~seed)
+  if one_in(edit rng, 2) { job.counts = none }
+  if one_in(edit rng, 2) { job.bar = between(edit rng, 1, 4) }
+  if one_in(edit rng, 2) { job.gap = [0, 1, rng.below(40)][rng.below(3)] }
+  job
+}
+
 pub fn options_for(job: Job) -> Text {
   var options = "-s {job.frames[0].width}x{job.frames[0].height} -r {job.fps}"
-  options += " -b {in_seconds(job.beats)} -c {job.counts.join(",")} --reach {job.reach}ms"
+  options += " -b {in_seconds(job.beats)} --reach {job.reach}ms"
   options += " --threshold {job.threshold} --speck {job.speck} --overlap {job.overlap}"
+  if job.counts is some(counts) { options += " -c {counts.join(",")}" }
+  if job.bar is some(bar) { options += " --bar {bar}" }
+  if job.gap is some(gap) { options += " --gap {gap}" }
   if job.background is some((from, to)) { options += " --background {in_seconds([from, to])}" }
   if job.direction is some(step) {
     options += if step > 0 { " --order left-to-right" } else { " --order right-to-left" }

@@ -19,10 +19,13 @@ pub table Order | sign: Int {
 // It stops short of 100, so that some of every pose shows.
 pub type Percent = Int where 0 <= it <= 99
 
+pub type Gap = Int where 0 <= it <= 10_000
+
 pub data Spreading {
   order: Order,
   max_hidden: Percent,  // of each pose, by all the later ones together
   count_spacing: Size,  // the least distance from one pose's center to the next
+  gap: Gap? = none,     // the fewest clear columns between neighbors. With none, they may overlap.
 }
 
 // `center` is the column of the pose's center after its shift. It may be outside the frame.
@@ -53,8 +56,8 @@ pub spec fn visible_count(shapes: [Shape], places: [Place], index: Int, width: I
   })
 }
 
-// Shifts each pose as little as it can, so that it comes after the one before, and hides too much
-// of no earlier one.
+// Shifts each pose as little as it can, so that it comes far enough after the one before, and hides
+// too much of no earlier one.
 pub fn spread(shapes: [Shape], frame_width: Size, spreading: Spreading) -> List<Place> {
   proved require every shape in shapes { shape.fits(frame_width, shapes[0].rows.size) }
   proved require every shape in shapes { shape.is_small() and not shape.is_empty() }
@@ -116,6 +119,10 @@ pub fn spread(shapes: [Shape], frame_width: Size, spreading: Spreading) -> List<
     var distance = 0
     if places.last() is some(previous) {
       distance = max(sign * (previous.center - center) + spreading.count_spacing, 0)
+      if spreading.gap is some(gap) {
+        clear = clear_columns(shapes[at - 1], previous.shift, shape, spreading.order)
+        distance = max(distance, gap - clear)
+      }
     }
 
     shift = clear_shift(layers, shape, frame_width, spreading.order, distance)
@@ -140,6 +147,15 @@ pub fn spread(shapes: [Shape], frame_width: Size, spreading: Spreading) -> List<
   }
 
   places
+}
+
+// Counts the columns between a shifted pose and the next, which hasn't been shifted yet. That's
+// negative if the next one doesn't come wholly after it.
+fn clear_columns(previous: Shape, shift: Int, next: Shape, order: Order) -> Int {
+  match order {
+    :left_to_right => next.span().start - (previous.span().end + shift)
+    :right_to_left => previous.span().start + shift - next.span().end
+  }
 }
 
 // Returns the least shift, of at least `min_distance`, from which on `cover` crowds no layer.

@@ -1,8 +1,13 @@
 import ./drawings { Grid, drawn, from_grid, grid_width, pixels_of }
 
-fn shifts(lines: [Str], max_hidden: Percent, order: Order = :left_to_right) -> List<Int> {
+fn shifts(
+  lines: [Str],
+  max_hidden: Percent,
+  order: Order = :left_to_right,
+  gap: Gap? = none,
+) -> List<Int> {
   shapes = lines.map(line => drawn([line]))
-  spreading = Spreading { order, max_hidden, count_spacing: 1 }
+  spreading = Spreading { order, max_hidden, count_spacing: 1, gap }
   spread(shapes, lines[0].size, spreading).map(place => place.shift)
 }
 
@@ -33,6 +38,18 @@ test "a dancer who doubles back is still shown in order" {
 
 test "one line of dancers isn't put in the gaps of another" {
   expect shifts(["#..#..#.", ".#..#..#"], 0) == [0, 6]
+}
+
+test "a gap moves only the poses that are nearer than that" {
+  expect shifts(["##......", "...##...", ".......#"], 99, gap: 1) == [0, 0, 0]
+  expect shifts(["##......", "...##...", ".......#"], 99, gap: 2) == [0, 1, 1]
+  expect shifts(["......##", "...##...", "#......."], 99, :right_to_left, 2) == [0, -1, -1]
+}
+
+test "with a gap of 0, poses share no column, even at different heights" {
+  shapes = [drawn(["####", "...."]), drawn(["....", ".###"])]
+  spreading = Spreading { order: :left_to_right, max_hidden: 0, count_spacing: 0, gap: 0 }
+  expect spread(shapes, 4, spreading).map(place => place.shift) == [0, 3]
 }
 
 test "the order follows travel, but not swaying" {

@@ -5,7 +5,7 @@ import system
 import ./beats { FrameRate, Times }
 import ./clip { Clip, FrameSize }
 import ./dance { Period, Request }
-import ./layout { Order, Percent }
+import ./layout { Gap, Order, Percent }
 import ./lettering { Counts }
 import ./png
 import ./pose { Cutting }
@@ -20,6 +20,7 @@ data Options {
   counts: Counts?,       // what to print beneath each pose (default: 1,2,3 and so on)
   bar: BarSize?,         // beats in a bar, where the counts start again at 1
   overlap: Percent = 2,  // how much of a pose the later ones may hide
+  gap: Gap?,             // the fewest columns to leave clear between neighboring poses
   order: Order?,         // the way that the poses read, if not the way that the dancers travel
   background: Period?,   // the seconds to take the empty stage from (default: the whole clip)
   reach: Reach = 70ms,   // how far from a beat's nearest frame to look for a stiller one
@@ -41,6 +42,7 @@ Options is cli.Cli {
   counts as "-c --counts LIST",
   bar as "--bar N",
   overlap as "--overlap PERCENT",
+  gap as "--gap PIXELS",
   order as "--order",
   background as "--background FROM,TO",
   speck as "--speck PIXELS"
@@ -57,6 +59,7 @@ fn Options.request(self) -> Request {
     reach: @reach.micros(),
     cutting: Cutting { threshold: @threshold, min_area },
     max_hidden: @overlap,
+    gap: @gap,
     order: @order,
   }
 }

@@ -2,7 +2,7 @@
 import server/scenarios {
   CommandResult, check_all_or_nothing, read_file_bytes, run_command, write_file,
 }
-import ./drawn_jobs { any_job, options_for }
+import ./drawn_jobs { any_job, any_teaching_job, options_for }
 import ./lettering
 import ./plain_sheet { Job }
 import ./png_reader { Picture, read_png }
@@ -176,6 +176,18 @@ fn expect_wrong_value(option: Str, value: Str) {
 
 test "a bar is a whole number of beats, from 1" with scenarios {
   expect_wrong_value("--bar", each("0", "-1", "1.5", "four", ""))
+}
+
+test "a gap is from 0 to 10000 columns" with scenarios {
+  expect_wrong_value("--gap", each("-1", "10001", "1.5", "3px", ""))
+}
+
+test "a gap leaves just that many columns clear" with scenarios {
+  with_frames(frames_like("#".repeat(30) + ".".repeat(60)), () => {
+    gap = each(0, 1, 10_000)
+    expect_warnings("-s 30x1 -b 0,0.1 --overlap 99 --gap {gap}", large_pose(1, 30, 30))
+    expect saved_sheet().width == 30 + gap + 30 + 5  // The margin is 5.
+  })
 }
 
 test "a bracket shows which dancers a count belongs to" with scenarios {
@@ -538,6 +550,14 @@ test "on any clip and options, the whole sheet is the plain version's" (
   seed: u64,
 ) with scenarios {
   expect_plain_result(any_job(frame_width, frame_height, seed))
+}
+
+test "with bars and gaps too, the whole sheet is the plain version's" (
+  frame_width: SmallWidth,
+  frame_height: SmallHeight,
+  seed: u64,
+) with scenarios {
+  expect_plain_result(any_teaching_job(frame_width, frame_height, seed))
 }
 
 test "poses that are far wider than their counts make the plain version's sheet" with scenarios {

@@ -8,13 +8,15 @@ pub data Job {
   frames: List<Picture>,
   fps: Int,
   beats: List<Int>,
-  counts: List<Text>,
+  counts: List<Text>?,
   background: (Int, Int)?,
   reach: Int,
   threshold: Int,
   speck: Int,
   overlap: Int,
   direction: Int?,  // 1 for left to right, and -1 for right to left
+  bar: Int? = none,
+  gap: Int? = none,
 }
 
 // Beats are numbered from 1.
@@ -49,11 +51,16 @@ pub fn Job.plain_output(self) -> Output {
     Cutout { frame: @frames[frame], pixels: @dancers(frame, stage) }
   })
 
-  labels = @counts.map(count => lettering.draw(count, @label_height()))
+  labels = (@counts else @default_counts()).map(count => lettering.draw(count, @label_height()))
   widest = labels.map(label => label.width).max() else panic("there's a beat")
   @spread(edit cutouts, widest + @label_height() / 2)
   warnings = @background_warning(stage) + @pose_warning(cutouts)
   Output { sheet: @paint(stage, cutouts, labels), warnings }
+}
+
+fn Job.default_counts(self) -> List<Text> {
+  bars = @beats.chunks(@bar else @beats.size)
+  bars.map(bar => numbers(1, bar.size)).flat_map(counts => counts.map(count => "{count}"))
 }
 
 fn Job.background_warning(self, stage: Picture) -> Text {
@@ -156,16 +163,23 @@ fn Job.spread(self, edit cutouts: [Cutout], spacing: Int) {
   traveled_left = 20 * (cutouts[0].center() - cutouts[cutouts.size - 1].center()) > @width()
   step = @direction else if traveled_left { -1 } else { 1 }
   for at in 1..cutouts.size {
-    cutouts[at].shift = cutouts[at - 1].shift + step * (@width() + spacing)
+    cutouts[at].shift = cutouts[at - 1].shift + step * (@width() + spacing + (@gap else 0))
     while cutouts[at].shift != 0 {
       cutouts[at].shift -= step
       is_too_near = step * (cutouts[at].center() - cutouts[at - 1].center()) < spacing
-      if is_too_near or @hides_too_much(cutouts[..at + 1]) {
+      breaks_gap = @breaks_gap(cutouts[at - 1], cutouts[at], step)
+      if is_too_near or breaks_gap or @hides_too_much(cutouts[..at + 1]) {
         cutouts[at].shift += step
         break
       }
     }
   }
+}
+
+fn Job.breaks_gap(self, earlier: Cutout, later: Cutout, step: Int) -> Bool {
+  gap = @gap else return false
+  last = earlier.columns().map(x => step * x).max() else panic("a pose has pixels")
+  later.columns().any(x => step * x <= last + gap)
 }
 
 fn Job.hides_too_much(self, cutouts: [Cutout]) -> Bool {
