@@ -110,7 +110,7 @@ fn run(options: Options) {
   warnings = dance.find_warnings(clip, request, sheet)
   warning_would_spoil_frames = io.is_same_file(standard_error(), options.frames.path())
   io.save_or_print(options.out.path(), add => {
-    png.write(sheet.width, sheet.height, (y, edit row) => sheet.paint_row(y, edit row), add)
+    png.write(sheet.width, sheet.height, none, (y, edit row) => sheet.paint_row(y, edit row), add)
   })
 
   if warning_would_spoil_frames { return }

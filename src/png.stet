@@ -6,7 +6,9 @@ import crc
 import parallel
 import ./zlib { Checksum }
 
-pub type Side = Int where 1 <= it < 1 << 31  // This limit comes from the format.
+// These limits come from the format.
+pub type Side = Int where 1 <= it < 1 << 31
+pub type Density = Int where 1 <= it < 1 << 31  // pixels a meter, in print
 
 const signature: [u8; 8] = [0x89, 'P', 'N', 'G', '\r', '\n', 0x1a, '\n']
 const paeth_filter = 4
@@ -16,8 +18,13 @@ const max_chunk_bytes = 1 << 30
 data Band { chunks: List<u8>, checksum: Checksum }
 
 // Passes the file's bytes to `add`. `paint(y, row)` has to set every byte of the row.
-pub fn write<E>(width: Side, height: Side, paint: pure fn(Int, edit [u8]), add: fn([u8]) fails E)
-    fails E {
+pub fn write<E>(
+  width: Side,
+  height: Side,
+  density: Density?,
+  paint: pure fn(Int, edit [u8]),
+  add: fn([u8]) fails E,
+) fails E {
   band_rows = band_bytes.ceil_div(3 * width)
   bands = parallel.filled_by(height.ceil_div(band_rows), index => {
     top = index * band_rows
@@ -25,7 +32,8 @@ pub fn write<E>(width: Side, height: Side, paint: pure fn(Int, edit [u8]), add: 
     Band { chunks: data_chunks(zlib.compress(filtered)), checksum: Checksum.of(filtered) }
   })
 
-  add(concat([signature, header_chunk(width, height), data_chunks(zlib.header)]))
+  printed_size = density.map(each => density_chunk(each)) else []
+  add(concat([signature, header_chunk(width, height), printed_size, data_chunks(zlib.header)]))
   var checksum = Checksum.empty()
   for band in bands {
     add(band.chunks)
@@ -71,6 +79,11 @@ inline fn paeth(left: u8, up: u8, corner: u8) -> u8 {
 fn header_chunk(width: Side, height: Side) -> List<u8> {
   eight_bit_rgb: [u8; 5] = [8, 2, 0, 0, 0]
   chunk("IHDR", concat([u32(width).be_bytes(), u32(height).be_bytes(), eight_bit_rgb]))
+}
+
+fn density_chunk(density: Density) -> List<u8> {
+  in_meters: [u8; 1] = [1]
+  chunk("pHYs", concat([u32(density).be_bytes(), u32(density).be_bytes(), in_meters]))
 }
 
 fn data_chunks(bytes: [u8]) -> List<u8> {

@@ -7,6 +7,7 @@ fn round_trip(picture: Picture) -> Picture {
   write(
     picture.width,
     picture.height,
+    picture.density.map(density => Density.of(density) else panic("a PNG can't hold that")),
     (y, edit row) => row.copy_from(picture.bytes[y * stride..(y + 1) * stride]),
     bytes => file.extend(bytes),
   )
@@ -21,6 +22,11 @@ test "a picture reads back" (width: SmallSide, height: SmallSide, brightest: u8,
   var rng = random.new(seed)
   bytes = List.filled_by(3 * width * height, _ => u8(rng.below(Int(brightest) + 1)))
   picture = Picture { width, height, bytes }
+  expect round_trip(picture) == picture
+}
+
+test "a picture's printed size reads back" {
+  picture = Picture { width: 1, height: 1, bytes: [1, 2, 3], density: each(1, 4316, (1 << 31) - 1) }
   expect round_trip(picture) == picture
 }
 

@@ -2,7 +2,8 @@
 import crc
 import ./inflate { inflate }
 
-pub data Picture { width: Int, height: Int, bytes: List<u8> }
+// `density` is the pixels a meter that the file states.
+pub data Picture { width: Int, height: Int, bytes: List<u8>, density: Int? = none }
 
 pub fn Picture.pixel(self, x: Int, y: Int) -> [u8; 3] {
   require 0 <= x < @width
@@ -13,18 +14,29 @@ pub fn Picture.pixel(self, x: Int, y: Int) -> [u8; 3] {
 
 pub fn read_png(file: [u8]) -> Picture {
   if file.load_be64(0) != 0x8950_4e47_0d0a_1a0a { panic("the signature is wrong") }
-  var stream = List<u8>(), at = 8
+  var stream = List<u8>(), at = 8, density: Int? = none
   while at < file.size {
     end = at + 8 + Int(file.load_be32(at))
     if crc.crc32(0, file[at + 4..end]) != file.load_be32(end) { panic("a chunk's CRC is wrong") }
     if file[at + 4..].starts_with("IDAT") { stream.extend(file[at + 8..end]) }
+    if file[at + 4..].starts_with("pHYs") {
+      if not stream.is_empty() or density is not none { panic("a pHYs chunk is out of place") }
+      density = read_density(file[at + 8..end])
+    }
+
     at = end + 4
   }
 
   (width, height) = (Int(file.load_be32(16)), Int(file.load_be32(20)))
   filtered = inflate(stream)
   if filtered.size != height * (1 + 3 * width) { panic("the picture's size is wrong") }
-  Picture { width, height, bytes: unfilter(filtered, 3 * width) }
+  Picture { width, height, bytes: unfilter(filtered, 3 * width), density }
+}
+
+fn read_density(chunk: [u8]) -> Int {
+  if chunk.size != 9 or chunk[8] != 1 { panic("the density isn't in pixels a meter") }
+  if chunk[..4] != chunk[4..8] { panic("the pixels aren't square") }
+  chunk.load_be32(0)
 }
 
 fn unfilter(filtered: [u8], stride: Int) -> List<u8> {
