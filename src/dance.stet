@@ -6,7 +6,7 @@ import ./clip { Clip, FrameCount, FrameSize }
 import ./layout { Gap, Order, Percent, Spreading }
 import ./lettering { Counts }
 import ./pose { Cutting, Pose }
-import ./sheet { Sheet }
+import ./sheet { Sheet, Stage }
 import ./stillness
 import ./unsure { Footage }
 import ./warnings { Warnings }
@@ -138,7 +138,7 @@ pub fn make_sheet(clip: Clip, request: Request) -> Sheet {
           request.may_stand_for(frame, beat, clip.frame_count)
             and figure.pose.is_cut_from(
               clip.size.frame_in(contents, frame),
-              result.background,
+              result.background.value,
               clip.size,
               request.cutting,
             )
@@ -162,7 +162,7 @@ pub fn make_sheet(clip: Clip, request: Request) -> Sheet {
   spec asked = request.background_frames(clip.frame_count)
   claim every contents: List<u8> {
     if succeeds and clip.holds(contents) {
-      background.is_stage(result.background, contents, clip.size, asked.0, asked.1)
+      background.is_stage(result.background.value, contents, clip.size, asked.0, asked.1)
     }
   }
 
@@ -184,7 +184,7 @@ pub fn find_warnings(clip: Clip, request: Request, made: Sheet) -> Warnings {
       spec footage = Footage {
         contents,
         size: clip.size,
-        stage: made.background,
+        stage: made.background.value,
         threshold: request.cutting.threshold,
       }
 
@@ -199,7 +199,7 @@ pub fn find_warnings(clip: Clip, request: Request, made: Sheet) -> Warnings {
   (first, last) = stage_frames(request, clip.frame_count)
   threshold = request.cutting.threshold
   Warnings {
-    background: warnings.unsure_background(clip, first, last, made.background, threshold),
+    background: warnings.unsure_background(clip, first, last, made.background.value, threshold),
     pose: warnings.first_large_pose(made),
   }
 }
@@ -215,7 +215,10 @@ fn arrange(
   require every count in request.counts.each_beat { count.size <= max_count_size }
   proved require poses.size == request.beats.times.size, every pose in poses { pose.fits(size) }
   proved require stage.size == size.bytes()
-  claim if succeeds { result.background == stage and result.frame_size == size }
+  claim if succeeds {
+    result.background.value == stage and result.frame_size == size
+  }
+
   claim if succeeds {
     result.figures.size == poses.size
       and every at, figure in result.figures { figure.pose == poses[at] }
@@ -241,7 +244,7 @@ fn arrange(
   order = request.order else layout.order_of_travel(shapes[0], shapes[shapes.size - 1], size.width)
   spreading = Spreading { order, max_hidden: request.max_hidden, count_spacing, gap: request.gap }
   places = layout.spread(shapes, size.width, spreading)
-  arranged = Sheet.new(stage, size, poses, labels, places)
+  arranged = Sheet.new(Stage(stage, size), poses, labels, places)
   prove reads(arranged, order)
   prove every index in 0..shapes.size {
     arranged.visible_count(index) == layout.visible_count(shapes, places, index, size.width)

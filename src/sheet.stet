@@ -36,19 +36,41 @@ spec fn Figure.label_is_apart_from(self, other: Figure) -> Bool {
     or other.label_offset + other.label.width <= @label_offset
 }
 
+// The empty stage. Its copies share its pixels, so that hundreds of sheets can stand on one.
+pub type Stage {
+  pub readonly size: FrameSize,
+  pub readonly background: Frozen<List<u8>>,
+  mirrored_background: Frozen<List<u8>>,
+}
+  claim @background.size == 3 * @size.width * @size.height
+  claim is_mirror(@mirrored_background.value, @background.value, @size)
+
+pub fn Stage.new(take background: List<u8>, size: FrameSize) -> Stage {
+  require background.size == size.bytes()
+  proved require background.size == size.bytes()
+  claim never panics
+  claim result.background.value == background and result.size == size
+
+  Stage {
+    size,
+    mirrored_background: Frozen.of(mirrored(background, size)),
+    background: Frozen.of(background),
+  }
+}
+
 pub type Sheet {
   pub readonly width: png.Side,
   pub readonly height: png.Side,
   pub readonly frame_size: FrameSize,
   pub readonly frame_offset: Size,  // the sheet's column for the frame's column 0
-  pub readonly background: List<u8>,
-  mirrored_background: List<u8>,
+  pub readonly background: Frozen<List<u8>>,
+  mirrored_background: Frozen<List<u8>>,
   pub readonly figures: List<Figure>,
   brackets: List<Bracket>,
 }
   claim @background.size == 3 * @frame_size.width * @frame_size.height
   claim every bracket in @brackets { bracket.is_inside(@width) }
-  claim is_mirror(@mirrored_background, @background, @frame_size)
+  claim is_mirror(@mirrored_background.value, @background.value, @frame_size)
   claim every figure in @figures { figure.pose.fits(@frame_size) }
   claim every figure in @figures {
     figure.label.ink.size == figure.label.width * figure.label.height
@@ -80,30 +102,20 @@ spec fn counts_top(frame_size: FrameSize) -> Int { frame_size.height + margin(fr
 
 fn label_left(label: Label, place: Place) -> Int { place.center - label.width / 2 }
 
-pub fn Sheet.new(
-  take background: List<u8>,
-  frame_size: FrameSize,
-  take poses: List<Pose>,
-  labels: [Label],
-  places: [Place],
-) -> Sheet {
-  require background.size == frame_size.bytes(),
-    poses.size == places.size,
-    labels.size == places.size
-  proved require background.size == frame_size.bytes(),
-    poses.size == places.size,
-    labels.size == places.size
-  proved require every pose in poses { pose.fits(frame_size) }
+pub fn Sheet.new(stage: Stage, take poses: List<Pose>, labels: [Label], places: [Place]) -> Sheet {
+  require poses.size == places.size, labels.size == places.size
+  proved require poses.size == places.size, labels.size == places.size
+  proved require every pose in poses { pose.fits(stage.size) }
   proved require every at, place in places {
     place.shift.abs() <= layout.max_shift and place.center == poses[at].shape.center() + place.shift
   }
 
   proved require every at in 1..places.size {
-    (places[at].center - places[at - 1].center).abs() >= label_height(frame_size)
+    (places[at].center - places[at - 1].center).abs() >= label_height(stage.size)
   }
 
   proved require every label in labels {
-    label.height <= label_height(frame_size) and label.ink.size == label.width * label.height
+    label.height <= label_height(stage.size) and label.ink.size == label.width * label.height
   }
 
   proved require every later, place in places {
@@ -114,7 +126,7 @@ pub fn Sheet.new(
 
   claim never panics
   claim if succeeds {
-    result.background == background and result.frame_size == frame_size
+    result.background == stage.background and result.frame_size == stage.size
   }
 
   claim if succeeds {
@@ -123,6 +135,7 @@ pub fn Sheet.new(
     }
   }
 
+  frame_size = stage.size
   spans = poses.map(pose => pose.shape.span())
   prove every at, span in spans {
     span.start <= places[at].center - places[at].shift < span.end <= frame_size.width
@@ -169,8 +182,8 @@ pub fn Sheet.new(
     height: frame_size.height + label_height(frame_size) + 2 * margin(frame_size),
     frame_size,
     frame_offset: -left,
-    mirrored_background: mirrored(background, frame_size),
-    background,
+    background: stage.background,
+    mirrored_background: stage.mirrored_background,
     figures,
     brackets: brackets.kept_apart(on_sheet, centers, margin(frame_size)),
   }
@@ -273,7 +286,7 @@ spec fn Sheet.stage_level(self, x: Int, y: Int, channel: Int) -> u8 {
   width = @frame_size.width
   (turns, column) = ((x - @frame_offset).floor_div(width), (x - @frame_offset).floor_mod(width))
   @frame_size.level(
-    @background,
+    @background.value,
     if turns % 2 == 0 { column } else { width - 1 - column },
     y,
     channel,
@@ -369,7 +382,7 @@ fn Sheet.paint_background(self, y: Size, edit row: [u8]) {
     invariant 0 <= x <= @width and @is_stage_up_to(row, y, x)
 
     is_mirrored = (x - @frame_offset).floor_div(@frame_size.width) % 2 != 0
-    source = if is_mirrored { @mirrored_background[..] } else { @background[..] }
+    source = if is_mirrored { @mirrored_background.value[..] } else { @background.value[..] }
     column = (x - @frame_offset).floor_mod(@frame_size.width)
     count = min(@frame_size.width - column, @width - x)
     start = y * @frame_size.row_bytes() + 3 * column

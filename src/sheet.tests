@@ -13,7 +13,7 @@ fn painted(background: [u8], poses: [([u8; 4], Int)]) -> List<u8> {
 
   labels = List.filled(poses.size, Label { width: 0, height: 0, ink: [] })
   places = poses.map(((_, shift)) => Place { shift, center: 0 })
-  sheet = Sheet.new(background, size, cut, labels, places)
+  sheet = Sheet.new(Stage(background, size), cut, labels, places)
   var row = List.filled(3 * sheet.width, u8(99))
   sheet.paint_row(0, edit row)
   row
