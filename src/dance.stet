@@ -7,6 +7,7 @@ import ./layout { Gap, Order, Percent, Spreading }
 import ./lettering { Counts }
 import ./pose { Cutting, Pose }
 import ./sheet { Sheet, Stage }
+import ./stack { Stack }
 import ./stillness
 import ./unsure { Footage }
 import ./warnings { Warnings }
@@ -102,12 +103,9 @@ spec fn Request.background_frames(self, frame_count: FrameCount) -> (Int, Int) {
 }
 
 // Whether the counts all go one way across the page, which is the way asked for, if any was.
-spec fn Request.reads_in_order(self, sheet: Sheet) -> Bool {
-  if @order is some(order) {
-    reads(sheet, order)
-  } else {
-    reads(sheet, :left_to_right) or reads(sheet, :right_to_left)
-  }
+spec fn Request.reads_in_order(self, stack: Stack) -> Bool {
+  (@order is none or @order == stack.order)
+    and every row in stack.sheets { reads(row, stack.order) }
 }
 
 spec fn reads(sheet: Sheet, order: Order) -> Bool {
@@ -123,22 +121,22 @@ spec fn Request.hides_little_enough(self, sheet: Sheet) -> Bool {
   }
 }
 
-pub fn make_sheet(clip: Clip, request: Request) -> Sheet {
+pub fn make_sheet(clip: Clip, request: Request) -> Stack {
   claim never uses files except [files.read]
 
   // Each beat has one pose, which is cut from a frame that may stand for it.
   claim if succeeds {
-    result.figures.size == request.beats.times.size and result.frame_size == clip.size
+    result.figures().size == request.beats.times.size and result.stage.size == clip.size
   }
 
   claim every contents: List<u8> {
     if succeeds and clip.holds(contents) {
-      every beat, figure in result.figures {
+      every beat, figure in result.figures() {
         any frame in 0..clip.frame_count {
           request.may_stand_for(frame, beat, clip.frame_count)
             and figure.pose.is_cut_from(
               clip.size.frame_in(contents, frame),
-              result.background.value,
+              result.stage.background.value,
               clip.size,
               request.cutting,
             )
@@ -149,31 +147,33 @@ pub fn make_sheet(clip: Clip, request: Request) -> Sheet {
 
   // Each pose has its own beat's count beneath its center.
   claim if succeeds {
-    every beat, figure in result.figures {
+    every beat, figure in result.figures() {
       figure.label == lettering.draw(request.counts.each_beat[beat], sheet.label_height(clip.size))
         and figure.label_center() == figure.pose.shape.center() + figure.offset
     }
   }
 
   claim if succeeds { request.reads_in_order(result) }
-  claim if succeeds { request.hides_little_enough(result) }
+  claim if succeeds {
+    every row in result.sheets { request.hides_little_enough(row) }
+  }
 
   // The stage is the median of the frames that were asked for.
   spec asked = request.background_frames(clip.frame_count)
   claim every contents: List<u8> {
     if succeeds and clip.holds(contents) {
-      background.is_stage(result.background.value, contents, clip.size, asked.0, asked.1)
+      background.is_stage(result.stage.background.value, contents, clip.size, asked.0, asked.1)
     }
   }
 
   windows = beat_windows(request, clip.frame_count)
   stage = build_stage(clip, request)
   poses = find_poses(clip, windows, stage, request.cutting)
-  arrange(poses, stage, clip.size, request)
+  arrange(poses, Stage(stage, clip.size), request)
 }
 
 // `made` is the sheet that `make_sheet` returned for this clip and request.
-pub fn find_warnings(clip: Clip, request: Request, made: Sheet) -> Warnings {
+pub fn find_warnings(clip: Clip, request: Request, made: Stack) -> Warnings {
   claim never uses files except [files.read]
   claim if succeeds { warnings.is_true_of_poses(result.pose, made) }
 
@@ -184,7 +184,7 @@ pub fn find_warnings(clip: Clip, request: Request, made: Sheet) -> Warnings {
       spec footage = Footage {
         contents,
         size: clip.size,
-        stage: made.background.value,
+        stage: made.stage.background.value,
         threshold: request.cutting.threshold,
       }
 
@@ -199,41 +199,39 @@ pub fn find_warnings(clip: Clip, request: Request, made: Sheet) -> Warnings {
   (first, last) = stage_frames(request, clip.frame_count)
   threshold = request.cutting.threshold
   Warnings {
-    background: warnings.unsure_background(clip, first, last, made.background.value, threshold),
+    background: warnings.unsure_background(
+      clip, first, last, made.stage.background.value, threshold,
+    ),
     pose: warnings.first_large_pose(made),
   }
 }
 
-fn arrange(
-  take poses: List<Pose>,
-  take stage: List<u8>,
-  size: FrameSize,
-  request: Request,
-) -> Sheet {
+fn arrange(take poses: List<Pose>, stage: Stage, request: Request) -> Stack {
   // No command line is long enough to break these.
   require poses.size <= layout.max_poses
   require every count in request.counts.each_beat { count.size <= max_count_size }
-  proved require poses.size == request.beats.times.size, every pose in poses { pose.fits(size) }
-  proved require stage.size == size.bytes()
+  proved require poses.size == request.beats.times.size,
+    every pose in poses { pose.fits(stage.size) }
+  claim if succeeds { result.stage == stage }
+
   claim if succeeds {
-    result.background.value == stage and result.frame_size == size
+    result.figures().size == poses.size
+      and every at, figure in result.figures() { figure.pose == poses[at] }
   }
 
   claim if succeeds {
-    result.figures.size == poses.size
-      and every at, figure in result.figures { figure.pose == poses[at] }
-  }
-
-  claim if succeeds {
-    every beat, figure in result.figures {
-      figure.label == lettering.draw(request.counts.each_beat[beat], sheet.label_height(size))
+    every beat, figure in result.figures() {
+      figure.label == lettering.draw(request.counts.each_beat[beat], sheet.label_height(stage.size))
         and figure.label_center() == figure.pose.shape.center() + figure.offset
     }
   }
 
   claim if succeeds { request.reads_in_order(result) }
-  claim if succeeds { request.hides_little_enough(result) }
+  claim if succeeds {
+    every row in result.sheets { request.hides_little_enough(row) }
+  }
 
+  size = stage.size
   label_height = sheet.label_height(size)
   labels = request.counts.each_beat.map(count => lettering.draw(count, label_height))
   widest = labels.map(label => label.width).max() else panic("there's always a beat")
@@ -244,7 +242,7 @@ fn arrange(
   order = request.order else layout.order_of_travel(shapes[0], shapes[shapes.size - 1], size.width)
   spreading = Spreading { order, max_hidden: request.max_hidden, count_spacing, gap: request.gap }
   places = layout.spread(shapes, size.width, spreading)
-  arranged = Sheet.new(Stage(stage, size), poses, labels, places)
+  arranged = Sheet.new(stage, poses, labels, places)
   prove reads(arranged, order)
   prove every index in 0..shapes.size {
     arranged.visible_count(index) == layout.visible_count(shapes, places, index, size.width)
@@ -252,7 +250,7 @@ fn arrange(
     sheet.same_is_visible(arranged, shapes, places, index)
   }
 
-  arranged
+  Stack(stage, [arranged], order)
 }
 
 fn beat_windows(request: Request, frame_count: FrameCount) -> List<Window> {

@@ -85,6 +85,10 @@ pub type Sheet {
     every at in 0..later { figure.label_is_apart_from(@figures[at]) }
   }
 
+pub spec fn Sheet.stands_on(self, stage: Stage) -> Bool {
+  @frame_size == stage.size and @background == stage.background and @height == height(stage.size)
+}
+
 pub type TooWide { width: Int }
 
 TooWide is Shown {
@@ -97,6 +101,10 @@ TooWide is Shown {
 pub fn label_height(frame_size: FrameSize) -> Size { max(frame_size.height / 12, 16) }
 
 fn margin(frame_size: FrameSize) -> Size { label_height(frame_size) / 3 }
+
+pub fn height(frame_size: FrameSize) -> png.Side {
+  frame_size.height + label_height(frame_size) + 2 * margin(frame_size)
+}
 
 spec fn counts_top(frame_size: FrameSize) -> Int { frame_size.height + margin(frame_size) }
 
@@ -125,10 +133,7 @@ pub fn Sheet.new(stage: Stage, take poses: List<Pose>, labels: [Label], places: 
   }
 
   claim never panics
-  claim if succeeds {
-    result.background == stage.background and result.frame_size == stage.size
-  }
-
+  claim if succeeds { result.stands_on(stage) }
   claim if succeeds {
     result.figures.size == poses.size and every at, figure in result.figures {
       figure.is_placed(poses[at], labels[at], places[at], result.frame_offset)
@@ -179,7 +184,7 @@ pub fn Sheet.new(stage: Stage, take poses: List<Pose>, labels: [Label], places: 
   centers = places.map(place => place.center - left)
   Sheet {
     width,
-    height: frame_size.height + label_height(frame_size) + 2 * margin(frame_size),
+    height: height(frame_size),
     frame_size,
     frame_offset: -left,
     background: stage.background,

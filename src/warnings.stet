@@ -1,6 +1,6 @@
 // Hints that the footage has spoiled a sheet. Areas are in pixels.
 import ./clip { Clip, FrameSize }
-import ./sheet { Sheet }
+import ./stack { Stack }
 import ./unsure { Footage }
 
 pub data UnsureBackground { area: Int, frame_area: Int }
@@ -62,34 +62,31 @@ pub fn unsure_background(
   if 1000 * area > frame_area { UnsureBackground { area, frame_area } } else { none }
 }
 
-// Counts one by one the pixels that the sheet pastes for pose `index`.
-spec fn pasted_area(sheet: Sheet, index: Int) -> Int {
-  figure = sheet.figures.get(index) else return 0
-  figure.pose.shape.pixel_count(sheet.frame_size.width)
+// Counts one by one the pixels that are pasted for the dance's pose `index`.
+spec fn pasted_area(stack: Stack, index: Int) -> Int {
+  figure = stack.figures().get(index) else return 0
+  figure.pose.shape.pixel_count(stack.stage.size.width)
 }
 
-// Whether this is the warning that the sheet's poses call for, with its true numbers.
-pub spec fn is_true_of_poses(warning: LargePose?, sheet: Sheet) -> Bool {
-  total = sheet.frame_size.width * sheet.frame_size.height
+// Whether this is the warning that the dance's poses call for, with its true numbers.
+pub spec fn is_true_of_poses(warning: LargePose?, stack: Stack) -> Bool {
+  total = stack.stage.size.width * stack.stage.size.height
   large = warning
-    else return every index in 0..sheet.figures.size { 3 * pasted_area(sheet, index) <= total }
+    else return every index in 0..stack.figures().size { 3 * pasted_area(stack, index) <= total }
 
-  1 <= large.beat <= sheet.figures.size
-    and large.area == pasted_area(sheet, large.beat - 1)
+  1 <= large.beat <= stack.figures().size
+    and large.area == pasted_area(stack, large.beat - 1)
     and large.frame_area == total
     and 3 * large.area > total
-    and every earlier in 0..large.beat - 1 { 3 * pasted_area(sheet, earlier) <= total }
+    and every earlier in 0..large.beat - 1 { 3 * pasted_area(stack, earlier) <= total }
 }
 
 // A pose with more than a third of a frame's pixels is probably the wall.
-pub fn first_large_pose(sheet: Sheet) -> LargePose? {
-  claim is_true_of_poses(result, sheet)
+pub fn first_large_pose(stack: Stack) -> LargePose? {
+  claim is_true_of_poses(result, stack)
 
-  frame_area = sheet.frame_size.area()
-  for index, figure in sheet.figures {
-    area = figure.pose.shape.area()
-    if 3 * area > frame_area { return LargePose { beat: index + 1, area, frame_area } }
-  }
-
-  none
+  frame_area = stack.stage.size.area()
+  areas = stack.sheets.flat_map(sheet => sheet.figures.map(figure => figure.pose.shape.area()))
+  index = try areas.find_where(area => 3 * area > frame_area)
+  LargePose { beat: index + 1, area: areas[index], frame_area }
 }

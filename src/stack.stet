@@ -1,0 +1,54 @@
+// Stacks the rows of a dance from the top down, in one picture. Each is a sheet of its own.
+import ./layout { Order }
+import ./png
+import ./sheet { Figure, Sheet, Stage }
+
+pub type Stack {
+  pub readonly width: png.Side,
+  pub readonly height: png.Side,
+  pub readonly stage: Stage,
+  pub readonly sheets: List<Sheet>,
+  pub readonly order: Order,
+}
+  claim every row in @sheets { row.stands_on(@stage) }
+  // It's as wide as the widest sheet, and has nothing between one sheet and the next.
+  claim every row in @sheets { row.width <= @width }
+  claim any row in @sheets { row.width == @width }
+  claim @height == @sheets.size * sheet.height(@stage.size)
+
+// All of the poses, along each sheet and then down.
+pub spec fn Stack.figures(self) -> [Figure] { @sheets.flat_map(row => row.figures) }
+
+pub type TooTall { height: Int }
+
+TooTall is Shown {
+  fn text(self) -> Text {
+    "the sheet would be {@height} pixels tall, which is too tall for a PNG"
+  }
+}
+
+pub fn Stack.new(stage: Stage, take sheets: List<Sheet>, order: Order) -> Stack {
+  proved require not sheets.is_empty(), every row in sheets { row.stands_on(stage) }
+  claim if succeeds {
+    result.stage == stage and result.sheets == sheets and result.order == order
+  }
+
+  width = sheets.map(row => row.width).max() else panic("there's always a sheet")
+  total = sheets.size * sheet.height(stage.size)
+  height = png.Side.of(total) else fail TooTall { height: total }
+  Stack { width, height, stage, sheets, order }
+}
+
+// Paints one row of pixels.
+pub fn Stack.paint_row(self, y: Size, edit row: [u8]) {
+  require y < @height, row.size == 3 * @width
+  claim never panics
+
+  row_height = sheet.height(@stage.size)
+  shown = @sheets[y / row_height]
+  left = if @order is :left_to_right { 0 } else { @width - shown.width }
+  (start, end) = (3 * left, 3 * (left + shown.width))
+  row[..start].fill(255)
+  shown.paint_row(y % row_height, edit row[start..end])
+  row[end..].fill(255)
+}
