@@ -5,6 +5,7 @@ import ./beats { FrameRate, Micros, Times, Window }
 import ./clip { Clip, FrameCount, FrameSize }
 import ./layout { Gap, Order, Percent, Spreading }
 import ./lettering { Counts }
+import ./lineup { Lineup }
 import ./pose { Cutting, Pose }
 import ./sheet { Sheet, Stage }
 import ./stack { Stack }
@@ -241,16 +242,8 @@ fn arrange(take poses: List<Pose>, stage: Stage, request: Request) -> Stack {
   shapes = poses.map(pose => pose.shape)
   order = request.order else layout.order_of_travel(shapes[0], shapes[shapes.size - 1], size.width)
   spreading = Spreading { order, max_hidden: request.max_hidden, count_spacing, gap: request.gap }
-  places = layout.spread(shapes, size.width, spreading)
-  arranged = Sheet.new(stage, poses, labels, places)
-  prove reads(arranged, order)
-  prove every index in 0..shapes.size {
-    arranged.visible_count(index) == layout.visible_count(shapes, places, index, size.width)
-  } by {
-    sheet.same_is_visible(arranged, shapes, places, index)
-  }
-
-  Stack(stage, [arranged], order)
+  lineup = Lineup { frame_size: size, shapes, labels, spreading }
+  Stack(stage, lineup.sheets(stage, poses, lineup.shapes.size), order)
 }
 
 fn beat_windows(request: Request, frame_count: FrameCount) -> List<Window> {

@@ -110,6 +110,40 @@ spec fn counts_top(frame_size: FrameSize) -> Int { frame_size.height + margin(fr
 
 fn label_left(label: Label, place: Place) -> Int { place.center - label.width / 2 }
 
+// A sheet's columns from `left` up to, but not including, `right`, numbered as the frame's are.
+pub data Extent { left: Int, right: Int }
+
+// Item n has room for the frame and the first n poses and counts, with a margin on any side where
+// they go past the frame.
+pub fn extents(
+  frame_size: FrameSize,
+  spans: [Run],
+  labels: [Label],
+  places: [Place],
+) -> List<Extent> {
+  var left = 0, right: Int = frame_size.width
+  var extents: List<Extent> = [Extent { left, right }]
+  for index, place in places {
+    invariant left <= 0 and right >= frame_size.width
+    invariant every at in 0..index {
+      left <= spans[at].start + places[at].shift
+        and spans[at].end + places[at].shift <= right
+        and left <= places[at].center - labels[at].width / 2 <= right - labels[at].width
+    }
+
+    span = spans[index]
+    label_start = label_left(labels[index], place)
+    left = min(left, min(span.start + place.shift, label_start))
+    right = max(right, max(span.end + place.shift, label_start + labels[index].width))
+    extents.push(Extent {
+      left: if left < 0 { left - margin(frame_size) } else { left },
+      right: if right > frame_size.width { right + margin(frame_size) } else { right },
+    })
+  }
+
+  extents
+}
+
 pub fn Sheet.new(stage: Stage, take poses: List<Pose>, labels: [Label], places: [Place]) -> Sheet {
   require poses.size == places.size, labels.size == places.size
   proved require poses.size == places.size, labels.size == places.size
@@ -146,23 +180,7 @@ pub fn Sheet.new(stage: Stage, take poses: List<Pose>, labels: [Label], places: 
     span.start <= places[at].center - places[at].shift < span.end <= frame_size.width
   }
 
-  var left = 0, right: Int = frame_size.width
-  for index, place in places {
-    invariant left <= 0 and right >= frame_size.width
-    invariant every at in 0..index {
-      left <= spans[at].start + places[at].shift
-        and spans[at].end + places[at].shift <= right
-        and left <= places[at].center - labels[at].width / 2 <= right - labels[at].width
-    }
-
-    span = spans[index]
-    label_start = label_left(labels[index], place)
-    left = min(left, min(span.start + place.shift, label_start))
-    right = max(right, max(span.end + place.shift, label_start + labels[index].width))
-  }
-
-  if left < 0 { left -= margin(frame_size) }
-  if right > frame_size.width { right += margin(frame_size) }
+  Extent { left, right } = extents(frame_size, spans, labels, places)[places.size]
   width = png.Side.of(right - left) else fail TooWide { width: right - left }
 
   var figures = List<Figure>()

@@ -1,0 +1,23 @@
+// Makes up dances whose poses are already cut out.
+import ./clip { FrameSize }
+import ./layout { Spreading }
+import ./lettering
+import ./lineup { Lineup }
+import ./pose { Pose, Strip }
+import ./shape { Shape }
+import ./sheet { Sheet, Stage }
+
+// Each pose has a one-digit count.
+pub fn lineup_of(shapes: [Shape], frame_width: clip.Side, spreading: Spreading) -> Lineup {
+  frame_size = FrameSize { width: frame_width, height: shapes[0].rows.size }
+  labels = List.filled(shapes.size, lettering.draw("1", 16))
+  Lineup { frame_size, shapes, labels, spreading }
+}
+
+// Makes the sheets of black poses on a black stage.
+pub fn sheets_of(lineup: Lineup, row_size: Size) -> List<Sheet> {
+  size = lineup.frame_size
+  strips = List.filled(size.height, Strip { left: 0, bytes: List.filled(size.row_bytes(), u8(0)) })
+  poses = lineup.shapes.map(shape => Pose { shape, strips })
+  lineup.sheets(Stage(List.filled(size.bytes(), u8(0)), size), poses, row_size)
+}
