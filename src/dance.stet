@@ -6,6 +6,7 @@ import ./clip { Clip, FrameCount, FrameSize }
 import ./layout { Gap, Order, Percent, Spreading }
 import ./lettering { Counts }
 import ./lineup { Lineup }
+import ./page { BarSize, PageSize }
 import ./pose { Cutting, Pose }
 import ./sheet { Sheet, Stage }
 import ./stack { Stack }
@@ -27,6 +28,8 @@ pub data Request {
   max_hidden: Percent,
   gap: Gap?,
   order: Order?,  // With none, it follows the dancers.
+  bar_size: BarSize,
+  page: PageSize?,  // With none, there's one row.
 } where counts.each_beat.size == beats.times.size
 
 // Beats are numbered from 1.
@@ -243,7 +246,9 @@ fn arrange(take poses: List<Pose>, stage: Stage, request: Request) -> Stack {
   order = request.order else layout.order_of_travel(shapes[0], shapes[shapes.size - 1], size.width)
   spreading = Spreading { order, max_hidden: request.max_hidden, count_spacing, gap: request.gap }
   lineup = Lineup { frame_size: size, shapes, labels, spreading }
-  Stack(stage, lineup.sheets(stage, poses, lineup.shapes.size), order)
+  fit = request.page.map(paper => page.best_fit(lineup, request.bar_size, paper))
+  row_size = fit?.row_size else poses.size
+  Stack(stage, lineup.sheets(stage, poses, row_size), order, fit?.density)
 }
 
 fn beat_windows(request: Request, frame_count: FrameCount) -> List<Window> {

@@ -89,6 +89,10 @@ pub fn any_teaching_job(width: Int, height: Int, seed: u64) -> Job {
   if one_in(edit rng, 2) { job.counts = none }
   if one_in(edit rng, 2) { job.bar = between(edit rng, 1, 4) }
   if one_in(edit rng, 2) { job.gap = [0, 1, rng.below(40)][rng.below(3)] }
+  if not one_in(edit rng, 4) {
+    job.page = (between(edit rng, 10, 300), between(edit rng, 10, 300))
+  }
+
   job
 }
 
@@ -99,6 +103,7 @@ pub fn options_for(job: Job) -> Text {
   if job.counts is some(counts) { options += " -c {counts.join(",")}" }
   if job.bar is some(bar) { options += " --bar {bar}" }
   if job.gap is some(gap) { options += " --gap {gap}" }
+  if job.page is some((width, height)) { options += " --page {width}x{height}" }
   if job.background is some((from, to)) { options += " --background {in_seconds([from, to])}" }
   if job.direction is some(step) {
     options += if step > 0 { " --order left-to-right" } else { " --order right-to-left" }

@@ -7,6 +7,7 @@ import ./clip { Clip, FrameSize }
 import ./dance { Period, Request }
 import ./layout { Gap, Order, Percent }
 import ./lettering { Counts }
+import ./page { BarSize, PageSize }
 import ./png
 import ./pose { Cutting }
 
@@ -21,6 +22,7 @@ data Options {
   bar: BarSize?,         // beats in a bar, where the counts start again at 1
   overlap: Percent = 2,  // how much of a pose the later ones may hide
   gap: Gap?,             // the fewest columns to leave clear between neighboring poses
+  page: PageSize?,       // the printable area in millimeters, to break the dance into rows for
   order: Order?,         // the way that the poses read, if not the way that the dancers travel
   background: Period?,   // the seconds to take the empty stage from (default: the whole clip)
   reach: Reach = 70ms,   // how far from a beat's nearest frame to look for a stiller one
@@ -30,7 +32,6 @@ data Options {
   where counts is none or counts?.each_beat.size == beats.times.size,
     "--counts needs one count for each beat"
 
-type BarSize = Int where it >= 1
 type Reach = Duration where it >= 0s, "can't be negative"
 
 Options is cli.Cli {
@@ -43,6 +44,7 @@ Options is cli.Cli {
   bar as "--bar N",
   overlap as "--overlap PERCENT",
   gap as "--gap PIXELS",
+  page as "--page WxH",
   order as "--order",
   background as "--background FROM,TO",
   speck as "--speck PIXELS"
@@ -61,6 +63,8 @@ fn Options.request(self) -> Request {
     max_hidden: @overlap,
     gap: @gap,
     order: @order,
+    bar_size: @bar else 1,
+    page: @page,
   }
 }
 
@@ -110,7 +114,13 @@ fn run(options: Options) {
   warnings = dance.find_warnings(clip, request, sheet)
   warning_would_spoil_frames = io.is_same_file(standard_error(), options.frames.path())
   io.save_or_print(options.out.path(), add => {
-    png.write(sheet.width, sheet.height, none, (y, edit row) => sheet.paint_row(y, edit row), add)
+    png.write(
+      sheet.width,
+      sheet.height,
+      sheet.density,
+      (y, edit row) => sheet.paint_row(y, edit row),
+      add,
+    )
   })
 
   if warning_would_spoil_frames { return }

@@ -182,6 +182,26 @@ test "a gap is from 0 to 10000 columns" with scenarios {
   expect_wrong_value("--gap", each("-1", "10001", "1.5", "3px", ""))
 }
 
+test "a page is two whole numbers of millimeters, from 10 to 10000" with scenarios {
+  expect_wrong_value(
+    "--page",
+    each(
+      "277x9",
+      "9x190",
+      "10001x190",
+      "277x10001",
+      "-277x190",
+      "277",
+      "277x",
+      "x190",
+      "277x190x1",
+      "277.5x190",
+      "A4",
+      "",
+    ),
+  )
+}
+
 test "a gap leaves just that many columns clear" with scenarios {
   with_frames(frames_like("#".repeat(30) + ".".repeat(60)), () => {
     gap = each(0, 1, 10_000)
@@ -552,7 +572,7 @@ test "on any clip and options, the whole sheet is the plain version's" (
   expect_plain_result(any_job(frame_width, frame_height, seed))
 }
 
-test "with bars and gaps too, the whole sheet is the plain version's" (
+test "with bars, gaps and pages too, the whole sheet is the plain version's" (
   frame_width: SmallWidth,
   frame_height: SmallHeight,
   seed: u64,

@@ -7,6 +7,22 @@ pub type Millimeters = Int where 10 <= it <= 10_000
 
 pub data PageSize { width: Millimeters, height: Millimeters }
 
+PageSize is Shown {
+  fn text(self) -> Text { "{@width}x{@height}" }
+}
+
+pub PageSize is FromText {
+  misfit = "must be WIDTHxHEIGHT in millimeters, such as 277x190, with each from 10 to 10000"
+
+  fn read(text: Str) -> PageSize? {
+    (width, some(height)) = text.cut('x') else return none
+    PageSize {
+      width: try Millimeters.of(try width.to_int()),
+      height: try Millimeters.of(try height.to_int()),
+    }
+  }
+}
+
 pub type BarSize = Int where it >= 1
 
 // Each row has `row_size` beats, except that the last may have fewer.

@@ -17,6 +17,7 @@ pub data Job {
   direction: Int?,  // 1 for left to right, and -1 for right to left
   bar: Int? = none,
   gap: Int? = none,
+  page: (Int, Int)? = none,
 }
 
 // Beats are numbered from 1.
@@ -28,6 +29,15 @@ pub data Output { sheet: Picture, warnings: Text }
 type Pixels = Set<(Int, Int)>
 
 data Cutout { frame: Picture, pixels: Pixels, shift: Int = 0 }
+
+// What's settled for the whole dance. `step` is its direction, and `spacing` is between counts.
+data Dance {
+  stage: Picture,
+  cutouts: List<Cutout>,
+  labels: List<lettering.Label>,
+  step: Int,
+  spacing: Int,
+}
 
 fn Job.width(self) -> Int { @frames[0].width }
 fn Job.height(self) -> Int { @frames[0].height }
@@ -44,7 +54,7 @@ pub fn Job.plain_output(self) -> Output {
   })
 
   stage = @stage()
-  var cutouts = List.filled_by(@beats.size, beat => {
+  cutouts = List.filled_by(@beats.size, beat => {
     choices = @choices(nearest, beat).filter(frame => not @dancers(frame, stage).is_empty())
     frame = choices.min_by(each => (@motion(each), (each - nearest[beat]).abs(), each))
       else fail Refusal.nobody(beat + 1)
@@ -53,9 +63,48 @@ pub fn Job.plain_output(self) -> Output {
 
   labels = (@counts else @default_counts()).map(count => lettering.draw(count, @label_height()))
   widest = labels.map(label => label.width).max() else panic("there's a beat")
-  @spread(edit cutouts, widest + @label_height() / 2)
+  traveled_left = 20 * (cutouts[0].center() - cutouts[cutouts.size - 1].center()) > @width()
+  step = @direction else if traveled_left { -1 } else { 1 }
+  dance = Dance { stage, cutouts, labels, step, spacing: widest + @label_height() / 2 }
   warnings = @background_warning(stage) + @pose_warning(cutouts)
-  Output { sheet: @paint(stage, cutouts, labels), warnings }
+  page = @page else return Output { sheet: @in_rows(dance, @beats.size), warnings }
+
+  // Every number of bars in a row is painted, and the best picture is kept.
+  row_sizes = numbers(1, @beats.size).map(bars => bars * (@bar else 1))
+  sheets = row_sizes.map(row_size => printed_on(page, @in_rows(dance, row_size)))
+  best = numbers(0, sheets.size - 1)
+      .min_by(at => (sheets[at].density else 0, sheets[at].height, at))
+    else panic("there's a bar")
+  Output { sheet: sheets[best], warnings }
+}
+
+fn printed_on(page: (Int, Int), picture: Picture) -> Picture {
+  var density = 1
+  while 1000 * picture.width > density * page.0 or 1000 * picture.height > density * page.1 {
+    density += 1
+  }
+
+  Picture { ..picture, density }
+}
+
+fn Job.in_rows(self, dance: Dance, row_size: Int) -> Picture {
+  var rows = List<Picture>()
+  for first in 0..@beats.size by row_size {
+    var cutouts = copy dance.cutouts[first..].first_items(row_size)
+    @spread(edit cutouts, dance.spacing, dance.step)
+    rows.push(@paint(dance.stage, cutouts, dance.labels[first..].first_items(row_size)))
+  }
+
+  width = rows.map(row => row.width).max() else panic("there's a row")
+  var bytes = List<u8>()
+  for row in rows {
+    white = List.filled(3 * (width - row.width), u8(255))
+    for line in row.bytes.chunks(3 * row.width) {
+      bytes += if dance.step > 0 { concat([line, white]) } else { concat([white, line]) }
+    }
+  }
+
+  Picture { width, height: rows.sum(row => row.height), bytes }
 }
 
 fn Job.default_counts(self) -> List<Text> {
@@ -159,9 +208,7 @@ fn Cutout.columns(self) -> List<Int> { @pixels.keys().map(((x, _)) => x + @shift
 fn Cutout.center(self) -> Int { @columns().sum(x => 2 * x + 1).floor_div(2 * @pixels.size) }
 
 // Starts each pose far away, and slides it back while nothing is wrong.
-fn Job.spread(self, edit cutouts: [Cutout], spacing: Int) {
-  traveled_left = 20 * (cutouts[0].center() - cutouts[cutouts.size - 1].center()) > @width()
-  step = @direction else if traveled_left { -1 } else { 1 }
+fn Job.spread(self, edit cutouts: [Cutout], spacing: Int, step: Int) {
   for at in 1..cutouts.size {
     cutouts[at].shift = cutouts[at - 1].shift + step * (@width() + spacing + (@gap else 0))
     while cutouts[at].shift != 0 {

@@ -9,6 +9,7 @@ pub type Stack {
   pub readonly stage: Stage,
   pub readonly sheets: List<Sheet>,
   pub readonly order: Order,
+  pub readonly density: png.Density?,  // With none, it states no printed size.
 }
   claim every row in @sheets { row.stands_on(@stage) }
   // It's as wide as the widest sheet, and has nothing between one sheet and the next.
@@ -27,16 +28,24 @@ TooTall is Shown {
   }
 }
 
-pub fn Stack.new(stage: Stage, take sheets: List<Sheet>, order: Order) -> Stack {
+pub fn Stack.new(
+  stage: Stage,
+  take sheets: List<Sheet>,
+  order: Order,
+  density: png.Density? = none,
+) -> Stack {
   proved require not sheets.is_empty(), every row in sheets { row.stands_on(stage) }
   claim if succeeds {
-    result.stage == stage and result.sheets == sheets and result.order == order
+    result.stage == stage
+      and result.sheets == sheets
+      and result.order == order
+      and result.density == density
   }
 
   width = sheets.map(row => row.width).max() else panic("there's always a sheet")
   total = sheets.size * sheet.height(stage.size)
   height = png.Side.of(total) else fail TooTall { height: total }
-  Stack { width, height, stage, sheets, order }
+  Stack { width, height, stage, sheets, order, density }
 }
 
 // Paints one row of pixels.
