@@ -91,7 +91,8 @@ fn run(options: Options) {
     }
   }
 
-  // Warnings come only once the sheet has been written, and never go into the frames.
+  // The summary and the warnings come only once the sheet has been written, and never go into the
+  // frames.
   claim never uses Log except [io.print_error]
   claim never uses Stderr except [io.print_error]
   claim if fails { io.print_error never called }
@@ -112,7 +113,7 @@ fn run(options: Options) {
   request = options.request()
   sheet = dance.make_sheet(clip, request)
   warnings = dance.find_warnings(clip, request, sheet)
-  warning_would_spoil_frames = io.is_same_file(standard_error(), options.frames.path())
+  message_would_spoil_frames = io.is_same_file(standard_error(), options.frames.path())
   io.save_or_print(options.out.path(), add => {
     png.write(
       sheet.width,
@@ -123,7 +124,8 @@ fn run(options: Options) {
     )
   })
 
-  if warning_would_spoil_frames { return }
+  if message_would_spoil_frames { return }
+  if sheet.summary() is some(summary) { io.print_error("dance: {summary}") }
   for message in warnings.messages() { io.print_error("dance: warning: {message}") }
 }
 

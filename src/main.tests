@@ -492,6 +492,86 @@ test "a run that fails prints only its error" with scenarios {
   })
 }
 
+// Films a dancer who's `wide` pixels by 1 at each of these columns, and then the empty stage.
+fn dancer_at(lefts: [Int], wide: Int, frame_width: Int, empty_count: Int) -> Text {
+  frames = lefts.map(left => (".".repeat(left) + "#".repeat(wide)).pad_end(frame_width, '.'))
+  frames_like(frames.join("") + ".".repeat(frame_width * empty_count))
+}
+
+// Expects only this line on standard error, and a sheet that states so many pixels a meter.
+fn expect_page(options: Str, summary: Str, density: Int) {
+  expect run_command("in -r 1 -o out {options}") == CommandResult { stderr: "dance: {summary}\n" }
+  expect saved_sheet().density == density
+}
+
+test "a page gets the rows that print largest, with no bar split" with scenarios {
+  with_frames(dancer_at([10; 6], 4, 30, 7), () => {
+    six = "-s 30x1 -b 0,1,2,3,4,5"
+    expect_page("{six} --page 300x190", "2 rows of 3 beats, 94 mm tall, in 61x54 pixels", 285)
+    expect_page(
+      "{six} --page 277x190 --bar 2",
+      "2 rows of 4 beats, 93 mm tall, in 80x54 pixels",
+      289,
+    )
+
+    write_file("in", dancer_at([10; 12], 4, 30, 13))
+    twelve = "{six},6,7,8,9,10,11 --page 277x190 --bar 6"
+    expect_page(twelve, "2 rows of 6 beats, 63 mm tall, in 118x54 pixels", 426)
+  })
+}
+
+test "of the rows that print as large, a page gets the fewest" with scenarios {
+  with_frames(dancer_at([8, 28, 48, 8, 28, 48], 4, 60, 1), () => {
+    options = "-s 60x1 -b 0,1,2,3,4,5 --page 100x1000"
+    expect_page(options, "2 rows of 3 beats, 45 mm tall, in 60x54 pixels", 600)
+  })
+}
+
+test "a page's rows keep the gap" with scenarios {
+  with_frames(dancer_at([10; 6], 18, 60, 7), () => {
+    options = "-s 60x1 -b 0,1,2,3,4,5 --page 277x44 --gap 10"
+    expect_page(options, "1 row of 6 beats, 43 mm tall, in 173x27 pixels", 625)
+  })
+}
+
+test "every row reads the way that the whole dance travels, and starts from that side"
+    with scenarios {
+  with_frames(dancer_at([48, 8, 8, 28, 38], 4, 60, 1), () => {
+    options = "-s 60x1 -b 0,1,2,3,4 --page 100x100 --bar 3"
+    expect_page(options, "2 rows of 3 beats, 34 mm tall, in 79x54 pixels", 790)
+    sheet = saved_sheet()
+    expect List.filled_by(79, x => sheet.pixel(x, 27)[0]).find_where(red => red < 255) == 19
+
+    // The last pose of a row is exact, and the second row's has been moved left of its first.
+    expect sheet.pixel(19 + 9, 27)[..] == "zzz".bytes
+  })
+}
+
+test "each row is the sheet that its beats alone would make" with scenarios {
+  with_frames(film(crossing + crossing), () => {
+    options = "--order left-to-right --reach 0s --bar 3"
+    rows = [sheet_for("-b 0,2,4 {options}"), sheet_for("-b 5,7,9 {options}")]
+    summary = "dance: 2 rows of 3 beats, 93 mm tall, in 60x112 pixels\n"
+    expect sheet_for("-b 0,2,4,5,7,9 {options} --page 100x1000", summary).bytes
+      == rows[0].bytes + rows[1].bytes
+  })
+}
+
+test "errors and warnings number the beats through the whole dance" with scenarios {
+  with_frames(dancer_at([10], 4, 30, 4), () => {
+    expect run_command("in -s 30x1 -r 1 -b 0,1 --reach 1s --page 10x1000 -o out") == nobody_at(2)
+
+    write_file("in", frames_like("#..... #..... #.###. ...... ...... ......"))
+    summary = "dance: 3 rows of 1 beat, 12 mm tall, in 21x81 pixels\n"
+    expect_warnings(
+      "-s 6x1 -b 0,1,2 --page 10x1000",
+      summary + unsure_at(1, 6) + large_pose(3, 4, 6),
+    )
+    expect run_command("in -s 6x1 -r 1 -b 0 --page 10x1000 -o no/out")
+      == refused("\"no/out\": no such file or folder")
+  })
+}
+
 test "the frames are never overwritten" with scenarios {
   with_frames(film(crossing), () => {
     expect run_command("in -s 60x30 -r 1 -b 0 -o ./in") == refused("--out is the file of frames")
@@ -556,7 +636,7 @@ fn expect_plain_result(job: Job) {
       return
     }
 
-    expect outcome == CommandResult { stderr: expected.warnings }
+    expect outcome == CommandResult { stderr: expected.summary + expected.warnings }
     expect saved_sheet() == expected.sheet
   })
 }

@@ -23,8 +23,8 @@ pub data Job {
 // Beats are numbered from 1.
 pub type Refusal = late_beat(Int) | late_background | nobody(Int)
 
-// Each warning is a line of standard error.
-pub data Output { sheet: Picture, warnings: Text }
+// The summary and each warning are lines of standard error.
+pub data Output { sheet: Picture, summary: Text = "", warnings: Text }
 
 type Pixels = Set<(Int, Int)>
 
@@ -75,7 +75,14 @@ pub fn Job.plain_output(self) -> Output {
   best = numbers(0, sheets.size - 1)
       .min_by(at => (sheets[at].density else 0, sheets[at].height, at))
     else panic("there's a bar")
-  Output { sheet: sheets[best], warnings }
+  Output { sheet: sheets[best], summary: @summary(sheets[best], row_sizes[best]), warnings }
+}
+
+fn Job.summary(self, sheet: Picture, row_size: Int) -> Text {
+  rows = @beats.chunks(row_size).map(row => row.size)
+  millimeters = 1000 * sheet.height / rows.size / (sheet.density else panic("it's for a page"))
+  "dance: {rows.size.with_noun("row")} of {rows[0].with_noun("beat")}, {millimeters} mm tall, in "
+    + "{sheet.width}x{sheet.height} pixels\n"
 }
 
 fn printed_on(page: (Int, Int), picture: Picture) -> Picture {

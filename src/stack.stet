@@ -48,6 +48,19 @@ pub fn Stack.new(
   Stack { width, height, stage, sheets, order, density }
 }
 
+// Says what was chosen for the page, if there is one.
+pub fn Stack.summary(self) -> Text? {
+  density = try @density
+  (rows, beats) = (counted(@sheets.size, "row"), counted(@sheets[0].figures.size, "beat"))
+  millimeters = 1000 * @sheets[0].height / density
+  "{rows} of {beats}, {millimeters} mm tall, in {@width}x{@height} pixels"
+}
+
+// Unlike `with_noun`, this puts no commas in the number, so it's like the others in the line.
+fn counted(count: Size, noun: Str) -> Text {
+  if count == 1 { "1 {noun}" } else { "{count} {noun}s" }
+}
+
 // Paints one row of pixels.
 pub fn Stack.paint_row(self, y: Size, edit row: [u8]) {
   require y < @height, row.size == 3 * @width

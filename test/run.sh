@@ -57,6 +57,15 @@ cmp frames original
 cmp quiet.png sheet.png
 cmp out sheet.png
 
+# What --page chose is printed just when a warning would be, and before it.
+expect_exit 0 "$PROGRAM" frames -s 2x1 -r 1 -b 0 --page 277x190 -o page.png
+test "$(head -n 1 err)" = 'dance: 1 row of 1 beat, 188 mm tall, in 21x27 pixels'
+"$PROGRAM" frames -s 2x1 -r 1 -b 0 --page 277x190 -o - > both 2>&1
+cat page.png err | cmp - both
+"$PROGRAM" frames -s 2x1 -r 1 -b 0 --page 277x190 -o quiet.png 2<> frames
+cmp frames original
+cmp quiet.png page.png
+
 mkfifo pipe
 expect_exit 1 "$PROGRAM" pipe -s 2x1 -r 1 -b 0 -o sheet.png
 expect_text err 'regular file'
