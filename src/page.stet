@@ -43,20 +43,24 @@ fn density_for(pixels: Int, length: Millimeters) -> Int { (1000 * pixels).ceil_d
 // rows that have been measured so far, so it can only rise.
 data Trial { row_size: Size, row_count: Size, rows_measured: Size, density: Int }
 
+// One for each core of a small machine. More would mostly measure rows that don't matter.
+const trials_at_once = 4
+
 // Laying out every trial in full would take minutes for a long dance. So this only measures the
-// next row of whichever is in the lead. Once the leader has no rows left, no other can catch up.
+// next rows of those that are in the lead. Once the best has no rows left, no other can catch up.
 pub fn best_fit(lineup: Lineup, bar_size: BarSize, page: PageSize) -> Fit {
   var trials = first_rows(lineup, bar_size, page)
   loop {
-    leader = trials.find_min_by(trial => (trial.density, trial.row_count, trial.row_size))
-      else panic("there's always a bar")
-    edit trial = trials[leader]
-    if trial.rows_measured == trial.row_count {
-      density = png.Density.of(trial.density) else fail TooDense { density: trial.density }
-      return Fit { row_size: trial.row_size, density }
+    trials.sort_by(trial => (trial.density, trial.row_count, trial.row_size))
+    best = trials[0]
+    if best.is_measured() {
+      density = png.Density.of(best.density) else fail TooDense { density: best.density }
+      return Fit { row_size: best.row_size, density }
     }
 
-    trial.measure_next_row(lineup, page)
+    trials[..min(trials_at_once, trials.size)].parallel_each((_, edit trial) => {
+      if not trial.is_measured() { trial.measure_next_row(lineup, page) }
+    })
   }
 }
 
@@ -72,6 +76,8 @@ fn first_rows(lineup: Lineup, bar_size: BarSize, page: PageSize) -> List<Trial> 
     Trial { row_size, row_count, rows_measured: 1, density: max(across, down) }
   })
 }
+
+fn Trial.is_measured(self) -> Bool { @rows_measured == @row_count }
 
 fn Trial.measure_next_row(edit self, lineup: Lineup, page: PageSize) {
   first = @rows_measured * @row_size
