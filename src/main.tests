@@ -572,6 +572,28 @@ test "errors and warnings number the beats through the whole dance" with scenari
   })
 }
 
+// So many beats, all on the first frame.
+fn quick_beats(count: Int) -> Text { List.filled_by(count, at => "0.{at.zero_pad(6)}").join(",") }
+
+test "the numbers in the page's line have no commas" with scenarios {
+  with_frames(frames_like("#.. ... ..."), () => {
+    options = "-s 3x1 -b {quick_beats(1000)} --bar 1 --page 10x10000"
+    expect_page(options, "1000 rows of 1 beat, 10 mm tall, in 21x27000 pixels", 2700)
+  })
+}
+
+test "a sheet that's too dense for a PNG is an error, and the old one stays" with scenarios {
+  with_frames(frames_like("#.. ... ..."), () => {
+    write_file("out", "the old sheet")
+    options = "-s 3x1 -b {quick_beats(2200)} --bar 2200 --gap 10000 --page 10x10"
+    expect run_command("in -r 1 -o out {options}") == refused(
+      "the sheet would need 2199223600 pixels a meter to fit --page, which is too many for a PNG"
+    )
+
+    expect read_file_bytes("out") == "the old sheet".bytes
+  })
+}
+
 test "the frames are never overwritten" with scenarios {
   with_frames(film(crossing), () => {
     expect run_command("in -s 60x30 -r 1 -b 0 -o ./in") == refused("--out is the file of frames")

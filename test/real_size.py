@@ -14,25 +14,29 @@ import zlib
 rng = random.Random(1)
 
 
-def make_sheet(width, height, beats, warnings=()):
+def make_sheet(width, height, beats, warnings=(), options="--overlap 0 --reach 0s", summary=None,
+               density=None):
     """Returns the sheet's width, and its rows as they are before the PNG filter is undone."""
     times = ",".join(str(frame / 30) for frame in beats)
-    options = f"-s {width}x{height} -r 30 -b {times} --overlap 0 --reach 0s -o -"
+    options = f"-s {width}x{height} -r 30 -b {times} {options} -o -"
     run = subprocess.run([os.environ["PROGRAM"], "clip", *options.split()], capture_output=True)
     os.remove("clip")
-    expected = "".join(f"dance: warning: {warning}\n" for warning in warnings)
+    expected = f"dance: {summary}\n" if summary else ""
+    expected += "".join(f"dance: warning: {warning}\n" for warning in warnings)
     assert (run.returncode, run.stderr.decode()) == (0, expected), run.stderr
 
     png = run.stdout
     assert png[:16] == b"\x89PNG\r\n\x1a\n\0\0\0\x0dIHDR" and png[24:29] == b"\x08\x02\0\0\0"
-    stream, at = bytearray(), 8
+    stream, stated, at = bytearray(), [], 8
     while at < len(png):
         size, kind = struct.unpack_from(">I4s", png, at)
         end = at + 8 + size
         assert zlib.crc32(png[at + 4:end]).to_bytes(4, "big") == png[end:end + 4]
         stream += png[at + 8:end] if kind == b"IDAT" else b""
+        stated += [struct.unpack(">IIB", png[at + 8:end])] if kind == b"pHYs" else []
         at = end + 4
     assert kind == b"IEND"
+    assert stated == ([(density, density, 1)] if density else []), stated
 
     sheet_width, sheet_height = struct.unpack_from(">II", png, 16)
     filtered, stride = zlib.decompress(stream), 1 + 3 * sheet_width
@@ -103,12 +107,22 @@ def unsure_at(area, frame_area):
             "Use --background with some seconds when the stage is empty")
 
 
-def test_the_demo_is_unsure_with_five_dancers_and_not_with_three():
+def film_the_demo(dancers):
     film = os.path.join(os.path.dirname(__file__), "..", "demo", "film.py")
+    with open("clip", "wb") as clip:
+        subprocess.check_call([sys.executable, film, "640", "360", dancers, "6"], stdout=clip)
+
+
+def test_the_demo_is_unsure_with_five_dancers_and_not_with_three():
     for dancers, warnings in (("3", []), ("5", [unsure_at(2429, 230400)])):
-        with open("clip", "wb") as clip:
-            subprocess.check_call([sys.executable, film, "640", "360", dancers, "6"], stdout=clip)
+        film_the_demo(dancers)
         make_sheet(640, 360, range(15, 91, 15), warnings)
+
+
+def test_the_demo_on_a4():
+    film_the_demo("3")
+    make_sheet(640, 360, range(15, 91, 15), options="--page 277x190",
+               summary="2 rows of 3 beats, 94 mm tall, in 872x820 pixels", density=4316)
 
 
 def test_both_warnings_in_full_hd():
@@ -144,8 +158,27 @@ def test_a_minute_of_full_hd():
     assert [row[3 * (end - wide):3 * end] for row in unfilter(lines[:tall])] == dancer
 
 
+def test_470_beats_of_full_hd_on_a4():
+    """A narrow pose has 400 beats, and then a wide one has 70, so the first rows tell little."""
+    width, height, tall = 1920, 1080, 700
+    with open("clip", "wb") as clip:
+        clip.write(bytes(3 * width * height))
+        for wide in (240, 600):
+            stripes = bytes(200 * (x % 30 < 10 or x % 30 >= 20) for x in range(wide) for _ in "rgb")
+            row = (bytes(300) + stripes).ljust(3 * width, b"\0")
+            clip.write(row * tall + bytes(3 * width * (height - tall)))
+        clip.write(bytes(2 * 3 * width * height))
+
+    # The widest row has 16 narrow poses and 32 wide ones, from column 100, and a margin of 30.
+    beats = [1 + at / 1000 for at in range(400)] + [2 + at / 1000 for at in range(70)]
+    make_sheet(width, height, beats, options="--overlap 0 --reach 0s --page 277x190",
+               summary="10 rows of 48 beats, 14 mm tall, in 23170x12300 pixels", density=83647)
+
+
 test_every_pixel_of_the_stage()
 test_a_stage_that_is_clear_by_one_frame()
 test_the_demo_is_unsure_with_five_dancers_and_not_with_three()
+test_the_demo_on_a4()
 test_both_warnings_in_full_hd()
 test_a_minute_of_full_hd()
+test_470_beats_of_full_hd_on_a4()
