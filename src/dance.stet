@@ -108,21 +108,16 @@ spec fn Request.background_frames(self, frame_count: FrameCount) -> (Int, Int) {
 
 // Whether the counts all go one way across the page, which is the way asked for, if any was.
 spec fn Request.reads_in_order(self, stack: Stack) -> Bool {
-  (@order is none or @order == stack.order)
-    and every row in stack.sheets { reads(row, stack.order) }
+  (@order is none or @order == stack.order) and every row in stack.sheets { row.reads(stack.order) }
 }
 
-spec fn reads(sheet: Sheet, order: Order) -> Bool {
-  every at in 1..sheet.figures.size {
-    order.sign * (sheet.figures[at].label_center() - sheet.figures[at - 1].label_center()) > 0
-  }
+spec fn Request.hides_little_enough(self, stack: Stack) -> Bool {
+  every row in stack.sheets { row.hides_at_most(@max_hidden) }
 }
 
-spec fn Request.hides_little_enough(self, sheet: Sheet) -> Bool {
-  every index, figure in sheet.figures {
-    100 * sheet.visible_count(index)
-      >= (100 - @max_hidden) * figure.pose.shape.pixel_count(sheet.frame_size.width)
-  }
+spec fn Request.keeps_the_gap(self, stack: Stack) -> Bool {
+  gap = @gap else return true
+  every row in stack.sheets { row.leaves_clear(gap, stack.order) }
 }
 
 pub fn make_sheet(clip: Clip, request: Request) -> Stack {
@@ -158,9 +153,8 @@ pub fn make_sheet(clip: Clip, request: Request) -> Stack {
   }
 
   claim if succeeds { request.reads_in_order(result) }
-  claim if succeeds {
-    every row in result.sheets { request.hides_little_enough(row) }
-  }
+  claim if succeeds { request.hides_little_enough(result) }
+  claim if succeeds { request.keeps_the_gap(result) }
 
   // The stage is the median of the frames that were asked for.
   spec asked = request.background_frames(clip.frame_count)
@@ -231,9 +225,8 @@ fn arrange(take poses: List<Pose>, stage: Stage, request: Request) -> Stack {
   }
 
   claim if succeeds { request.reads_in_order(result) }
-  claim if succeeds {
-    every row in result.sheets { request.hides_little_enough(row) }
-  }
+  claim if succeeds { request.hides_little_enough(result) }
+  claim if succeeds { request.keeps_the_gap(result) }
 
   size = stage.size
   label_height = sheet.label_height(size)
@@ -245,7 +238,7 @@ fn arrange(take poses: List<Pose>, stage: Stage, request: Request) -> Stack {
   shapes = poses.map(pose => pose.shape)
   order = request.order else layout.order_of_travel(shapes[0], shapes[shapes.size - 1], size.width)
   spreading = Spreading { order, max_hidden: request.max_hidden, count_spacing, gap: request.gap }
-  lineup = Lineup { frame_size: size, shapes, labels, spreading }
+  lineup = Lineup(size, shapes, labels, spreading)
   fit = request.page.map(paper => page.best_fit(lineup, request.bar_size, paper))
   row_size = fit?.row_size else poses.size
   Stack(stage, lineup.sheets(stage, poses, row_size), order, fit?.density)

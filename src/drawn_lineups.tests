@@ -11,7 +11,7 @@ import ./sheet { Sheet, Stage }
 pub fn lineup_of(shapes: [Shape], frame_width: clip.Side, spreading: Spreading) -> Lineup {
   frame_size = FrameSize { width: frame_width, height: shapes[0].rows.size }
   labels = List.filled(shapes.size, lettering.draw("1", 16))
-  Lineup { frame_size, shapes, labels, spreading }
+  Lineup(frame_size, shapes, labels, spreading)
 }
 
 // Makes the sheets of black poses on a black stage.

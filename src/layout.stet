@@ -6,7 +6,7 @@ import ./shape { Shape }
 
 // These are far beyond what a command line can hold, and keep the shifts from overflowing.
 pub const max_poses = 1_000_000
-const max_spacing = 1_000_000_000_000
+pub const max_spacing = 1_000_000_000_000
 const max_step = max_spacing + max_side
 pub const max_shift = max_poses * max_step
 
@@ -56,6 +56,14 @@ pub spec fn visible_count(shapes: [Shape], places: [Place], index: Int, width: I
   })
 }
 
+// Whether every pixel of `next` comes after every pixel of `previous`, with at least `gap` columns
+// between them, once it's moved `shift` pixels to the right.
+pub spec fn are_apart(previous: Shape, next: Shape, shift: Int, order: Order, gap: Int) -> Bool {
+  every x: Size, y: Size, next_x: Size, next_y: Size {
+    if previous.has(x, y) and next.has(next_x, next_y) { order.sign * (next_x + shift - x) > gap }
+  }
+}
+
 // Shifts each pose as little as it can, so that it comes far enough after the one before, and hides
 // too much of no earlier one.
 pub fn spread(shapes: [Shape], frame_width: Size, spreading: Spreading) -> List<Place> {
@@ -80,6 +88,19 @@ pub fn spread(shapes: [Shape], frame_width: Size, spreading: Spreading) -> List<
   claim every later, place in result {
     every at in 0..later {
       spreading.order.sign * (place.center - result[at].center) >= spreading.count_spacing
+    }
+  }
+
+  // Neighbors keep the gap, if there is one.
+  claim if spreading.gap is some(gap) {
+    every at in 1..result.size {
+      are_apart(
+        shapes[at - 1],
+        shapes[at],
+        result[at].shift - result[at - 1].shift,
+        spreading.order,
+        gap,
+      )
     }
   }
 
@@ -113,6 +134,18 @@ pub fn spread(shapes: [Shape], frame_width: Size, spreading: Spreading) -> List<
     invariant every index, layer in layers {
       100 * layer.min_showing
         >= (100 - spreading.max_hidden) * shapes[index].pixel_count(frame_width)
+    }
+
+    invariant if spreading.gap is some(gap) {
+      every later in 1..at {
+        are_apart(
+          shapes[later - 1],
+          shapes[later],
+          places[later].shift - places[later - 1].shift,
+          spreading.order,
+          gap,
+        )
+      }
     }
 
     center = shape.center()
@@ -152,6 +185,15 @@ pub fn spread(shapes: [Shape], frame_width: Size, spreading: Spreading) -> List<
 // Counts the columns between a shifted pose and the next, which hasn't been shifted yet. That's
 // negative if the next one doesn't come wholly after it.
 fn clear_columns(previous: Shape, shift: Int, next: Shape, order: Order) -> Int {
+  proved require previous.is_small(), next.is_small(), not previous.is_empty(), not next.is_empty()
+  proved require shift.abs() <= max_shift
+  claim never panics
+  claim (result + order.sign * shift).abs() <= max_side
+  claim every next_shift: Int, gap: Int {
+    are_apart(previous, next, next_shift - shift, order, gap)
+      == (result + order.sign * next_shift >= gap)
+  }
+
   match order {
     :left_to_right => next.span().start - (previous.span().end + shift)
     :right_to_left => previous.span().start + shift - next.span().end

@@ -8,36 +8,122 @@ import ./shape { Shape }
 import ./sheet { Sheet, Stage }
 
 // There's a shape and a label for each beat.
-pub data Lineup {
-  frame_size: FrameSize,
-  shapes: List<Shape>,
-  labels: List<Label>,
-  spreading: Spreading,
+pub type Lineup {
+  pub readonly frame_size: FrameSize,
+  pub readonly shapes: List<Shape>,
+  pub readonly labels: List<Label>,
+  pub readonly spreading: Spreading,
+}
+  claim are_poses(@shapes, @frame_size)
+  claim @labels.size == @shapes.size and have_room(@labels, @frame_size, @spreading)
+
+spec fn are_poses(shapes: [Shape], frame_size: FrameSize) -> Bool {
+  1 <= shapes.size <= layout.max_poses and every shape in shapes {
+    shape.fits(frame_size.width, frame_size.height) and not shape.is_empty()
+  }
 }
 
-// Spreads out the beats from `first` up to, but not including, `end`.
-fn Lineup.places(self, first: Size, end: Size) -> List<Place> {
-  layout.spread(@shapes[first..end], @frame_size.width, @spreading)
+// Whether these counts fit on the paper beneath the stage, without running into each other.
+spec fn have_room(labels: [Label], frame_size: FrameSize, spreading: Spreading) -> Bool {
+  sheet.label_height(frame_size) <= spreading.count_spacing <= layout.max_spacing
+    and every label in labels {
+      label.width <= spreading.count_spacing
+        and label.height <= sheet.label_height(frame_size)
+        and label.ink.size == label.width * label.height
+    }
+}
+
+pub fn Lineup.new(
+  frame_size: FrameSize,
+  take shapes: List<Shape>,
+  take labels: List<Label>,
+  spreading: Spreading,
+) -> Lineup {
+  proved require are_poses(shapes, frame_size)
+  proved require labels.size == shapes.size, have_room(labels, frame_size, spreading)
+
+  Lineup { frame_size, shapes, labels, spreading }
 }
 
 // Item n is the width of a row that has the first n of these beats. A pose's place doesn't depend
 // on later ones, so one layout measures them all.
 pub fn Lineup.widths(self, first: Size, end: Size) -> List<Int> {
+  require first <= end <= @shapes.size
+
   spans = @shapes[first..end].map(shape => shape.span())
-  extents = sheet.extents(@frame_size, spans, @labels[first..end], @places(first, end))
+  places = layout.spread(@shapes[first..end], @frame_size.width, @spreading)
+  extents = sheet.extents(@frame_size, spans, @labels[first..end], places)
   extents.map(extent => extent.right - extent.left)
+}
+
+// Whether the sheet's poses are in order, hide little enough of each other, and keep any gap.
+pub spec fn follows(row: Sheet, spreading: Spreading) -> Bool {
+  row.reads(spreading.order)
+    and row.hides_at_most(spreading.max_hidden)
+    and if spreading.gap is some(gap) { row.leaves_clear(gap, spreading.order) } else { true }
+}
+
+// Whether these are the poses of the beats from `first` on, on this size of frame.
+spec fn Lineup.has_poses(self, poses: [Pose], first: Int) -> Bool {
+  0 <= first <= @shapes.size - poses.size
+    and every at, pose in poses { pose.shape == @shapes[first + at] and pose.fits(@frame_size) }
 }
 
 // Makes a sheet for each row of `row_size` beats. The last may have fewer.
 pub fn Lineup.sheets(self, stage: Stage, take poses: List<Pose>, row_size: Size) -> List<Sheet> {
+  proved require stage.size == @frame_size, poses.size == @shapes.size, @has_poses(poses, 0)
+  proved require row_size >= 1
+  claim never panics
+  claim if succeeds {
+    not result.is_empty()
+      and every row in result { row.stands_on(stage) and follows(row, @spreading) }
+  }
+
+  claim if succeeds {
+    spec figures = result.flat_map(row => row.figures)
+    figures.size == poses.size
+      and every beat, figure in figures { figure.is_of(poses[beat], @labels[beat]) }
+  }
+
   var sheets = List<Sheet>(), row = List<Pose>()
   for beat, pose in take poses {
+    invariant row.size < row_size and row.size <= beat and row == (old poses)[beat - row.size..beat]
+    invariant beat < @shapes.size or row.is_empty()
+    invariant every made in sheets { made.stands_on(stage) and follows(made, @spreading) }
+    invariant sheets.flat_map(made => made.figures).size == beat - row.size
+    invariant every done, figure in sheets.flat_map(made => made.figures) {
+      figure.is_of((old poses)[done], @labels[done])
+    }
+
     row.push(pose)
     if row.size == row_size or beat == @shapes.size - 1 {
-      (first, end) = (beat + 1 - row.size, beat + 1)
-      sheets.push(Sheet(stage, replace(edit row, []), @labels[first..end], @places(first, end)))
+      first = beat + 1 - row.size
+      sheets.push(@sheet(stage, replace(edit row, []), first))
     }
   }
 
   sheets
+}
+
+// Makes one row, whose poses are those of the beats from `first` on.
+fn Lineup.sheet(self, stage: Stage, take poses: List<Pose>, first: Size) -> Sheet {
+  proved require stage.size == @frame_size, @has_poses(poses, first)
+  claim never panics
+  claim if succeeds { result.stands_on(stage) and follows(result, @spreading) }
+  claim if succeeds {
+    result.figures.size == poses.size
+      and every at, figure in result.figures { figure.is_of(poses[at], @labels[first + at]) }
+  }
+
+  end = first + poses.size
+  places = layout.spread(@shapes[first..end], @frame_size.width, @spreading)
+  row = Sheet(stage, poses, @labels[first..end], places)
+  prove every index in 0..places.size {
+    row.visible_count(index)
+      == layout.visible_count(@shapes[first..end], places, index, @frame_size.width)
+  } by {
+    sheet.same_is_visible(row, @shapes[first..end], places, index)
+  }
+
+  row
 }

@@ -26,7 +26,7 @@ pub PageSize is FromText {
 pub type BarSize = Int where it >= 1
 
 // Each row has `row_size` beats, except that the last may have fewer.
-pub data Fit { row_size: Size, density: png.Density }
+pub data Fit { row_size: Size, density: png.Density } where row_size >= 1
 
 pub type TooDense { density: Int }
 

@@ -4,8 +4,8 @@ import ./drawn_lineups { lineup_of, sheets_of }
 import ./layout { Order, Spreading }
 
 // Each pose is a line of one of these widths, at the left of a frame of 20 by 1. A row is 27 tall.
-fn lines(widths: [Int]) -> Lineup {
-  spreading = Spreading { order: :left_to_right, max_hidden: 0, count_spacing: 19 }
+fn lines(widths: [Int], count_spacing: Size = 19) -> Lineup {
+  spreading = Spreading { order: :left_to_right, max_hidden: 0, count_spacing }
   lineup_of(widths.map(width => drawn(["#".repeat(width)])), 20, spreading)
 }
 
@@ -36,11 +36,10 @@ test "a tie goes to the fewest rows, and then to the fewest bars in a row" {
 }
 
 test "a PNG can state up to 2,147,483,647 pixels a meter" {
-  var pair = lines([20, 20])
-  pair.spreading.count_spacing = (1 << 31) - 1 - 25  // The rest is a pose and a margin.
-  expect fit_on(pair, 1000, 10, 2).density == (1 << 31) - 1
+  spacing = (1 << 31) - 1 - 25  // The rest is a pose and a margin.
+  expect fit_on(lines([20, 20], spacing), 1000, 10, 2).density == (1 << 31) - 1
 
-  pair.spreading.count_spacing += 1
+  pair = lines([20, 20], spacing + 1)
   expect fit_on(pair, 1000, 10, 2) fails TooDense { .. }
   expect fit_on(pair, 1000, 10).row_size == 1  // A choice that loses isn't an error.
 }

@@ -89,6 +89,8 @@ pub fn Shape.span(self) -> Run {
   proved require not @is_empty()
   claim never panics
   claim @is_between(result.start, result.end)
+  claim any y in 0..@rows.size { @has(result.start, y) }
+  claim any y in 0..@rows.size { @has(result.end - 1, y) }
   claim every width: Size {
     if @fits(width, @rows.size) { result.end <= width }
   }

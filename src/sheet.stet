@@ -4,7 +4,7 @@ part proofs/sheet
 
 import ./brackets { Bracket }
 import ./clip { FrameSize }
-import ./layout { Place }
+import ./layout { Order, Place }
 import ./lettering { Label }
 import ./png
 import ./pose { Pose, Strip }
@@ -30,6 +30,15 @@ pub spec fn Figure.is_inside(self, width: Int) -> Bool {
 }
 
 pub spec fn Figure.label_center(self) -> Int { @label_offset + @label.width / 2 }
+
+// Whether this is the pose, with this count beneath its center.
+pub spec fn Figure.is_of(self, pose: Pose, label: Label) -> Bool {
+  @pose == pose
+    and @label == label
+    and not pose.shape.is_empty()
+    and pose.shape.is_small()
+    and @label_center() == pose.shape.center() + @offset
+}
 
 spec fn Figure.label_is_apart_from(self, other: Figure) -> Bool {
   @label_offset + @label.width <= other.label_offset
@@ -121,14 +130,32 @@ pub fn extents(
   labels: [Label],
   places: [Place],
 ) -> List<Extent> {
+  proved require spans.size == places.size, labels.size == places.size
+  proved require every span in spans { span.end <= frame_size.width }
+  proved require every place in places {
+    place.shift.abs() <= layout.max_shift and 0 <= place.center - place.shift < frame_size.width
+  }
+
+  claim never panics
+  claim result.size == places.size + 1
+  claim every extent in result {
+    extent.left <= 0 and frame_size.width <= extent.right and extent.right - extent.left < 1 << 62
+  }
+
+  claim result[places.size].holds(spans, labels, places, places.size)
+
   var left = 0, right: Int = frame_size.width
   var extents: List<Extent> = [Extent { left, right }]
   for index, place in places {
     invariant left <= 0 and right >= frame_size.width
-    invariant every at in 0..index {
-      left <= spans[at].start + places[at].shift
-        and spans[at].end + places[at].shift <= right
-        and left <= places[at].center - labels[at].width / 2 <= right - labels[at].width
+    invariant extents.size == index + 1
+      and extents[index].left <= left
+      and right <= extents[index].right
+    invariant Extent { left, right }.holds(spans, labels, places, index)
+
+    invariant -(1 << 60) < left and right < 1 << 60
+    invariant every extent in extents {
+      extent.left <= 0 and frame_size.width <= extent.right and extent.right - extent.left < 1 << 62
     }
 
     span = spans[index]
@@ -344,6 +371,34 @@ pub spec fn Sheet.visible_count(self, index: Int) -> Int {
     range_list(0, @frame_size.width)
       .count(x => figure.pose.shape.has(x, y) and @is_clear_from(index + 1, x + figure.offset, y))
   })
+}
+
+// Whether the counts all go this way across the page.
+pub spec fn Sheet.reads(self, order: Order) -> Bool {
+  every at in 1..@figures.size {
+    order.sign * (@figures[at].label_center() - @figures[at - 1].label_center()) > 0
+  }
+}
+
+pub spec fn Sheet.hides_at_most(self, percent: Int) -> Bool {
+  every index, figure in @figures {
+    100 * @visible_count(index)
+      >= (100 - percent) * figure.pose.shape.pixel_count(@frame_size.width)
+  }
+}
+
+// Whether each pose comes wholly after the one before, with at least `gap` columns between them.
+pub spec fn Sheet.leaves_clear(self, gap: Int, order: Order) -> Bool {
+  every at in 1..@figures.size {
+    spec (previous, next) = (@figures[at - 1], @figures[at])
+    layout.are_apart(
+      previous.pose.shape,
+      next.pose.shape,
+      next.offset - previous.offset,
+      order,
+      gap,
+    )
+  }
 }
 
 spec fn strength(index: Int, pose_count: Int) -> Int {

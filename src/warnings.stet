@@ -86,7 +86,25 @@ pub fn first_large_pose(stack: Stack) -> LargePose? {
   claim is_true_of_poses(result, stack)
 
   frame_area = stack.stage.size.area()
-  areas = stack.sheets.flat_map(sheet => sheet.figures.map(figure => figure.pose.shape.area()))
-  index = try areas.find_where(area => 3 * area > frame_area)
-  LargePose { beat: index + 1, area: areas[index], frame_area }
+  var beat = 0
+  for at, row in stack.sheets {
+    invariant beat == stack.sheets[..at].flat_map(each => each.figures).size
+    invariant every earlier in 0..beat { 3 * pasted_area(stack, earlier) <= frame_area }
+
+    spec first = beat
+    prove stack.figures()
+      == stack.sheets[..at].flat_map(each => each.figures)
+        + row.figures
+        + stack.sheets[at + 1..].flat_map(each => each.figures)
+    for index, figure in row.figures {
+      invariant beat == first + index
+      invariant every earlier in 0..beat { 3 * pasted_area(stack, earlier) <= frame_area }
+
+      beat += 1
+      area = figure.pose.shape.area()
+      if 3 * area > frame_area { return LargePose { beat, area, frame_area } }
+    }
+  }
+
+  none
 }

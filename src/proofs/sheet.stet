@@ -45,7 +45,22 @@ proof fn same_turn(x: Int, next: Int, width: Int) {
   claim next.floor_mod(width) == x.floor_mod(width) + next - x
 }
 
-spec fn Figure.is_placed(self, pose: Pose, label: Label, place: Place, frame_offset: Int) -> Bool {
+// Whether the first `count` poses and their counts are inside.
+spec fn Extent.holds(self, spans: [Run], labels: [Label], places: [Place], count: Int) -> Bool {
+  count <= min(spans.size, min(labels.size, places.size)) and every at in 0..count {
+    @left <= spans[at].start + places[at].shift
+      and spans[at].end + places[at].shift <= @right
+      and @left <= places[at].center - labels[at].width / 2 <= @right - labels[at].width
+  }
+}
+
+pub spec fn Figure.is_placed(
+  self,
+  pose: Pose,
+  label: Label,
+  place: Place,
+  frame_offset: Int,
+) -> Bool {
   @pose == pose
     and @offset == frame_offset + place.shift
     and @label == label
