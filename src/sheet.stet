@@ -317,6 +317,8 @@ pub fn Sheet.paint_row(self, y: Size, edit row: [u8]) {
     every run in last.pose.shape.rows[y] { is_copied(run, last.pose.strips[y], last.offset, row) }
   }
 
+  claim @is_painted(row, y)
+
   if y < @frame_size.height {
     @paint_stage(y, edit row)
     prove every x in 0..@width {
@@ -329,6 +331,13 @@ pub fn Sheet.paint_row(self, y: Size, edit row: [u8]) {
   } else {
     @paint_paper(y - @frame_size.height, edit row)
   }
+}
+
+// Whether `row` has the stage and the poses, or else the counts, that belong in row y. The claims
+// of `paint_row` say what follows from that.
+pub spec fn Sheet.is_painted(self, row: [u8], y: Int) -> Bool {
+  (y >= @frame_size.height or @is_layered(row, y, @figures.size))
+    and every figure in @figures { figure.is_printed(row, y - counts_top(@frame_size)) }
 }
 
 // Past the frame's edges, the columns run back and forth across it.

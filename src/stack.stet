@@ -66,6 +66,17 @@ pub fn Stack.paint_row(self, y: Size, edit row: [u8]) {
   require y < @height, row.size == 3 * @width
   claim never panics
 
+  // Each sheet is whole, right below the one before, and at the side that the counts start from.
+  // The rest is white.
+  claim every index, shown in @sheets {
+    spec top = index * shown.height
+    spec start = if @order.sign > 0 { 0 } else { row.size - 3 * shown.width }
+    if top <= y < top + shown.height {
+      shown.is_painted(row[start..start + 3 * shown.width], y - top)
+        and every at, level in row { start <= at < start + 3 * shown.width or level == 255 }
+    }
+  }
+
   row_height = sheet.height(@stage.size)
   shown = @sheets[y / row_height]
   left = if @order is :left_to_right { 0 } else { @width - shown.width }
