@@ -64,6 +64,86 @@ pub spec fn are_apart(previous: Shape, next: Shape, shift: Int, order: Order, ga
   }
 }
 
+// A pose that's about to be laid over the earlier ones, which have their places. `center` is its
+// center before it's shifted.
+spec data Turn { earlier: [Shape], places: [Place], shape: Shape, center: Int, width: Int }
+
+// Counts the pixels of earlier pose `index` that would still show.
+spec fn Turn.left_showing(self, index: Int, shift: Int) -> Int {
+  under = @earlier.get(index) else return 0
+  place = @places.get(index) else return 0
+  range_list(0, under.rows.size).sum(y => {
+    range_list(0, @width).count(x => {
+      under.has(x, y)
+        and not is_hidden(@earlier, @places, index, x, y)
+        and not @shape.has(x + place.shift - shift, y)
+    })
+  })
+}
+
+// Whether the pose would move only the way that the counts read, and far enough past the one
+// before.
+spec fn Turn.comes_after(self, shift: Int, spreading: Spreading) -> Bool {
+  order = spreading.order
+  if order.sign * shift < 0 { return false }
+  previous = @earlier.last() else return true
+  place = @places.last() else return true
+  if order.sign * (@center + shift - place.center) < spreading.count_spacing { return false }
+  gap = spreading.gap else return true
+  are_apart(previous, @shape, shift - place.shift, order, gap)
+}
+
+spec fn Turn.allows(self, shift: Int, spreading: Spreading) -> Bool {
+  @comes_after(shift, spreading) and every index, under in @earlier {
+    100 * @left_showing(index, shift) >= (100 - spreading.max_hidden) * under.pixel_count(@width)
+  }
+}
+
+// Whether the rules allow this shift and every farther one, but not one that's a column less.
+spec fn Turn.is_least(self, shift: Int, spreading: Spreading) -> Bool {
+  opaque
+
+  sign = spreading.order.sign
+  not @allows(shift - sign, spreading) and every farther: Int {
+    if sign * farther >= sign * shift { @allows(farther, spreading) }
+  }
+}
+
+spec fn turn_at(at: Int, shapes: [Shape], places: [Place], width: Int) -> Turn {
+  require 0 <= at < places.size, at < shapes.size
+
+  center = places[at].center - places[at].shift
+  Turn { earlier: shapes[..at], places: places[..at], shape: shapes[at], center, width }
+}
+
+// Whether each pose in turn has the least shift that the rules allow.
+pub spec fn is_spread(shapes: [Shape], places: [Place], width: Int, spreading: Spreading) -> Bool {
+  places.size == shapes.size and every at, place in places {
+    shapes[at].is_small()
+      and not shapes[at].is_empty()
+      and place.center == shapes[at].center() + place.shift
+      and turn_at(at, shapes, places, width).is_least(place.shift, spreading)
+  }
+}
+
+// The rules leave no choice, and a pose's place doesn't depend on any later pose.
+pub proof fn only_one_spread(
+  shapes: [Shape],
+  places: [Place],
+  count: Int,
+  others: [Place],
+  width: Int,
+  spreading: Spreading,
+) {
+  require 0 <= count <= shapes.size, is_spread(shapes, places, width, spreading)
+  claim is_spread(shapes[..count], others, width, spreading) == (others == places[..count])
+
+  start_is_spread(shapes, places, count, width, spreading)
+  if is_spread(shapes[..count], others, width, spreading) {
+    spreads_are_equal(shapes[..count], places[..count], others, width, spreading)
+  }
+}
+
 // Shifts each pose as little as it can, so that it comes far enough after the one before, and hides
 // too much of no earlier one.
 pub fn spread(shapes: [Shape], frame_width: Size, spreading: Spreading) -> List<Place> {
@@ -74,6 +154,8 @@ pub fn spread(shapes: [Shape], frame_width: Size, spreading: Spreading) -> List<
     spreading.count_spacing <= max_spacing
   claim never panics
   claim every place in result { place.shift.abs() <= max_shift }
+
+  claim is_spread(shapes, result, frame_width, spreading)
 
   // Every pose gets one place, and the first stays where it was danced.
   claim result.size == shapes.size
@@ -132,8 +214,8 @@ pub fn spread(shapes: [Shape], frame_width: Size, spreading: Spreading) -> List<
     invariant every layer in layers { layer.shows_enough(frame_width) }
     invariant every index, layer in layers { layer.tracks(shapes, places, index, frame_width) }
     invariant every index, layer in layers {
-      100 * layer.min_showing
-        >= (100 - spreading.max_hidden) * shapes[index].pixel_count(frame_width)
+      layer.min_showing
+        == ((100 - spreading.max_hidden) * shapes[index].pixel_count(frame_width)).ceil_div(100)
     }
 
     invariant if spreading.gap is some(gap) {
@@ -148,6 +230,8 @@ pub fn spread(shapes: [Shape], frame_width: Size, spreading: Spreading) -> List<
       }
     }
 
+    invariant is_spread(shapes[..at], places, frame_width, spreading)
+
     center = shape.center()
     var distance = 0
     if places.last() is some(previous) {
@@ -158,7 +242,13 @@ pub fn spread(shapes: [Shape], frame_width: Size, spreading: Spreading) -> List<
       }
     }
 
+    spec turn = Turn { earlier: shapes[..at], places, shape, center, width: frame_width }
+    prove every any_shift: Int {
+      turn.comes_after(any_shift, spreading) == (sign * any_shift >= distance)
+    }
+
     shift = clear_shift(layers, shape, frame_width, spreading.order, distance)
+    proof clear_shift_is_least(turn, shapes, layers, distance, shift, spreading)
     spec before = layers
     cover_all(edit layers, shape, shift, frame_width)
     place = Place { shift, center: center + shift }
@@ -168,6 +258,7 @@ pub fn spread(shapes: [Shape], frame_width: Size, spreading: Spreading) -> List<
       covering_tracks(before[index], layer, shapes, places, place, index, frame_width)
     }
 
+    proof one_more_is_spread(shapes, places, place, frame_width, spreading)
     min_showing = (shape.area() * (100 - spreading.max_hidden)).ceil_div(100)
     layers.push(Layer { shift, showing: shape, min_showing })
     places.push(place)
@@ -216,6 +307,7 @@ fn clear_shift(
     or any layer in layers { (result - layer.shift).abs() <= frame_width + 1 }
   claim if layers.is_empty() { result == order.sign * min_distance }
   claim every layer in layers { layer.has_room(cover, result, frame_width) }
+  claim is_first_clear(layers, cover, frame_width, order, min_distance, result)
 
   // The latest layer usually pushes the farthest, which puts most of the others out of reach.
   var distance = min_distance
@@ -226,6 +318,10 @@ fn clear_shift(
 
     invariant every done in at..layers.size {
       layers[done].has_room_from(cover, distance, order, frame_width)
+    }
+
+    invariant distance == min_distance or any each in layers {
+      not each.has_room(cover, order.sign * (distance - 1), frame_width)
     }
 
     if distance - order.sign * layer.shift >= frame_width { continue }
@@ -243,6 +339,7 @@ fn Layer.last_crowded_shift(self, cover: Shape, frame_width: Size, order: Order)
   proved require @is_ready(cover, frame_width)
   claim never panics
   claim if result is some(shift) { (shift - @shift).abs() <= frame_width }
+  claim if result is some(shift) { not @has_room(cover, shift, frame_width) }
   claim every shift: Int {
     @has_room(cover, shift, frame_width)
       or (result is some(last) and order.sign * shift <= order.sign * last)

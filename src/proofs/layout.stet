@@ -87,3 +87,162 @@ proof fn tracking_counts(layer: Layer, shapes: [Shape], places: [Place], index: 
     layer.showing.rows.size == shapes[index].rows.size
   claim layer.showing.pixel_count(width) == visible_count(shapes, places, index, width)
 }
+
+// Whether every layer has room from this shift on, and no nearer shift would do as well.
+spec fn is_first_clear(
+  layers: [Layer],
+  cover: Shape,
+  width: Int,
+  order: Order,
+  min_distance: Int,
+  shift: Int,
+) -> Bool {
+  order.sign * shift >= min_distance
+    and every layer in layers { layer.has_room_from(cover, order.sign * shift, order, width) }
+    and (order.sign * shift == min_distance
+      or any layer in layers { not layer.has_room(cover, shift - order.sign, width) })
+}
+
+proof fn layer_counts_what_shows(
+  layer: Layer,
+  shapes: [Shape],
+  turn: Turn,
+  index: Int,
+  shift: Int,
+) {
+  require layer.tracks(shapes, turn.places, index, turn.width),
+    turn.earlier == shapes[..turn.places.size]
+  require layer.showing.rows.size == shapes[index].rows.size
+  claim turn.left_showing(index, shift)
+    == layer.showing.pixel_count(turn.width)
+      - layer.showing.count_under(turn.shape, shift - layer.shift, turn.width)
+
+  prove every y in 0..layer.showing.rows.size {
+    every x in 0..turn.width {
+      is_hidden(turn.earlier, turn.places, index, x, y)
+        == is_hidden(shapes, turn.places, index, x, y)
+    }
+  }
+
+  prove every y in 0..layer.showing.rows.size {
+    range_list(0, turn.width).count(x => layer.showing.has(x, y))
+      == range_list(0, turn.width).count(
+        x => turn.earlier[index].has(x, y)
+          and not is_hidden(turn.earlier, turn.places, index, x, y)
+          and not turn.shape.has(x + turn.places[index].shift - shift, y)
+      )
+        + range_list(0, turn.width)
+          .count(x => layer.showing.has(x, y) and turn.shape.has(x - (shift - layer.shift), y))
+  }
+}
+
+proof fn clear_shift_is_least(
+  turn: Turn,
+  shapes: [Shape],
+  layers: [Layer],
+  min_distance: Int,
+  shift: Int,
+  spreading: Spreading,
+) {
+  require layers.size == turn.places.size,
+    layers.size <= shapes.size,
+    turn.earlier == shapes[..layers.size]
+  require every index, layer in layers {
+    layer.tracks(shapes, turn.places, index, turn.width)
+      and layer.showing.rows.size == shapes[index].rows.size
+      and layer.min_showing
+        == ((100 - spreading.max_hidden) * shapes[index].pixel_count(turn.width)).ceil_div(100)
+  }
+
+  require every any_shift: Int {
+    turn.comes_after(any_shift, spreading) == (spreading.order.sign * any_shift >= min_distance)
+  }
+
+  require shift.abs() <= 2 * max_shift,
+    is_first_clear(layers, turn.shape, turn.width, spreading.order, min_distance, shift)
+  claim turn.is_least(shift, spreading)
+
+  prove every any_shift: Int {
+    every index, layer in layers {
+      layer.has_room(turn.shape, any_shift, turn.width)
+        == (100 * turn.left_showing(index, any_shift)
+          >= (100 - spreading.max_hidden) * turn.earlier[index].pixel_count(turn.width))
+    }
+  } by {
+    layer_counts_what_shows(layer, shapes, turn, index, any_shift)
+  }
+}
+
+proof fn one_more_is_spread(
+  shapes: [Shape],
+  places: [Place],
+  next: Place,
+  width: Int,
+  spreading: Spreading,
+) {
+  spec at = places.size
+
+  require at < shapes.size, is_spread(shapes[..at], places, width, spreading)
+  require shapes[at].is_small(),
+    not shapes[at].is_empty(),
+    next.center == shapes[at].center() + next.shift
+  require Turn {
+    earlier: shapes[..at],
+    places,
+    shape: shapes[at],
+    center: next.center - next.shift,
+    width,
+  }.is_least(next.shift, spreading)
+
+  claim is_spread(shapes[..at + 1], places + [next], width, spreading)
+
+  prove every done in 0..at {
+    turn_at(done, shapes[..at + 1], places + [next], width)
+      == turn_at(done, shapes[..at], places, width)
+  }
+}
+
+proof fn start_is_spread(
+  shapes: [Shape],
+  places: [Place],
+  count: Int,
+  width: Int,
+  spreading: Spreading,
+) {
+  require 0 <= count <= shapes.size, is_spread(shapes, places, width, spreading)
+  claim is_spread(shapes[..count], places[..count], width, spreading)
+
+  prove every at in 0..count {
+    turn_at(at, shapes[..count], places[..count], width) == turn_at(at, shapes, places, width)
+  }
+}
+
+proof fn only_one_is_least(turn: Turn, shift: Int, other: Int, spreading: Spreading) {
+  require turn.is_least(shift, spreading), turn.is_least(other, spreading)
+  require Int.min_value() <= min(shift, other), max(shift, other) <= Int.max_value()
+  claim shift == other
+}
+
+proof fn spreads_are_equal(
+  shapes: [Shape],
+  places: [Place],
+  others: [Place],
+  width: Int,
+  spreading: Spreading,
+) {
+  require is_spread(shapes, places, width, spreading), is_spread(shapes, others, width, spreading)
+  decreases shapes.size
+  claim places == others
+
+  if shapes.size == 0 { return }
+  last = shapes.size - 1
+  start_is_spread(shapes, places, last, width, spreading)
+  start_is_spread(shapes, others, last, width, spreading)
+  spreads_are_equal(shapes[..last], places[..last], others[..last], width, spreading)
+  only_one_is_least(
+    turn_at(last, shapes, places, width),
+    places[last].shift,
+    others[last].shift,
+    spreading,
+  )
+}
