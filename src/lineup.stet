@@ -1,20 +1,24 @@
 // What's settled once for the whole dance. Any run of its beats can be laid out from this, as a row
 // of its own.
+part proofs/lineup
+
 import ./clip { FrameSize }
 import ./layout { Place, Spreading }
 import ./lettering { Label }
 import ./pose { Pose }
-import ./shape { Shape }
+import ./shape { Run, Shape }
 import ./sheet { Sheet, Stage }
 
-// There's a shape and a label for each beat.
+// There's a shape, a span and a label for each beat.
 pub type Lineup {
   pub readonly frame_size: FrameSize,
   pub readonly shapes: List<Shape>,
+  spans: List<Run>,
   pub readonly labels: List<Label>,
   pub readonly spreading: Spreading,
 }
   claim are_poses(@shapes, @frame_size)
+  claim @spans.size == @shapes.size and every at, span in @spans { span == @shapes[at].span() }
   claim @labels.size == @shapes.size and have_room(@labels, @frame_size, @spreading)
 
 spec fn are_poses(shapes: [Shape], frame_size: FrameSize) -> Bool {
@@ -41,18 +45,66 @@ pub fn Lineup.new(
 ) -> Lineup {
   proved require are_poses(shapes, frame_size)
   proved require labels.size == shapes.size, have_room(labels, frame_size, spreading)
+  claim result.frame_size == frame_size
+    and result.shapes == shapes
+    and result.labels == labels
+    and result.spreading == spreading
 
-  Lineup { frame_size, shapes, labels, spreading }
+  Lineup { frame_size, spans: shapes.map(shape => shape.span()), shapes, labels, spreading }
+}
+
+// Whether the rules give these places to the beats from `first` up to, but not including, `end`, in
+// a row of their own, and it's this wide.
+spec fn Lineup.is_layout(self, first: Int, end: Int, places: [Place], width: Int) -> Bool {
+  0 <= first <= end <= @shapes.size
+    and layout.is_spread(@shapes[first..end], places, @frame_size.width, @spreading)
+    and width
+      == sheet.width_for(@frame_size, @spans[first..end], @labels[first..end], places, end - first)
+}
+
+pub spec fn Lineup.is_width(self, first: Int, end: Int, width: Int) -> Bool {
+  opaque
+
+  any places: List<Place> { @is_layout(first, end, places, width) }
+}
+
+pub spec fn Lineup.is_only_width(self, first: Int, end: Int, width: Int) -> Bool {
+  @is_width(first, end, width) and every other: Int {
+    if @is_width(first, end, other) { other == width }
+  }
+}
+
+// Whether this is the sheet that those beats make alone.
+pub spec fn Lineup.is_row(self, first: Int, end: Int, row: Sheet) -> Bool {
+  row.figures.size == end - first and any places: List<Place> {
+    @is_layout(first, end, places, row.width)
+      and every at, figure in row.figures { figure.offset == row.frame_offset + places[at].shift }
+  }
+}
+
+// Whether each sheet has the next `row_size` beats, or all that are left.
+pub spec fn Lineup.are_rows(self, sheets: [Sheet], row_size: Int) -> Bool {
+  every index, row in sheets {
+    @is_row(index * row_size, min((index + 1) * row_size, @shapes.size), row)
+  }
 }
 
 // Item n is the width of a row that has the first n of these beats. A pose's place doesn't depend
 // on later ones, so one layout measures them all.
 pub fn Lineup.widths(self, first: Size, end: Size) -> List<Int> {
   require first <= end <= @shapes.size
+  claim never panics
+  claim result.size == end - first + 1
+  claim every count, width in result { @is_only_width(first, first + count, width) }
 
-  spans = @shapes[first..end].map(shape => shape.span())
   places = layout.spread(@shapes[first..end], @frame_size.width, @spreading)
-  extents = sheet.extents(@frame_size, spans, @labels[first..end], places)
+  extents = sheet.extents(@frame_size, @spans[first..end], @labels[first..end], places)
+  prove every count, extent in extents {
+    @is_only_width(first, first + count, extent.right - extent.left)
+  } by {
+    start_has_its_width(self, first, end, places, count, extent.right - extent.left)
+  }
+
   extents.map(extent => extent.right - extent.left)
 }
 
@@ -80,6 +132,10 @@ pub fn Lineup.sheets(self, stage: Stage, take poses: List<Pose>, row_size: Size)
   }
 
   claim if succeeds {
+    result.size == poses.size.ceil_div(row_size) and @are_rows(result, row_size)
+  }
+
+  claim if succeeds {
     spec figures = result.flat_map(row => row.figures)
     figures.size == poses.size
       and every beat, figure in figures { figure.is_of(poses[beat], @labels[beat]) }
@@ -88,6 +144,9 @@ pub fn Lineup.sheets(self, stage: Stage, take poses: List<Pose>, row_size: Size)
   var sheets = List<Sheet>(), row = List<Pose>()
   for beat, pose in take poses {
     invariant row.size < row_size and row.size <= beat and row == (old poses)[beat - row.size..beat]
+    invariant beat - row.size == min(sheets.size * row_size, @shapes.size)
+      and (sheets.size - 1) * row_size < @shapes.size
+    invariant @are_rows(sheets, row_size)
     invariant beat < @shapes.size or row.is_empty()
     invariant every made in sheets { made.stands_on(stage) and follows(made, @spreading) }
     invariant sheets.flat_map(made => made.figures).size == beat - row.size
@@ -110,6 +169,7 @@ fn Lineup.sheet(self, stage: Stage, take poses: List<Pose>, first: Size) -> Shee
   proved require stage.size == @frame_size, @has_poses(poses, first)
   claim never panics
   claim if succeeds { result.stands_on(stage) and follows(result, @spreading) }
+  claim if succeeds { @is_row(first, first + poses.size, result) }
   claim if succeeds {
     result.figures.size == poses.size
       and every at, figure in result.figures { figure.is_of(poses[at], @labels[first + at]) }
@@ -117,7 +177,9 @@ fn Lineup.sheet(self, stage: Stage, take poses: List<Pose>, first: Size) -> Shee
 
   end = first + poses.size
   places = layout.spread(@shapes[first..end], @frame_size.width, @spreading)
+  prove @spans[first..end] == poses.map(pose => pose.shape.span())
   row = Sheet(stage, poses, @labels[first..end], places)
+  prove @is_layout(first, end, places, row.width)
   prove every index in 0..places.size {
     row.visible_count(index)
       == layout.visible_count(@shapes[first..end], places, index, @frame_size.width)

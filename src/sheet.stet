@@ -122,6 +122,34 @@ fn label_left(label: Label, place: Place) -> Int { place.center - label.width / 
 // A sheet's columns from `left` up to, but not including, `right`, numbered as the frame's are.
 pub data Extent { left: Int, right: Int }
 
+// The first column of the frame, or of the first `count` poses and their counts.
+spec fn leftmost(spans: [Run], labels: [Label], places: [Place], count: Int) -> Int {
+  if not (0 < count <= min(spans.size, min(labels.size, places.size))) { return 0 }
+  (span, label, place) = (spans[count - 1], labels[count - 1], places[count - 1])
+  own = min(span.start + place.shift, place.center - label.width / 2)
+  min(own, leftmost(spans, labels, places, count - 1))
+}
+
+// The column just past the last of theirs.
+spec fn rightmost(width: Int, spans: [Run], labels: [Label], places: [Place], count: Int) -> Int {
+  if not (0 < count <= min(spans.size, min(labels.size, places.size))) { return width }
+  (span, label, place) = (spans[count - 1], labels[count - 1], places[count - 1])
+  own = max(span.end + place.shift, place.center - label.width / 2 + label.width)
+  max(own, rightmost(width, spans, labels, places, count - 1))
+}
+
+pub spec fn width_for(
+  size: FrameSize,
+  spans: [Run],
+  labels: [Label],
+  places: [Place],
+  count: Int,
+) -> Int {
+  left = leftmost(spans, labels, places, count)
+  right = rightmost(size.width, spans, labels, places, count)
+  right - left + margin(size) * (Int(left < 0) + Int(right > size.width))
+}
+
 // Item n has room for the frame and the first n poses and counts, with a margin on any side where
 // they go past the frame.
 pub fn extents(
@@ -142,6 +170,10 @@ pub fn extents(
     extent.left <= 0 and frame_size.width <= extent.right and extent.right - extent.left < 1 << 62
   }
 
+  claim every count, extent in result {
+    extent.right - extent.left == width_for(frame_size, spans, labels, places, count)
+  }
+
   claim result[places.size].holds(spans, labels, places, places.size)
 
   var left = 0, right: Int = frame_size.width
@@ -156,6 +188,12 @@ pub fn extents(
     invariant -(1 << 60) < left and right < 1 << 60
     invariant every extent in extents {
       extent.left <= 0 and frame_size.width <= extent.right and extent.right - extent.left < 1 << 62
+    }
+
+    invariant left == leftmost(spans, labels, places, index)
+      and right == rightmost(frame_size.width, spans, labels, places, index)
+    invariant every count, extent in extents {
+      extent.right - extent.left == width_for(frame_size, spans, labels, places, count)
     }
 
     span = spans[index]
@@ -195,6 +233,12 @@ pub fn Sheet.new(stage: Stage, take poses: List<Pose>, labels: [Label], places: 
 
   claim never panics
   claim if succeeds { result.stands_on(stage) }
+  claim every spans: List<Run> {
+    if succeeds and spans == poses.map(pose => pose.shape.span()) {
+      result.width == width_for(stage.size, spans, labels, places, places.size)
+    }
+  }
+
   claim if succeeds {
     result.figures.size == poses.size and every at, figure in result.figures {
       figure.is_placed(poses[at], labels[at], places[at], result.frame_offset)

@@ -93,3 +93,26 @@ pub proof fn same_is_visible(sheet: Sheet, shapes: [Shape], places: [Place], ind
         .count(x => shapes[index].has(x, y) and not layout.is_hidden(shapes, places, index, x, y))
   }
 }
+
+// The width that the first poses need doesn't depend on the later ones.
+pub proof fn width_of_start(
+  size: FrameSize,
+  spans: [Run],
+  labels: [Label],
+  places: [Place],
+  count: Int,
+) {
+  require 0 <= count <= places.size, spans.size == places.size, labels.size == places.size
+  claim width_for(size, spans[..count], labels[..count], places[..count], count)
+    == width_for(size, spans, labels, places, count)
+
+  prove every fewer in 0..count + 1 {
+    leftmost(spans[..count], labels[..count], places[..count], fewer)
+      == leftmost(spans, labels, places, fewer)
+  }
+
+  prove every fewer in 0..count + 1 {
+    rightmost(size.width, spans[..count], labels[..count], places[..count], fewer)
+      == rightmost(size.width, spans, labels, places, fewer)
+  }
+}
