@@ -120,6 +120,47 @@ spec fn Request.keeps_the_gap(self, stack: Stack) -> Bool {
   every row in stack.sheets { row.leaves_clear(gap, stack.order) }
 }
 
+// Whether the sheet fits the page at the size that it states, and no bar is split between rows.
+spec fn Request.fits_the_page(self, stack: Stack) -> Bool {
+  paper = @page else return stack.density is none and stack.sheets.size == 1
+  density = stack.density else return false
+  1000 * stack.width <= density * paper.width
+    and 1000 * stack.height <= density * paper.height
+    and every index in 0..stack.sheets.size - 1 {
+      stack.sheets[index].figures.size % @bar_size == 0
+    }
+}
+
+// Whether the lineup has the sheet's own poses and counts, and the rules that were asked for.
+spec fn Request.is_lineup_of(self, stack: Stack, lineup: Lineup) -> Bool {
+  spreading = lineup.spreading
+  clear = sheet.label_height(stack.stage.size) / 2
+  lineup.frame_size == stack.stage.size
+    and lineup.shapes.size == stack.figures().size
+    and every beat, figure in stack.figures() {
+      figure.pose.shape == lineup.shapes[beat] and figure.label == lineup.labels[beat]
+    }
+    and spreading.order == stack.order
+    and spreading.max_hidden == @max_hidden
+    and spreading.gap == @gap
+    and every label in lineup.labels { label.width + clear <= spreading.count_spacing }
+    and any label in lineup.labels { label.width + clear == spreading.count_spacing }
+}
+
+// Whether each row is laid out as its beats would be alone, and no other rows would print larger.
+spec fn Request.has_the_best_rows(self, stack: Stack) -> Bool {
+  row_size = stack.sheets.first()?.figures.size else return false
+  any lineup: Lineup {
+    @is_lineup_of(stack, lineup)
+      and lineup.are_rows(stack.sheets, row_size)
+      and if @page is some(paper) and stack.density is some(density) {
+        paper.is_best(lineup, @bar_size, row_size, density)
+      } else {
+        true
+      }
+  }
+}
+
 pub fn make_sheet(clip: Clip, request: Request) -> Stack {
   claim never uses files except [files.read]
 
@@ -155,6 +196,8 @@ pub fn make_sheet(clip: Clip, request: Request) -> Stack {
   claim if succeeds { request.reads_in_order(result) }
   claim if succeeds { request.hides_little_enough(result) }
   claim if succeeds { request.keeps_the_gap(result) }
+  claim if succeeds { request.fits_the_page(result) }
+  claim if succeeds { request.has_the_best_rows(result) }
 
   // The stage is the median of the frames that were asked for.
   spec asked = request.background_frames(clip.frame_count)
@@ -227,6 +270,8 @@ fn arrange(take poses: List<Pose>, stage: Stage, request: Request) -> Stack {
   claim if succeeds { request.reads_in_order(result) }
   claim if succeeds { request.hides_little_enough(result) }
   claim if succeeds { request.keeps_the_gap(result) }
+  claim if succeeds { request.fits_the_page(result) }
+  claim if succeeds { request.has_the_best_rows(result) }
 
   size = stage.size
   label_height = sheet.label_height(size)
@@ -241,7 +286,15 @@ fn arrange(take poses: List<Pose>, stage: Stage, request: Request) -> Stack {
   lineup = Lineup(size, shapes, labels, spreading)
   fit = request.page.map(paper => page.best_fit(lineup, request.bar_size, paper))
   row_size = fit?.row_size else poses.size
-  Stack(stage, lineup.sheets(stage, poses, row_size), order, fit?.density)
+  sheets = lineup.sheets(stage, poses, row_size)
+  prove sheets[0].figures.size == row_size
+  if request.page is some(paper) and fit is some(best) {
+    proof page.best_rows_fit(paper, lineup, request.bar_size, best, sheets)
+  }
+
+  arranged = Stack(stage, sheets, order, fit?.density)
+  prove request.is_lineup_of(arranged, lineup)
+  arranged
 }
 
 fn beat_windows(request: Request, frame_count: FrameCount) -> List<Window> {
