@@ -138,7 +138,6 @@ pub proof fn only_one_spread(
   require 0 <= count <= shapes.size, is_spread(shapes, places, width, spreading)
   claim is_spread(shapes[..count], others, width, spreading) == (others == places[..count])
 
-  start_is_spread(shapes, places, count, width, spreading)
   if is_spread(shapes[..count], others, width, spreading) {
     spreads_are_equal(shapes[..count], places[..count], others, width, spreading)
   }
@@ -204,12 +203,6 @@ pub fn spread(shapes: [Shape], frame_width: Size, spreading: Spreading) -> List<
       layer.shift.abs() <= at * max_step and layer.min_showing >= 0
     }
 
-    invariant every later, place in places {
-      every index in 0..later {
-        sign * (place.center - places[index].center) >= spreading.count_spacing
-      }
-    }
-
     invariant every layer in layers { layer.showing.fits(frame_width, shapes[0].rows.size) }
     invariant every layer in layers { layer.shows_enough(frame_width) }
     invariant every index, layer in layers { layer.tracks(shapes, places, index, frame_width) }
@@ -218,18 +211,7 @@ pub fn spread(shapes: [Shape], frame_width: Size, spreading: Spreading) -> List<
         == ((100 - spreading.max_hidden) * shapes[index].pixel_count(frame_width)).ceil_div(100)
     }
 
-    invariant if spreading.gap is some(gap) {
-      every later in 1..at {
-        are_apart(
-          shapes[later - 1],
-          shapes[later],
-          places[later].shift - places[later - 1].shift,
-          spreading.order,
-          gap,
-        )
-      }
-    }
-
+    // The poses so far are placed just as they would be if the dance ended here.
     invariant is_spread(shapes[..at], places, frame_width, spreading)
 
     center = shape.center()
@@ -318,10 +300,6 @@ fn clear_shift(
 
     invariant every done in at..layers.size {
       layers[done].has_room_from(cover, distance, order, frame_width)
-    }
-
-    invariant distance == min_distance or any each in layers {
-      not each.has_room(cover, order.sign * (distance - 1), frame_width)
     }
 
     if distance - order.sign * layer.shift >= frame_width { continue }

@@ -146,13 +146,10 @@ pub fn Lineup.sheets(self, stage: Stage, take poses: List<Pose>, row_size: Size)
     invariant row.size < row_size and row.size <= beat and row == (old poses)[beat - row.size..beat]
     invariant beat - row.size == min(sheets.size * row_size, @shapes.size)
       and (sheets.size - 1) * row_size < @shapes.size
-    invariant @are_rows(sheets, row_size)
-    invariant beat < @shapes.size or row.is_empty()
-    invariant every made in sheets { made.stands_on(stage) and follows(made, @spreading) }
     invariant sheets.flat_map(made => made.figures).size == beat - row.size
-    invariant every done, figure in sheets.flat_map(made => made.figures) {
-      figure.is_of((old poses)[done], @labels[done])
-    }
+
+    // The sheets so far are the dance's first rows, and `row` has the poses that came after them.
+    invariant @are_rows(sheets, row_size)
 
     row.push(pose)
     if row.size == row_size or beat == @shapes.size - 1 {
@@ -179,7 +176,6 @@ fn Lineup.sheet(self, stage: Stage, take poses: List<Pose>, first: Size) -> Shee
   places = layout.spread(@shapes[first..end], @frame_size.width, @spreading)
   prove @spans[first..end] == poses.map(pose => pose.shape.span())
   row = Sheet(stage, poses, @labels[first..end], places)
-  prove @is_layout(first, end, places, row.width)
   prove every index in 0..places.size {
     row.visible_count(index)
       == layout.visible_count(@shapes[first..end], places, index, @frame_size.width)

@@ -179,22 +179,10 @@ pub fn extents(
   var left = 0, right: Int = frame_size.width
   var extents: List<Extent> = [Extent { left, right }]
   for index, place in places {
-    invariant left <= 0 and right >= frame_size.width
-    invariant extents.size == index + 1
-      and extents[index].left <= left
-      and right <= extents[index].right
+    invariant -(1 << 60) < left <= 0 and frame_size.width <= right < 1 << 60
     invariant Extent { left, right }.holds(spans, labels, places, index)
-
-    invariant -(1 << 60) < left and right < 1 << 60
-    invariant every extent in extents {
-      extent.left <= 0 and frame_size.width <= extent.right and extent.right - extent.left < 1 << 62
-    }
-
     invariant left == leftmost(spans, labels, places, index)
       and right == rightmost(frame_size.width, spans, labels, places, index)
-    invariant every count, extent in extents {
-      extent.right - extent.left == width_for(frame_size, spans, labels, places, count)
-    }
 
     span = spans[index]
     label_start = label_left(labels[index], place)

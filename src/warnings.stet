@@ -89,7 +89,6 @@ pub fn first_large_pose(stack: Stack) -> LargePose? {
   var beat = 0
   for at, row in stack.sheets {
     invariant beat == stack.sheets[..at].flat_map(each => each.figures).size
-    invariant every earlier in 0..beat { 3 * pasted_area(stack, earlier) <= frame_area }
 
     spec first = beat
     prove stack.figures()

@@ -195,32 +195,6 @@ proof fn one_more_is_spread(
   }.is_least(next.shift, spreading)
 
   claim is_spread(shapes[..at + 1], places + [next], width, spreading)
-
-  prove every done in 0..at {
-    turn_at(done, shapes[..at + 1], places + [next], width)
-      == turn_at(done, shapes[..at], places, width)
-  }
-}
-
-proof fn start_is_spread(
-  shapes: [Shape],
-  places: [Place],
-  count: Int,
-  width: Int,
-  spreading: Spreading,
-) {
-  require 0 <= count <= shapes.size, is_spread(shapes, places, width, spreading)
-  claim is_spread(shapes[..count], places[..count], width, spreading)
-
-  prove every at in 0..count {
-    turn_at(at, shapes[..count], places[..count], width) == turn_at(at, shapes, places, width)
-  }
-}
-
-proof fn only_one_is_least(turn: Turn, shift: Int, other: Int, spreading: Spreading) {
-  require turn.is_least(shift, spreading), turn.is_least(other, spreading)
-  require Int.min_value() <= min(shift, other), max(shift, other) <= Int.max_value()
-  claim shift == other
 }
 
 proof fn spreads_are_equal(
@@ -236,13 +210,5 @@ proof fn spreads_are_equal(
 
   if shapes.size == 0 { return }
   last = shapes.size - 1
-  start_is_spread(shapes, places, last, width, spreading)
-  start_is_spread(shapes, others, last, width, spreading)
   spreads_are_equal(shapes[..last], places[..last], others[..last], width, spreading)
-  only_one_is_least(
-    turn_at(last, shapes, places, width),
-    places[last].shift,
-    others[last].shift,
-    spreading,
-  )
 }

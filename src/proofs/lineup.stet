@@ -1,11 +1,6 @@
 // The lemmas that lineup.stet is proved with.
 part of lineup
 
-proof fn layout_has_width(lineup: Lineup, first: Int, end: Int, places: [Place], width: Int) {
-  require lineup.is_layout(first, end, places, width)
-  claim lineup.is_width(first, end, width)
-}
-
 // What the first `count` beats need in a longer row is what they need alone.
 proof fn start_has_its_width(
   lineup: Lineup,
@@ -25,19 +20,7 @@ proof fn start_has_its_width(
 
   claim lineup.is_only_width(first, first + count, width)
 
-  prove shapes[..count] == lineup.shapes[first..first + count]
-  prove spans[..count] == lineup.spans[first..first + count]
-  prove labels[..count] == lineup.labels[first..first + count]
   sheet.width_of_start(lineup.frame_size, spans, labels, places, count)
-  layout.only_one_spread(
-    shapes,
-    places,
-    count,
-    places[..count],
-    lineup.frame_size.width,
-    lineup.spreading,
-  )
-  layout_has_width(lineup, first, first + count, places[..count], width)
   prove every others: List<Place>, other: Int {
     if lineup.is_layout(first, first + count, others, other) { other == width }
   } by {

@@ -44,6 +44,4 @@ pub proof fn best_rows_fit(
       row.width,
     )
   }
-
-  prove every index in 0..sheets.size - 1 { sheets[index].figures.size == fit.row_size }
 }

@@ -107,11 +107,6 @@ pub proof fn width_of_start(
     == width_for(size, spans, labels, places, count)
 
   prove every fewer in 0..count + 1 {
-    leftmost(spans[..count], labels[..count], places[..count], fewer)
-      == leftmost(spans, labels, places, fewer)
-  }
-
-  prove every fewer in 0..count + 1 {
     rightmost(size.width, spans[..count], labels[..count], places[..count], fewer)
       == rightmost(size.width, spans, labels, places, fewer)
   }
