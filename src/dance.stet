@@ -254,7 +254,6 @@ fn arrange(take poses: List<Pose>, stage: Stage, request: Request) -> Stack {
   proved require poses.size == request.beats.times.size,
     every pose in poses { pose.fits(stage.size) }
   claim if succeeds { result.stage == stage }
-
   claim if succeeds {
     result.figures().size == poses.size
       and every at, figure in result.figures() { figure.pose == poses[at] }

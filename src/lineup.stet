@@ -74,7 +74,7 @@ pub spec fn Lineup.is_only_width(self, first: Int, end: Int, width: Int) -> Bool
   }
 }
 
-// Whether this is the sheet that those beats make alone.
+// Whether the sheet is laid out as those beats would be alone.
 pub spec fn Lineup.is_row(self, first: Int, end: Int, row: Sheet) -> Bool {
   row.figures.size == end - first and any places: List<Place> {
     @is_layout(first, end, places, row.width)

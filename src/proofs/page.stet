@@ -13,6 +13,7 @@ spec fn Trial.is_true(self, lineup: Lineup, page: PageSize) -> Bool {
     }
 }
 
+// Whether there's a trial for each number of bars in a row, and for nothing else.
 spec fn are_all_ways(trials: [Trial], bar_size: BarSize, beat_count: Int) -> Bool {
   every trial in trials { splits_no_bar(trial.row_size, bar_size, beat_count) }
     and every row_size: Size {

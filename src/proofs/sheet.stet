@@ -54,13 +54,7 @@ spec fn Extent.holds(self, spans: [Run], labels: [Label], places: [Place], count
   }
 }
 
-pub spec fn Figure.is_placed(
-  self,
-  pose: Pose,
-  label: Label,
-  place: Place,
-  frame_offset: Int,
-) -> Bool {
+spec fn Figure.is_placed(self, pose: Pose, label: Label, place: Place, frame_offset: Int) -> Bool {
   @pose == pose
     and @offset == frame_offset + place.shift
     and @label == label
