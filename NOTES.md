@@ -1,5 +1,8 @@
 # Notes
 
+## Open question
+- What should a `--trim` that reaches into a pose do? It was asked for with any value below the frame's height, but rules 1 and 4 say that no pose is cut off, and they outrank it. For now it's an error, which says the most that can be trimmed. It could instead trim only that much, or cut the pose if those rules were changed.
+
 ## What must always hold
 1. The last pose, of each row if there are several, looks exactly as it did in the video. That's about the pixels that stand out from the background, and not a costume that matches the wall.
 2. A leap is as high above its own row's floor as it was in the video, since no pose moves up or down in its row.
@@ -9,8 +12,9 @@
 6. A dancer leaves no trace in the background at any spot that's clear in more than half of the frames, even by one frame, in a clip of any length.
 7. My frames are never overwritten, and a run that fails leaves my old sheet whole.
 8. I get each warning exactly when its rule says so, and its numbers are true. A warning never changes the sheet.
-9. Printed at the size that it states, the sheet fits my `--page`, no bar is split, and no other number of bars in a row would print larger.
-10. Without `--bar`, `--gap` and `--page`, every sheet is the same as before they were added, byte for byte.
+9. Printed at the size that it states, the sheet fits my `--page`, no bar is split, and no other number of bars in a row would print larger. With `--trim`, that goes by the shorter rows.
+10. Without `--bar`, `--gap` and `--page`, every sheet is the same as before they were added, byte for byte. So is every sheet without `--trim`, or with 0.
+11. With `--trim`, what's left of each row looks just as those beats would without it, pixel for pixel.
 
 ## Other rules
 - An option that's given twice is an error, so all the beats go in one `--beats`.
@@ -34,6 +38,8 @@
 - Rows are stacked from the top with nothing between them. A narrower row is flush with the side that the counts start from, and the rest is white.
 - Every row but the last has the number of bars that needs the fewest whole pixels a meter to fit the page. A tie goes to the fewest rows, and then to the fewest bars in a row. The page is never turned, and a small sheet is stated large enough to fill it.
 - It's an error if that choice has a width, a height or a number of pixels a meter above 2,147,483,647, which is the most that the PNG standard allows. No other choice is tried then. Only a sheet for `--page` states a printed size.
+- A `--trim` that would take even one pixel off any pose is an error, with exit code 1. The error names the first of the beats whose poses reach highest. Only the poses that are pasted count, and not specks or other frames. A beat that's missing is reported before this, and a sheet that a PNG can't hold after it.
+- `--trim` plays no part in the background, the choice of frames, the cutting out or the warnings, so what happens in the trimmed lines still counts for those.
 - The frames have to be in a regular file, and not a pipe. A frame's sides are at most 1,000,000 pixels.
 - A pixel is unsure if, in half or more of the frames that the background is taken from, its red, green or blue is more than `--threshold` from the background's. It needn't be the same one of the three in each frame, and `--speck` plays no part. There's a warning if more than one in a thousand of a frame's pixels are unsure.
 - There's a warning for the first beat whose pose has more than a third of a frame's pixels. They're counted as the pose is pasted: without its specks, with its pinholes, and with any part that a later pose hides.
