@@ -291,7 +291,7 @@ fn arrange(take poses: List<Pose>, stage: Stage, request: Request) -> Stack {
     proof page.best_rows_fit(paper, lineup, request.bar_size, best, sheets)
   }
 
-  arranged = Stack(stage, sheets, order, fit?.density)
+  arranged = Stack(stage, sheets, order, density: fit?.density)
   prove request.is_lineup_of(arranged, lineup)
   arranged
 }

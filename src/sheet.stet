@@ -115,6 +115,13 @@ pub fn height(frame_size: FrameSize) -> png.Side {
   frame_size.height + label_height(frame_size) + 2 * margin(frame_size)
 }
 
+// What's left of that height without the top `trim` lines of the frame.
+pub fn trimmed_height(frame_size: FrameSize, trim: Size) -> Size {
+  proved require trim < frame_size.height
+
+  height(frame_size) - trim
+}
+
 spec fn counts_top(frame_size: FrameSize) -> Int { frame_size.height + margin(frame_size) }
 
 fn label_left(label: Label, place: Place) -> Int { place.center - label.width / 2 }

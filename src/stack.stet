@@ -1,4 +1,5 @@
-// Stacks the rows of a dance from the top down, in one picture. Each is a sheet of its own.
+// Stacks the rows of a dance from the top down, in one picture. Each is a sheet of its own, less
+// any lines that are trimmed off its top.
 import ./layout { Order }
 import ./png
 import ./sheet { Figure, Sheet, Stage }
@@ -9,13 +10,16 @@ pub type Stack {
   pub readonly stage: Stage,
   pub readonly sheets: List<Sheet>,
   pub readonly order: Order,
+  pub readonly trim: Size,  // the lines of pixels that are left off the top of each sheet
   pub readonly density: png.Density?,  // With none, it states no printed size.
 }
   claim every row in @sheets { row.stands_on(@stage) }
   // It's as wide as the widest sheet, and has nothing between one sheet and the next.
   claim every row in @sheets { row.width <= @width }
   claim any row in @sheets { row.width == @width }
-  claim @height == @sheets.size * sheet.height(@stage.size)
+  claim @height == @sheets.size * (sheet.height(@stage.size) - @trim)
+  // The trim never reaches the paper.
+  claim @trim < @stage.size.height
 
 // All of the poses, along each sheet and then down.
 pub spec fn Stack.figures(self) -> [Figure] { @sheets.flat_map(row => row.figures) }
@@ -32,27 +36,32 @@ pub fn Stack.new(
   stage: Stage,
   take sheets: List<Sheet>,
   order: Order,
+  trim: Size = 0,
   density: png.Density? = none,
 ) -> Stack {
   proved require not sheets.is_empty(), every row in sheets { row.stands_on(stage) }
+  proved require trim < stage.size.height
   claim if succeeds {
     result.stage == stage
       and result.sheets == sheets
       and result.order == order
+      and result.trim == trim
       and result.density == density
   }
 
   width = sheets.map(row => row.width).max() else panic("there's always a sheet")
-  total = sheets.size * sheet.height(stage.size)
+  total = sheets.size * sheet.trimmed_height(stage.size, trim)
   height = png.Side.of(total) else fail TooTall { height: total }
-  Stack { width, height, stage, sheets, order, density }
+  Stack { width, height, stage, sheets, order, trim, density }
 }
+
+fn Stack.row_height(self) -> Size { sheet.trimmed_height(@stage.size, @trim) }
 
 // Says what was chosen for the page, if there is one.
 pub fn Stack.summary(self) -> Text? {
   density = try @density
   (rows, beats) = (counted(@sheets.size, "row"), counted(@sheets[0].figures.size, "beat"))
-  millimeters = 1000 * @sheets[0].height / density
+  millimeters = 1000 * @row_height() / density
   "{rows} of {beats}, {millimeters} mm tall, in {@width}x{@height} pixels"
 }
 
@@ -66,22 +75,21 @@ pub fn Stack.paint_row(self, y: Size, edit row: [u8]) {
   require y < @height, row.size == 3 * @width
   claim never panics
 
-  // Each sheet is whole, right below the one before, and at the side that the counts start from.
-  // The rest is white.
+  // Each sheet is whole but for the trim, right below the one before, and at the side that the
+  // counts start from. The rest is white.
   claim every index, shown in @sheets {
-    spec top = index * shown.height
+    spec top = index * (shown.height - @trim)
     spec start = if @order.sign > 0 { 0 } else { row.size - 3 * shown.width }
-    if top <= y < top + shown.height {
-      shown.is_painted(row[start..start + 3 * shown.width], y - top)
+    if top <= y < top + shown.height - @trim {
+      shown.is_painted(row[start..start + 3 * shown.width], y - top + @trim)
         and every at, level in row { start <= at < start + 3 * shown.width or level == 255 }
     }
   }
 
-  row_height = sheet.height(@stage.size)
-  shown = @sheets[y / row_height]
+  shown = @sheets[y / @row_height()]
   left = if @order is :left_to_right { 0 } else { @width - shown.width }
   (start, end) = (3 * left, 3 * (left + shown.width))
   row[..start].fill(255)
-  shown.paint_row(y % row_height, edit row[start..end])
+  shown.paint_row(@trim + y % @row_height(), edit row[start..end])
   row[end..].fill(255)
 }

@@ -32,10 +32,23 @@ test "a narrower sheet is flush with the side that the counts start from, and th
   expect reds(leftward, 27) == [255, 255, 255, 255, 255, 255, 200]
 }
 
+test "a trim takes the same lines off the top of every sheet" {
+  size = FrameSize { width: 1, height: 3 }
+  stage = Stage([1, 1, 1, 2, 2, 2, 3, 3, 3], size)
+  bare = Sheet(stage, [], [], [])
+  trim = each(0..3)
+  stack = Stack(stage, [bare, bare], :left_to_right, trim)
+
+  wall: List<u8> = [1, 2, 3]
+  row = wall[trim..] + List.filled(26, u8(255))
+  expect List.filled_by(stack.height, y => reds(stack, y)[0]) == row + row
+}
+
 test "a stack that a PNG can't hold is refused" {
   size = FrameSize { width: 1, height: 1_000_000 }
   stage = Stage(List.filled(size.bytes(), u8(0)), size)
   bare = Sheet(stage, [], [], [])
   expect Stack(stage, List.filled(1885, bare), :left_to_right).height == 2_146_801_995
   expect Stack(stage, List.filled(1886, bare), :left_to_right) fails TooTall { .. }
+  expect Stack(stage, List.filled(1886, bare), :left_to_right, trim: 243).height == 2_147_482_584
 }
