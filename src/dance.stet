@@ -282,7 +282,7 @@ fn arrange(take poses: List<Pose>, stage: Stage, request: Request) -> Stack {
   shapes = poses.map(pose => pose.shape)
   order = request.order else layout.order_of_travel(shapes[0], shapes[shapes.size - 1], size.width)
   spreading = Spreading { order, max_hidden: request.max_hidden, count_spacing, gap: request.gap }
-  lineup = Lineup(size, shapes, labels, spreading)
+  lineup = Lineup(size, shapes, labels, spreading, trim: 0)
   fit = request.page.map(paper => page.best_fit(lineup, request.bar_size, paper))
   row_size = fit?.row_size else poses.size
   sheets = lineup.sheets(stage, poses, row_size)

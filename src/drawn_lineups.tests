@@ -8,10 +8,15 @@ import ./shape { Shape }
 import ./sheet { Sheet, Stage }
 
 // Each pose has a one-digit count.
-pub fn lineup_of(shapes: [Shape], frame_width: clip.Side, spreading: Spreading) -> Lineup {
+pub fn lineup_of(
+  shapes: [Shape],
+  frame_width: clip.Side,
+  spreading: Spreading,
+  trim: Size = 0,
+) -> Lineup {
   frame_size = FrameSize { width: frame_width, height: shapes[0].rows.size }
   labels = List.filled(shapes.size, lettering.draw("1", 16))
-  Lineup(frame_size, shapes, labels, spreading)
+  Lineup(frame_size, shapes, labels, spreading, trim)
 }
 
 // Makes the sheets of black poses on a black stage.

@@ -16,10 +16,12 @@ pub type Lineup {
   spans: List<Run>,
   pub readonly labels: List<Label>,
   pub readonly spreading: Spreading,
+  pub readonly trim: Size,  // It makes every row shorter, and plays no part in laying one out.
 }
   claim are_poses(@shapes, @frame_size)
   claim @spans.size == @shapes.size and every at, span in @spans { span == @shapes[at].span() }
   claim @labels.size == @shapes.size and have_room(@labels, @frame_size, @spreading)
+  claim @trim < @frame_size.height
 
 spec fn are_poses(shapes: [Shape], frame_size: FrameSize) -> Bool {
   1 <= shapes.size <= layout.max_poses and every shape in shapes {
@@ -42,15 +44,17 @@ pub fn Lineup.new(
   take shapes: List<Shape>,
   take labels: List<Label>,
   spreading: Spreading,
+  trim: Size,
 ) -> Lineup {
-  proved require are_poses(shapes, frame_size)
+  proved require are_poses(shapes, frame_size), trim < frame_size.height
   proved require labels.size == shapes.size, have_room(labels, frame_size, spreading)
   claim result.frame_size == frame_size
     and result.shapes == shapes
     and result.labels == labels
     and result.spreading == spreading
+    and result.trim == trim
 
-  Lineup { frame_size, spans: shapes.map(shape => shape.span()), shapes, labels, spreading }
+  Lineup { frame_size, spans: shapes.map(shape => shape.span()), shapes, labels, spreading, trim }
 }
 
 // Whether the rules give these places to the beats from `first` up to, but not including, `end`, in

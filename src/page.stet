@@ -49,14 +49,14 @@ spec fn rows_needed(lineup: Lineup, row_size: Int) -> Int {
 
 // Whether the page is tall enough for all the rows, and wide enough for the first `count` of them.
 spec fn PageSize.holds(self, lineup: Lineup, row_size: Int, count: Int, density: Int) -> Bool {
-  1000 * rows_needed(lineup, row_size) * sheet.height(lineup.frame_size) <= density * @height
-    and every row in 0..count {
-      every width: Int {
-        if lineup.is_width(row * row_size, min((row + 1) * row_size, lineup.shapes.size), width) {
-          1000 * width <= density * @width
-        }
+  row_height = sheet.height(lineup.frame_size) - lineup.trim
+  1000 * rows_needed(lineup, row_size) * row_height <= density * @height and every row in 0..count {
+    every width: Int {
+      if lineup.is_width(row * row_size, min((row + 1) * row_size, lineup.shapes.size), width) {
+        1000 * width <= density * @width
       }
     }
+  }
 }
 
 // Whether the dance fits in rows of this size, and no way that fits has fewer pixels a meter. Nor
@@ -146,7 +146,7 @@ fn Trial.new(lineup: Lineup, row_size: Size, first_width: Int, page: PageSize) -
 
   row_count = lineup.shapes.size.ceil_div(row_size)
   across = density_for(first_width, page.width)
-  down = density_for(row_count * sheet.height(lineup.frame_size), page.height)
+  down = density_for(row_count * sheet.trimmed_height(lineup.frame_size, lineup.trim), page.height)
   Trial { row_size, row_count, rows_measured: 1, density: max(across, down) }
 }
 

@@ -20,6 +20,14 @@ test "a wide page gets one row, a tall one gets many, and a square one is in bet
   expect fit_on(six, 100, 100) == Fit { row_size: 3, density: 650 }
 }
 
+test "rows that are trimmed can print larger if there are more of them" {
+  spreading = Spreading { order: :left_to_right, max_hidden: 0, count_spacing: 19 }
+  shapes = List.filled(4, drawn(List.filled(29, " ".repeat(20)) + ["#".repeat(20)]))
+  expect fit_on(lineup_of(shapes, 20, spreading), 100, 100) == Fit { row_size: 4, density: 850 }
+  expect fit_on(lineup_of(shapes, 20, spreading, trim: 18), 100, 100)
+    == Fit { row_size: 2, density: 760 }
+}
+
 test "only the last row may have a short bar" {
   seven = lines([20; 7])
   expect fit_on(seven, 10, 1000, 3).row_size == 3

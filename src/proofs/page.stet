@@ -35,7 +35,8 @@ pub proof fn best_rows_fit(
   require sheets.size == lineup.shapes.size.ceil_div(fit.row_size),
     lineup.are_rows(sheets, fit.row_size)
   claim every row in sheets { 1000 * row.width <= fit.density * page.width }
-  claim 1000 * sheets.size * sheet.height(lineup.frame_size) <= fit.density * page.height
+  claim 1000 * sheets.size * (sheet.height(lineup.frame_size) - lineup.trim)
+    <= fit.density * page.height
   claim every index in 0..sheets.size - 1 { sheets[index].figures.size % bar_size == 0 }
 
   prove every index, row in sheets {
