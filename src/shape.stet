@@ -37,6 +37,11 @@ pub spec fn Shape.is_between(self, start: Int, end: Int) -> Bool {
   }
 }
 
+// Whether it has no pixel in the first `count` rows.
+pub spec fn Shape.is_below(self, count: Int) -> Bool {
+  every y, row in @rows { y >= count or row.is_empty() }
+}
+
 // Counts the shape's pixels one by one, in a frame of this width.
 pub spec fn Shape.pixel_count(self, width: Int) -> Int {
   range_list(0, @rows.size).sum(y => range_list(0, width).count(x => @has(x, y)))
@@ -99,6 +104,15 @@ pub fn Shape.span(self) -> Run {
   start = @rows.filter_map(row => row.first()?.start).min() else panic("the shape is empty")
   end = @rows.filter_map(row => row.last()?.end).max() else panic("the shape is empty")
   Run { start, end }
+}
+
+// Returns the number of rows above the shape's highest pixel.
+pub fn Shape.top(self) -> Size {
+  proved require not @is_empty()
+  claim never panics
+  claim result < @rows.size and every count: Int { @is_below(count) == (count <= result) }
+
+  @rows.find_where(row => not row.is_empty()) else panic("the shape is empty")
 }
 
 // Returns the column of the center of mass.
