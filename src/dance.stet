@@ -3,6 +3,7 @@ import cores
 import ./background
 import ./beats { FrameRate, Micros, Times, Window }
 import ./clip { Clip, FrameCount, FrameSize }
+import ./headroom
 import ./layout { Gap, Order, Percent, Spreading }
 import ./lettering { Counts }
 import ./lineup { Lineup }
@@ -30,6 +31,7 @@ pub data Request {
   order: Order?,  // With none, it follows the dancers.
   bar_size: BarSize,
   page: PageSize?,  // With none, there's one row.
+  trim: Size,
 } where counts.each_beat.size == beats.times.size
 
 // Beats are numbered from 1.
@@ -272,6 +274,8 @@ fn arrange(take poses: List<Pose>, stage: Stage, request: Request) -> Stack {
   claim if succeeds { request.fits_the_page(result) }
   claim if succeeds { request.has_the_best_rows(result) }
 
+  if headroom.find_cut_off(poses, request.trim) is some(cut_off) { fail cut_off }
+
   size = stage.size
   label_height = sheet.label_height(size)
   labels = request.counts.each_beat.map(count => lettering.draw(count, label_height))
@@ -282,7 +286,7 @@ fn arrange(take poses: List<Pose>, stage: Stage, request: Request) -> Stack {
   shapes = poses.map(pose => pose.shape)
   order = request.order else layout.order_of_travel(shapes[0], shapes[shapes.size - 1], size.width)
   spreading = Spreading { order, max_hidden: request.max_hidden, count_spacing, gap: request.gap }
-  lineup = Lineup(size, shapes, labels, spreading, trim: 0)
+  lineup = Lineup(size, shapes, labels, spreading, request.trim)
   fit = request.page.map(paper => page.best_fit(lineup, request.bar_size, paper))
   row_size = fit?.row_size else poses.size
   sheets = lineup.sheets(stage, poses, row_size)
@@ -291,7 +295,7 @@ fn arrange(take poses: List<Pose>, stage: Stage, request: Request) -> Stack {
     proof page.best_rows_fit(paper, lineup, request.bar_size, best, sheets)
   }
 
-  arranged = Stack(stage, sheets, order, density: fit?.density)
+  arranged = Stack(stage, sheets, order, request.trim, fit?.density)
   prove request.is_lineup_of(arranged, lineup)
   arranged
 }

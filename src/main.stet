@@ -23,6 +23,7 @@ data Options {
   overlap: Percent = 2,  // how much of a pose the later ones may hide
   gap: Gap?,             // the fewest columns to leave clear between neighboring poses
   page: PageSize?,       // the printable area in millimeters, to break the dance into rows for
+  trim: Size = 0,        // lines of pixels to leave off the top, as long as no pose is cut
   order: Order?,         // the way that the poses read, if not the way that the dancers travel
   background: Period?,   // the seconds to take the empty stage from (default: the whole clip)
   reach: Reach = 70ms,   // how far from a beat's nearest frame to look for a stiller one
@@ -30,7 +31,8 @@ data Options {
   speck: Size?,          // smaller pieces and gaps are noise (default: 1/10000 of a frame)
 }
   where counts is none or counts?.each_beat.size == beats.times.size,
-    "--counts needs one count for each beat"
+    "--counts needs one count for each beat",
+    trim < size.height, "--trim must be less than the frame's height"
 
 type Reach = Duration where it >= 0s, "can't be negative"
 
@@ -45,6 +47,7 @@ Options is cli.Cli {
   overlap as "--overlap PERCENT",
   gap as "--gap PIXELS",
   page as "--page WxH",
+  trim as "--trim PIXELS",
   order as "--order",
   background as "--background FROM,TO",
   speck as "--speck PIXELS"
@@ -65,6 +68,7 @@ fn Options.request(self) -> Request {
     order: @order,
     bar_size: @bar else 1,
     page: @page,
+    trim: @trim,
   }
 }
 

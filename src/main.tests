@@ -594,6 +594,118 @@ test "a sheet that's too dense for a PNG is an error, and the old one stays" wit
   })
 }
 
+// Draws a frame with a dancer who's a block of pixels.
+fn frame_with(dancer: Dancer, frame_width: Int, frame_height: Int) -> Text {
+  List
+    .filled_by(frame_width * frame_height, at => {
+      if dancer.covers(at % frame_width, at / frame_width) { "zzz" } else { "AAA" }
+    })
+    .join("")
+}
+
+// A short dancer takes four steps, with 22 lines of wall above.
+fn tall_hall() -> Text {
+  [2, 6, 10, 14]
+    .map(left => frame_with(Dancer { left, top: 22, wide: 3, tall: 6 }, 20, 30))
+    .join("")
+}
+
+const four_steps = "-s 20x30 -b 0,1,2,3"
+
+test "a trim leaves lines off the top, and changes nothing else" with scenarios {
+  with_frames(tall_hall(), () => {
+    expect_warnings(four_steps, "")
+    whole = saved_sheet()
+    expect run_command("in -r 1 -o out {four_steps} --trim 18") == CommandResult {}
+    expect saved_sheet() == Picture { width: 78, height: 38, bytes: whole.bytes[3 * 78 * 18..] }
+  })
+}
+
+test "a trim of 0 is the same as none, byte for byte" with scenarios {
+  with_frames(tall_hall(), () => {
+    command = "in -r 1 -o out {four_steps} {each("", "--page 100x100")}"
+    (outcome, sheet) = (run_command(command), read_file_bytes("out"))
+    write_file("out", "the old sheet")
+    expect run_command("{command} --trim 0") == outcome
+    expect read_file_bytes("out") == sheet
+  })
+}
+
+test "a page's rows, its printed size and its line go by the trimmed rows" with scenarios {
+  (options, summary, density) = each(
+    ("100x100 --trim 0", "1 row of 4 beats, 71 mm tall, in 78x56 pixels", 780),
+    ("100x100 --trim 18", "2 rows of 2 beats, 50 mm tall, in 41x76 pixels", 760),
+    ("150x100 --trim 18", "1 row of 4 beats, 73 mm tall, in 78x38 pixels", 520),
+    ("100x190 --trim 18 --bar 2 --gap 30", "2 rows of 2 beats, 69 mm tall, in 55x76 pixels", 550),
+  )
+
+  with_frames(tall_hall(), () => expect_page("{four_steps} --page {options}", summary, density))
+}
+
+test "a trim leaves the counts and the margins their size" with scenarios {
+  frames = [0, 1, 2].map(left => frame_with(Dancer { left, top: 200, wide: 1, tall: 30 }, 3, 240))
+  with_frames(frames.join(""), () => {
+    options = "-s 3x240 -b 0,2 --page 277x190 --trim 150"
+    expect_page(options, "1 row of 2 beats, 189 mm tall, in 50x122 pixels", 643)
+  })
+}
+
+test "the warnings count the lines that are trimmed too" with scenarios {
+  // The top right corner flickers, in two frames that have no beat.
+  corner = ".........#" + ".".repeat(50)
+  frames = [
+    ".".repeat(60) + "##........".repeat(3),
+    corner + "...##.....".repeat(3),
+    ".".repeat(60) + "......##..".repeat(3),
+    corner + "..........".repeat(3),
+  ]
+
+  with_frames(frames_like(frames.map(frame => frame + ".".repeat(10)).join("")), () => {
+    expect run_command("in -s 10x10 -r 1 -b 0,2 --trim 4 -o out")
+      == CommandResult { stderr: unsure_at(1, 100) }
+    expect (saved_sheet().width, saved_sheet().height) == (40, 32)
+
+    // Each pose fills all that's left of its frame.
+    write_file("in", frames_like("..# .## ... ... ..."))
+    expect_warnings("-s 1x3 -b 0 --trim 2", "")
+    expect_warnings("-s 1x3 -b 1 --trim 1 --background 2,4", large_pose(1, 2, 3))
+  })
+}
+
+test "by default, a speck is measured against the whole frame, and may be trimmed" with scenarios {
+  bare = ".".repeat(30_000)
+  with_frames(frames_like(bare[2..] + "##" + bare + bare), () => {
+    expect run_command("in -o out -s 300x100 -r 1 -b 0 --trim 99") == nobody_at(1)
+    write_file("in", frames_like("##" + bare[5..] + "###" + bare + bare))
+    expect_warnings("-s 300x100 -b 0 --trim 99", "")
+    expect saved_sheet().height == 27
+  })
+}
+
+test "a trim is a whole number, from 0 to one less than the frame's height" with scenarios {
+  expect_wrong_value("--trim", each("-1", "30", "31", "{Int.max_value()}", "1.5", "10%", ""))
+}
+
+fn cut_off_at(beat: Int, room: Int) -> CommandResult {
+  refused("--trim would cut off the pose at beat {beat}. The most that can be trimmed is {room}")
+}
+
+test "a trim that would cut into a leap is an error, and the old sheet stays" with scenarios {
+  with_frames(film(crossing), () => {
+    write_file("out", "the old sheet")
+    options = "-b 0,2,4 {each("", "--page 10x1000")} --trim {each(4, 17, 29)}"
+    expect run_command("in -s 60x30 -r 1 -o out {options}") == cut_off_at(2, 3)
+    expect read_file_bytes("out") == "the old sheet".bytes
+  })
+}
+
+test "a trim may touch the highest pose, and pass a leap that's on no beat" with scenarios {
+  with_frames(film(crossing), () => {
+    expect sheet_for("-b 0,2,4 --trim 3").bytes == sheet_for("-b 0,2,4").bytes[3 * width * 3..]
+    expect sheet_for("-b 0,4 --trim 16").bytes == sheet_for("-b 0,4").bytes[3 * width * 16..]
+  })
+}
+
 test "the frames are never overwritten" with scenarios {
   with_frames(film(crossing), () => {
     expect run_command("in -s 60x30 -r 1 -b 0 -o ./in") == refused("--out is the file of frames")
