@@ -96,6 +96,23 @@ pub fn any_teaching_job(width: Int, height: Int, seed: u64) -> Job {
   job
 }
 
+// A teaching job with more wall above the dancers, which now and then has a speck. The trim is
+// often just that wall, but may be less, or may reach into the poses.
+pub fn any_trimmed_job(width: Int, height: Int, seed: u64) -> Job {
+  var job = any_teaching_job(width, height, seed), rng = random.new(seed +% 1)
+  lines = rng.below(30)
+  wall = List.filled_by(3 * width * lines, _ => u8(rng.below(256)))
+  for edit frame in job.frames {
+    frame = Picture { width, height: lines + height, bytes: wall + frame.bytes }
+    if one_in(edit rng, 10) {
+      put(edit frame, rng.below(width), rng.below(lines + 1), any_color(edit rng))
+    }
+  }
+
+  job.trim = [lines, rng.below(lines + 1), lines + rng.below(height)][rng.below(3)]
+  job
+}
+
 pub fn options_for(job: Job) -> Text {
   var options = "-s {job.frames[0].width}x{job.frames[0].height} -r {job.fps}"
   options += " -b {in_seconds(job.beats)} --reach {job.reach}ms"
@@ -104,6 +121,7 @@ pub fn options_for(job: Job) -> Text {
   if job.bar is some(bar) { options += " --bar {bar}" }
   if job.gap is some(gap) { options += " --gap {gap}" }
   if job.page is some((width, height)) { options += " --page {width}x{height}" }
+  if job.trim is some(trim) { options += " --trim {trim}" }
   if job.background is some((from, to)) { options += " --background {in_seconds([from, to])}" }
   if job.direction is some(step) {
     options += if step > 0 { " --order left-to-right" } else { " --order right-to-left" }

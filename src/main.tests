@@ -2,7 +2,7 @@
 import server/scenarios {
   CommandResult, check_all_or_nothing, read_file_bytes, run_command, write_file,
 }
-import ./drawn_jobs { any_job, any_teaching_job, options_for }
+import ./drawn_jobs { any_job, any_teaching_job, any_trimmed_job, options_for }
 import ./lettering
 import ./plain_sheet { Job }
 import ./png_reader { Picture, read_png }
@@ -764,6 +764,7 @@ fn expect_plain_result(job: Job) {
         )
         :late_background => refused("--background goes past the end of the clip")
         :nobody(beat) => nobody_at(beat)
+        :cut_off(beat, room) => cut_off_at(beat, room)
       }
 
       expect read_file_bytes("out") is none
@@ -792,6 +793,16 @@ test "with bars, gaps and pages too, the whole sheet is the plain version's" (
   seed: u64,
 ) with scenarios {
   expect_plain_result(any_teaching_job(frame_width, frame_height, seed))
+}
+
+type NarrowWidth = Int where 1 <= it <= 30
+
+test "with a trim too, the whole sheet is the plain version's" (
+  frame_width: NarrowWidth,
+  frame_height: SmallHeight,
+  seed: u64,
+) with scenarios {
+  expect_plain_result(any_trimmed_job(frame_width, frame_height, seed))
 }
 
 test "poses that are far wider than their counts make the plain version's sheet" with scenarios {

@@ -18,10 +18,11 @@ pub data Job {
   bar: Int? = none,
   gap: Int? = none,
   page: (Int, Int)? = none,
+  trim: Int? = none,
 }
 
 // Beats are numbered from 1.
-pub type Refusal = late_beat(Int) | late_background | nobody(Int)
+pub type Refusal = late_beat(Int) | late_background | nobody(Int) | cut_off(beat: Int, room: Int)
 
 // The summary and each warning are lines of standard error.
 pub data Output { sheet: Picture, summary: Text = "", warnings: Text }
@@ -61,6 +62,7 @@ pub fn Job.plain_output(self) -> Output {
     Cutout { frame: @frames[frame], pixels: @dancers(frame, stage) }
   })
 
+  @refuse_to_cut(cutouts)
   labels = (@counts else @default_counts()).map(count => lettering.draw(count, @label_height()))
   widest = labels.map(label => label.width).max() else panic("there's a beat")
   traveled_left = 20 * (cutouts[0].center() - cutouts[cutouts.size - 1].center()) > @width()
@@ -76,6 +78,20 @@ pub fn Job.plain_output(self) -> Output {
       .min_by(at => (sheets[at].density else 0, sheets[at].height, at))
     else panic("there's a bar")
   Output { sheet: sheets[best], summary: @summary(sheets[best], row_sizes[best]), warnings }
+}
+
+// Takes off one line at a time, until one has a pixel of some pose.
+fn Job.refuse_to_cut(self, cutouts: [Cutout]) {
+  for line in 0..(@trim else 0) {
+    if cutouts.find_where(cutout => cutout.pixels.any(((_, y)) => y == line)) is some(at) {
+      fail Refusal.cut_off(at + 1, line)
+    }
+  }
+}
+
+fn Job.trimmed(self, row: Picture) -> Picture {
+  lines = row.bytes.chunks(3 * row.width).list()[(@trim else 0)..]
+  Picture { width: row.width, height: lines.size, bytes: concat(lines) }
 }
 
 fn Job.summary(self, sheet: Picture, row_size: Int) -> Text {
@@ -99,7 +115,8 @@ fn Job.in_rows(self, dance: Dance, row_size: Int) -> Picture {
   for first in 0..@beats.size by row_size {
     var cutouts = copy dance.cutouts[first..].first_items(row_size)
     @spread(edit cutouts, dance.spacing, dance.step)
-    rows.push(@paint(dance.stage, cutouts, dance.labels[first..].first_items(row_size)))
+    labels = dance.labels[first..].first_items(row_size)
+    rows.push(@trimmed(@paint(dance.stage, cutouts, labels)))
   }
 
   width = rows.map(row => row.width).max() else panic("there's a row")

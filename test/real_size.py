@@ -125,6 +125,20 @@ def test_the_demo_on_a4():
                summary="2 rows of 3 beats, 94 mm tall, in 872x820 pixels", density=4316)
 
 
+def test_the_demo_without_the_top_of_its_wall():
+    beats = range(15, 91, 15)
+    film_the_demo("3")
+    _, whole = make_sheet(640, 360, beats, options="")
+    film_the_demo("3")
+    width, trimmed = make_sheet(640, 360, beats, options="--trim 40")
+    assert (width, len(whole), len(trimmed)) == (1401, 410, 370)
+    assert list(unfilter(trimmed)) == list(unfilter(whole))[40:]
+
+    film_the_demo("3")
+    make_sheet(640, 360, beats, options="--trim 40 --page 277x190",
+               summary="2 rows of 3 beats, 94 mm tall, in 872x740 pixels", density=3895)
+
+
 def test_both_warnings_in_full_hd():
     """The bottom 361 rows are lit in half of the frames, and the row above in one frame fewer."""
     width, height, lit = 1920, 1080, 361
@@ -179,6 +193,7 @@ test_every_pixel_of_the_stage()
 test_a_stage_that_is_clear_by_one_frame()
 test_the_demo_is_unsure_with_five_dancers_and_not_with_three()
 test_the_demo_on_a4()
+test_the_demo_without_the_top_of_its_wall()
 test_both_warnings_in_full_hd()
 test_a_minute_of_full_hd()
 test_470_beats_of_full_hd_on_a4()
