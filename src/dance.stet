@@ -142,6 +142,7 @@ spec fn Request.is_lineup_of(self, stack: Stack, lineup: Lineup) -> Bool {
     and every beat, figure in stack.figures() {
       figure.pose.shape == lineup.shapes[beat] and figure.label == lineup.labels[beat]
     }
+    and lineup.trim == @trim
     and spreading.order == stack.order
     and spreading.max_hidden == @max_hidden
     and spreading.gap == @gap
@@ -201,6 +202,9 @@ pub fn make_sheet(clip: Clip, request: Request) -> Stack {
   claim if succeeds { request.fits_the_page(result) }
   claim if succeeds { request.has_the_best_rows(result) }
 
+  // A `Stack` claims that its trim cuts no pose.
+  claim if succeeds { result.trim == request.trim }
+
   // The stage is the median of the frames that were asked for.
   spec asked = request.background_frames(clip.frame_count)
   claim every contents: List<u8> {
@@ -255,7 +259,7 @@ fn arrange(take poses: List<Pose>, stage: Stage, request: Request) -> Stack {
   require every count in request.counts.each_beat { count.size <= max_count_size }
   proved require poses.size == request.beats.times.size,
     every pose in poses { pose.fits(stage.size) }
-  claim if succeeds { result.stage == stage }
+  claim if succeeds { result.stage == stage and result.trim == request.trim }
   claim if succeeds {
     result.figures().size == poses.size
       and every at, figure in result.figures() { figure.pose == poses[at] }

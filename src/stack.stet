@@ -18,11 +18,22 @@ pub type Stack {
   claim every row in @sheets { row.width <= @width }
   claim any row in @sheets { row.width == @width }
   claim @height == @sheets.size * (sheet.height(@stage.size) - @trim)
-  // The trim never reaches the paper.
+  // The trim never reaches the paper, and takes no pixel off any pose.
   claim @trim < @stage.size.height
+  claim every figure in @figures() { figure.pose.shape.is_below(@trim) }
 
 // All of the poses, along each sheet and then down.
 pub spec fn Stack.figures(self) -> [Figure] { @sheets.flat_map(row => row.figures) }
+
+// Every pixel of every pose lands in its own row's part of the picture, whatever the trim.
+pub proof fn no_pose_is_trimmed(stack: Stack, index: Int, figure: Figure, x: Int, y: Int) {
+  require 0 <= index < stack.sheets.size, stack.sheets[index].figures.has(figure)
+  require figure.covers(x, y)
+
+  spec row_height = stack.sheets[index].height - stack.trim
+  claim 0 <= y - stack.trim < row_height
+  claim index * row_height + y - stack.trim < stack.height
+}
 
 pub type TooTall { height: Int }
 
@@ -41,6 +52,10 @@ pub fn Stack.new(
 ) -> Stack {
   proved require not sheets.is_empty(), every row in sheets { row.stands_on(stage) }
   proved require trim < stage.size.height
+  proved require every figure in sheets.flat_map(row => row.figures) {
+    figure.pose.shape.is_below(trim)
+  }
+
   claim if succeeds {
     result.stage == stage
       and result.sheets == sheets
