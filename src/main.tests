@@ -706,6 +706,87 @@ test "a trim may touch the highest pose, and pass a leap that's on no beat" with
   })
 }
 
+// Films frames of 8 by 8 that are drawn side by side, and then two of the empty stage. Each ! is
+// darker than the stage.
+fn film_strip(drawing: Str) -> Text {
+  lines = drawing.lines().map(line => line.words().list())
+  frames = List.filled_by(lines[0].size, frame => lines.map(line => line[frame]).join(""))
+  frames_like(frames.join("").replace("!", "!!!") + ".".repeat(2 * 64))
+}
+
+// The beat is on frame 2 of five. The error for a trim says how high the chosen frame's pose is.
+fn expect_pose_at_line(top: Int, drawing: Str) {
+  with_frames(film_strip(drawing), () => {
+    expect run_command("in -s 8x8 -r 1 -b 2 --reach 1s --background 5,6 --trim 7 -o out")
+      == cut_off_at(1, top)
+  })
+}
+
+test "a stiller frame is passed over if the dancer has reached an edge" with scenarios {
+  expect_pose_at_line(3, """
+    ........ ........ ........ ........ ........
+    ........ ........ ........ ........ ........
+    ........ ........ ..##.... ........ ........
+    ........ .....##. ..##.... ........ ........
+    ........ .....##. ..##.... ##...... ##......
+    ........ .....##. ..##.... ##...... ##......
+    ........ .....##. ........ ##...... ##......
+    ........ ........ ........ ........ ........
+    """)
+}
+
+test "a stiller frame is passed over if it has only a lamp" with scenarios {
+  expect_pose_at_line(2, """
+    ........ ........ ........ ........ ........
+    ........ ........ ........ .#...... .#......
+    .....##. ........ ....##.. ........ ........
+    .....##. .##..... ....##.. ........ ........
+    .....##. .##..... ....##.. ........ ........
+    .....##. .##..... ....##.. ........ ........
+    ........ .##..... ........ ........ ........
+    ........ ........ ........ ........ ........
+    """)
+}
+
+test "a pose may have three quarters of the nearest's pixels, and no fewer" with scenarios {
+  expect_pose_at_line(4, """
+    ........ ........ ........ ........ ........
+    .##..... .##..... ........ ........ ........
+    .##..... .##..... ...##... ........ ........
+    .#...... .#...... ...##... ........ ........
+    ........ ........ ...##... .....##. .....##.
+    ........ ........ ...##... .....##. .....##.
+    ........ ........ ........ .....##. .....##.
+    ........ ........ ........ ........ ........
+    """)
+}
+
+test "a pose may touch an edge that the nearest's does, but no other" with scenarios {
+  expect_pose_at_line(1, """
+    ........ ........ ........ ........ ........
+    ........ ........ ........ ###..... ###.....
+    ........ ........ ........ ###..... ###.....
+    ........ ........ ##...... ........ ........
+    ........ ........ ##...... ........ ........
+    ##...... ##...... ##...... ........ ........
+    ##...... ##...... ##...... ........ ........
+    ##...... ##...... ........ ........ ........
+    """)
+}
+
+test "a flash on the beat doesn't make the other frames seem to have lost anyone" with scenarios {
+  expect_pose_at_line(4, """
+    ........ ........ !!!!!!!! ........ ........
+    ........ ........ !!!!!!!! ........ ........
+    ........ ........ !!!!!!!! ........ ........
+    ........ .##..... !!!!!!!! ........ ........
+    ........ .##..... !!!!!!!! .....##. .....##.
+    ........ .##..... !!!!!!!! .....##. .....##.
+    ........ .##..... !!!!!!!! .....##. .....##.
+    ........ ........ !!!!!!!! ........ ........
+    """)
+}
+
 test "the frames are never overwritten" with scenarios {
   with_frames(film(crossing), () => {
     expect run_command("in -s 60x30 -r 1 -b 0 -o ./in") == refused("--out is the file of frames")

@@ -6,10 +6,13 @@ minute without --thorough.
 """
 import os
 import random
+import runpy
 import struct
 import subprocess
 import sys
 import zlib
+
+FILM = os.path.join(os.path.dirname(__file__), "..", "demo", "film.py")
 
 rng = random.Random(1)
 
@@ -108,9 +111,8 @@ def unsure_at(area, frame_area):
 
 
 def film_the_demo(dancers):
-    film = os.path.join(os.path.dirname(__file__), "..", "demo", "film.py")
     with open("clip", "wb") as clip:
-        subprocess.check_call([sys.executable, film, "640", "360", dancers, "6"], stdout=clip)
+        subprocess.check_call([sys.executable, FILM, "640", "360", dancers, "6"], stdout=clip)
 
 
 def test_the_demo_is_unsure_with_five_dancers_and_not_with_three():
@@ -137,6 +139,38 @@ def test_the_demo_without_the_top_of_its_wall():
     film_the_demo("3")
     make_sheet(640, 360, beats, options="--trim 40 --page 277x190",
                summary="2 rows of 3 beats, 94 mm tall, in 872x740 pixels", density=3895)
+
+
+def test_a_dancer_who_runs_off_the_left():
+    """The beat is on frame 45, which has the whole dancer. Later frames have less and less."""
+    film, width, height = runpy.run_path(FILM), 640, 360
+    bare = film["stage"](width, height, rng)
+    frames = [bytearray(bare) for _ in range(120)]
+    for at, frame in enumerate(frames):
+        for limb in film["limbs"](0.125 + 0.04 * (45 - at), at / 15, film["SHIRTS"][0]):
+            film["draw_limb"](frame, width, height, *limb)
+
+    for options in ("", "--reach 150ms"):
+        with open("clip", "wb") as clip:
+            clip.writelines(frames)
+        _, lines = make_sheet(width, height, [45], options=options)
+        assert frames.index(b"".join(unfilter(lines[:height]))) <= 45
+
+
+def test_a_lamp_that_is_lit_after_the_demo():
+    """The last beat is nearest to the dance's last frame. The lamp is above line 18."""
+    beats, options = [90, 105, 118.5], "--background 4,6"
+    film_the_demo("3")
+    _, unlit = make_sheet(640, 360, beats, options=options)
+    film_the_demo("3")
+    with open("clip", "r+b") as clip:
+        for frame in range(120, 130):
+            for y in range(10, 18):
+                clip.seek(3 * ((frame * 360 + y) * 640 + 20))
+                clip.write(b"\xff\x3c\x3c" * 8)
+
+    _, lit = make_sheet(640, 360, beats, options=options)
+    assert list(unfilter(lit))[18:] == list(unfilter(unlit))[18:]
 
 
 def test_both_warnings_in_full_hd():
@@ -194,6 +228,8 @@ test_a_stage_that_is_clear_by_one_frame()
 test_the_demo_is_unsure_with_five_dancers_and_not_with_three()
 test_the_demo_on_a4()
 test_the_demo_without_the_top_of_its_wall()
+test_a_dancer_who_runs_off_the_left()
+test_a_lamp_that_is_lit_after_the_demo()
 test_both_warnings_in_full_hd()
 test_a_minute_of_full_hd()
 test_470_beats_of_full_hd_on_a4()
