@@ -11,6 +11,7 @@ import ./page { BarSize, PageSize }
 import ./pose { Cutting, Pose }
 import ./sheet { Sheet, Stage }
 import ./stack { Stack }
+import ./stand_in
 import ./stillness
 import ./unsure { Footage }
 import ./warnings { Warnings }
@@ -184,6 +185,21 @@ pub fn make_sheet(clip: Clip, request: Request) -> Stack {
               request.cutting,
             )
         }
+      }
+    }
+  }
+
+  // No pose has lost the dancers that its beat's nearest frame has.
+  claim every contents: List<u8> {
+    if succeeds and clip.holds(contents) {
+      every beat, figure in result.figures() {
+        stand_in.keeps_dancers_of(
+          figure.pose.shape,
+          clip.size.frame_in(contents, request.nearest_frames(clip.frame_count)[beat]),
+          result.stage.background.value,
+          clip.size,
+          request.cutting,
+        )
       }
     }
   }

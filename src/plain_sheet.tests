@@ -56,7 +56,9 @@ pub fn Job.plain_output(self) -> Output {
 
   stage = @stage()
   cutouts = List.filled_by(@beats.size, beat => {
-    choices = @choices(nearest, beat).filter(frame => not @dancers(frame, stage).is_empty())
+    on_the_beat = @dancers(nearest[beat], stage)
+    choices = @choices(nearest, beat)
+      .filter(frame => not @is_passed_over(@dancers(frame, stage), on_the_beat))
     frame = choices.min_by(each => (@motion(each), (each - nearest[beat]).abs(), each))
       else fail Refusal.nobody(beat + 1)
     Cutout { frame: @frames[frame], pixels: @dancers(frame, stage) }
@@ -184,6 +186,25 @@ fn Job.choices(self, nearest: [Int], beat: Int) -> List<Int> {
     is_later_beats = frame > own and nearest[beat + 1..].any(other => other - frame < frame - own)
     1000 * (frame - own).abs() <= @reach * @fps and not is_earlier_beats and not is_later_beats
   })
+}
+
+fn Job.is_passed_over(self, pixels: Pixels, on_the_beat: Pixels) -> Bool {
+  if pixels.is_empty() { return true }
+  if on_the_beat.is_empty() or on_the_beat.size > @width() * @height() / 3 { return false }
+  F64(pixels.size) < 0.75 * F64(on_the_beat.size)
+    or not @edges_touched(on_the_beat).has_all(@edges_touched(pixels))
+}
+
+fn Job.edges_touched(self, pixels: Pixels) -> Set<Text> {
+  var edges = Set<Text>()
+  for (x, y) in pixels {
+    if x == 0 { _ = edges.add("left") }
+    if x == @width() - 1 { _ = edges.add("right") }
+    if y == 0 { _ = edges.add("top") }
+    if y == @height() - 1 { _ = edges.add("bottom") }
+  }
+
+  edges
 }
 
 // At an end of the clip, the one neighbor counts twice.
