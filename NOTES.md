@@ -13,14 +13,16 @@
 7. My frames are never overwritten, and a run that fails leaves my old sheet whole.
 8. I get each warning exactly when its rule says so, and its numbers are true. A warning never changes the sheet.
 9. Printed at the size that it states, the sheet fits my `--page`, no bar is split, and no other number of bars in a row would print larger. With `--trim`, that goes by the shorter rows.
-10. Without `--bar`, `--gap` and `--page`, every sheet is the same as before they were added, byte for byte. So is every sheet without `--trim`, or with 0.
+10. Without `--bar`, `--gap` and `--page`, every sheet is the same as before they were added, byte for byte. So is every sheet without `--trim`, or with 0. That's wherever rule 12 doesn't pass over a beat's stillest frame.
 11. With `--trim`, what's left of each row looks just as those beats would without it, pixel for pixel.
+12. No pose comes from a frame that has lost the dancers. A frame is passed over if its pose has fewer than three quarters as many pixels as the pose in the beat's nearest frame, or touches any of the frame's four edges that the nearest's doesn't. Both are taken as they'd be pasted. This passes over no frame if the nearest has nobody, or its pose covers more than a third of the frame.
 
 ## Other rules
 - An option that's given twice is an error, so all the beats go in one `--beats`.
 - Frame 0 is at time 0. A beat halfway between two frames takes the later, and one during the last frame takes that.
 - A frame rate is rounded to six decimal places, unless it's a fraction.
 - Beat times are rounded to a microsecond, and each has to be later than the one before. Two that fall on one frame each get a pose: the first from that frame or a stiller one before it, and the second from that frame or a stiller one after it.
+- A beat takes the stillest frame within reach that has anybody in it, and isn't passed over. Of two that are as still, it takes the nearer, and then the earlier.
 - A beat with nobody in any frame within reach is an error.
 - A background pixel's red, green and blue are each the true median of every frame in the clip, or in the `--background` period. That period includes the frames nearest to both of its ends. Of two middle values, the darker is taken.
 - Everything that differs from the background in a frame is one pose, including shadows.

@@ -323,6 +323,10 @@ fn arrange(take poses: List<Pose>, stage: Stage, request: Request) -> Stack {
 fn beat_windows(request: Request, frame_count: FrameCount) -> List<Window> {
   claim if succeeds { result.size == request.beats.times.size }
   claim if succeeds {
+    every beat, window in result { window.nearest == request.nearest_frames(frame_count)[beat] }
+  }
+
+  claim if succeeds {
     every beat, window in result {
       every frame in window.first..window.last + 1 {
         request.may_stand_for(frame, beat, frame_count)
@@ -381,6 +385,13 @@ spec fn is_from_window(
   any frame in window.first..window.last + 1 {
     pose.is_cut_from(size.frame_in(contents, frame), stage, size, cutting)
   }
+    and stand_in.keeps_dancers_of(
+      pose.shape,
+      size.frame_in(contents, window.nearest),
+      stage,
+      size,
+      cutting,
+    )
 }
 
 fn find_poses(clip: Clip, windows: [Window], stage: [u8], cutting: Cutting) -> List<Pose> {
@@ -419,7 +430,8 @@ fn find_poses(clip: Clip, windows: [Window], stage: [u8], cutting: Cutting) -> L
   poses
 }
 
-// Returns the pose in the window's stillest frame that has anybody in it.
+// Returns the pose in the window's stillest frame that has anybody in it, and hasn't lost the
+// dancers of the nearest frame.
 fn find_pose(clip: Clip, window: Window, stage: [u8], cutting: Cutting) -> Pose? {
   claim if succeeds and result is some(pose) { pose.fits(clip.size) }
   claim every contents: List<u8> {
@@ -429,14 +441,24 @@ fn find_pose(clip: Clip, window: Window, stage: [u8], cutting: Cutting) -> Pose?
   }
 
   var bytes = List.filled(clip.size.bytes(), u8(0))
+  read_frame(clip, window.nearest, edit bytes)
+  nearest = pose.cut_out(bytes, stage, clip.size, cutting)
   for frame in stillness.ranked_frames(clip, window, cutting.threshold) {
-    clip.read_part(frame, 0, edit bytes)
-    prove every contents: List<u8> {
-      if clip.holds(contents) { bytes == clip.size.frame_in(contents, frame) }
-    }
-
-    if take pose.cut_out(bytes, stage, clip.size, cutting) is some(found) { return found }
+    if frame == window.nearest and nearest is not none { break }
+    read_frame(clip, frame, edit bytes)
+    found = pose.cut_out(bytes, stage, clip.size, cutting) else continue
+    on_the_beat = nearest else return found
+    if stand_in.is_allowed(found.shape, on_the_beat.shape, clip.size) { return found }
   }
 
-  none
+  nearest
+}
+
+fn read_frame(clip: Clip, frame: Int, edit bytes: [u8]) {
+  require bytes.size == clip.size.bytes()
+  claim every contents: List<u8> {
+    if succeeds and clip.holds(contents) { bytes == clip.size.frame_in(contents, frame) }
+  }
+
+  clip.read_part(frame, 0, edit bytes)
 }

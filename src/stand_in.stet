@@ -36,3 +36,36 @@ pub spec fn keeps_dancers_of(
         or (nearest.fits(size.width, size.height) and may_replace(shape, nearest, size)))
   }
 }
+
+pub fn is_allowed(shape: Shape, nearest: Shape, size: FrameSize) -> Bool {
+  proved require shape.fits(size.width, size.height), not shape.is_empty()
+  proved require nearest.fits(size.width, size.height), not nearest.is_empty()
+  claim result == may_replace(shape, nearest, size)
+
+  // So large a pose is probably a flash, and says nothing of where the dancers are.
+  if 3 * nearest.area() > size.area() { return true }
+  (own, allowed) = (edges_touched(shape, size), edges_touched(nearest, size))
+  4 * shape.area() >= 3 * nearest.area()
+    and (allowed.left or not own.left)
+    and (allowed.right or not own.right)
+    and (allowed.top or not own.top)
+    and (allowed.bottom or not own.bottom)
+}
+
+data Edges { left: Bool, right: Bool, top: Bool, bottom: Bool }
+
+fn edges_touched(shape: Shape, size: FrameSize) -> Edges {
+  proved require shape.fits(size.width, size.height), not shape.is_empty()
+  claim result.left == touches_column(shape, 0)
+  claim result.right == touches_column(shape, size.width - 1)
+  claim result.top == touches_line(shape, 0)
+  claim result.bottom == touches_line(shape, size.height - 1)
+
+  span = shape.span()
+  Edges {
+    left: span.start == 0,
+    right: span.end == size.width,
+    top: not shape.rows[0].is_empty(),
+    bottom: not shape.rows[size.height - 1].is_empty(),
+  }
+}
