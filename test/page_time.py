@@ -5,6 +5,7 @@ Each run is compared with the same beats without --page, by processor time, so t
 machine gives the same answer.
 """
 import os
+import random
 import subprocess
 
 WIDTH = 1920
@@ -55,4 +56,25 @@ def test_a_solo_and_then_eight_striped_robes():
                 == f"dance: 20 rows of 24 beats, 9 mm tall, in {width}x24600 pixels\n")
 
 
+def test_any_ragged_costumes(seed):
+    """The stripes wander from line to line and from beat to beat, and more dancers join in."""
+    rng, height = random.Random(seed), 200
+    robe, plain = stripes(rng.randint(2, 4)), stripes(120)
+    first, last = rng.randint(1, 2), rng.randint(6, 8)
+    joined_at = rng.randint(150, 320)
+
+    def lines_of(_):
+        indent = 20
+        for y in range(20, height):
+            indent = min(max(indent + rng.randint(-1, 1), 0), 40)
+            yield y, bytes(3 * indent) + (plain if y % 40 == 0 else robe)
+
+    film(height, lambda beat: first if beat < joined_at else last, lines_of)
+    options = [f"--overlap {rng.randint(0, 5)}", rng.choice(["", "--bar 2", "--gap 0"]),
+               rng.choice(["--order left-to-right", "--order right-to-left"])]
+    expect_quick_page(height, " ".join(options))
+
+
 test_a_solo_and_then_eight_striped_robes()
+for each_seed in range(3):
+    test_any_ragged_costumes(each_seed)
