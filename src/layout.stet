@@ -2,7 +2,7 @@
 part proofs/layout
 
 import ./clip { max_side }
-import ./shape { Shape }
+import ./shape { Run, Shape, Shifts }
 
 // These are far beyond what a command line can hold, and keep the shifts from overflowing.
 pub const max_poses = 1_000_000
@@ -38,8 +38,9 @@ pub fn order_of_travel(first: Shape, last: Shape, frame_width: Size) -> Order {
   if first.center() - last.center() > frame_width / 20 { :right_to_left } else { :left_to_right }
 }
 
-// A pose that's been placed. `showing` is the part that isn't hidden yet, before the shift.
-type Layer { shift: Int, showing: Shape, min_showing: Int }
+// A pose that's been placed. `showing` is the part that isn't hidden yet, and `span` is the whole
+// pose's columns, both before the shift.
+type Layer { shift: Int, showing: Shape, span: Run, min_showing: Int }
 
 // Whether any later pose lies over pixel (x, y) of pose `index`.
 pub spec fn is_hidden(shapes: [Shape], places: [Place], index: Int, x: Int, y: Int) -> Bool {
@@ -204,6 +205,7 @@ pub fn spread(shapes: [Shape], frame_width: Size, spreading: Spreading) -> List<
     }
 
     invariant every layer in layers { layer.showing.fits(frame_width, shapes[0].rows.size) }
+    invariant every layer in layers { lies_in(layer.showing, layer.span, frame_width) }
     invariant every layer in layers { layer.shows_enough(frame_width) }
     invariant every index, layer in layers { layer.tracks(shapes, places, index, frame_width) }
     invariant every index, layer in layers {
@@ -214,7 +216,7 @@ pub fn spread(shapes: [Shape], frame_width: Size, spreading: Spreading) -> List<
     // The poses so far are placed just as they would be if the dance ended here.
     invariant is_spread(shapes[..at], places, frame_width, spreading)
 
-    center = shape.center()
+    (center, span) = (shape.center(), shape.span())
     var distance = 0
     if places.last() is some(previous) {
       distance = max(sign * (previous.center - center) + spreading.count_spacing, 0)
@@ -229,10 +231,10 @@ pub fn spread(shapes: [Shape], frame_width: Size, spreading: Spreading) -> List<
       turn.comes_after(any_shift, spreading) == (sign * any_shift >= distance)
     }
 
-    shift = clear_shift(layers, shape, frame_width, spreading.order, distance)
+    shift = clear_shift(layers, shape, span, frame_width, spreading.order, distance)
     proof clear_shift_is_least(turn, shapes, layers, distance, shift, spreading)
     spec before = layers
-    cover_all(edit layers, shape, shift, frame_width)
+    cover_all(edit layers, shape, span, shift, frame_width)
     place = Place { shift, center: center + shift }
     prove every index, layer in layers {
       layer.tracks(shapes, places + [place], index, frame_width)
@@ -242,7 +244,7 @@ pub fn spread(shapes: [Shape], frame_width: Size, spreading: Spreading) -> List<
 
     proof one_more_is_spread(shapes, places, place, frame_width, spreading)
     min_showing = (shape.area() * (100 - spreading.max_hidden)).ceil_div(100)
-    layers.push(Layer { shift, showing: shape, min_showing })
+    layers.push(Layer { shift, showing: shape, span, min_showing })
     places.push(place)
   }
 
@@ -277,11 +279,12 @@ fn clear_columns(previous: Shape, shift: Int, next: Shape, order: Order) -> Int 
 fn clear_shift(
   layers: [Layer],
   cover: Shape,
+  cover_span: Run,
   frame_width: Size,
   order: Order,
   min_distance: Int,
 ) -> Int {
-  proved require are_ready(layers, cover, frame_width)
+  proved require are_ready(layers, cover, frame_width), lies_in(cover, cover_span, frame_width)
   proved require 0 <= min_distance <= max_shift
   claim never panics
   claim order.sign * result >= min_distance
@@ -302,39 +305,111 @@ fn clear_shift(
       layers[done].has_room_from(cover, distance, order, frame_width)
     }
 
-    if distance - order.sign * layer.shift >= frame_width { continue }
-    if layer.last_crowded_shift(cover, frame_width, order) is some(shift) {
-      distance = max(distance, order.sign * shift + 1)
+    if layer.last_crowded_shift(cover, cover_span, frame_width, order, distance) is some(shift) {
+      distance = order.sign * shift + 1
     }
   }
 
   order.sign * distance
 }
 
-// Returns the farthest shift at which `cover` would hide too much of this layer. A smaller shift
-// that happens to fit is no good, as it would put one line of dancers in the gaps of another.
-fn Layer.last_crowded_shift(self, cover: Shape, frame_width: Size, order: Order) -> Int? {
-  proved require @is_ready(cover, frame_width)
+// With the default overlap, a pose seldom slides more columns than this onto the one before.
+const first_depth = 32
+
+// Returns the farthest shift, of at least `min_distance`, at which `cover` would hide too much of
+// this layer. A smaller shift that happens to fit is no good, as it would put one line of dancers
+// in the gaps of another.
+//
+// Counting every shift's overlap would pair each run with all the others in its row, which is slow
+// for stripes. So this starts where the two just touch, and goes twice as deep each time.
+fn Layer.last_crowded_shift(
+  self,
+  cover: Shape,
+  cover_span: Run,
+  frame_width: Size,
+  order: Order,
+  min_distance: Int,
+) -> Int? {
+  proved require @is_ready(cover, frame_width), lies_in(cover, cover_span, frame_width)
+  proved require 0 <= min_distance <= 2 * max_shift
   claim never panics
-  claim if result is some(shift) { (shift - @shift).abs() <= frame_width }
+  claim if result is some(shift) {
+    (shift - @shift).abs() <= frame_width and order.sign * shift >= min_distance
+  }
+
   claim if result is some(shift) { not @has_room(cover, shift, frame_width) }
+  claim @has_room_from(
+    cover,
+    if result is some(shift) { order.sign * shift + 1 } else { min_distance },
+    order,
+    frame_width,
+  )
+
+  // These distances are from the layer's own shift.
+  least = max(min_distance - order.sign * @shift, -frame_width)
+  touching = match order {
+    :left_to_right => @span.end - cover_span.start
+    :right_to_left => cover_span.end - @span.start
+  }
+
+  prove every shift: Int {
+    if order.sign * shift >= touching { @showing.count_under(cover, shift, frame_width) == 0 }
+  } by {
+    shape.cover_beside_hides_nothing(@showing, @span, cover, cover_span, shift, frame_width)
+  }
+
+  var far = touching
+  while far > least {
+    invariant -frame_width <= far <= touching
+    invariant @has_room_from(cover, order.sign * @shift + far, order, frame_width)
+
+    near = max(far - (touching - far) - first_depth, least)
+    if @last_crowded_between(cover, frame_width, order, near, far) is some(shift) { return shift }
+    far = near
+  }
+
+  none
+}
+
+// Looks only at the distances from `near` up to, but not including, `far`, from the layer's shift.
+fn Layer.last_crowded_between(
+  self,
+  cover: Shape,
+  frame_width: Size,
+  order: Order,
+  near: Int,
+  far: Int,
+) -> Int? {
+  proved require @is_ready(cover, frame_width), -frame_width <= near < far <= frame_width
+  claim never panics
+  claim if result is some(shift) {
+    near <= order.sign * (shift - @shift) < far and not @has_room(cover, shift, frame_width)
+  }
+
   claim every shift: Int {
-    @has_room(cover, shift, frame_width)
-      or (result is some(last) and order.sign * shift <= order.sign * last)
+    if near <= order.sign * (shift - @shift) < far {
+      @has_room(cover, shift, frame_width)
+        or (result is some(last) and order.sign * shift <= order.sign * last)
+    }
+  }
+
+  shifts = match order {
+    :left_to_right => Shifts { first: near, end: far }
+    :right_to_left => Shifts { first: 1 - far, end: 1 - near }
   }
 
   spare = @showing.area() - @min_showing
-  overlaps = @showing.overlaps(cover, frame_width)
+  overlaps = @showing.overlaps(cover, frame_width, shifts)
   at = try match order {
     :left_to_right => overlaps.find_last_where(overlap => overlap > spare)
     :right_to_left => overlaps.find_where(overlap => overlap > spare)
   }
 
-  @shift + at - frame_width
+  @shift + shifts.first + at
 }
 
-fn cover_all(edit layers: [Layer], cover: Shape, shift: Int, frame_width: Size) {
-  proved require are_ready(layers, cover, frame_width)
+fn cover_all(edit layers: [Layer], cover: Shape, cover_span: Run, shift: Int, frame_width: Size) {
+  proved require are_ready(layers, cover, frame_width), lies_in(cover, cover_span, frame_width)
   proved require every layer in layers { layer.has_room(cover, shift, frame_width) }
   proved require shift.abs() <= max_shift
   claim never panics
@@ -343,17 +418,21 @@ fn cover_all(edit layers: [Layer], cover: Shape, shift: Int, frame_width: Size) 
     layer.remains_of((old layers)[at], cover, shift, frame_width)
   }
 
-  for edit layer in layers { layer.cover_with(cover, shift, frame_width) }
+  for edit layer in layers { layer.cover_with(cover, cover_span, shift, frame_width) }
 }
 
-fn Layer.cover_with(edit self, cover: Shape, shift: Int, frame_width: Size) {
-  proved require @is_ready(cover, frame_width)
+fn Layer.cover_with(edit self, cover: Shape, cover_span: Run, shift: Int, frame_width: Size) {
+  proved require @is_ready(cover, frame_width), lies_in(cover, cover_span, frame_width)
   proved require @has_room(cover, shift, frame_width)
   proved require shift.abs() <= max_shift
   claim never panics
   claim @is_ready(cover, frame_width)
   claim @remains_of(old self, cover, shift, frame_width)
 
-  if (shift - @shift).abs() < frame_width { @showing = @showing.minus(cover, shift - @shift) }
-  proof covering_subtracts(old @showing, @showing, cover, shift - @shift, frame_width)
+  moved = shift - @shift
+  if cover_span.start + moved < @span.end and @span.start < cover_span.end + moved {
+    @showing = @showing.minus(cover, moved)
+  }
+
+  proof covering_subtracts(old @showing, @showing, cover, moved, frame_width)
 }

@@ -163,33 +163,45 @@ fn Shape.moment(self) -> Int {
   moment
 }
 
-// Returns how many pixels `cover` would hide at each shift from `-width` to `width`, in that order.
-// Both shapes have to lie in a frame of that width.
+// The shifts from `first` up to, but not including, `end`.
+pub data Shifts { first: Int, end: Int }
+
+// Returns how many pixels `cover` would hide at each of these shifts, in order. Both shapes have to
+// lie in a frame of this width.
 //
 // As one run slides over another, their overlap rises, levels off and falls, so its slope changes
 // at just four shifts. Adding those changes up twice gives every shift's overlap in one pass.
-pub fn Shape.overlaps(self, cover: Shape, width: Size) -> List<Int> {
+pub fn Shape.overlaps(self, cover: Shape, width: Size, shifts: Shifts) -> List<Int> {
   require cover.rows.size == @rows.size
   proved require @fits(width, @rows.size), cover.fits(width, @rows.size)
   proved require width <= max_side, @rows.size <= max_side
+  proved require -width <= shifts.first <= shifts.end <= width + 1
   claim never panics
-  claim result.size == 2 * width + 1
-  claim every at, overlap in result { overlap == @count_under(cover, at - width, width) }
+  claim result.size == shifts.end - shifts.first
+  claim every at, overlap in result { overlap == @count_under(cover, shifts.first + at, width) }
 
   var slope_changes = List.filled(2 * width + 1, 0)
   for y, row in @rows {
     invariant is_within(slope_changes, 4 * max_side * max_side * y)
     invariant every at in 0..2 * width + 2 {
-      summed_twice(slope_changes, at) == rows_overlap(self, cover, y, at - width)
+      shifts.is_tally(
+        summed_twice(slope_changes, at),
+        rows_overlap(self, cover, y, at - width),
+        at - width,
+      )
     }
 
     proof row_is_short(row, width)
     proof row_is_short(cover.rows[y], width)
-    add_slope_changes(row, cover.rows[y], width, edit slope_changes)
+    add_slope_changes(row, cover.rows[y], width, shifts, edit slope_changes)
   }
 
   prove every at in 0..2 * width + 2 {
-    summed_twice(slope_changes, at) == @count_under(cover, at - width, width)
+    shifts.is_tally(
+      summed_twice(slope_changes, at),
+      @count_under(cover, at - width, width),
+      at - width,
+    )
   } by {
     overlaps_add_up(self, cover, @rows.size, at - width, width)
   }
@@ -197,10 +209,12 @@ pub fn Shape.overlaps(self, cover: Shape, width: Size) -> List<Int> {
   prove every at in 0..2 * width + 2 { 0 <= summed_twice(slope_changes, at) <= max_side * max_side }
 
   var overlaps = List<Int>(), overlap = 0, slope = 0
-  for at, change in slope_changes {
+  for at, change in slope_changes[..width + shifts.end] {
     invariant slope == slope_changes[..at].sum() and overlap == summed_twice(slope_changes, at)
+    invariant overlaps.size == max(at - width - shifts.first, 0)
+      and every done, each in overlaps { each == @count_under(cover, shifts.first + done, width) }
 
-    overlaps.push(overlap)
+    if at >= width + shifts.first { overlaps.push(overlap) }
     slope += change
     overlap += slope
   }
@@ -208,9 +222,12 @@ pub fn Shape.overlaps(self, cover: Shape, width: Size) -> List<Int> {
   overlaps
 }
 
-fn add_slope_changes(row: [Run], covers: [Run], width: Size, edit changes: [Int]) {
+// Leaves out each pair of runs that meet at none of `shifts`. In ragged rows, that's nearly all.
+fn add_slope_changes(row: [Run], covers: [Run], width: Size, shifts: Shifts, edit changes: [Int]) {
   proved require changes.size == 2 * width + 1, row.size <= max_side, covers.size <= max_side
   proved require every run in row { run.end <= width }, every run in covers { run.end <= width }
+  proved require is_in_order(row), is_in_order(covers)
+  proved require width <= max_side, -width <= shifts.first <= shifts.end <= width + 1
   proved require is_within(changes, 4 * max_side * max_side * max_side)
   claim never panics
   claim every at, change in changes {
@@ -218,32 +235,57 @@ fn add_slope_changes(row: [Run], covers: [Run], width: Size, edit changes: [Int]
   }
 
   claim every at in 0..changes.size + 1 {
-    summed_twice(changes, at)
-      == summed_twice(old changes, at) + row_overlap(row, covers, at - width)
+    shifts.is_tally(
+      summed_twice(changes, at) - summed_twice(old changes, at),
+      row_overlap(row, covers, at - width),
+      at - width,
+    )
   }
 
+  var first = 0, end = 0
   for index, under in row {
+    invariant 0 <= first <= end <= covers.size
+    invariant if index < row.size {
+      every passed in 0..first { covers[passed].end + shifts.end <= row[index].start }
+    }
+
     invariant every at, change in changes {
       (change - (old changes)[at]).abs() <= 4 * max_side * index
     }
 
     invariant every at in 0..changes.size + 1 {
-      summed_twice(changes, at)
-        == summed_twice(old changes, at) + row_overlap(row[..index], covers, at - width)
+      shifts.is_tally(
+        summed_twice(changes, at) - summed_twice(old changes, at),
+        row_overlap(row[..index], covers, at - width),
+        at - width,
+      )
     }
 
+    while end < covers.size and covers[end].start + shifts.first < under.end { end += 1 }
+    while first < end and covers[first].end + shifts.end <= under.start { first += 1 }
+    met = covers[first..end]
     spec before = changes
-    for done, over in covers {
+    for done, over in met {
       invariant every at, change in changes { (change - before[at]).abs() <= 4 * done }
       invariant every at in 0..changes.size + 1 {
         summed_twice(changes, at)
-          == summed_twice(before, at) + run_overlap(under, covers[..done], at - width)
+          == summed_twice(before, at) + run_overlap(under, met[..done], at - width)
       }
 
       bend(edit changes, width + under.start - over.end, 1)
       bend(edit changes, width + under.start - over.start, -1)
       bend(edit changes, width + under.end - over.end, -1)
       bend(edit changes, width + under.end - over.start, 1)
+    }
+
+    prove every at in 0..changes.size + 1 {
+      shifts.is_tally(
+        run_overlap(under, met, at - width),
+        run_overlap(under, covers, at - width),
+        at - width,
+      )
+    } by {
+      others_add_nothing(under, covers, first, end, shifts, at - width)
     }
   }
 }

@@ -9,11 +9,14 @@ test "area and minus agree with sets of pixels" (under: Grid, over: Grid, shift:
     == pixels_of(shape).difference(pixels_of(cover, shift))
 }
 
-test "overlaps agree with trying each shift" (under: Grid, over: Grid) {
+test "overlaps agree with trying each shift" (under: Grid, over: Grid, ends: [SmallShift; 2]) {
   (shape, cover) = (from_grid(under), from_grid(over))
-  expect shape.overlaps(cover, grid_width) == List.filled_by(2 * grid_width + 1, at => {
-    pixels_of(shape).intersection(pixels_of(cover, at - grid_width)).size
-  })
+  (one, other) = (ends[0].clamp(-grid_width, grid_width), ends[1].clamp(-grid_width, grid_width))
+  (first, last) = each((-grid_width, grid_width), (min(one, other), max(one, other)))
+  expect shape.overlaps(cover, grid_width, Shifts { first, end: last + 1 })
+    == List.filled_by(last + 1 - first, at => {
+      pixels_of(shape).intersection(pixels_of(cover, first + at)).size
+    })
 }
 
 expect drawn(["..###.."]).center() == 3

@@ -14,10 +14,16 @@ spec fn Layer.has_room_from(self, cover: Shape, distance: Int, order: Order, wid
   }
 }
 
+// Whether the shape is in these columns, and they're in the frame.
+spec fn lies_in(shape: Shape, span: Run, width: Int) -> Bool {
+  shape.is_between(span.start, span.end) and span.end <= width
+}
+
 // Whether the layer and the next pose are in one size of frame, and the layer shows enough.
 spec fn Layer.is_ready(self, cover: Shape, width: Int) -> Bool {
   cover.fits(width, cover.rows.size)
     and @showing.fits(width, cover.rows.size)
+    and lies_in(@showing, @span, width)
     and @shows_enough(width)
     and max(width, cover.rows.size) <= max_side
     and @shift.abs() <= max_shift

@@ -34,6 +34,31 @@ spec fn rows_overlap(shape: Shape, cover: Shape, count: Int, shift: Int) -> Int 
     + row_overlap(shape.rows[count - 1], cover.rows[count - 1], shift)
 }
 
+// Whether `tally` is all of the overlap if the shift is one of these, and otherwise a part of it.
+spec fn Shifts.is_tally(self, tally: Int, overlap: Int, shift: Int) -> Bool {
+  0 <= tally <= overlap and (tally == overlap or not (@first <= shift < @end))
+}
+
+proof fn others_add_nothing(
+  under: Run,
+  covers: [Run],
+  first: Int,
+  end: Int,
+  shifts: Shifts,
+  shift: Int,
+) {
+  require 0 <= first <= end <= covers.size
+  require every at in 0..first { covers[at].end + shifts.end <= under.start }
+  require every at in end..covers.size { covers[at].start + shifts.first >= under.end }
+  claim shifts.is_tally(
+    run_overlap(under, covers[first..end], shift),
+    run_overlap(under, covers, shift),
+    shift,
+  )
+
+  prove covers == covers[..first] + covers[first..end] + covers[end..]
+}
+
 // The height at `at` of a line that starts flat at 0, and whose slope has these changes.
 spec fn summed_twice(changes: [Int], at: Int) -> Int {
   if 0 < at <= changes.size { summed_twice(changes, at - 1) + changes[..at].sum() } else { 0 }
@@ -126,10 +151,16 @@ proof fn overlaps_add_up(shape: Shape, cover: Shape, count: Int, shift: Int, wid
   }
 }
 
-pub proof fn far_cover_hides_nothing(under: Shape, cover: Shape, shift: Int, width: Int) {
-  require cover.fits(width, cover.rows.size), shift.abs() >= width
-
-  about under.count_under(cover, shift, width)
+pub proof fn cover_beside_hides_nothing(
+  under: Shape,
+  span: Run,
+  cover: Shape,
+  cover_span: Run,
+  shift: Int,
+  width: Int,
+) {
+  require under.is_between(span.start, span.end), cover.is_between(cover_span.start, cover_span.end)
+  require cover_span.start + shift >= span.end or cover_span.end + shift <= span.start
   claim under.count_under(cover, shift, width) == 0
 }
 
