@@ -57,6 +57,14 @@ cmp frames original
 cmp quiet.png sheet.png
 cmp out sheet.png
 
+# So is an error, even one for a wrong command line.
+expect_exit 1 sh -c '"$PROGRAM" frames -s 2x1 -r 1 -b 9 -o quiet.png 2<> frames'
+cmp frames original
+expect_exit 1 sh -c '"$PROGRAM" frames -s 2x1 -r 1 -b 9 -o quiet.png 2>> frames'
+cmp frames original
+expect_exit 2 sh -c '"$PROGRAM" frames -s 2x1 -r 1 -b 0 -o quiet.png --wrong 2>> frames'
+cmp frames original
+
 # What --page chose is printed just when a warning would be, and before it.
 expect_exit 0 "$PROGRAM" frames -s 2x1 -r 1 -b 0 --page 277x190 -o page.png
 test "$(head -n 1 err)" = 'dance: 1 row of 1 beat, 188 mm tall, in 21x27 pixels'
