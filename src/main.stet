@@ -80,6 +80,15 @@ OutputIsInput is Shown {
 
 fn standard_output() -> Path { "/dev/stdout" }
 fn standard_error() -> Path { "/dev/stderr" }
+fn path_of(argument: system.Setting) -> Path { "{argument}" }
+
+// Whether standard error is a regular file, and this path leads to it. One that can't be followed
+// doesn't.
+fn is_error_file(path: Path) -> Bool {
+  (io.stat(standard_error())?.kind == :file and io.is_same_file(standard_error(), path)) catch _ {
+    false
+  }
+}
 
 fn run(options: Options) {
   // The only file that's changed is the sheet, which is saved whole or not at all.
@@ -135,6 +144,23 @@ fn run(options: Options) {
 
 fn main() -> u8 {
   claim never uses files except [run]
+
+  // An error never goes into the frames. With a wrong command line, any argument may be the frames.
+  claim never uses Log except [run, io.report, cli.report]
+  claim never uses Stderr except [run]
+  claim before io.report(_, _) {
+    any cli.read<Options>(_, _, _, _, _) returned options {
+      any is_error_file(path) returned false { identical(path, options.frames.path()) }
+    }
+  }
+
+  claim before cli.report(_) {
+    any Env.args() returned arguments {
+      every argument in arguments {
+        any is_error_file(path) returned false { identical(path, path_of(argument)) }
+      }
+    }
+  }
 
   options = cli.read<Options>("dance", reject_repeats: true) catch e { return cli.report(e) }
   run(options) catch e { return io.report(1, "dance: {system.unquoted_line("{e}")}") }
