@@ -10,7 +10,7 @@
 4. No pose is hidden by more than I allowed, nearer its neighbor than `--gap`, or cut off by the sheet's edge.
 5. Each pose comes from a frame near its beat.
 6. A dancer leaves no trace in the background at any spot that's clear in more than half of the frames, even by one frame, in a clip of any length.
-7. My frames are never overwritten, and a run that fails leaves my old sheet whole.
+7. My frames are never overwritten, and no line for standard error lands in them. A run that fails leaves my old sheet whole.
 8. I get each warning exactly when its rule says so, and its numbers are true. A warning never changes the sheet.
 9. Printed at the size that it states, the sheet fits my `--page`, no bar is split, and no other number of bars in a row would print larger. With `--trim`, that goes by the shorter rows.
 10. Without `--bar`, `--gap` and `--page`, every sheet is the same as before they were added, byte for byte. So is every sheet without `--trim`, or with 0. That's wherever rule 12 doesn't pass over a beat's stillest frame.
@@ -46,4 +46,5 @@
 - A pixel is unsure if, in half or more of the frames that the background is taken from, its red, green or blue is more than `--threshold` from the background's. It needn't be the same one of the three in each frame, and `--speck` plays no part. There's a warning if more than one in a thousand of a frame's pixels are unsure.
 - There's a warning for the first beat whose pose has more than a third of a frame's pixels. They're counted as the pose is pasted: without its specks, with its pinholes, and with any part that a later pose hides.
 - The line that says what `--page` chose comes first, then the background's warning, and then the pose's. Their numbers have no commas. A run that fails prints only its error.
-- If standard error is the file of frames, as after `2>> FRAMES`, that line and the warnings are left out, since rule 7 outranks rule 8. An error is still printed there.
+- If standard error is a regular file, and is the file of frames, as after `2>> FRAMES`, that line, the warnings and any error are left out, since rule 7 outranks rule 8. The exit code is the same.
+- The error for a wrong command line is left out if any argument names that regular file, by itself or as in `--out=FILE` or `-oFILE`.

@@ -2,5 +2,7 @@ stet 55 sha384:26ddffcae810c9e652173bd82c143449b901fbec22662ef3d37be99e9c436ea6b
 
 // All that this program may access. If its code needs more, stet check says what to add.
 limits src/main.stet
-  may read $1, /dev/stdout, /dev/stderr  // The last two are only compared with the file of frames.
+  // Only the frames are read. But standard error is compared with each argument of a wrong command
+  // line, and `args` allows nothing then.
+  may read anything
   may edit $--out

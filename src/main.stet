@@ -1,6 +1,8 @@
 // The command: it reads the options and the frames, and saves the picture.
 import cli
+import exec { Exec }
 import io
+import net { Net }
 import system
 import ./beats { FrameRate, Times }
 import ./clip { Clip, FrameSize }
@@ -90,6 +92,31 @@ fn is_error_file(path: Path) -> Bool {
   }
 }
 
+// Whether an argument names that file, by itself or as in --out=FILE or -oFILE.
+fn names_error_file(arguments: [system.Setting]) -> Bool {
+  for at, argument in arguments {
+    invariant every done in 0..at {
+      any is_error_file(path) returned false { identical(path, path_of(arguments[done])) }
+    }
+
+    if is_error_file(path_of(argument)) { return true }
+    if joined_value(argument) is some(value) and is_error_file(path_of(value)) { return true }
+  }
+
+  false
+}
+
+fn joined_value(argument: system.Setting) -> system.Setting? {
+  option = argument.after_prefix("--") else return argument.after_prefix("-o")
+  [_, value] = option.split_settings("=") else return none
+  value
+}
+
+// This loses even the runtime's own lines, as when memory runs out.
+fn close_standard_error() {
+  if Exec.standard_stream(:error) is :ok(stream) { Net.close(stream) }
+}
+
 fn run(options: Options) {
   // The only file that's changed is the sheet, which is saved whole or not at all.
   claim never uses files except [files.read, io.save_or_print]
@@ -123,10 +150,12 @@ fn run(options: Options) {
   }
 
   clip = Clip.open(options.frames.path(), options.size)
+  message_would_spoil_frames = io.is_same_file(standard_error(), options.frames.path())
+  if message_would_spoil_frames { close_standard_error() }
+
   request = options.request()
   sheet = dance.make_sheet(clip, request)
   warnings = dance.find_warnings(clip, request, sheet)
-  message_would_spoil_frames = io.is_same_file(standard_error(), options.frames.path())
   io.save_or_print(options.out.path(), add => {
     png.write(
       sheet.width,
@@ -143,7 +172,7 @@ fn run(options: Options) {
 }
 
 fn main() -> u8 {
-  claim never uses files except [run]
+  claim never uses files except [run, io.stat, io.is_same_file]
 
   // An error never goes into the frames. With a wrong command line, any argument may be the frames.
   claim never uses Log except [run, io.report, cli.report]
@@ -162,7 +191,15 @@ fn main() -> u8 {
     }
   }
 
-  options = cli.read<Options>("dance", reject_repeats: true) catch e { return cli.report(e) }
-  run(options) catch e { return io.report(1, "dance: {system.unquoted_line("{e}")}") }
+  options = cli.read<Options>("dance", reject_repeats: true) catch e {
+    return if names_error_file(Env.args()) { e.exit_code() } else { cli.report(e) }
+  }
+
+  error_would_spoil_frames = is_error_file(options.frames.path())
+  run(options) catch e {
+    if error_would_spoil_frames { return 1 }
+    return io.report(1, "dance: {system.unquoted_line("{e}")}")
+  }
+
   0
 }
