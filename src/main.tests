@@ -357,6 +357,24 @@ test "an option that's given twice is refused, so that no beat is lost" with sce
   })
 }
 
+test "a blank beat is refused, so that no later count moves" with scenarios {
+  with_frames(film(crossing), () => {
+    outcome = run_command("in -s 60x30 -r 1 -o out -b '{each("1,,2", "0, ,2")}'")
+    expect outcome.exit_code == 2 and outcome.stderr.contains("--beats")
+    expect read_file_bytes("out") is none
+  })
+}
+
+test "a blank in the background's period is refused" with scenarios {
+  expect_wrong_value("--background", each("3,,4", ",3,4", "3,4,,"))
+}
+
+test "the beats may have blank lines, and one comma after the last" with scenarios {
+  with_frames(film(crossing), () => {
+    expect sheet_for("-b '0,\n\n1 , 2,\n' --counts 1,2,3") == sheet_for("-b 0,1,2")
+  })
+}
+
 test "lists that begin with a byte-order mark make the same sheet" with scenarios {
   with_frames("zzzAAAAAAAAA" + "AAAzzzAAAAAA" + "AAA".repeat(8), () => {
     options = "in -o out -s 4x1 -r 1 --reach 0s"
