@@ -18,6 +18,34 @@ test "a rate is read as a fraction exactly, and as a decimal to the nearest mill
 expect Times.read("0,0.5, 1.2500001\n2\n") == Times { times: [0, 500_000, 1_250_000, 2_000_000] }
 expect Times.read(each("", "1,1", "2,1", "-1", "1,x", "nan", "inf", "1e300")) is none
 
+table Piece | characters: Str {
+  time      | ""
+  comma     | ","
+  space     | " "
+  tab       | "\t"
+  line_feed | "\n"
+  both      | "\r\n"
+}
+
+test "a list is read just if it has a time, and one right before each comma" (pieces: [Piece; 8]) {
+  var text: Text = each("", "\u{feff}"), times = List<Micros>()
+  for piece in pieces[..each(0..9)] {
+    text += piece.characters
+    if piece is :time {
+      if text.ends_with("5") { text += " " }
+      text += "{times.size}.5"
+      times.push(times.size * micros_per_second + 500_000)
+    }
+
+    if piece is :comma and not text.trim_suffix(",").trim().ends_with("5") {
+      expect Times.read(text + each("", "9")) is none
+      return
+    }
+  }
+
+  expect Times.read(text)?.times == if times.is_empty() { none } else { times }
+}
+
 const ten_a_second = FrameRate { frames: 10, seconds: 1 }
 
 test nearest_frame {
