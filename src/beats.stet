@@ -42,11 +42,16 @@ Times is Shown {
 }
 
 pub Times is FromText {
-  misfit = "must be times in seconds, each later than the one before, such as 0.5,1,1.5"
+  misfit = "must be times in seconds, each later than the one before, such as 0.5,1,1.5, "
+    + "with a time before every comma"
 
   fn read(text: Str) -> Times? {
+    list = saved_text.without_mark(text)
+    cells = list.split(',').list()
+    if cells[..cells.size - 1].any(cell => cell.is_blank()) { return none }
+
     var times = List<Micros>()
-    for word in saved_text.without_mark(text).replace(",", " ").words() {
+    for word in list.replace(",", " ").words() {
       seconds = try Duration.from_float_seconds(try word.to_float())
       time = try Micros.of(seconds.micros())
       if times.last() is some(previous) and time <= previous { return none }
