@@ -943,6 +943,17 @@ test "by default, a speck is less than 1/10,000 of a frame" with scenarios {
   })
 }
 
+fn expect_too_fine(reach: Str) {
+  outcome = run_command("in -o out -s 1x1 -r 1 -b 0 --reach {reach}")
+  expect outcome.exit_code == 2 and outcome.stderr.starts_with("dance: --reach ")
+  expect outcome.stderr.contains("must be in whole microseconds")
+}
+
+test "a reach of one frame, as a calculator prints it, is refused for its last digits"
+    with scenarios {
+  with_frames("AAAzzzzzz", () => expect_too_fine("0.0333333333s"))
+}
+
 test "a reach or a beat of thousands of years does no harm, at any rate" with scenarios {
   with_frames("AAAzzzzzz", () => {
     options = "in -o out -s 1x1 --reach 100000000h -r {each("1000000000000/1", "1/1000000000")}"
