@@ -954,6 +954,24 @@ test "a reach of one frame, as a calculator prints it, is refused for its last d
   with_frames("AAAzzzzzz", () => expect_too_fine("0.0333333333s"))
 }
 
+type Billionths = Int where 0 <= it < 1_000_000_000
+
+test "a reach in any unit is taken if it's whole microseconds, and if not the error says so" (
+  whole: u8,
+  billionths: Billionths,
+) with scenarios {
+  (unit, nanos) = each(("ns", 1), ("us", 1000), ("ms", 1_000_000), ("s", 1_000_000_000))
+  fraction = billionths - billionths % each(1, 1000, 1_000_000, 1_000_000_000)
+  reach = "{whole}.{fraction.zero_pad(9)}{unit}"
+  with_frames("AAAzzzzzz", () => {
+    if (i128(whole) * 1_000_000_000 + fraction) * nanos % 1_000_000_000_000 == 0 {
+      expect run_command("in -o out -s 1x1 -r 1 -b 0 --reach {reach}") == one_pixel_saved()
+    } else {
+      expect_too_fine(reach)
+    }
+  })
+}
+
 test "a reach or a beat of thousands of years does no harm, at any rate" with scenarios {
   with_frames("AAAzzzzzz", () => {
     options = "in -o out -s 1x1 --reach 100000000h -r {each("1000000000000/1", "1/1000000000")}"
