@@ -23,6 +23,7 @@
 - A frame rate is rounded to six decimal places, unless it's a fraction.
 - Beat times are rounded to a microsecond, and each has to be later than the one before. Two that fall on one frame each get a pose: the first from that frame or a stiller one before it, and the second from that frame or a stiller one after it.
 - In `--beats` and `--background`, a comma with no time since the start or the previous comma is a wrong command line, even with white space there. One comma after the last time is fine, and so are blank lines.
+- `--reach` isn't rounded. One that isn't in whole microseconds is a wrong command line, and the error says so.
 - A beat takes the stillest frame within reach that has anybody in it, and isn't passed over. Of two that are as still, it takes the nearer, and then the earlier.
 - A beat with nobody in any frame within reach is an error.
 - A background pixel's red, green and blue are each the true median of every frame in the clip, or in the `--background` period. That period includes the frames nearest to both of its ends. Of two middle values, the darker is taken.

@@ -74,6 +74,13 @@ fn Options.request(self) -> Request {
   }
 }
 
+// The library's error for a length of time doesn't say how fine one may be.
+fn reworded(take error: cli.Error) -> cli.Error {
+  if error.reason is not :bad_duration { return error }
+  rule: LogLine = "has to be a length of time, such as 250ms, 30s or 1h30m"
+  cli.invalid("dance", "{error.name} {rule}, and must be in whole microseconds")
+}
+
 type OutputIsInput {}
 
 OutputIsInput is Shown {
@@ -192,7 +199,7 @@ fn main() -> u8 {
   }
 
   options = cli.read<Options>("dance", reject_repeats: true) catch e {
-    return if names_error_file(Env.args()) { e.exit_code() } else { cli.report(e) }
+    return if names_error_file(Env.args()) { e.exit_code() } else { cli.report(reworded(e)) }
   }
 
   error_would_spoil_frames = is_error_file(options.frames.path())
