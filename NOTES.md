@@ -1,8 +1,5 @@
 # Notes
 
-## Open question
-- What should a `--trim` that reaches into a pose do? It was asked for with any value below the frame's height, but rules 1 and 4 say that no pose is cut off, and they outrank it. For now it's an error, which says the most that can be trimmed. It could instead trim only that much, or cut the pose if those rules were changed.
-
 ## What must always hold
 1. The last pose, of each row if there are several, looks exactly as it did in the video. That's about the pixels that stand out from the background, and not a costume that matches the wall.
 2. A leap is as high above its own row's floor as it was in the video, since no pose moves up or down in its row.
