@@ -297,10 +297,6 @@ fn clear_shift(
   // The latest layer usually pushes the farthest, which puts most of the others out of reach.
   var distance = min_distance
   for at, layer in reverse layers {
-    invariant distance == min_distance or any each in layers {
-      (order.sign * distance - each.shift).abs() <= frame_width + 1
-    }
-
     invariant every done in at..layers.size {
       layers[done].has_room_from(cover, distance, order, frame_width)
     }
@@ -354,13 +350,10 @@ fn Layer.last_crowded_shift(
 
   prove every shift: Int {
     if order.sign * shift >= touching { @showing.count_under(cover, shift, frame_width) == 0 }
-  } by {
-    shape.cover_beside_hides_nothing(@showing, @span, cover, cover_span, shift, frame_width)
   }
 
   var far = touching
   while far > least {
-    invariant -frame_width <= far <= touching
     invariant @has_room_from(cover, order.sign * @shift + far, order, frame_width)
 
     near = max(far - (touching - far) - first_depth, least)

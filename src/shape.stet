@@ -244,7 +244,6 @@ fn add_slope_changes(row: [Run], covers: [Run], width: Size, shifts: Shifts, edi
 
   var first = 0, end = 0
   for index, under in row {
-    invariant 0 <= first <= end <= covers.size
     invariant if index < row.size {
       every passed in 0..first { covers[passed].end + shifts.end <= row[index].start }
     }
@@ -253,6 +252,7 @@ fn add_slope_changes(row: [Run], covers: [Run], width: Size, shifts: Shifts, edi
       (change - (old changes)[at]).abs() <= 4 * max_side * index
     }
 
+    // At each of `shifts`, the runs that are done have added all of their overlap.
     invariant every at in 0..changes.size + 1 {
       shifts.is_tally(
         summed_twice(changes, at) - summed_twice(old changes, at),
@@ -344,7 +344,6 @@ fn row_minus(row: [Run], covers: [Run], shift: Int) -> Row {
     var start: Int = run.start
     while covers.get(next) is some(cover) and cover.start + shift < run.end {
       invariant 0 <= next <= covers.size and run.start <= start <= run.end
-      invariant is_in_order(showing) and every piece in showing { piece.end < start }
       invariant every passed in 0..next { covers[passed].end + shift <= start }
 
       invariant every x: Size {

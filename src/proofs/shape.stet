@@ -55,8 +55,6 @@ proof fn others_add_nothing(
     run_overlap(under, covers, shift),
     shift,
   )
-
-  prove covers == covers[..first] + covers[first..end] + covers[end..]
 }
 
 // The height at `at` of a line that starts flat at 0, and whose slope has these changes.
@@ -149,19 +147,6 @@ proof fn overlaps_add_up(shape: Shape, cover: Shape, count: Int, shift: Int, wid
     overlaps_add_up(shape, cover, count - 1, shift, width)
     row_overlap_counts(shape.rows[count - 1], cover.rows[count - 1], shift, width)
   }
-}
-
-pub proof fn cover_beside_hides_nothing(
-  under: Shape,
-  span: Run,
-  cover: Shape,
-  cover_span: Run,
-  shift: Int,
-  width: Int,
-) {
-  require under.is_between(span.start, span.end), cover.is_between(cover_span.start, cover_span.end)
-  require cover_span.start + shift >= span.end or cover_span.end + shift <= span.start
-  claim under.count_under(cover, shift, width) == 0
 }
 
 spec fn is_within(changes: [Int], limit: Int) -> Bool {
