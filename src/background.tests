@@ -1,16 +1,12 @@
 import random
 import system { FakeDisk }
 import ./clip { FrameSize }
+import ./drawn_clips { clip_of }
 
 with Fs, Disk, FileInfo, FileControl = FakeDisk.new()
 
 type Width = Int where 1 <= it <= 50
 type Length = Int where 1 <= it <= 1200
-
-fn clip_of(frames: [List<u8>], size: FrameSize) -> Clip {
-  Fs.files["clip"] = frames.join([])
-  Clip.open("clip", size)
-}
 
 // Sorts each channel of each pixel, and takes the middle value or the darker of two.
 fn sorted_medians(frames: [List<u8>]) -> List<u8> {

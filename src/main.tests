@@ -2,47 +2,14 @@
 import server/scenarios {
   CommandResult, check_all_or_nothing, read_file_bytes, run_command, write_file,
 }
+import ./drawn_clips {
+  Dancer, crossing, dancer_color, film, film_height, film_width, on_the_spot, sketch, stage_color,
+  steps,
+}
 import ./drawn_jobs { any_job, any_teaching_job, any_trimmed_job, options_for }
 import ./lettering
 import ./plain_sheet { Job }
 import ./png_reader { Picture, read_png }
-
-const width = 60
-const height = 30
-
-// A dancer is a rectangle, so that a test can say exactly where each of its pixels belongs.
-data Dancer { left: Int, top: Int, wide: Int = 8, tall: Int = 12 }
-
-fn Dancer.covers(self, x: Int, y: Int) -> Bool {
-  @left <= x < @left + @wide and @top <= y < @top + @tall
-}
-
-// The stage is dark and a dancer is bright. Both have a pattern, and a dancer's tells the frame.
-fn stage_color(x: Int, y: Int) -> [u8; 3] { [u8(x), u8(2 * y), u8(x * y % 50)] }
-fn dancer_color(frame: Int, x: Int, y: Int) -> [u8; 3] { [u8(255 - frame), u8(150 + x), u8(y)] }
-
-fn film(dancers: [Dancer?]) -> List<u8> {
-  var bytes = List<u8>()
-  for frame, dancer in dancers {
-    for y in 0..height {
-      for x in 0..width {
-        is_dancer = dancer is some(each) and each.covers(x, y)
-        bytes.extend(if is_dancer { dancer_color(frame, x, y) } else { stage_color(x, y) })
-      }
-    }
-  }
-
-  bytes
-}
-
-// One dancer crosses the stage in five frames, and leaps in the middle.
-const crossing: List<Dancer?> = [
-  Dancer { left: 2, top: 16 },
-  Dancer { left: 14, top: 16 },
-  Dancer { left: 26, top: 3 },
-  Dancer { left: 38, top: 16 },
-  Dancer { left: 50, top: 16 },
-]
 
 fn with_frames(frames: [u8], scene: fn()) {
   scenarios.run(main, autostart: false, files: [("in", frames)], scene)
@@ -74,7 +41,7 @@ fn sheet_for(options: Str, warnings: Str = "") -> Picture {
 
 test "a dancer who keeps moving leaves no trace in the background" with scenarios {
   with_frames(film(crossing), () => {
-    frame_bytes = 3 * width * height
+    frame_bytes = 3 * film_width * film_height
     expect sheet_for("-b 2").bytes[..frame_bytes]
       == film(crossing)[2 * frame_bytes..3 * frame_bytes]
   })
@@ -97,22 +64,13 @@ fn expect_dancer(sheet: Picture, frame: Int, dancer: Dancer?, shift: Int, opacit
 test "poses that are apart stay in place, and all but the last are faded" with scenarios {
   with_frames(film(crossing), () => {
     sheet = sheet_for("-b 0.1,1.9,3.6")
-    expect sheet.width == width
+    expect sheet.width == film_width
     expect_dancer(sheet, 0, crossing[0], 0, 112)
     expect_dancer(sheet, 2, crossing[2], 0, 208)
     expect_dancer(sheet, 4, crossing[4], 0, 256)
     expect sheet.pixel(16, 20) == stage_color(16, 20)
   })
 }
-
-// A stamp and a leap on one spot, and then an empty stage.
-const on_the_spot: List<Dancer?> = [
-  Dancer { left: 20, top: 16, wide: 20 },
-  Dancer { left: 20, top: 9, wide: 20 },
-  none,
-  none,
-  none,
-]
 
 test "a leap on the spot is shifted sideways, and keeps its height" with scenarios {
   with_frames(film(on_the_spot), () => {
@@ -135,7 +93,7 @@ test "two beats that fall on one frame both appear" with scenarios {
 
 // Expects bare paper below the brackets, apart from these counts, centered on these columns.
 fn expect_counts(sheet: Picture, counts: [(Str, Int)]) {
-  expect sheet.height == height + 26
+  expect sheet.height == film_height + 26
   var paper = List.filled(3 * sheet.width * 21, u8(255))
   for (count, center) in counts {
     label = lettering.draw(count, 16)
@@ -145,7 +103,7 @@ fn expect_counts(sheet: Picture, counts: [(Str, Int)]) {
     }
   }
 
-  expect sheet.bytes[3 * sheet.width * (height + 5)..] == paper
+  expect sheet.bytes[3 * sheet.width * (film_height + 5)..] == paper
 }
 
 test "each count is beneath its pose, whichever way the dancers travel" with scenarios {
@@ -203,7 +161,7 @@ test "a page is two whole numbers of millimeters, from 10 to 10000" with scenari
 }
 
 test "a gap leaves just that many columns clear" with scenarios {
-  with_frames(frames_like("#".repeat(30) + ".".repeat(60)), () => {
+  with_frames(sketch("#".repeat(30) + ".".repeat(60)), () => {
     gap = each(0, 1, 10_000)
     expect_warnings("-s 30x1 -b 0,0.1 --overlap 99 --gap {gap}", large_pose(1, 30, 30))
     expect saved_sheet().width == 30 + gap + 30 + 5  // The margin is 5.
@@ -215,7 +173,11 @@ test "a bracket shows which dancers a count belongs to" with scenarios {
     sheet = sheet_for("-b 0,1 --overlap 0")
     rows = List.filled_by(5, y => {
       List
-        .filled_by(width, x => if sheet.pixel(x, height + y)[0] < 255 { "#" } else { "." })
+        .filled_by(film_width, x => if sheet.pixel(x, film_height + y)[0] < 255 {
+          "#"
+        } else {
+          "."
+        })
         .join("")
     })
 
@@ -253,16 +215,16 @@ test "a dancer who stays put needs a period when the stage is empty" with scenar
   })
 }
 
-// A clip of one pixel at 30 frames a second. "AAA" is a dancer, and "zzz" is the bare stage.
+// A clip of one pixel at 30 frames a second.
 const one_pixel = "in -s 1x1 -r 30 --reach 0s -o out"
 
 // In such a clip, any pose is the whole frame.
 fn one_pixel_saved() -> CommandResult { CommandResult { stderr: large_pose(1, 1, 1) } }
 
-fn expect_pixel(options: Str, color: Str) {
+fn expect_pixel(options: Str, mark: Str) {
   expect run_command("{one_pixel} {options}") == one_pixel_saved()
   sheet = saved_sheet()
-  expect sheet.pixel(sheet.width / 2, 0)[..] == color.bytes
+  expect sheet.pixel(sheet.width / 2, 0)[..] == sketch(mark)
 }
 
 fn nobody_at(beat: Int) -> CommandResult {
@@ -275,33 +237,33 @@ fn nobody_at(beat: Int) -> CommandResult {
 fn expect_nobody(options: Str) { expect run_command("{one_pixel} {options}") == nobody_at(1) }
 
 // The spot is clear in 8 frames of every 15.
-fn minute_of_linked_arms() -> Text { ("AAA".repeat(7) + "zzz".repeat(8)).repeat(120) }
+fn minute_of_linked_arms() -> List<u8> { sketch("!!!!!!!........".repeat(120)) }
 
 test "a spot that's clear in just over half of a minute is bare stage" with scenarios {
   with_frames(minute_of_linked_arms(), () => {
-    expect_pixel("-b 0", "AAA")
+    expect_pixel("-b 0", "!")
     expect_nobody("-b 0.3")
   })
 }
 
 test "a long --background period counts all of its frames, and no others" with scenarios {
-  with_frames("AAA".repeat(300) + minute_of_linked_arms(), () => {
-    expect_pixel("-b 0 --background 10,70", "AAA")
+  with_frames(sketch("!".repeat(300)) + minute_of_linked_arms(), () => {
+    expect_pixel("-b 0 --background 10,70", "!")
   })
 }
 
 test "one frame more than half decides the background" with scenarios {
-  with_frames("zzzAAA".repeat(300) + "zzz", () => {
-    expect_pixel("-b 0.1", "AAA")
-    write_file("in", "AAAzzz".repeat(300) + "AAA")
-    expect_pixel("-b 0.1", "zzz")
+  with_frames(sketch(".!".repeat(300) + "."), () => {
+    expect_pixel("-b 0.1", "!")
+    write_file("in", sketch(".#".repeat(300) + "."))
+    expect_pixel("-b 0.1", "#")
   })
 }
 
 test "of two middle values, the background is the darker" with scenarios {
-  with_frames("zzzAAA".repeat(300), () => {
+  with_frames(sketch("#.".repeat(300)), () => {
     expect_nobody("-b 0.1")
-    write_file("in", "AAAzzz".repeat(300))
+    write_file("in", sketch(".#".repeat(300)))
     expect_nobody("-b 0")
   })
 }
@@ -376,7 +338,7 @@ test "the beats may have blank lines, and one comma after the last" with scenari
 }
 
 test "lists that begin with a byte-order mark make the same sheet" with scenarios {
-  with_frames("zzzAAAAAAAAA" + "AAAzzzAAAAAA" + "AAA".repeat(8), () => {
+  with_frames(sketch("#... .#.. .... ...."), () => {
     options = "in -o out -s 4x1 -r 1 --reach 0s"
     expect run_command("{options} -b 0,1 --counts '1,&' --background 2,3") == CommandResult {}
     unmarked = read_file_bytes("out")
@@ -400,7 +362,7 @@ test "a list is read as an editor saved it, and a mark anywhere but its start is
   position: u8,
 ) with scenarios {
   (option, list) = each(("-b", "0,1.5"), ("-b 0,1 -c", "1,&"), ("-b 0 --background", "2,3"))
-  with_frames("zzzAAAAAAAAA" + "AAAzzzAAAAAA".repeat(2) + "AAA".repeat(12), () => {
+  with_frames(sketch("#... .#.. .#.. .... .... ...."), () => {
     options = "in -o out -s 4x1 -r 1 {option}"
     typed = run_command("{options} '{list}'")
     expect typed.exit_code == 0
@@ -420,7 +382,7 @@ test "a list is read as an editor saved it, and a mark anywhere but its start is
 }
 
 test "a frame rate may have as many digits as a calculator prints" with scenarios {
-  with_frames("AAA".repeat(60) + "zzz".repeat(1000), () => {
+  with_frames(sketch("!".repeat(60) + ".".repeat(1000)), () => {
     options = "in -o out -s 1x1 --reach 0s -r {each("29.97002997", "29.97002997002997")}"
     expect run_command("{options} -b 1.985") == one_pixel_saved()
     expect run_command("{options} -b 1.986") == nobody_at(1)
@@ -439,28 +401,22 @@ test "a file that isn't whole frames is refused" with scenarios {
   })
 }
 
-// Draws frames with a character for each pixel, and spaces between frames. Each # is a dancer's.
-fn frames_like(drawing: Str) -> Text {
-  drawing.replace(" ", "").replace("#", "zzz").replace(".", "AAA")
-}
-
 // Expects a sheet with exactly these warnings, at one frame a second.
 fn expect_warnings(options: Str, warnings: Str) {
   expect run_command("in -r 1 --reach 0s -o out {options}") == CommandResult { stderr: warnings }
 }
 
 test "a pixel is unsure if it differs in half of the frames, and not in fewer" with scenarios {
-  with_frames(frames_like("#... #... .... ...."), () => {
+  with_frames(sketch("#... #... .... ...."), () => {
     expect_warnings("-s 4x1 -b 0", unsure_at(1, 4))
-    write_file("in", frames_like("#... #... .... .... ...."))
+    write_file("in", sketch("#... #... .... .... ...."))
     expect_warnings("-s 4x1 -b 0", "")
   })
 }
 
 test "any channel makes a pixel unsure, but only in the background's frames" with scenarios {
-  // A is 30 from _, and 31 from `.
-  period = frames_like("zAAzAA___A`A.... AzAAzA...... AAz.___A`A.... ........")
-  with_frames(frames_like("....#...") + period + frames_like("........").repeat(4), () => {
+  period = "rr=+.... gg...... b.=+.... ........"
+  with_frames(sketch("....#... {period}" + " ........".repeat(4)), () => {
     expect_warnings("-s 8x1 -b 0 --background 1,4", unsure_at(3, 8))
     expect_warnings("-s 8x1 -b 0 --background 1,4 --threshold 29", unsure_at(4, 8))
     expect_warnings("-s 8x1 -b 0", "")
@@ -468,30 +424,30 @@ test "any channel makes a pixel unsure, but only in the background's frames" wit
 }
 
 test "one unsure pixel in a thousand isn't warned about, and more are" with scenarios {
-  with_frames(frames_like("##" + ".".repeat(1998)), () => {
+  with_frames(sketch("##" + ".".repeat(1998)), () => {
     expect_warnings("-s 40x25 -b 0", unsure_at(2, 1000))
-    write_file("in", frames_like("#" + ".".repeat(1999)))
+    write_file("in", sketch("#" + ".".repeat(1999)))
     expect_warnings("-s 40x25 -b 0", "")
-    write_file("in", frames_like("#" + ".".repeat(1997)))
+    write_file("in", sketch("#" + ".".repeat(1997)))
     expect_warnings("-s 37x27 -b 0", unsure_at(1, 999))
   })
 }
 
 test "a speck is unsure too, and the background's warning comes first" with scenarios {
-  with_frames(frames_like("###..#.. ........"), () => {
+  with_frames(sketch("###..#.. ........"), () => {
     expect_warnings("-s 8x1 -b 0 --speck 2", unsure_at(4, 8) + large_pose(1, 3, 8))
   })
 }
 
 test "only the first pose with more than a third of a frame is warned about" with scenarios {
-  with_frames(frames_like("##.... ..###. ######" + " ......".repeat(4)), () => {
+  with_frames(sketch("##.... ..###. ######" + " ......".repeat(4)), () => {
     expect_warnings("-s 6x1 -b 0,1,2", large_pose(2, 3, 6))
     expect_warnings("-s 6x1 -b 0", "")
   })
 }
 
 test "a pose is measured as it's pasted, without its specks and with its pinholes" with scenarios {
-  with_frames(frames_like("##.##....... ####...#...." + " ............".repeat(3)), () => {
+  with_frames(sketch("##.##....... ####...#...." + " ............".repeat(3)), () => {
     expect_warnings("-s 12x1 -b 0,1 --speck 0", large_pose(2, 5, 12))
     expect_warnings("-s 12x1 -b 0 --speck 2", large_pose(1, 5, 12))
     expect_warnings("-s 12x1 -b 1 --speck 2", "")
@@ -499,21 +455,15 @@ test "a pose is measured as it's pasted, without its specks and with its pinhole
 }
 
 test "a run that fails prints only its error" with scenarios {
-  with_frames(frames_like("##.. #... .... ...."), () => {
+  with_frames(sketch("##.. #... .... ...."), () => {
     expect_warnings("-s 4x1 -b 0", unsure_at(1, 4) + large_pose(1, 2, 4))
     expect run_command("in -s 4x1 -r 1 -b 0,3 -o out") == nobody_at(2)
     expect run_command("in -s 4x1 -r 1 -b 0 -o no/out")
       == refused("\"no/out\": no such file or folder")
 
-    write_file("in", frames_like("#... #... .... ...."))
+    write_file("in", sketch("#... #... .... ...."))
     expect run_command("in -s 4x1 -r 1 -b 0,3 --reach 0s -o out") == nobody_at(2)
   })
-}
-
-// Films a dancer who's `wide` pixels by 1 at each of these columns, and then the empty stage.
-fn dancer_at(lefts: [Int], wide: Int, frame_width: Int, empty_count: Int) -> Text {
-  frames = lefts.map(left => (".".repeat(left) + "#".repeat(wide)).pad_end(frame_width, '.'))
-  frames_like(frames.join("") + ".".repeat(frame_width * empty_count))
 }
 
 // Expects only this line on standard error, and a sheet that states so many pixels a meter.
@@ -523,7 +473,7 @@ fn expect_page(options: Str, summary: Str, density: Int) {
 }
 
 test "a page gets the rows that print largest, with no bar split" with scenarios {
-  with_frames(dancer_at([10; 6], 4, 30, 7), () => {
+  with_frames(film(steps([10; 6], wide: 4), 30, 1, empty_count: 7), () => {
     six = "-s 30x1 -b 0,1,2,3,4,5"
     expect_page("{six} --page 300x190", "2 rows of 3 beats, 94 mm tall, in 61x54 pixels", 285)
     expect_page(
@@ -532,21 +482,21 @@ test "a page gets the rows that print largest, with no bar split" with scenarios
       289,
     )
 
-    write_file("in", dancer_at([10; 12], 4, 30, 13))
+    write_file("in", film(steps([10; 12], wide: 4), 30, 1, empty_count: 13))
     twelve = "{six},6,7,8,9,10,11 --page 277x190 --bar 6"
     expect_page(twelve, "2 rows of 6 beats, 63 mm tall, in 118x54 pixels", 426)
   })
 }
 
 test "of the rows that print as large, a page gets the fewest" with scenarios {
-  with_frames(dancer_at([8, 28, 48, 8, 28, 48], 4, 60, 1), () => {
+  with_frames(film(steps([8, 28, 48, 8, 28, 48], wide: 4), 60, 1, empty_count: 1), () => {
     options = "-s 60x1 -b 0,1,2,3,4,5 --page 100x1000"
     expect_page(options, "2 rows of 3 beats, 45 mm tall, in 60x54 pixels", 600)
   })
 }
 
 test "a page's rows keep the gap" with scenarios {
-  with_frames(dancer_at([10; 6], 18, 60, 7), () => {
+  with_frames(film(steps([10; 6], wide: 18), 60, 1, empty_count: 7), () => {
     options = "-s 60x1 -b 0,1,2,3,4,5 --page 277x44 --gap 10"
     expect_page(options, "1 row of 6 beats, 43 mm tall, in 173x27 pixels", 625)
   })
@@ -554,14 +504,14 @@ test "a page's rows keep the gap" with scenarios {
 
 test "every row reads the way that the whole dance travels, and starts from that side"
     with scenarios {
-  with_frames(dancer_at([48, 8, 8, 28, 38], 4, 60, 1), () => {
+  with_frames(film(steps([48, 8, 8, 28, 38], wide: 4), 60, 1, empty_count: 1), () => {
     options = "-s 60x1 -b 0,1,2,3,4 --page 100x100 --bar 3"
     expect_page(options, "2 rows of 3 beats, 34 mm tall, in 79x54 pixels", 790)
     sheet = saved_sheet()
     expect List.filled_by(79, x => sheet.pixel(x, 27)[0]).find_where(red => red < 255) == 19
 
     // The last pose of a row is exact, and the second row's has been moved left of its first.
-    expect sheet.pixel(19 + 9, 27)[..] == "zzz".bytes
+    expect sheet.pixel(19 + 9, 27) == dancer_color(4, 38, 0)
   })
 }
 
@@ -576,10 +526,10 @@ test "each row is the sheet that its beats alone would make" with scenarios {
 }
 
 test "errors and warnings number the beats through the whole dance" with scenarios {
-  with_frames(dancer_at([10], 4, 30, 4), () => {
+  with_frames(film(steps([10], wide: 4), 30, 1, empty_count: 4), () => {
     expect run_command("in -s 30x1 -r 1 -b 0,1 --reach 1s --page 10x1000 -o out") == nobody_at(2)
 
-    write_file("in", frames_like("#..... #..... #.###. ...... ...... ......"))
+    write_file("in", sketch("#..... #..... #.###. ...... ...... ......"))
     summary = "dance: 3 rows of 1 beat, 12 mm tall, in 21x81 pixels\n"
     expect_warnings(
       "-s 6x1 -b 0,1,2 --page 10x1000",
@@ -594,14 +544,14 @@ test "errors and warnings number the beats through the whole dance" with scenari
 fn quick_beats(count: Int) -> Text { List.filled_by(count, at => "0.{at.zero_pad(6)}").join(",") }
 
 test "the numbers in the page's line have no commas" with scenarios {
-  with_frames(frames_like("#.. ... ..."), () => {
+  with_frames(sketch("#.. ... ..."), () => {
     options = "-s 3x1 -b {quick_beats(1000)} --bar 1 --page 10x10000"
     expect_page(options, "1000 rows of 1 beat, 10 mm tall, in 21x27000 pixels", 2700)
   })
 }
 
 test "a sheet that's too dense for a PNG is an error, and the old one stays" with scenarios {
-  with_frames(frames_like("#.. ... ..."), () => {
+  with_frames(sketch("#.. ... ..."), () => {
     write_file("out", "the old sheet")
     options = "-s 3x1 -b {quick_beats(2200)} --bar 2200 --gap 10000 --page 10x10"
     expect run_command("in -r 1 -o out {options}") == refused(
@@ -612,20 +562,9 @@ test "a sheet that's too dense for a PNG is an error, and the old one stays" wit
   })
 }
 
-// Draws a frame with a dancer who's a block of pixels.
-fn frame_with(dancer: Dancer, frame_width: Int, frame_height: Int) -> Text {
-  List
-    .filled_by(frame_width * frame_height, at => {
-      if dancer.covers(at % frame_width, at / frame_width) { "zzz" } else { "AAA" }
-    })
-    .join("")
-}
-
 // A short dancer takes four steps, with 22 lines of wall above.
-fn tall_hall() -> Text {
-  [2, 6, 10, 14]
-    .map(left => frame_with(Dancer { left, top: 22, wide: 3, tall: 6 }, 20, 30))
-    .join("")
+fn tall_hall() -> List<u8> {
+  film(steps([2, 6, 10, 14], wide: 3, top: 22, tall: 6), 20, 30)
 }
 
 const four_steps = "-s 20x30 -b 0,1,2,3"
@@ -661,8 +600,7 @@ test "a page's rows, its printed size and its line go by the trimmed rows" with 
 }
 
 test "a trim leaves the counts and the margins their size" with scenarios {
-  frames = [0, 1, 2].map(left => frame_with(Dancer { left, top: 200, wide: 1, tall: 30 }, 3, 240))
-  with_frames(frames.join(""), () => {
+  with_frames(film(steps([0, 1, 2], wide: 1, top: 200, tall: 30), 3, 240), () => {
     options = "-s 3x240 -b 0,2 --page 277x190 --trim 150"
     expect_page(options, "1 row of 2 beats, 189 mm tall, in 50x122 pixels", 643)
   })
@@ -670,21 +608,26 @@ test "a trim leaves the counts and the margins their size" with scenarios {
 
 test "the warnings count the lines that are trimmed too" with scenarios {
   // The top right corner flickers, in two frames that have no beat.
-  corner = ".........#" + ".".repeat(50)
-  frames = [
-    ".".repeat(60) + "##........".repeat(3),
-    corner + "...##.....".repeat(3),
-    ".".repeat(60) + "......##..".repeat(3),
-    corner + "..........".repeat(3),
-  ]
+  frames = sketch("""
+    .......... .........# .......... .........#
+    .......... .......... .......... ..........
+    .......... .......... .......... ..........
+    .......... .......... .......... ..........
+    .......... .......... .......... ..........
+    .......... .......... .......... ..........
+    ##........ ...##..... ......##.. ..........
+    ##........ ...##..... ......##.. ..........
+    ##........ ...##..... ......##.. ..........
+    .......... .......... .......... ..........
+    """)
 
-  with_frames(frames_like(frames.map(frame => frame + ".".repeat(10)).join("")), () => {
+  with_frames(frames, () => {
     expect run_command("in -s 10x10 -r 1 -b 0,2 --trim 4 -o out")
       == CommandResult { stderr: unsure_at(1, 100) }
     expect (saved_sheet().width, saved_sheet().height) == (40, 32)
 
     // Each pose fills all that's left of its frame.
-    write_file("in", frames_like("..# .## ... ... ..."))
+    write_file("in", sketch("..# .## ... ... ..."))
     expect_warnings("-s 1x3 -b 0 --trim 2", "")
     expect_warnings("-s 1x3 -b 1 --trim 1 --background 2,4", large_pose(1, 2, 3))
   })
@@ -692,9 +635,9 @@ test "the warnings count the lines that are trimmed too" with scenarios {
 
 test "by default, a speck is measured against the whole frame, and may be trimmed" with scenarios {
   bare = ".".repeat(30_000)
-  with_frames(frames_like(bare[2..] + "##" + bare + bare), () => {
+  with_frames(sketch(bare[2..] + "##" + bare + bare), () => {
     expect run_command("in -o out -s 300x100 -r 1 -b 0 --trim 99") == nobody_at(1)
-    write_file("in", frames_like("##" + bare[5..] + "###" + bare + bare))
+    write_file("in", sketch("##" + bare[5..] + "###" + bare + bare))
     expect_warnings("-s 300x100 -b 0 --trim 99", "")
     expect saved_sheet().height == 27
   })
@@ -719,22 +662,15 @@ test "a trim that would cut into a leap is an error, and the old sheet stays" wi
 
 test "a trim may touch the highest pose, and pass a leap that's on no beat" with scenarios {
   with_frames(film(crossing), () => {
-    expect sheet_for("-b 0,2,4 --trim 3").bytes == sheet_for("-b 0,2,4").bytes[3 * width * 3..]
-    expect sheet_for("-b 0,4 --trim 16").bytes == sheet_for("-b 0,4").bytes[3 * width * 16..]
+    expect sheet_for("-b 0,2,4 --trim 3").bytes == sheet_for("-b 0,2,4").bytes[3 * film_width * 3..]
+    expect sheet_for("-b 0,4 --trim 16").bytes == sheet_for("-b 0,4").bytes[3 * film_width * 16..]
   })
 }
 
-// Films frames of 8 by 8 that are drawn side by side, and then two of the empty stage. Each ! is
-// darker than the stage.
-fn film_strip(drawing: Str) -> Text {
-  lines = drawing.lines().map(line => line.words().list())
-  frames = List.filled_by(lines[0].size, frame => lines.map(line => line[frame]).join(""))
-  frames_like(frames.join("").replace("!", "!!!") + ".".repeat(2 * 64))
-}
-
-// The beat is on frame 2 of five. The error for a trim says how high the chosen frame's pose is.
+// The beat is on frame 2 of five, which are 8 by 8, and two of the empty stage follow. The error
+// for a trim says how high the chosen frame's pose is.
 fn expect_pose_at_line(top: Int, drawing: Str) {
-  with_frames(film_strip(drawing), () => {
+  with_frames(sketch(drawing) + sketch(".".repeat(2 * 8 * 8)), () => {
     expect run_command("in -s 8x8 -r 1 -b 2 --reach 1s --background 5,6 --trim 7 -o out")
       == cut_off_at(1, top)
   })
@@ -822,8 +758,8 @@ test "whatever fails, the sheet is the old one or the new one" with scenarios {
 data AnyDancer { left: u8, top: u8, wide: u8, tall: u8 }
 
 fn AnyDancer.on_stage(self) -> Dancer {
-  (left, top) = (Int(@left) % width, Int(@top) % height)
-  Dancer { left, top, wide: 1 + @wide % (width - left), tall: 1 + @tall % (height - top) }
+  (left, top) = (Int(@left) % film_width, Int(@top) % film_height)
+  Dancer { left, top, wide: 1 + @wide % (film_width - left), tall: 1 + @tall % (film_height - top) }
 }
 
 test "wherever the dancers stand, the last pose is whole, exact and at its own height" (
@@ -839,7 +775,7 @@ test "wherever the dancers stand, the last pose is whole, exact and at its own h
 
     // A faded pose is never this red, so these are the last pose's pixels.
     var found = List<(Int, Int)>()
-    for y in 0..height {
+    for y in 0..film_height {
       for x in 0..sheet.width {
         if sheet.pixel(x, y)[0] == dancer_color(3, 0, 0)[0] { found.push((x, y)) }
       }
@@ -921,14 +857,14 @@ test "by default, a dancer differs from the stage by more than 30" with scenario
 }
 
 test "by default, a frame may be 70 ms from its beat" with scenarios {
-  with_frames("AAA" + "zzz".repeat(200), () => {
+  with_frames(sketch("!" + ".".repeat(200)), () => {
     expect run_command("in -o out -s 1x1 -r 1000 -b 0.070") == one_pixel_saved()
     expect run_command("in -o out -s 1x1 -r 1000 -b 0.071") == nobody_at(1)
   })
 }
 
 test "by default, 2% of a pose may be hidden" with scenarios {
-  with_frames("AAA".repeat(200) + "zzz".repeat(300), () => {
+  with_frames(sketch("!".repeat(200) + ".".repeat(300)), () => {
     expect run_command("in -o out -s 100x1 -r 1 -b 0,1")
       == CommandResult { stderr: large_pose(1, 100, 100) }
     expect saved_sheet().width == 98 + 100 + 5  // That's the shift, the pose and the margin.
@@ -936,9 +872,9 @@ test "by default, 2% of a pose may be hidden" with scenarios {
 }
 
 test "by default, a speck is less than 1/10,000 of a frame" with scenarios {
-  with_frames("AAA".repeat(2) + "zzz".repeat(3 * 30_000 - 2), () => {
+  with_frames(sketch("!!".pad_end(3 * 30_000, '.')), () => {
     expect run_command("in -o out -s 300x100 -r 1 -b 0") == nobody_at(1)
-    write_file("in", "AAA".repeat(3) + "zzz".repeat(3 * 30_000 - 3))
+    write_file("in", sketch("!!!".pad_end(3 * 30_000, '.')))
     expect run_command("in -o out -s 300x100 -r 1 -b 0") == CommandResult {}
   })
 }
@@ -951,7 +887,7 @@ fn expect_too_fine(reach: Str) {
 
 test "a reach of one frame, as a calculator prints it, is refused for its last digits"
     with scenarios {
-  with_frames("AAAzzzzzz", () => expect_too_fine("0.0333333333s"))
+  with_frames(sketch("! . ."), () => expect_too_fine("0.0333333333s"))
 }
 
 type Billionths = Int where 0 <= it < 1_000_000_000
@@ -963,7 +899,7 @@ test "a reach in any unit is taken if it's whole microseconds, and if not the er
   (unit, nanos) = each(("ns", 1), ("us", 1000), ("ms", 1_000_000), ("s", 1_000_000_000))
   fraction = billionths - billionths % each(1, 1000, 1_000_000, 1_000_000_000)
   reach = "{whole}.{fraction.zero_pad(9)}{unit}"
-  with_frames("AAAzzzzzz", () => {
+  with_frames(sketch("! . ."), () => {
     if (i128(whole) * 1_000_000_000 + fraction) * nanos % 1_000_000_000_000 == 0 {
       expect run_command("in -o out -s 1x1 -r 1 -b 0 --reach {reach}") == one_pixel_saved()
     } else {
@@ -973,7 +909,7 @@ test "a reach in any unit is taken if it's whole microseconds, and if not the er
 }
 
 test "a reach or a beat of thousands of years does no harm, at any rate" with scenarios {
-  with_frames("AAAzzzzzz", () => {
+  with_frames(sketch("! . ."), () => {
     options = "in -o out -s 1x1 --reach 100000000h -r {each("1000000000000/1", "1/1000000000")}"
     expect run_command("{options} -b 0") == one_pixel_saved()
     expect run_command("{options} -b 0,100000000000")

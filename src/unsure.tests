@@ -1,16 +1,12 @@
 import random
 import system { FakeDisk }
 import ./clip { FrameSize }
+import ./drawn_clips { clip_of }
 
 with Fs, Disk, FileInfo, FileControl = FakeDisk.new()
 
 type Width = Int where 1 <= it <= 150
 type Length = Int where 1 <= it <= 300
-
-fn clip_of(frames: [List<u8>], size: FrameSize) -> Clip {
-  Fs.files["clip"] = frames.join([])
-  Clip.open("clip", size)
-}
 
 fn plain_count(frames: [List<u8>], stage: [u8], threshold: Int) -> Int {
   List.filled_by(stage.size / 3, pixel => 3 * pixel).count(red => {
