@@ -15,12 +15,36 @@ fn with_frames(frames: [u8], scene: fn()) {
   scenarios.run(main, autostart: false, files: [("in", frames)], scene)
 }
 
+// Runs the command on the frames in "in", and saves any sheet as "out".
+fn run_dance(options: Str, fps: Str = "1") -> CommandResult {
+  run_command("in -r {fps} -o out {options}")
+}
+
 fn saved_sheet() -> Picture {
   read_png(read_file_bytes("out") else panic("no sheet was saved"))
 }
 
+// Returns the sheet, from a run that has to print just these messages.
+fn sheet_for(options: Str, messages: Str = "", fps: Str = "1") -> Picture {
+  expect run_dance(options, fps) == saved(messages)
+  saved_sheet()
+}
+
+fn saved(messages: Str = "") -> CommandResult { CommandResult { stderr: messages } }
+
 fn refused(message: Str) -> CommandResult {
   CommandResult { exit_code: 1, stderr: "dance: {message}\n" }
+}
+
+fn nobody_at(beat: Int) -> CommandResult {
+  refused(
+    "nobody stands out from the background at beat {beat}. Try a lower --threshold, or "
+      + "--background with a period when that spot is empty"
+  )
+}
+
+fn cut_off_at(beat: Int, room: Int) -> CommandResult {
+  refused("--trim would cut off the pose at beat {beat}. The most that can be trimmed is {room}")
 }
 
 fn unsure_at(area: Int, frame_area: Int) -> Text {
@@ -33,16 +57,19 @@ fn large_pose(beat: Int, area: Int, frame_area: Int) -> Text {
     + "light and the camera stayed the same\n"
 }
 
-// Runs the command on "in", at one frame a second, and returns the sheet.
-fn sheet_for(options: Str, warnings: Str = "") -> Picture {
-  expect run_command("in -s 60x30 -r 1 -o out {options}") == CommandResult { stderr: warnings }
-  saved_sheet()
+// Expects a wrong command line, with a message that names the option.
+fn expect_wrong_value(option: Str, value: Str) {
+  with_frames(film(crossing), () => {
+    outcome = run_dance("-s 60x30 -b 0 {option} '{value}'")
+    expect outcome.exit_code == 2 and outcome.stderr.contains(option)
+    expect read_file_bytes("out") is none
+  })
 }
 
 test "a dancer who keeps moving leaves no trace in the background" with scenarios {
   with_frames(film(crossing), () => {
     frame_bytes = 3 * film_width * film_height
-    expect sheet_for("-b 2").bytes[..frame_bytes]
+    expect sheet_for("-s 60x30 -b 2").bytes[..frame_bytes]
       == film(crossing)[2 * frame_bytes..3 * frame_bytes]
   })
 }
@@ -63,7 +90,7 @@ fn expect_dancer(sheet: Picture, frame: Int, dancer: Dancer?, shift: Int, opacit
 
 test "poses that are apart stay in place, and all but the last are faded" with scenarios {
   with_frames(film(crossing), () => {
-    sheet = sheet_for("-b 0.1,1.9,3.6")
+    sheet = sheet_for("-s 60x30 -b 0.1,1.9,3.6")
     expect sheet.width == film_width
     expect_dancer(sheet, 0, crossing[0], 0, 112)
     expect_dancer(sheet, 2, crossing[2], 0, 208)
@@ -74,18 +101,18 @@ test "poses that are apart stay in place, and all but the last are faded" with s
 
 test "a leap on the spot is shifted sideways, and keeps its height" with scenarios {
   with_frames(film(on_the_spot), () => {
-    sheet = sheet_for("-b 0,1 --overlap 0")
+    sheet = sheet_for("-s 60x30 -b 0,1 --overlap 0")
     expect_dancer(sheet, 0, on_the_spot[0], 0, 112)
     expect_dancer(sheet, 1, on_the_spot[1], 20, 256)
 
-    leftward = sheet_for("-b 0,1 --overlap 0 --order right-to-left")
+    leftward = sheet_for("-s 60x30 -b 0,1 --overlap 0 --order right-to-left")
     expect_dancer(leftward, 1, on_the_spot[1], -20, 256)
   })
 }
 
 test "two beats that fall on one frame both appear" with scenarios {
   with_frames(film(on_the_spot), () => {
-    sheet = sheet_for("-b 0,0.1 --overlap 0")
+    sheet = sheet_for("-s 60x30 -b 0,0.1 --overlap 0")
     expect_dancer(sheet, 0, on_the_spot[0], 0, 112)
     expect_dancer(sheet, 0, on_the_spot[0], 20, 256)
   })
@@ -108,27 +135,18 @@ fn expect_counts(sheet: Picture, counts: [(Str, Int)]) {
 
 test "each count is beneath its pose, whichever way the dancers travel" with scenarios {
   with_frames(film(crossing), () => {
-    expect_counts(sheet_for("-b 0,2,4"), [("1", 6), ("2", 30), ("3", 54)])
+    expect_counts(sheet_for("-s 60x30 -b 0,2,4"), [("1", 6), ("2", 30), ("3", 54)])
     write_file("in", film(crossing.reversed()))
-    expect_counts(sheet_for("-b 0,2,4 -c 5,&,6"), [("5", 54), ("&", 30), ("6", 6)])
+    expect_counts(sheet_for("-s 60x30 -b 0,2,4 -c 5,&,6"), [("5", 54), ("&", 30), ("6", 6)])
   })
 }
 
 test "the counts start again in each bar, unless they're given" with scenarios {
   with_frames(film(crossing), () => {
-    expect_counts(sheet_for("-b 0,2,4 --bar 2"), [("1", 6), ("2", 30), ("1", 54)])
-    expect_counts(sheet_for("-b 0,2,4 --bar 1"), [("1", 6), ("1", 30), ("1", 54)])
-    expect_counts(sheet_for("-b 0,2,4 --bar 2 -c 5,&,6"), [("5", 6), ("&", 30), ("6", 54)])
-    expect sheet_for("-b 0,2,4 --bar {Int.max_value()}") == sheet_for("-b 0,2,4")
-  })
-}
-
-// Expects a wrong command line, with a message that names the option.
-fn expect_wrong_value(option: Str, value: Str) {
-  with_frames(film(crossing), () => {
-    outcome = run_command("in -s 60x30 -r 1 -o out -b 0 {option} '{value}'")
-    expect outcome.exit_code == 2 and outcome.stderr.contains(option)
-    expect read_file_bytes("out") is none
+    expect_counts(sheet_for("-s 60x30 -b 0,2,4 --bar 2"), [("1", 6), ("2", 30), ("1", 54)])
+    expect_counts(sheet_for("-s 60x30 -b 0,2,4 --bar 1"), [("1", 6), ("1", 30), ("1", 54)])
+    expect_counts(sheet_for("-s 60x30 -b 0,2,4 --bar 2 -c 5,&,6"), [("5", 6), ("&", 30), ("6", 54)])
+    expect sheet_for("-s 60x30 -b 0,2,4 --bar {Int.max_value()}") == sheet_for("-s 60x30 -b 0,2,4")
   })
 }
 
@@ -163,14 +181,14 @@ test "a page is two whole numbers of millimeters, from 10 to 10000" with scenari
 test "a gap leaves just that many columns clear" with scenarios {
   with_frames(sketch("#".repeat(30) + ".".repeat(60)), () => {
     gap = each(0, 1, 10_000)
-    expect_warnings("-s 30x1 -b 0,0.1 --overlap 99 --gap {gap}", large_pose(1, 30, 30))
-    expect saved_sheet().width == 30 + gap + 30 + 5  // The margin is 5.
+    sheet = sheet_for("-s 30x1 -b 0,0.1 --overlap 99 --gap {gap}", large_pose(1, 30, 30))
+    expect sheet.width == 30 + gap + 30 + 5  // The margin is 5.
   })
 }
 
 test "a bracket shows which dancers a count belongs to" with scenarios {
   with_frames(film(on_the_spot), () => {
-    sheet = sheet_for("-b 0,1 --overlap 0")
+    sheet = sheet_for("-s 60x30 -b 0,1 --overlap 0")
     rows = List.filled_by(5, y => {
       List
         .filled_by(film_width, x => if sheet.pixel(x, film_height + y)[0] < 255 {
@@ -194,47 +212,37 @@ test "a bracket shows which dancers a count belongs to" with scenarios {
 test "counts that are wider than their poses don't collide, and aren't cut off" with scenarios {
   with_frames(film(crossing), () => {
     // Each label is 22 wide. The first starts 5 left of the frame, and the margin is 5 more.
-    expect_counts(sheet_for("-b 0,1,2 -c 10,11,12"), [("10", 16), ("11", 46), ("12", 76)])
+    expect_counts(sheet_for("-s 60x30 -b 0,1,2 -c 10,11,12"), [("10", 16), ("11", 46), ("12", 76)])
   })
 }
 
 test "an empty frame isn't picked for being still" with scenarios {
   with_frames(film(on_the_spot), () => {
-    expect_dancer(sheet_for("-b 2 --reach 1s"), 1, on_the_spot[1], 0, 256)
+    expect_dancer(sheet_for("-s 60x30 -b 2 --reach 1s"), 1, on_the_spot[1], 0, 256)
   })
 }
 
 test "a dancer who stays put needs a period when the stage is empty" with scenarios {
   dancer = on_the_spot[0]
   with_frames(film([dancer, dancer, dancer, none, none]), () => {
-    expect run_command("in -s 60x30 -r 1 -o out -b 1").exit_code == 1
-    expect_dancer(sheet_for("-b 1 --background 2,5"), 1, dancer, 0, 256)
-    expect run_command("in -s 60x30 -r 1 -o out -b 1 --background 3,6")
+    expect run_dance("-s 60x30 -b 1").exit_code == 1
+    expect_dancer(sheet_for("-s 60x30 -b 1 --background 2,5"), 1, dancer, 0, 256)
+    expect run_dance("-s 60x30 -b 1 --background 3,6")
       == refused("--background goes past the end of the clip")
-    expect run_command("in -s 60x30 -r 1 -o out -b 1 --background 3").exit_code == 2
+    expect run_dance("-s 60x30 -b 1 --background 3").exit_code == 2
   })
 }
 
-// A clip of one pixel at 30 frames a second.
-const one_pixel = "in -s 1x1 -r 30 --reach 0s -o out"
-
-// In such a clip, any pose is the whole frame.
-fn one_pixel_saved() -> CommandResult { CommandResult { stderr: large_pose(1, 1, 1) } }
+const one_pixel = "-s 1x1 --reach 0s"
 
 fn expect_pixel(options: Str, mark: Str) {
-  expect run_command("{one_pixel} {options}") == one_pixel_saved()
-  sheet = saved_sheet()
+  sheet = sheet_for("{one_pixel} {options}", large_pose(1, 1, 1), fps: "30")
   expect sheet.pixel(sheet.width / 2, 0)[..] == sketch(mark)
 }
 
-fn nobody_at(beat: Int) -> CommandResult {
-  refused(
-    "nobody stands out from the background at beat {beat}. Try a lower --threshold, or "
-      + "--background with a period when that spot is empty"
-  )
+fn expect_nobody(options: Str) {
+  expect run_dance("{one_pixel} {options}", fps: "30") == nobody_at(1)
 }
-
-fn expect_nobody(options: Str) { expect run_command("{one_pixel} {options}") == nobody_at(1) }
 
 // The spot is clear in 8 frames of every 15.
 fn minute_of_linked_arms() -> List<u8> { sketch("!!!!!!!........".repeat(120)) }
@@ -294,15 +302,11 @@ test "red, green and blue each have their own exact median" with scenarios {
 
 test "a beat that can't be shown is an error, and nothing is saved" with scenarios {
   with_frames(film(on_the_spot), () => {
-    expect run_command("in -s 60x30 -r 1 -o out -b 0,5.1")
-      == refused("beat 2 comes after the clip's 5 frames")
-    expect run_command("in -s 60x30 -r 1 -o out -b 0,1,3,4") == refused(
-      "nobody stands out from the background at beat 3. Try a lower --threshold, or --background "
-        + "with a period when that spot is empty"
-    )
+    expect run_dance("-s 60x30 -b 0,5.1") == refused("beat 2 comes after the clip's 5 frames")
+    expect run_dance("-s 60x30 -b 0,1,3,4") == nobody_at(3)
 
     for options in ["-b 1,0", "-b 0,1 -c 1", "-b 1 --overlap 100", "-b 1 --reach=-1s", ""] {
-      expect run_command("in -s 60x30 -r 1 -o out {options}").exit_code == 2
+      expect run_dance("-s 60x30 {options}").exit_code == 2
     }
 
     expect read_file_bytes("out") is none
@@ -311,17 +315,16 @@ test "a beat that can't be shown is an error, and nothing is saved" with scenari
 
 test "an option that's given twice is refused, so that no beat is lost" with scenarios {
   with_frames(film(crossing), () => {
-    expect run_command("in -s 60x30 -r 1 -o out -b 0,1 -b 3,4")
+    expect run_dance("-s 60x30 -b 0,1 -b 3,4")
       == CommandResult { exit_code: 2, stderr: "dance: --beats was given twice (see --help)\n" }
-    expect run_command("in -s 60x30 -r 1 -o out -b 0 --background 0,1 --background 3,4").exit_code
-      == 2
+    expect run_dance("-s 60x30 -b 0 --background 0,1 --background 3,4").exit_code == 2
     expect read_file_bytes("out") is none
   })
 }
 
 test "a blank beat is refused, so that no later count moves" with scenarios {
   with_frames(film(crossing), () => {
-    outcome = run_command("in -s 60x30 -r 1 -o out -b '{each("1,,2", "0, ,2")}'")
+    outcome = run_dance("-s 60x30 -b '{each("1,,2", "0, ,2")}'")
     expect outcome.exit_code == 2 and outcome.stderr.contains("--beats")
     expect read_file_bytes("out") is none
   })
@@ -333,19 +336,20 @@ test "a blank in the background's period is refused" with scenarios {
 
 test "the beats may have blank lines, and one comma after the last" with scenarios {
   with_frames(film(crossing), () => {
-    expect sheet_for("-b '0,\n\n1 , 2,\n' --counts 1,2,3") == sheet_for("-b 0,1,2")
+    expect sheet_for("-s 60x30 -b '0,\n\n1 , 2,\n' --counts 1,2,3")
+      == sheet_for("-s 60x30 -b 0,1,2")
   })
 }
 
 test "lists that begin with a byte-order mark make the same sheet" with scenarios {
   with_frames(sketch("#... .#.. .... ...."), () => {
-    options = "in -o out -s 4x1 -r 1 --reach 0s"
-    expect run_command("{options} -b 0,1 --counts '1,&' --background 2,3") == CommandResult {}
+    options = "-s 4x1 --reach 0s"
+    expect run_dance("{options} -b 0,1 --counts '1,&' --background 2,3") == saved()
     unmarked = read_file_bytes("out")
 
     write_file("out", "the old sheet")
     lists = "-b '\u{feff}0\r\n1\r\n' --counts '\u{feff}1,&' --background '\u{feff}2,3'"
-    expect run_command("{options} {lists}") == CommandResult {}
+    expect run_dance("{options} {lists}") == saved()
     expect read_file_bytes("out") == unmarked
   })
 }
@@ -363,113 +367,107 @@ test "a list is read as an editor saved it, and a mark anywhere but its start is
 ) with scenarios {
   (option, list) = each(("-b", "0,1.5"), ("-b 0,1 -c", "1,&"), ("-b 0 --background", "2,3"))
   with_frames(sketch("#... .#.. .#.. .... .... ...."), () => {
-    options = "in -o out -s 4x1 -r 1 {option}"
-    typed = run_command("{options} '{list}'")
+    options = "-s 4x1 {option}"
+    typed = run_dance("{options} '{list}'")
     expect typed.exit_code == 0
     sheet = read_file_bytes("out")
 
     write_file("out", "the old sheet")
-    saved = each("", "\u{feff}") + list + ending.characters
-    expect run_command("{options} '{saved}'") == typed
+    in_a_file = each("", "\u{feff}") + list + ending.characters
+    expect run_dance("{options} '{in_a_file}'") == typed
     expect read_file_bytes("out") == sheet
 
     // The mark goes after at least one character, which may be the first mark.
-    var characters = saved.char_list()
+    var characters = in_a_file.char_list()
     characters.insert(1 + position % characters.size, '\u{feff}')
     spoiled = characters.map(character => "{character}").join("")
-    expect run_command("{options} '{spoiled}'").exit_code == 2
+    expect run_dance("{options} '{spoiled}'").exit_code == 2
   })
 }
 
 test "a frame rate may have as many digits as a calculator prints" with scenarios {
   with_frames(sketch("!".repeat(60) + ".".repeat(1000)), () => {
-    options = "in -o out -s 1x1 --reach 0s -r {each("29.97002997", "29.97002997002997")}"
-    expect run_command("{options} -b 1.985") == one_pixel_saved()
-    expect run_command("{options} -b 1.986") == nobody_at(1)
+    fps = each("29.97002997", "29.97002997002997")
+    expect run_dance("-s 1x1 --reach 0s -b 1.985", fps) == saved(large_pose(1, 1, 1))
+    expect run_dance("-s 1x1 --reach 0s -b 1.986", fps) == nobody_at(1)
   })
 }
 
 test "a file that isn't whole frames is refused" with scenarios {
   with_frames(film(crossing), () => {
     write_file("empty", "")
-    expect run_command("in -s 61x30 -r 1 -b 0 -o out")
+    expect run_dance("-s 61x30 -b 0")
       == refused("27000 bytes aren't a whole number of 61x30 RGB frames, so check --size")
     expect run_command("empty -s 60x30 -r 1 -b 0 -o out") == refused("the file of frames is empty")
     expect run_command("x -s 60x30 -r 1 -b 0 -o out") == refused("\"x\": no such file or folder")
-    expect run_command("in -s 60 -r 1 -b 0 -o out").exit_code == 2
+    expect run_dance("-s 60 -b 0").exit_code == 2
     expect read_file_bytes("out") is none
   })
 }
 
-// Expects a sheet with exactly these warnings, at one frame a second.
-fn expect_warnings(options: Str, warnings: Str) {
-  expect run_command("in -r 1 --reach 0s -o out {options}") == CommandResult { stderr: warnings }
-}
-
 test "a pixel is unsure if it differs in half of the frames, and not in fewer" with scenarios {
   with_frames(sketch("#... #... .... ...."), () => {
-    expect_warnings("-s 4x1 -b 0", unsure_at(1, 4))
+    expect run_dance("-s 4x1 -b 0") == saved(unsure_at(1, 4))
     write_file("in", sketch("#... #... .... .... ...."))
-    expect_warnings("-s 4x1 -b 0", "")
+    expect run_dance("-s 4x1 -b 0") == saved()
   })
 }
 
 test "any channel makes a pixel unsure, but only in the background's frames" with scenarios {
   period = "rr=+.... gg...... b.=+.... ........"
   with_frames(sketch("....#... {period}" + " ........".repeat(4)), () => {
-    expect_warnings("-s 8x1 -b 0 --background 1,4", unsure_at(3, 8))
-    expect_warnings("-s 8x1 -b 0 --background 1,4 --threshold 29", unsure_at(4, 8))
-    expect_warnings("-s 8x1 -b 0", "")
+    expect run_dance("-s 8x1 -b 0 --background 1,4") == saved(unsure_at(3, 8))
+    expect run_dance("-s 8x1 -b 0 --background 1,4 --threshold 29") == saved(unsure_at(4, 8))
+    expect run_dance("-s 8x1 -b 0") == saved()
   })
 }
 
 test "one unsure pixel in a thousand isn't warned about, and more are" with scenarios {
   with_frames(sketch("##" + ".".repeat(1998)), () => {
-    expect_warnings("-s 40x25 -b 0", unsure_at(2, 1000))
+    expect run_dance("-s 40x25 -b 0") == saved(unsure_at(2, 1000))
     write_file("in", sketch("#" + ".".repeat(1999)))
-    expect_warnings("-s 40x25 -b 0", "")
+    expect run_dance("-s 40x25 -b 0") == saved()
     write_file("in", sketch("#" + ".".repeat(1997)))
-    expect_warnings("-s 37x27 -b 0", unsure_at(1, 999))
+    expect run_dance("-s 37x27 -b 0") == saved(unsure_at(1, 999))
   })
 }
 
 test "a speck is unsure too, and the background's warning comes first" with scenarios {
   with_frames(sketch("###..#.. ........"), () => {
-    expect_warnings("-s 8x1 -b 0 --speck 2", unsure_at(4, 8) + large_pose(1, 3, 8))
+    expect run_dance("-s 8x1 -b 0 --speck 2") == saved(unsure_at(4, 8) + large_pose(1, 3, 8))
   })
 }
 
 test "only the first pose with more than a third of a frame is warned about" with scenarios {
   with_frames(sketch("##.... ..###. ######" + " ......".repeat(4)), () => {
-    expect_warnings("-s 6x1 -b 0,1,2", large_pose(2, 3, 6))
-    expect_warnings("-s 6x1 -b 0", "")
+    expect run_dance("-s 6x1 -b 0,1,2") == saved(large_pose(2, 3, 6))
+    expect run_dance("-s 6x1 -b 0") == saved()
   })
 }
 
 test "a pose is measured as it's pasted, without its specks and with its pinholes" with scenarios {
   with_frames(sketch("##.##....... ####...#...." + " ............".repeat(3)), () => {
-    expect_warnings("-s 12x1 -b 0,1 --speck 0", large_pose(2, 5, 12))
-    expect_warnings("-s 12x1 -b 0 --speck 2", large_pose(1, 5, 12))
-    expect_warnings("-s 12x1 -b 1 --speck 2", "")
+    expect run_dance("-s 12x1 -b 0,1 --speck 0") == saved(large_pose(2, 5, 12))
+    expect run_dance("-s 12x1 -b 0 --speck 2") == saved(large_pose(1, 5, 12))
+    expect run_dance("-s 12x1 -b 1 --speck 2") == saved()
   })
 }
 
 test "a run that fails prints only its error" with scenarios {
   with_frames(sketch("##.. #... .... ...."), () => {
-    expect_warnings("-s 4x1 -b 0", unsure_at(1, 4) + large_pose(1, 2, 4))
-    expect run_command("in -s 4x1 -r 1 -b 0,3 -o out") == nobody_at(2)
+    expect run_dance("-s 4x1 -b 0") == saved(unsure_at(1, 4) + large_pose(1, 2, 4))
+    expect run_dance("-s 4x1 -b 0,3") == nobody_at(2)
     expect run_command("in -s 4x1 -r 1 -b 0 -o no/out")
       == refused("\"no/out\": no such file or folder")
 
     write_file("in", sketch("#... #... .... ...."))
-    expect run_command("in -s 4x1 -r 1 -b 0,3 --reach 0s -o out") == nobody_at(2)
+    expect run_dance("-s 4x1 -b 0,3 --reach 0s") == nobody_at(2)
   })
 }
 
 // Expects only this line on standard error, and a sheet that states so many pixels a meter.
 fn expect_page(options: Str, summary: Str, density: Int) {
-  expect run_command("in -r 1 -o out {options}") == CommandResult { stderr: "dance: {summary}\n" }
-  expect saved_sheet().density == density
+  expect sheet_for(options, "dance: {summary}\n").density == density
 }
 
 test "a page gets the rows that print largest, with no bar split" with scenarios {
@@ -518,23 +516,21 @@ test "every row reads the way that the whole dance travels, and starts from that
 test "each row is the sheet that its beats alone would make" with scenarios {
   with_frames(film(crossing + crossing), () => {
     options = "--order left-to-right --reach 0s --bar 3"
-    rows = [sheet_for("-b 0,2,4 {options}"), sheet_for("-b 5,7,9 {options}")]
+    rows = [sheet_for("-s 60x30 -b 0,2,4 {options}"), sheet_for("-s 60x30 -b 5,7,9 {options}")]
     summary = "dance: 2 rows of 3 beats, 93 mm tall, in 60x112 pixels\n"
-    expect sheet_for("-b 0,2,4,5,7,9 {options} --page 100x1000", summary).bytes
+    expect sheet_for("-s 60x30 -b 0,2,4,5,7,9 {options} --page 100x1000", summary).bytes
       == rows[0].bytes + rows[1].bytes
   })
 }
 
 test "errors and warnings number the beats through the whole dance" with scenarios {
   with_frames(film(steps([10], wide: 4), 30, 1, empty_count: 4), () => {
-    expect run_command("in -s 30x1 -r 1 -b 0,1 --reach 1s --page 10x1000 -o out") == nobody_at(2)
+    expect run_dance("-s 30x1 -b 0,1 --reach 1s --page 10x1000") == nobody_at(2)
 
     write_file("in", sketch("#..... #..... #.###. ...... ...... ......"))
     summary = "dance: 3 rows of 1 beat, 12 mm tall, in 21x81 pixels\n"
-    expect_warnings(
-      "-s 6x1 -b 0,1,2 --page 10x1000",
-      summary + unsure_at(1, 6) + large_pose(3, 4, 6),
-    )
+    expect run_dance("-s 6x1 -b 0,1,2 --page 10x1000")
+      == saved(summary + unsure_at(1, 6) + large_pose(3, 4, 6))
     expect run_command("in -s 6x1 -r 1 -b 0 --page 10x1000 -o no/out")
       == refused("\"no/out\": no such file or folder")
   })
@@ -554,7 +550,7 @@ test "a sheet that's too dense for a PNG is an error, and the old one stays" wit
   with_frames(sketch("#.. ... ..."), () => {
     write_file("out", "the old sheet")
     options = "-s 3x1 -b {quick_beats(2200)} --bar 2200 --gap 10000 --page 10x10"
-    expect run_command("in -r 1 -o out {options}") == refused(
+    expect run_dance("{options}") == refused(
       "the sheet would need 2199223600 pixels a meter to fit --page, which is too many for a PNG"
     )
 
@@ -571,19 +567,18 @@ const four_steps = "-s 20x30 -b 0,1,2,3"
 
 test "a trim leaves lines off the top, and changes nothing else" with scenarios {
   with_frames(tall_hall(), () => {
-    expect_warnings(four_steps, "")
-    whole = saved_sheet()
-    expect run_command("in -r 1 -o out {four_steps} --trim 18") == CommandResult {}
-    expect saved_sheet() == Picture { width: 78, height: 38, bytes: whole.bytes[3 * 78 * 18..] }
+    whole = sheet_for(four_steps)
+    expect sheet_for("{four_steps} --trim 18")
+      == Picture { width: 78, height: 38, bytes: whole.bytes[3 * 78 * 18..] }
   })
 }
 
 test "a trim of 0 is the same as none, byte for byte" with scenarios {
   with_frames(tall_hall(), () => {
-    command = "in -r 1 -o out {four_steps} {each("", "--page 100x100")}"
-    (outcome, sheet) = (run_command(command), read_file_bytes("out"))
+    options = "{four_steps} {each("", "--page 100x100")}"
+    (outcome, sheet) = (run_dance(options), read_file_bytes("out"))
     write_file("out", "the old sheet")
-    expect run_command("{command} --trim 0") == outcome
+    expect run_dance("{options} --trim 0") == outcome
     expect read_file_bytes("out") == sheet
   })
 }
@@ -622,24 +617,22 @@ test "the warnings count the lines that are trimmed too" with scenarios {
     """)
 
   with_frames(frames, () => {
-    expect run_command("in -s 10x10 -r 1 -b 0,2 --trim 4 -o out")
-      == CommandResult { stderr: unsure_at(1, 100) }
-    expect (saved_sheet().width, saved_sheet().height) == (40, 32)
+    sheet = sheet_for("-s 10x10 -b 0,2 --trim 4", unsure_at(1, 100))
+    expect (sheet.width, sheet.height) == (40, 32)
 
     // Each pose fills all that's left of its frame.
     write_file("in", sketch("..# .## ... ... ..."))
-    expect_warnings("-s 1x3 -b 0 --trim 2", "")
-    expect_warnings("-s 1x3 -b 1 --trim 1 --background 2,4", large_pose(1, 2, 3))
+    expect run_dance("-s 1x3 -b 0 --trim 2") == saved()
+    expect run_dance("-s 1x3 -b 1 --trim 1 --background 2,4") == saved(large_pose(1, 2, 3))
   })
 }
 
 test "by default, a speck is measured against the whole frame, and may be trimmed" with scenarios {
   bare = ".".repeat(30_000)
   with_frames(sketch(bare[2..] + "##" + bare + bare), () => {
-    expect run_command("in -o out -s 300x100 -r 1 -b 0 --trim 99") == nobody_at(1)
+    expect run_dance("-s 300x100 -b 0 --trim 99") == nobody_at(1)
     write_file("in", sketch("##" + bare[5..] + "###" + bare + bare))
-    expect_warnings("-s 300x100 -b 0 --trim 99", "")
-    expect saved_sheet().height == 27
+    expect sheet_for("-s 300x100 -b 0 --trim 99").height == 27
   })
 }
 
@@ -647,23 +640,21 @@ test "a trim is a whole number, from 0 to one less than the frame's height" with
   expect_wrong_value("--trim", each("-1", "30", "31", "{Int.max_value()}", "1.5", "10%", ""))
 }
 
-fn cut_off_at(beat: Int, room: Int) -> CommandResult {
-  refused("--trim would cut off the pose at beat {beat}. The most that can be trimmed is {room}")
-}
-
 test "a trim that would cut into a leap is an error, and the old sheet stays" with scenarios {
   with_frames(film(crossing), () => {
     write_file("out", "the old sheet")
     options = "-b 0,2,4 {each("", "--page 10x1000")} --trim {each(4, 17, 29)}"
-    expect run_command("in -s 60x30 -r 1 -o out {options}") == cut_off_at(2, 3)
+    expect run_dance("-s 60x30 {options}") == cut_off_at(2, 3)
     expect read_file_bytes("out") == "the old sheet".bytes
   })
 }
 
 test "a trim may touch the highest pose, and pass a leap that's on no beat" with scenarios {
   with_frames(film(crossing), () => {
-    expect sheet_for("-b 0,2,4 --trim 3").bytes == sheet_for("-b 0,2,4").bytes[3 * film_width * 3..]
-    expect sheet_for("-b 0,4 --trim 16").bytes == sheet_for("-b 0,4").bytes[3 * film_width * 16..]
+    expect sheet_for("-s 60x30 -b 0,2,4 --trim 3").bytes
+      == sheet_for("-s 60x30 -b 0,2,4").bytes[3 * film_width * 3..]
+    expect sheet_for("-s 60x30 -b 0,4 --trim 16").bytes
+      == sheet_for("-s 60x30 -b 0,4").bytes[3 * film_width * 16..]
   })
 }
 
@@ -671,8 +662,7 @@ test "a trim may touch the highest pose, and pass a leap that's on no beat" with
 // for a trim says how high the chosen frame's pose is.
 fn expect_pose_at_line(top: Int, drawing: Str) {
   with_frames(sketch(drawing) + sketch(".".repeat(2 * 8 * 8)), () => {
-    expect run_command("in -s 8x8 -r 1 -b 2 --reach 1s --background 5,6 --trim 7 -o out")
-      == cut_off_at(1, top)
+    expect run_dance("-s 8x8 -b 2 --reach 1s --background 5,6 --trim 7") == cut_off_at(1, top)
   })
 }
 
@@ -771,7 +761,7 @@ test "wherever the dancers stand, the last pose is whole, exact and at its own h
   with_frames(film(frames), () => {
     areas = dancers.map(dancer => dancer.on_stage().wide * dancer.on_stage().tall)
     warning = areas.find_where(area => area > 600).map(at => large_pose(at + 1, areas[at], 1800))
-    sheet = sheet_for("-b 1,2,3 --background 0,0.1 --overlap {overlap}", warning else "")
+    sheet = sheet_for("-s 60x30 -b 1,2,3 --background 0,0.1 --overlap {overlap}", warning else "")
 
     // A faded pose is never this red, so these are the last pose's pixels.
     var found = List<(Int, Int)>()
@@ -806,7 +796,7 @@ fn expect_plain_result(job: Job) {
       return
     }
 
-    expect outcome == CommandResult { stderr: expected.summary + expected.warnings }
+    expect outcome == saved(expected.summary + expected.warnings)
     expect saved_sheet() == expected.sheet
   })
 }
@@ -852,35 +842,34 @@ test "by default, a dancer differs from the stage by more than 30" with scenario
   with_frames([130, 70, 130, 100, 100, 100, 100, 100, 100], () => {
     expect_nobody("-b 0")
     write_file("in", [100, 100, 131, 100, 100, 100, 100, 100, 100])
-    expect run_command("in -o out -s 1x1 -r 1 -b 0") == one_pixel_saved()
+    expect run_dance("-s 1x1 -b 0") == saved(large_pose(1, 1, 1))
   })
 }
 
 test "by default, a frame may be 70 ms from its beat" with scenarios {
   with_frames(sketch("!" + ".".repeat(200)), () => {
-    expect run_command("in -o out -s 1x1 -r 1000 -b 0.070") == one_pixel_saved()
-    expect run_command("in -o out -s 1x1 -r 1000 -b 0.071") == nobody_at(1)
+    expect run_dance("-s 1x1 -b 0.070", fps: "1000") == saved(large_pose(1, 1, 1))
+    expect run_dance("-s 1x1 -b 0.071", fps: "1000") == nobody_at(1)
   })
 }
 
 test "by default, 2% of a pose may be hidden" with scenarios {
   with_frames(sketch("!".repeat(200) + ".".repeat(300)), () => {
-    expect run_command("in -o out -s 100x1 -r 1 -b 0,1")
-      == CommandResult { stderr: large_pose(1, 100, 100) }
-    expect saved_sheet().width == 98 + 100 + 5  // That's the shift, the pose and the margin.
+    sheet = sheet_for("-s 100x1 -b 0,1", large_pose(1, 100, 100))
+    expect sheet.width == 98 + 100 + 5  // That's the shift, the pose and the margin.
   })
 }
 
 test "by default, a speck is less than 1/10,000 of a frame" with scenarios {
   with_frames(sketch("!!".pad_end(3 * 30_000, '.')), () => {
-    expect run_command("in -o out -s 300x100 -r 1 -b 0") == nobody_at(1)
+    expect run_dance("-s 300x100 -b 0") == nobody_at(1)
     write_file("in", sketch("!!!".pad_end(3 * 30_000, '.')))
-    expect run_command("in -o out -s 300x100 -r 1 -b 0") == CommandResult {}
+    expect run_dance("-s 300x100 -b 0") == saved()
   })
 }
 
 fn expect_too_fine(reach: Str) {
-  outcome = run_command("in -o out -s 1x1 -r 1 -b 0 --reach {reach}")
+  outcome = run_dance("-s 1x1 -b 0 --reach {reach}")
   expect outcome.exit_code == 2 and outcome.stderr.starts_with("dance: --reach ")
   expect outcome.stderr.contains("must be in whole microseconds")
 }
@@ -901,7 +890,7 @@ test "a reach in any unit is taken if it's whole microseconds, and if not the er
   reach = "{whole}.{fraction.zero_pad(9)}{unit}"
   with_frames(sketch("! . ."), () => {
     if (i128(whole) * 1_000_000_000 + fraction) * nanos % 1_000_000_000_000 == 0 {
-      expect run_command("in -o out -s 1x1 -r 1 -b 0 --reach {reach}") == one_pixel_saved()
+      expect run_dance("-s 1x1 -b 0 --reach {reach}") == saved(large_pose(1, 1, 1))
     } else {
       expect_too_fine(reach)
     }
@@ -910,9 +899,9 @@ test "a reach in any unit is taken if it's whole microseconds, and if not the er
 
 test "a reach or a beat of thousands of years does no harm, at any rate" with scenarios {
   with_frames(sketch("! . ."), () => {
-    options = "in -o out -s 1x1 --reach 100000000h -r {each("1000000000000/1", "1/1000000000")}"
-    expect run_command("{options} -b 0") == one_pixel_saved()
-    expect run_command("{options} -b 0,100000000000")
+    (options, fps) = ("-s 1x1 --reach 100000000h", each("1000000000000/1", "1/1000000000"))
+    expect run_dance("{options} -b 0", fps) == saved(large_pose(1, 1, 1))
+    expect run_dance("{options} -b 0,100000000000", fps)
       == refused("beat 2 comes after the clip's 3 frames")
   })
 }
