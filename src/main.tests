@@ -4,61 +4,58 @@ import server/scenarios {
 }
 import ./drawn_clips {
   Dancer, crossing, dancer_color, film, film_height, film_width, on_the_spot, sketch, stage_color,
-  steps,
 }
-import ./drawn_jobs { any_job, any_teaching_job, any_trimmed_job, options_for }
 import ./lettering
-import ./plain_sheet { Job }
 import ./png_reader { Picture, read_png }
 
-fn with_frames(frames: [u8], scene: fn()) {
+pub fn with_frames(frames: [u8], scene: fn()) {
   scenarios.run(main, autostart: false, files: [("in", frames)], scene)
 }
 
 // Runs the command on the frames in "in", and saves any sheet as "out".
-fn run_dance(options: Str, fps: Str = "1") -> CommandResult {
+pub fn run_dance(options: Str, fps: Str = "1") -> CommandResult {
   run_command("in -r {fps} -o out {options}")
 }
 
-fn saved_sheet() -> Picture {
+pub fn saved_sheet() -> Picture {
   read_png(read_file_bytes("out") else panic("no sheet was saved"))
 }
 
 // Returns the sheet, from a run that has to print just these messages.
-fn sheet_for(options: Str, messages: Str = "", fps: Str = "1") -> Picture {
+pub fn sheet_for(options: Str, messages: Str = "", fps: Str = "1") -> Picture {
   expect run_dance(options, fps) == saved(messages)
   saved_sheet()
 }
 
-fn saved(messages: Str = "") -> CommandResult { CommandResult { stderr: messages } }
+pub fn saved(messages: Str = "") -> CommandResult { CommandResult { stderr: messages } }
 
-fn refused(message: Str) -> CommandResult {
+pub fn refused(message: Str) -> CommandResult {
   CommandResult { exit_code: 1, stderr: "dance: {message}\n" }
 }
 
-fn nobody_at(beat: Int) -> CommandResult {
+pub fn nobody_at(beat: Int) -> CommandResult {
   refused(
     "nobody stands out from the background at beat {beat}. Try a lower --threshold, or "
       + "--background with a period when that spot is empty"
   )
 }
 
-fn cut_off_at(beat: Int, room: Int) -> CommandResult {
+pub fn cut_off_at(beat: Int, room: Int) -> CommandResult {
   refused("--trim would cut off the pose at beat {beat}. The most that can be trimmed is {room}")
 }
 
-fn unsure_at(area: Int, frame_area: Int) -> Text {
+pub fn unsure_at(area: Int, frame_area: Int) -> Text {
   "dance: warning: the background is unsure at {area} of {frame_area} pixels. Use --background "
     + "with some seconds when the stage is empty\n"
 }
 
-fn large_pose(beat: Int, area: Int, frame_area: Int) -> Text {
+pub fn large_pose(beat: Int, area: Int, frame_area: Int) -> Text {
   "dance: warning: the pose at beat {beat} covers {area} of {frame_area} pixels. Check that the "
     + "light and the camera stayed the same\n"
 }
 
 // Expects a wrong command line, with a message that names the option.
-fn expect_wrong_value(option: Str, value: Str) {
+pub fn expect_wrong_value(option: Str, value: Str) {
   with_frames(film(crossing), () => {
     outcome = run_dance("-s 60x30 -b 0 {option} '{value}'")
     expect outcome.exit_code == 2 and outcome.stderr.contains(option)
@@ -66,16 +63,13 @@ fn expect_wrong_value(option: Str, value: Str) {
   })
 }
 
-test "a dancer who keeps moving leaves no trace in the background" with scenarios {
-  with_frames(film(crossing), () => {
-    frame_bytes = 3 * film_width * film_height
-    expect sheet_for("-s 60x30 -b 2").bytes[..frame_bytes]
-      == film(crossing)[2 * frame_bytes..3 * frame_bytes]
-  })
+// Expects only this line on standard error, and a sheet that states so many pixels a meter.
+pub fn expect_page(options: Str, summary: Str, density: Int) {
+  expect sheet_for(options, "dance: {summary}\n").density == density
 }
 
 // Expects the whole of a frame's dancer, moved sideways by `shift`, and at an opacity out of 256.
-fn expect_dancer(sheet: Picture, frame: Int, dancer: Dancer?, shift: Int, opacity: Int) {
+pub fn expect_dancer(sheet: Picture, frame: Int, dancer: Dancer?, shift: Int, opacity: Int) {
   Dancer { left, top, wide, tall } = dancer else panic("the frame has a dancer")
   for y in top..top + tall {
     for x in left..left + wide {
@@ -86,6 +80,14 @@ fn expect_dancer(sheet: Picture, frame: Int, dancer: Dancer?, shift: Int, opacit
       }
     }
   }
+}
+
+test "a dancer who keeps moving leaves no trace in the background" with scenarios {
+  with_frames(film(crossing), () => {
+    frame_bytes = 3 * film_width * film_height
+    expect sheet_for("-s 60x30 -b 2").bytes[..frame_bytes]
+      == film(crossing)[2 * frame_bytes..3 * frame_bytes]
+  })
 }
 
 test "poses that are apart stay in place, and all but the last are faded" with scenarios {
@@ -156,26 +158,6 @@ test "a bar is a whole number of beats, from 1" with scenarios {
 
 test "a gap is from 0 to 10000 columns" with scenarios {
   expect_wrong_value("--gap", each("-1", "10001", "1.5", "3px", ""))
-}
-
-test "a page is two whole numbers of millimeters, from 10 to 10000" with scenarios {
-  expect_wrong_value(
-    "--page",
-    each(
-      "277x9",
-      "9x190",
-      "10001x190",
-      "277x10001",
-      "-277x190",
-      "277",
-      "277x",
-      "x190",
-      "277x190x1",
-      "277.5x190",
-      "A4",
-      "",
-    ),
-  )
 }
 
 test "a gap leaves just that many columns clear" with scenarios {
@@ -405,259 +387,6 @@ test "a file that isn't whole frames is refused" with scenarios {
   })
 }
 
-test "a pixel is unsure if it differs in half of the frames, and not in fewer" with scenarios {
-  with_frames(sketch("#... #... .... ...."), () => {
-    expect run_dance("-s 4x1 -b 0") == saved(unsure_at(1, 4))
-    write_file("in", sketch("#... #... .... .... ...."))
-    expect run_dance("-s 4x1 -b 0") == saved()
-  })
-}
-
-test "any channel makes a pixel unsure, but only in the background's frames" with scenarios {
-  period = "rr=+.... gg...... b.=+.... ........"
-  with_frames(sketch("....#... {period}" + " ........".repeat(4)), () => {
-    expect run_dance("-s 8x1 -b 0 --background 1,4") == saved(unsure_at(3, 8))
-    expect run_dance("-s 8x1 -b 0 --background 1,4 --threshold 29") == saved(unsure_at(4, 8))
-    expect run_dance("-s 8x1 -b 0") == saved()
-  })
-}
-
-test "one unsure pixel in a thousand isn't warned about, and more are" with scenarios {
-  with_frames(sketch("##" + ".".repeat(1998)), () => {
-    expect run_dance("-s 40x25 -b 0") == saved(unsure_at(2, 1000))
-    write_file("in", sketch("#" + ".".repeat(1999)))
-    expect run_dance("-s 40x25 -b 0") == saved()
-    write_file("in", sketch("#" + ".".repeat(1997)))
-    expect run_dance("-s 37x27 -b 0") == saved(unsure_at(1, 999))
-  })
-}
-
-test "a speck is unsure too, and the background's warning comes first" with scenarios {
-  with_frames(sketch("###..#.. ........"), () => {
-    expect run_dance("-s 8x1 -b 0 --speck 2") == saved(unsure_at(4, 8) + large_pose(1, 3, 8))
-  })
-}
-
-test "only the first pose with more than a third of a frame is warned about" with scenarios {
-  with_frames(sketch("##.... ..###. ######" + " ......".repeat(4)), () => {
-    expect run_dance("-s 6x1 -b 0,1,2") == saved(large_pose(2, 3, 6))
-    expect run_dance("-s 6x1 -b 0") == saved()
-  })
-}
-
-test "a pose is measured as it's pasted, without its specks and with its pinholes" with scenarios {
-  with_frames(sketch("##.##....... ####...#...." + " ............".repeat(3)), () => {
-    expect run_dance("-s 12x1 -b 0,1 --speck 0") == saved(large_pose(2, 5, 12))
-    expect run_dance("-s 12x1 -b 0 --speck 2") == saved(large_pose(1, 5, 12))
-    expect run_dance("-s 12x1 -b 1 --speck 2") == saved()
-  })
-}
-
-test "a run that fails prints only its error" with scenarios {
-  with_frames(sketch("##.. #... .... ...."), () => {
-    expect run_dance("-s 4x1 -b 0") == saved(unsure_at(1, 4) + large_pose(1, 2, 4))
-    expect run_dance("-s 4x1 -b 0,3") == nobody_at(2)
-    expect run_command("in -s 4x1 -r 1 -b 0 -o no/out")
-      == refused("\"no/out\": no such file or folder")
-
-    write_file("in", sketch("#... #... .... ...."))
-    expect run_dance("-s 4x1 -b 0,3 --reach 0s") == nobody_at(2)
-  })
-}
-
-// Expects only this line on standard error, and a sheet that states so many pixels a meter.
-fn expect_page(options: Str, summary: Str, density: Int) {
-  expect sheet_for(options, "dance: {summary}\n").density == density
-}
-
-test "a page gets the rows that print largest, with no bar split" with scenarios {
-  with_frames(film(steps([10; 6], wide: 4), 30, 1, empty_count: 7), () => {
-    six = "-s 30x1 -b 0,1,2,3,4,5"
-    expect_page("{six} --page 300x190", "2 rows of 3 beats, 94 mm tall, in 61x54 pixels", 285)
-    expect_page(
-      "{six} --page 277x190 --bar 2",
-      "2 rows of 4 beats, 93 mm tall, in 80x54 pixels",
-      289,
-    )
-
-    write_file("in", film(steps([10; 12], wide: 4), 30, 1, empty_count: 13))
-    twelve = "{six},6,7,8,9,10,11 --page 277x190 --bar 6"
-    expect_page(twelve, "2 rows of 6 beats, 63 mm tall, in 118x54 pixels", 426)
-  })
-}
-
-test "of the rows that print as large, a page gets the fewest" with scenarios {
-  with_frames(film(steps([8, 28, 48, 8, 28, 48], wide: 4), 60, 1, empty_count: 1), () => {
-    options = "-s 60x1 -b 0,1,2,3,4,5 --page 100x1000"
-    expect_page(options, "2 rows of 3 beats, 45 mm tall, in 60x54 pixels", 600)
-  })
-}
-
-test "a page's rows keep the gap" with scenarios {
-  with_frames(film(steps([10; 6], wide: 18), 60, 1, empty_count: 7), () => {
-    options = "-s 60x1 -b 0,1,2,3,4,5 --page 277x44 --gap 10"
-    expect_page(options, "1 row of 6 beats, 43 mm tall, in 173x27 pixels", 625)
-  })
-}
-
-test "every row reads the way that the whole dance travels, and starts from that side"
-    with scenarios {
-  with_frames(film(steps([48, 8, 8, 28, 38], wide: 4), 60, 1, empty_count: 1), () => {
-    options = "-s 60x1 -b 0,1,2,3,4 --page 100x100 --bar 3"
-    expect_page(options, "2 rows of 3 beats, 34 mm tall, in 79x54 pixels", 790)
-    sheet = saved_sheet()
-    expect List.filled_by(79, x => sheet.pixel(x, 27)[0]).find_where(red => red < 255) == 19
-
-    // The last pose of a row is exact, and the second row's has been moved left of its first.
-    expect sheet.pixel(19 + 9, 27) == dancer_color(4, 38, 0)
-  })
-}
-
-test "each row is the sheet that its beats alone would make" with scenarios {
-  with_frames(film(crossing + crossing), () => {
-    options = "--order left-to-right --reach 0s --bar 3"
-    rows = [sheet_for("-s 60x30 -b 0,2,4 {options}"), sheet_for("-s 60x30 -b 5,7,9 {options}")]
-    summary = "dance: 2 rows of 3 beats, 93 mm tall, in 60x112 pixels\n"
-    expect sheet_for("-s 60x30 -b 0,2,4,5,7,9 {options} --page 100x1000", summary).bytes
-      == rows[0].bytes + rows[1].bytes
-  })
-}
-
-test "errors and warnings number the beats through the whole dance" with scenarios {
-  with_frames(film(steps([10], wide: 4), 30, 1, empty_count: 4), () => {
-    expect run_dance("-s 30x1 -b 0,1 --reach 1s --page 10x1000") == nobody_at(2)
-
-    write_file("in", sketch("#..... #..... #.###. ...... ...... ......"))
-    summary = "dance: 3 rows of 1 beat, 12 mm tall, in 21x81 pixels\n"
-    expect run_dance("-s 6x1 -b 0,1,2 --page 10x1000")
-      == saved(summary + unsure_at(1, 6) + large_pose(3, 4, 6))
-    expect run_command("in -s 6x1 -r 1 -b 0 --page 10x1000 -o no/out")
-      == refused("\"no/out\": no such file or folder")
-  })
-}
-
-// So many beats, all on the first frame.
-fn quick_beats(count: Int) -> Text { List.filled_by(count, at => "0.{at.zero_pad(6)}").join(",") }
-
-test "the numbers in the page's line have no commas" with scenarios {
-  with_frames(sketch("#.. ... ..."), () => {
-    options = "-s 3x1 -b {quick_beats(1000)} --bar 1 --page 10x10000"
-    expect_page(options, "1000 rows of 1 beat, 10 mm tall, in 21x27000 pixels", 2700)
-  })
-}
-
-test "a sheet that's too dense for a PNG is an error, and the old one stays" with scenarios {
-  with_frames(sketch("#.. ... ..."), () => {
-    write_file("out", "the old sheet")
-    options = "-s 3x1 -b {quick_beats(2200)} --bar 2200 --gap 10000 --page 10x10"
-    expect run_dance("{options}") == refused(
-      "the sheet would need 2199223600 pixels a meter to fit --page, which is too many for a PNG"
-    )
-
-    expect read_file_bytes("out") == "the old sheet".bytes
-  })
-}
-
-// A short dancer takes four steps, with 22 lines of wall above.
-fn tall_hall() -> List<u8> {
-  film(steps([2, 6, 10, 14], wide: 3, top: 22, tall: 6), 20, 30)
-}
-
-const four_steps = "-s 20x30 -b 0,1,2,3"
-
-test "a trim leaves lines off the top, and changes nothing else" with scenarios {
-  with_frames(tall_hall(), () => {
-    whole = sheet_for(four_steps)
-    expect sheet_for("{four_steps} --trim 18")
-      == Picture { width: 78, height: 38, bytes: whole.bytes[3 * 78 * 18..] }
-  })
-}
-
-test "a trim of 0 is the same as none, byte for byte" with scenarios {
-  with_frames(tall_hall(), () => {
-    options = "{four_steps} {each("", "--page 100x100")}"
-    (outcome, sheet) = (run_dance(options), read_file_bytes("out"))
-    write_file("out", "the old sheet")
-    expect run_dance("{options} --trim 0") == outcome
-    expect read_file_bytes("out") == sheet
-  })
-}
-
-test "a page's rows, its printed size and its line go by the trimmed rows" with scenarios {
-  (options, summary, density) = each(
-    ("100x100 --trim 0", "1 row of 4 beats, 71 mm tall, in 78x56 pixels", 780),
-    ("100x100 --trim 18", "2 rows of 2 beats, 50 mm tall, in 41x76 pixels", 760),
-    ("150x100 --trim 18", "1 row of 4 beats, 73 mm tall, in 78x38 pixels", 520),
-    ("100x190 --trim 18 --bar 2 --gap 30", "2 rows of 2 beats, 69 mm tall, in 55x76 pixels", 550),
-  )
-
-  with_frames(tall_hall(), () => expect_page("{four_steps} --page {options}", summary, density))
-}
-
-test "a trim leaves the counts and the margins their size" with scenarios {
-  with_frames(film(steps([0, 1, 2], wide: 1, top: 200, tall: 30), 3, 240), () => {
-    options = "-s 3x240 -b 0,2 --page 277x190 --trim 150"
-    expect_page(options, "1 row of 2 beats, 189 mm tall, in 50x122 pixels", 643)
-  })
-}
-
-test "the warnings count the lines that are trimmed too" with scenarios {
-  // The top right corner flickers, in two frames that have no beat.
-  frames = sketch("""
-    .......... .........# .......... .........#
-    .......... .......... .......... ..........
-    .......... .......... .......... ..........
-    .......... .......... .......... ..........
-    .......... .......... .......... ..........
-    .......... .......... .......... ..........
-    ##........ ...##..... ......##.. ..........
-    ##........ ...##..... ......##.. ..........
-    ##........ ...##..... ......##.. ..........
-    .......... .......... .......... ..........
-    """)
-
-  with_frames(frames, () => {
-    sheet = sheet_for("-s 10x10 -b 0,2 --trim 4", unsure_at(1, 100))
-    expect (sheet.width, sheet.height) == (40, 32)
-
-    // Each pose fills all that's left of its frame.
-    write_file("in", sketch("..# .## ... ... ..."))
-    expect run_dance("-s 1x3 -b 0 --trim 2") == saved()
-    expect run_dance("-s 1x3 -b 1 --trim 1 --background 2,4") == saved(large_pose(1, 2, 3))
-  })
-}
-
-test "by default, a speck is measured against the whole frame, and may be trimmed" with scenarios {
-  bare = ".".repeat(30_000)
-  with_frames(sketch(bare[2..] + "##" + bare + bare), () => {
-    expect run_dance("-s 300x100 -b 0 --trim 99") == nobody_at(1)
-    write_file("in", sketch("##" + bare[5..] + "###" + bare + bare))
-    expect sheet_for("-s 300x100 -b 0 --trim 99").height == 27
-  })
-}
-
-test "a trim is a whole number, from 0 to one less than the frame's height" with scenarios {
-  expect_wrong_value("--trim", each("-1", "30", "31", "{Int.max_value()}", "1.5", "10%", ""))
-}
-
-test "a trim that would cut into a leap is an error, and the old sheet stays" with scenarios {
-  with_frames(film(crossing), () => {
-    write_file("out", "the old sheet")
-    options = "-b 0,2,4 {each("", "--page 10x1000")} --trim {each(4, 17, 29)}"
-    expect run_dance("-s 60x30 {options}") == cut_off_at(2, 3)
-    expect read_file_bytes("out") == "the old sheet".bytes
-  })
-}
-
-test "a trim may touch the highest pose, and pass a leap that's on no beat" with scenarios {
-  with_frames(film(crossing), () => {
-    expect sheet_for("-s 60x30 -b 0,2,4 --trim 3").bytes
-      == sheet_for("-s 60x30 -b 0,2,4").bytes[3 * film_width * 3..]
-    expect sheet_for("-s 60x30 -b 0,4 --trim 16").bytes
-      == sheet_for("-s 60x30 -b 0,4").bytes[3 * film_width * 16..]
-  })
-}
-
 // The beat is on frame 2 of five, which are 8 by 8, and two of the empty stage follow. The error
 // for a trim says how high the chosen frame's pose is.
 fn expect_pose_at_line(top: Int, drawing: Str) {
@@ -775,67 +504,6 @@ test "wherever the dancers stand, the last pose is whole, exact and at its own h
     expect found.size == last.wide * last.tall
     expect_dancer(sheet, 3, last, found[0].0 - last.left, 256)
   })
-}
-
-// Expects the plain version's warnings and its sheet, to the last pixel, or else its refusal and no
-// sheet.
-fn expect_plain_result(job: Job) {
-  with_frames(job.frames.flat_map(frame => frame.bytes), () => {
-    outcome = run_command("in -o out {options_for(job)}")
-    expected = job.plain_output() catch refusal {
-      expect outcome == match refusal {
-        :late_beat(beat) => refused(
-          "beat {beat} comes after the clip's {job.frames.size.with_noun("frame", "frames")}"
-        )
-        :late_background => refused("--background goes past the end of the clip")
-        :nobody(beat) => nobody_at(beat)
-        :cut_off(beat, room) => cut_off_at(beat, room)
-      }
-
-      expect read_file_bytes("out") is none
-      return
-    }
-
-    expect outcome == saved(expected.summary + expected.warnings)
-    expect saved_sheet() == expected.sheet
-  })
-}
-
-type SmallWidth = Int where 1 <= it <= 80
-type SmallHeight = Int where 1 <= it <= 8
-
-test "on any clip and options, the whole sheet is the plain version's" (
-  frame_width: SmallWidth,
-  frame_height: SmallHeight,
-  seed: u64,
-) with scenarios {
-  expect_plain_result(any_job(frame_width, frame_height, seed))
-}
-
-test "with bars, gaps and pages too, the whole sheet is the plain version's" (
-  frame_width: SmallWidth,
-  frame_height: SmallHeight,
-  seed: u64,
-) with scenarios {
-  expect_plain_result(any_teaching_job(frame_width, frame_height, seed))
-}
-
-type NarrowWidth = Int where 1 <= it <= 30
-
-test "with a trim too, the whole sheet is the plain version's" (
-  frame_width: NarrowWidth,
-  frame_height: SmallHeight,
-  seed: u64,
-) with scenarios {
-  expect_plain_result(any_trimmed_job(frame_width, frame_height, seed))
-}
-
-test "poses that are far wider than their counts make the plain version's sheet" with scenarios {
-  expect_plain_result(any_job(120, 4, u64(each(0..24))))
-}
-
-test "a tall frame has the plain version's larger counts and thicker brackets" with scenarios {
-  expect_plain_result(any_job(16, 600, u64(each(0..3))))
 }
 
 test "by default, a dancer differs from the stage by more than 30" with scenarios {
