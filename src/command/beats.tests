@@ -16,9 +16,21 @@ test "a beat that can't be shown is an error, and nothing is saved" with scenari
   })
 }
 
+test "a beat is refused if it's even a microsecond after the clip" with scenarios {
+  with_frames(sketch("#... .... ...."), () => {
+    expect run_dance("-s 4x1 -b 0,3.000001") == refused("beat 2 comes after the clip's 3 frames")
+  })
+}
+
+test "a beat that's halfway between two frames takes the later" with scenarios {
+  with_frames(sketch("###... ..#### ...... ...... ......"), () => {
+    expect run_dance("-s 6x1 -b 0.2 --reach 0s", fps: "5/2") == saved(large_pose(1, 4, 6))
+  })
+}
+
 test "an option that's given twice is refused, so that no beat is lost" with scenarios {
   with_frames(film(crossing), () => {
-    expect run_dance("-s 60x30 -b 0,1 -b 3,4")
+    expect run_dance("-s 60x30 {each("-b 0,1 -b 3,4", "-b 0 -b 1")}")
       == CommandResult { exit_code: 2, stderr: "dance: --beats was given twice (see --help)\n" }
     expect run_dance("-s 60x30 -b 0 --background 0,1 --background 3,4").exit_code == 2
     expect read_file_bytes("out") is none

@@ -1,6 +1,6 @@
 // Reading the frames and saving the sheet, without harm to either.
 import server/scenarios { check_all_or_nothing, read_file_bytes, run_command, write_file }
-import ../drawn_clips { crossing, film }
+import ../drawn_clips { crossing, film, sketch }
 import ../main { refused, run_dance, with_frames }
 
 test "a file that isn't whole frames is refused" with scenarios {
@@ -11,14 +11,19 @@ test "a file that isn't whole frames is refused" with scenarios {
     expect run_command("empty -s 60x30 -r 1 -b 0 -o out") == refused("the file of frames is empty")
     expect run_command("x -s 60x30 -r 1 -b 0 -o out") == refused("\"x\": no such file or folder")
     expect run_dance("-s 60 -b 0").exit_code == 2
+
+    write_file("in", sketch("#... .... ...."))
+    expect run_dance("-s 5x1 -b 0")
+      == refused("36 bytes aren't a whole number of 5x1 RGB frames, so check --size")
     expect read_file_bytes("out") is none
   })
 }
 
 test "the frames are never overwritten" with scenarios {
-  with_frames(film(crossing), () => {
-    expect run_command("in -s 60x30 -r 1 -b 0 -o ./in") == refused("--out is the file of frames")
-    expect read_file_bytes("in") == film(crossing)
+  (frames, size) = each((film(crossing), "60x30"), (sketch("#... .... ...."), "4x1"))
+  with_frames(frames, () => {
+    expect run_command("in -s {size} -r 1 -b 0 -o ./in") == refused("--out is the file of frames")
+    expect read_file_bytes("in") == frames
   })
 }
 

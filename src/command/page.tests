@@ -56,6 +56,14 @@ test "a page's rows keep the gap" with scenarios {
   })
 }
 
+test "a page's rows keep the overlap and the order" with scenarios {
+  frame = ".".repeat(10) + "#".repeat(40) + ".".repeat(70)
+  with_frames(sketch(frame.repeat(2) + ".".repeat(3 * 120)), () => {
+    options = "-s 120x1 -b 0,1 --overlap 25 --order right-to-left --page 1000x100"
+    expect_page(options, "1 row of 2 beats, 100 mm tall, in 145x27 pixels", 270)
+  })
+}
+
 test "every row reads the way that the whole dance travels, and starts from that side"
     with scenarios {
   with_frames(film(steps([48, 8, 8, 28, 38], wide: 4), 60, 1, empty_count: 1), () => {

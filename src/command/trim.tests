@@ -98,6 +98,18 @@ test "a trim that would cut into a leap is an error, and the old sheet stays" wi
   })
 }
 
+test "the error names the first beat that reaches highest, through all the rows" with scenarios {
+  frames = sketch("""
+    .... .... .... .... ....
+    .... .#.. ..#. .... ....
+    #... .#.. ..#. .... ....
+    """)
+
+  with_frames(frames, () => {
+    expect run_dance("-s 4x3 -b 0,1,2 --page 10x1000 --trim 2") == cut_off_at(2, 1)
+  })
+}
+
 test "a trim may touch the highest pose, and pass a leap that's on no beat" with scenarios {
   with_frames(film(crossing), () => {
     expect sheet_for("-s 60x30 -b 0,2,4 --trim 3").bytes

@@ -48,6 +48,9 @@ test "a pose is measured as it's pasted, without its specks and with its pinhole
     expect run_dance("-s 12x1 -b 0,1 --speck 0") == saved(large_pose(2, 5, 12))
     expect run_dance("-s 12x1 -b 0 --speck 2") == saved(large_pose(1, 5, 12))
     expect run_dance("-s 12x1 -b 1 --speck 2") == saved()
+
+    write_file("in", sketch("##.##....#.. ............ ............"))
+    expect run_dance("-s 12x1 -b 0 --speck 2") == saved(large_pose(1, 5, 12))
   })
 }
 
