@@ -50,29 +50,11 @@ expect_exit 1 sh -c '"$PROGRAM" frames -s 2x1 -r 1 -b 0 -o - >> frames'
 expect_text err 'is the file of frames'
 cmp frames original
 
-# If standard error is the file of frames, the sheet is saved, and the warning is left out.
-"$PROGRAM" frames -s 2x1 -r 1 -b 0 -o quiet.png 2<> frames
-"$PROGRAM" frames -s 2x1 -r 1 -b 0 -o - > out 2>> frames
-cmp frames original
-cmp quiet.png sheet.png
-cmp out sheet.png
-
-# So is an error, even one for a wrong command line.
-expect_exit 1 sh -c '"$PROGRAM" frames -s 2x1 -r 1 -b 9 -o quiet.png 2<> frames'
-cmp frames original
-expect_exit 1 sh -c '"$PROGRAM" frames -s 2x1 -r 1 -b 9 -o quiet.png 2>> frames'
-cmp frames original
-expect_exit 2 sh -c '"$PROGRAM" frames -s 2x1 -r 1 -b 0 -o quiet.png --wrong 2>> frames'
-cmp frames original
-
 # What --page chose is printed just when a warning would be, and before it.
 expect_exit 0 "$PROGRAM" frames -s 2x1 -r 1 -b 0 --page 277x190 -o page.png
 test "$(head -n 1 err)" = 'dance: 1 row of 1 beat, 188 mm tall, in 21x27 pixels'
 "$PROGRAM" frames -s 2x1 -r 1 -b 0 --page 277x190 -o - > both 2>&1
 cat page.png err | cmp - both
-"$PROGRAM" frames -s 2x1 -r 1 -b 0 --page 277x190 -o quiet.png 2<> frames
-cmp frames original
-cmp quiet.png page.png
 
 mkfifo pipe
 expect_exit 1 "$PROGRAM" pipe -s 2x1 -r 1 -b 0 -o sheet.png

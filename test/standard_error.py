@@ -11,6 +11,7 @@ GOOD = "-s 2x1 -r 1 -b 0 -o sheet.png"
 # Each has its exit code, and prints something. {} is the name of the frames.
 COMMANDS = [
     (0, "{} " + GOOD),
+    (0, "{} -s 2x1 -r 1 -b 0 -o -"),
     (0, "--page 277x190 " + GOOD + " -- {}"),
     (1, "{} -s 2x1 -r 1 -b 9 -o sheet.png"),
     (1, "-s 2x1 -r 1 -b 2 --reach 0s {} -o sheet.png"),
@@ -22,6 +23,7 @@ COMMANDS = [
     (2, "{}"),
     (2, "{} --wrong " + GOOD),
     (2, "--wrong " + GOOD + " {}"),
+    (2, "{} " + GOOD + " --wrong"),
     (2, "other {} " + GOOD),
     (2, "{} -b 1 " + GOOD),
     (2, "{} --trim 1 " + GOOD),
@@ -41,14 +43,30 @@ def read(name):
 
 
 def run(command, error_file, mode):
-    with open(error_file, mode) as errors:
-        return subprocess.run([os.environ["PROGRAM"], *command.split()], stderr=errors).returncode
+    with open(error_file, mode) as errors, open("output", "wb") as output:
+        arguments = [os.environ["PROGRAM"], *command.split()]
+        return subprocess.run(arguments, stdout=output, stderr=errors).returncode
 
 
 def test_nothing_lands_in_the_frames():
     for (code, command), name, mode in itertools.product(COMMANDS, NAMES, ("r+b", "ab")):
         assert run(command.format(name), "frames", mode) == code, (command, name, mode)
         assert read("frames") == FRAMES, (command, name, mode, read("frames"))
+
+
+def sheet_from(command, error_file, mode):
+    """Returns what the run wrote to sheet.png or to standard output."""
+    open("sheet.png", "wb").close()
+    assert run(command, error_file, mode) == 0, command
+    return read("sheet.png") + read("output")
+
+
+def test_the_sheet_is_still_made():
+    for command in (command.format("frames") for code, command in COMMANDS if code == 0):
+        usual = sheet_from(command, "log", "wb")
+        assert usual.startswith(b"\x89PNG"), command
+        for mode in ("r+b", "ab"):
+            assert sheet_from(command, "frames", mode) == usual, (command, mode)
 
 
 def test_any_other_file_gets_the_lines():
@@ -90,6 +108,7 @@ os.symlink("loop", "loop")
 os.link("frames", "hard_link")
 
 test_nothing_lands_in_the_frames()
+test_the_sheet_is_still_made()
 test_any_other_file_gets_the_lines()
 test_standard_error_by_its_own_name()
 test_a_crash_has_no_way_to_the_frames()
