@@ -4,9 +4,11 @@
 This takes seconds under `stet test --thorough --scripts`, which builds with vector code, and about a
 minute without --thorough.
 """
+import functools
 import os
 import random
 import runpy
+import shutil
 import struct
 import subprocess
 import sys
@@ -18,12 +20,11 @@ rng = random.Random(1)
 
 
 def make_sheet(width, height, beats, warnings=(), options="--overlap 0 --reach 0s", summary=None,
-               density=None):
+               density=None, clip="clip"):
     """Returns the sheet's width, and its rows as they are before the PNG filter is undone."""
     times = ",".join(str(frame / 30) for frame in beats)
     options = f"-s {width}x{height} -r 30 -b {times} {options} -o -"
-    run = subprocess.run([os.environ["PROGRAM"], "clip", *options.split()], capture_output=True)
-    os.remove("clip")
+    run = subprocess.run([os.environ["PROGRAM"], clip, *options.split()], capture_output=True)
     expected = f"dance: {summary}\n" if summary else ""
     expected += "".join(f"dance: warning: {warning}\n" for warning in warnings)
     assert (run.returncode, run.stderr.decode()) == (0, expected), run.stderr
@@ -110,34 +111,33 @@ def unsure_at(area, frame_area):
             "Use --background with some seconds when the stage is empty")
 
 
-def film_the_demo(dancers):
-    with open("clip", "wb") as clip:
-        subprocess.check_call([sys.executable, FILM, "640", "360", dancers, "6"], stdout=clip)
+@functools.cache
+def demo(dancers):
+    """Films the demo once for all the tests, and returns the name of its file."""
+    name = f"demo_{dancers}"
+    with open(name, "wb") as clip:
+        subprocess.check_call([sys.executable, FILM, "640", "360", str(dancers), "6"], stdout=clip)
+    return name
 
 
 def test_the_demo_is_unsure_with_five_dancers_and_not_with_three():
-    for dancers, warnings in (("3", []), ("5", [unsure_at(2429, 230400)])):
-        film_the_demo(dancers)
-        make_sheet(640, 360, range(15, 91, 15), warnings)
+    for dancers, warnings in ((3, []), (5, [unsure_at(2429, 230400)])):
+        make_sheet(640, 360, range(15, 91, 15), warnings, clip=demo(dancers))
 
 
 def test_the_demo_on_a4():
-    film_the_demo("3")
-    make_sheet(640, 360, range(15, 91, 15), options="--page 277x190",
+    make_sheet(640, 360, range(15, 91, 15), options="--page 277x190", clip=demo(3),
                summary="2 rows of 3 beats, 94 mm tall, in 872x820 pixels", density=4316)
 
 
 def test_the_demo_without_the_top_of_its_wall():
     beats = range(15, 91, 15)
-    film_the_demo("3")
-    _, whole = make_sheet(640, 360, beats, options="")
-    film_the_demo("3")
-    width, trimmed = make_sheet(640, 360, beats, options="--trim 40")
+    _, whole = make_sheet(640, 360, beats, options="", clip=demo(3))
+    width, trimmed = make_sheet(640, 360, beats, options="--trim 40", clip=demo(3))
     assert (width, len(whole), len(trimmed)) == (1401, 410, 370)
     assert list(unfilter(trimmed)) == list(unfilter(whole))[40:]
 
-    film_the_demo("3")
-    make_sheet(640, 360, beats, options="--trim 40 --page 277x190",
+    make_sheet(640, 360, beats, options="--trim 40 --page 277x190", clip=demo(3),
                summary="2 rows of 3 beats, 94 mm tall, in 872x740 pixels", density=3895)
 
 
@@ -150,9 +150,10 @@ def test_a_dancer_who_runs_off_the_left():
         for limb in film["limbs"](0.125 + 0.04 * (45 - at), at / 15, film["SHIRTS"][0]):
             film["draw_limb"](frame, width, height, *limb)
 
+    with open("clip", "wb") as clip:
+        clip.writelines(frames)
+
     for options in ("", "--reach 150ms"):
-        with open("clip", "wb") as clip:
-            clip.writelines(frames)
         _, lines = make_sheet(width, height, [45], options=options)
         assert frames.index(b"".join(unfilter(lines[:height]))) <= 45
 
@@ -160,9 +161,8 @@ def test_a_dancer_who_runs_off_the_left():
 def test_a_lamp_that_is_lit_after_the_demo():
     """The last beat is nearest to the dance's last frame. The lamp is above line 18."""
     beats, options = [90, 105, 118.5], "--background 4,6"
-    film_the_demo("3")
-    _, unlit = make_sheet(640, 360, beats, options=options)
-    film_the_demo("3")
+    _, unlit = make_sheet(640, 360, beats, options=options, clip=demo(3))
+    shutil.copyfile(demo(3), "clip")
     with open("clip", "r+b") as clip:
         for frame in range(120, 130):
             for y in range(10, 18):
