@@ -32,7 +32,7 @@ def stage(width, height, rng):
     pixels = bytearray()
     block = height // 10
     for y in range(height):
-        row = bytearray()
+        line = bytearray()
         for x in range(width):
             along = x + y // block % 2 * block
             if y > 0.78 * height:
@@ -42,8 +42,8 @@ def stage(width, height, rng):
             else:
                 shade, color = (along // (2 * block) * 7 + y // block * 5) % 11, (220, 210, 188)
             shade += int(rng.random() * 9)
-            row += bytes((color[0] + shade, color[1] + shade, color[2] + shade))
-        pixels += row
+            line += bytes((color[0] + shade, color[1] + shade, color[2] + shade))
+        pixels += line
     return pixels
 
 
@@ -54,14 +54,14 @@ def draw_limb(frame, width, height, start, end, radius, color):
     spans = {}
     for step in range(steps + 1):
         x, y = ((a + (b - a) * step / steps) * height for a, b in zip(start, end))
-        for row in range(math.ceil(y - size), math.floor(y + size) + 1):
-            half = math.sqrt(max(size * size - (row - y) ** 2, 0))
-            left, right = spans.get(row, (width, 0))
-            spans[row] = (min(left, round(x - half)), max(right, round(x + half)))
-    for row, (left, right) in spans.items():
+        for line in range(math.ceil(y - size), math.floor(y + size) + 1):
+            half = math.sqrt(max(size * size - (line - y) ** 2, 0))
+            left, right = spans.get(line, (width, 0))
+            spans[line] = (min(left, round(x - half)), max(right, round(x + half)))
+    for line, (left, right) in spans.items():
         left, right = max(left, 0), min(right, width)
-        if 0 <= row < height and left < right:
-            frame[3 * (row * width + left):3 * (row * width + right)] = bytes(color) * (right - left)
+        if 0 <= line < height and left < right:
+            frame[3 * (line * width + left):3 * (line * width + right)] = bytes(color) * (right - left)
 
 
 def limbs(x, beat, shirt):

@@ -9,8 +9,10 @@ import cores
 import ./clip { Clip, FrameSize, Part, cell, has_parts }
 
 const lanes = 128
-const part_bytes = 255 * lanes  // With a power of two, a batch's rows would compete for cache sets.
-const batch_frames = 128        // This has to fit count_below's 8-bit counters.
+
+// With a power of two, a batch's parts would compete for cache sets.
+const part_bytes = 255 * lanes
+const batch_frames = 128  // This has to fit count_below's 8-bit counters.
 
 // Looks at all the frames from `first` to `last`, inclusive. Of two middle values, it takes the
 // darker.
@@ -164,7 +166,7 @@ fn tally_frames(
     }
   }
 
-  // The last lanes may run past the end of a row, and what they find is dropped.
+  // The last lanes may run past the end of a frame's part, and what they find is dropped.
   var batch = List.filled(min(batch_frames, end - first) * part.size + lanes, u8(0))
   var tallies = List<Tally>.filled(known.size, [[0; lanes]; 15])
   var frame = first
@@ -204,7 +206,7 @@ fn tally_frames(
 }
 
 fn add_batch(
-  rows: [u8],
+  batch: [u8],
   stride: Size,
   count: Size,
   known: [Lanes],
@@ -215,7 +217,7 @@ fn add_batch(
   claim every at in 0..lanes * known.size {
     every values: List<u8> {
       if is_tally(old tallies, known, place, at, values) {
-        is_tally(tallies, known, place, at, values + column(rows, stride, count, at))
+        is_tally(tallies, known, place, at, values + column(batch, stride, count, at))
       }
     }
   }
@@ -227,14 +229,14 @@ fn add_batch(
         every k in 0..lanes {
           tallies[done][digit - 1][k]
             == (old tallies)[done][digit - 1][k] + darker(
-              column(rows, stride, count, done * lanes + k),
+              column(batch, stride, count, done * lanes + k),
               known[done][k] + digit * place,
             )
         }
       }
     }
 
-    add_to_tally(rows, stride, count, block * lanes, known[block], place, edit tallies[block])
+    add_to_tally(batch, stride, count, block * lanes, known[block], place, edit tallies[block])
   }
 }
 
@@ -252,7 +254,7 @@ inline fn with_digit(known: Lanes, digit: Int, place: u8) -> Lanes {
 }
 
 simd fn add_to_tally(
-  rows: [u8],
+  batch: [u8],
   stride: Size,
   count: Size,
   left: Size,
@@ -264,28 +266,28 @@ simd fn add_to_tally(
     every k in 0..lanes {
       tally[digit - 1][k]
         == (old tally)[digit - 1][k]
-          + darker(column(rows, stride, count, left + k), known[k] + digit * place)
+          + darker(column(batch, stride, count, left + k), known[k] + digit * place)
     }
   }
 
   for digit in 1..16 {
-    below = count_below(rows, stride, count, left, with_digit(known, digit, place))
+    below = count_below(batch, stride, count, left, with_digit(known, digit, place))
     for k in 0..lanes { tally[digit - 1][k] += Int(below[k]) }
   }
 }
 
-// Counts in the columns from `left` on, of a table whose rows are `stride` bytes apart.
-inline fn count_below(rows: [u8], stride: Size, count: Size, left: Size, guesses: Lanes) -> Lanes {
+// Counts in the columns from `left` on, of a batch whose parts are `stride` bytes apart.
+inline fn count_below(batch: [u8], stride: Size, count: Size, left: Size, guesses: Lanes) -> Lanes {
   require count <= batch_frames
   claim every k in 0..lanes {
-    result[k] == darker(column(rows, stride, count, left + k), guesses[k])
+    result[k] == darker(column(batch, stride, count, left + k), guesses[k])
   }
 
   var below = [u8(0); lanes]
   for index in 0..count {
-    row = rows[index * stride + left..index * stride + left + lanes]
+    levels = batch[index * stride + left..index * stride + left + lanes]
     for k in 0..lanes {
-      below[k] +%= if row[k] < guesses[k] { 1 } else { 0 }
+      below[k] +%= if levels[k] < guesses[k] { 1 } else { 0 }
     }
   }
 

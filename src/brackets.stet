@@ -31,18 +31,18 @@ pub fn kept_apart(spans: [Bracket], centers: [Int], gap: Size) -> List<Bracket> 
   brackets
 }
 
-// Paints row y of a band that's `height` rows tall: a rule, with a tick that rises from each end.
-pub fn Bracket.paint_row(self, y: Int, height: Size, edit row: [u8]) {
-  proved require @is_inside(row.size / 3)
+// Paints line y of a band that's `height` lines tall: a rule, with a tick that rises from each end.
+pub fn Bracket.paint_line(self, y: Int, height: Size, edit line: [u8]) {
+  proved require @is_inside(line.size / 3)
   claim never panics
 
   thickness = max(height / 6, 1)
   if height - thickness <= y < height {
-    row[3 * @start..3 * @end].fill(gray)
+    line[3 * @start..3 * @end].fill(gray)
   } else if height / 3 <= y < height {
     tick = min(thickness, @end - @start)
-    row[3 * @start..3 * (@start + tick)].fill(gray)
-    row[3 * (@end - tick)..3 * @end].fill(gray)
+    line[3 * @start..3 * (@start + tick)].fill(gray)
+    line[3 * (@end - tick)..3 * @end].fill(gray)
   }
 }
 

@@ -1,4 +1,4 @@
-// Reads a file of raw frames. Each frame is rows of pixels from the top, and each pixel is three
+// Reads a file of raw frames. Each frame is lines of pixels from the top, and each pixel is three
 // bytes: red, green and blue.
 import io
 
@@ -23,8 +23,8 @@ pub FrameSize is FromText {
 }
 
 pub fn FrameSize.area(self) -> Size { @width * @height }
-pub fn FrameSize.row_bytes(self) -> Size { 3 * @width }
-pub fn FrameSize.bytes(self) -> Size { @row_bytes() * @height }
+pub fn FrameSize.line_bytes(self) -> Size { 3 * @width }
+pub fn FrameSize.bytes(self) -> Size { @line_bytes() * @height }
 
 // The red, green or blue of pixel (x, y) in a picture of this size, for a channel of 0, 1 or 2.
 pub spec fn FrameSize.level(self, picture: [u8], x: Int, y: Int, channel: Int) -> u8 {
@@ -91,9 +91,9 @@ pub fn Clip.read_part(self, frame: Int, offset: Size, edit bytes: [u8]) {
 // Some of a frame's bytes, beginning `offset` bytes into it.
 pub data Part { offset: Size, size: Size }
 
-// Whether the first `count` rows are this part of the frames from `first` on.
+// Whether the batch begins with this part of `count` frames, from `first` on.
 pub spec fn has_parts(
-  rows: [u8],
+  batch: [u8],
   count: Int,
   part: Part,
   size: FrameSize,
@@ -102,34 +102,34 @@ pub spec fn has_parts(
 ) -> Bool {
   every index in 0..count {
     every at in 0..part.size {
-      cell(rows, part.size, index, at) == size.byte_in(contents, first + index, part.offset + at)
+      cell(batch, part.size, index, at) == size.byte_in(contents, first + index, part.offset + at)
     }
   }
 }
 
-pub spec fn cell(rows: [u8], stride: Int, index: Int, at: Int) -> u8 {
-  rows.get(index * stride + at) else 0
+pub spec fn cell(batch: [u8], stride: Int, index: Int, at: Int) -> u8 {
+  batch.get(index * stride + at) else 0
 }
 
-// Puts the same part of `count` frames at the start of `rows`, one after another.
-pub fn Clip.read_parts(self, first: Size, count: Size, part: Part, edit rows: [u8]) {
+// Puts the same part of `count` frames at the start of `batch`, one after another.
+pub fn Clip.read_parts(self, first: Size, count: Size, part: Part, edit batch: [u8]) {
   require first + count <= @frame_count, part.offset + part.size <= @size.bytes()
-  require count * part.size <= rows.size
+  require count * part.size <= batch.size
   claim every contents: List<u8> {
-    if succeeds and @holds(contents) { has_parts(rows, count, part, @size, contents, first) }
+    if succeeds and @holds(contents) { has_parts(batch, count, part, @size, contents, first) }
   }
 
   // Whole frames lie together in the file, and a tiny one isn't worth a read of its own.
   if part.size == @size.bytes() {
-    return @fill(first * part.size, edit rows[..count * part.size])
+    return @fill(first * part.size, edit batch[..count * part.size])
   }
 
   for index in 0..count {
     invariant every contents: List<u8> {
-      if @holds(contents) { has_parts(rows, index, part, @size, contents, first) }
+      if @holds(contents) { has_parts(batch, index, part, @size, contents, first) }
     }
 
-    @read_part(first + index, part.offset, edit rows[index * part.size..(index + 1) * part.size])
+    @read_part(first + index, part.offset, edit batch[index * part.size..(index + 1) * part.size])
   }
 }
 

@@ -1,5 +1,5 @@
 // Turns drawings and sets of pixels into shapes and back, for tests.
-import ./shape { Row, Run, Shape }
+import ./shape { Line, Run, Shape }
 
 pub const grid_width = 16
 pub const grid_height = 5
@@ -17,7 +17,7 @@ pub fn drawn(lines: [Str]) -> Shape {
 }
 
 pub fn shape_where(width: Int, height: Int, is_inside: fn(Int, Int) -> Bool) -> Shape {
-  var rows = List<Row>()
+  var lines = List<Line>()
   for y in 0..height {
     var runs = List<Run>(), start = 0
     for x in 0..=width {
@@ -26,17 +26,17 @@ pub fn shape_where(width: Int, height: Int, is_inside: fn(Int, Int) -> Bool) -> 
       start = x + 1
     }
 
-    rows.push(runs)
+    lines.push(runs)
   }
 
-  Shape { rows }
+  Shape { lines }
 }
 
 // Returns each (x, y), after moving the shape `shift` pixels to the right.
 pub fn pixels_of(shape: Shape, shift: Int = 0) -> Set<(Int, Int)> {
   var pixels = Set<(Int, Int)>()
-  for y, row in shape.rows {
-    for run in row {
+  for y, line in shape.lines {
+    for run in line {
       for x in run.start..run.end { _ = pixels.add((x + shift, y)) }
     }
   }

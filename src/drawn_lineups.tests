@@ -14,7 +14,7 @@ pub fn lineup_of(
   spreading: Spreading,
   trim: Size = 0,
 ) -> Lineup {
-  frame_size = FrameSize { width: frame_width, height: shapes[0].rows.size }
+  frame_size = FrameSize { width: frame_width, height: shapes[0].lines.size }
   labels = List.filled(shapes.size, lettering.draw("1", 16))
   Lineup(frame_size, shapes, labels, spreading, trim)
 }
@@ -22,7 +22,7 @@ pub fn lineup_of(
 // Makes the sheets of black poses on a black stage.
 pub fn sheets_of(lineup: Lineup, row_size: Size) -> List<Sheet> {
   size = lineup.frame_size
-  strips = List.filled(size.height, Strip { left: 0, bytes: List.filled(size.row_bytes(), u8(0)) })
+  strips = List.filled(size.height, Strip { left: 0, bytes: List.filled(size.line_bytes(), u8(0)) })
   poses = lineup.shapes.map(shape => Pose { shape, strips })
   lineup.sheets(Stage(List.filled(size.bytes(), u8(0)), size), poses, row_size)
 }

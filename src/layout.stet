@@ -52,7 +52,7 @@ pub spec fn is_hidden(shapes: [Shape], places: [Place], index: Int, x: Int, y: I
 // Counts the pixels of pose `index` that no later one lies over.
 pub spec fn visible_count(shapes: [Shape], places: [Place], index: Int, width: Int) -> Int {
   shape = shapes.get(index) else return 0
-  range_list(0, shape.rows.size).sum(y => {
+  range_list(0, shape.lines.size).sum(y => {
     range_list(0, width).count(x => shape.has(x, y) and not is_hidden(shapes, places, index, x, y))
   })
 }
@@ -73,7 +73,7 @@ spec data Turn { earlier: [Shape], places: [Place], shape: Shape, center: Int, w
 spec fn Turn.left_showing(self, index: Int, shift: Int) -> Int {
   under = @earlier.get(index) else return 0
   place = @places.get(index) else return 0
-  range_list(0, under.rows.size).sum(y => {
+  range_list(0, under.lines.size).sum(y => {
     range_list(0, @width).count(x => {
       under.has(x, y)
         and not is_hidden(@earlier, @places, index, x, y)
@@ -147,7 +147,7 @@ pub proof fn only_one_spread(
 // Shifts each pose as little as it can, so that it comes far enough after the one before, and hides
 // too much of no earlier one.
 pub fn spread(shapes: [Shape], frame_width: Size, spreading: Spreading) -> List<Place> {
-  proved require every shape in shapes { shape.fits(frame_width, shapes[0].rows.size) }
+  proved require every shape in shapes { shape.fits(frame_width, shapes[0].lines.size) }
   proved require every shape in shapes { shape.is_small() and not shape.is_empty() }
   proved require frame_width <= max_side,
     shapes.size <= max_poses,
@@ -204,7 +204,7 @@ pub fn spread(shapes: [Shape], frame_width: Size, spreading: Spreading) -> List<
       layer.shift.abs() <= at * max_step and layer.min_showing >= 0
     }
 
-    invariant every layer in layers { layer.showing.fits(frame_width, shapes[0].rows.size) }
+    invariant every layer in layers { layer.showing.fits(frame_width, shapes[0].lines.size) }
     invariant every layer in layers { lies_in(layer.showing, layer.span, frame_width) }
     invariant every layer in layers { layer.shows_enough(frame_width) }
     invariant every index, layer in layers { layer.tracks(shapes, places, index, frame_width) }
@@ -316,7 +316,7 @@ const first_depth = 32
 // this layer. A smaller shift that happens to fit is no good, as it would put one line of dancers
 // in the gaps of another.
 //
-// Counting every shift's overlap would pair each run with all the others in its row, which is slow
+// Counting every shift's overlap would pair each run with all the others in its line, which is slow
 // for stripes. So this starts where the two just touch, and goes twice as deep each time.
 fn Layer.last_crowded_shift(
   self,

@@ -35,7 +35,7 @@ pub fn Counts.in_bars(beat_count: Size, bar_size: Int) -> Counts {
   Counts { each_beat: List.filled_by(beat_count, index => "{index % bar_size + 1}") }
 }
 
-// `ink` has a byte for each pixel, row by row, from 0 for bare paper to 255.
+// `ink` has a byte for each pixel, line by line, from 0 for bare paper to 255.
 pub data Label { width: Size, height: Size, ink: List<u8> }
 
 // Glyphs are designed in a box of 60 by 100 units, from the top left, and centered in a cell.

@@ -7,8 +7,8 @@ expect Counts.in_bars(5, 2) == Counts.read("1,2,1,2,1")
 
 test "a 7 looks like one" {
   label = draw("7", 16)
-  lines = label.ink.chunks(label.width).map(row => {
-    row.map(ink => if ink >= 128 { "#" } else { "." }).join("")
+  lines = label.ink.chunks(label.width).map(line => {
+    line.map(ink => if ink >= 128 { "#" } else { "." }).join("")
   })
 
   expect lines.join("\n") == """

@@ -168,7 +168,7 @@ fn run(options: Options) {
       sheet.width,
       sheet.height,
       sheet.density,
-      (y, edit row) => sheet.paint_row(y, edit row),
+      (y, edit line) => sheet.paint_line(y, edit line),
       add,
     )
   })

@@ -17,7 +17,7 @@ const max_chunk_bytes = 1 << 30
 
 data Band { chunks: List<u8>, checksum: Checksum }
 
-// Passes the file's bytes to `add`. `paint(y, row)` has to set every byte of the row.
+// Passes the file's bytes to `add`. `paint(y, line)` has to set every byte of the line.
 pub fn write<E>(
   width: Side,
   height: Side,
@@ -25,10 +25,10 @@ pub fn write<E>(
   paint: pure fn(Int, edit [u8]),
   add: fn([u8]) fails E,
 ) fails E {
-  band_rows = band_bytes.ceil_div(3 * width)
-  bands = parallel.filled_by(height.ceil_div(band_rows), index => {
-    top = index * band_rows
-    filtered = filtered_rows(width, top, min(top + band_rows, height), paint)
+  band_lines = band_bytes.ceil_div(3 * width)
+  bands = parallel.filled_by(height.ceil_div(band_lines), index => {
+    top = index * band_lines
+    filtered = filtered_lines(width, top, min(top + band_lines, height), paint)
     Band { chunks: data_chunks(zlib.compress(filtered)), checksum: Checksum.of(filtered) }
   })
 
@@ -43,28 +43,29 @@ pub fn write<E>(
   add(data_chunks(zlib.trailer(checksum)) + chunk("IEND", []))
 }
 
-fn filtered_rows(width: Side, top: Int, bottom: Int, paint: pure fn(Int, edit [u8])) -> List<u8> {
-  // Each row has a black pixel before it, which is what the filter takes to be left of the picture.
-  var above = List.filled(3 + 3 * width, u8(0)), row = List.filled(3 + 3 * width, u8(0))
+fn filtered_lines(width: Side, top: Int, bottom: Int, paint: pure fn(Int, edit [u8])) -> List<u8> {
+  // Each line has a black pixel before it, which is what the filter takes to be left of the
+  // picture.
+  var above = List.filled(3 + 3 * width, u8(0)), line = List.filled(3 + 3 * width, u8(0))
   if top > 0 { paint(top - 1, edit above[3..]) }
 
   stride = 1 + 3 * width
   var filtered = List.filled((bottom - top) * stride, u8(paeth_filter))
   for y in top..bottom {
-    paint(y, edit row[3..])
+    paint(y, edit line[3..])
     at = (y - top) * stride
-    filter_row(above, row, edit filtered[at + 1..at + stride])
-    swap(edit above, edit row)
+    filter_line(above, line, edit filtered[at + 1..at + stride])
+    swap(edit above, edit line)
   }
 
   filtered
 }
 
-simd fn filter_row(above: [u8], row: [u8], edit filtered: [u8]) {
-  require above.size == filtered.size + 3, row.size == filtered.size + 3
+simd fn filter_line(above: [u8], line: [u8], edit filtered: [u8]) {
+  require above.size == filtered.size + 3, line.size == filtered.size + 3
 
   for at in 0..filtered.size {
-    filtered[at] = row[at + 3] -% paeth(row[at], above[at + 3], above[at])
+    filtered[at] = line[at + 3] -% paeth(line[at], above[at + 3], above[at])
   }
 }
 

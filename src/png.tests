@@ -8,7 +8,7 @@ fn round_trip(picture: Picture) -> Picture {
     picture.width,
     picture.height,
     picture.density.map(density => Density.of(density) else panic("a PNG can't hold that")),
-    (y, edit row) => row.copy_from(picture.bytes[y * stride..(y + 1) * stride]),
+    (y, edit line) => line.copy_from(picture.bytes[y * stride..(y + 1) * stride]),
     bytes => file.extend(bytes),
   )
 

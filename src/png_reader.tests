@@ -42,7 +42,7 @@ fn read_density(chunk: [u8]) -> Int {
 fn unfilter(filtered: [u8], stride: Int) -> List<u8> {
   var bytes = List<u8>()
   for line in filtered.chunks(1 + stride) {
-    if line[0] != 4 { panic("a row doesn't use the Paeth filter") }
+    if line[0] != 4 { panic("a line doesn't use the Paeth filter") }
     for x, byte in line[1..] {
       at = bytes.size
       a = if x >= 3 { Int(bytes[at - 3]) } else { 0 }

@@ -1,15 +1,15 @@
 // Cuts the dancers out of one frame.
 import ./clip { FrameSize }
-import ./shape { Row, Run, Shape, has_column, is_in_order }
+import ./shape { Line, Run, Shape, has_column, is_in_order }
 
 // A pixel is a dancer's if any of its channels is more than `threshold` from the background's.
 // A piece or a gap of fewer than `min_area` pixels is noise.
 pub data Cutting { threshold: u8, min_area: Size }
 
-// A row of the frame's own bytes, from column `left` to the end of the row's last run.
+// A line of the frame's own bytes, from column `left` to the end of the line's last run.
 pub data Strip { left: Size, bytes: List<u8> }
 
-// Row y of the shape, and strip y, are row y of the frame.
+// Line y of the shape, and strip y, are line y of the frame.
 pub data Pose { shape: Shape, strips: List<Strip> }
 
 pub spec fn Strip.level(self, x: Int, channel: Int) -> u8 {
@@ -29,10 +29,10 @@ pub spec fn Pose.fits(self, size: FrameSize) -> Bool {
   not @shape.is_empty()
     and @shape.fits(size.width, size.height)
     and @strips.size == size.height
-    and every y, strip in @strips { strip.is_under(@shape.rows[y]) }
+    and every y, strip in @strips { strip.is_under(@shape.lines[y]) }
 }
 
-// Whether each of the pose's pixels has the color that the frame has, at the same column and row.
+// Whether each of the pose's pixels has the color that the frame has, at the same column and line.
 pub spec fn Pose.has_colors_of(self, frame: [u8], size: FrameSize) -> Bool {
   every y in 0..size.height {
     every x in 0..size.width {
@@ -67,7 +67,7 @@ pub spec fn is_outline(
 ) -> Bool {
   any changed: Shape, solid: Shape {
     has_changes(changed, frame, background, size, cutting.threshold)
-      and solid.rows.size == size.height
+      and solid.lines.size == size.height
       and solid.lacks_only_specks_of(changed, cutting.min_area)
       and shape.adds_only_pinholes_to(solid, cutting.min_area, size.width)
   }
@@ -113,69 +113,69 @@ pub fn cut_out(frame: [u8], background: [u8], size: FrameSize, cutting: Cutting)
     .without_pinholes(cutting.min_area, size.width)
   if shape.is_empty() { return none }
 
-  stride = size.row_bytes()
+  stride = size.line_bytes()
   strips = List.filled_by(size.height, y => {
-    strip_under(shape.rows[y], frame[y * stride..(y + 1) * stride])
+    strip_under(shape.lines[y], frame[y * stride..(y + 1) * stride])
   })
 
   Pose { shape, strips }
 }
 
-fn strip_under(runs: [Run], frame_row: [u8]) -> Strip {
+fn strip_under(runs: [Run], frame_line: [u8]) -> Strip {
   proved require is_in_order(runs)
   claim result.is_under(runs)
   claim every x: Size {
     every channel in 0..3 {
-      if has_column(runs, x) { result.level(x, channel) == frame_row.get(3 * x + channel) }
+      if has_column(runs, x) { result.level(x, channel) == frame_line.get(3 * x + channel) }
     }
   }
 
   if runs.is_empty() { return Strip { left: 0, bytes: [] } }
   left = runs[0].start
-  Strip { left, bytes: frame_row[3 * left..3 * runs[runs.size - 1].end] }
+  Strip { left, bytes: frame_line[3 * left..3 * runs[runs.size - 1].end] }
 }
 
 fn changed_pixels(frame: [u8], background: [u8], size: FrameSize, threshold: u8) -> Shape {
   require frame.size == size.bytes(), background.size == size.bytes()
   claim has_changes(result, frame, background, size, threshold)
 
-  stride = size.row_bytes()
-  var flags = List.filled(size.width, u8(0)), rows = List<Row>()
+  stride = size.line_bytes()
+  var flags = List.filled(size.width, u8(0)), lines = List<Line>()
   for y in 0..size.height {
-    invariant rows.size == y and every done in 0..y {
+    invariant lines.size == y and every done in 0..y {
       every x in 0..size.width {
-        has_column(rows[done], x) == stands_out(frame, background, size, threshold, x, done)
+        has_column(lines[done], x) == stands_out(frame, background, size, threshold, x, done)
       }
     }
 
     at = y * stride
     flag_changes(frame[at..at + stride], background[at..at + stride], threshold, edit flags)
-    rows.push(flagged_runs(flags))
+    lines.push(flagged_runs(flags))
   }
 
-  Shape { rows }
+  Shape { lines }
 }
 
 // Sets each pixel's flag to 1 if it has changed, and to 0 if not.
-pub simd fn flag_changes(row: [u8], background: [u8], threshold: u8, edit flags: [u8]) {
-  require row.size == 3 * flags.size, background.size == row.size
+pub simd fn flag_changes(line: [u8], background: [u8], threshold: u8, edit flags: [u8]) {
+  require line.size == 3 * flags.size, background.size == line.size
   claim every x, flag in flags {
     flag == Int(any channel in 0..3 {
-      (Int(row[3 * x + channel]) - background[3 * x + channel]).abs() > threshold
+      (Int(line[3 * x + channel]) - background[3 * x + channel]).abs() > threshold
     })
   }
 
   for x in 0..flags.size {
-    red = distance(row[3 * x], background[3 * x])
-    green = distance(row[3 * x + 1], background[3 * x + 1])
-    blue = distance(row[3 * x + 2], background[3 * x + 2])
+    red = distance(line[3 * x], background[3 * x])
+    green = distance(line[3 * x + 1], background[3 * x + 1])
+    blue = distance(line[3 * x + 2], background[3 * x + 2])
     flags[x] = if max(red, max(green, blue)) > threshold { 1 } else { 0 }
   }
 }
 
 pub inline fn distance(a: u8, b: u8) -> u8 { max(a, b) - min(a, b) }
 
-fn flagged_runs(flags: [u8]) -> Row {
+fn flagged_runs(flags: [u8]) -> Line {
   proved require every flag in flags { flag <= 1 }
   claim every run in result { run.end <= flags.size }
   claim every x, flag in flags { has_column(result, x) == (flag == 1) }

@@ -24,7 +24,7 @@ test "a pose is the pixels that changed, with the frame's own bytes" (
 
   expect pose.shape == changed
   for y, strip in pose.strips {
-    for run in pose.shape.rows[y] {
+    for run in pose.shape.lines[y] {
       expect strip.bytes[3 * (run.start - strip.left)..3 * (run.end - strip.left)]
         == frame[3 * (y * width + run.start)..3 * (y * width + run.end)]
     }

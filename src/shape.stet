@@ -1,4 +1,4 @@
-// A set of pixels, kept as the horizontal runs in each row of the frame.
+// A set of pixels, kept as the horizontal runs in each line of the frame.
 part proofs/shape, proofs/pieces
 
 import ./clip { max_side }
@@ -8,48 +8,50 @@ pub data Run { start: Size, end: Size } where start < end
 
 pub fn Run.size(self) -> Size { @end - @start }
 
-// A row's runs go from left to right, with a gap after each.
-pub type Row = List<Run> where every at in 1..it.size { it[at - 1].end < it[at].start }
+// A line's runs go from left to right, with a gap after each.
+pub type Line = List<Run> where every at in 1..it.size { it[at - 1].end < it[at].start }
 
-pub data Shape { rows: List<Row> }
+pub data Shape { lines: List<Line> }
 
 pub spec fn has_column(runs: [Run], x: Int) -> Bool {
   any run in runs { run.start <= x < run.end }
 }
 
 pub spec fn Shape.has(self, x: Int, y: Int) -> Bool {
-  0 <= y < @rows.size and has_column(@rows[y], x)
+  0 <= y < @lines.size and has_column(@lines[y], x)
 }
 
-// Whether the shape lies in a frame of this size, and has a row for each of the frame's.
+// Whether the shape lies in a frame of this size, and has a line for each of the frame's.
 pub spec fn Shape.fits(self, width: Int, height: Int) -> Bool {
-  @rows.size == height and every row in @rows {
-    every run in row { run.end <= width }
+  @lines.size == height and every line in @lines {
+    every run in line { run.end <= width }
   }
 }
 
 // Whether it fits some frame, which keeps sums over its pixels from overflowing.
-pub spec fn Shape.is_small(self) -> Bool { @rows.size <= max_side and @fits(max_side, @rows.size) }
+pub spec fn Shape.is_small(self) -> Bool {
+  @lines.size <= max_side and @fits(max_side, @lines.size)
+}
 
 pub spec fn Shape.is_between(self, start: Int, end: Int) -> Bool {
-  every row in @rows {
-    every run in row { start <= run.start and run.end <= end }
+  every line in @lines {
+    every run in line { start <= run.start and run.end <= end }
   }
 }
 
-// Whether it has no pixel in the first `count` rows.
+// Whether it has no pixel in the first `count` lines.
 pub spec fn Shape.is_below(self, count: Int) -> Bool {
-  every y, row in @rows { y >= count or row.is_empty() }
+  every y, line in @lines { y >= count or line.is_empty() }
 }
 
 // Counts the shape's pixels one by one, in a frame of this width.
 pub spec fn Shape.pixel_count(self, width: Int) -> Int {
-  range_list(0, @rows.size).sum(y => range_list(0, width).count(x => @has(x, y)))
+  range_list(0, @lines.size).sum(y => range_list(0, width).count(x => @has(x, y)))
 }
 
 // Counts those that `cover` would hide, after it's moved `shift` pixels to the right.
 pub spec fn Shape.count_under(self, cover: Shape, shift: Int, width: Int) -> Int {
-  range_list(0, @rows.size).sum(y => {
+  range_list(0, @lines.size).sum(y => {
     range_list(0, width).count(x => @has(x, y) and cover.has(x - shift, y))
   })
 }
@@ -57,28 +59,30 @@ pub spec fn Shape.count_under(self, cover: Shape, shift: Int, width: Int) -> Int
 pub fn Shape.area(self) -> Int {
   proved require @is_small()
   claim never panics
-  claim result == @rows.sum(row => row.sum(run => run.end - run.start))
+  claim result == @lines.sum(line => line.sum(run => run.end - run.start))
   claim 0 <= result <= max_side * max_side and (result > 0 or @is_empty())
   claim every width: Size {
-    if @fits(width, @rows.size) { result == @pixel_count(width) }
+    if @fits(width, @lines.size) { result == @pixel_count(width) }
   } by {
     runs_add_up(self, width)
   }
 
-  prove every row in @rows { row.size <= row.sum(run => run.end - run.start) <= max_side } by {
-    row_adds_up(row, max_side)
+  prove every line in @lines {
+    line.size <= line.sum(run => run.end - run.start) <= max_side
+  } by {
+    line_adds_up(line, max_side)
   }
 
   // With `sum` in place of these loops, the proof couldn't rule out an overflow.
   var area = 0
-  for y, row in @rows {
+  for y, line in @lines {
     invariant 0 <= area <= y * max_side
-      and area == @rows[..y].sum(each => each.sum(run => run.end - run.start))
+      and area == @lines[..y].sum(each => each.sum(run => run.end - run.start))
 
     spec before = area
-    for at, run in row {
+    for at, run in line {
       invariant before <= area <= before + at * max_side
-        and area == before + row[..at].sum(each => each.end - each.start)
+        and area == before + line[..at].sum(each => each.end - each.start)
 
       area += run.size()
     }
@@ -87,32 +91,32 @@ pub fn Shape.area(self) -> Int {
   area
 }
 
-pub fn Shape.is_empty(self) -> Bool { @rows.all(row => row.is_empty()) }
+pub fn Shape.is_empty(self) -> Bool { @lines.all(line => line.is_empty()) }
 
 // Returns the narrowest range of columns that holds the whole shape.
 pub fn Shape.span(self) -> Run {
   proved require not @is_empty()
   claim never panics
   claim @is_between(result.start, result.end)
-  claim any y in 0..@rows.size { @has(result.start, y) }
-  claim any y in 0..@rows.size { @has(result.end - 1, y) }
+  claim any y in 0..@lines.size { @has(result.start, y) }
+  claim any y in 0..@lines.size { @has(result.end - 1, y) }
   claim every width: Size {
-    if @fits(width, @rows.size) { result.end <= width }
+    if @fits(width, @lines.size) { result.end <= width }
   }
 
-  prove every row in @rows { is_in_order(row) }
-  start = @rows.filter_map(row => row.first()?.start).min() else panic("the shape is empty")
-  end = @rows.filter_map(row => row.last()?.end).max() else panic("the shape is empty")
+  prove every line in @lines { is_in_order(line) }
+  start = @lines.filter_map(line => line.first()?.start).min() else panic("the shape is empty")
+  end = @lines.filter_map(line => line.last()?.end).max() else panic("the shape is empty")
   Run { start, end }
 }
 
-// Returns the number of rows above the shape's highest pixel.
+// Returns the number of lines above the shape's highest pixel.
 pub fn Shape.top(self) -> Size {
   proved require not @is_empty()
   claim never panics
-  claim result < @rows.size and every count: Int { @is_below(count) == (count <= result) }
+  claim result < @lines.size and every count: Int { @is_below(count) == (count <= result) }
 
-  @rows.find_where(row => not row.is_empty()) else panic("the shape is empty")
+  @lines.find_where(line => not line.is_empty()) else panic("the shape is empty")
 }
 
 // Returns the column of the center of mass.
@@ -130,7 +134,7 @@ pub fn Shape.center(self) -> Size {
   prove every start: Size, end: Size {
     if @is_between(start, end) { start <= moment / (2 * area) < end }
   } by {
-    moment_is_between(@rows, start, end)
+    moment_is_between(@lines, start, end)
   }
 
   prove @is_between(0, max_side)
@@ -141,20 +145,20 @@ pub fn Shape.center(self) -> Size {
 fn Shape.moment(self) -> Int {
   proved require @is_small()
   claim never panics
-  claim result == @rows.sum(row => row_moment(row))
+  claim result == @lines.sum(line => line_moment(line))
 
   var moment = 0
-  for y, row in @rows {
+  for y, line in @lines {
     invariant 0 <= moment <= y * 2 * max_side * max_side
-      and moment == @rows[..y].sum(each => row_moment(each))
+      and moment == @lines[..y].sum(each => line_moment(each))
 
-    proof row_is_short(row, max_side)
-    proof row_adds_up(row, max_side)
-    proof row_moment_is_between(row, 0, max_side)
+    proof line_is_short(line, max_side)
+    proof line_adds_up(line, max_side)
+    proof line_moment_is_between(line, 0, max_side)
     spec before = moment
-    for at, run in row {
+    for at, run in line {
       invariant before <= moment <= before + at * 2 * max_side * max_side
-        and moment == before + row_moment(row[..at])
+        and moment == before + line_moment(line[..at])
 
       moment += run.size() * (run.start + run.end)
     }
@@ -172,28 +176,28 @@ pub data Shifts { first: Int, end: Int }
 // As one run slides over another, their overlap rises, levels off and falls, so its slope changes
 // at just four shifts. Adding those changes up twice gives every shift's overlap in one pass.
 pub fn Shape.overlaps(self, cover: Shape, width: Size, shifts: Shifts) -> List<Int> {
-  require cover.rows.size == @rows.size
-  proved require @fits(width, @rows.size), cover.fits(width, @rows.size)
-  proved require width <= max_side, @rows.size <= max_side
+  require cover.lines.size == @lines.size
+  proved require @fits(width, @lines.size), cover.fits(width, @lines.size)
+  proved require width <= max_side, @lines.size <= max_side
   proved require -width <= shifts.first <= shifts.end <= width + 1
   claim never panics
   claim result.size == shifts.end - shifts.first
   claim every at, overlap in result { overlap == @count_under(cover, shifts.first + at, width) }
 
   var slope_changes = List.filled(2 * width + 1, 0)
-  for y, row in @rows {
+  for y, line in @lines {
     invariant is_within(slope_changes, 4 * max_side * max_side * y)
     invariant every at in 0..2 * width + 2 {
       shifts.is_tally(
         summed_twice(slope_changes, at),
-        rows_overlap(self, cover, y, at - width),
+        lines_overlap(self, cover, y, at - width),
         at - width,
       )
     }
 
-    proof row_is_short(row, width)
-    proof row_is_short(cover.rows[y], width)
-    add_slope_changes(row, cover.rows[y], width, shifts, edit slope_changes)
+    proof line_is_short(line, width)
+    proof line_is_short(cover.lines[y], width)
+    add_slope_changes(line, cover.lines[y], width, shifts, edit slope_changes)
   }
 
   prove every at in 0..2 * width + 2 {
@@ -203,7 +207,7 @@ pub fn Shape.overlaps(self, cover: Shape, width: Size, shifts: Shifts) -> List<I
       at - width,
     )
   } by {
-    overlaps_add_up(self, cover, @rows.size, at - width, width)
+    overlaps_add_up(self, cover, @lines.size, at - width, width)
   }
 
   prove every at in 0..2 * width + 2 { 0 <= summed_twice(slope_changes, at) <= max_side * max_side }
@@ -222,11 +226,11 @@ pub fn Shape.overlaps(self, cover: Shape, width: Size, shifts: Shifts) -> List<I
   overlaps
 }
 
-// Leaves out each pair of runs that meet at none of `shifts`. In ragged rows, that's nearly all.
-fn add_slope_changes(row: [Run], covers: [Run], width: Size, shifts: Shifts, edit changes: [Int]) {
-  proved require changes.size == 2 * width + 1, row.size <= max_side, covers.size <= max_side
-  proved require every run in row { run.end <= width }, every run in covers { run.end <= width }
-  proved require is_in_order(row), is_in_order(covers)
+// Leaves out each pair of runs that meet at none of `shifts`. In ragged lines, that's nearly all.
+fn add_slope_changes(line: [Run], covers: [Run], width: Size, shifts: Shifts, edit changes: [Int]) {
+  proved require changes.size == 2 * width + 1, line.size <= max_side, covers.size <= max_side
+  proved require every run in line { run.end <= width }, every run in covers { run.end <= width }
+  proved require is_in_order(line), is_in_order(covers)
   proved require width <= max_side, -width <= shifts.first <= shifts.end <= width + 1
   proved require is_within(changes, 4 * max_side * max_side * max_side)
   claim never panics
@@ -237,15 +241,15 @@ fn add_slope_changes(row: [Run], covers: [Run], width: Size, shifts: Shifts, edi
   claim every at in 0..changes.size + 1 {
     shifts.is_tally(
       summed_twice(changes, at) - summed_twice(old changes, at),
-      row_overlap(row, covers, at - width),
+      line_overlap(line, covers, at - width),
       at - width,
     )
   }
 
   var first = 0, end = 0
-  for index, under in row {
-    invariant if index < row.size {
-      every passed in 0..first { covers[passed].end + shifts.end <= row[index].start }
+  for index, under in line {
+    invariant if index < line.size {
+      every passed in 0..first { covers[passed].end + shifts.end <= line[index].start }
     }
 
     invariant every at, change in changes {
@@ -256,7 +260,7 @@ fn add_slope_changes(row: [Run], covers: [Run], width: Size, shifts: Shifts, edi
     invariant every at in 0..changes.size + 1 {
       shifts.is_tally(
         summed_twice(changes, at) - summed_twice(old changes, at),
-        row_overlap(row[..index], covers, at - width),
+        line_overlap(line[..index], covers, at - width),
         at - width,
       )
     }
@@ -300,45 +304,45 @@ inline fn bend(edit changes: [Int], corner: Int, change: Int) {
 
 // Returns what still shows after `cover` is moved `shift` pixels to the right and laid on top.
 pub fn Shape.minus(self, cover: Shape, shift: Int) -> Shape {
-  require cover.rows.size == @rows.size
+  require cover.lines.size == @lines.size
   proved require shift.abs() <= max_side
   claim never panics
-  claim result.rows.size == @rows.size
-  claim every y in 0..@rows.size {
+  claim result.lines.size == @lines.size
+  claim every y in 0..@lines.size {
     every x: Size {
       result.has(x, y) == (@has(x, y) and not cover.has(x - shift, y))
     }
   }
 
   claim every width: Size {
-    if @fits(width, @rows.size) { result.fits(width, @rows.size) }
+    if @fits(width, @lines.size) { result.fits(width, @lines.size) }
   }
 
-  Shape { rows: List.filled_by(@rows.size, y => row_minus(@rows[y], cover.rows[y], shift)) }
+  Shape { lines: List.filled_by(@lines.size, y => line_minus(@lines[y], cover.lines[y], shift)) }
 }
 
-fn row_minus(row: [Run], covers: [Run], shift: Int) -> Row {
-  proved require is_in_order(row), is_in_order(covers), shift.abs() <= max_side
+fn line_minus(line: [Run], covers: [Run], shift: Int) -> Line {
+  proved require is_in_order(line), is_in_order(covers), shift.abs() <= max_side
   claim never panics
   claim every x: Size {
-    has_column(result, x) == (has_column(row, x) and not has_column(covers, x - shift))
+    has_column(result, x) == (has_column(line, x) and not has_column(covers, x - shift))
   }
 
   claim every piece in result {
-    any run in row { piece.end <= run.end }
+    any run in line { piece.end <= run.end }
   }
 
   var showing = List<Run>(), next = 0
-  for at, run in row {
+  for at, run in line {
     invariant is_in_order(showing)
-      and (at == row.size or every piece in showing { piece.end < row[at].start })
-    invariant if at < row.size {
-      every passed in 0..next { covers[passed].end + shift <= row[at].start }
+      and (at == line.size or every piece in showing { piece.end < line[at].start })
+    invariant if at < line.size {
+      every passed in 0..next { covers[passed].end + shift <= line[at].start }
     }
 
     // What shows of the runs that are done is exactly what no cover hides.
     invariant every x: Size {
-      has_column(showing, x) == (has_column(row[..at], x) and not has_column(covers, x - shift))
+      has_column(showing, x) == (has_column(line[..at], x) and not has_column(covers, x - shift))
     }
 
     var start: Int = run.start
@@ -348,7 +352,7 @@ fn row_minus(row: [Run], covers: [Run], shift: Int) -> Row {
 
       invariant every x: Size {
         has_column(showing, x)
-          == ((has_column(row[..at], x) or run.start <= x < start)
+          == ((has_column(line[..at], x) or run.start <= x < start)
             and not has_column(covers, x - shift))
       }
 
@@ -364,8 +368,8 @@ fn row_minus(row: [Run], covers: [Run], shift: Int) -> Row {
   showing
 }
 
-pub spec data RowRun { y: Int, run: Run }
-pub spec data Patch { runs: List<RowRun> }
+pub spec data LineRun { y: Int, run: Run }
+pub spec data Patch { runs: List<LineRun> }
 
 spec fn Patch.has(self, x: Int, y: Int) -> Bool {
   any each in @runs { each.y == y and each.run.start <= x < each.run.end }
@@ -392,7 +396,7 @@ pub spec fn Shape.is_speck(self, x: Int, y: Int, min_area: Int) -> Bool {
 }
 
 pub spec fn Shape.lacks_only_specks_of(self, whole: Shape, min_area: Int) -> Bool {
-  every y in 0..whole.rows.size {
+  every y in 0..whole.lines.size {
     every x: Size {
       if @has(x, y) {
         whole.has(x, y)
@@ -406,7 +410,7 @@ pub spec fn Shape.lacks_only_specks_of(self, whole: Shape, min_area: Int) -> Boo
 // A pinhole is a speck of the gaps.
 pub spec fn Shape.adds_only_pinholes_to(self, holed: Shape, min_area: Int, width: Int) -> Bool {
   self == holed or any gaps: Shape {
-    every y in 0..holed.rows.size {
+    every y in 0..holed.lines.size {
       every x in 0..width {
         gaps.has(x, y) != holed.has(x, y)
           and if holed.has(x, y) {
@@ -424,40 +428,42 @@ pub spec fn Shape.adds_only_pinholes_to(self, holed: Shape, min_area: Int, width
 pub fn Shape.without_specks(self, min_area: Int) -> Shape {
   claim result.lacks_only_specks_of(self, min_area)
   claim every width: Size {
-    if @fits(width, @rows.size) { result.fits(width, @rows.size) }
+    if @fits(width, @lines.size) { result.fits(width, @lines.size) }
   }
 
-  var pieces = Pieces.of(self), rows = List<Row>(), id = 0
+  var pieces = Pieces.of(self), lines = List<Line>(), id = 0
   spec forest = pieces.forest
-  for y, row in @rows {
-    invariant rows.size == y and id == numbered(@rows, y).size and identical(pieces.forest, forest)
+  for y, line in @lines {
+    invariant lines.size == y
+      and id == numbered(@lines, y).size
+      and identical(pieces.forest, forest)
 
     var kept = List<Run>()
-    for at, run in row {
-      invariant id == numbered(@rows, y).size + at and identical(pieces.forest, forest)
-      invariant keeps_large_runs(kept, row[..at], self, y, min_area)
+    for at, run in line {
+      invariant id == numbered(@lines, y).size + at and identical(pieces.forest, forest)
+      invariant keeps_large_runs(kept, line[..at], self, y, min_area)
 
-      proof run_has_its_number(@rows, @rows.size, y, at)
+      proof run_has_its_number(@lines, @lines.size, y, at)
       proof small_piece_is_speck(self, forest, id, min_area)
       if pieces.areas[pieces.root(id)] >= min_area { kept.push(run) }
       id += 1
     }
 
-    rows.push(kept)
+    lines.push(kept)
   }
 
-  Shape { rows }
+  Shape { lines }
 }
 
 // Fills each gap that has fewer than `min_area` pixels, in a frame that's `width` pixels wide.
 pub fn Shape.without_pinholes(self, min_area: Int, width: Size) -> Shape {
   require width > 0
-  claim if @fits(width, @rows.size) { result.fits(width, @rows.size) }
+  claim if @fits(width, @lines.size) { result.fits(width, @lines.size) }
   claim result.adds_only_pinholes_to(self, min_area, width)
 
   if @is_empty() { return self }  // The whole frame isn't a gap, however small it is.
-  frame = Shape { rows: List.filled(@rows.size, [Run { start: 0, end: width }]) }
-  prove every y in 0..@rows.size {
+  frame = Shape { lines: List.filled(@lines.size, [Run { start: 0, end: width }]) }
+  prove every y in 0..@lines.size {
     every x in 0..width { frame.has(x, y) }
   }
 
@@ -474,45 +480,45 @@ type Pieces {
   claim @forest.has_areas(@areas)
 
 fn Pieces.of(shape: Shape) -> Pieces {
-  claim result.forest.runs == numbered(shape.rows, shape.rows.size) and result.forest.is_joined()
+  claim result.forest.runs == numbered(shape.lines, shape.lines.size) and result.forest.is_joined()
 
   var pieces = Pieces {}
-  for y, row in shape.rows {
-    invariant pieces.forest.runs == numbered(shape.rows, y) and pieces.forest.is_joined()
+  for y, line in shape.lines {
+    invariant pieces.forest.runs == numbered(shape.lines, y) and pieces.forest.is_joined()
 
     spec before = pieces.forest
     first_id = pieces.parents.size
-    pieces.add_row(row, y)
-    if y > 0 { pieces.join_rows(shape.rows[y - 1], row, first_id) }
-    proof row_is_joined(shape.rows, y, before, pieces.forest)
+    pieces.add_line(line, y)
+    if y > 0 { pieces.join_lines(shape.lines[y - 1], line, first_id) }
+    proof line_is_joined(shape.lines, y, before, pieces.forest)
   }
 
   pieces
 }
 
 // Makes each run a piece of its own.
-fn Pieces.add_row(edit self, row: [Run], _y: Int) {
-  claim @forest.runs == (old @forest).runs + in_row(row, _y)
+fn Pieces.add_line(edit self, line: [Run], _y: Int) {
+  claim @forest.runs == (old @forest).runs + in_line(line, _y)
   claim (old @forest).roots.is_prefix_of(@forest.roots)
 
-  for run in row {
-    proof adding_keeps_areas(@forest, @parents, @areas, RowRun { y: _y, run })
+  for run in line {
+    proof adding_keeps_areas(@forest, @parents, @areas, LineRun { y: _y, run })
     @parents.push(@parents.size)
     @areas.push(run.size())
-    @forest = proof_only(@forest.with_run(RowRun { y: _y, run }))
+    @forest = proof_only(@forest.with_run(LineRun { y: _y, run }))
   }
 }
 
-// `first_id` is the number of the lower row's first run.
-fn Pieces.join_rows(edit self, upper: [Run], lower: [Run], first_id: Int) {
+// `first_id` is the number of the lower line's first run.
+fn Pieces.join_lines(edit self, upper: [Run], lower: [Run], first_id: Int) {
   proved require is_in_order(upper), is_in_order(lower)
   claim @forest.runs == (old @forest).runs and @forest.keeps_joins_of(old @forest)
-  claim @forest.joins_rows(upper, lower, first_id, upper.size, lower.size)
+  claim @forest.joins_lines(upper, lower, first_id, upper.size, lower.size)
 
   var up = 0, low = 0
   while up < upper.size and low < lower.size {
     // A run is passed only once it's joined to all that it touches.
-    invariant @forest.joins_rows(upper, lower, first_id, up, low)
+    invariant @forest.joins_lines(upper, lower, first_id, up, low)
 
     if upper[up].start < lower[low].end and lower[low].start < upper[up].end {
       @join(first_id - upper.size + up, first_id + low)

@@ -1,4 +1,4 @@
-// Paints the finished picture, one row at a time: the stage, and then a strip of paper with
+// Paints the finished picture, one line at a time: the stage, and then a strip of paper with
 // the counts.
 part proofs/sheet
 
@@ -19,13 +19,13 @@ type Opacity = u16 where it <= 256
 // `offset` and `label_offset` are the sheet's columns for column 0 of the pose and of its label.
 pub data Figure { pose: Pose, offset: Int, label: Label, label_offset: Size }
 
-// Whether the pose has a pixel at this column and row of the sheet.
+// Whether the pose has a pixel at this column and line of the sheet.
 pub spec fn Figure.covers(self, x: Int, y: Int) -> Bool { @pose.shape.has(x - @offset, y) }
 
 // Whether all of the pose and its count are in a sheet of this width.
 pub spec fn Figure.is_inside(self, width: Int) -> Bool {
-  @label_offset + @label.width <= width and every row in @pose.shape.rows {
-    every run in row { 0 <= run.start + @offset and run.end + @offset <= width }
+  @label_offset + @label.width <= width and every line in @pose.shape.lines {
+    every run in line { 0 <= run.start + @offset and run.end + @offset <= width }
   }
 }
 
@@ -283,62 +283,62 @@ fn mirrored(picture: [u8], size: FrameSize) -> List<u8> {
   claim never panics
   claim is_mirror(result, picture, size)
 
-  stride = size.row_bytes()
+  stride = size.line_bytes()
   var flipped = copy picture
   for y in 0..size.height {
     invariant flipped.size == picture.size
       and every at in y * stride..picture.size { flipped[at] == picture[at] }
-    invariant every done in 0..y { is_row_mirror(flipped, picture, size, done) }
+    invariant every done in 0..y { is_line_mirror(flipped, picture, size, done) }
 
-    mirror_row(edit flipped[y * stride..(y + 1) * stride], size.width)
+    mirror_line(edit flipped[y * stride..(y + 1) * stride], size.width)
   }
 
   flipped
 }
 
-fn mirror_row(edit row: [u8], width: Size) {
-  require row.size == 3 * width
+fn mirror_line(edit line: [u8], width: Size) {
+  require line.size == 3 * width
   claim every x in 0..width {
     every channel in 0..3 {
-      row[3 * x + channel] == (old row)[3 * (width - 1 - x) + channel]
+      line[3 * x + channel] == (old line)[3 * (width - 1 - x) + channel]
     }
   }
 
-  row.reverse()
-  spec reversed = row
+  line.reverse()
+  spec reversed = line
   for x in 0..width {
     invariant every at in 0..3 * width {
-      row[at] == reversed[if at < 3 * x { at + 2 - 2 * (at % 3) } else { at }]
+      line[at] == reversed[if at < 3 * x { at + 2 - 2 * (at % 3) } else { at }]
     }
 
-    row.swap(3 * x, 3 * x + 2)  // The reversal had put blue before red.
+    line.swap(3 * x, 3 * x + 2)  // The reversal had put blue before red.
   }
 }
 
-pub fn Sheet.paint_row(self, y: Size, edit row: [u8]) {
-  require y < @height, row.size == 3 * @width
+pub fn Sheet.paint_line(self, y: Size, edit line: [u8]) {
+  require y < @height, line.size == 3 * @width
   claim never panics
 
   // Above the paper, the sheet is the stage with each pose laid over it in turn.
-  claim if y < @frame_size.height { @is_layered(row, y, @figures.size) }
+  claim if y < @frame_size.height { @is_layered(line, y, @figures.size) }
 
   // Wherever no pose has a pixel, there's only the stage.
   claim every x in 0..@width {
     every channel in 0..3 {
       if y < @frame_size.height and @is_clear_from(0, x, y) {
-        row[3 * x + channel] == @stage_level(x, y, channel)
+        line[3 * x + channel] == @stage_level(x, y, channel)
       }
     }
   }
 
-  // Each pixel of each pose shows in its own row, unless a later pose lies over it. It's at least
+  // Each pixel of each pose shows in its own line, unless a later pose lies over it. It's at least
   // 112/256 opaque, and the last pose's is unchanged.
   claim every index, figure in @figures {
     every x in 0..@width {
       every channel in 0..3 {
         if figure.covers(x, y) and @is_clear_from(index + 1, x, y) {
           shows(
-            row[3 * x + channel],
+            line[3 * x + channel],
             figure.pose.level(x - figure.offset, y, channel),
             @layered(index, x, y, channel),
             if index == @figures.size - 1 { 256 } else { 112 },
@@ -349,34 +349,34 @@ pub fn Sheet.paint_row(self, y: Size, edit row: [u8]) {
   }
 
   // Every count is printed whole, in black on the white paper.
-  claim every figure in @figures { figure.is_printed(row, y - counts_top(@frame_size)) }
+  claim every figure in @figures { figure.is_printed(line, y - counts_top(@frame_size)) }
 
-  // The last pose is on the sheet exactly as it was cut out, and in the same rows.
+  // The last pose is on the sheet exactly as it was cut out, and in the same lines.
   claim if y < @frame_size.height and @figures.last() is some(last) {
-    every run in last.pose.shape.rows[y] { is_copied(run, last.pose.strips[y], last.offset, row) }
+    every run in last.pose.shape.lines[y] { is_copied(run, last.pose.strips[y], last.offset, line) }
   }
 
-  claim @is_painted(row, y)
+  claim @is_painted(line, y)
 
   if y < @frame_size.height {
-    @paint_stage(y, edit row)
+    @paint_stage(y, edit line)
     prove every x in 0..@width {
       every channel in 0..3 {
         every count in 0..@figures.size + 1 {
-          if @is_clear_from(count, x, y) { row[3 * x + channel] == @layered(count, x, y, channel) }
+          if @is_clear_from(count, x, y) { line[3 * x + channel] == @layered(count, x, y, channel) }
         }
       }
     }
   } else {
-    @paint_paper(y - @frame_size.height, edit row)
+    @paint_paper(y - @frame_size.height, edit line)
   }
 }
 
-// Whether `row` has the stage and the poses, or else the counts, that belong in row y. The claims
-// of `paint_row` say what follows from that.
-pub spec fn Sheet.is_painted(self, row: [u8], y: Int) -> Bool {
-  (y >= @frame_size.height or @is_layered(row, y, @figures.size))
-    and every figure in @figures { figure.is_printed(row, y - counts_top(@frame_size)) }
+// Whether `line` has the stage and the poses, or else the counts, that belong in line y. The claims
+// of `paint_line` say what follows from that.
+pub spec fn Sheet.is_painted(self, line: [u8], y: Int) -> Bool {
+  (y >= @frame_size.height or @is_layered(line, y, @figures.size))
+    and every figure in @figures { figure.is_printed(line, y - counts_top(@frame_size)) }
 }
 
 // Past the frame's edges, the columns run back and forth across it.
@@ -399,10 +399,10 @@ spec fn Sheet.layered(self, count: Int, x: Int, y: Int, channel: Int) -> Int {
   mixed(figure.pose.level(x - figure.offset, y, channel), under, strength(count - 1, @figures.size))
 }
 
-spec fn Sheet.is_layered(self, row: [u8], y: Int, count: Int) -> Bool {
+spec fn Sheet.is_layered(self, line: [u8], y: Int, count: Int) -> Bool {
   every x in 0..@width {
     every channel in 0..3 {
-      row.get(3 * x + channel) is some(level) and level == @layered(count, x, y, channel)
+      line.get(3 * x + channel) is some(level) and level == @layered(count, x, y, channel)
     }
   }
 }
@@ -461,57 +461,57 @@ spec fn shows(level: Int, over: Int, under: Int, min_opacity: Int) -> Bool {
   any opacity in min_opacity..257 { level == mixed(over, under, opacity) }
 }
 
-// Whether `row` has row y of the count, if there is one.
-spec fn Figure.is_printed(self, row: [u8], y: Int) -> Bool {
+// Whether `line` has line y of the count, if there is one.
+spec fn Figure.is_printed(self, line: [u8], y: Int) -> Bool {
   not (0 <= y < @label.height)
     or every at in 3 * @label_offset..3 * (@label_offset + @label.width) {
       @label.ink.get(y * @label.width + at / 3 - @label_offset) is some(ink)
-        and row.get(at) is some(level)
+        and line.get(at) is some(level)
         and level == 255 - ink
     }
 }
 
-// Whether the row has each of a run's bytes unchanged, `offset` pixels to the right.
-spec fn is_copied(run: Run, strip: Strip, offset: Int, row: [u8]) -> Bool {
+// Whether the line has each of a run's bytes unchanged, `offset` pixels to the right.
+spec fn is_copied(run: Run, strip: Strip, offset: Int, line: [u8]) -> Bool {
   every at in 3 * run.start..3 * run.end {
-    row.get(at + 3 * offset) is some(byte) and strip.bytes.get(at - 3 * strip.left) == byte
+    line.get(at + 3 * offset) is some(byte) and strip.bytes.get(at - 3 * strip.left) == byte
   }
 }
 
-// Row y of the sheet only reads row y of each pose, which is what keeps a leap at its height.
-fn Sheet.paint_stage(self, y: Size, edit row: [u8]) {
-  proved require y < @frame_size.height, row.size == 3 * @width
+// Line y of the sheet only reads line y of each pose, which is what keeps a leap at its height.
+fn Sheet.paint_stage(self, y: Size, edit line: [u8]) {
+  proved require y < @frame_size.height, line.size == 3 * @width
   claim never panics
-  claim @is_layered(row, y, @figures.size)
+  claim @is_layered(line, y, @figures.size)
   claim if @figures.last() is some(last) {
-    every run in last.pose.shape.rows[y] { is_copied(run, last.pose.strips[y], last.offset, row) }
+    every run in last.pose.shape.lines[y] { is_copied(run, last.pose.strips[y], last.offset, line) }
   }
 
-  @paint_background(y, edit row)
+  @paint_background(y, edit line)
   for index, figure in @figures {
     // Each pass lays one more pose over the ones before it.
-    invariant @is_layered(row, y, index)
+    invariant @is_layered(line, y, index)
 
-    (runs, strip) = (figure.pose.shape.rows[y], figure.pose.strips[y])
-    paste(runs, strip, figure.offset, opacity(index, @figures.size), edit row)
+    (runs, strip) = (figure.pose.shape.lines[y], figure.pose.strips[y])
+    paste(runs, strip, figure.offset, opacity(index, @figures.size), edit line)
   }
 }
 
 // Past the frame's edges, the stage is mirrored back and forth, so that its floor has no seam.
-fn Sheet.paint_background(self, y: Size, edit row: [u8]) {
-  proved require y < @frame_size.height, row.size == 3 * @width
+fn Sheet.paint_background(self, y: Size, edit line: [u8]) {
+  proved require y < @frame_size.height, line.size == 3 * @width
   claim never panics
-  claim @is_stage_up_to(row, y, @width)
+  claim @is_stage_up_to(line, y, @width)
 
   var x = 0
   while x < @width {
-    invariant 0 <= x <= @width and @is_stage_up_to(row, y, x)
+    invariant 0 <= x <= @width and @is_stage_up_to(line, y, x)
 
     is_mirrored = (x - @frame_offset).floor_div(@frame_size.width) % 2 != 0
     source = if is_mirrored { @mirrored_background.value[..] } else { @background.value[..] }
     column = (x - @frame_offset).floor_mod(@frame_size.width)
     count = min(@frame_size.width - column, @width - x)
-    start = y * @frame_size.row_bytes() + 3 * column
+    start = y * @frame_size.line_bytes() + 3 * column
     prove every next in x..x + count {
       every channel in 0..3 {
         @stage_level(next, y, channel) == @frame_size.level(source, column + next - x, y, channel)
@@ -520,40 +520,43 @@ fn Sheet.paint_background(self, y: Size, edit row: [u8]) {
       same_turn(x - @frame_offset, next - @frame_offset, @frame_size.width)
     }
 
-    row[3 * x..3 * (x + count)].copy_from(source[start..start + 3 * count])
+    line[3 * x..3 * (x + count)].copy_from(source[start..start + 3 * count])
     x += count
   }
 }
 
 // The paper has the brackets in its top margin, then the counts, and then a bare margin.
-fn Sheet.paint_paper(self, y: Size, edit row: [u8]) {
-  proved require row.size == 3 * @width
+fn Sheet.paint_paper(self, y: Size, edit line: [u8]) {
+  proved require line.size == 3 * @width
 
-  row.fill(255)
-  for bracket in @brackets { bracket.paint_row(y, margin(@frame_size) * 3 / 4, edit row) }
-  @paint_counts(y - margin(@frame_size), edit row)
+  line.fill(255)
+  for bracket in @brackets {
+    bracket.paint_line(y, margin(@frame_size) * 3 / 4, edit line)
+  }
+
+  @paint_counts(y - margin(@frame_size), edit line)
 }
 
-fn Sheet.paint_counts(self, y: Int, edit row: [u8]) {
-  proved require row.size == 3 * @width
-  claim every figure in @figures { figure.is_printed(row, y) }
+fn Sheet.paint_counts(self, y: Int, edit line: [u8]) {
+  proved require line.size == 3 * @width
+  claim every figure in @figures { figure.is_printed(line, y) }
 
-  for figure in @figures { figure.paint_count(y, edit row) }
+  for figure in @figures { figure.paint_count(y, edit line) }
 }
 
-fn Figure.paint_count(self, y: Int, edit row: [u8]) {
-  proved require 3 * (@label_offset + @label.width) <= row.size,
+fn Figure.paint_count(self, y: Int, edit line: [u8]) {
+  proved require 3 * (@label_offset + @label.width) <= line.size,
     @label.ink.size == @label.width * @label.height
   claim never panics
-  claim @is_printed(row, y)
-  claim every at, level in row {
-    3 * @label_offset <= at < 3 * (@label_offset + @label.width) or level == (old row)[at]
+  claim @is_printed(line, y)
+  claim every at, level in line {
+    3 * @label_offset <= at < 3 * (@label_offset + @label.width) or level == (old line)[at]
   }
 
   if not (0 <= y < @label.height) { return }
   for x, ink in @label.ink[y * @label.width..(y + 1) * @label.width] {
     at = 3 * (@label_offset + x)
-    row[at..at + 3].fill(255 - ink)
+    line[at..at + 3].fill(255 - ink)
   }
 }
 
@@ -565,23 +568,23 @@ fn opacity(index: Size, pose_count: Size) -> Opacity {
   u16(faintest + (strongest - faintest) * index / max(pose_count - 2, 1))
 }
 
-fn paste(runs: [Run], strip: Strip, offset: Int, opacity: Opacity, edit row: [u8]) {
+fn paste(runs: [Run], strip: Strip, offset: Int, opacity: Opacity, edit line: [u8]) {
   proved require is_in_order(runs), strip.is_under(runs)
   proved require every run in runs {
-    0 <= run.start + offset and 3 * (run.end + offset) <= row.size
+    0 <= run.start + offset and 3 * (run.end + offset) <= line.size
   }
 
   claim never panics
-  claim is_pasted(row, old row, runs, strip, offset, opacity)
+  claim is_pasted(line, old line, runs, strip, offset, opacity)
   claim if opacity == 256 {
-    every run in runs { is_copied(run, strip, offset, row) }
+    every run in runs { is_copied(run, strip, offset, line) }
   }
 
   for run in runs {
     blend(
       strip.bytes[3 * (run.start - strip.left)..3 * (run.end - strip.left)],
       opacity,
-      edit row[3 * (run.start + offset)..3 * (run.end + offset)],
+      edit line[3 * (run.start + offset)..3 * (run.end + offset)],
     )
   }
 }

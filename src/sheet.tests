@@ -14,9 +14,9 @@ fn painted(background: [u8], poses: [([u8; 4], Int)]) -> List<u8> {
   labels = List.filled(poses.size, Label { width: 0, height: 0, ink: [] })
   places = poses.map(((_, shift)) => Place { shift, center: 0 })
   sheet = Sheet.new(Stage(background, size), cut, labels, places)
-  var row = List.filled(3 * sheet.width, u8(99))
-  sheet.paint_row(0, edit row)
-  row
+  var line = List.filled(3 * sheet.width, u8(99))
+  sheet.paint_line(0, edit line)
+  line
 }
 
 test "earlier poses are fainter, and later ones lie on top" {

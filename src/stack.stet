@@ -85,26 +85,26 @@ fn counted(count: Size, noun: Str) -> Text {
   if count == 1 { "1 {noun}" } else { "{count} {noun}s" }
 }
 
-// Paints one row of pixels.
-pub fn Stack.paint_row(self, y: Size, edit row: [u8]) {
-  require y < @height, row.size == 3 * @width
+// Paints one line of pixels.
+pub fn Stack.paint_line(self, y: Size, edit line: [u8]) {
+  require y < @height, line.size == 3 * @width
   claim never panics
 
   // Each sheet is whole but for the trim, right below the one before, and at the side that the
   // counts start from. The rest is white.
   claim every index, shown in @sheets {
     spec top = index * (shown.height - @trim)
-    spec start = if @order.sign > 0 { 0 } else { row.size - 3 * shown.width }
+    spec start = if @order.sign > 0 { 0 } else { line.size - 3 * shown.width }
     if top <= y < top + shown.height - @trim {
-      shown.is_painted(row[start..start + 3 * shown.width], y - top + @trim)
-        and every at, level in row { start <= at < start + 3 * shown.width or level == 255 }
+      shown.is_painted(line[start..start + 3 * shown.width], y - top + @trim)
+        and every at, level in line { start <= at < start + 3 * shown.width or level == 255 }
     }
   }
 
   shown = @sheets[y / @row_height()]
   left = if @order is :left_to_right { 0 } else { @width - shown.width }
   (start, end) = (3 * left, 3 * (left + shown.width))
-  row[..start].fill(255)
-  shown.paint_row(@trim + y % @row_height(), edit row[start..end])
-  row[end..].fill(255)
+  line[..start].fill(255)
+  shown.paint_line(@trim + y % @row_height(), edit line[start..end])
+  line[end..].fill(255)
 }

@@ -16,9 +16,9 @@ fn stacked(shifts: [Int], order: Order) -> Stack {
 }
 
 fn reds(stack: Stack, y: Size) -> List<u8> {
-  var row = List.filled(3 * stack.width, u8(99))
-  stack.paint_row(y, edit row)
-  row.chunks(3).map(pixel => pixel[0])
+  var line = List.filled(3 * stack.width, u8(99))
+  stack.paint_line(y, edit line)
+  line.chunks(3).map(pixel => pixel[0])
 }
 
 test "a narrower sheet is flush with the side that the counts start from, and the rest is white" {
@@ -40,8 +40,8 @@ test "a trim takes the same lines off the top of every sheet" {
   stack = Stack(stage, [bare, bare], :left_to_right, trim)
 
   wall: List<u8> = [1, 2, 3]
-  row = wall[trim..] + List.filled(26, u8(255))
-  expect List.filled_by(stack.height, y => reds(stack, y)[0]) == row + row
+  line = wall[trim..] + List.filled(26, u8(255))
+  expect List.filled_by(stack.height, y => reds(stack, y)[0]) == line + line
 }
 
 test "a stack that a PNG can't hold is refused" {

@@ -4,7 +4,7 @@ import ./pose { Cutting }
 import ./shape { Shape }
 
 spec fn touches_column(shape: Shape, x: Int) -> Bool {
-  any y in 0..shape.rows.size { shape.has(x, y) }
+  any y in 0..shape.lines.size { shape.has(x, y) }
 }
 
 spec fn touches_line(shape: Shape, y: Int) -> Bool {
@@ -65,7 +65,7 @@ fn edges_touched(shape: Shape, size: FrameSize) -> Edges {
   Edges {
     left: span.start == 0,
     right: span.end == size.width,
-    top: not shape.rows[0].is_empty(),
-    bottom: not shape.rows[size.height - 1].is_empty(),
+    top: not shape.lines[0].is_empty(),
+    bottom: not shape.lines[size.height - 1].is_empty(),
   }
 }

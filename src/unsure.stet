@@ -158,15 +158,20 @@ fn tally_changes(
   tallies
 }
 
-fn add_batch(rows: [u8], row_count: Size, bare: [u8], threshold: u8, edit tallies: [Int]) {
+fn add_batch(batch: [u8], frame_count: Size, bare: [u8], threshold: u8, edit tallies: [Int]) {
   require bare.size == 3 * tallies.size
   claim every at, tally in tallies {
-    tally == (old tallies)[at] + batch_changes(rows, row_count, bare, threshold, at)
+    tally == (old tallies)[at] + batch_changes(batch, frame_count, bare, threshold, at)
   }
 
   var flags = List.filled(tallies.size, u8(0))
-  for index in 0..row_count {
-    pose.flag_changes(rows[index * bare.size..(index + 1) * bare.size], bare, threshold, edit flags)
+  for index in 0..frame_count {
+    pose.flag_changes(
+      batch[index * bare.size..(index + 1) * bare.size],
+      bare,
+      threshold,
+      edit flags,
+    )
     add_flags(flags, edit tallies)
   }
 }

@@ -21,7 +21,7 @@ rng = random.Random(1)
 
 def make_sheet(width, height, beats, warnings=(), options="--overlap 0 --reach 0s", summary=None,
                density=None, clip="clip"):
-    """Returns the sheet's width, and its rows as they are before the PNG filter is undone."""
+    """Returns the sheet's width, and its lines of pixels as they are before the PNG filter is undone."""
     times = ",".join(str(frame / 30) for frame in beats)
     options = f"-s {width}x{height} -r 30 -b {times} {options} -o -"
     run = subprocess.run([os.environ["PROGRAM"], clip, *options.split()], capture_output=True)
@@ -50,15 +50,15 @@ def make_sheet(width, height, beats, warnings=(), options="--overlap 0 --reach 0
 
 def unfilter(lines):
     above = bytes(len(lines[0]) + 2)
-    for line in lines:
-        assert line[0] == 4
-        row = bytearray(3)
-        for at, byte in enumerate(line[1:]):
-            a, b, c = row[at], above[at + 3], above[at]
+    for filtered in lines:
+        assert filtered[0] == 4
+        line = bytearray(3)
+        for at, byte in enumerate(filtered[1:]):
+            a, b, c = line[at], above[at + 3], above[at]
             to_a, to_b, to_c = abs(b - c), abs(a - c), abs(a + b - 2 * c)
-            row.append((byte + (a if to_a <= min(to_b, to_c) else b if to_b <= to_c else c)) % 256)
-        yield row[3:]
-        above = row
+            line.append((byte + (a if to_a <= min(to_b, to_c) else b if to_b <= to_c else c)) % 256)
+        yield line[3:]
+        above = line
 
 
 def noise(size, darkest):
@@ -72,30 +72,30 @@ def test_every_pixel_of_the_stage():
     dancer = [noise(3 * wide, 192) for _ in range(tall)]
     with open("clip", "wb") as clip:
         for frame in range(130):
-            rows = [bytearray(row) for row in stage]
+            lines = [bytearray(line) for line in stage]
             for y, pixels in enumerate(dancer):
-                rows[frame + y][12 * frame:12 * frame + 3 * wide] = pixels
-            clip.write(b"".join(rows))
+                lines[frame + y][12 * frame:12 * frame + 3 * wide] = pixels
+            clip.write(b"".join(lines))
 
     # The second pose was danced at column 240, and has to clear the first, which ends at 300.
-    expected = [bytearray(row) for row in stage]
+    expected = [bytearray(line) for line in stage]
     for top, left, opacity in ((50, 200, 112), (60, 300, 256)):
         for y, pixels in enumerate(dancer):
-            row = expected[top + y]
+            line = expected[top + y]
             for at, byte in enumerate(pixels, 3 * left):
-                row[at] = (byte * opacity + row[at] * (256 - opacity) + 128) // 256
+                line[at] = (byte * opacity + line[at] * (256 - opacity) + 128) // 256
 
     _, lines = make_sheet(width, height, [50, 60])
     assert list(unfilter(lines[:height])) == expected
 
 
 def test_a_stage_that_is_clear_by_one_frame():
-    """Each row has dancers, both darker and lighter than the stage, in its own 300 frames of 601."""
+    """Each line has dancers, both darker and lighter than the stage, in its own 300 frames of 601."""
     width, height, frame_count = 320, 181, 601
     stage = [noise(3 * width, 96) for _ in range(height)]
 
     # They're within --threshold of the stage, or a stain would be cut out and painted over.
-    dancers = [bytes(byte + rng.choice((-20, 20)) for byte in row) for row in stage]
+    dancers = [bytes(byte + rng.choice((-20, 20)) for byte in line) for line in stage]
     covered = [set(rng.sample(range(frame_count), 300)) for _ in range(height)]
     dancers[0], covered[0] = noise(3 * width, 192), set(range(300))  # This is the beat's pose.
     with open("clip", "wb") as clip:
@@ -174,12 +174,12 @@ def test_a_lamp_that_is_lit_after_the_demo():
 
 
 def test_both_warnings_in_full_hd():
-    """The bottom 361 rows are lit in half of the frames, and the row above in one frame fewer."""
+    """The bottom 361 lines are lit in half of the frames, and the line above in one frame fewer."""
     width, height, lit = 1920, 1080, 361
     with open("clip", "wb") as clip:
         clip.write(noise(3 * width, 192) + bytes(3 * width * (height - 1)))  # a small first pose
-        for rows in [lit] + [lit + 1] * 9 + [0] * 9:
-            clip.write(bytes(3 * width * (height - rows)) + noise(3 * width * rows, 192))
+        for count in [lit] + [lit + 1] * 9 + [0] * 9:
+            clip.write(bytes(3 * width * (height - count)) + noise(3 * width * count, 192))
 
     make_sheet(width, height, [0, 1, 2], [
         unsure_at(lit * width, width * height),
@@ -203,7 +203,7 @@ def test_a_minute_of_full_hd():
     sheet_width, lines = make_sheet(width, height, beats)
     end = left + wide * len(beats)
     assert sheet_width == end + 30
-    assert [row[3 * (end - wide):3 * end] for row in unfilter(lines[:tall])] == dancer
+    assert [line[3 * (end - wide):3 * end] for line in unfilter(lines[:tall])] == dancer
 
 
 def test_470_beats_of_full_hd_on_a4():
@@ -213,8 +213,8 @@ def test_470_beats_of_full_hd_on_a4():
         clip.write(bytes(3 * width * height))
         for wide in (240, 600):
             stripes = bytes(200 * (x % 30 < 10 or x % 30 >= 20) for x in range(wide) for _ in "rgb")
-            row = (bytes(300) + stripes).ljust(3 * width, b"\0")
-            clip.write(row * tall + bytes(3 * width * (height - tall)))
+            line = (bytes(300) + stripes).ljust(3 * width, b"\0")
+            clip.write(line * tall + bytes(3 * width * (height - tall)))
         clip.write(bytes(2 * 3 * width * height))
 
     # The widest row has 16 narrow poses and 32 wide ones, from column 100, and a margin of 30.

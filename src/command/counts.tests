@@ -38,7 +38,7 @@ test "counts that are wider than their poses don't collide, and aren't cut off" 
 test "a bracket shows which dancers a count belongs to" with scenarios {
   with_frames(film(on_the_spot), () => {
     sheet = sheet_for("-s 60x30 -b 0,1 --overlap 0")
-    rows = List.filled_by(5, y => {
+    lines = List.filled_by(5, y => {
       List
         .filled_by(film_width, x => if sheet.pixel(x, film_height + y)[0] < 255 {
           "#"
@@ -48,7 +48,7 @@ test "a bracket shows which dancers a count belongs to" with scenarios {
         .join("")
     })
 
-    expect rows.join("\n") == """
+    expect lines.join("\n") == """
       ............................................................
       ....................#.............#..........#.............#
       ....................###############..........###############

@@ -6,12 +6,12 @@ spec fn has_median_in(values: [u8], low: Int, width: Int) -> Bool {
   darker(values, low) <= (values.size - 1) / 2 < darker(values, low + width)
 }
 
-// A column of a table whose rows are `stride` bytes apart.
-spec fn column(rows: [u8], stride: Int, count: Int, at: Int) -> [u8] {
+// One byte of each part, in a batch whose parts are `stride` bytes apart.
+spec fn column(batch: [u8], stride: Int, count: Int, at: Int) -> [u8] {
   claim result.size == max(count, 0)
 
   if count <= 0 { return [] }
-  column(rows, stride, count - 1, at) + [cell(rows, stride, count - 1, at)]
+  column(batch, stride, count - 1, at) + [cell(batch, stride, count - 1, at)]
 }
 
 // Whether the tallies for byte `at` of a part have counted exactly these values.
@@ -33,7 +33,7 @@ spec fn is_best(best: Lanes, known: Lanes, place: Int, tally: Tally, half: Int, 
 
 // A batch's column carries a byte's history on from the frames before it.
 proof fn batch_follows(
-  rows: [u8],
+  batch: [u8],
   count: Int,
   part: Part,
   size: FrameSize,
@@ -42,17 +42,17 @@ proof fn batch_follows(
   frame: Int,
   at: Int,
 ) {
-  require has_parts(rows, count, part, size, contents, frame)
+  require has_parts(batch, count, part, size, contents, frame)
   require 0 <= at < part.size, first <= frame, count >= 0
 
-  about has_parts(rows, count, part, size, contents, frame),
+  about has_parts(batch, count, part, size, contents, frame),
     history(contents, size, first, frame, part.offset + at),
-    column(rows, part.size, count, at)
+    column(batch, part.size, count, at)
   claim history(contents, size, first, frame + count, part.offset + at)
-    == history(contents, size, first, frame, part.offset + at) + column(rows, part.size, count, at)
+    == history(contents, size, first, frame, part.offset + at) + column(batch, part.size, count, at)
 
   if count > 0 {
-    batch_follows(rows, count - 1, part, size, contents, first, frame, at)
+    batch_follows(batch, count - 1, part, size, contents, first, frame, at)
   }
 }
 

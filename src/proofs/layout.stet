@@ -21,11 +21,11 @@ spec fn lies_in(shape: Shape, span: Run, width: Int) -> Bool {
 
 // Whether the layer and the next pose are in one size of frame, and the layer shows enough.
 spec fn Layer.is_ready(self, cover: Shape, width: Int) -> Bool {
-  cover.fits(width, cover.rows.size)
-    and @showing.fits(width, cover.rows.size)
+  cover.fits(width, cover.lines.size)
+    and @showing.fits(width, cover.lines.size)
     and lies_in(@showing, @span, width)
     and @shows_enough(width)
-    and max(width, cover.rows.size) <= max_side
+    and max(width, cover.lines.size) <= max_side
     and @shift.abs() <= max_shift
     and @min_showing >= 0
 }
@@ -36,7 +36,7 @@ spec fn are_ready(layers: [Layer], cover: Shape, width: Int) -> Bool {
 
 // Whether this is `before` with `cover` laid on top.
 spec fn Layer.remains_of(self, before: Layer, cover: Shape, shift: Int, width: Int) -> Bool {
-  @shift == before.shift and @min_showing == before.min_showing and every y in 0..cover.rows.size {
+  @shift == before.shift and @min_showing == before.min_showing and every y in 0..cover.lines.size {
     every x in 0..width {
       @showing.has(x, y) == (before.showing.has(x, y) and not cover.has(x - (shift - @shift), y))
     }
@@ -47,7 +47,7 @@ spec fn Layer.remains_of(self, before: Layer, cover: Shape, shift: Int, width: I
 spec fn Layer.tracks(self, shapes: [Shape], places: [Place], index: Int, width: Int) -> Bool {
   0 <= index < places.size <= shapes.size
     and @shift == places[index].shift
-    and every y in 0..shapes[index].rows.size {
+    and every y in 0..shapes[index].lines.size {
       every x in 0..width {
         @showing.has(x, y)
           == (shapes[index].has(x, y) and not is_hidden(shapes, places, index, x, y))
@@ -56,8 +56,8 @@ spec fn Layer.tracks(self, shapes: [Shape], places: [Place], index: Int, width: 
 }
 
 proof fn covering_subtracts(before: Shape, after: Shape, cover: Shape, shift: Int, width: Int) {
-  require after.rows.size == before.rows.size,
-    every y in 0..before.rows.size {
+  require after.lines.size == before.lines.size,
+    every y in 0..before.lines.size {
       every x in 0..width {
         after.has(x, y) == (before.has(x, y) and not cover.has(x - shift, y))
       }
@@ -66,7 +66,7 @@ proof fn covering_subtracts(before: Shape, after: Shape, cover: Shape, shift: In
   claim after.pixel_count(width)
     == before.pixel_count(width) - before.count_under(cover, shift, width)
 
-  prove every y in 0..before.rows.size {
+  prove every y in 0..before.lines.size {
     range_list(0, width).count(x => before.has(x, y))
       == range_list(0, width).count(x => after.has(x, y))
         + range_list(0, width).count(x => before.has(x, y) and cover.has(x - shift, y))
@@ -83,14 +83,14 @@ proof fn covering_tracks(
   width: Int,
 ) {
   require before.tracks(shapes, places, index, width), places.size < shapes.size
-  require shapes[index].rows.size == shapes[places.size].rows.size
+  require shapes[index].lines.size == shapes[places.size].lines.size
   require after.remains_of(before, shapes[places.size], next.shift, width)
   claim after.tracks(shapes, places + [next], index, width)
 }
 
 proof fn tracking_counts(layer: Layer, shapes: [Shape], places: [Place], index: Int, width: Int) {
   require layer.tracks(shapes, places, index, width),
-    layer.showing.rows.size == shapes[index].rows.size
+    layer.showing.lines.size == shapes[index].lines.size
   claim layer.showing.pixel_count(width) == visible_count(shapes, places, index, width)
 }
 
@@ -118,19 +118,19 @@ proof fn layer_counts_what_shows(
 ) {
   require layer.tracks(shapes, turn.places, index, turn.width),
     turn.earlier == shapes[..turn.places.size]
-  require layer.showing.rows.size == shapes[index].rows.size
+  require layer.showing.lines.size == shapes[index].lines.size
   claim turn.left_showing(index, shift)
     == layer.showing.pixel_count(turn.width)
       - layer.showing.count_under(turn.shape, shift - layer.shift, turn.width)
 
-  prove every y in 0..layer.showing.rows.size {
+  prove every y in 0..layer.showing.lines.size {
     every x in 0..turn.width {
       is_hidden(turn.earlier, turn.places, index, x, y)
         == is_hidden(shapes, turn.places, index, x, y)
     }
   }
 
-  prove every y in 0..layer.showing.rows.size {
+  prove every y in 0..layer.showing.lines.size {
     range_list(0, turn.width).count(x => layer.showing.has(x, y))
       == range_list(0, turn.width).count(
         x => turn.earlier[index].has(x, y)
@@ -155,7 +155,7 @@ proof fn clear_shift_is_least(
     turn.earlier == shapes[..layers.size]
   require every index, layer in layers {
     layer.tracks(shapes, turn.places, index, turn.width)
-      and layer.showing.rows.size == shapes[index].rows.size
+      and layer.showing.lines.size == shapes[index].lines.size
       and layer.min_showing
         == ((100 - spreading.max_hidden) * shapes[index].pixel_count(turn.width)).ceil_div(100)
   }

@@ -2,7 +2,7 @@
 part of shape
 
 // For each run: where it is, the root of its tree, and a number that falls on the way to that root.
-spec data Forest { runs: List<RowRun>, roots: List<Int>, depths: List<Int> }
+spec data Forest { runs: List<LineRun>, roots: List<Int>, depths: List<Int> }
 
 spec fn Forest.has_parents(self, parents: [Int]) -> Bool {
   @runs.size == parents.size
@@ -30,7 +30,7 @@ spec fn Forest.area_of(self, root: Int, count: Int) -> Int {
   @area_of(root, count - 1) + if @roots[count - 1] == root { run.end - run.start } else { 0 }
 }
 
-spec fn Forest.runs_of(self, root: Int, count: Int) -> [RowRun] {
+spec fn Forest.runs_of(self, root: Int, count: Int) -> [LineRun] {
   require 0 <= count <= min(@runs.size, @roots.size)
   claim result.sum(each => each.run.end - each.run.start) == @area_of(root, count)
   claim every id in 0..count {
@@ -49,7 +49,7 @@ spec fn Forest.runs_of(self, root: Int, count: Int) -> [RowRun] {
   }
 }
 
-spec fn Forest.with_run(self, run: RowRun) -> Forest {
+spec fn Forest.with_run(self, run: LineRun) -> Forest {
   Forest { runs: @runs + [run], roots: @roots + [@roots.size], depths: @depths + [0] }
 }
 
@@ -87,8 +87,8 @@ spec fn Forest.is_joined(self) -> Bool {
   }
 }
 
-// The same for two rows, but only for pairs that have one of the runs that are done.
-spec fn Forest.joins_rows(
+// The same for two lines, but only for pairs that have one of the runs that are done.
+spec fn Forest.joins_lines(
   self,
   upper: [Run],
   lower: [Run],
@@ -105,38 +105,38 @@ spec fn Forest.joins_rows(
   }
 }
 
-spec fn in_row(row: [Run], y: Int) -> [RowRun] { row.map(run => RowRun { y, run }) }
+spec fn in_line(line: [Run], y: Int) -> [LineRun] { line.map(run => LineRun { y, run }) }
 
-// The runs of the first `count` rows, in reading order.
-spec fn numbered(rows: [Row], count: Int) -> [RowRun] {
-  require 0 <= count <= rows.size
-  claim every each in result { 0 <= each.y < count and rows[each.y].has(each.run) }
+// The runs of the first `count` lines, in reading order.
+spec fn numbered(lines: [Line], count: Int) -> [LineRun] {
+  require 0 <= count <= lines.size
+  claim every each in result { 0 <= each.y < count and lines[each.y].has(each.run) }
 
   if count == 0 {
     []
   } else {
-    numbered(rows, count - 1) + in_row(rows[count - 1], count - 1)
+    numbered(lines, count - 1) + in_line(lines[count - 1], count - 1)
   }
 }
 
-// Whether `kept` is some of these runs of row y, and the others are specks.
+// Whether `kept` is some of these runs of line y, and the others are specks.
 spec fn keeps_large_runs(kept: [Run], runs: [Run], shape: Shape, y: Int, min_area: Int) -> Bool {
   (every run in kept { runs.has(run) }) and every run in runs {
     kept.has(run) or every x in run.start..run.end { shape.is_speck(x, y, min_area) }
   }
 }
 
-proof fn run_has_its_number(rows: [Row], count: Int, y: Int, at: Int) {
-  require 0 <= y < count <= rows.size, 0 <= at < rows[y].size
+proof fn run_has_its_number(lines: [Line], count: Int, y: Int, at: Int) {
+  require 0 <= y < count <= lines.size, 0 <= at < lines[y].size
 
-  spec id = numbered(rows, y).size + at
-  claim id < numbered(rows, count).size
-    and numbered(rows, count)[id] == RowRun { y, run: rows[y][at] }
+  spec id = numbered(lines, y).size + at
+  claim id < numbered(lines, count).size
+    and numbered(lines, count)[id] == LineRun { y, run: lines[y][at] }
 
-  if count > y + 1 { run_has_its_number(rows, count - 1, y, at) }
+  if count > y + 1 { run_has_its_number(lines, count - 1, y, at) }
 }
 
-proof fn adding_keeps_areas(forest: Forest, parents: [Int], areas: [Int], added: RowRun) {
+proof fn adding_keeps_areas(forest: Forest, parents: [Int], areas: [Int], added: LineRun) {
   require forest.has_parents(parents), forest.has_areas(areas)
   claim forest.with_run(added).has_areas(areas + [added.run.end - added.run.start])
 }
@@ -165,12 +165,14 @@ proof fn area_after_merging(forest: Forest, kept: Int, merged: Int, root: Int, c
   if count > 0 { area_after_merging(forest, kept, merged, root, count - 1) }
 }
 
-// A new row can only touch the one above it.
-proof fn row_is_joined(rows: [Row], y: Int, before: Forest, after: Forest) {
-  require 0 <= y < rows.size, before.runs == numbered(rows, y), after.runs == numbered(rows, y + 1)
+// A new line can only touch the one above it.
+proof fn line_is_joined(lines: [Line], y: Int, before: Forest, after: Forest) {
+  require 0 <= y < lines.size,
+    before.runs == numbered(lines, y),
+    after.runs == numbered(lines, y + 1)
   require before.is_joined(), after.keeps_joins_of(before)
   require y == 0
-    or after.joins_rows(rows[y - 1], rows[y], before.runs.size, rows[y - 1].size, rows[y].size)
+    or after.joins_lines(lines[y - 1], lines[y], before.runs.size, lines[y - 1].size, lines[y].size)
   claim after.is_joined()
 }
 
@@ -183,16 +185,16 @@ proof fn neighbor_is_in_piece(
   next_x: Int,
   next_y: Int,
 ) {
-  require forest.runs == numbered(shape.rows, shape.rows.size), forest.is_joined()
+  require forest.runs == numbered(shape.lines, shape.lines.size), forest.is_joined()
   require forest.roots.size == forest.runs.size, 0 <= id < forest.runs.size
   require forest.runs[id].run.start <= x < forest.runs[id].run.end
   require shape.has(next_x, next_y), (next_x - x).abs() + (next_y - forest.runs[id].y).abs() == 1
   claim forest.piece(forest.roots[id]).has(next_x, next_y)
 
-  prove is_in_order(shape.rows[next_y])
+  prove is_in_order(shape.lines[next_y])
 
-  if shape.rows[next_y].find_where(run => run.start <= next_x < run.end) is some(at) {
-    run_has_its_number(shape.rows, shape.rows.size, next_y, at)
+  if shape.lines[next_y].find_where(run => run.start <= next_x < run.end) is some(at) {
+    run_has_its_number(shape.lines, shape.lines.size, next_y, at)
   }
 }
 
@@ -201,7 +203,7 @@ spec fn Forest.piece(self, root: Int) -> Patch {
 }
 
 proof fn piece_is_separate(shape: Shape, forest: Forest, root: Int) {
-  require forest.runs == numbered(shape.rows, shape.rows.size), forest.is_joined()
+  require forest.runs == numbered(shape.lines, shape.lines.size), forest.is_joined()
   require forest.roots.size == forest.runs.size
   claim forest.piece(root).is_separate_in(shape)
 
@@ -223,7 +225,7 @@ proof fn piece_is_separate(shape: Shape, forest: Forest, root: Int) {
 }
 
 proof fn small_piece_is_speck(shape: Shape, forest: Forest, id: Int, min_area: Int) {
-  require forest.runs == numbered(shape.rows, shape.rows.size), forest.is_joined()
+  require forest.runs == numbered(shape.lines, shape.lines.size), forest.is_joined()
   require forest.roots.size == forest.runs.size, 0 <= id < forest.runs.size
 
   spec own = forest.runs[id]

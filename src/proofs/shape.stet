@@ -7,7 +7,7 @@ pub spec fn is_in_order(runs: [Run]) -> Bool {
   }
 }
 
-// A Row only compares each run with the next, but that puts them all in order.
+// A Line only compares each run with the next, but that puts them all in order.
 pub proof fn neighbors_give_order(runs: [Run]) {
   require every at in 1..runs.size { runs[at - 1].end < runs[at].start }
 
@@ -23,15 +23,15 @@ spec fn run_overlap(under: Run, covers: [Run], shift: Int) -> Int {
   )
 }
 
-spec fn row_overlap(row: [Run], covers: [Run], shift: Int) -> Int {
-  row.sum(under => run_overlap(under, covers, shift))
+spec fn line_overlap(line: [Run], covers: [Run], shift: Int) -> Int {
+  line.sum(under => run_overlap(under, covers, shift))
 }
 
-// The overlap of the first `count` rows.
-spec fn rows_overlap(shape: Shape, cover: Shape, count: Int, shift: Int) -> Int {
-  if not (0 < count <= min(shape.rows.size, cover.rows.size)) { return 0 }
-  rows_overlap(shape, cover, count - 1, shift)
-    + row_overlap(shape.rows[count - 1], cover.rows[count - 1], shift)
+// The overlap of the first `count` lines.
+spec fn lines_overlap(shape: Shape, cover: Shape, count: Int, shift: Int) -> Int {
+  if not (0 < count <= min(shape.lines.size, cover.lines.size)) { return 0 }
+  lines_overlap(shape, cover, count - 1, shift)
+    + line_overlap(shape.lines[count - 1], cover.lines[count - 1], shift)
 }
 
 // Whether `tally` is all of the overlap if the shift is one of these, and otherwise a part of it.
@@ -68,17 +68,17 @@ proof fn count_between(start: Int, end: Int, width: Int) {
   if width > 0 { count_between(start, end, width - 1) }
 }
 
-proof fn row_adds_up(row: [Run], width: Int) {
-  require is_in_order(row), every run in row { run.end <= width }
-  claim row.sum(run => run.end - run.start) == range_list(0, width).count(x => has_column(row, x))
+proof fn line_adds_up(line: [Run], width: Int) {
+  require is_in_order(line), every run in line { run.end <= width }
+  claim line.sum(run => run.end - run.start) == range_list(0, width).count(x => has_column(line, x))
 
-  if row.last() is some(last) {
-    rest = row[..row.size - 1]
-    row_adds_up(rest, width)
+  if line.last() is some(last) {
+    rest = line[..line.size - 1]
+    line_adds_up(rest, width)
     count_between(last.start, last.end, width)
     counts_add(
       width,
-      x => has_column(row, x),
+      x => has_column(line, x),
       x => has_column(rest, x),
       x => last.start <= x < last.end,
     )
@@ -102,13 +102,13 @@ proof fn counts_add(
 }
 
 proof fn runs_add_up(shape: Shape, width: Int) {
-  require shape.fits(width, shape.rows.size)
-  claim shape.rows.sum(row => row.sum(run => run.end - run.start)) == shape.pixel_count(width)
+  require shape.fits(width, shape.lines.size)
+  claim shape.lines.sum(line => line.sum(run => run.end - run.start)) == shape.pixel_count(width)
 
-  prove every y, row in shape.rows {
-    row.sum(run => run.end - run.start) == range_list(0, width).count(x => shape.has(x, y))
+  prove every y, line in shape.lines {
+    line.sum(run => run.end - run.start) == range_list(0, width).count(x => shape.has(x, y))
   } by {
-    row_adds_up(row, width)
+    line_adds_up(line, width)
   }
 }
 
@@ -125,27 +125,27 @@ proof fn run_overlap_counts(under: Run, covers: [Run], shift: Int, width: Int) {
   }
 }
 
-proof fn row_overlap_counts(row: [Run], covers: [Run], shift: Int, width: Int) {
-  require is_in_order(row), is_in_order(covers), every run in row { run.end <= width }
-  claim row_overlap(row, covers, shift)
-    == range_list(0, width).count(x => has_column(row, x) and has_column(covers, x - shift))
+proof fn line_overlap_counts(line: [Run], covers: [Run], shift: Int, width: Int) {
+  require is_in_order(line), is_in_order(covers), every run in line { run.end <= width }
+  claim line_overlap(line, covers, shift)
+    == range_list(0, width).count(x => has_column(line, x) and has_column(covers, x - shift))
 
-  if row.last() is some(last) {
-    rest = row[..row.size - 1]
-    row_overlap_counts(rest, covers, shift, width)
+  if line.last() is some(last) {
+    rest = line[..line.size - 1]
+    line_overlap_counts(rest, covers, shift, width)
     run_overlap_counts(last, covers, shift, width)
   }
 }
 
 proof fn overlaps_add_up(shape: Shape, cover: Shape, count: Int, shift: Int, width: Int) {
-  require shape.fits(width, cover.rows.size), 0 <= count <= cover.rows.size
-  claim rows_overlap(shape, cover, count, shift) == range_list(0, count).sum(y => {
+  require shape.fits(width, cover.lines.size), 0 <= count <= cover.lines.size
+  claim lines_overlap(shape, cover, count, shift) == range_list(0, count).sum(y => {
     range_list(0, width).count(x => shape.has(x, y) and cover.has(x - shift, y))
   })
 
   if count > 0 {
     overlaps_add_up(shape, cover, count - 1, shift, width)
-    row_overlap_counts(shape.rows[count - 1], cover.rows[count - 1], shift, width)
+    line_overlap_counts(shape.lines[count - 1], cover.lines[count - 1], shift, width)
   }
 }
 
@@ -153,37 +153,37 @@ spec fn is_within(changes: [Int], limit: Int) -> Bool {
   every change in changes { change.abs() <= limit }
 }
 
-proof fn row_is_short(row: [Run], width: Int) {
-  require width >= 0, is_in_order(row), every run in row { run.end <= width }
-  claim row.size <= width
+proof fn line_is_short(line: [Run], width: Int) {
+  require width >= 0, is_in_order(line), every run in line { run.end <= width }
+  claim line.size <= width
 
-  row_adds_up(row, width)
+  line_adds_up(line, width)
 }
 
 // A run's moment is its size times twice its middle.
-spec fn row_moment(row: [Run]) -> Int {
-  row.sum(run => (run.end - run.start) * (run.start + run.end))
+spec fn line_moment(line: [Run]) -> Int {
+  line.sum(run => (run.end - run.start) * (run.start + run.end))
 }
 
-proof fn row_moment_is_between(row: [Run], start: Int, end: Int) {
-  require every run in row { start <= run.start and run.end <= end }
+proof fn line_moment_is_between(line: [Run], start: Int, end: Int) {
+  require every run in line { start <= run.start and run.end <= end }
 
-  spec area = row.sum(run => run.end - run.start)
-  claim 2 * start * area <= row_moment(row) <= (2 * end - 1) * area
+  spec area = line.sum(run => run.end - run.start)
+  claim 2 * start * area <= line_moment(line) <= (2 * end - 1) * area
 
-  if row.size > 0 { row_moment_is_between(row[..row.size - 1], start, end) }
+  if line.size > 0 { line_moment_is_between(line[..line.size - 1], start, end) }
 }
 
-proof fn moment_is_between(rows: [Row], start: Int, end: Int) {
-  require every row in rows {
-    every run in row { start <= run.start and run.end <= end }
+proof fn moment_is_between(lines: [Line], start: Int, end: Int) {
+  require every line in lines {
+    every run in line { start <= run.start and run.end <= end }
   }
 
-  spec area = rows.sum(row => row.sum(run => run.end - run.start))
-  claim 2 * start * area <= rows.sum(row => row_moment(row)) <= (2 * end - 1) * area
+  spec area = lines.sum(line => line.sum(run => run.end - run.start))
+  claim 2 * start * area <= lines.sum(line => line_moment(line)) <= (2 * end - 1) * area
 
-  if rows.last() is some(last) {
-    moment_is_between(rows[..rows.size - 1], start, end)
-    row_moment_is_between(last, start, end)
+  if lines.last() is some(last) {
+    moment_is_between(lines[..lines.size - 1], start, end)
+    line_moment_is_between(last, start, end)
   }
 }

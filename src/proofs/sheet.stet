@@ -3,10 +3,10 @@ part of sheet
 
 spec fn is_mirror(flipped: [u8], picture: [u8], size: FrameSize) -> Bool {
   flipped.size == picture.size
-    and every y in 0..size.height { is_row_mirror(flipped, picture, size, y) }
+    and every y in 0..size.height { is_line_mirror(flipped, picture, size, y) }
 }
 
-spec fn is_row_mirror(flipped: [u8], picture: [u8], size: FrameSize, y: Int) -> Bool {
+spec fn is_line_mirror(flipped: [u8], picture: [u8], size: FrameSize, y: Int) -> Bool {
   every x in 0..size.width {
     every channel in 0..3 {
       size.level(flipped, x, y, channel) == size.level(picture, size.width - 1 - x, y, channel)
@@ -14,22 +14,22 @@ spec fn is_row_mirror(flipped: [u8], picture: [u8], size: FrameSize, y: Int) -> 
   }
 }
 
-spec fn Sheet.is_stage_up_to(self, row: [u8], y: Int, end: Int) -> Bool {
+spec fn Sheet.is_stage_up_to(self, line: [u8], y: Int, end: Int) -> Bool {
   every x in 0..end {
-    every channel in 0..3 { row.get(3 * x + channel) == @stage_level(x, y, channel) }
+    every channel in 0..3 { line.get(3 * x + channel) == @stage_level(x, y, channel) }
   }
 }
 
-// Whether `row` is `before` with the runs mixed in, `offset` pixels to the right.
+// Whether `line` is `before` with the runs mixed in, `offset` pixels to the right.
 spec fn is_pasted(
-  row: [u8],
+  line: [u8],
   before: [u8],
   runs: [Run],
   strip: Strip,
   offset: Int,
   opacity: Int,
 ) -> Bool {
-  row.size == before.size and every at, level in row {
+  line.size == before.size and every at, level in line {
     level
       == if has_column(runs, at / 3 - offset) {
         mixed(strip.level(at / 3 - offset, at % 3), before[at], opacity)

@@ -6,39 +6,45 @@ spec fn Footage.unsure_between(self, first: Int, last: Int, start: Int, stop: In
   range_list(start, stop).count(pixel => @is_unsure(first, last, pixel))
 }
 
-// Counts the first `row_count` rows of a batch that differ from `bare` at this pixel.
-spec fn batch_changes(rows: [u8], row_count: Int, bare: [u8], threshold: Int, pixel: Int) -> Int {
-  if row_count <= 0 { return 0 }
+// Counts the first `frame_count` parts of a batch that differ from `bare` at this pixel.
+spec fn batch_changes(
+  batch: [u8],
+  frame_count: Int,
+  bare: [u8],
+  threshold: Int,
+  pixel: Int,
+) -> Int {
+  if frame_count <= 0 { return 0 }
   differs = any channel in 0..3 {
     spec at = 3 * pixel + channel
-    (Int(cell(rows, bare.size, row_count - 1, at)) - (bare.get(at) else 0)).abs() > threshold
+    (Int(cell(batch, bare.size, frame_count - 1, at)) - (bare.get(at) else 0)).abs() > threshold
   }
 
-  batch_changes(rows, row_count - 1, bare, threshold, pixel) + Int(differs)
+  batch_changes(batch, frame_count - 1, bare, threshold, pixel) + Int(differs)
 }
 
 // A batch carries a pixel's tally on from the frames before it.
 proof fn batch_follows(
   footage: Footage,
-  rows: [u8],
-  row_count: Int,
+  batch: [u8],
+  frame_count: Int,
   part: Part,
   first: Int,
   frame: Int,
   start: Int,
   at: Int,
 ) {
-  require has_parts(rows, row_count, part, footage.size, footage.contents, frame)
+  require has_parts(batch, frame_count, part, footage.size, footage.contents, frame)
   require part.offset == 3 * start, part.offset + part.size <= footage.stage.size
-  require 0 <= at, 3 * at + 3 <= part.size, first <= frame, row_count >= 0
+  require 0 <= at, 3 * at + 3 <= part.size, first <= frame, frame_count >= 0
 
   spec bare = footage.stage[part.offset..part.offset + part.size]
-  claim footage.changes(first, frame + row_count, start + at)
+  claim footage.changes(first, frame + frame_count, start + at)
     == footage.changes(first, frame, start + at)
-      + batch_changes(rows, row_count, bare, footage.threshold, at)
+      + batch_changes(batch, frame_count, bare, footage.threshold, at)
 
-  if row_count > 0 {
-    batch_follows(footage, rows, row_count - 1, part, first, frame, start, at)
+  if frame_count > 0 {
+    batch_follows(footage, batch, frame_count - 1, part, first, frame, start, at)
   }
 }
 
