@@ -9,8 +9,8 @@ import ./lettering { Counts }
 import ./lineup { Lineup }
 import ./page { BarSize, PageSize }
 import ./pose { Cutting, Pose }
-import ./sheet { Sheet, Stage }
-import ./stack { Stack }
+import ./row { Row, Stage }
+import ./sheet { Sheet }
 import ./stand_in
 import ./stillness
 import ./unsure { Footage }
@@ -110,41 +110,39 @@ spec fn Request.background_frames(self, frame_count: FrameCount) -> (Int, Int) {
 }
 
 // Whether the counts all go one way across the page, which is the way asked for, if any was.
-spec fn Request.reads_in_order(self, stack: Stack) -> Bool {
-  (@order is none or @order == stack.order) and every row in stack.sheets { row.reads(stack.order) }
+spec fn Request.reads_in_order(self, sheet: Sheet) -> Bool {
+  (@order is none or @order == sheet.order) and every row in sheet.rows { row.reads(sheet.order) }
 }
 
-spec fn Request.hides_little_enough(self, stack: Stack) -> Bool {
-  every row in stack.sheets { row.hides_at_most(@max_hidden) }
+spec fn Request.hides_little_enough(self, sheet: Sheet) -> Bool {
+  every row in sheet.rows { row.hides_at_most(@max_hidden) }
 }
 
-spec fn Request.keeps_the_gap(self, stack: Stack) -> Bool {
+spec fn Request.keeps_the_gap(self, sheet: Sheet) -> Bool {
   gap = @gap else return true
-  every row in stack.sheets { row.leaves_clear(gap, stack.order) }
+  every row in sheet.rows { row.leaves_clear(gap, sheet.order) }
 }
 
 // Whether the sheet fits the page at the size that it states, and no bar is split between rows.
-spec fn Request.fits_the_page(self, stack: Stack) -> Bool {
-  paper = @page else return stack.density is none and stack.sheets.size == 1
-  density = stack.density else return false
-  1000 * stack.width <= density * paper.width
-    and 1000 * stack.height <= density * paper.height
-    and every index in 0..stack.sheets.size - 1 {
-      stack.sheets[index].figures.size % @bar_size == 0
-    }
+spec fn Request.fits_the_page(self, sheet: Sheet) -> Bool {
+  paper = @page else return sheet.density is none and sheet.rows.size == 1
+  density = sheet.density else return false
+  1000 * sheet.width <= density * paper.width
+    and 1000 * sheet.height <= density * paper.height
+    and every index in 0..sheet.rows.size - 1 { sheet.rows[index].figures.size % @bar_size == 0 }
 }
 
 // Whether the lineup has the sheet's own poses and counts, and the rules that were asked for.
-spec fn Request.is_lineup_of(self, stack: Stack, lineup: Lineup) -> Bool {
+spec fn Request.is_lineup_of(self, sheet: Sheet, lineup: Lineup) -> Bool {
   spreading = lineup.spreading
-  clear = sheet.label_height(stack.stage.size) / 2
-  lineup.frame_size == stack.stage.size
-    and lineup.shapes.size == stack.figures().size
-    and every beat, figure in stack.figures() {
+  clear = row.label_height(sheet.stage.size) / 2
+  lineup.frame_size == sheet.stage.size
+    and lineup.shapes.size == sheet.figures().size
+    and every beat, figure in sheet.figures() {
       figure.pose.shape == lineup.shapes[beat] and figure.label == lineup.labels[beat]
     }
     and lineup.trim == @trim
-    and spreading.order == stack.order
+    and spreading.order == sheet.order
     and spreading.max_hidden == @max_hidden
     and spreading.gap == @gap
     and every label in lineup.labels { label.width + clear <= spreading.count_spacing }
@@ -152,12 +150,12 @@ spec fn Request.is_lineup_of(self, stack: Stack, lineup: Lineup) -> Bool {
 }
 
 // Whether each row is laid out as its beats would be alone, and no other rows would print larger.
-spec fn Request.has_the_best_rows(self, stack: Stack) -> Bool {
-  row_size = stack.sheets.first()?.figures.size else return false
+spec fn Request.has_the_best_rows(self, sheet: Sheet) -> Bool {
+  row_size = sheet.rows.first()?.figures.size else return false
   any lineup: Lineup {
-    @is_lineup_of(stack, lineup)
-      and lineup.are_rows(stack.sheets, row_size)
-      and if @page is some(paper) and stack.density is some(density) {
+    @is_lineup_of(sheet, lineup)
+      and lineup.are_rows(sheet.rows, row_size)
+      and if @page is some(paper) and sheet.density is some(density) {
         paper.is_best(lineup, @bar_size, row_size, density)
       } else {
         true
@@ -165,7 +163,7 @@ spec fn Request.has_the_best_rows(self, stack: Stack) -> Bool {
   }
 }
 
-pub fn make_sheet(clip: Clip, request: Request) -> Stack {
+pub fn make_sheet(clip: Clip, request: Request) -> Sheet {
   claim never uses files except [files.read]
 
   // Each beat has one pose, which is cut from a frame that may stand for it.
@@ -207,7 +205,7 @@ pub fn make_sheet(clip: Clip, request: Request) -> Stack {
   // Each pose has its own beat's count beneath its center.
   claim if succeeds {
     every beat, figure in result.figures() {
-      figure.label == lettering.draw(request.counts.each_beat[beat], sheet.label_height(clip.size))
+      figure.label == lettering.draw(request.counts.each_beat[beat], row.label_height(clip.size))
         and figure.label_center() == figure.pose.shape.center() + figure.offset
     }
   }
@@ -218,7 +216,7 @@ pub fn make_sheet(clip: Clip, request: Request) -> Stack {
   claim if succeeds { request.fits_the_page(result) }
   claim if succeeds { request.has_the_best_rows(result) }
 
-  // A `Stack` claims that its trim cuts no pose.
+  // A `Sheet` claims that its trim cuts no pose.
   claim if succeeds { result.trim == request.trim }
 
   // The stage is the median of the frames that were asked for.
@@ -235,10 +233,10 @@ pub fn make_sheet(clip: Clip, request: Request) -> Stack {
   arrange(poses, Stage(stage, clip.size), request)
 }
 
-// `made` is the sheet that `make_sheet` returned for this clip and request.
-pub fn find_warnings(clip: Clip, request: Request, made: Stack) -> Warnings {
+// The sheet is the one that `make_sheet` returned for this clip and request.
+pub fn find_warnings(clip: Clip, request: Request, sheet: Sheet) -> Warnings {
   claim never uses files except [files.read]
-  claim if succeeds { warnings.is_true_of_poses(result.pose, made) }
+  claim if succeeds { warnings.is_true_of_poses(result.pose, sheet) }
 
   // The sheet's own background is compared with the frames that it was taken from.
   spec asked = request.background_frames(clip.frame_count)
@@ -247,7 +245,7 @@ pub fn find_warnings(clip: Clip, request: Request, made: Stack) -> Warnings {
       spec footage = Footage {
         contents,
         size: clip.size,
-        stage: made.stage.background.value,
+        stage: sheet.stage.background.value,
         threshold: request.cutting.threshold,
       }
 
@@ -263,13 +261,13 @@ pub fn find_warnings(clip: Clip, request: Request, made: Stack) -> Warnings {
   threshold = request.cutting.threshold
   Warnings {
     background: warnings.unsure_background(
-      clip, first, last, made.stage.background.value, threshold,
+      clip, first, last, sheet.stage.background.value, threshold,
     ),
-    pose: warnings.first_large_pose(made),
+    pose: warnings.first_large_pose(sheet),
   }
 }
 
-fn arrange(take poses: List<Pose>, stage: Stage, request: Request) -> Stack {
+fn arrange(take poses: List<Pose>, stage: Stage, request: Request) -> Sheet {
   // No command line is long enough to break these.
   require poses.size <= layout.max_poses
   require every count in request.counts.each_beat { count.size <= max_count_size }
@@ -283,7 +281,7 @@ fn arrange(take poses: List<Pose>, stage: Stage, request: Request) -> Stack {
 
   claim if succeeds {
     every beat, figure in result.figures() {
-      figure.label == lettering.draw(request.counts.each_beat[beat], sheet.label_height(stage.size))
+      figure.label == lettering.draw(request.counts.each_beat[beat], row.label_height(stage.size))
         and figure.label_center() == figure.pose.shape.center() + figure.offset
     }
   }
@@ -297,7 +295,7 @@ fn arrange(take poses: List<Pose>, stage: Stage, request: Request) -> Stack {
   if headroom.find_cut_off(poses, request.trim) is some(cut_off) { fail cut_off }
 
   size = stage.size
-  label_height = sheet.label_height(size)
+  label_height = row.label_height(size)
   labels = request.counts.each_beat.map(count => lettering.draw(count, label_height))
   widest = labels.map(label => label.width).max() else panic("there's always a beat")
   count_spacing = widest + label_height / 2  // Without the gap, 1 and 2 would read as 12.
@@ -309,15 +307,15 @@ fn arrange(take poses: List<Pose>, stage: Stage, request: Request) -> Stack {
   lineup = Lineup(size, shapes, labels, spreading, request.trim)
   fit = request.page.map(paper => page.best_fit(lineup, request.bar_size, paper))
   row_size = fit?.row_size else poses.size
-  sheets = lineup.sheets(stage, poses, row_size)
-  prove sheets[0].figures.size == row_size
+  rows = lineup.rows(stage, poses, row_size)
+  prove rows[0].figures.size == row_size
   if request.page is some(paper) and fit is some(best) {
-    proof page.best_rows_fit(paper, lineup, request.bar_size, best, sheets)
+    proof page.best_rows_fit(paper, lineup, request.bar_size, best, rows)
   }
 
-  arranged = Stack(stage, sheets, order, request.trim, fit?.density)
-  prove request.is_lineup_of(arranged, lineup)
-  arranged
+  sheet = Sheet(stage, rows, order, request.trim, fit?.density)
+  prove request.is_lineup_of(sheet, lineup)
+  sheet
 }
 
 fn beat_windows(request: Request, frame_count: FrameCount) -> List<Window> {

@@ -5,7 +5,7 @@ import ./lettering
 import ./lineup { Lineup }
 import ./pose { Pose, Strip }
 import ./shape { Shape }
-import ./sheet { Sheet, Stage }
+import ./row { Row, Stage }
 
 // Each pose has a one-digit count.
 pub fn lineup_of(
@@ -19,10 +19,10 @@ pub fn lineup_of(
   Lineup(frame_size, shapes, labels, spreading, trim)
 }
 
-// Makes the sheets of black poses on a black stage.
-pub fn sheets_of(lineup: Lineup, row_size: Size) -> List<Sheet> {
+// Makes the rows of black poses on a black stage.
+pub fn rows_of(lineup: Lineup, row_size: Size) -> List<Row> {
   size = lineup.frame_size
   strips = List.filled(size.height, Strip { left: 0, bytes: List.filled(size.line_bytes(), u8(0)) })
   poses = lineup.shapes.map(shape => Pose { shape, strips })
-  lineup.sheets(Stage(List.filled(size.bytes(), u8(0)), size), poses, row_size)
+  lineup.rows(Stage(List.filled(size.bytes(), u8(0)), size), poses, row_size)
 }

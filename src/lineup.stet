@@ -7,7 +7,7 @@ import ./layout { Place, Spreading }
 import ./lettering { Label }
 import ./pose { Pose }
 import ./shape { Run, Shape }
-import ./sheet { Sheet, Stage }
+import ./row { Row, Stage, same_is_visible }
 
 // There's a shape, a span and a label for each beat.
 pub type Lineup {
@@ -31,10 +31,10 @@ spec fn are_poses(shapes: [Shape], frame_size: FrameSize) -> Bool {
 
 // Whether these counts fit on the paper beneath the stage, without running into each other.
 spec fn have_room(labels: [Label], frame_size: FrameSize, spreading: Spreading) -> Bool {
-  sheet.label_height(frame_size) <= spreading.count_spacing <= layout.max_spacing
+  row.label_height(frame_size) <= spreading.count_spacing <= layout.max_spacing
     and every label in labels {
       label.width <= spreading.count_spacing
-        and label.height <= sheet.label_height(frame_size)
+        and label.height <= row.label_height(frame_size)
         and label.ink.size == label.width * label.height
     }
 }
@@ -63,7 +63,7 @@ spec fn Lineup.is_layout(self, first: Int, end: Int, places: [Place], width: Int
   0 <= first <= end <= @shapes.size
     and layout.is_spread(@shapes[first..end], places, @frame_size.width, @spreading)
     and width
-      == sheet.width_for(@frame_size, @spans[first..end], @labels[first..end], places, end - first)
+      == row.width_for(@frame_size, @spans[first..end], @labels[first..end], places, end - first)
 }
 
 pub spec fn Lineup.is_width(self, first: Int, end: Int, width: Int) -> Bool {
@@ -78,17 +78,17 @@ pub spec fn Lineup.is_only_width(self, first: Int, end: Int, width: Int) -> Bool
   }
 }
 
-// Whether the sheet is laid out as those beats would be alone.
-pub spec fn Lineup.is_row(self, first: Int, end: Int, row: Sheet) -> Bool {
+// Whether the row is laid out as those beats would be alone.
+pub spec fn Lineup.is_row(self, first: Int, end: Int, row: Row) -> Bool {
   row.figures.size == end - first and any places: List<Place> {
     @is_layout(first, end, places, row.width)
       and every at, figure in row.figures { figure.offset == row.frame_offset + places[at].shift }
   }
 }
 
-// Whether each sheet has the next `row_size` beats, or all that are left.
-pub spec fn Lineup.are_rows(self, sheets: [Sheet], row_size: Int) -> Bool {
-  every index, row in sheets {
+// Whether each row has the next `row_size` beats, or all that are left.
+pub spec fn Lineup.are_rows(self, rows: [Row], row_size: Int) -> Bool {
+  every index, row in rows {
     @is_row(index * row_size, min((index + 1) * row_size, @shapes.size), row)
   }
 }
@@ -102,7 +102,7 @@ pub fn Lineup.widths(self, first: Size, end: Size) -> List<Int> {
   claim every count, width in result { @is_only_width(first, first + count, width) }
 
   places = layout.spread(@shapes[first..end], @frame_size.width, @spreading)
-  extents = sheet.extents(@frame_size, @spans[first..end], @labels[first..end], places)
+  extents = row.extents(@frame_size, @spans[first..end], @labels[first..end], places)
   prove every count, extent in extents {
     @is_only_width(first, first + count, extent.right - extent.left)
   } by {
@@ -112,8 +112,8 @@ pub fn Lineup.widths(self, first: Size, end: Size) -> List<Int> {
   extents.map(extent => extent.right - extent.left)
 }
 
-// Whether the sheet's poses are in order, hide little enough of each other, and keep any gap.
-pub spec fn follows(row: Sheet, spreading: Spreading) -> Bool {
+// Whether the row's poses are in order, hide little enough of each other, and keep any gap.
+pub spec fn follows(row: Row, spreading: Spreading) -> Bool {
   row.reads(spreading.order)
     and row.hides_at_most(spreading.max_hidden)
     and if spreading.gap is some(gap) { row.leaves_clear(gap, spreading.order) } else { true }
@@ -125,8 +125,8 @@ spec fn Lineup.has_poses(self, poses: [Pose], first: Int) -> Bool {
     and every at, pose in poses { pose.shape == @shapes[first + at] and pose.fits(@frame_size) }
 }
 
-// Makes a sheet for each row of `row_size` beats. The last may have fewer.
-pub fn Lineup.sheets(self, stage: Stage, take poses: List<Pose>, row_size: Size) -> List<Sheet> {
+// Breaks the dance into rows of `row_size` beats. The last may have fewer.
+pub fn Lineup.rows(self, stage: Stage, take poses: List<Pose>, row_size: Size) -> List<Row> {
   proved require stage.size == @frame_size, poses.size == @shapes.size, @has_poses(poses, 0)
   proved require row_size >= 1
   claim never panics
@@ -145,28 +145,30 @@ pub fn Lineup.sheets(self, stage: Stage, take poses: List<Pose>, row_size: Size)
       and every beat, figure in figures { figure.is_of(poses[beat], @labels[beat]) }
   }
 
-  var sheets = List<Sheet>(), row = List<Pose>()
+  var rows = List<Row>(), waiting = List<Pose>()
   for beat, pose in take poses {
-    invariant row.size < row_size and row.size <= beat and row == (old poses)[beat - row.size..beat]
-    invariant beat - row.size == min(sheets.size * row_size, @shapes.size)
-      and (sheets.size - 1) * row_size < @shapes.size
-    invariant sheets.flat_map(made => made.figures).size == beat - row.size
+    invariant waiting.size < row_size
+      and waiting.size <= beat
+      and waiting == (old poses)[beat - waiting.size..beat]
+    invariant beat - waiting.size == min(rows.size * row_size, @shapes.size)
+      and (rows.size - 1) * row_size < @shapes.size
+    invariant rows.flat_map(row => row.figures).size == beat - waiting.size
 
-    // The sheets so far are the dance's first rows, and `row` has the poses that came after them.
-    invariant @are_rows(sheets, row_size)
+    // The rows so far are the dance's first, and `waiting` has the poses that came after them.
+    invariant @are_rows(rows, row_size)
 
-    row.push(pose)
-    if row.size == row_size or beat == @shapes.size - 1 {
-      first = beat + 1 - row.size
-      sheets.push(@sheet(stage, replace(edit row, []), first))
+    waiting.push(pose)
+    if waiting.size == row_size or beat == @shapes.size - 1 {
+      first = beat + 1 - waiting.size
+      rows.push(@row(stage, replace(edit waiting, []), first))
     }
   }
 
-  sheets
+  rows
 }
 
 // Makes one row, whose poses are those of the beats from `first` on.
-fn Lineup.sheet(self, stage: Stage, take poses: List<Pose>, first: Size) -> Sheet {
+fn Lineup.row(self, stage: Stage, take poses: List<Pose>, first: Size) -> Row {
   proved require stage.size == @frame_size, @has_poses(poses, first)
   claim never panics
   claim if succeeds { result.stands_on(stage) and follows(result, @spreading) }
@@ -179,12 +181,12 @@ fn Lineup.sheet(self, stage: Stage, take poses: List<Pose>, first: Size) -> Shee
   end = first + poses.size
   places = layout.spread(@shapes[first..end], @frame_size.width, @spreading)
   prove @spans[first..end] == poses.map(pose => pose.shape.span())
-  row = Sheet(stage, poses, @labels[first..end], places)
+  row = Row(stage, poses, @labels[first..end], places)
   prove every index in 0..places.size {
     row.visible_count(index)
       == layout.visible_count(@shapes[first..end], places, index, @frame_size.width)
   } by {
-    sheet.same_is_visible(row, @shapes[first..end], places, index)
+    same_is_visible(row, @shapes[first..end], places, index)
   }
 
   row

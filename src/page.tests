@@ -1,6 +1,6 @@
 import random
 import ./drawings { drawn }
-import ./drawn_lineups { lineup_of, sheets_of }
+import ./drawn_lineups { lineup_of, rows_of }
 import ./layout { Order, Spreading }
 
 // Each pose is a line of one of these widths, at the left of a frame of 20 by 1. A row is 27 tall.
@@ -70,14 +70,10 @@ test "the choice is the best of all the sheets that could be made" (
     lineup_of(shapes, 100, Spreading { order, max_hidden: rng.below(100), count_spacing: 19 })
   page = PageSize { width: 10 + rng.below(1 << rng.below(13)), height: 10 + rng.below(300) }
   choices = List.filled_by(beat_count, at => {
-    sheets = sheets_of(lineup, (at + 1) * bar_size)
+    rows = rows_of(lineup, (at + 1) * bar_size)
     density =
-      sheets.map(row => (1000 * row.width).ceil_div(page.width)).max() else panic("there's a row")
-    (
-      max(density, (27_000 * sheets.size).ceil_div(page.height)),
-      sheets.size,
-      sheets[0].figures.size,
-    )
+      rows.map(row => (1000 * row.width).ceil_div(page.width)).max() else panic("there's a row")
+    (max(density, (27_000 * rows.size).ceil_div(page.height)), rows.size, rows[0].figures.size)
   })
 
   (density, _, row_size) = choices.sorted()[0]

@@ -1,600 +1,110 @@
-// Paints the finished picture, one line at a time: the stage, and then a strip of paper with
-// the counts.
-part proofs/sheet
-
-import ./brackets { Bracket }
-import ./clip { FrameSize }
-import ./layout { Order, Place }
-import ./lettering { Label }
+// The finished picture. It has the rows of the dance from the top down, each less any lines that
+// are trimmed off its top.
+import ./layout { Order }
 import ./png
-import ./pose { Pose, Strip }
-import ./shape { Run, Shape, has_column, is_in_order }
-
-// An opacity is out of 256. The earlier poses go from the faintest to the strongest.
-const faintest = 112
-const strongest = 208
-
-type Opacity = u16 where it <= 256
-
-// `offset` and `label_offset` are the sheet's columns for column 0 of the pose and of its label.
-pub data Figure { pose: Pose, offset: Int, label: Label, label_offset: Size }
-
-// Whether the pose has a pixel at this column and line of the sheet.
-pub spec fn Figure.covers(self, x: Int, y: Int) -> Bool { @pose.shape.has(x - @offset, y) }
-
-// Whether all of the pose and its count are in a sheet of this width.
-pub spec fn Figure.is_inside(self, width: Int) -> Bool {
-  @label_offset + @label.width <= width and every line in @pose.shape.lines {
-    every run in line { 0 <= run.start + @offset and run.end + @offset <= width }
-  }
-}
-
-pub spec fn Figure.label_center(self) -> Int { @label_offset + @label.width / 2 }
-
-// Whether this is the pose, with this count beneath its center.
-pub spec fn Figure.is_of(self, pose: Pose, label: Label) -> Bool {
-  @pose == pose
-    and @label == label
-    and not pose.shape.is_empty()
-    and pose.shape.is_small()
-    and @label_center() == pose.shape.center() + @offset
-}
-
-spec fn Figure.label_is_apart_from(self, other: Figure) -> Bool {
-  @label_offset + @label.width <= other.label_offset
-    or other.label_offset + other.label.width <= @label_offset
-}
-
-// The empty stage. Its copies share its pixels, so that hundreds of sheets can stand on one.
-pub type Stage {
-  pub readonly size: FrameSize,
-  pub readonly background: Frozen<List<u8>>,
-  mirrored_background: Frozen<List<u8>>,
-}
-  claim @background.size == 3 * @size.width * @size.height
-  claim is_mirror(@mirrored_background.value, @background.value, @size)
-
-pub fn Stage.new(take background: List<u8>, size: FrameSize) -> Stage {
-  require background.size == size.bytes()
-  proved require background.size == size.bytes()
-  claim never panics
-  claim result.background.value == background and result.size == size
-
-  Stage {
-    size,
-    mirrored_background: Frozen.of(mirrored(background, size)),
-    background: Frozen.of(background),
-  }
-}
+import ./row { Figure, Row, Stage }
 
 pub type Sheet {
   pub readonly width: png.Side,
   pub readonly height: png.Side,
-  pub readonly frame_size: FrameSize,
-  pub readonly frame_offset: Size,  // the sheet's column for the frame's column 0
-  pub readonly background: Frozen<List<u8>>,
-  mirrored_background: Frozen<List<u8>>,
-  pub readonly figures: List<Figure>,
-  brackets: List<Bracket>,
+  pub readonly stage: Stage,
+  pub readonly rows: List<Row>,
+  pub readonly order: Order,
+  pub readonly trim: Size,             // the lines of pixels that are left off the top of each row
+  pub readonly density: png.Density?,  // With none, it states no printed size.
 }
-  claim @background.size == 3 * @frame_size.width * @frame_size.height
-  claim every bracket in @brackets { bracket.is_inside(@width) }
-  claim is_mirror(@mirrored_background.value, @background.value, @frame_size)
-  claim every figure in @figures { figure.pose.fits(@frame_size) }
-  claim every figure in @figures {
-    figure.label.ink.size == figure.label.width * figure.label.height
-  }
-  // The edges cut off none of the stage, the poses or the counts.
-  claim @frame_offset + @frame_size.width <= @width and @frame_size.height < @height
-  claim every figure in @figures {
-    figure.is_inside(@width) and counts_top(@frame_size) + figure.label.height <= @height
-  }
-  // No count is printed over another.
-  claim every later, figure in @figures {
-    every at in 0..later { figure.label_is_apart_from(@figures[at]) }
-  }
+  claim every row in @rows { row.stands_on(@stage) }
+  // It's as wide as the widest row, and has nothing between one row and the next.
+  claim every row in @rows { row.width <= @width }
+  claim any row in @rows { row.width == @width }
+  claim @height == @rows.size * (row.full_height(@stage.size) - @trim)
+  // The trim never reaches the paper, and takes no pixel off any pose.
+  claim @trim < @stage.size.height
+  claim every figure in @figures() { figure.pose.shape.is_below(@trim) }
 
-pub spec fn Sheet.stands_on(self, stage: Stage) -> Bool {
-  @frame_size == stage.size and @background == stage.background and @height == height(stage.size)
+// All of the poses, along each row and then down.
+pub spec fn Sheet.figures(self) -> [Figure] { @rows.flat_map(row => row.figures) }
+
+// Every pixel of every pose lands in its own row's part of the picture, whatever the trim.
+pub proof fn no_pose_is_trimmed(sheet: Sheet, index: Int, figure: Figure, x: Int, y: Int) {
+  require 0 <= index < sheet.rows.size, sheet.rows[index].figures.has(figure)
+  require figure.covers(x, y)
+
+  spec row_height = sheet.rows[index].height - sheet.trim
+  claim 0 <= y - sheet.trim < row_height
+  claim index * row_height + y - sheet.trim < sheet.height
 }
 
-pub type TooWide { width: Int }
+pub type TooTall { height: Int }
 
-TooWide is Shown {
+TooTall is Shown {
   fn text(self) -> Text {
-    "the sheet would be {@width} pixels wide, which is too wide for a PNG"
+    "the sheet would be {@height} pixels tall, which is too tall for a PNG"
   }
 }
 
-// Below 16 pixels, a count can't be read.
-pub fn label_height(frame_size: FrameSize) -> Size { max(frame_size.height / 12, 16) }
-
-fn margin(frame_size: FrameSize) -> Size { label_height(frame_size) / 3 }
-
-pub fn height(frame_size: FrameSize) -> png.Side {
-  frame_size.height + label_height(frame_size) + 2 * margin(frame_size)
-}
-
-// What's left of that height without the top `trim` lines of the frame.
-pub fn trimmed_height(frame_size: FrameSize, trim: Size) -> Size {
-  proved require trim < frame_size.height
-
-  height(frame_size) - trim
-}
-
-spec fn counts_top(frame_size: FrameSize) -> Int { frame_size.height + margin(frame_size) }
-
-fn label_left(label: Label, place: Place) -> Int { place.center - label.width / 2 }
-
-// A sheet's columns from `left` up to, but not including, `right`, numbered as the frame's are.
-pub data Extent { left: Int, right: Int }
-
-// The first column of the frame, or of the first `count` poses and their counts.
-spec fn leftmost(spans: [Run], labels: [Label], places: [Place], count: Int) -> Int {
-  if not (0 < count <= min(spans.size, min(labels.size, places.size))) { return 0 }
-  (span, label, place) = (spans[count - 1], labels[count - 1], places[count - 1])
-  own = min(span.start + place.shift, place.center - label.width / 2)
-  min(own, leftmost(spans, labels, places, count - 1))
-}
-
-// The column just past the last of theirs.
-spec fn rightmost(width: Int, spans: [Run], labels: [Label], places: [Place], count: Int) -> Int {
-  if not (0 < count <= min(spans.size, min(labels.size, places.size))) { return width }
-  (span, label, place) = (spans[count - 1], labels[count - 1], places[count - 1])
-  own = max(span.end + place.shift, place.center - label.width / 2 + label.width)
-  max(own, rightmost(width, spans, labels, places, count - 1))
-}
-
-pub spec fn width_for(
-  size: FrameSize,
-  spans: [Run],
-  labels: [Label],
-  places: [Place],
-  count: Int,
-) -> Int {
-  left = leftmost(spans, labels, places, count)
-  right = rightmost(size.width, spans, labels, places, count)
-  right - left + margin(size) * (Int(left < 0) + Int(right > size.width))
-}
-
-// Item n has room for the frame and the first n poses and counts, with a margin on any side where
-// they go past the frame.
-pub fn extents(
-  frame_size: FrameSize,
-  spans: [Run],
-  labels: [Label],
-  places: [Place],
-) -> List<Extent> {
-  proved require spans.size == places.size, labels.size == places.size
-  proved require every span in spans { span.end <= frame_size.width }
-  proved require every place in places {
-    place.shift.abs() <= layout.max_shift and 0 <= place.center - place.shift < frame_size.width
-  }
-
-  claim never panics
-  claim result.size == places.size + 1
-  claim every extent in result {
-    extent.left <= 0 and frame_size.width <= extent.right and extent.right - extent.left < 1 << 62
-  }
-
-  claim every count, extent in result {
-    extent.right - extent.left == width_for(frame_size, spans, labels, places, count)
-  }
-
-  claim result[places.size].holds(spans, labels, places, places.size)
-
-  var left = 0, right: Int = frame_size.width
-  var extents: List<Extent> = [Extent { left, right }]
-  for index, place in places {
-    invariant -(1 << 60) < left <= 0 and frame_size.width <= right < 1 << 60
-    invariant Extent { left, right }.holds(spans, labels, places, index)
-    invariant left == leftmost(spans, labels, places, index)
-      and right == rightmost(frame_size.width, spans, labels, places, index)
-
-    span = spans[index]
-    label_start = label_left(labels[index], place)
-    left = min(left, min(span.start + place.shift, label_start))
-    right = max(right, max(span.end + place.shift, label_start + labels[index].width))
-    extents.push(Extent {
-      left: if left < 0 { left - margin(frame_size) } else { left },
-      right: if right > frame_size.width { right + margin(frame_size) } else { right },
-    })
-  }
-
-  extents
-}
-
-pub fn Sheet.new(stage: Stage, take poses: List<Pose>, labels: [Label], places: [Place]) -> Sheet {
-  require poses.size == places.size, labels.size == places.size
-  proved require poses.size == places.size, labels.size == places.size
-  proved require every pose in poses { pose.fits(stage.size) }
-  proved require every at, place in places {
-    place.shift.abs() <= layout.max_shift and place.center == poses[at].shape.center() + place.shift
-  }
-
-  proved require every at in 1..places.size {
-    (places[at].center - places[at - 1].center).abs() >= label_height(stage.size)
-  }
-
-  proved require every label in labels {
-    label.height <= label_height(stage.size) and label.ink.size == label.width * label.height
-  }
-
-  proved require every later, place in places {
-    every at in 0..later {
-      (place.center - places[at].center).abs() >= max(labels[later].width, labels[at].width)
-    }
-  }
-
-  claim never panics
-  claim if succeeds { result.stands_on(stage) }
-  claim every spans: List<Run> {
-    if succeeds and spans == poses.map(pose => pose.shape.span()) {
-      result.width == width_for(stage.size, spans, labels, places, places.size)
-    }
+pub fn Sheet.new(
+  stage: Stage,
+  take rows: List<Row>,
+  order: Order,
+  trim: Size = 0,
+  density: png.Density? = none,
+) -> Sheet {
+  proved require not rows.is_empty(), every row in rows { row.stands_on(stage) }
+  proved require trim < stage.size.height
+  proved require every figure in rows.flat_map(row => row.figures) {
+    figure.pose.shape.is_below(trim)
   }
 
   claim if succeeds {
-    result.figures.size == poses.size and every at, figure in result.figures {
-      figure.is_placed(poses[at], labels[at], places[at], result.frame_offset)
-    }
+    result.stage == stage
+      and result.rows == rows
+      and result.order == order
+      and result.trim == trim
+      and result.density == density
   }
 
-  frame_size = stage.size
-  spans = poses.map(pose => pose.shape.span())
-  prove every at, span in spans {
-    span.start <= places[at].center - places[at].shift < span.end <= frame_size.width
-  }
-
-  Extent { left, right } = extents(frame_size, spans, labels, places)[places.size]
-  width = png.Side.of(right - left) else fail TooWide { width: right - left }
-
-  var figures = List<Figure>()
-  for index, pose in take poses {
-    invariant figures.size == index and every at, figure in figures {
-      figure.is_placed((old poses)[at], labels[at], places[at], -left)
-    }
-
-    (label, place) = (labels[index], places[index])
-    label_offset = label_left(label, place) - left
-    figures.push(Figure { pose, offset: place.shift - left, label, label_offset })
-  }
-
-  on_sheet = List.filled_by(figures.size, index => {
-    offset = figures[index].offset
-    Bracket { start: spans[index].start + offset, end: spans[index].end + offset }
-  })
-
-  centers = places.map(place => place.center - left)
-  Sheet {
-    width,
-    height: height(frame_size),
-    frame_size,
-    frame_offset: -left,
-    background: stage.background,
-    mirrored_background: stage.mirrored_background,
-    figures,
-    brackets: brackets.kept_apart(on_sheet, centers, margin(frame_size)),
-  }
+  width = rows.map(row => row.width).max() else panic("there's always a row")
+  total = rows.size * row.trimmed_height(stage.size, trim)
+  height = png.Side.of(total) else fail TooTall { height: total }
+  Sheet { width, height, stage, rows, order, trim, density }
 }
 
-fn mirrored(picture: [u8], size: FrameSize) -> List<u8> {
-  require picture.size == size.bytes()
-  claim never panics
-  claim is_mirror(result, picture, size)
+fn Sheet.row_height(self) -> Size { row.trimmed_height(@stage.size, @trim) }
 
-  stride = size.line_bytes()
-  var flipped = copy picture
-  for y in 0..size.height {
-    invariant flipped.size == picture.size
-      and every at in y * stride..picture.size { flipped[at] == picture[at] }
-    invariant every done in 0..y { is_line_mirror(flipped, picture, size, done) }
-
-    mirror_line(edit flipped[y * stride..(y + 1) * stride], size.width)
-  }
-
-  flipped
+// Says what was chosen for the page, if there is one.
+pub fn Sheet.summary(self) -> Text? {
+  density = try @density
+  (rows, beats) = (counted(@rows.size, "row"), counted(@rows[0].figures.size, "beat"))
+  millimeters = 1000 * @row_height() / density
+  "{rows} of {beats}, {millimeters} mm tall, in {@width}x{@height} pixels"
 }
 
-fn mirror_line(edit line: [u8], width: Size) {
-  require line.size == 3 * width
-  claim every x in 0..width {
-    every channel in 0..3 {
-      line[3 * x + channel] == (old line)[3 * (width - 1 - x) + channel]
-    }
-  }
-
-  line.reverse()
-  spec reversed = line
-  for x in 0..width {
-    invariant every at in 0..3 * width {
-      line[at] == reversed[if at < 3 * x { at + 2 - 2 * (at % 3) } else { at }]
-    }
-
-    line.swap(3 * x, 3 * x + 2)  // The reversal had put blue before red.
-  }
+// Unlike `with_noun`, this puts no commas in the number, so it's like the others in the summary.
+fn counted(count: Size, noun: Str) -> Text {
+  if count == 1 { "1 {noun}" } else { "{count} {noun}s" }
 }
 
+// Paints one line of pixels.
 pub fn Sheet.paint_line(self, y: Size, edit line: [u8]) {
   require y < @height, line.size == 3 * @width
   claim never panics
 
-  // Above the paper, the sheet is the stage with each pose laid over it in turn.
-  claim if y < @frame_size.height { @is_layered(line, y, @figures.size) }
-
-  // Wherever no pose has a pixel, there's only the stage.
-  claim every x in 0..@width {
-    every channel in 0..3 {
-      if y < @frame_size.height and @is_clear_from(0, x, y) {
-        line[3 * x + channel] == @stage_level(x, y, channel)
-      }
+  // Each row is whole but for the trim, right below the one before, and at the side that the
+  // counts start from. The rest is white.
+  claim every index, row in @rows {
+    spec top = index * (row.height - @trim)
+    spec start = if @order.sign > 0 { 0 } else { line.size - 3 * row.width }
+    if top <= y < top + row.height - @trim {
+      row.is_painted(line[start..start + 3 * row.width], y - top + @trim)
+        and every at, level in line { start <= at < start + 3 * row.width or level == 255 }
     }
   }
 
-  // Each pixel of each pose shows in its own line, unless a later pose lies over it. It's at least
-  // 112/256 opaque, and the last pose's is unchanged.
-  claim every index, figure in @figures {
-    every x in 0..@width {
-      every channel in 0..3 {
-        if figure.covers(x, y) and @is_clear_from(index + 1, x, y) {
-          shows(
-            line[3 * x + channel],
-            figure.pose.level(x - figure.offset, y, channel),
-            @layered(index, x, y, channel),
-            if index == @figures.size - 1 { 256 } else { 112 },
-          )
-        }
-      }
-    }
-  }
-
-  // Every count is printed whole, in black on the white paper.
-  claim every figure in @figures { figure.is_printed(line, y - counts_top(@frame_size)) }
-
-  // The last pose is on the sheet exactly as it was cut out, and in the same lines.
-  claim if y < @frame_size.height and @figures.last() is some(last) {
-    every run in last.pose.shape.lines[y] { is_copied(run, last.pose.strips[y], last.offset, line) }
-  }
-
-  claim @is_painted(line, y)
-
-  if y < @frame_size.height {
-    @paint_stage(y, edit line)
-    prove every x in 0..@width {
-      every channel in 0..3 {
-        every count in 0..@figures.size + 1 {
-          if @is_clear_from(count, x, y) { line[3 * x + channel] == @layered(count, x, y, channel) }
-        }
-      }
-    }
-  } else {
-    @paint_paper(y - @frame_size.height, edit line)
-  }
-}
-
-// Whether `line` has the stage and the poses, or else the counts, that belong in line y. The claims
-// of `paint_line` say what follows from that.
-pub spec fn Sheet.is_painted(self, line: [u8], y: Int) -> Bool {
-  (y >= @frame_size.height or @is_layered(line, y, @figures.size))
-    and every figure in @figures { figure.is_printed(line, y - counts_top(@frame_size)) }
-}
-
-// Past the frame's edges, the columns run back and forth across it.
-spec fn Sheet.stage_level(self, x: Int, y: Int, channel: Int) -> u8 {
-  width = @frame_size.width
-  (turns, column) = ((x - @frame_offset).floor_div(width), (x - @frame_offset).floor_mod(width))
-  @frame_size.level(
-    @background.value,
-    if turns % 2 == 0 { column } else { width - 1 - column },
-    y,
-    channel,
-  )
-}
-
-// A pixel's red, green or blue once the first `count` poses have been laid over the stage.
-spec fn Sheet.layered(self, count: Int, x: Int, y: Int, channel: Int) -> Int {
-  if not (0 < count <= @figures.size) { return @stage_level(x, y, channel) }
-  (figure, under) = (@figures[count - 1], @layered(count - 1, x, y, channel))
-  if not figure.covers(x, y) { return under }
-  mixed(figure.pose.level(x - figure.offset, y, channel), under, strength(count - 1, @figures.size))
-}
-
-spec fn Sheet.is_layered(self, line: [u8], y: Int, count: Int) -> Bool {
-  every x in 0..@width {
-    every channel in 0..3 {
-      line.get(3 * x + channel) is some(level) and level == @layered(count, x, y, channel)
-    }
-  }
-}
-
-// Whether no pose from number `first` on covers this pixel.
-spec fn Sheet.is_clear_from(self, first: Int, x: Int, y: Int) -> Bool {
-  every index, figure in @figures { index < first or not figure.covers(x, y) }
-}
-
-// Counts the pixels of pose `index` that no later one covers.
-pub spec fn Sheet.visible_count(self, index: Int) -> Int {
-  figure = @figures.get(index) else return 0
-  range_list(0, @frame_size.height).sum(y => {
-    range_list(0, @frame_size.width)
-      .count(x => figure.pose.shape.has(x, y) and @is_clear_from(index + 1, x + figure.offset, y))
-  })
-}
-
-// Whether the counts all go this way across the page.
-pub spec fn Sheet.reads(self, order: Order) -> Bool {
-  every at in 1..@figures.size {
-    order.sign * (@figures[at].label_center() - @figures[at - 1].label_center()) > 0
-  }
-}
-
-pub spec fn Sheet.hides_at_most(self, percent: Int) -> Bool {
-  every index, figure in @figures {
-    100 * @visible_count(index)
-      >= (100 - percent) * figure.pose.shape.pixel_count(@frame_size.width)
-  }
-}
-
-// Whether each pose comes wholly after the one before, with at least `gap` columns between them.
-pub spec fn Sheet.leaves_clear(self, gap: Int, order: Order) -> Bool {
-  every at in 1..@figures.size {
-    spec (previous, next) = (@figures[at - 1], @figures[at])
-    layout.are_apart(
-      previous.pose.shape,
-      next.pose.shape,
-      next.offset - previous.offset,
-      order,
-      gap,
-    )
-  }
-}
-
-spec fn strength(index: Int, pose_count: Int) -> Int {
-  if index == pose_count - 1 { 256 } else { 112 + 96 * index / max(pose_count - 2, 1) }
-}
-
-spec fn mixed(over: Int, under: Int, opacity: Int) -> Int {
-  (over * opacity + under * (256 - opacity) + 128) / 256
-}
-
-spec fn shows(level: Int, over: Int, under: Int, min_opacity: Int) -> Bool {
-  any opacity in min_opacity..257 { level == mixed(over, under, opacity) }
-}
-
-// Whether `line` has line y of the count, if there is one.
-spec fn Figure.is_printed(self, line: [u8], y: Int) -> Bool {
-  not (0 <= y < @label.height)
-    or every at in 3 * @label_offset..3 * (@label_offset + @label.width) {
-      @label.ink.get(y * @label.width + at / 3 - @label_offset) is some(ink)
-        and line.get(at) is some(level)
-        and level == 255 - ink
-    }
-}
-
-// Whether the line has each of a run's bytes unchanged, `offset` pixels to the right.
-spec fn is_copied(run: Run, strip: Strip, offset: Int, line: [u8]) -> Bool {
-  every at in 3 * run.start..3 * run.end {
-    line.get(at + 3 * offset) is some(byte) and strip.bytes.get(at - 3 * strip.left) == byte
-  }
-}
-
-// Line y of the sheet only reads line y of each pose, which is what keeps a leap at its height.
-fn Sheet.paint_stage(self, y: Size, edit line: [u8]) {
-  proved require y < @frame_size.height, line.size == 3 * @width
-  claim never panics
-  claim @is_layered(line, y, @figures.size)
-  claim if @figures.last() is some(last) {
-    every run in last.pose.shape.lines[y] { is_copied(run, last.pose.strips[y], last.offset, line) }
-  }
-
-  @paint_background(y, edit line)
-  for index, figure in @figures {
-    // Each pass lays one more pose over the ones before it.
-    invariant @is_layered(line, y, index)
-
-    (runs, strip) = (figure.pose.shape.lines[y], figure.pose.strips[y])
-    paste(runs, strip, figure.offset, opacity(index, @figures.size), edit line)
-  }
-}
-
-// Past the frame's edges, the stage is mirrored back and forth, so that its floor has no seam.
-fn Sheet.paint_background(self, y: Size, edit line: [u8]) {
-  proved require y < @frame_size.height, line.size == 3 * @width
-  claim never panics
-  claim @is_stage_up_to(line, y, @width)
-
-  var x = 0
-  while x < @width {
-    invariant 0 <= x <= @width and @is_stage_up_to(line, y, x)
-
-    is_mirrored = (x - @frame_offset).floor_div(@frame_size.width) % 2 != 0
-    source = if is_mirrored { @mirrored_background.value[..] } else { @background.value[..] }
-    column = (x - @frame_offset).floor_mod(@frame_size.width)
-    count = min(@frame_size.width - column, @width - x)
-    start = y * @frame_size.line_bytes() + 3 * column
-    prove every next in x..x + count {
-      every channel in 0..3 {
-        @stage_level(next, y, channel) == @frame_size.level(source, column + next - x, y, channel)
-      }
-    } by {
-      same_turn(x - @frame_offset, next - @frame_offset, @frame_size.width)
-    }
-
-    line[3 * x..3 * (x + count)].copy_from(source[start..start + 3 * count])
-    x += count
-  }
-}
-
-// The paper has the brackets in its top margin, then the counts, and then a bare margin.
-fn Sheet.paint_paper(self, y: Size, edit line: [u8]) {
-  proved require line.size == 3 * @width
-
-  line.fill(255)
-  for bracket in @brackets {
-    bracket.paint_line(y, margin(@frame_size) * 3 / 4, edit line)
-  }
-
-  @paint_counts(y - margin(@frame_size), edit line)
-}
-
-fn Sheet.paint_counts(self, y: Int, edit line: [u8]) {
-  proved require line.size == 3 * @width
-  claim every figure in @figures { figure.is_printed(line, y) }
-
-  for figure in @figures { figure.paint_count(y, edit line) }
-}
-
-fn Figure.paint_count(self, y: Int, edit line: [u8]) {
-  proved require 3 * (@label_offset + @label.width) <= line.size,
-    @label.ink.size == @label.width * @label.height
-  claim never panics
-  claim @is_printed(line, y)
-  claim every at, level in line {
-    3 * @label_offset <= at < 3 * (@label_offset + @label.width) or level == (old line)[at]
-  }
-
-  if not (0 <= y < @label.height) { return }
-  for x, ink in @label.ink[y * @label.width..(y + 1) * @label.width] {
-    at = 3 * (@label_offset + x)
-    line[at..at + 3].fill(255 - ink)
-  }
-}
-
-fn opacity(index: Size, pose_count: Size) -> Opacity {
-  require index < pose_count
-  claim result == strength(index, pose_count)
-
-  if index == pose_count - 1 { return 256 }
-  u16(faintest + (strongest - faintest) * index / max(pose_count - 2, 1))
-}
-
-fn paste(runs: [Run], strip: Strip, offset: Int, opacity: Opacity, edit line: [u8]) {
-  proved require is_in_order(runs), strip.is_under(runs)
-  proved require every run in runs {
-    0 <= run.start + offset and 3 * (run.end + offset) <= line.size
-  }
-
-  claim never panics
-  claim is_pasted(line, old line, runs, strip, offset, opacity)
-  claim if opacity == 256 {
-    every run in runs { is_copied(run, strip, offset, line) }
-  }
-
-  for run in runs {
-    blend(
-      strip.bytes[3 * (run.start - strip.left)..3 * (run.end - strip.left)],
-      opacity,
-      edit line[3 * (run.start + offset)..3 * (run.end + offset)],
-    )
-  }
-}
-
-simd fn blend(over: [u8], opacity: Opacity, edit under: [u8]) {
-  require over.size == under.size
-  claim every at, level in under { level == mixed(over[at], (old under)[at], opacity) }
-  claim if opacity == 256 { under == over }
-
-  for at in 0..under.size {
-    under[at] = u8((u16(over[at]) * opacity + u16(under[at]) * (256 - opacity) + 128) >> 8)
-  }
+  row = @rows[y / @row_height()]
+  left = if @order is :left_to_right { 0 } else { @width - row.width }
+  (start, end) = (3 * left, 3 * (left + row.width))
+  line[..start].fill(255)
+  row.paint_line(@trim + y % @row_height(), edit line[start..end])
+  line[end..].fill(255)
 }

@@ -1,40 +1,54 @@
+import ./clip { FrameSize }
+import ./layout { Place }
+import ./lettering { Label }
 import ./pose { Cutting }
 
-const size = FrameSize { width: 4, height: 1 }
+// Each row has one light dot on a dark stage of one pixel, with one of these shifts.
+fn stacked(shifts: [Int], order: Order) -> Sheet {
+  size = FrameSize { width: 1, height: 1 }
+  stage = Stage([9, 9, 9], size)
+  dot = pose.cut_out([200, 200, 200], [9, 9, 9], size, Cutting { threshold: 0, min_area: 0 })
+    else panic("there's a dancer")
 
-fn gray(levels: [u8]) -> List<u8> { levels.flat_map(level => [level, level, level]) }
+  label = Label { width: 0, height: 0, ink: [] }
+  rows = shifts.map(shift => Row(stage, [dot], [label], [Place { shift, center: shift }]))
+  Sheet(stage, rows, order)
+}
 
-// Each pose is a frame of grays, and the shift to give it.
-fn painted(background: [u8], poses: [([u8; 4], Int)]) -> List<u8> {
-  cut = poses.map(((levels, _)) => {
-    pose.cut_out(gray(levels), background, size, Cutting { threshold: 20, min_area: 0 })
-      else panic("there's a dancer")
-  })
-
-  labels = List.filled(poses.size, Label { width: 0, height: 0, ink: [] })
-  places = poses.map(((_, shift)) => Place { shift, center: 0 })
-  sheet = Sheet.new(Stage(background, size), cut, labels, places)
+fn reds(sheet: Sheet, y: Size) -> List<u8> {
   var line = List.filled(3 * sheet.width, u8(99))
-  sheet.paint_line(0, edit line)
-  line
+  sheet.paint_line(y, edit line)
+  line.chunks(3).map(pixel => pixel[0])
 }
 
-test "earlier poses are fainter, and later ones lie on top" {
-  black = gray([0, 0, 0, 0])
-  expect painted(black, [([160, 0, 0, 0], 0), ([160, 160, 0, 0], 1), ([0, 0, 77, 0], 0)])
-    == gray([70, 130, 77, 0])
+test "a narrower row is flush with the side that the counts start from, and the rest is white" {
+  rightward = stacked([0, 1, 0], :left_to_right)
+  expect (rightward.width, rightward.height) == (7, 3 * 27)
+  expect reds(rightward, each(0, 54)) == [200, 255, 255, 255, 255, 255, 255]
+  expect reds(rightward, 27) == [9, 200, 9, 9, 9, 9, 9]
+
+  leftward = stacked([-1, 0], :right_to_left)
+  expect reds(leftward, 0) == [9, 9, 9, 9, 9, 200, 9]
+  expect reds(leftward, 27) == [255, 255, 255, 255, 255, 255, 200]
 }
 
-test "the stage is mirrored out to a margin past a shifted pose, on either side" {
-  stage = gray([1, 2, 3, 4])
-  expect painted(stage, [([1, 2, 3, 200], 6)])
-    == gray([1, 2, 3, 4, 4, 3, 2, 1, 1, 200, 3, 4, 4, 3, 2])
-  expect painted(stage, [([200, 2, 3, 4], -6)])
-    == gray([3, 2, 1, 1, 2, 200, 4, 4, 3, 2, 1, 1, 2, 3, 4])
-}
+test "a trim takes the same lines off the top of every row" {
+  size = FrameSize { width: 1, height: 3 }
+  stage = Stage([1, 1, 1, 2, 2, 2, 3, 3, 3], size)
+  bare = Row(stage, [], [], [])
+  trim = each(0..3)
+  sheet = Sheet(stage, [bare, bare], :left_to_right, trim)
 
-expect mirrored([1, 2, 3, 4, 5, 6], FrameSize { width: 2, height: 1 }) == [4, 5, 6, 1, 2, 3]
+  wall: List<u8> = [1, 2, 3]
+  line = wall[trim..] + List.filled(26, u8(255))
+  expect List.filled_by(sheet.height, y => reds(sheet, y)[0]) == line + line
+}
 
 test "a sheet that a PNG can't hold is refused" {
-  expect painted(gray([0, 0, 0, 0]), [([200, 0, 0, 0], 1 << 31)]) fails TooWide { .. }
+  size = FrameSize { width: 1, height: 1_000_000 }
+  stage = Stage(List.filled(size.bytes(), u8(0)), size)
+  bare = Row(stage, [], [], [])
+  expect Sheet(stage, List.filled(1885, bare), :left_to_right).height == 2_146_801_995
+  expect Sheet(stage, List.filled(1886, bare), :left_to_right) fails TooTall { .. }
+  expect Sheet(stage, List.filled(1886, bare), :left_to_right, trim: 243).height == 2_147_482_584
 }

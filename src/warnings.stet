@@ -1,6 +1,6 @@
 // Hints that the footage has spoiled a sheet. Areas are in pixels.
 import ./clip { Clip, FrameSize }
-import ./stack { Stack }
+import ./sheet { Sheet }
 import ./unsure { Footage }
 
 pub data UnsureBackground { area: Int, frame_area: Int }
@@ -63,41 +63,41 @@ pub fn unsure_background(
 }
 
 // Counts one by one the pixels that are pasted for the dance's pose `index`.
-spec fn pasted_area(stack: Stack, index: Int) -> Int {
-  figure = stack.figures().get(index) else return 0
-  figure.pose.shape.pixel_count(stack.stage.size.width)
+spec fn pasted_area(sheet: Sheet, index: Int) -> Int {
+  figure = sheet.figures().get(index) else return 0
+  figure.pose.shape.pixel_count(sheet.stage.size.width)
 }
 
 // Whether this is the warning that the dance's poses call for, with its true numbers.
-pub spec fn is_true_of_poses(warning: LargePose?, stack: Stack) -> Bool {
-  total = stack.stage.size.width * stack.stage.size.height
+pub spec fn is_true_of_poses(warning: LargePose?, sheet: Sheet) -> Bool {
+  total = sheet.stage.size.width * sheet.stage.size.height
   large = warning
-    else return every index in 0..stack.figures().size { 3 * pasted_area(stack, index) <= total }
+    else return every index in 0..sheet.figures().size { 3 * pasted_area(sheet, index) <= total }
 
-  1 <= large.beat <= stack.figures().size
-    and large.area == pasted_area(stack, large.beat - 1)
+  1 <= large.beat <= sheet.figures().size
+    and large.area == pasted_area(sheet, large.beat - 1)
     and large.frame_area == total
     and 3 * large.area > total
-    and every earlier in 0..large.beat - 1 { 3 * pasted_area(stack, earlier) <= total }
+    and every earlier in 0..large.beat - 1 { 3 * pasted_area(sheet, earlier) <= total }
 }
 
 // A pose with more than a third of a frame's pixels is probably the wall.
-pub fn first_large_pose(stack: Stack) -> LargePose? {
-  claim is_true_of_poses(result, stack)
+pub fn first_large_pose(sheet: Sheet) -> LargePose? {
+  claim is_true_of_poses(result, sheet)
 
-  frame_area = stack.stage.size.area()
+  frame_area = sheet.stage.size.area()
   var beat = 0
-  for at, row in stack.sheets {
-    invariant beat == stack.sheets[..at].flat_map(each => each.figures).size
+  for at, row in sheet.rows {
+    invariant beat == sheet.rows[..at].flat_map(each => each.figures).size
 
     spec first = beat
-    prove stack.figures()
-      == stack.sheets[..at].flat_map(each => each.figures)
+    prove sheet.figures()
+      == sheet.rows[..at].flat_map(each => each.figures)
         + row.figures
-        + stack.sheets[at + 1..].flat_map(each => each.figures)
+        + sheet.rows[at + 1..].flat_map(each => each.figures)
     for index, figure in row.figures {
       invariant beat == first + index
-      invariant every earlier in 0..beat { 3 * pasted_area(stack, earlier) <= frame_area }
+      invariant every earlier in 0..beat { 3 * pasted_area(sheet, earlier) <= frame_area }
 
       beat += 1
       area = figure.pose.shape.area()

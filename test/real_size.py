@@ -21,7 +21,7 @@ rng = random.Random(1)
 
 def make_sheet(width, height, beats, warnings=(), options="--overlap 0 --reach 0s", summary=None,
                density=None, clip="clip"):
-    """Returns the sheet's width, and its lines of pixels as they are before the PNG filter is undone."""
+    """Returns the sheet's width, and its lines of pixels before the PNG filter is undone."""
     times = ",".join(str(frame / 30) for frame in beats)
     options = f"-s {width}x{height} -r 30 -b {times} {options} -o -"
     run = subprocess.run([os.environ["PROGRAM"], clip, *options.split()], capture_output=True)
@@ -90,7 +90,7 @@ def test_every_pixel_of_the_stage():
 
 
 def test_a_stage_that_is_clear_by_one_frame():
-    """Each line has dancers, both darker and lighter than the stage, in its own 300 frames of 601."""
+    """Each line has dancers, darker and lighter than the stage, in its own 300 frames of 601."""
     width, height, frame_count = 320, 181, 601
     stage = [noise(3 * width, 96) for _ in range(height)]
 

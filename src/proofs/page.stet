@@ -23,23 +23,23 @@ spec fn are_all_ways(trials: [Trial], bar_size: BarSize, beat_count: Int) -> Boo
     }
 }
 
-// The sheets that are made fit the page, since they're as wide as they were measured to be.
+// The rows that are made fit the page, since they're as wide as they were measured to be.
 pub proof fn best_rows_fit(
   page: PageSize,
   lineup: Lineup,
   bar_size: BarSize,
   fit: Fit,
-  sheets: [sheet.Sheet],
+  rows: [row.Row],
 ) {
   require page.is_best(lineup, bar_size, fit.row_size, fit.density)
-  require sheets.size == lineup.shapes.size.ceil_div(fit.row_size),
-    lineup.are_rows(sheets, fit.row_size)
-  claim every row in sheets { 1000 * row.width <= fit.density * page.width }
-  claim 1000 * sheets.size * (sheet.height(lineup.frame_size) - lineup.trim)
+  require rows.size == lineup.shapes.size.ceil_div(fit.row_size),
+    lineup.are_rows(rows, fit.row_size)
+  claim every row in rows { 1000 * row.width <= fit.density * page.width }
+  claim 1000 * rows.size * (row.full_height(lineup.frame_size) - lineup.trim)
     <= fit.density * page.height
-  claim every index in 0..sheets.size - 1 { sheets[index].figures.size % bar_size == 0 }
+  claim every index in 0..rows.size - 1 { rows[index].figures.size % bar_size == 0 }
 
-  prove every index, row in sheets {
+  prove every index, row in rows {
     lineup.is_width(
       index * fit.row_size,
       min((index + 1) * fit.row_size, lineup.shapes.size),

@@ -1,5 +1,5 @@
-// The terms and lemmas that sheet.stet's helpers are proved with.
-part of sheet
+// The terms and lemmas that row.stet's helpers are proved with.
+part of row
 
 spec fn is_mirror(flipped: [u8], picture: [u8], size: FrameSize) -> Bool {
   flipped.size == picture.size
@@ -14,7 +14,7 @@ spec fn is_line_mirror(flipped: [u8], picture: [u8], size: FrameSize, y: Int) ->
   }
 }
 
-spec fn Sheet.is_stage_up_to(self, line: [u8], y: Int, end: Int) -> Bool {
+spec fn Row.is_stage_up_to(self, line: [u8], y: Int, end: Int) -> Bool {
   every x in 0..end {
     every channel in 0..3 { line.get(3 * x + channel) == @stage_level(x, y, channel) }
   }
@@ -61,27 +61,27 @@ spec fn Figure.is_placed(self, pose: Pose, label: Label, place: Place, frame_off
     and @label_center() == frame_offset + place.center
 }
 
-// What the layout counts as visible is what's visible on the sheet.
-pub proof fn same_is_visible(sheet: Sheet, shapes: [Shape], places: [Place], index: Int) {
-  require shapes.size == sheet.figures.size, places.size == shapes.size, 0 <= index < shapes.size
-  require every at, figure in sheet.figures {
-    figure.pose.shape == shapes[at] and figure.offset == sheet.frame_offset + places[at].shift
+// What the layout counts as visible is what's visible on the row.
+pub proof fn same_is_visible(row: Row, shapes: [Shape], places: [Place], index: Int) {
+  require shapes.size == row.figures.size, places.size == shapes.size, 0 <= index < shapes.size
+  require every at, figure in row.figures {
+    figure.pose.shape == shapes[at] and figure.offset == row.frame_offset + places[at].shift
   }
 
-  claim sheet.visible_count(index)
-    == layout.visible_count(shapes, places, index, sheet.frame_size.width)
+  claim row.visible_count(index)
+    == layout.visible_count(shapes, places, index, row.frame_size.width)
 
-  (figure, width) = (sheet.figures[index], sheet.frame_size.width)
-  prove every y in 0..sheet.frame_size.height {
+  (figure, width) = (row.figures[index], row.frame_size.width)
+  prove every y in 0..row.frame_size.height {
     every x in 0..width {
-      sheet.is_clear_from(index + 1, x + figure.offset, y)
+      row.is_clear_from(index + 1, x + figure.offset, y)
         == not layout.is_hidden(shapes, places, index, x, y)
     }
   }
 
-  prove every y in 0..sheet.frame_size.height {
+  prove every y in 0..row.frame_size.height {
     range_list(0, width).count(
-      x => figure.pose.shape.has(x, y) and sheet.is_clear_from(index + 1, x + figure.offset, y)
+      x => figure.pose.shape.has(x, y) and row.is_clear_from(index + 1, x + figure.offset, y)
     )
       == range_list(0, width)
         .count(x => shapes[index].has(x, y) and not layout.is_hidden(shapes, places, index, x, y))
