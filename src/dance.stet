@@ -7,6 +7,7 @@ import ./headroom
 import ./layout { Gap, Order, Percent, Spreading }
 import ./lettering { Counts }
 import ./lineup { Lineup }
+import ./measure
 import ./page { BarSize, PageSize }
 import ./pose { Cutting, Pose }
 import ./row { Row, Stage }
@@ -135,7 +136,7 @@ spec fn Request.fits_the_page(self, sheet: Sheet) -> Bool {
 // Whether the lineup has the sheet's own poses and counts, and the rules that were asked for.
 spec fn Request.is_lineup_of(self, sheet: Sheet, lineup: Lineup) -> Bool {
   spreading = lineup.spreading
-  clear = row.label_height(sheet.stage.size) / 2
+  clear = measure.label_height(sheet.stage.size) / 2
   lineup.frame_size == sheet.stage.size
     and lineup.shapes.size == sheet.figures().size
     and every beat, figure in sheet.figures() {
@@ -205,7 +206,8 @@ pub fn make_sheet(clip: Clip, request: Request) -> Sheet {
   // Each pose has its own beat's count beneath its center.
   claim if succeeds {
     every beat, figure in result.figures() {
-      figure.label == lettering.draw(request.counts.each_beat[beat], row.label_height(clip.size))
+      figure.label
+          == lettering.draw(request.counts.each_beat[beat], measure.label_height(clip.size))
         and figure.label_center() == figure.pose.shape.center() + figure.offset
     }
   }
@@ -281,7 +283,8 @@ fn arrange(take poses: List<Pose>, stage: Stage, request: Request) -> Sheet {
 
   claim if succeeds {
     every beat, figure in result.figures() {
-      figure.label == lettering.draw(request.counts.each_beat[beat], row.label_height(stage.size))
+      figure.label
+          == lettering.draw(request.counts.each_beat[beat], measure.label_height(stage.size))
         and figure.label_center() == figure.pose.shape.center() + figure.offset
     }
   }
@@ -295,7 +298,7 @@ fn arrange(take poses: List<Pose>, stage: Stage, request: Request) -> Sheet {
   if headroom.find_cut_off(poses, request.trim) is some(cut_off) { fail cut_off }
 
   size = stage.size
-  label_height = row.label_height(size)
+  label_height = measure.label_height(size)
   labels = request.counts.each_beat.map(count => lettering.draw(count, label_height))
   widest = labels.map(label => label.width).max() else panic("there's always a beat")
   count_spacing = widest + label_height / 2  // Without the gap, 1 and 2 would read as 12.

@@ -5,6 +5,7 @@ part proofs/lineup
 import ./clip { FrameSize }
 import ./layout { Place, Spreading }
 import ./lettering { Label }
+import ./measure
 import ./pose { Pose }
 import ./shape { Run, Shape }
 import ./row { Row, Stage, same_is_visible }
@@ -31,10 +32,10 @@ spec fn are_poses(shapes: [Shape], frame_size: FrameSize) -> Bool {
 
 // Whether these counts fit on the paper beneath the stage, without running into each other.
 spec fn have_room(labels: [Label], frame_size: FrameSize, spreading: Spreading) -> Bool {
-  row.label_height(frame_size) <= spreading.count_spacing <= layout.max_spacing
+  measure.label_height(frame_size) <= spreading.count_spacing <= layout.max_spacing
     and every label in labels {
       label.width <= spreading.count_spacing
-        and label.height <= row.label_height(frame_size)
+        and label.height <= measure.label_height(frame_size)
         and label.ink.size == label.width * label.height
     }
 }
@@ -62,8 +63,13 @@ pub fn Lineup.new(
 spec fn Lineup.is_layout(self, first: Int, end: Int, places: [Place], width: Int) -> Bool {
   0 <= first <= end <= @shapes.size
     and layout.is_spread(@shapes[first..end], places, @frame_size.width, @spreading)
-    and width
-      == row.width_for(@frame_size, @spans[first..end], @labels[first..end], places, end - first)
+    and width == measure.width_for(
+      @frame_size,
+      @spans[first..end],
+      @labels[first..end],
+      places,
+      end - first,
+    )
 }
 
 pub spec fn Lineup.is_width(self, first: Int, end: Int, width: Int) -> Bool {
@@ -102,7 +108,7 @@ pub fn Lineup.widths(self, first: Size, end: Size) -> List<Int> {
   claim every count, width in result { @is_only_width(first, first + count, width) }
 
   places = layout.spread(@shapes[first..end], @frame_size.width, @spreading)
-  extents = row.extents(@frame_size, @spans[first..end], @labels[first..end], places)
+  extents = measure.extents(@frame_size, @spans[first..end], @labels[first..end], places)
   prove every count, extent in extents {
     @is_only_width(first, first + count, extent.right - extent.left)
   } by {

@@ -2,8 +2,9 @@
 part proofs/page
 
 import ./lineup { Lineup }
+import ./measure
 import ./png
-import ./row
+import ./row { Row }
 
 pub type Millimeters = Int where 10 <= it <= 10_000
 
@@ -49,7 +50,7 @@ spec fn rows_needed(lineup: Lineup, row_size: Int) -> Int {
 
 // Whether the page is tall enough for all the rows, and wide enough for the first `count` of them.
 spec fn PageSize.holds(self, lineup: Lineup, row_size: Int, count: Int, density: Int) -> Bool {
-  row_height = row.full_height(lineup.frame_size) - lineup.trim
+  row_height = measure.full_height(lineup.frame_size) - lineup.trim
   1000 * rows_needed(lineup, row_size) * row_height <= density * @height and every row in 0..count {
     every width: Int {
       if lineup.is_width(row * row_size, min((row + 1) * row_size, lineup.shapes.size), width) {
@@ -146,7 +147,8 @@ fn Trial.new(lineup: Lineup, row_size: Size, first_width: Int, page: PageSize) -
 
   row_count = lineup.shapes.size.ceil_div(row_size)
   across = density_for(first_width, page.width)
-  down = density_for(row_count * row.trimmed_height(lineup.frame_size, lineup.trim), page.height)
+  down =
+    density_for(row_count * measure.trimmed_height(lineup.frame_size, lineup.trim), page.height)
   Trial { row_size, row_count, rows_measured: 1, density: max(across, down) }
 }
 

@@ -5,6 +5,7 @@ import ./brackets { Bracket }
 import ./clip { FrameSize }
 import ./layout { Order, Place }
 import ./lettering { Label }
+import ./measure { Extent, counts_top, full_height, label_height, margin }
 import ./png
 import ./pose { Pose, Strip }
 import ./shape { Run, Shape, has_column, is_in_order }
@@ -107,104 +108,6 @@ TooWide is Shown {
   }
 }
 
-// Below 16 pixels, a count can't be read.
-pub fn label_height(frame_size: FrameSize) -> Size { max(frame_size.height / 12, 16) }
-
-fn margin(frame_size: FrameSize) -> Size { label_height(frame_size) / 3 }
-
-pub fn full_height(frame_size: FrameSize) -> png.Side {
-  frame_size.height + label_height(frame_size) + 2 * margin(frame_size)
-}
-
-// What's left of that height without the top `trim` lines of the frame.
-pub fn trimmed_height(frame_size: FrameSize, trim: Size) -> Size {
-  proved require trim < frame_size.height
-
-  full_height(frame_size) - trim
-}
-
-spec fn counts_top(frame_size: FrameSize) -> Int { frame_size.height + margin(frame_size) }
-
-fn label_left(label: Label, place: Place) -> Int { place.center - label.width / 2 }
-
-// A row's columns from `left` up to, but not including, `right`, numbered as the frame's are.
-pub data Extent { left: Int, right: Int }
-
-// The first column of the frame, or of the first `count` poses and their counts.
-spec fn leftmost(spans: [Run], labels: [Label], places: [Place], count: Int) -> Int {
-  if not (0 < count <= min(spans.size, min(labels.size, places.size))) { return 0 }
-  (span, label, place) = (spans[count - 1], labels[count - 1], places[count - 1])
-  own = min(span.start + place.shift, place.center - label.width / 2)
-  min(own, leftmost(spans, labels, places, count - 1))
-}
-
-// The column just past the last of theirs.
-spec fn rightmost(width: Int, spans: [Run], labels: [Label], places: [Place], count: Int) -> Int {
-  if not (0 < count <= min(spans.size, min(labels.size, places.size))) { return width }
-  (span, label, place) = (spans[count - 1], labels[count - 1], places[count - 1])
-  own = max(span.end + place.shift, place.center - label.width / 2 + label.width)
-  max(own, rightmost(width, spans, labels, places, count - 1))
-}
-
-pub spec fn width_for(
-  size: FrameSize,
-  spans: [Run],
-  labels: [Label],
-  places: [Place],
-  count: Int,
-) -> Int {
-  left = leftmost(spans, labels, places, count)
-  right = rightmost(size.width, spans, labels, places, count)
-  right - left + margin(size) * (Int(left < 0) + Int(right > size.width))
-}
-
-// Item n has room for the frame and the first n poses and counts, with a margin on any side where
-// they go past the frame.
-pub fn extents(
-  frame_size: FrameSize,
-  spans: [Run],
-  labels: [Label],
-  places: [Place],
-) -> List<Extent> {
-  proved require spans.size == places.size, labels.size == places.size
-  proved require every span in spans { span.end <= frame_size.width }
-  proved require every place in places {
-    place.shift.abs() <= layout.max_shift and 0 <= place.center - place.shift < frame_size.width
-  }
-
-  claim never panics
-  claim result.size == places.size + 1
-  claim every extent in result {
-    extent.left <= 0 and frame_size.width <= extent.right and extent.right - extent.left < 1 << 62
-  }
-
-  claim every count, extent in result {
-    extent.right - extent.left == width_for(frame_size, spans, labels, places, count)
-  }
-
-  claim result[places.size].holds(spans, labels, places, places.size)
-
-  var left = 0, right: Int = frame_size.width
-  var extents: List<Extent> = [Extent { left, right }]
-  for index, place in places {
-    invariant -(1 << 60) < left <= 0 and frame_size.width <= right < 1 << 60
-    invariant Extent { left, right }.holds(spans, labels, places, index)
-    invariant left == leftmost(spans, labels, places, index)
-      and right == rightmost(frame_size.width, spans, labels, places, index)
-
-    span = spans[index]
-    label_start = label_left(labels[index], place)
-    left = min(left, min(span.start + place.shift, label_start))
-    right = max(right, max(span.end + place.shift, label_start + labels[index].width))
-    extents.push(Extent {
-      left: if left < 0 { left - margin(frame_size) } else { left },
-      right: if right > frame_size.width { right + margin(frame_size) } else { right },
-    })
-  }
-
-  extents
-}
-
 pub fn Row.new(stage: Stage, take poses: List<Pose>, labels: [Label], places: [Place]) -> Row {
   require poses.size == places.size, labels.size == places.size
   proved require poses.size == places.size, labels.size == places.size
@@ -231,7 +134,7 @@ pub fn Row.new(stage: Stage, take poses: List<Pose>, labels: [Label], places: [P
   claim if succeeds { result.stands_on(stage) }
   claim every spans: List<Run> {
     if succeeds and spans == poses.map(pose => pose.shape.span()) {
-      result.width == width_for(stage.size, spans, labels, places, places.size)
+      result.width == measure.width_for(stage.size, spans, labels, places, places.size)
     }
   }
 
@@ -247,7 +150,7 @@ pub fn Row.new(stage: Stage, take poses: List<Pose>, labels: [Label], places: [P
     span.start <= places[at].center - places[at].shift < span.end <= frame_size.width
   }
 
-  Extent { left, right } = extents(frame_size, spans, labels, places)[places.size]
+  Extent { left, right } = measure.extents(frame_size, spans, labels, places)[places.size]
   width = png.Side.of(right - left) else fail TooWide { width: right - left }
 
   var figures = List<Figure>()
@@ -257,7 +160,7 @@ pub fn Row.new(stage: Stage, take poses: List<Pose>, labels: [Label], places: [P
     }
 
     (label, place) = (labels[index], places[index])
-    label_offset = label_left(label, place) - left
+    label_offset = measure.label_left(label, place) - left
     figures.push(Figure { pose, offset: place.shift - left, label, label_offset })
   }
 

@@ -1,6 +1,7 @@
 // The finished picture. It has the rows of the dance from the top down, each less any lines that
 // are trimmed off its top.
 import ./layout { Order }
+import ./measure
 import ./png
 import ./row { Figure, Row, Stage }
 
@@ -17,7 +18,7 @@ pub type Sheet {
   // It's as wide as the widest row, and has nothing between one row and the next.
   claim every row in @rows { row.width <= @width }
   claim any row in @rows { row.width == @width }
-  claim @height == @rows.size * (row.full_height(@stage.size) - @trim)
+  claim @height == @rows.size * (measure.full_height(@stage.size) - @trim)
   // The trim never reaches the paper, and takes no pixel off any pose.
   claim @trim < @stage.size.height
   claim every figure in @figures() { figure.pose.shape.is_below(@trim) }
@@ -65,12 +66,12 @@ pub fn Sheet.new(
   }
 
   width = rows.map(row => row.width).max() else panic("there's always a row")
-  total = rows.size * row.trimmed_height(stage.size, trim)
+  total = rows.size * measure.trimmed_height(stage.size, trim)
   height = png.Side.of(total) else fail TooTall { height: total }
   Sheet { width, height, stage, rows, order, trim, density }
 }
 
-fn Sheet.row_height(self) -> Size { row.trimmed_height(@stage.size, @trim) }
+fn Sheet.row_height(self) -> Size { measure.trimmed_height(@stage.size, @trim) }
 
 // Says what was chosen for the page, if there is one.
 pub fn Sheet.summary(self) -> Text? {

@@ -16,11 +16,11 @@ proof fn start_has_its_width(
     (lineup.shapes[first..end], lineup.spans[first..end], lineup.labels[first..end])
 
   require layout.is_spread(shapes, places, lineup.frame_size.width, lineup.spreading)
-  require width == row.width_for(lineup.frame_size, spans, labels, places, count)
+  require width == measure.width_for(lineup.frame_size, spans, labels, places, count)
 
   claim lineup.is_only_width(first, first + count, width)
 
-  row.width_of_start(lineup.frame_size, spans, labels, places, count)
+  measure.width_of_start(lineup.frame_size, spans, labels, places, count)
   prove every others: List<Place>, other: Int {
     if lineup.is_layout(first, first + count, others, other) { other == width }
   } by {

@@ -29,13 +29,13 @@ pub proof fn best_rows_fit(
   lineup: Lineup,
   bar_size: BarSize,
   fit: Fit,
-  rows: [row.Row],
+  rows: [Row],
 ) {
   require page.is_best(lineup, bar_size, fit.row_size, fit.density)
   require rows.size == lineup.shapes.size.ceil_div(fit.row_size),
     lineup.are_rows(rows, fit.row_size)
   claim every row in rows { 1000 * row.width <= fit.density * page.width }
-  claim 1000 * rows.size * (row.full_height(lineup.frame_size) - lineup.trim)
+  claim 1000 * rows.size * (measure.full_height(lineup.frame_size) - lineup.trim)
     <= fit.density * page.height
   claim every index in 0..rows.size - 1 { rows[index].figures.size % bar_size == 0 }
 

@@ -45,15 +45,6 @@ proof fn same_turn(x: Int, next: Int, width: Int) {
   claim next.floor_mod(width) == x.floor_mod(width) + next - x
 }
 
-// Whether the first `count` poses and their counts are inside.
-spec fn Extent.holds(self, spans: [Run], labels: [Label], places: [Place], count: Int) -> Bool {
-  count <= min(spans.size, min(labels.size, places.size)) and every at in 0..count {
-    @left <= spans[at].start + places[at].shift
-      and spans[at].end + places[at].shift <= @right
-      and @left <= places[at].center - labels[at].width / 2 <= @right - labels[at].width
-  }
-}
-
 spec fn Figure.is_placed(self, pose: Pose, label: Label, place: Place, frame_offset: Int) -> Bool {
   @pose == pose
     and @offset == frame_offset + place.shift
@@ -85,23 +76,5 @@ pub proof fn same_is_visible(row: Row, shapes: [Shape], places: [Place], index: 
     )
       == range_list(0, width)
         .count(x => shapes[index].has(x, y) and not layout.is_hidden(shapes, places, index, x, y))
-  }
-}
-
-// The width that the first poses need doesn't depend on the later ones.
-pub proof fn width_of_start(
-  size: FrameSize,
-  spans: [Run],
-  labels: [Label],
-  places: [Place],
-  count: Int,
-) {
-  require 0 <= count <= places.size, spans.size == places.size, labels.size == places.size
-  claim width_for(size, spans[..count], labels[..count], places[..count], count)
-    == width_for(size, spans, labels, places, count)
-
-  prove every fewer in 0..count + 1 {
-    rightmost(size.width, spans[..count], labels[..count], places[..count], fewer)
-      == rightmost(size.width, spans, labels, places, fewer)
   }
 }
