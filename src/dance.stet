@@ -10,8 +10,9 @@ import ./lineup { Lineup }
 import ./measure
 import ./page { BarSize, PageSize }
 import ./pose { Cutting, Pose }
-import ./row { Row, Stage }
+import ./row { Row }
 import ./sheet { Sheet }
+import ./stage { Stage }
 import ./stand_in
 import ./stillness
 import ./unsure { Footage }

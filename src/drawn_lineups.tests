@@ -5,7 +5,8 @@ import ./lettering
 import ./lineup { Lineup }
 import ./pose { Pose, Strip }
 import ./shape { Shape }
-import ./row { Row, Stage }
+import ./row { Row }
+import ./stage { Stage }
 
 // Each pose has a one-digit count.
 pub fn lineup_of(

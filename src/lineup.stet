@@ -8,7 +8,8 @@ import ./lettering { Label }
 import ./measure
 import ./pose { Pose }
 import ./shape { Run, Shape }
-import ./row { Row, Stage, same_is_visible }
+import ./row { Row, same_is_visible }
+import ./stage { Stage }
 
 // There's a shape, a span and a label for each beat.
 pub type Lineup {
@@ -138,7 +139,7 @@ pub fn Lineup.rows(self, stage: Stage, take poses: List<Pose>, row_size: Size) -
   claim never panics
   claim if succeeds {
     not result.is_empty()
-      and every row in result { row.stands_on(stage) and follows(row, @spreading) }
+      and every row in result { row.stage == stage and follows(row, @spreading) }
   }
 
   claim if succeeds {
@@ -177,7 +178,7 @@ pub fn Lineup.rows(self, stage: Stage, take poses: List<Pose>, row_size: Size) -
 fn Lineup.row(self, stage: Stage, take poses: List<Pose>, first: Size) -> Row {
   proved require stage.size == @frame_size, @has_poses(poses, first)
   claim never panics
-  claim if succeeds { result.stands_on(stage) and follows(result, @spreading) }
+  claim if succeeds { result.stage == stage and follows(result, @spreading) }
   claim if succeeds { @is_row(first, first + poses.size, result) }
   claim if succeeds {
     result.figures.size == poses.size

@@ -2,13 +2,13 @@
 part proofs/row
 
 import ./brackets { Bracket }
-import ./clip { FrameSize }
 import ./layout { Order, Place }
 import ./lettering { Label }
 import ./measure { Extent, counts_top, full_height, label_height, margin }
 import ./png
 import ./pose { Pose, Strip }
 import ./shape { Run, Shape, has_column, is_in_order }
+import ./stage { Stage }
 
 // An opacity is out of 256. The earlier poses go from the faintest to the strongest.
 const faintest = 112
@@ -45,60 +45,29 @@ spec fn Figure.label_is_apart_from(self, other: Figure) -> Bool {
     or other.label_offset + other.label.width <= @label_offset
 }
 
-// The empty stage. Its copies share its pixels, so that hundreds of rows can stand on one.
-pub type Stage {
-  pub readonly size: FrameSize,
-  pub readonly background: Frozen<List<u8>>,
-  mirrored_background: Frozen<List<u8>>,
-}
-  claim @background.size == 3 * @size.width * @size.height
-  claim is_mirror(@mirrored_background.value, @background.value, @size)
-
-pub fn Stage.new(take background: List<u8>, size: FrameSize) -> Stage {
-  require background.size == size.bytes()
-  proved require background.size == size.bytes()
-  claim never panics
-  claim result.background.value == background and result.size == size
-
-  Stage {
-    size,
-    mirrored_background: Frozen.of(mirrored(background, size)),
-    background: Frozen.of(background),
-  }
-}
-
 pub type Row {
   pub readonly width: png.Side,
   pub readonly height: png.Side,
-  pub readonly frame_size: FrameSize,
+  pub readonly stage: Stage,
   pub readonly frame_offset: Size,  // the row's column for the frame's column 0
-  pub readonly background: Frozen<List<u8>>,
-  mirrored_background: Frozen<List<u8>>,
   pub readonly figures: List<Figure>,
   brackets: List<Bracket>,
 }
-  claim @background.size == 3 * @frame_size.width * @frame_size.height
+  claim @height == full_height(@stage.size)
   claim every bracket in @brackets { bracket.is_inside(@width) }
-  claim is_mirror(@mirrored_background.value, @background.value, @frame_size)
-  claim every figure in @figures { figure.pose.fits(@frame_size) }
+  claim every figure in @figures { figure.pose.fits(@stage.size) }
   claim every figure in @figures {
     figure.label.ink.size == figure.label.width * figure.label.height
   }
   // The edges cut off none of the stage, the poses or the counts.
-  claim @frame_offset + @frame_size.width <= @width and @frame_size.height < @height
+  claim @frame_offset + @stage.size.width <= @width and @stage.size.height < @height
   claim every figure in @figures {
-    figure.is_inside(@width) and counts_top(@frame_size) + figure.label.height <= @height
+    figure.is_inside(@width) and counts_top(@stage.size) + figure.label.height <= @height
   }
   // No count is printed over another.
   claim every later, figure in @figures {
     every at in 0..later { figure.label_is_apart_from(@figures[at]) }
   }
-
-pub spec fn Row.stands_on(self, stage: Stage) -> Bool {
-  @frame_size == stage.size
-    and @background == stage.background
-    and @height == full_height(stage.size)
-}
 
 pub type TooWide { width: Int }
 
@@ -131,7 +100,7 @@ pub fn Row.new(stage: Stage, take poses: List<Pose>, labels: [Label], places: [P
   }
 
   claim never panics
-  claim if succeeds { result.stands_on(stage) }
+  claim if succeeds { result.stage == stage }
   claim every spans: List<Run> {
     if succeeds and spans == poses.map(pose => pose.shape.span()) {
       result.width == measure.width_for(stage.size, spans, labels, places, places.size)
@@ -173,49 +142,10 @@ pub fn Row.new(stage: Stage, take poses: List<Pose>, labels: [Label], places: [P
   Row {
     width,
     height: full_height(frame_size),
-    frame_size,
+    stage,
     frame_offset: -left,
-    background: stage.background,
-    mirrored_background: stage.mirrored_background,
     figures,
     brackets: brackets.kept_apart(pose_spans, centers, margin(frame_size)),
-  }
-}
-
-fn mirrored(picture: [u8], size: FrameSize) -> List<u8> {
-  require picture.size == size.bytes()
-  claim never panics
-  claim is_mirror(result, picture, size)
-
-  stride = size.line_bytes()
-  var flipped = copy picture
-  for y in 0..size.height {
-    invariant flipped.size == picture.size
-      and every at in y * stride..picture.size { flipped[at] == picture[at] }
-    invariant every done in 0..y { is_line_mirror(flipped, picture, size, done) }
-
-    mirror_line(edit flipped[y * stride..(y + 1) * stride], size.width)
-  }
-
-  flipped
-}
-
-fn mirror_line(edit line: [u8], width: Size) {
-  require line.size == 3 * width
-  claim every x in 0..width {
-    every channel in 0..3 {
-      line[3 * x + channel] == (old line)[3 * (width - 1 - x) + channel]
-    }
-  }
-
-  line.reverse()
-  spec reversed = line
-  for x in 0..width {
-    invariant every at in 0..3 * width {
-      line[at] == reversed[if at < 3 * x { at + 2 - 2 * (at % 3) } else { at }]
-    }
-
-    line.swap(3 * x, 3 * x + 2)  // The reversal had put blue before red.
   }
 }
 
@@ -224,12 +154,12 @@ pub fn Row.paint_line(self, y: Size, edit line: [u8]) {
   claim never panics
 
   // Above the paper, the row is the stage with each pose laid over it in turn.
-  claim if y < @frame_size.height { @is_layered(line, y, @figures.size) }
+  claim if y < @stage.size.height { @is_layered(line, y, @figures.size) }
 
   // Wherever no pose has a pixel, there's only the stage.
   claim every x in 0..@width {
     every channel in 0..3 {
-      if y < @frame_size.height and @is_clear_from(0, x, y) {
+      if y < @stage.size.height and @is_clear_from(0, x, y) {
         line[3 * x + channel] == @stage_level(x, y, channel)
       }
     }
@@ -253,16 +183,16 @@ pub fn Row.paint_line(self, y: Size, edit line: [u8]) {
   }
 
   // Every count is printed whole, in black on the white paper.
-  claim every figure in @figures { figure.is_printed(line, y - counts_top(@frame_size)) }
+  claim every figure in @figures { figure.is_printed(line, y - counts_top(@stage.size)) }
 
   // The last pose is on the row exactly as it was cut out, and in the same lines.
-  claim if y < @frame_size.height and @figures.last() is some(last) {
+  claim if y < @stage.size.height and @figures.last() is some(last) {
     every run in last.pose.shape.lines[y] { is_copied(run, last.pose.strips[y], last.offset, line) }
   }
 
   claim @is_painted(line, y)
 
-  if y < @frame_size.height {
+  if y < @stage.size.height {
     @paint_stage(y, edit line)
     prove every x in 0..@width {
       every channel in 0..3 {
@@ -272,27 +202,19 @@ pub fn Row.paint_line(self, y: Size, edit line: [u8]) {
       }
     }
   } else {
-    @paint_paper(y - @frame_size.height, edit line)
+    @paint_paper(y - @stage.size.height, edit line)
   }
 }
 
 // Whether `line` has the stage and the poses, or else the counts, that belong in line y. The claims
 // of `paint_line` say what follows from that.
 pub spec fn Row.is_painted(self, line: [u8], y: Int) -> Bool {
-  (y >= @frame_size.height or @is_layered(line, y, @figures.size))
-    and every figure in @figures { figure.is_printed(line, y - counts_top(@frame_size)) }
+  (y >= @stage.size.height or @is_layered(line, y, @figures.size))
+    and every figure in @figures { figure.is_printed(line, y - counts_top(@stage.size)) }
 }
 
-// Past the frame's edges, the columns run back and forth across it.
 spec fn Row.stage_level(self, x: Int, y: Int, channel: Int) -> u8 {
-  width = @frame_size.width
-  (turns, column) = ((x - @frame_offset).floor_div(width), (x - @frame_offset).floor_mod(width))
-  @frame_size.level(
-    @background.value,
-    if turns % 2 == 0 { column } else { width - 1 - column },
-    y,
-    channel,
-  )
+  @stage.level(x - @frame_offset, y, channel)
 }
 
 // A pixel's red, green or blue once the first `count` poses have been laid over the stage.
@@ -319,8 +241,8 @@ spec fn Row.is_clear_from(self, first: Int, x: Int, y: Int) -> Bool {
 // Counts the pixels of pose `index` that no later one covers.
 pub spec fn Row.visible_count(self, index: Int) -> Int {
   figure = @figures.get(index) else return 0
-  range_list(0, @frame_size.height).sum(y => {
-    range_list(0, @frame_size.width)
+  range_list(0, @stage.size.height).sum(y => {
+    range_list(0, @stage.size.width)
       .count(x => figure.pose.shape.has(x, y) and @is_clear_from(index + 1, x + figure.offset, y))
   })
 }
@@ -335,7 +257,7 @@ pub spec fn Row.reads(self, order: Order) -> Bool {
 pub spec fn Row.hides_at_most(self, percent: Int) -> Bool {
   every index, figure in @figures {
     100 * @visible_count(index)
-      >= (100 - percent) * figure.pose.shape.pixel_count(@frame_size.width)
+      >= (100 - percent) * figure.pose.shape.pixel_count(@stage.size.width)
   }
 }
 
@@ -384,14 +306,14 @@ spec fn is_copied(run: Run, strip: Strip, offset: Int, line: [u8]) -> Bool {
 
 // Line y of the row only reads line y of each pose, which is what keeps a leap at its height.
 fn Row.paint_stage(self, y: Size, edit line: [u8]) {
-  proved require y < @frame_size.height, line.size == 3 * @width
+  proved require y < @stage.size.height, line.size == 3 * @width
   claim never panics
   claim @is_layered(line, y, @figures.size)
   claim if @figures.last() is some(last) {
     every run in last.pose.shape.lines[y] { is_copied(run, last.pose.strips[y], last.offset, line) }
   }
 
-  @paint_background(y, edit line)
+  @stage.paint_line(y, @frame_offset, edit line)
   for index, figure in @figures {
     // Each pass lays one more pose over the ones before it.
     invariant @is_layered(line, y, index)
@@ -401,44 +323,16 @@ fn Row.paint_stage(self, y: Size, edit line: [u8]) {
   }
 }
 
-// Past the frame's edges, the stage is mirrored back and forth, so that its floor has no seam.
-fn Row.paint_background(self, y: Size, edit line: [u8]) {
-  proved require y < @frame_size.height, line.size == 3 * @width
-  claim never panics
-  claim @is_stage_up_to(line, y, @width)
-
-  var x = 0
-  while x < @width {
-    invariant 0 <= x <= @width and @is_stage_up_to(line, y, x)
-
-    is_mirrored = (x - @frame_offset).floor_div(@frame_size.width) % 2 != 0
-    source = if is_mirrored { @mirrored_background.value[..] } else { @background.value[..] }
-    column = (x - @frame_offset).floor_mod(@frame_size.width)
-    count = min(@frame_size.width - column, @width - x)
-    start = y * @frame_size.line_bytes() + 3 * column
-    prove every next in x..x + count {
-      every channel in 0..3 {
-        @stage_level(next, y, channel) == @frame_size.level(source, column + next - x, y, channel)
-      }
-    } by {
-      same_turn(x - @frame_offset, next - @frame_offset, @frame_size.width)
-    }
-
-    line[3 * x..3 * (x + count)].copy_from(source[start..start + 3 * count])
-    x += count
-  }
-}
-
 // The paper has the brackets in its top margin, then the counts, and then a bare margin.
 fn Row.paint_paper(self, y: Size, edit line: [u8]) {
   proved require line.size == 3 * @width
 
   line.fill(255)
   for bracket in @brackets {
-    bracket.paint_line(y, margin(@frame_size) * 3 / 4, edit line)
+    bracket.paint_line(y, margin(@stage.size) * 3 / 4, edit line)
   }
 
-  @paint_counts(y - margin(@frame_size), edit line)
+  @paint_counts(y - margin(@stage.size), edit line)
 }
 
 fn Row.paint_counts(self, y: Int, edit line: [u8]) {

@@ -1,3 +1,4 @@
+import ./clip { FrameSize }
 import ./pose { Cutting }
 
 const size = FrameSize { width: 4, height: 1 }
@@ -32,8 +33,6 @@ test "the stage is mirrored out to a margin past a shifted pose, on either side"
   expect painted(stage, [([200, 2, 3, 4], -6)])
     == gray([3, 2, 1, 1, 2, 200, 4, 4, 3, 2, 1, 1, 2, 3, 4])
 }
-
-expect mirrored([1, 2, 3, 4, 5, 6], FrameSize { width: 2, height: 1 }) == [4, 5, 6, 1, 2, 3]
 
 test "a row that a PNG can't hold is refused" {
   expect painted(gray([0, 0, 0, 0]), [([200, 0, 0, 0], 1 << 31)]) fails TooWide { .. }

@@ -3,7 +3,8 @@
 import ./layout { Order }
 import ./measure
 import ./png
-import ./row { Figure, Row, Stage }
+import ./row { Figure, Row }
+import ./stage { Stage }
 
 pub type Sheet {
   pub readonly width: png.Side,
@@ -14,7 +15,7 @@ pub type Sheet {
   pub readonly trim: Size,             // the lines of pixels that are left off the top of each row
   pub readonly density: png.Density?,  // With none, it states no printed size.
 }
-  claim every row in @rows { row.stands_on(@stage) }
+  claim every row in @rows { row.stage == @stage }
   // It's as wide as the widest row, and has nothing between one row and the next.
   claim every row in @rows { row.width <= @width }
   claim any row in @rows { row.width == @width }
@@ -51,7 +52,7 @@ pub fn Sheet.new(
   trim: Size = 0,
   density: png.Density? = none,
 ) -> Sheet {
-  proved require not rows.is_empty(), every row in rows { row.stands_on(stage) }
+  proved require not rows.is_empty(), every row in rows { row.stage == stage }
   proved require trim < stage.size.height
   proved require every figure in rows.flat_map(row => row.figures) {
     figure.pose.shape.is_below(trim)

@@ -1,25 +1,6 @@
 // The terms and lemmas that row.stet's helpers are proved with.
 part of row
 
-spec fn is_mirror(flipped: [u8], picture: [u8], size: FrameSize) -> Bool {
-  flipped.size == picture.size
-    and every y in 0..size.height { is_line_mirror(flipped, picture, size, y) }
-}
-
-spec fn is_line_mirror(flipped: [u8], picture: [u8], size: FrameSize, y: Int) -> Bool {
-  every x in 0..size.width {
-    every channel in 0..3 {
-      size.level(flipped, x, y, channel) == size.level(picture, size.width - 1 - x, y, channel)
-    }
-  }
-}
-
-spec fn Row.is_stage_up_to(self, line: [u8], y: Int, end: Int) -> Bool {
-  every x in 0..end {
-    every channel in 0..3 { line.get(3 * x + channel) == @stage_level(x, y, channel) }
-  }
-}
-
 // Whether `line` is `before` with the runs mixed in, `offset` pixels to the right.
 spec fn is_pasted(
   line: [u8],
@@ -39,12 +20,6 @@ spec fn is_pasted(
   }
 }
 
-proof fn same_turn(x: Int, next: Int, width: Int) {
-  require width > 0, 0 <= next - x < width - x.floor_mod(width)
-  claim next.floor_div(width) == x.floor_div(width)
-  claim next.floor_mod(width) == x.floor_mod(width) + next - x
-}
-
 spec fn Figure.is_placed(self, pose: Pose, label: Label, place: Place, frame_offset: Int) -> Bool {
   @pose == pose
     and @offset == frame_offset + place.shift
@@ -60,17 +35,17 @@ pub proof fn same_is_visible(row: Row, shapes: [Shape], places: [Place], index: 
   }
 
   claim row.visible_count(index)
-    == layout.visible_count(shapes, places, index, row.frame_size.width)
+    == layout.visible_count(shapes, places, index, row.stage.size.width)
 
-  (figure, width) = (row.figures[index], row.frame_size.width)
-  prove every y in 0..row.frame_size.height {
+  (figure, width) = (row.figures[index], row.stage.size.width)
+  prove every y in 0..row.stage.size.height {
     every x in 0..width {
       row.is_clear_from(index + 1, x + figure.offset, y)
         == not layout.is_hidden(shapes, places, index, x, y)
     }
   }
 
-  prove every y in 0..row.frame_size.height {
+  prove every y in 0..row.stage.size.height {
     range_list(0, width).count(
       x => figure.pose.shape.has(x, y) and row.is_clear_from(index + 1, x + figure.offset, y)
     )
