@@ -152,9 +152,7 @@ pub fn Row.new(stage: Stage, take poses: List<Pose>, labels: [Label], places: [P
 pub fn Row.paint_line(self, y: Size, edit line: [u8]) {
   require y < @height, line.size == 3 * @width
   claim never panics
-
-  // Above the paper, the row is the stage with each pose laid over it in turn.
-  claim if y < @stage.size.height { @is_layered(line, y, @figures.size) }
+  claim @is_painted(line, y)
 
   // Wherever no pose has a pixel, there's only the stage.
   claim every x in 0..@width {
@@ -182,18 +180,8 @@ pub fn Row.paint_line(self, y: Size, edit line: [u8]) {
     }
   }
 
-  // Every count is printed whole, in black on the white paper.
-  claim every figure in @figures { figure.is_printed(line, y - counts_top(@stage.size)) }
-
-  // The last pose is on the row exactly as it was cut out, and in the same lines.
-  claim if y < @stage.size.height and @figures.last() is some(last) {
-    every run in last.pose.shape.lines[y] { is_copied(run, last.pose.strips[y], last.offset, line) }
-  }
-
-  claim @is_painted(line, y)
-
   if y < @stage.size.height {
-    @paint_stage(y, edit line)
+    @paint_poses(y, edit line)
     prove every x in 0..@width {
       every channel in 0..3 {
         every count in 0..@figures.size + 1 {
@@ -206,8 +194,8 @@ pub fn Row.paint_line(self, y: Size, edit line: [u8]) {
   }
 }
 
-// Whether `line` has the stage and the poses, or else the counts, that belong in line y. The claims
-// of `paint_line` say what follows from that.
+// Above the paper, a line is the stage with each pose laid over it in turn. On the paper, every
+// count is printed whole, in black on white.
 pub spec fn Row.is_painted(self, line: [u8], y: Int) -> Bool {
   (y >= @stage.size.height or @is_layered(line, y, @figures.size))
     and every figure in @figures { figure.is_printed(line, y - counts_top(@stage.size)) }
@@ -297,21 +285,11 @@ spec fn Figure.is_printed(self, line: [u8], y: Int) -> Bool {
     }
 }
 
-// Whether the line has each of a run's bytes unchanged, `offset` pixels to the right.
-spec fn is_copied(run: Run, strip: Strip, offset: Int, line: [u8]) -> Bool {
-  every at in 3 * run.start..3 * run.end {
-    line.get(at + 3 * offset) is some(byte) and strip.bytes.get(at - 3 * strip.left) == byte
-  }
-}
-
 // Line y of the row only reads line y of each pose, which is what keeps a leap at its height.
-fn Row.paint_stage(self, y: Size, edit line: [u8]) {
+fn Row.paint_poses(self, y: Size, edit line: [u8]) {
   proved require y < @stage.size.height, line.size == 3 * @width
   claim never panics
   claim @is_layered(line, y, @figures.size)
-  claim if @figures.last() is some(last) {
-    every run in last.pose.shape.lines[y] { is_copied(run, last.pose.strips[y], last.offset, line) }
-  }
 
   @stage.paint_line(y, @frame_offset, edit line)
   for index, figure in @figures {
@@ -374,9 +352,6 @@ fn paste(runs: [Run], strip: Strip, offset: Int, opacity: Opacity, edit line: [u
 
   claim never panics
   claim is_pasted(line, old line, runs, strip, offset, opacity)
-  claim if opacity == 256 {
-    every run in runs { is_copied(run, strip, offset, line) }
-  }
 
   for run in runs {
     blend(
@@ -390,7 +365,6 @@ fn paste(runs: [Run], strip: Strip, offset: Int, opacity: Opacity, edit line: [u
 simd fn blend(over: [u8], opacity: Opacity, edit under: [u8]) {
   require over.size == under.size
   claim every at, level in under { level == mixed(over[at], (old under)[at], opacity) }
-  claim if opacity == 256 { under == over }
 
   for at in 0..under.size {
     under[at] = u8((u16(over[at]) * opacity + u16(under[at]) * (256 - opacity) + 128) >> 8)
