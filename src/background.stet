@@ -64,9 +64,15 @@ pub fn build(clip: Clip, first: Size, last: Size) -> List<u8> {
   pieces.flatten()
 }
 
-// Whether `stage` is what `build` claims that it is, for the frames from `first` to `last`.
-pub spec fn is_stage(stage: [u8], contents: [u8], size: FrameSize, first: Int, last: Int) -> Bool {
-  stage.size == 3 * size.width * size.height and every at, value in stage {
+// Whether `background` is what `build` claims that it is, for the frames from `first` to `last`.
+pub spec fn is_background(
+  background: [u8],
+  contents: [u8],
+  size: FrameSize,
+  first: Int,
+  last: Int,
+) -> Bool {
+  background.size == 3 * size.width * size.height and every at, value in background {
     spec values = history(contents, size, first, last + 1, at)
     is_median(values, value) and every low: u8, high: u8 {
       if is_mostly_between(values, low, high) { low <= value <= high }

@@ -222,18 +222,19 @@ pub fn make_sheet(clip: Clip, request: Request) -> Sheet {
   // A `Sheet` claims that its trim cuts no pose.
   claim if succeeds { result.trim == request.trim }
 
-  // The stage is the median of the frames that were asked for.
+  // The background is the median of the frames that were asked for.
   spec asked = request.background_frames(clip.frame_count)
   claim every contents: List<u8> {
     if succeeds and clip.holds(contents) {
-      background.is_stage(result.stage.background.value, contents, clip.size, asked.0, asked.1)
+      background.is_background(result.stage.background.value, contents, clip.size, asked.0, asked.1)
     }
   }
 
   windows = beat_windows(request, clip.frame_count)
-  stage = build_stage(clip, request)
-  poses = find_poses(clip, windows, stage, request.cutting)
-  arrange(poses, Stage(stage, clip.size), request)
+  (first, last) = background_ends(request, clip.frame_count)
+  stage = Stage(background.build(clip, first, last), clip.size)
+  poses = find_poses(clip, windows, stage.background.value, request.cutting)
+  arrange(poses, stage, request)
 }
 
 // The sheet is the one that `make_sheet` returned for this clip and request.
@@ -248,7 +249,7 @@ pub fn find_warnings(clip: Clip, request: Request, sheet: Sheet) -> Warnings {
       spec footage = Footage {
         contents,
         size: clip.size,
-        stage: sheet.stage.background.value,
+        background: sheet.stage.background.value,
         threshold: request.cutting.threshold,
       }
 
@@ -260,7 +261,7 @@ pub fn find_warnings(clip: Clip, request: Request, sheet: Sheet) -> Warnings {
     }
   }
 
-  (first, last) = stage_frames(request, clip.frame_count)
+  (first, last) = background_ends(request, clip.frame_count)
   threshold = request.cutting.threshold
   Warnings {
     background: warnings.unsure_background(
@@ -349,21 +350,8 @@ fn beat_windows(request: Request, frame_count: FrameCount) -> List<Window> {
   beats.windows(nearest, beats.frames_within(request.reach, request.rate, frame_count), frame_count)
 }
 
-fn build_stage(clip: Clip, request: Request) -> List<u8> {
-  claim if succeeds { result.size == clip.size.bytes() }
-  spec asked = request.background_frames(clip.frame_count)
-  claim every contents: List<u8> {
-    if succeeds and clip.holds(contents) {
-      background.is_stage(result, contents, clip.size, asked.0, asked.1)
-    }
-  }
-
-  (first, last) = stage_frames(request, clip.frame_count)
-  background.build(clip, first, last)
-}
-
 // Returns the first and the last frame that the background is taken from.
-fn stage_frames(request: Request, frame_count: FrameCount) -> (Size, Size) {
+fn background_ends(request: Request, frame_count: FrameCount) -> (Size, Size) {
   claim if succeeds { result == request.background_frames(frame_count) }
 
   period = request.background else return (0, frame_count - 1)
@@ -379,24 +367,24 @@ spec fn is_from_window(
   contents: [u8],
   size: FrameSize,
   window: Window,
-  stage: [u8],
+  background: [u8],
   cutting: Cutting,
 ) -> Bool {
   opaque
 
   any frame in window.first..window.last + 1 {
-    pose.is_cut_from(size.frame_in(contents, frame), stage, size, cutting)
+    pose.is_cut_from(size.frame_in(contents, frame), background, size, cutting)
   }
     and stand_in.keeps_dancers_of(
       pose.shape,
       size.frame_in(contents, window.nearest),
-      stage,
+      background,
       size,
       cutting,
     )
 }
 
-fn find_poses(clip: Clip, windows: [Window], stage: [u8], cutting: Cutting) -> List<Pose> {
+fn find_poses(clip: Clip, windows: [Window], background: [u8], cutting: Cutting) -> List<Pose> {
   claim if succeeds {
     result.size == windows.size and every pose in result { pose.fits(clip.size) }
   }
@@ -404,17 +392,17 @@ fn find_poses(clip: Clip, windows: [Window], stage: [u8], cutting: Cutting) -> L
   claim every contents: List<u8> {
     if succeeds and clip.holds(contents) {
       every at, pose in result {
-        is_from_window(pose, contents, clip.size, windows[at], stage, cutting)
+        is_from_window(pose, contents, clip.size, windows[at], background, cutting)
       }
     }
   }
 
-  found = cores.map(windows, window => find_pose(clip, window, stage, cutting))
+  found = cores.map(windows, window => find_pose(clip, window, background, cutting))
   prove every contents: List<u8> {
     if clip.holds(contents) {
       every at, each in found {
         if each is some(pose) {
-          is_from_window(pose, contents, clip.size, windows[at], stage, cutting)
+          is_from_window(pose, contents, clip.size, windows[at], background, cutting)
         }
       }
     }
@@ -434,21 +422,21 @@ fn find_poses(clip: Clip, windows: [Window], stage: [u8], cutting: Cutting) -> L
 
 // Returns the pose in the window's stillest frame that has anybody in it, and hasn't lost the
 // dancers of the nearest frame.
-fn find_pose(clip: Clip, window: Window, stage: [u8], cutting: Cutting) -> Pose? {
+fn find_pose(clip: Clip, window: Window, background: [u8], cutting: Cutting) -> Pose? {
   claim if succeeds and result is some(pose) { pose.fits(clip.size) }
   claim every contents: List<u8> {
     if succeeds and clip.holds(contents) and result is some(pose) {
-      is_from_window(pose, contents, clip.size, window, stage, cutting)
+      is_from_window(pose, contents, clip.size, window, background, cutting)
     }
   }
 
   var bytes = List.filled(clip.size.bytes(), u8(0))
   read_frame(clip, window.nearest, edit bytes)
-  nearest = pose.cut_out(bytes, stage, clip.size, cutting)
+  nearest = pose.cut_out(bytes, background, clip.size, cutting)
   for frame in stillness.ranked_frames(clip, window, cutting.threshold) {
     if frame == window.nearest and nearest is not none { break }
     read_frame(clip, frame, edit bytes)
-    found = pose.cut_out(bytes, stage, clip.size, cutting) else continue
+    found = pose.cut_out(bytes, background, clip.size, cutting) else continue
     on_the_beat = nearest else return found
     if stand_in.is_allowed(found.shape, on_the_beat.shape, clip.size) { return found }
   }

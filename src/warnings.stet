@@ -42,23 +42,23 @@ pub spec fn is_true_of_background(
   1000 * unsure_area > total and given.area == unsure_area and given.frame_area == total
 }
 
-// The stage was taken from the frames from `first` to `last`, inclusive. If it's unsure at more
-// than one pixel in a thousand, it probably has dancers in it.
+// The background was taken from the frames from `first` to `last`, inclusive. If it's unsure at
+// more than one pixel in a thousand, it probably has dancers in it.
 pub fn unsure_background(
   clip: Clip,
   first: Size,
   last: Size,
-  stage: [u8],
+  background: [u8],
   threshold: u8,
 ) -> UnsureBackground? {
   claim every contents: List<u8> {
     if succeeds and clip.holds(contents) {
-      spec footage = Footage { contents, size: clip.size, stage, threshold }
+      spec footage = Footage { contents, size: clip.size, background, threshold }
       is_true_of_background(result, footage.unsure_area(first, last), clip.size)
     }
   }
 
-  (area, frame_area) = (unsure.count(clip, first, last, stage, threshold), clip.size.area())
+  (area, frame_area) = (unsure.count(clip, first, last, background, threshold), clip.size.area())
   if 1000 * area > frame_area { UnsureBackground { area, frame_area } } else { none }
 }
 

@@ -35,10 +35,10 @@ proof fn batch_follows(
   at: Int,
 ) {
   require has_parts(batch, frame_count, part, footage.size, footage.contents, frame)
-  require part.offset == 3 * start, part.offset + part.size <= footage.stage.size
+  require part.offset == 3 * start, part.offset + part.size <= footage.background.size
   require 0 <= at, 3 * at + 3 <= part.size, first <= frame, frame_count >= 0
 
-  spec bare = footage.stage[part.offset..part.offset + part.size]
+  spec bare = footage.background[part.offset..part.offset + part.size]
   claim footage.changes(first, frame + frame_count, start + at)
     == footage.changes(first, frame, start + at)
       + batch_changes(batch, frame_count, bare, footage.threshold, at)
