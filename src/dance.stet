@@ -1,8 +1,8 @@
 // The whole job, from a clip and its beats to a sheet that's ready to be saved.
-import cores
 import ./background
 import ./beats { FrameRate, Micros, Times, Window }
-import ./clip { Clip, FrameCount, FrameSize }
+import ./choosing
+import ./clip { Clip, FrameCount }
 import ./headroom
 import ./layout { Gap, Order, Percent, Spreading }
 import ./lettering { Counts }
@@ -14,7 +14,6 @@ import ./row { Row }
 import ./sheet { Sheet }
 import ./stage { Stage }
 import ./stand_in
-import ./stillness
 import ./unsure { Footage }
 import ./warnings { Warnings }
 
@@ -38,17 +37,11 @@ pub data Request {
 } where counts.each_beat.size == beats.times.size
 
 // Beats are numbered from 1.
-pub type MissingBeat = after_the_end(beat: Int, frame_count: Int) | nobody_there(beat: Int)
+pub type BeatAfterTheEnd { beat: Int, frame_count: Int }
 
-MissingBeat is Shown {
+BeatAfterTheEnd is Shown {
   fn text(self) -> Text {
-    match self {
-      :after_the_end(beat, frame_count) =>
-        "beat {beat} comes after the clip's {frame_count.with_noun("frame", "frames")}"
-      :nobody_there(beat) =>
-        "nobody stands out from the background at beat {beat}. Try a lower --threshold, or "
-          + "--background with a period when that spot is empty"
-    }
+    "beat {@beat} comes after the clip's {@frame_count.with_noun("frame", "frames")}"
   }
 }
 
@@ -233,7 +226,7 @@ pub fn make_sheet(clip: Clip, request: Request) -> Sheet {
   windows = beat_windows(request, clip.frame_count)
   (first, last) = background_ends(request, clip.frame_count)
   stage = Stage(background.build(clip, first, last), clip.size)
-  poses = find_poses(clip, windows, stage.background.value, request.cutting)
+  poses = choosing.choose_poses(clip, windows, stage.background.value, request.cutting)
   arrange(poses, stage, request)
 }
 
@@ -343,7 +336,7 @@ fn beat_windows(request: Request, frame_count: FrameCount) -> List<Window> {
       and every done in 0..index { nearest[done] == request.nearest_frames(frame_count)[done] }
 
     frame = beats.nearest_frame(time, request.rate, frame_count)
-      else fail MissingBeat.after_the_end(index + 1, frame_count)
+      else fail BeatAfterTheEnd { beat: index + 1, frame_count }
     nearest.push(frame)
   }
 
@@ -360,95 +353,4 @@ fn background_ends(request: Request, frame_count: FrameCount) -> (Size, Size) {
   })
 
   (ends[0], ends[1])
-}
-
-spec fn is_from_window(
-  pose: Pose,
-  contents: [u8],
-  size: FrameSize,
-  window: Window,
-  background: [u8],
-  cutting: Cutting,
-) -> Bool {
-  opaque
-
-  any frame in window.first..window.last + 1 {
-    pose.is_cut_from(size.frame_in(contents, frame), background, size, cutting)
-  }
-    and stand_in.keeps_dancers_of(
-      pose.shape,
-      size.frame_in(contents, window.nearest),
-      background,
-      size,
-      cutting,
-    )
-}
-
-fn find_poses(clip: Clip, windows: [Window], background: [u8], cutting: Cutting) -> List<Pose> {
-  claim if succeeds {
-    result.size == windows.size and every pose in result { pose.fits(clip.size) }
-  }
-
-  claim every contents: List<u8> {
-    if succeeds and clip.holds(contents) {
-      every at, pose in result {
-        is_from_window(pose, contents, clip.size, windows[at], background, cutting)
-      }
-    }
-  }
-
-  found = cores.map(windows, window => find_pose(clip, window, background, cutting))
-  prove every contents: List<u8> {
-    if clip.holds(contents) {
-      every at, each in found {
-        if each is some(pose) {
-          is_from_window(pose, contents, clip.size, windows[at], background, cutting)
-        }
-      }
-    }
-  }
-
-  spec all = found
-  var poses = List<Pose>()
-  for index, pose in take found {
-    invariant poses.size == index
-      and every done in 0..index { all[done] is some(each) and each == poses[done] }
-
-    poses.push(pose else fail MissingBeat.nobody_there(index + 1))
-  }
-
-  poses
-}
-
-// Returns the pose in the window's stillest frame that has anybody in it, and hasn't lost the
-// dancers of the nearest frame.
-fn find_pose(clip: Clip, window: Window, background: [u8], cutting: Cutting) -> Pose? {
-  claim if succeeds and result is some(pose) { pose.fits(clip.size) }
-  claim every contents: List<u8> {
-    if succeeds and clip.holds(contents) and result is some(pose) {
-      is_from_window(pose, contents, clip.size, window, background, cutting)
-    }
-  }
-
-  var bytes = List.filled(clip.size.bytes(), u8(0))
-  read_frame(clip, window.nearest, edit bytes)
-  nearest = pose.cut_out(bytes, background, clip.size, cutting)
-  for frame in stillness.ranked_frames(clip, window, cutting.threshold) {
-    if frame == window.nearest and nearest is not none { break }
-    read_frame(clip, frame, edit bytes)
-    found = pose.cut_out(bytes, background, clip.size, cutting) else continue
-    on_the_beat = nearest else return found
-    if stand_in.is_allowed(found.shape, on_the_beat.shape, clip.size) { return found }
-  }
-
-  nearest
-}
-
-fn read_frame(clip: Clip, frame: Int, edit bytes: [u8]) {
-  require bytes.size == clip.size.bytes()
-  claim every contents: List<u8> {
-    if succeeds and clip.holds(contents) { bytes == clip.size.frame_in(contents, frame) }
-  }
-
-  clip.read_part(frame, 0, edit bytes)
 }

@@ -97,6 +97,9 @@ pub spec fn Pose.is_cut_from(
   @has_colors_of(frame, size) and is_outline(@shape, frame, background, size, cutting)
 }
 
+// Dancers seldom cover more than a third of a frame, so such a pose is probably the wall.
+pub fn is_large(area: Int, size: FrameSize) -> Bool { 3 * area > size.area() }
+
 // Returns none if nobody is in the frame.
 pub fn cut_out(frame: [u8], background: [u8], size: FrameSize, cutting: Cutting) -> Pose? {
   require frame.size == size.bytes(), background.size == size.bytes()

@@ -1,6 +1,6 @@
 // Keeps a stiller frame from losing the dancers. One that shows less of them has less that moves.
 import ./clip { FrameSize }
-import ./pose { Cutting }
+import ./pose { Cutting, Pose }
 import ./shape { Shape }
 
 spec fn touches_column(shape: Shape, x: Int) -> Bool {
@@ -37,15 +37,17 @@ pub spec fn keeps_dancers_of(
   }
 }
 
-pub fn is_allowed(shape: Shape, nearest: Shape, size: FrameSize) -> Bool {
-  proved require shape.fits(size.width, size.height), not shape.is_empty()
-  proved require nearest.fits(size.width, size.height), not nearest.is_empty()
-  claim result == may_replace(shape, nearest, size)
+pub fn is_allowed(rival: Pose, on_the_beat: Pose?, size: FrameSize) -> Bool {
+  proved require rival.fits(size), if on_the_beat is some(nearest) { nearest.fits(size) }
+  claim result
+    == (on_the_beat is not some(nearest) or may_replace(rival.shape, nearest.shape, size))
+
+  nearest = on_the_beat?.shape else return true  // There's nobody to lose.
 
   // So large a pose is probably a flash, and says nothing of where the dancers are.
-  if 3 * nearest.area() > size.area() { return true }
-  (own, allowed) = (edges_touched(shape, size), edges_touched(nearest, size))
-  4 * shape.area() >= 3 * nearest.area()
+  if pose.is_large(nearest.area(), size) { return true }
+  (own, allowed) = (edges_touched(rival.shape, size), edges_touched(nearest, size))
+  4 * rival.shape.area() >= 3 * nearest.area()
     and (allowed.left or not own.left)
     and (allowed.right or not own.right)
     and (allowed.top or not own.top)

@@ -1,5 +1,6 @@
 // Hints that the footage has spoiled a sheet. Areas are in pixels.
 import ./clip { Clip, FrameSize }
+import ./pose
 import ./sheet { Sheet }
 import ./unsure { Footage }
 
@@ -81,7 +82,6 @@ pub spec fn is_true_of_poses(warning: LargePose?, sheet: Sheet) -> Bool {
     and every earlier in 0..large.beat - 1 { 3 * pasted_area(sheet, earlier) <= total }
 }
 
-// A pose with more than a third of a frame's pixels is probably the wall.
 pub fn first_large_pose(sheet: Sheet) -> LargePose? {
   claim is_true_of_poses(result, sheet)
 
@@ -101,7 +101,7 @@ pub fn first_large_pose(sheet: Sheet) -> LargePose? {
 
       beat += 1
       area = figure.pose.shape.area()
-      if 3 * area > frame_area { return LargePose { beat, area, frame_area } }
+      if pose.is_large(area, sheet.stage.size) { return LargePose { beat, area, frame_area } }
     }
   }
 
