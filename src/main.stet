@@ -6,12 +6,13 @@ import net { Net }
 import system
 import ./beats { FrameRate, Times }
 import ./clip { Clip, FrameSize }
-import ./dance { Period, Request }
+import ./dance
 import ./layout { Gap, Order, Percent }
 import ./lettering { Counts }
 import ./page { BarSize, PageSize }
 import ./png
 import ./pose { Cutting }
+import ./request { Period, Request }
 
 // Layers a dance's poses into one picture.
 data Options {
