@@ -103,6 +103,7 @@ pub fn Sheet.paint_line(self, y: Size, edit line: [u8]) {
     }
   }
 
+  prove every each in @rows { each.height - @trim == @row_height() }
   row = @rows[y / @row_height()]
   left = if @order is :left_to_right { 0 } else { @width - row.width }
   (start, end) = (3 * left, 3 * (left + row.width))
