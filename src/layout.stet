@@ -42,6 +42,11 @@ pub fn order_of_travel(first: Shape, last: Shape, frame_width: Size) -> Order {
 // pose's columns, both before the shift.
 type Layer { shift: Int, showing: Shape, span: Run, min_showing: Int }
 
+// The pose that's being laid over the layers. `span` is its columns before it's shifted.
+type Cover { shape: read Shape, span: Run, frame_width: Size }
+  claim @shape.fits(@frame_width, @shape.lines.size) and lies_in(@shape, @span, @frame_width)
+  claim max(@frame_width, @shape.lines.size) <= max_side
+
 // Whether any later pose lies over pixel (x, y) of pose `index`.
 pub spec fn is_hidden(shapes: [Shape], places: [Place], index: Int, x: Int, y: Int) -> Bool {
   0 <= index < places.size <= shapes.size and any later in index + 1..places.size {
@@ -231,10 +236,11 @@ pub fn spread(shapes: [Shape], frame_width: Size, spreading: Spreading) -> List<
       turn.comes_after(any_shift, spreading) == (sign * any_shift >= distance)
     }
 
-    shift = clear_shift(layers, shape, span, frame_width, spreading.order, distance)
-    proof clear_shift_is_least(turn, shapes, layers, distance, shift, spreading)
+    cover = Cover { shape, span, frame_width }
+    shift = clear_shift(layers, cover, spreading.order, distance)
+    proof clear_shift_is_least(turn, shapes, layers, cover, distance, shift, spreading)
     spec before = layers
-    cover_all(edit layers, shape, span, shift, frame_width)
+    cover_all(edit layers, cover, shift)
     place = Place { shift, center: center + shift }
     prove every index, layer in layers {
       layer.tracks(shapes, places + [place], index, frame_width)
@@ -276,32 +282,23 @@ fn clear_columns(previous: Shape, shift: Int, next: Shape, order: Order) -> Int 
 }
 
 // Returns the least shift, of at least `min_distance`, from which on `cover` crowds no layer.
-fn clear_shift(
-  layers: [Layer],
-  cover: Shape,
-  cover_span: Run,
-  frame_width: Size,
-  order: Order,
-  min_distance: Int,
-) -> Int {
-  proved require are_ready(layers, cover, frame_width), lies_in(cover, cover_span, frame_width)
+fn clear_shift(layers: [Layer], cover: Cover, order: Order, min_distance: Int) -> Int {
+  proved require are_ready(layers, cover)
   proved require 0 <= min_distance <= max_shift
   claim never panics
   claim order.sign * result >= min_distance
   claim order.sign * result == min_distance
-    or any layer in layers { (result - layer.shift).abs() <= frame_width + 1 }
+    or any layer in layers { (result - layer.shift).abs() <= cover.frame_width + 1 }
   claim if layers.is_empty() { result == order.sign * min_distance }
-  claim every layer in layers { layer.has_room(cover, result, frame_width) }
-  claim is_first_clear(layers, cover, frame_width, order, min_distance, result)
+  claim every layer in layers { layer.has_room(cover, result) }
+  claim is_first_clear(layers, cover, order, min_distance, result)
 
   // The latest layer usually pushes the farthest, which puts most of the others out of reach.
   var distance = min_distance
   for at, layer in reverse layers {
-    invariant every done in at..layers.size {
-      layers[done].has_room_from(cover, distance, order, frame_width)
-    }
+    invariant every done in at..layers.size { layers[done].has_room_from(cover, distance, order) }
 
-    if layer.last_crowded_shift(cover, cover_span, frame_width, order, distance) is some(shift) {
+    if layer.last_crowded_shift(cover, order, distance) is some(shift) {
       distance = order.sign * shift + 1
     }
   }
@@ -318,46 +315,40 @@ const first_depth = 32
 //
 // Counting every shift's overlap would pair each run with all the others in its line, which is slow
 // for stripes. So this starts where the two just touch, and goes twice as deep each time.
-fn Layer.last_crowded_shift(
-  self,
-  cover: Shape,
-  cover_span: Run,
-  frame_width: Size,
-  order: Order,
-  min_distance: Int,
-) -> Int? {
-  proved require @is_ready(cover, frame_width), lies_in(cover, cover_span, frame_width)
+fn Layer.last_crowded_shift(self, cover: Cover, order: Order, min_distance: Int) -> Int? {
+  proved require @is_ready(cover)
   proved require 0 <= min_distance <= 2 * max_shift
   claim never panics
   claim if result is some(shift) {
-    (shift - @shift).abs() <= frame_width and order.sign * shift >= min_distance
+    (shift - @shift).abs() <= cover.frame_width and order.sign * shift >= min_distance
   }
 
-  claim if result is some(shift) { not @has_room(cover, shift, frame_width) }
+  claim if result is some(shift) { not @has_room(cover, shift) }
   claim @has_room_from(
     cover,
     if result is some(shift) { order.sign * shift + 1 } else { min_distance },
     order,
-    frame_width,
   )
 
   // These distances are from the layer's own shift.
-  least = max(min_distance - order.sign * @shift, -frame_width)
+  least = max(min_distance - order.sign * @shift, -cover.frame_width)
   touching = match order {
-    :left_to_right => @span.end - cover_span.start
-    :right_to_left => cover_span.end - @span.start
+    :left_to_right => @span.end - cover.span.start
+    :right_to_left => cover.span.end - @span.start
   }
 
   prove every shift: Int {
-    if order.sign * shift >= touching { @showing.count_under(cover, shift, frame_width) == 0 }
+    if order.sign * shift >= touching {
+      @showing.count_under(cover.shape, shift, cover.frame_width) == 0
+    }
   }
 
   var far = touching
   while far > least {
-    invariant @has_room_from(cover, order.sign * @shift + far, order, frame_width)
+    invariant @has_room_from(cover, order.sign * @shift + far, order)
 
     near = max(far - (touching - far) - first_depth, least)
-    if @last_crowded_between(cover, frame_width, order, near, far) is some(shift) { return shift }
+    if @last_crowded_between(cover, order, near, far) is some(shift) { return shift }
     far = near
   }
 
@@ -365,24 +356,16 @@ fn Layer.last_crowded_shift(
 }
 
 // Looks only at the distances from `near` up to, but not including, `far`, from the layer's shift.
-fn Layer.last_crowded_between(
-  self,
-  cover: Shape,
-  frame_width: Size,
-  order: Order,
-  near: Int,
-  far: Int,
-) -> Int? {
-  proved require @is_ready(cover, frame_width), -frame_width <= near < far <= frame_width
+fn Layer.last_crowded_between(self, cover: Cover, order: Order, near: Int, far: Int) -> Int? {
+  proved require @is_ready(cover), -cover.frame_width <= near < far <= cover.frame_width
   claim never panics
   claim if result is some(shift) {
-    near <= order.sign * (shift - @shift) < far and not @has_room(cover, shift, frame_width)
+    near <= order.sign * (shift - @shift) < far and not @has_room(cover, shift)
   }
 
   claim every shift: Int {
     if near <= order.sign * (shift - @shift) < far {
-      @has_room(cover, shift, frame_width)
-        or (result is some(last) and order.sign * shift <= order.sign * last)
+      @has_room(cover, shift) or (result is some(last) and order.sign * shift <= order.sign * last)
     }
   }
 
@@ -392,7 +375,7 @@ fn Layer.last_crowded_between(
   }
 
   spare = @showing.area() - @min_showing
-  overlaps = @showing.overlaps(cover, frame_width, shifts)
+  overlaps = @showing.overlaps(cover.shape, cover.frame_width, shifts)
   at = try match order {
     :left_to_right => overlaps.find_last_where(overlap => overlap > spare)
     :right_to_left => overlaps.find_where(overlap => overlap > spare)
@@ -401,31 +384,31 @@ fn Layer.last_crowded_between(
   @shift + shifts.first + at
 }
 
-fn cover_all(edit layers: [Layer], cover: Shape, cover_span: Run, shift: Int, frame_width: Size) {
-  proved require are_ready(layers, cover, frame_width), lies_in(cover, cover_span, frame_width)
-  proved require every layer in layers { layer.has_room(cover, shift, frame_width) }
+fn cover_all(edit layers: [Layer], cover: Cover, shift: Int) {
+  proved require are_ready(layers, cover)
+  proved require every layer in layers { layer.has_room(cover, shift) }
   proved require shift.abs() <= max_shift
   claim never panics
-  claim are_ready(layers, cover, frame_width)
+  claim are_ready(layers, cover)
   claim every at, layer in layers {
-    layer.remains_of((old layers)[at], cover, shift, frame_width)
+    layer.remains_of((old layers)[at], cover.shape, shift, cover.frame_width)
   }
 
-  for edit layer in layers { layer.cover_with(cover, cover_span, shift, frame_width) }
+  for edit layer in layers { layer.cover_with(cover, shift) }
 }
 
-fn Layer.cover_with(edit self, cover: Shape, cover_span: Run, shift: Int, frame_width: Size) {
-  proved require @is_ready(cover, frame_width), lies_in(cover, cover_span, frame_width)
-  proved require @has_room(cover, shift, frame_width)
+fn Layer.cover_with(edit self, cover: Cover, shift: Int) {
+  proved require @is_ready(cover)
+  proved require @has_room(cover, shift)
   proved require shift.abs() <= max_shift
   claim never panics
-  claim @is_ready(cover, frame_width)
-  claim @remains_of(old self, cover, shift, frame_width)
+  claim @is_ready(cover)
+  claim @remains_of(old self, cover.shape, shift, cover.frame_width)
 
   moved = shift - @shift
-  if cover_span.start + moved < @span.end and @span.start < cover_span.end + moved {
-    @showing = @showing.minus(cover, moved)
+  if cover.span.start + moved < @span.end and @span.start < cover.span.end + moved {
+    @showing = @showing.minus(cover.shape, moved)
   }
 
-  proof covering_subtracts(old @showing, @showing, cover, moved, frame_width)
+  proof covering_subtracts(old @showing, @showing, cover.shape, moved, cover.frame_width)
 }

@@ -4,13 +4,14 @@ part of layout
 spec fn Layer.shows_enough(self, width: Int) -> Bool { @showing.pixel_count(width) >= @min_showing }
 
 // Whether enough would still show with `cover` laid on top.
-spec fn Layer.has_room(self, cover: Shape, shift: Int, width: Int) -> Bool {
-  @showing.pixel_count(width) - @showing.count_under(cover, shift - @shift, width) >= @min_showing
+spec fn Layer.has_room(self, cover: Cover, shift: Int) -> Bool {
+  hidden = @showing.count_under(cover.shape, shift - @shift, cover.frame_width)
+  @showing.pixel_count(cover.frame_width) - hidden >= @min_showing
 }
 
-spec fn Layer.has_room_from(self, cover: Shape, distance: Int, order: Order, width: Int) -> Bool {
+spec fn Layer.has_room_from(self, cover: Cover, distance: Int, order: Order) -> Bool {
   every shift: Int {
-    if order.sign * shift >= distance { @has_room(cover, shift, width) }
+    if order.sign * shift >= distance { @has_room(cover, shift) }
   }
 }
 
@@ -20,18 +21,16 @@ spec fn lies_in(shape: Shape, span: Run, width: Int) -> Bool {
 }
 
 // Whether the layer and the next pose are in one size of frame, and the layer shows enough.
-spec fn Layer.is_ready(self, cover: Shape, width: Int) -> Bool {
-  cover.fits(width, cover.lines.size)
-    and @showing.fits(width, cover.lines.size)
-    and lies_in(@showing, @span, width)
-    and @shows_enough(width)
-    and max(width, cover.lines.size) <= max_side
+spec fn Layer.is_ready(self, cover: Cover) -> Bool {
+  @showing.fits(cover.frame_width, cover.shape.lines.size)
+    and lies_in(@showing, @span, cover.frame_width)
+    and @shows_enough(cover.frame_width)
     and @shift.abs() <= max_shift
     and @min_showing >= 0
 }
 
-spec fn are_ready(layers: [Layer], cover: Shape, width: Int) -> Bool {
-  every layer in layers { layer.is_ready(cover, width) }
+spec fn are_ready(layers: [Layer], cover: Cover) -> Bool {
+  every layer in layers { layer.is_ready(cover) }
 }
 
 // Whether this is `before` with `cover` laid on top.
@@ -97,16 +96,15 @@ proof fn tracking_counts(layer: Layer, shapes: [Shape], places: [Place], index: 
 // Whether every layer has room from this shift on, and no nearer shift would do as well.
 spec fn is_first_clear(
   layers: [Layer],
-  cover: Shape,
-  width: Int,
+  cover: Cover,
   order: Order,
   min_distance: Int,
   shift: Int,
 ) -> Bool {
   order.sign * shift >= min_distance
-    and every layer in layers { layer.has_room_from(cover, order.sign * shift, order, width) }
+    and every layer in layers { layer.has_room_from(cover, order.sign * shift, order) }
     and (order.sign * shift == min_distance
-      or any layer in layers { not layer.has_room(cover, shift - order.sign, width) })
+      or any layer in layers { not layer.has_room(cover, shift - order.sign) })
 }
 
 proof fn layer_counts_what_shows(
@@ -146,10 +144,12 @@ proof fn clear_shift_is_least(
   turn: Turn,
   shapes: [Shape],
   layers: [Layer],
+  cover: Cover,
   min_distance: Int,
   shift: Int,
   spreading: Spreading,
 ) {
+  require cover.shape == turn.shape, cover.frame_width == turn.width
   require layers.size == turn.places.size,
     layers.size <= shapes.size,
     turn.earlier == shapes[..layers.size]
@@ -165,12 +165,12 @@ proof fn clear_shift_is_least(
   }
 
   require shift.abs() <= 2 * max_shift,
-    is_first_clear(layers, turn.shape, turn.width, spreading.order, min_distance, shift)
+    is_first_clear(layers, cover, spreading.order, min_distance, shift)
   claim turn.is_least(shift, spreading)
 
   prove every any_shift: Int {
     every index, layer in layers {
-      layer.has_room(turn.shape, any_shift, turn.width)
+      layer.has_room(cover, any_shift)
         == (100 * turn.left_showing(index, any_shift)
           >= (100 - spreading.max_hidden) * turn.earlier[index].pixel_count(turn.width))
     }
