@@ -1,4 +1,7 @@
 // Decides how far sideways each pose moves. Nothing here can move one up or down.
+//
+// A shift is how far right a pose moves from where it was danced. A distance is that same move,
+// measured the way that the counts read, so it's `order.sign * shift`.
 part proofs/layout
 
 import ./clip { max_side }
@@ -168,10 +171,6 @@ pub fn spread(shapes: [Shape], frame_width: Size, spreading: Spreading) -> List<
 
   // Their centers are in order across the page, with room for the counts.
   claim every at, place in result { place.center == shapes[at].center() + place.shift }
-  claim every at in 1..result.size {
-    spreading.order.sign * (result[at].center - result[at - 1].center) >= spreading.count_spacing
-  }
-
   claim every later, place in result {
     every at in 0..later {
       spreading.order.sign * (place.center - result[at].center) >= spreading.count_spacing
@@ -298,9 +297,7 @@ fn clear_shift(layers: [Layer], cover: Cover, order: Order, min_distance: Int) -
   for at, layer in reverse layers {
     invariant every done in at..layers.size { layers[done].has_room_from(cover, distance, order) }
 
-    if layer.last_crowded_shift(cover, order, distance) is some(shift) {
-      distance = order.sign * shift + 1
-    }
+    distance = layer.clear_distance(cover, order, distance)
   }
 
   order.sign * distance
@@ -309,69 +306,67 @@ fn clear_shift(layers: [Layer], cover: Cover, order: Order, min_distance: Int) -
 // With the default overlap, a pose seldom slides more columns than this onto the one before.
 const first_depth = 32
 
-// Returns the farthest shift, of at least `min_distance`, at which `cover` would hide too much of
-// this layer. A smaller shift that happens to fit is no good, as it would put one line of dancers
-// in the gaps of another.
+// Returns the least distance, of at least `min_distance`, from which on `cover` doesn't hide too
+// much of this layer. A smaller one that happens to fit is no good, as it would put one line of
+// dancers in the gaps of another.
 //
-// Counting every shift's overlap would pair each run with all the others in its line, which is slow
-// for stripes. So this starts where the two just touch, and goes twice as deep each time.
-fn Layer.last_crowded_shift(self, cover: Cover, order: Order, min_distance: Int) -> Int? {
+// Counting the overlap at every distance would pair each run with all the others in its line, which
+// is slow for stripes. So this starts where the two just touch, and goes twice as deep each time.
+fn Layer.clear_distance(self, cover: Cover, order: Order, min_distance: Int) -> Int {
   proved require @is_ready(cover)
   proved require 0 <= min_distance <= 2 * max_shift
   claim never panics
-  claim if result is some(shift) {
-    (shift - @shift).abs() <= cover.frame_width and order.sign * shift >= min_distance
-  }
+  claim result >= min_distance and @has_room_from(cover, result, order)
+  claim result == min_distance or not @has_room(cover, order.sign * (result - 1))
+  claim result == min_distance or (order.sign * result - @shift).abs() <= cover.frame_width + 1
 
-  claim if result is some(shift) { not @has_room(cover, shift) }
-  claim @has_room_from(
-    cover,
-    if result is some(shift) { order.sign * shift + 1 } else { min_distance },
-    order,
-  )
-
-  // These distances are from the layer's own shift.
-  least = max(min_distance - order.sign * @shift, -cover.frame_width)
   touching = match order {
-    :left_to_right => @span.end - cover.span.start
-    :right_to_left => cover.span.end - @span.start
+    :left_to_right => (@span.end + @shift) - cover.span.start
+    :right_to_left => cover.span.end - (@span.start + @shift)
   }
 
   prove every shift: Int {
     if order.sign * shift >= touching {
-      @showing.count_under(cover.shape, shift, cover.frame_width) == 0
+      @showing.count_under(cover.shape, shift - @shift, cover.frame_width) == 0
     }
   }
 
-  var far = touching
+  // A pose that's a whole frame short of the layer can't meet it either.
+  least = max(min_distance, order.sign * @shift - cover.frame_width)
+  var far = touching, depth = first_depth
   while far > least {
-    invariant @has_room_from(cover, order.sign * @shift + far, order)
+    invariant @has_room_from(cover, far, order)
+    invariant far <= touching and (far <= least or depth == touching - far + first_depth)
 
-    near = max(far - (touching - far) - first_depth, least)
-    if @last_crowded_between(cover, order, near, far) is some(shift) { return shift }
+    near = max(far - depth, least)
+    if @last_crowded(cover, order, near, far) is some(distance) { return distance + 1 }
     far = near
+    depth *= 2
   }
 
-  none
+  min_distance
 }
 
-// Looks only at the distances from `near` up to, but not including, `far`, from the layer's shift.
-fn Layer.last_crowded_between(self, cover: Cover, order: Order, near: Int, far: Int) -> Int? {
-  proved require @is_ready(cover), -cover.frame_width <= near < far <= cover.frame_width
+// Returns the farthest distance at which `cover` would hide too much of this layer, of those from
+// `near` up to, but not including, `far`.
+fn Layer.last_crowded(self, cover: Cover, order: Order, near: Int, far: Int) -> Int? {
+  proved require @is_ready(cover),
+    order.sign * @shift - cover.frame_width <= near < far <= order.sign * @shift + cover.frame_width
   claim never panics
-  claim if result is some(shift) {
-    near <= order.sign * (shift - @shift) < far and not @has_room(cover, shift)
+  claim if result is some(last) {
+    near <= last < far and not @has_room(cover, order.sign * last)
   }
 
   claim every shift: Int {
-    if near <= order.sign * (shift - @shift) < far {
-      @has_room(cover, shift) or (result is some(last) and order.sign * shift <= order.sign * last)
+    if near <= order.sign * shift < far {
+      @has_room(cover, shift) or (result is some(last) and order.sign * shift <= last)
     }
   }
 
+  // `showing` is kept where it was danced, so the layer's own shift comes off these.
   shifts = match order {
-    :left_to_right => Shifts { first: near, end: far }
-    :right_to_left => Shifts { first: 1 - far, end: 1 - near }
+    :left_to_right => Shifts { first: near - @shift, end: far - @shift }
+    :right_to_left => Shifts { first: 1 - far - @shift, end: 1 - near - @shift }
   }
 
   spare = @showing.area() - @min_showing
@@ -381,7 +376,7 @@ fn Layer.last_crowded_between(self, cover: Cover, order: Order, near: Int, far: 
     :right_to_left => overlaps.find_where(overlap => overlap > spare)
   }
 
-  @shift + shifts.first + at
+  order.sign * (shifts.first + at + @shift)
 }
 
 fn cover_all(edit layers: [Layer], cover: Cover, shift: Int) {
