@@ -1,9 +1,6 @@
 // The command: it reads the options and the frames, and saves the picture.
 import cli
-import exec { Exec }
 import io
-import net { Net }
-import system
 import ./beats { FrameRate, Times }
 import ./clip { Clip, FrameSize }
 import ./dance
@@ -13,6 +10,7 @@ import ./page { BarSize, PageSize }
 import ./png
 import ./pose { Cutting }
 import ./request { Period, Request }
+import ./standard_error { Destination }
 
 // Layers a dance's poses into one picture.
 data Options {
@@ -89,43 +87,8 @@ OutputIsInput is Shown {
 }
 
 fn standard_output() -> Path { "/dev/stdout" }
-fn standard_error() -> Path { "/dev/stderr" }
-fn path_of(argument: system.Setting) -> Path { "{argument}" }
 
-// Whether standard error is a regular file, and this path leads to it. One that can't be followed
-// doesn't.
-fn is_error_file(path: Path) -> Bool {
-  (io.stat(standard_error())?.kind == :file and io.is_same_file(standard_error(), path)) catch _ {
-    false
-  }
-}
-
-// Whether an argument names that file, by itself or as in --out=FILE or -oFILE.
-fn names_error_file(arguments: [system.Setting]) -> Bool {
-  for at, argument in arguments {
-    invariant every done in 0..at {
-      any is_error_file(path) returned false { identical(path, path_of(arguments[done])) }
-    }
-
-    if is_error_file(path_of(argument)) { return true }
-    if joined_value(argument) is some(value) and is_error_file(path_of(value)) { return true }
-  }
-
-  false
-}
-
-fn joined_value(argument: system.Setting) -> system.Setting? {
-  option = argument.after_prefix("--") else return argument.after_prefix("-o")
-  [_, value] = option.split_settings("=") else return none
-  value
-}
-
-// This loses even the runtime's own lines, as when memory runs out.
-fn close_standard_error() {
-  if Exec.standard_stream(:error) is :ok(stream) { Net.close(stream) }
-}
-
-fn run(options: Options) {
+fn run(options: Options, messages: Destination) {
   // The only file that's changed is the sheet, which is saved whole or not at all.
   claim never uses files except [files.read, io.save_or_print]
 
@@ -139,27 +102,18 @@ fn run(options: Options) {
     }
   }
 
-  // The summary and the warnings come only once the sheet has been written, and never go into the
-  // frames.
+  // The summary and the warnings come only once the sheet has been written.
   claim never uses Log except [io.print_error]
   claim never uses Stderr except [io.print_error]
   claim if fails { io.print_error never called }
   claim before io.print_error(_) { io.save_or_print returned _ }
-  claim before io.print_error(_) {
-    any io.is_same_file(first, second) returned is_same {
-      not is_same
-        and identical(first, standard_error())
-        and identical(second, options.frames.path())
-    }
-  }
 
   if io.is_same_file(options.out.path() else standard_output(), options.frames.path()) {
     fail OutputIsInput {}
   }
 
   clip = Clip.open(options.frames.path(), options.size)
-  message_would_spoil_frames = io.is_same_file(standard_error(), options.frames.path())
-  if message_would_spoil_frames { close_standard_error() }
+  messages.protect_frames()
 
   request = options.request()
   sheet = dance.make_sheet(clip, request)
@@ -174,40 +128,42 @@ fn run(options: Options) {
     )
   })
 
-  if message_would_spoil_frames { return }
-  if sheet.summary() is some(summary) { io.print_error("dance: {summary}") }
-  for message in warnings.messages() { io.print_error("dance: warning: {message}") }
+  if sheet.summary() is some(summary) { messages.print(summary) }
+  for warning in warnings.messages() { messages.print("warning: {warning}") }
 }
 
 fn main() -> u8 {
   claim never uses files except [run, io.stat, io.is_same_file]
 
-  // An error never goes into the frames. With a wrong command line, any argument may be the frames.
+  // No message goes into the frames. With a wrong command line, any argument may be the frames.
   claim never uses Log except [run, io.report, cli.report]
   claim never uses Stderr except [run]
+  claim before io.print_error(_) {
+    any cli.read<Options>(_, _, _, _, _) returned options {
+      standard_error.was_found_elsewhere(options.frames.path())
+    }
+  }
+
   claim before io.report(_, _) {
     any cli.read<Options>(_, _, _, _, _) returned options {
-      any is_error_file(path) returned false { identical(path, options.frames.path()) }
+      standard_error.was_not_found_at(options.frames.path())
     }
   }
 
   claim before cli.report(_) {
     any Env.args() returned arguments {
       every argument in arguments {
-        any is_error_file(path) returned false { identical(path, path_of(argument)) }
+        standard_error.was_not_found_at(standard_error.path_of(argument))
       }
     }
   }
 
   options = cli.read<Options>("dance", reject_repeats: true) catch e {
-    return if names_error_file(Env.args()) { e.exit_code() } else { cli.report(reworded(e)) }
+    return standard_error.report_wrong_command_line(reworded(e))
   }
 
-  error_would_spoil_frames = is_error_file(options.frames.path())
-  run(options) catch e {
-    if error_would_spoil_frames { return 1 }
-    return io.report(1, "dance: {system.unquoted_line("{e}")}")
-  }
+  messages = standard_error.destination(options.frames.path())
+  run(options, messages) catch e { return messages.report("{e}") }
 
   0
 }
