@@ -2,7 +2,8 @@ stet 55 sha384:26ddffcae810c9e652173bd82c143449b901fbec22662ef3d37be99e9c436ea6b
 
 // All that this program may access. If its code needs more, stet check says what to add.
 limits src/main.stet
-  // Only the frames are read. But standard error is compared with each argument of a wrong command
-  // line, and `args` allows nothing then.
+  // Standard error is compared with each argument of a wrong command line, and `$1` and `args`
+  // allow nothing then. So it's main's claims that ensure that only the frames are read.
   may read anything
   may edit $--out
+  only src/standard_error may use Exec.standard_stream, Net

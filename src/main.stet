@@ -135,6 +135,20 @@ fn run(options: Options, messages: Destination) {
 fn main() -> u8 {
   claim never uses files except [run, io.stat, io.is_same_file]
 
+  // The only file that's read is the frames. Other paths are just looked at, and compared.
+  claim never uses files except [
+    io.open,
+    io.File.size,
+    io.File.read_at,
+    io.stat,
+    io.is_same_file,
+    io.save_or_print,
+  ]
+
+  claim before io.open(path) {
+    any cli.read<Options>(_, _, _, _, _) returned options { identical(path, options.frames.path()) }
+  }
+
   // No message goes into the frames. With a wrong command line, any argument may be the frames.
   claim never uses Log except [run, io.report, cli.report]
   claim never uses Stderr except [run]
