@@ -61,7 +61,8 @@ def draw_limb(frame, width, height, start, end, radius, color):
     for line, (left, right) in spans.items():
         left, right = max(left, 0), min(right, width)
         if 0 <= line < height and left < right:
-            frame[3 * (line * width + left):3 * (line * width + right)] = bytes(color) * (right - left)
+            start = 3 * (line * width + left)
+            frame[start:start + 3 * (right - left)] = bytes(color) * (right - left)
 
 
 def limbs(x, beat, shirt):

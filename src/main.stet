@@ -133,9 +133,8 @@ fn run(options: Options, messages: Destination) {
 }
 
 fn main() -> u8 {
-  claim never uses files except [run, io.stat, io.is_same_file]
-
   // The only file that's read is the frames. Other paths are just looked at, and compared.
+  claim never uses files except [run, io.stat, io.is_same_file]
   claim never uses files except [
     io.open,
     io.File.size,

@@ -58,7 +58,7 @@ pub fn expect_wrong_value(option: Str, value: Str) {
   })
 }
 
-// Expects only this line on standard error, and a sheet that states so many pixels a meter.
+// Expects only this summary on standard error, and a sheet that states so many pixels a meter.
 pub fn expect_page(options: Str, summary: Str, density: Int) {
   expect sheet_for(options, "dance: {summary}\n").density == density
 }

@@ -37,6 +37,7 @@ pub spec fn keeps_dancers_of(
   }
 }
 
+// Whether a pose from another frame may stand in for the one in the beat's nearest frame.
 pub fn is_allowed(rival: Pose, on_the_beat: Pose?, size: FrameSize) -> Bool {
   proved require rival.fits(size), if on_the_beat is some(nearest) { nearest.fits(size) }
   claim result

@@ -103,7 +103,7 @@ test "errors and warnings number the beats through the whole dance" with scenari
 // So many beats, all on the first frame.
 fn quick_beats(count: Int) -> Text { List.filled_by(count, at => "0.{at.zero_pad(6)}").join(",") }
 
-test "the numbers in the page's line have no commas" with scenarios {
+test "the numbers in the page's summary have no commas" with scenarios {
   with_frames(sketch("#.. ... ..."), () => {
     options = "-s 3x1 -b {quick_beats(1000)} --bar 1 --page 10x10000"
     expect_page(options, "1000 rows of 1 beat, 10 mm tall, in 21x27000 pixels", 2700)

@@ -36,7 +36,7 @@ test "a trim of 0 is the same as none, byte for byte" with scenarios {
   })
 }
 
-test "a page's rows, its printed size and its line go by the trimmed rows" with scenarios {
+test "a page's rows, its printed size and its summary go by the trimmed rows" with scenarios {
   (options, summary, density) = each(
     ("100x100 --trim 0", "1 row of 4 beats, 71 mm tall, in 78x56 pixels", 780),
     ("100x100 --trim 18", "2 rows of 2 beats, 50 mm tall, in 41x76 pixels", 760),
